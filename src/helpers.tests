@@ -1,0 +1,18 @@
+import ./scan { Mark, Scan }
+
+// Makes a scan from a picture, with a character for each page: `w` is written, `.` is clean, `?`
+// is untracked and a space is absent.
+pub fn scan_of(picture: Str) -> Scan {
+  var found = Scan()
+  for page, letter in picture.bytes {
+    if letter != ' ' { found.set(page, mark_of(letter)) }
+  }
+
+  found
+}
+
+table mark_of(letter: u8) -> Mark {
+  'w'  => :written
+  '?'  => :untracked
+  else => :clean
+}

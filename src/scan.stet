@@ -1,0 +1,31 @@
+// What one pass over a process's page table found. A page's number is its address divided by the
+// page size.
+
+// An address space is mostly empty, so pages are kept in blocks, and empty blocks are left out.
+pub const block_size = 64
+
+pub type Mark =
+  | absent  // A checkpoint wouldn't have to hold this page.
+  | clean   // It hasn't been written since the markers were cleared.
+  | written
+  | untracked  // It could have been written without its marker being set.
+
+pub type Scan { pub readonly blocks: Map<Int, [Mark; block_size]> = Map() }
+
+pub fn Scan.new() -> Scan { Scan {} }
+
+pub fn Scan.mark(self, page: Size) -> Mark {
+  marks = @blocks.get(page / block_size) else return :absent
+  marks[page % block_size]
+}
+
+pub fn Scan.set(edit self, page: Size, mark: Mark) {
+  edit marks = @blocks.get_or_insert_by(page / block_size, () => [Mark.absent; block_size])
+  marks[page % block_size] = mark
+}
+
+pub fn Scan.count(self, is_counted: fn(Mark) -> Bool) -> Int {
+  var total = 0
+  for _, marks in @blocks { total += marks.count(is_counted) }
+  total
+}
