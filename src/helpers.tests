@@ -1,3 +1,5 @@
+import ./curve { Curve }
+import ./history { History }
 import ./scan { Mark, Scan }
 
 // Makes a scan from a picture, with a character for each page: `w` is written, `.` is clean, `?`
@@ -15,4 +17,15 @@ table mark_of(letter: u8) -> Mark {
   'w'  => :written
   '?'  => :untracked
   else => :clean
+}
+
+// The first picture is the baseline.
+pub fn curve_of(pictures: [Str], sample_length: Duration) -> Curve {
+  var pages = History(scan_of(pictures[0])), change = Curve()
+  for picture in pictures[1..] {
+    pages.add(scan_of(picture))
+    change.add(pages.changed_since(), sample_length)
+  }
+
+  change
 }
