@@ -1,0 +1,150 @@
+// The C side of kernel.stet. It makes the system calls, and leaves every decision to Stet.
+// The only files of a process that it opens are smaps, pagemap and clear_refs.
+// cc: -D_GNU_SOURCE
+#include <errno.h>
+#include <fcntl.h>
+#include <stdio.h>
+#include <stdlib.h>
+#include <string.h>
+#include <sys/file.h>
+#include <sys/mman.h>
+#include <unistd.h>
+#include "stet.h"
+
+// The folder stays tied to one process, and pagemap to the address space that it had when opened.
+struct Target {
+  int folder, pagemap;
+  int clear_refs;  // -1 until the markers are first cleared
+};
+
+struct Probe {
+  char *pages;
+  size_t size;
+};
+
+static StetOutcome fail_with_errno(int code) {
+  switch (code) {
+    case ENOENT: case ESRCH: return fail_with_Problem((Problem){.kind = Problem_missing});
+    case EACCES: case EPERM: return fail_with_Problem((Problem){.kind = Problem_denied});
+    case EWOULDBLOCK: return fail_with_Problem((Problem){.kind = Problem_busy});
+  }
+  return fail_with_Problem((Problem){.kind = Problem_other, .other = stet_string(strerror(code))});
+}
+
+static void *or_abort(void *allocated) {
+  if (!allocated) abort();
+  return allocated;
+}
+
+static int64_t kernel_page_size(void) { return sysconf(_SC_PAGESIZE); }
+
+static StetOutcome open_target(const char *path, StetOutcome ok(Target *result)) {
+  int folder = open(path, O_RDONLY | O_DIRECTORY | O_CLOEXEC);
+  if (folder < 0) return fail_with_errno(errno);
+  int pagemap = openat(folder, "pagemap", O_RDONLY | O_CLOEXEC);
+  if (pagemap < 0) {
+    int code = errno;
+    close(folder);
+    return fail_with_errno(code);
+  }
+
+  Target *target = or_abort(malloc(sizeof *target));
+  *target = (Target){.folder = folder, .pagemap = pagemap, .clear_refs = -1};
+  return ok(target);
+}
+
+static StetOutcome kernel_Target_open(int64_t pid, StetOutcome ok(Target *result)) {
+  char path[32];
+  snprintf(path, sizeof path, "/proc/%lld", (long long)pid);
+  return open_target(path, ok);
+}
+
+static StetOutcome kernel_Target_open_self(StetOutcome ok(Target *result)) {
+  return open_target("/proc/self", ok);
+}
+
+static void kernel_free_Target(Target *self) {
+  close(self->folder);
+  close(self->pagemap);
+  if (self->clear_refs >= 0) close(self->clear_refs);
+  free(self);
+}
+
+static StetOutcome kernel_Target_read_smaps(Target *self, StetOutcome ok(Bytes result)) {
+  int smaps = openat(self->folder, "smaps", O_RDONLY | O_CLOEXEC);
+  if (smaps < 0) return fail_with_errno(errno);
+
+  size_t size = 0, room = 1 << 16;
+  uint8_t *text = or_abort(malloc(room));
+  ssize_t count;
+  while ((count = TEMP_FAILURE_RETRY(read(smaps, text + size, room - size))) > 0) {
+    size += count;
+    if (size == room) text = or_abort(realloc(text, room *= 2));
+  }
+
+  int code = errno;
+  Bytes result = stet_bytes(text, size);
+  free(text);
+  close(smaps);
+  return count < 0 ? fail_with_errno(code) : ok(result);
+}
+
+static StetOutcome kernel_Target_read_pagemap(Target *self, int64_t first_page, U64List entries,
+                                              StetOutcome ok(void)) {
+  const size_t width = sizeof *entries.data;
+  for (size_t done = 0; done < entries.size;) {
+    ssize_t count = TEMP_FAILURE_RETRY(pread(self->pagemap, entries.data + done,
+                                             (entries.size - done) * width,
+                                             (first_page + done) * width));
+    if (count < 0) return fail_with_errno(errno);
+    if (count == 0) return fail_with_errno(ESRCH);  // The address space has gone.
+    done += count / width;
+  }
+  return ok();
+}
+
+static StetOutcome kernel_Target_clear_markers(Target *self, StetOutcome ok(void)) {
+  if (self->clear_refs < 0) {
+    self->clear_refs = openat(self->folder, "clear_refs", O_WRONLY | O_CLOEXEC);
+    if (self->clear_refs < 0) return fail_with_errno(errno);
+  }
+
+  // Two runs would hide writes from each other. The lock lasts until the target is closed.
+  if (flock(self->clear_refs, LOCK_EX | LOCK_NB) < 0) return fail_with_errno(errno);
+
+  // 4 clears the soft-dirty bits, and leaves alone those that decide what's swapped out.
+  if (TEMP_FAILURE_RETRY(write(self->clear_refs, "4", 1)) < 0) return fail_with_errno(errno);
+  return ok();
+}
+
+static StetOutcome kernel_Probe_map(int64_t pages, StetOutcome ok(Probe *result)) {
+  // A mapping that merges with a new neighbor is all marked as written. An inaccessible page at
+  // each end prevents that.
+  size_t fence = kernel_page_size(), size = pages * kernel_page_size();
+  char *start = mmap(NULL, size + 2 * fence, PROT_NONE, MAP_PRIVATE | MAP_ANONYMOUS, -1, 0);
+  if (start == MAP_FAILED) return fail_with_errno(errno);
+  if (mprotect(start + fence, size, PROT_READ | PROT_WRITE) < 0) {
+    int code = errno;
+    munmap(start, size + 2 * fence);
+    return fail_with_errno(code);
+  }
+
+  // A huge page has just one marker. This call fails on a kernel that has none, which is as good.
+  madvise(start + fence, size, MADV_NOHUGEPAGE);
+  Probe *probe = or_abort(malloc(sizeof *probe));
+  *probe = (Probe){.pages = start + fence, .size = size};
+  return ok(probe);
+}
+
+static void kernel_free_Probe(Probe *self) {
+  size_t fence = kernel_page_size();
+  munmap(self->pages - fence, self->size + 2 * fence);
+  free(self);
+}
+
+static int64_t kernel_Probe_address(Probe *self) { return (intptr_t)self->pages; }
+
+static void kernel_Probe_write(Probe *self, int64_t page) {
+  if ((size_t)page >= self->size / kernel_page_size()) abort();
+  ((volatile char *)self->pages)[page * kernel_page_size()] = 1;
+}
