@@ -4,30 +4,72 @@ pub type Markers = working | never_set | never_cleared | cleared_once | set_in_p
 
 const page_bytes = 1 << 20
 const probe_page = 1 << 20
-const own_handle = 1
+const heap_page = 16
 
+// Has one simulation, which takes a step each time that its smaps is read, and ends when there are
+// none left. A step is a picture of its heap, in pages of 1 MiB: `w` is written, `.` is left alone,
+// `?` is mapped by another process too, and a space is unmapped.
 pub shared type FakeKernel {
   pub markers: Markers = :working,
+  pub steps: List<Text> = [],
+  pub extra_smaps: Text = "",
+  pub simulation_clears: Int = 0,
+  heap: List<u64> = [],
+  is_simulation_open: Bool = false,  // Until it is, calls are about the tool itself.
+  has_ended: Bool = false,
   probe: List<Bool> = [],
   own_clears: Int = 0,
 }
 
 pub fn FakeKernel.new() -> FakeKernel { FakeKernel {} }
 
+fn entry_after(before: u64, letter: u8) -> u64 {
+  match letter {
+    'w' => pagemap.present | pagemap.exclusive | pagemap.soft_dirty
+    '.' => pagemap.present | pagemap.exclusive | (before & pagemap.soft_dirty)
+    '?' => pagemap.present
+    else => 0
+  }
+}
+
 pub FakeKernel is Kernel {
   fn page_size(self) -> Int { page_bytes }
-  fn open(self, _pid: Pid) -> Target { fail Problem.missing }
-  fn open_self(self) -> Target { Target { number: own_handle } }
-  fn read_smaps(self, _target: Target) -> List<u8> { [] }
 
-  fn read_pagemap(self, _target: Target, first_page: Size, edit entries: [u64]) {
+  fn open(edit self, pid: Pid) -> Target fails Problem {
+    if pid == 1 { fail Problem.denied }
+    if pid != 42 { fail Problem.missing }
+    @is_simulation_open = true
+    Target { number: 2 }
+  }
+
+  fn open_self(self) -> Target { Target { number: 1 } }
+
+  fn read_smaps(edit self, _target: Target) -> List<u8> {
+    @has_ended = @steps.is_empty()
+    if @has_ended { return [] }
+    picture = @steps.remove(0)
+    @heap = List.filled_by(picture.size, at => entry_after(@heap.get(at) else 0, picture[at]))
+    concat(["1000000-10000000 rw-s 0 00:00 0 [heap]\nRss: 4 kB\nVmFlags: rd wr sh\n", @extra_smaps])
+  }
+
+  fn read_pagemap(self, _target: Target, first_page: Size, edit entries: [u64]) fails Problem {
+    if @has_ended and @is_simulation_open { fail Problem.missing }
     for at in 0..entries.size {
-      is_marked = @probe.get(first_page + at - probe_page) == true
-      entries[at] = pagemap.present | (if is_marked { pagemap.soft_dirty } else { 0 })
+      entries[at] = if @is_simulation_open {
+        @heap.get(first_page + at - heap_page) else 0
+      } else {
+        entry_after(0, if @probe.get(first_page + at - probe_page) == true { 'w' } else { '.' })
+      }
     }
   }
 
   fn clear_markers(edit self, edit _target: Target) fails Problem {
+    if @is_simulation_open {
+      @simulation_clears += 1
+      for edit entry in @heap { entry &= ~pagemap.soft_dirty }
+      return
+    }
+
     if @markers is :forbidden { fail Problem.denied }
     @own_clears += 1
     if @markers is :never_cleared or (@markers is :cleared_once and @own_clears > 1) { return }

@@ -1,17 +1,35 @@
 import cli
+import io
+import sockets
+import system
+import ./kernel { Pid, Problem, Target }
+import ./mappings { Malformed }
+import ./report
 import ./self_test
+import ./units
+import ./watch { Schedule }
 
 // Measures which memory pages a simulation rewrites, to plan its checkpoints.
 type Action =
-  | self_test  // check that this kernel's page-written markers work
+  | watch(pid: Pid, Options)  // sample a running process, and report how much of it changes
+  | self_test                 // check that this kernel's page-written markers work
+
+type Length = Duration where it > 0s, "has to be more than 0s"
+
+data Options {
+  sample_length: Length = 10s,  // how long each sample lasts
+  total: Length = 10m,          // how long to watch. Ctrl-C reports sooner
+} where sample_length <= total, "--for is shorter than --every"
 
 Action is cli.Cli
+Options is cli.Cli { sample_length as "--every TIME", total as "--for TIME" }
 
+const exit_failed: u8 = 1
 const exit_no_markers: u8 = 3
 
 fn run_self_test() -> u8 {
   if self_test.find_fault() is some(fault) {
-    Console.print("The page-written markers don't work here: {fault.explanation()}.")
+    print_fault(fault)
     return exit_no_markers
   }
 
@@ -19,9 +37,61 @@ fn run_self_test() -> u8 {
   0
 }
 
+fn print_fault(fault: self_test.Fault) {
+  Console.print("The page-written markers don't work here: {fault.explanation()}.")
+}
+
+fn run_watch(pid: Pid, options: Options) -> u8 {
+  if self_test.find_fault() is some(fault) {
+    print_fault(fault)
+    Console.print("So no estimate of change is made.")
+    return exit_no_markers
+  }
+
+  var target = Target.open(pid)
+  schedule = Schedule { sample_length: options.sample_length, total: options.total }
+  measured = sockets.receive_signals([:int, :term], stop => {
+    io.print_error("Watching for {units.length(schedule.total)}. Press Ctrl-C to report sooner.")
+    watch.measure(edit target, schedule, stop)
+  })
+
+  if measured.curve.samples() == 0 {
+    cause = if measured.ending is :interrupted { "interrupted" } else { "process {pid} ended" }
+    return report_error("{cause} before the first sample")
+  }
+
+  var sections: List<Text> = [report.summary(pid, measured), report.change_table(measured)]
+  cautions = report.cautions(measured)
+  if not cautions.is_empty() {
+    sections.push(cautions.map(line => "Note: {line}").join("\n"))
+  }
+
+  Console.print(sections.join("\n\n"))
+  0
+}
+
+fn explain(problem: Problem, pid: Pid) -> Text {
+  match problem {
+    :missing => "process {pid} isn't running, or has no memory of its own"
+    :denied => "access to process {pid} is denied. Run this as the user who owns it"
+    :busy => "another run is already watching process {pid}"
+    :other(reason) => "can't watch process {pid}: {reason}"
+  }
+}
+
+fn report_error(message: Str) -> u8 {
+  io.report(exit_failed, "pagechurn: {system.unquoted_line(message)}")
+}
+
 fn main() -> u8 {
   action = cli.read<Action>("pagechurn") catch e { return cli.report(e) }
   match action {
     :self_test => run_self_test()
+    :watch(pid, options) => run_watch(pid, options) catch failure {
+      match failure {
+        Problem(problem) => report_error(explain(problem, pid))
+        Malformed(bad) => report_error("can't understand this line of smaps: {bad.line}")
+      }
+    }
   }
 }

@@ -1,8 +1,12 @@
 // These tests run the real main against a fake kernel.
+import sockets { FakeSignals }
 import system { FakeEnv, FakeLog, FakeStdout }
+import unix { FakeStderr }
 import ./kernel { FakeKernel, Kernel, Markers }
 
 with Kernel = FakeKernel.new(),
+  Signals = FakeSignals.new(),
+  Stderr = FakeStderr.new(),
   Env = FakeEnv.new(),
   Log = FakeLog.new(),
   Stdout, Console = FakeStdout.new()
@@ -27,4 +31,76 @@ test "the self-test catches each way for the markers to be broken" {
 
   Kernel.markers = markers
   expect run("self-test") == 3 and Stdout.out.contains(reason)
+}
+
+test "broken markers give no estimate of change" {
+  Kernel.markers = each(Markers.all.filter(markers => markers is not :working))
+  Kernel.steps = ["..", "w.", "w."]
+  expect run("watch 42 --for 20s") == 3
+  expect Stdout.out.contains("no estimate of change") and not Stdout.out.contains("%")
+  expect Kernel.simulation_clears == 0
+}
+
+// Two pages are always rewritten, a sweep passes over four, and one is mapped late.
+const simulation: List<Text> = ["wwwwwwwww", "www......", "ww.w.....", "ww..w.....", "ww...w...."]
+
+test "reports the change over each interval" {
+  Kernel.steps = simulation
+  expect run("watch 42 --for 40s") == 0
+  expect Stdout.out == """
+    Watched process 42 for 40 s, in 4 samples of 10 s.
+    Its state, which a full checkpoint saves, was at most 10.0 MiB.
+
+    Between saves  Changed  Of the state  At most
+             10 s  4.0 MiB         34.2%  4.0 MiB
+             20 s  5.0 MiB         48.3%  5.0 MiB
+             40 s  7.0 MiB         70.0%  7.0 MiB
+
+    """
+}
+
+test "a process that ends is reported up to its last whole sample" {
+  Kernel.steps = simulation
+  expect run("watch 42") == 0
+  expect Stdout.out.contains("in 4 samples") and Stdout.out.contains("70.0%")
+  expect Stdout.out.contains("Note: The process ended")
+}
+
+test "Ctrl-C reports the samples so far" {
+  Kernel.steps = simulation
+  Signals.after(25s, each(:int, :term))
+  expect run("watch 42") == 0
+  expect Stdout.out.contains("in 2 samples")
+    and Stdout.out.contains("Note: The watch was interrupted")
+}
+
+test "there's no report without a sample" {
+  (command_line, message) = each(
+    ("watch 42 --every 1s", "process 42 ended before the first sample"),
+    ("watch 42", "interrupted before the first sample"),
+    ("watch 7", "process 7 isn't running"),
+    ("watch 1", "access to process 1 is denied"),
+  )
+
+  Kernel.steps = ["ww"]
+  Signals.after(5s, :int)
+  expect run(command_line) == 1 and Stdout.out == ""
+  expect Log.lines.any(line => line.contains(message))
+}
+
+test "says when the numbers may mislead" {
+  (step, smaps, note) = each(
+    ("..", "", "Nothing changed at all"),
+    ("?.", "", "1.0 MiB is shared or hugetlb"),
+    ("w.", "20000000-20100000 rw-s 0 0:0 0 /dev/gpu\nVmFlags: wr io", "The process uses /dev/gpu"),
+  )
+
+  Kernel.steps = ["..", step]
+  Kernel.extra_smaps = smaps
+  expect run("watch 42 --for 10s") == 0
+  expect Stdout.out.contains("Note: {note}")
+}
+
+test "refuses a bad command line" {
+  expect run(each("watch", "watch 0", "watch 42 --every 0s", "watch 42 --every 1m --for 10s")) == 2
 }

@@ -1,0 +1,71 @@
+// Words a measurement. Each function returns one section of the report, with no final newline.
+import printf
+import unicode
+import ./units
+import ./watch { Measurement }
+
+pub fn summary(pid: Int, measured: Measurement) -> Text {
+  """
+    Watched process {pid} for {units.length(measured.elapsed)}, in {measured.curve.samples().with_noun("sample", "samples")} of {units.length(measured.curve.sample_length())}.
+    Its state, which a full checkpoint saves, was at most {units.size(measured.peak_pages * measured.page_size)}.
+    """
+}
+
+pub fn change_table(measured: Measurement) -> Text {
+  var rows: List<List<Text>> = [["Between saves", "Changed", "Of the state", "At most"]]
+  for samples in lengths_to_show(measured.curve.samples()) {
+    windows = measured.curve.windows(samples)
+    rows.push([
+      units.length(measured.curve.sample_length() * samples),
+      units.size(windows.mean_changed() * measured.page_size),
+      units.percent(windows.share()),
+      units.size(windows.most_changed * measured.page_size),
+    ])
+  }
+
+  unicode.format_table(rows, [:right, :right, :right, :right]).trim_end()
+}
+
+// Returns 1, 2, 4 and so on, and lastly all of the samples.
+fn lengths_to_show(samples: Int) -> List<Int> {
+  var lengths = List<Int>(), length = 1
+  while length < samples {
+    lengths.push(length)
+    length *= 2
+  }
+
+  lengths + [samples]
+}
+
+// Says why the numbers may be off.
+pub fn cautions(measured: Measurement) -> List<Text> {
+  var lines = List<Text>()
+  match measured.ending {
+    :finished => {}
+    :interrupted => lines.push("The watch was interrupted.")
+    :process_ended => lines.push("The process ended, or started another program, during the watch.")
+  }
+
+  if measured.curve.windows(1).changed == 0 {
+    lines.push("Nothing changed at all. Check that this is the simulation, and that it's running.")
+  }
+
+  if measured.peak_untracked_pages > 0 {
+    size = units.size(measured.peak_untracked_pages * measured.page_size)
+    lines.push(
+      "{size} is shared or hugetlb memory, where markers miss writes. It counts as changed."
+    )
+  }
+
+  if measured.layout.first_where(mapping => mapping.is_device) is some(device) {
+    name = printf.replace_control_chars(device.name)
+    lines.push("The process uses {name}. A device's own memory, and its writes, aren't seen.")
+  }
+
+  if measured.blind_time * 20 > measured.elapsed {
+    share = units.percent(measured.blind_time.float_seconds() / measured.elapsed.float_seconds())
+    lines.push("Scans took {share} of the time, and can miss writes meanwhile. Raise --every.")
+  }
+
+  lines
+}

@@ -1,0 +1,87 @@
+// Samples a running process: clears its markers, waits, and reads them back.
+import sockets { SignalQueue }
+import ./curve { Curve }
+import ./history { History }
+import ./kernel { Kernel, Problem, Target }
+import ./mappings { Mapping }
+import ./scan { Scan }
+import ./scanner
+
+pub data Schedule { sample_length: Duration, total: Duration }
+pub type Ending = finished | interrupted | process_ended
+
+pub data Measurement {
+  history: History,
+  curve: Curve = Curve(),
+  page_size: Int,
+  layout: List<Mapping>,  // at the last sample
+  peak_pages: Int = 0,
+  peak_untracked_pages: Int = 0,
+  elapsed: Duration = 0s,
+  blind_time: Duration = 0s,
+  ending: Ending = :finished,
+}
+
+data Sample {
+  layout: List<Mapping>,
+  scan: Scan,
+  started: MonotonicTime,
+  // A write is missed if it falls between its page's read and the clear.
+  blind_from: MonotonicTime,
+  cleared: MonotonicTime,
+}
+
+// If it ends early, the measurement may have no samples.
+pub fn measure(edit target: Target, schedule: Schedule, stop: SignalQueue) -> Measurement {
+  baseline = take_sample(edit target)
+  var work = baseline.cleared - baseline.started, last_cleared = baseline.cleared
+  var measurement = Measurement {
+    history: History(baseline.scan),
+    page_size: Kernel.page_size(),
+    layout: baseline.layout,
+  }
+
+  // This stops at the sample that ends closest to the total.
+  while measurement.elapsed + schedule.sample_length / 2 < schedule.total {
+    if stop.next(wait: rest_after(work, schedule.sample_length)) is not none {
+      measurement.ending = :interrupted
+      break
+    }
+
+    sample = take_sample(edit target) catch Problem(:missing) {
+      measurement.ending = :process_ended
+      break
+    }
+
+    measurement.add(sample, sample.cleared - last_cleared)
+    work = Clock.monotonic() - sample.started
+    last_cleared = sample.cleared
+  }
+
+  measurement
+}
+
+// Scanning locks the process's memory map, so it never takes more than half of the time.
+fn rest_after(work: Duration, sample_length: Duration) -> Duration {
+  max(sample_length - work, work)
+}
+
+fn take_sample(edit target: Target) -> Sample {
+  started = Clock.monotonic()
+  layout = mappings.parse(target.read_smaps())
+  blind_from = Clock.monotonic()
+  found = scanner.scan_pages(target, layout)
+  target.clear_markers()
+  Sample { layout, scan: found, started, blind_from, cleared: Clock.monotonic() }
+}
+
+fn Measurement.add(edit self, sample: Sample, length: Duration) {
+  @history.add(sample.scan)
+  changed_since = @history.changed_since()
+  @curve.add(changed_since, length)
+  @layout = sample.layout
+  @peak_pages = max(@peak_pages, changed_since[0])
+  @peak_untracked_pages = max(@peak_untracked_pages, sample.scan.count(mark => mark is :untracked))
+  @elapsed += length
+  @blind_time += sample.cleared - sample.blind_from
+}
