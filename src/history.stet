@@ -59,3 +59,12 @@ pub fn History.changed_since(self) -> List<Int> {
   for sample in reverse 0..Int(@samples) { counts[sample] += counts[sample + 1] }
   counts
 }
+
+// Visits the pages in the order of their addresses.
+pub fn History.each_page(self, visit: fn(Int, Page)) {
+  for number in @blocks.keys().sorted() {
+    for slot, held in @blocks[number] {
+      if held is some(page) { visit(number * block_size + slot, page) }
+    }
+  }
+}

@@ -19,6 +19,7 @@ type Length = Duration where it > 0s, "has to be more than 0s"
 data Options {
   sample_length: Length = 10s,  // how long each sample lasts
   total: Length = 10m,          // how long to watch. Ctrl-C reports sooner
+  regions: Size = 3,            // how many of the largest regions of each kind to list
 } where sample_length <= total, "--for is shorter than --every"
 
 Action is cli.Cli
@@ -60,7 +61,11 @@ fn run_watch(pid: Pid, options: Options) -> u8 {
     return report_error("{cause} before the first sample")
   }
 
-  var sections: List<Text> = [report.summary(pid, measured), report.change_table(measured)]
+  var sections: List<Text> = [
+    report.summary(pid, measured),
+    report.change_table(measured),
+    report.region_list(measured, options.regions),
+  ]
   cautions = report.cautions(measured)
   if not cautions.is_empty() {
     sections.push(cautions.map(line => "Note: {line}").join("\n"))

@@ -44,7 +44,7 @@ test "broken markers give no estimate of change" {
 // Two pages are always rewritten, a sweep passes over four, and one is mapped late.
 const simulation: List<Text> = ["wwwwwwwww", "www......", "ww.w.....", "ww..w.....", "ww...w...."]
 
-test "reports the change over each interval" {
+test "reports the change over each interval, and where it is" {
   Kernel.steps = simulation
   expect run("watch 42 --for 40s") == 0
   expect Stdout.out == """
@@ -55,6 +55,14 @@ test "reports the change over each interval" {
              10 s  4.0 MiB         34.2%  4.0 MiB
              20 s  5.0 MiB         48.3%  5.0 MiB
              40 s  7.0 MiB         70.0%  7.0 MiB
+
+    Constantly rewritten: 2.0 MiB in 1 region
+         2.0 MiB  000001000000-000001200000  [heap]
+    Sometimes rewritten: 5.0 MiB in 2 regions
+         4.0 MiB  000001200000-000001600000  [heap]
+         1.0 MiB  000001900000-000001a00000  [heap]
+    Stable: 3.0 MiB in 1 region
+         3.0 MiB  000001600000-000001900000  [heap]
 
     """
 }

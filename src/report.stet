@@ -1,13 +1,18 @@
 // Words a measurement. Each function returns one section of the report, with no final newline.
 import printf
 import unicode
+import ./mappings { Mapping }
+import ./regions { Activity }
 import ./units
 import ./watch { Measurement }
 
 pub fn summary(pid: Int, measured: Measurement) -> Text {
+  samples = measured.curve.samples().with_noun("sample", "samples")
+  sample_length = units.length(measured.curve.sample_length())
+  state = units.size(measured.peak_pages * measured.page_size)
   """
-    Watched process {pid} for {units.length(measured.elapsed)}, in {measured.curve.samples().with_noun("sample", "samples")} of {units.length(measured.curve.sample_length())}.
-    Its state, which a full checkpoint saves, was at most {units.size(measured.peak_pages * measured.page_size)}.
+    Watched process {pid} for {units.length(measured.elapsed)}, in {samples} of {sample_length}.
+    Its state, which a full checkpoint saves, was at most {state}.
     """
 }
 
@@ -37,6 +42,27 @@ fn lengths_to_show(samples: Int) -> List<Int> {
   lengths + [samples]
 }
 
+pub fn region_list(measured: Measurement, listed: Size) -> Text {
+  groups = regions.find(measured.history, measured.layout, measured.page_size, listed)
+  var lines = List<Text>()
+  for activity in Activity.all {
+    group = groups[Int(activity)]
+    count = group.count.with_noun("region", "regions")
+    lines.push("{activity.title}: {units.size(group.bytes)} in {count}")
+    for region in group.largest {
+      size = units.size(region.bytes()).pad_start(12)
+      name = name_of(measured.layout[region.mapping])
+      lines.push("{size}  {region.start.hex(12)}-{region.end.hex(12)}  {name}")
+    }
+  }
+
+  lines.join("\n")
+}
+
+fn name_of(mapping: Mapping) -> Text {
+  if mapping.name == "" { "[anonymous]" } else { printf.replace_control_chars(mapping.name) }
+}
+
 // Says why the numbers may be off.
 pub fn cautions(measured: Measurement) -> List<Text> {
   var lines = List<Text>()
@@ -58,7 +84,7 @@ pub fn cautions(measured: Measurement) -> List<Text> {
   }
 
   if measured.layout.first_where(mapping => mapping.is_device) is some(device) {
-    name = printf.replace_control_chars(device.name)
+    name = name_of(device)
     lines.push("The process uses {name}. A device's own memory, and its writes, aren't seen.")
   }
 

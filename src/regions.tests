@@ -1,0 +1,44 @@
+import ./helpers { scan_of }
+
+test activity_of {
+  0, 10 => :stable
+  1, 10 => :occasional
+  8, 10 => :occasional
+  9, 10 => :constant
+  1, 1  => :constant
+}
+
+// Pages are one byte long here. The first picture is the baseline.
+fn groups_of(pictures: [Str], bounds: [(Size, Size)], kept: Size) -> List<Group> {
+  var pages = History(scan_of(pictures[0]))
+  for picture in pictures[1..] { pages.add(scan_of(picture)) }
+  find(pages, bounds.map(((start, end)) => Mapping { start, end }), 1, kept)
+}
+
+fn Group.ranges(self) -> List<(Int, Int)> { @largest.map(region => (region.start, region.end)) }
+
+test "one mapping is split by how often its pages change" {
+  groups = groups_of([".........", "ww.w..www", "ww....www"], [(0, 9)], 5)
+  expect groups[Int(Activity.constant)].ranges() == [(6, 9), (0, 2)]
+  expect groups[Int(Activity.occasional)].ranges() == [(3, 4)]
+  expect groups[Int(Activity.stable)].ranges() == [(4, 6), (2, 3)]
+}
+
+test "a region ends at a gap, and at the end of its mapping" {
+  groups = groups_of([".. ....", ".. ...."], [(0, 4), (4, 9)], 5)
+  expect groups[Int(Activity.stable)].ranges() == [(4, 7), (0, 2), (3, 4)]
+}
+
+test "regions that aren't listed still count in the totals" {
+  stable = groups_of([". .. ...", ". .. ..."], [(0, 9)], each(0, 1))[Int(Activity.stable)]
+  expect stable.bytes == 6 and stable.count == 3 and stable.largest.size <= 1
+}
+
+// smaps can list such mappings if they merge while it's being read.
+test "mappings that overlap don't count a page twice" {
+  expect groups_of(["......", "......"], [(2, 4), (0, 6)], 5).sum(group => group.bytes) == 6
+}
+
+test "untracked memory isn't stable" {
+  expect groups_of(["??", "??"], [(0, 2)], 5)[Int(Activity.stable)].bytes == 0
+}
