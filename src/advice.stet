@@ -27,6 +27,8 @@ pub data Plan {
   lost_per_week: Duration,  // to saving, restarting and repeating work
 }
 
+pub fn Plan.is_hopeless(self) -> Bool { @lost_per_week > week / 100 * 99 }
+
 // Near the best interval the loss hardly varies, so round ones will do.
 const intervals = [
   1s,

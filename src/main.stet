@@ -2,9 +2,11 @@ import cli
 import io
 import sockets
 import system
+import ./advice { Machine }
 import ./kernel { Pid, Problem, Target }
 import ./mappings { Malformed }
 import ./report
+import ./scanner
 import ./self_test
 import ./units
 import ./watch { Schedule }
@@ -15,15 +17,37 @@ type Action =
   | self_test                 // check that this kernel's page-written markers work
 
 type Length = Duration where it > 0s, "has to be more than 0s"
+type Cost = Duration where it >= 0s, "can't be negative"
 
 data Options {
-  sample_length: Length = 10s,  // how long each sample lasts
-  total: Length = 10m,          // how long to watch. Ctrl-C reports sooner
-  regions: Size = 3,            // how many of the largest regions of each kind to list
-} where sample_length <= total, "--for is shorter than --every"
+  sample_length: Length = 10s,     // how long each sample lasts
+  total: Length = 10m,             // how long to watch. Ctrl-C reports sooner
+  regions: Size = 3,               // how many of the largest regions of each kind to list
+  disk_speed: units.Speed?,        // bytes per second, such as 500MB
+  time_between_failures: Length?,  // the mean time between failures, such as 2d
+  fixed_cost: Cost = 1s,           // what each checkpoint costs besides writing it
+}
+  where sample_length <= total, "--for is shorter than --every",
+    (disk_speed is none) == (time_between_failures is none),
+    "--disk-speed and --failure-every go together"
 
 Action is cli.Cli
-Options is cli.Cli { sample_length as "--every TIME", total as "--for TIME" }
+
+Options is cli.Cli {
+  sample_length as "--every TIME",
+  total as "--for TIME",
+  disk_speed as "--disk-speed SPEED",
+  time_between_failures as "--failure-every TIME",
+  fixed_cost as "--fixed-cost TIME"
+}
+
+fn Options.machine(self) -> Machine? {
+  Machine {
+    bytes_per_second: try @disk_speed?.bytes_per_second,
+    time_between_failures: try @time_between_failures,
+    fixed_cost: @fixed_cost,
+  }
+}
 
 const exit_failed: u8 = 1
 const exit_no_markers: u8 = 3
@@ -46,6 +70,7 @@ fn run_watch(pid: Pid, options: Options) -> u8 {
   if self_test.find_fault() is some(fault) {
     print_fault(fault)
     Console.print("So no estimate of change is made.")
+    Console.print(report.full_only(scanner.state_bytes(Target.open(pid)), options.machine()))
     return exit_no_markers
   }
 
@@ -66,6 +91,7 @@ fn run_watch(pid: Pid, options: Options) -> u8 {
     report.change_table(measured),
     report.region_list(measured, options.regions),
   ]
+  if options.machine() is some(machine) { sections.push(report.comparison(measured, machine)) }
   cautions = report.cautions(measured)
   if not cautions.is_empty() {
     sections.push(cautions.map(line => "Note: {line}").join("\n"))

@@ -112,3 +112,60 @@ test "says when the numbers may mislead" {
 test "refuses a bad command line" {
   expect run(each("watch", "watch 0", "watch 42 --every 0s", "watch 42 --every 1m --for 10s")) == 2
 }
+
+test "refuses a machine that's half described, or impossible" {
+  options = each(
+    "--disk-speed 1GB",
+    "--failure-every 2d",
+    "--disk-speed 0 --failure-every 2d",
+    "--disk-speed 10Gb/s --failure-every 2d",
+    "--disk-speed 1GB --failure-every 0s",
+    "--fixed-cost=-1s",
+  )
+
+  expect run("watch 42 {options}") == 2
+}
+
+const slow_disk = "--disk-speed 20kB/s --failure-every 2d"
+
+test "recommends saving the changes when the same few pages are rewritten" {
+  Kernel.steps = List.filled(5, "w.........")
+  expect run("watch 42 --for 40s {slow_disk}") == 0
+  expect Stdout.out.ends_with("""
+    Style        Best interval  Each save   On disk  Lost per week
+    full                   4 h   10.0 MiB  10.0 MiB         13.3 h
+    incremental          1.5 h    1.0 MiB  29.0 MiB          5.9 h
+
+    Recommended: save only the changes every 1.5 h, and everything once in 20 saves.
+    That wins back 7.3 h a week.
+    The change over 1.5 h is extrapolated. Watch for longer to measure it.
+
+    """)
+}
+
+test "recommends saving everything when the change keeps spreading" {
+  Kernel.steps = simulation
+  expect run("watch 42 --for 40s {slow_disk}") == 0
+  expect Stdout.out.contains("Recommended: save everything every 4 h.")
+}
+
+test "recommends nothing if no plan would get work done" {
+  Kernel.steps = simulation
+  expect run("watch 42 --for 40s --disk-speed 1kB --failure-every 1m") == 0
+  expect Stdout.out.contains("Almost no work") and not Stdout.out.contains("Recommended")
+}
+
+test "broken markers still allow a plan for full checkpoints" {
+  Kernel.markers = :forbidden
+  Kernel.steps = [".........."]
+  expect run("watch 42 {slow_disk}") == 3
+  expect Stdout.out == """
+    The page-written markers don't work here: access to them is denied.
+    So no estimate of change is made.
+    The state, which a full checkpoint saves, is now 10.0 MiB.
+
+    Style  Best interval  Each save   On disk  Lost per week
+    full             4 h   10.0 MiB  10.0 MiB         13.3 h
+
+    """
+}

@@ -1,6 +1,7 @@
 // Words a measurement. Each function returns one section of the report, with no final newline.
 import printf
 import unicode
+import ./advice { Machine, Plan }
 import ./mappings { Mapping }
 import ./regions { Activity }
 import ./units
@@ -61,6 +62,61 @@ pub fn region_list(measured: Measurement, listed: Size) -> Text {
 
 fn name_of(mapping: Mapping) -> Text {
   if mapping.name == "" { "[anonymous]" } else { printf.replace_control_chars(mapping.name) }
+}
+
+pub fn comparison(measured: Measurement, machine: Machine) -> Text {
+  state_bytes = measured.peak_pages * measured.page_size
+  full = advice.best_full(machine, state_bytes)
+  incremental = advice.best_incremental(machine, state_bytes, measured.curve)
+  var text = "{plan_table([full, incremental])}\n\n{recommendation(full, incremental)}"
+  if incremental.interval > measured.curve.span() {
+    interval = units.length(incremental.interval)
+    text += "\nThe change over {interval} is extrapolated. Watch for longer to measure it."
+  }
+
+  text
+}
+
+const hopeless =
+  "Almost no work would get done between failures. The disk is too slow for this state."
+
+fn recommendation(full: Plan, incremental: Plan) -> Text {
+  chosen = advice.choose(full, incremental)
+  if chosen.is_hopeless() { return hopeless }
+  interval = units.length(chosen.interval)
+  match chosen.style {
+    :full => """
+      Recommended: save everything every {interval}.
+      Saving only the changes wouldn't win back even {units.length(advice.worthwhile_saving)} a week.
+      """
+    :incremental => """
+      Recommended: save only the changes every {interval}, and everything once in {advice.full_every} saves.
+      That wins back {units.length(full.lost_per_week - incremental.lost_per_week)} a week.
+      """
+  }
+}
+
+// This needs no markers.
+pub fn full_only(state_bytes: Int, machine: Machine?) -> Text {
+  size = "The state, which a full checkpoint saves, is now {units.size(state_bytes)}."
+  full = advice.best_full(machine else return size, state_bytes)
+  warning = if full.is_hopeless() { "\n\n{hopeless}" } else { "" }
+  "{size}\n\n{plan_table([full])}{warning}"
+}
+
+fn plan_table(plans: [Plan]) -> Text {
+  var rows: List<List<Text>> = [["Style", "Best interval", "Each save", "On disk", "Lost per week"]]
+  for plan in plans {
+    rows.push([
+      plan.style.name,
+      units.length(plan.interval),
+      units.size(plan.bytes_per_save),
+      units.size(plan.disk_bytes),
+      units.length(plan.lost_per_week),
+    ])
+  }
+
+  unicode.format_table(rows, [:left, :right, :right, :right, :right]).trim_end()
 }
 
 // Says why the numbers may be off.

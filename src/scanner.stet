@@ -30,3 +30,9 @@ pub fn scan_pages(target: Target, layout: [Mapping]) -> Scan {
   target.read_pagemap(0, edit entries[..1])
   found
 }
+
+// Returns how much a full checkpoint would save now. It leaves the markers alone.
+pub fn state_bytes(target: Target) -> Int {
+  found = scan_pages(target, mappings.parse(target.read_smaps()))
+  found.count(mark => mark is not :absent) * Kernel.page_size()
+}

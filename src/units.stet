@@ -1,5 +1,25 @@
-// Amounts as people read them.
+// Amounts as people read and write them.
 import printf
+import settings
+
+pub data Speed { bytes_per_second: Int } where bytes_per_second > 0
+
+pub Speed is FromText {
+  misfit = "takes bytes per second, such as 500MB"
+
+  fn read(text: Str) -> Speed? {
+    amount = text.trim_suffix("/s")
+    if amount.ends_with("b") { return none }  // 10Gb/s means bits, and would be read as bytes.
+    bytes_per_second = try settings.SizeBase.decimal.parse_size(amount)
+    if bytes_per_second > 0 { Speed { bytes_per_second } } else { none }
+  }
+}
+
+pub Speed is Shown {
+  fn text(self) -> Text { "{@bytes_per_second}/s" }
+}
+
+expect Speed.read("1.5GB/s") == Speed { bytes_per_second: 1_500_000_000 }
 
 pub fn size(bytes: Int) -> Text { printf.format_size(bytes, :binary) }
 pub fn percent(share: F64) -> Text { "{(share * 100.0).to_fixed(1)}%" }
