@@ -1,6 +1,6 @@
 // Chooses a checkpoint interval and style. It assumes that failures come at random, that the
 // simulation waits while it saves, and that the disk reads as fast as it writes.
-import ./curve { Curve }
+import ./curve { Curve, Outlook }
 
 pub const week = 168h
 
@@ -84,9 +84,14 @@ pub fn best_full(machine: Machine, state_bytes: Int) -> Plan {
   })
 }
 
-pub fn best_incremental(machine: Machine, state_bytes: Int, change: Curve) -> Plan {
+pub fn best_incremental(
+  machine: Machine,
+  state_bytes: Int,
+  change: Curve,
+  outlook: Outlook = :keeps_growing,
+) -> Plan {
   best(interval => {
-    share = change.share_over(interval)
+    share = change.share_over(interval, outlook)
     bytes_per_save = (F64(state_bytes) * share).ceil().to_int() else panic("a share is at most 1")
     chain_bytes = bytes_per_save * (full_every - 1)
     disk_bytes = state_bytes + chain_bytes

@@ -52,13 +52,21 @@ pub fn Curve.sample_length(self) -> Duration {
 // The longest interval whose change was measured.
 pub fn Curve.span(self) -> Duration { @sample_length() * @samples() }
 
+// What to assume about intervals that are longer than the watch was.
+pub type Outlook = keeps_growing | levels_off
+
 // Estimates the share of the state that changes in an interval of any length.
-pub fn Curve.share_over(self, interval: Duration) -> F64 {
+pub fn Curve.share_over(self, interval: Duration, outlook: Outlook = :keeps_growing) -> F64 {
   samples = interval.float_seconds() / @sample_length().float_seconds()
 
   // All of a sample's writes may have come in its first instant, so no less is assumed.
   if samples <= 1.0 { return @share_of(1) }
-  if interval >= @span() { return @extrapolate(samples) }
+  if interval >= @span() {
+    return match outlook {
+      :keeps_growing => @extrapolate(samples)
+      :levels_off => @share_of(@samples())
+    }
+  }
 
   below = interval / @sample_length()
   @share_of(below) + (samples - F64(below)) * (@share_of(below + 1) - @share_of(below))

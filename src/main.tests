@@ -149,6 +149,13 @@ test "recommends saving everything when the change keeps spreading" {
   expect Stdout.out.contains("Recommended: save everything every 4 h.")
 }
 
+test "says when the style rests on extrapolating a single burst" {
+  Kernel.steps = ["..........", "ww........", "w.........", "w........."]
+  expect run("watch 42 --for 30s {slow_disk}") == 0
+  expect Stdout.out.contains("Recommended: save everything")
+  expect Stdout.out.contains("That matters: if the change levels off")
+}
+
 test "recommends nothing if no plan would get work done" {
   Kernel.steps = simulation
   expect run("watch 42 --for 40s --disk-speed 1kB --failure-every 1m") == 0

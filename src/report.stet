@@ -74,6 +74,13 @@ pub fn comparison(measured: Measurement, machine: Machine) -> Text {
     text += "\nThe change over {interval} is extrapolated. Watch for longer to measure it."
   }
 
+  // In a short watch, one burst of writes can look like steady growth, and decide the style.
+  hopeful = advice.best_incremental(machine, state_bytes, measured.curve, :levels_off)
+  if advice.choose(full, hopeful).style != advice.choose(full, incremental).style {
+    saving = units.length(full.lost_per_week - hopeful.lost_per_week)
+    text += "\nThat matters: if the change levels off, saving only it would win back {saving} a week."
+  }
+
   text
 }
 
