@@ -7,6 +7,7 @@
 #include <stdlib.h>
 #include <string.h>
 #include <sys/file.h>
+#include <sys/ioctl.h>
 #include <sys/mman.h>
 #include <unistd.h>
 #include "stet.h"
@@ -87,6 +88,29 @@ static StetOutcome kernel_Target_read_smaps(Target *self, StetOutcome ok(Bytes r
   free(text);
   close(smaps);
   return count < 0 ? fail_with_errno(code) : ok(result);
+}
+
+// The PAGEMAP_SCAN request, which older headers don't have.
+struct scan_request {
+  uint64_t size, flags, start, end, walk_end, vec, vec_len, max_pages;
+  uint64_t category_inverted, category_mask, category_anyof_mask, return_mask;
+};
+struct scan_region { uint64_t start, end, categories; };
+enum { IS_PRESENT = 1 << 3, IS_SWAPPED = 1 << 4 };
+
+static int64_t kernel_Target_skip_unused(Target *self, int64_t first, int64_t end) {
+  int64_t page_size = kernel_page_size();
+  struct scan_region found;
+  struct scan_request request = {
+    .size = sizeof request, .start = first * page_size, .end = end * page_size,
+    .vec = (uintptr_t)&found, .vec_len = 1, .max_pages = 1,
+    .category_anyof_mask = IS_PRESENT | IS_SWAPPED, .return_mask = IS_PRESENT | IS_SWAPPED,
+  };
+
+  // If the kernel can't say, nothing is skipped, and the read that follows reports any real fault.
+  int count = ioctl(self->pagemap, _IOWR('f', 16, struct scan_request), &request);
+  if (count < 0) return first;
+  return count == 0 ? end : (int64_t)found.start / page_size;
 }
 
 static StetOutcome kernel_Target_read_pagemap(Target *self, int64_t first_page, U64List entries,

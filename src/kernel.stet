@@ -24,6 +24,11 @@ pub port Kernel {
   Target.open_self() -> Target fails Problem
   Target.read_smaps(self) readonly -> List<u8> fails Problem
 
+  // Returns a page before which none is in RAM or in swap. Before Linux 6.7 that's just `first`.
+  Target.skip_unused(self, first: Size, end: Size) readonly -> Size
+    require first <= end
+    guarded claim first <= result <= end
+
   // Fills all of `entries`, with one for each page.
   Target.read_pagemap(self, first_page: Size, edit entries: [u64]) fails Problem
   Target.clear_markers(edit self) fails Problem

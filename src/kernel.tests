@@ -52,6 +52,8 @@ pub FakeKernel is Kernel {
     concat(["1000000-10000000 rw-s 0 00:00 0 [heap]\nRss: 4 kB\nVmFlags: rd wr sh\n", @extra_smaps])
   }
 
+  fn skip_unused(self, _target: Target, first: Size, _end: Size) -> Size { first }
+
   fn read_pagemap(self, _target: Target, first_page: Size, edit entries: [u64]) fails Problem {
     if @has_ended and @is_simulation_open { fail Problem.missing }
     for at in 0..entries.size {

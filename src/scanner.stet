@@ -12,7 +12,7 @@ pub fn scan_pages(target: Target, layout: [Mapping]) -> Scan {
   for mapping in layout {
     if mapping.is_empty { continue }
     end = mapping.end / page_size
-    var first = mapping.start / page_size
+    var first = target.skip_unused(mapping.start / page_size, end)
     while first < end {
       count = min(entries_per_read, end - first)
       target.read_pagemap(first, edit entries[..count])
@@ -21,7 +21,7 @@ pub fn scan_pages(target: Target, layout: [Mapping]) -> Scan {
         if mark is not :absent { found.set(first + at, mark) }
       }
 
-      first += count
+      first = target.skip_unused(first + count, end)
     }
   }
 

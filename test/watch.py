@@ -74,6 +74,13 @@ def finds_each_array():
     assert abs(whole - constant - 4) < 0.15, (whole, constant)
 
 
+def skips_reserved_address_space():
+    with workload(reserved_gib=32 << 10) as process:
+        report = report_of(start_watch(process, "--every 1s --for 2s"))
+    assert "in 2 samples" in report
+    assert 88 <= float(re.search(r"at most (\S+) MiB", report)[1]) < 93  # Huge pages may add a little.
+
+
 def stops_when_the_program_does():
     for end in [lambda process: process.stdin.close(), lambda process: process.stdin.write(b"x")]:
         with workload() as process:
@@ -102,6 +109,7 @@ def warns_of_samples_that_are_too_short():
 subprocess.run(["cc", "-O2", "-o", "workload", SUPPORT / "workload.c"], check=True)
 find_markers()
 finds_each_array()
+skips_reserved_address_space()
 stops_when_the_program_does()
 refuses_a_second_run_and_reports_at_ctrl_c()
 warns_of_samples_that_are_too_short()
