@@ -4,6 +4,7 @@ import contextlib
 import os
 import pathlib
 import re
+import shutil
 import signal
 import subprocess
 import sys
@@ -106,6 +107,17 @@ def warns_of_samples_that_are_too_short():
         assert "Raise --every" in report_of(start_watch(process, "--every 1ms --for 2s"))
 
 
+def reads_no_contents_and_sends_no_signal():
+    if not shutil.which("strace"):
+        pathlib.Path(os.environ["SKIP_FILE"]).write_text("checking the system calls needs strace")
+        return
+    with workload() as process:
+        subprocess.run(["strace", "-f", "-y", "-o", "calls", *command(process, "--every 100ms --for 300ms")], check=True)
+    calls = pathlib.Path("calls").read_text()
+    assert set(re.findall(rf"</proc/{process.pid}/([^>]+)>", calls)) == {"smaps", "pagemap", "clear_refs"}
+    assert not re.search(r"\b(ptrace|process_\w+|pidfd_\w+|\w*kill|\w*sigqueueinfo)\(", calls)
+
+
 subprocess.run(["cc", "-O2", "-o", "workload", SUPPORT / "workload.c"], check=True)
 find_markers()
 finds_each_array()
@@ -113,3 +125,4 @@ skips_reserved_address_space()
 stops_when_the_program_does()
 refuses_a_second_run_and_reports_at_ctrl_c()
 warns_of_samples_that_are_too_short()
+reads_no_contents_and_sends_no_signal()
