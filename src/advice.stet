@@ -124,6 +124,10 @@ fn Machine.loss(self, interval: Duration, saved_bytes: F64, restored_bytes: F64)
 }
 
 pub fn choose(full: Plan, incremental: Plan) -> Plan {
+  claim result == full or result == incremental
+  claim result == full or result.lost_per_week < full.lost_per_week
+  claim result.lost_per_week - incremental.lost_per_week < 1h
+
   if full.lost_per_week - incremental.lost_per_week >= worthwhile_saving {
     incremental
   } else {

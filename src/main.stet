@@ -49,6 +49,9 @@ fn Options.machine(self) -> Machine? {
   }
 }
 
+// Change is only measured after the self-test has passed.
+claim before watch.measure(_, _, _) { last self_test.find_fault returned none }
+
 const exit_failed: u8 = 1
 const exit_no_markers: u8 = 3
 
@@ -67,6 +70,8 @@ fn print_fault(fault: self_test.Fault) {
 }
 
 fn run_watch(pid: Pid, options: Options) -> u8 {
+  claim if succeeds and result == 0 { self_test.find_fault returned none }
+
   if self_test.find_fault() is some(fault) {
     print_fault(fault)
     Console.print("So no estimate of change is made.")

@@ -10,6 +10,13 @@ pub const swapped: u64 = 1 << 62
 pub const present: u64 = 1 << 63
 
 pub fn mark_of(entry: u64, mapping: Mapping) -> Mark {
+  // A page is only called clean if its marker is clear, and would have shown a write.
+  claim if result is :clean {
+    (entry & soft_dirty) == 0
+      and not mapping.is_hugetlb
+      and (not mapping.is_shared or (entry & exclusive) != 0)
+  }
+
   // A guard page claims to be swapped, but has no contents.
   if (entry & (present | swapped)) == 0 or (entry & guard_page) != 0 { return :absent }
 
