@@ -14,23 +14,92 @@ pub type History { pub readonly samples: u32 = 0, blocks: Map<Int, Block> = Map(
 
 // The markers in the baseline are ignored, since nobody knows when they were last cleared.
 pub fn History.new(baseline: Scan) -> History {
+  claim result.samples == 0
+  claim every number: Size {
+    (result.page(number) is none) == (baseline.mark(number) is :absent)
+  }
+
+  claim every number: Size { not is_changed_since(result.page(number), 1) }
+
   var history = History {}
   history.record(baseline)
   history
 }
 
 pub fn History.add(edit self, scan: Scan) {
+  claim @samples == old @samples + 1
+  claim every number: Size { (@page(number) is none) == (scan.mark(number) is :absent) }
+
+  // Each interval's pages are the union of those that it had and those that changed in this sample,
+  // less any that have gone. A new page has changed, whatever its mark.
+  claim every number: Size {
+    every first in 1..=Int(@samples) {
+      is_changed_since(@page(number), first)
+        == (scan.mark(number) is not :absent
+          and (is_changed_since((old self).page(number), first)
+            or scan.mark(number) is :written | :untracked
+            or (old self).page(number) is none))
+    }
+  }
+
   @samples += 1
   @record(scan)
 }
 
 fn History.record(edit self, scan: Scan) {
+  claim every key: Int { @blocks.has(key) == scan.blocks.has(key) }
+  claim every key, marks in scan.blocks {
+    block_follows((old @blocks).get(key), @blocks[key], marks, @samples)
+  }
+
   sample = @samples
   @blocks.retain((number, _) => scan.blocks.has(number))
   for number, marks in scan.blocks {
-    edit block = @blocks.get_or_insert_by(number, empty_block)
-    for slot in 0..block_size { block[slot] = after_sample(block[slot], marks[slot], sample) }
+    invariant every key: Int {
+      if not scan.blocks.has(key) {
+        not @blocks.has(key)
+      } else if _rest.has(key) {
+        @blocks.get(key) == (old @blocks).get(key)
+      } else {
+        @blocks.has(key)
+          and block_follows((old @blocks).get(key), @blocks[key], scan.blocks[key], sample)
+      }
+    }
+
+    update_block(edit @blocks.get_or_insert_by(number, empty_block), marks, sample)
   }
+}
+
+fn update_block(edit block: Block, marks: [Mark; block_size], sample: u32) {
+  claim every slot in 0..block_size { follows((old block)[slot], block[slot], marks[slot], sample) }
+
+  for slot in 0..block_size { block[slot] = after_sample(block[slot], marks[slot], sample) }
+}
+
+spec fn block_follows(
+  before: Block?,
+  after: Block,
+  marks: [Mark; block_size],
+  sample: u32,
+) -> Bool {
+  every slot in 0..block_size {
+    follows(
+      if before is some(block) { block[slot] } else { none },
+      after[slot],
+      marks[slot],
+      sample,
+    )
+  }
+}
+
+spec fn follows(before: Page?, after: Page?, mark: Mark, sample: u32) -> Bool {
+  page = after else return mark is :absent
+  if mark is :clean and sample > 0 and before is some(earlier) { return page == earlier }
+  mark is not :absent and page.last_change == sample
+}
+
+spec fn is_changed_since(held: Page?, first: Int) -> Bool {
+  held is some(page) and page.last_change >= first
 }
 
 fn empty_block() -> Block { [none; block_size] }
@@ -49,15 +118,63 @@ pub fn History.page(self, number: Size) -> Page? {
 
 // Item s is the number of pages that changed in sample s or later. Item 0 counts every page.
 pub fn History.changed_since(self) -> List<Int> {
-  var counts = List.filled(Int(@samples) + 1, 0)
-  for _, block in @blocks {
-    for slot in block {
-      if slot is some(page) { counts[page.last_change] += 1 }
-    }
+  // Each page counts once, however often it was written.
+  claim result.size == @samples + 1
+  claim every first in 0..result.size {
+    result[first]
+      == @blocks.values().sum(block => block.count(held => is_changed_since(held, first)))
   }
 
-  for sample in reverse 0..Int(@samples) { counts[sample] += counts[sample + 1] }
+  var counts = @count_by_last_change()
+  spec separate = counts
+  for sample in reverse 0..Int(@samples) {
+    invariant counts.size == separate.size
+    invariant every at in 0..counts.size {
+      counts[at] == if at < sample { separate[at] } else { separate[at..].sum() }
+    }
+
+    counts[sample] += counts[sample + 1]
+  }
+
   counts
+}
+
+fn History.count_by_last_change(self) -> List<Int> {
+  claim result.size == @samples + 1
+  claim every first in 0..result.size {
+    result[first..].sum()
+      == @blocks.values().sum(block => block.count(held => is_changed_since(held, first)))
+  }
+
+  var counts = List.filled(Int(@samples) + 1, 0)
+  for _, block in @blocks {
+    invariant counts.size == @samples + 1
+    invariant every first in 0..counts.size {
+      counts[first..].sum() + _rest.entry_list()
+          .sum(other => other.value.count(held => is_changed_since(held, first)))
+        == @blocks.values().sum(other => other.count(held => is_changed_since(held, first)))
+    }
+
+    tally(edit counts, block)
+  }
+
+  counts
+}
+
+fn tally(edit counts: [Int], block: Block) {
+  claim every first in 0..counts.size {
+    counts[first..].sum()
+      == (old counts)[first..].sum() + block.count(held => is_changed_since(held, first))
+  }
+
+  for at, slot in block {
+    invariant every first in 0..counts.size {
+      counts[first..].sum()
+        == (old counts)[first..].sum() + block[..at].count(held => is_changed_since(held, first))
+    }
+
+    if slot is some(page) { counts[page.last_change] += 1 }
+  }
 }
 
 // Visits the pages in the order of their addresses.
