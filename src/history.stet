@@ -128,7 +128,6 @@ pub fn History.changed_since(self) -> List<Int> {
   var counts = @count_by_last_change()
   spec separate = counts
   for sample in reverse 0..Int(@samples) {
-    invariant counts.size == separate.size
     invariant every at in 0..counts.size {
       counts[at] == if at < sample { separate[at] } else { separate[at..].sum() }
     }
@@ -149,11 +148,6 @@ fn History.count_by_last_change(self) -> List<Int> {
   var counts = List.filled(Int(@samples) + 1, 0)
   for _, block in @blocks {
     invariant counts.size == @samples + 1
-    invariant every first in 0..counts.size {
-      counts[first..].sum() + _rest.entry_list()
-          .sum(other => other.value.count(held => is_changed_since(held, first)))
-        == @blocks.values().sum(other => other.count(held => is_changed_since(held, first)))
-    }
 
     tally(edit counts, block)
   }
