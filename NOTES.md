@@ -13,3 +13,13 @@
 5. Memory whose markers are known to miss writes is never called stable.
 6. I'm never told to save only the changes when full checkpoints would lose less time.
 7. My simulation is never stopped or signaled, and no other program is measured in its place.
+
+## Other rules
+- A page is constantly rewritten if it changed in at least nine samples out of ten, and stable if it changed in none. Regions describe the pages that were there at the last sample.
+- Hugetlb pages, and shared pages that another process has mapped, count as changed in every sample. The report gives their size.
+- The tool rests for at least as long as a sample took to read, so samples may be longer than `--every`. Intervals are labeled by the samples' median length.
+- A watch that's cut short, by Ctrl-C, SIGTERM or the process's exit or exec, reports its whole samples and exits with 0. With none, it exits with 1.
+- Plans are for the largest state that was seen, and use round intervals from 1 s to 7 days.
+- Beyond the length of the watch, change is taken to keep growing as it did between half that length and all of it. The report says so if the recommended style depends on that.
+- No plan is recommended if it would lose over 99% of the time.
+- A disk speed is in bytes. One that ends in a lower-case b, such as 10Gb, is refused.
