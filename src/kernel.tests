@@ -49,7 +49,7 @@ pub FakeKernel is Kernel {
     if @has_ended { return [] }
     picture = @steps.remove(0)
     @heap = List.filled_by(picture.size, at => entry_after(@heap.get(at) else 0, picture[at]))
-    concat(["1000000-10000000 rw-s 0 00:00 0 [heap]\nRss: 4 kB\nVmFlags: rd wr sh\n", @extra_smaps])
+    concat(["1000000-40000000 rw-s 0 00:00 0 [heap]\nRss: 4 kB\nVmFlags: rd wr sh\n", @extra_smaps])
   }
 
   fn skip_unused(self, _target: Target, first: Size, _end: Size) -> Size { first }

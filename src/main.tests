@@ -100,7 +100,7 @@ test "says when the numbers may mislead" {
   (step, smaps, note) = each(
     ("..", "", "Nothing changed at all"),
     ("?.", "", "1.0 MiB is shared or hugetlb"),
-    ("w.", "20000000-20100000 rw-s 0 0:0 0 /dev/gpu\nVmFlags: wr io", "The process uses /dev/gpu"),
+    ("w.", "50000000-50100000 rw-s 0 0:0 0 /dev/gpu\nVmFlags: wr io", "The process uses /dev/gpu"),
   )
 
   Kernel.steps = ["..", step]
@@ -175,4 +175,98 @@ test "broken markers still allow a plan for full checkpoints" {
     full             4 h   10.0 MiB  10.0 MiB         13.3 h
 
     """
+}
+
+// Watches for all of the steps, a second apart, and returns the report. The first is the baseline.
+fn report_on(steps: List<Text>, machine: Str = "--disk-speed 2MB --failure-every 1d") -> Text {
+  Kernel.steps = steps
+  expect run("watch 42 --every 1s --for {steps.size - 1}s {machine}") == 0
+  Stdout.out.utf8_lossy()
+}
+
+// Returns the cells of each row of the table whose first column has this title.
+fn rows_of(text: Str, title: Str) -> List<List<Text>> {
+  section = text.split_text("\n\n").first_where(part => part.starts_with(title))
+    else panic("the report has that table")
+  section.lines()[1..].map(line => {
+    line.split_text("  ").filter(cell => not cell.is_blank()).map(cell => "{cell.trim()}")
+  })
+}
+
+// A printed size is returned in MiB, and a printed time in seconds.
+fn amount(cell: Str) -> F64 {
+  (number, some(unit)) = cell.cut(' ') else panic("an amount has a unit")
+  (number.to_float() else panic("an amount has a number")) * scale_of(unit)
+}
+
+fn scale_of(unit: Str) -> F64 {
+  match unit {
+    "B" => 1.0 / 1024.0 / 1024.0
+    "KiB" => 1.0 / 1024.0
+    "MiB" | "s" => 1.0
+    "min" => 60.0
+    "h" => 3600.0
+    else => panic("no test prints this unit")
+  }
+}
+
+fn each_save(text: Str) -> F64 { amount(rows_of(text, "Style")[1][2]) }
+
+// Sizes are in MiB. Each sample writes the next `swept` of the tables, and all of the scratch,
+// which is gone at the multiples of `period`.
+fn with_scratch(
+  tables: Int,
+  scratch: Int,
+  period: Int,
+  samples: Int,
+  swept: Int = 0,
+) -> List<Text> {
+  List.filled_by(samples + 1, sample => {
+    sweep(tables, swept, sample) + "w".repeat(if sample % period == 0 { 0 } else { scratch })
+  })
+}
+
+fn sweep(pages: Int, per_sample: Int, sample: Int) -> Text {
+  (".".repeat(max(sample - 1, 0) * per_sample) + "w".repeat(per_sample)).pad_end(pages, '.')
+}
+
+test "scratch that's gone at the last sample still has to be saved" {
+  text = report_on(with_scratch(tables: 256, scratch: 256, period: 4, samples: 32))
+  changes = rows_of(text, "Between saves")
+  expect changes[0][..2] == ["1 s", "192.0 MiB"] and changes[5][..2] == ["32 s", "0 B"]
+  expect rows_of(text, "Style")[0] == ["full", "2 h", "512.0 MiB", "512.0 MiB", "13.4 h"]
+  expect 192.0 <= each_save(text) <= 256.0
+  expect text.contains("Recommended: save only the changes")
+}
+
+test "scratch that's there at the last sample isn't taken to spread" {
+  text = report_on(with_scratch(tables: 256, scratch: 256, period: 4, samples: each(29, 30, 31)))
+  expect rows_of(text, "Between saves")[5][1] == "256.0 MiB"
+  expect each_save(text) == 256.0
+  expect text.contains("save only the changes every 1.5 h") and text.contains("wins back 1.1 h")
+}
+
+test "a state that's nearly all scratch is saved in full" {
+  text = report_on(with_scratch(tables: 8, scratch: 504, period: 8, samples: 32))
+  expect 441.0 <= each_save(text) <= 504.0
+  expect text.contains("Recommended: save everything every 2 h.")
+}
+
+test "scratch doesn't hide a sweep through the tables" {
+  steps = with_scratch(tables: 256, scratch: 256, period: 4, samples: each(31, 32), swept: 2)
+  expect report_on(steps).contains("Recommended: save everything every 2 h.")
+}
+
+test "an array that's never freed is all that each save writes" {
+  text = report_on(List.filled(33, ".".repeat(256) + "w".repeat(64)))
+  expect each_save(text) == 64.0
+  expect text.contains("save only the changes every 45 min") and text.contains("wins back 4.5 h")
+}
+
+test "an array that's freed as the run winds up still has to be saved" {
+  var steps = List.filled(32, ".".repeat(256) + "w".repeat(64))
+  steps.push(".".repeat(256))
+  text = report_on(steps)
+  expect rows_of(text, "Between saves")[0][1] == "62.0 MiB"
+  expect 62.0 <= each_save(text) <= 64.0
 }
