@@ -1,4 +1,5 @@
 // These tests run the real main against a fake kernel.
+import sim
 import sockets { FakeSignals }
 import system { FakeEnv, FakeLog, FakeStdout }
 import unix { FakeStderr }
@@ -269,4 +270,48 @@ test "an array that's freed as the run winds up still has to be saved" {
   text = report_on(steps)
   expect rows_of(text, "Between saves")[0][1] == "62.0 MiB"
   expect 62.0 <= each_save(text) <= 64.0
+}
+
+table Touch | letter: Str {
+  written   | "w"
+  left      | "."
+  freed     | " "
+}
+
+type Step = [Touch; 6]
+type Run = List<Step> where 2 <= it.size <= 40
+type Cycle = List<Step> where 1 <= it.size <= 8
+
+fn picture_of(step: Step) -> Text { step.map(touch => touch.letter).join("") }
+
+// Their best intervals run from a second to hours, so some are inside a watch and some beyond it.
+const machines: List<Text> = [
+  "--disk-speed 1GB --failure-every 2s",
+  "--disk-speed 100MB --failure-every 20s",
+  "--disk-speed 10MB --failure-every 2m",
+  "--disk-speed 10MB --failure-every 1h",
+  "--disk-speed 20kB --failure-every 2d",
+]
+
+test "a save is never less than what changed in a shorter time" (steps: Run) {
+  text = report_on(steps.map(picture_of), each(machines))
+  interval = amount(rows_of(text, "Style")[1][1])
+  for row in rows_of(text, "Between saves") {
+    if amount(row[0]) <= interval { expect each_save(text) >= amount(row[1]) }
+  }
+}
+
+test "a cycle never needs more saved than was seen to change" (cycle: Cycle, stop: u8) {
+  samples = 4 * cycle.size + Int(stop) % (2 * cycle.size)
+  steps = List.filled_by(samples + 1, sample => "......" + picture_of(cycle[sample % cycle.size]))
+  text = report_on(steps, each(machines))
+  expect rows_of(text, "Between saves").any(row => each_save(text) <= amount(row[3]))
+}
+
+test "a sweep goes on at its own speed, whatever comes and goes beside it" (scratch: Run) {
+  sim.set_max_delay(0s)  // A page in each sample is then exactly 1 MiB a second.
+  steps = List.filled_by(scratch.size, at => sweep(200, 1, at) + picture_of(scratch[at]).repeat(9))
+  text = report_on(steps, each(machines))
+  interval = amount(rows_of(text, "Style")[1][1])
+  expect each_save(text) >= min(interval, 200.0)
 }
