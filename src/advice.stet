@@ -86,13 +86,14 @@ pub fn best_full(machine: Machine, state_bytes: Int) -> Plan {
 
 pub fn best_incremental(
   machine: Machine,
-  state_bytes: Int,
   change: Curve,
+  page_size: Int,
   outlook: Outlook = :keeps_growing,
 ) -> Plan {
+  state_bytes = change.peak_pages * page_size
   best(interval => {
-    share = change.share_over(interval, outlook)
-    bytes_per_save = (F64(state_bytes) * share).ceil().to_int() else panic("a share is at most 1")
+    bytes = change.pages_over(interval, outlook) * F64(page_size)
+    bytes_per_save = bytes.ceil().to_int() else panic("no more than the state can change")
     chain_bytes = bytes_per_save * (full_every - 1)
     disk_bytes = state_bytes + chain_bytes
     lost_per_week = machine.loss(

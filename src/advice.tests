@@ -18,7 +18,7 @@ test "the full interval is close to Young's rule" {
 test "saving the changes wins when little changes" {
   change = curve_of(["..........", "w.........", "w........."], 10s)
   full = best_full(cluster, 100 * gigabyte)
-  chosen = choose(full, best_incremental(cluster, 100 * gigabyte, change))
+  chosen = choose(full, best_incremental(cluster, change, page_size: 10 * gigabyte))
   expect chosen.style is :incremental and chosen.interval < full.interval
   expect chosen.bytes_per_save == 10 * gigabyte and chosen.disk_bytes == 290 * gigabyte
 }
@@ -27,7 +27,8 @@ test "full checkpoints win if all changes, if all will in time, or if they're ch
   (second_sample, bytes) =
     each(("wwww", 100 * gigabyte), (".w..", 100 * gigabyte), ("w...", 1_000_000))
   change = curve_of(["....", "w...", second_sample], 10s)
-  expect choose(best_full(cluster, bytes), best_incremental(cluster, bytes, change)).style is :full
+  incremental = best_incremental(cluster, change, page_size: bytes / 4)
+  expect choose(best_full(cluster, bytes), incremental).style is :full
 }
 
 test "extreme machines still get a plan" {
@@ -39,7 +40,8 @@ test "extreme machines still get a plan" {
 
   bytes = each(0, 1 << 46)
   expect 0s <= best_full(machine, bytes).lost_per_week <= week
-  expect 0s <= best_incremental(machine, bytes, curve_of(["..", "w."], 1us)).lost_per_week <= week
+  change = curve_of(["..", "w."], 1us)
+  expect 0s <= best_incremental(machine, change, page_size: bytes / 2).lost_per_week <= week
 }
 
 // Plays out random failures one by one, with no formula, and returns the share of the time lost.
@@ -66,7 +68,7 @@ test "the predicted loss matches runs with random failures" {
   bytes = 100 * gigabyte
   change = curve_of(["..........", "w.........", "w........."], 10s)
   (plan, cycle) =
-    each((best_full(cluster, bytes), 1), (best_incremental(cluster, bytes, change), 20))
+    each((best_full(cluster, bytes), 1), (best_incremental(cluster, change, bytes / 10), 20))
   predicted = plan.lost_per_week.float_seconds() / week.float_seconds()
   expect 0.97 < predicted / played_loss(plan, bytes, cycle) < 1.03
 }

@@ -1,4 +1,4 @@
-// How the share of the state that changes grows with the time between two saves.
+// How the part of the state that changes grows with the time between two saves.
 
 // Totals over every run of a given number of consecutive samples. The runs overlap. Each counts the
 // pages that were there at its end, as a checkpoint taken then would.
@@ -13,6 +13,7 @@ pub fn Windows.share(self) -> F64 {
 pub type Curve {
   by_length: List<Windows> = [],        // Item 0 is for runs of one sample.
   sample_lengths: List<Duration> = [],  // from shortest to longest
+  pub readonly peak_pages: Int = 0,
 }
 
 pub fn Curve.new() -> Curve { Curve {} }
@@ -23,6 +24,7 @@ pub fn Curve.add(edit self, changed_since: [Int], length: Duration) {
   require changed_since.size == @samples() + 2, length > 0s
 
   @sample_lengths.insert(@sample_lengths.partition_point(other => other <= length), length)
+  @peak_pages = max(@peak_pages, changed_since[0])
   @by_length.push(Windows {})
   latest = @samples()
   for at in 0..latest {
@@ -55,21 +57,21 @@ pub fn Curve.span(self) -> Duration { @sample_length() * @samples() }
 // What to assume about intervals that are longer than the watch was.
 pub type Outlook = keeps_growing | levels_off
 
-// Estimates the share of the state that changes in an interval of any length.
-pub fn Curve.share_over(self, interval: Duration, outlook: Outlook = :keeps_growing) -> F64 {
+// Estimates how many pages of the largest state change in an interval of any length.
+pub fn Curve.pages_over(self, interval: Duration, outlook: Outlook = :keeps_growing) -> F64 {
   samples = interval.float_seconds() / @sample_length().float_seconds()
 
   // All of a sample's writes may have come in its first instant, so no less is assumed.
-  if samples <= 1.0 { return @share_of(1) }
+  if samples <= 1.0 { return @pages_in(1) }
   if interval >= @span() {
     return match outlook {
       :keeps_growing => @extrapolate(samples)
-      :levels_off => @share_of(@samples())
+      :levels_off => @pages_in(@samples())
     }
   }
 
   below = interval / @sample_length()
-  @share_of(below) + (samples - F64(below)) * (@share_of(below + 1) - @share_of(below))
+  @pages_in(below) + (samples - F64(below)) * (@pages_in(below + 1) - @pages_in(below))
 }
 
 // Goes on at the rate of the curve's second half. Real change tends to level off, as the same pages
@@ -77,10 +79,10 @@ pub fn Curve.share_over(self, interval: Duration, outlook: Outlook = :keeps_grow
 fn Curve.extrapolate(self, samples: F64) -> F64 {
   all = @samples()
   half = all / 2
-  slope = max(@share_of(all) - @share_of(half), 0.0) / F64(all - half)
-  min(@share_of(all) + slope * (samples - F64(all)), 1.0)
+  slope = max(@pages_in(all) - @pages_in(half), 0.0) / F64(all - half)
+  min(@pages_in(all) + slope * (samples - F64(all)), F64(@peak_pages))
 }
 
-fn Curve.share_of(self, samples: Int) -> F64 {
-  if samples == 0 { 0.0 } else { @windows(samples).share() }
+fn Curve.pages_in(self, samples: Int) -> F64 {
+  if samples == 0 { 0.0 } else { @windows(samples).share() * F64(@peak_pages) }
 }

@@ -9,25 +9,25 @@ test "every run of samples is counted" {
 
 test "rewriting the same pages adds nothing, however long the interval" {
   curve = curve_of(["....", "w...", "w...", "w..."], 10s)
-  expect curve.share_over(each(1s, 10s, 25s, 30s, 100h)) == 0.25
+  expect curve.pages_over(each(1s, 10s, 25s, 30s, 100h)) == 1.0
 }
 
 test "a sweep through memory grows until it has covered everything" {
   curve = curve_of(["........", "w.......", ".w......", "..w.....", "...w...."], 10s)
-  expect [1s, 10s, 25s, 40s, 60s, 1h].map(interval => curve.share_over(interval))
-    == [0.125, 0.125, 0.3125, 0.5, 0.75, 1.0]
+  expect [1s, 10s, 25s, 40s, 60s, 1h].map(interval => curve.pages_over(interval))
+    == [1.0, 1.0, 2.5, 4.0, 6.0, 8.0]
 }
 
 test "one sample doesn't show that change levels off" {
-  expect curve_of(["....", "w..."], 10s).share_over(30s) == 0.75
+  expect curve_of(["....", "w..."], 10s).pages_over(30s) == 3.0
 }
 
 test "a falling curve isn't extrapolated downward" {
-  expect curve_of(["....", "ww  ", "....", "...."], 10s).share_over(1h) == 1.0
-  expect curve_of(["....", "w.ww", "w.  "], 10s).share_over(1h) == 0.5
+  expect curve_of(["....", "ww  ", "....", "...."], 10s).pages_over(1h) == 4.0
+  expect curve_of(["....", "w.ww", "w.  "], 10s).pages_over(1h) == 2.0
 }
 
-test "no state means no change" { expect curve_of(["", ""], 1s).share_over(1h) == 0.0 }
+test "no state means no change" { expect curve_of(["", ""], 1s).pages_over(1h) == 0.0 }
 
 test "one stalled sample doesn't stretch the others" {
   var curve = Curve()

@@ -10,7 +10,7 @@ import ./watch { Measurement }
 pub fn summary(pid: Int, measured: Measurement) -> Text {
   samples = measured.curve.samples().with_noun("sample", "samples")
   sample_length = units.length(measured.curve.sample_length())
-  state = units.size(measured.peak_pages * measured.page_size)
+  state = units.size(measured.curve.peak_pages * measured.page_size)
   """
     Watched process {pid} for {units.length(measured.elapsed)}, in {samples} of {sample_length}.
     Its state, which a full checkpoint saves, was at most {state}.
@@ -65,9 +65,9 @@ fn name_of(mapping: Mapping) -> Text {
 }
 
 pub fn comparison(measured: Measurement, machine: Machine) -> Text {
-  state_bytes = measured.peak_pages * measured.page_size
+  state_bytes = measured.curve.peak_pages * measured.page_size
   full = advice.best_full(machine, state_bytes)
-  incremental = advice.best_incremental(machine, state_bytes, measured.curve)
+  incremental = advice.best_incremental(machine, measured.curve, measured.page_size)
   var text = "{plan_table([full, incremental])}\n\n{recommendation(full, incremental)}"
   if incremental.interval > measured.curve.span() {
     interval = units.length(incremental.interval)
@@ -75,7 +75,7 @@ pub fn comparison(measured: Measurement, machine: Machine) -> Text {
   }
 
   // In a short watch, one burst of writes can look like steady growth, and decide the style.
-  hopeful = advice.best_incremental(machine, state_bytes, measured.curve, :levels_off)
+  hopeful = advice.best_incremental(machine, measured.curve, measured.page_size, :levels_off)
   if advice.choose(full, hopeful).style != advice.choose(full, incremental).style {
     saving = units.length(full.lost_per_week - hopeful.lost_per_week)
     text += "\nThat matters: if the change levels off, saving only it would win back {saving} a week."

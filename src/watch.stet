@@ -15,7 +15,6 @@ pub data Measurement {
   curve: Curve = Curve(),
   page_size: Int,
   layout: List<Mapping>,  // at the last sample
-  peak_pages: Int = 0,
   peak_untracked_pages: Int = 0,
   elapsed: Duration = 0s,
   blind_time: Duration = 0s,
@@ -77,10 +76,8 @@ fn take_sample(edit target: Target) -> Sample {
 
 fn Measurement.add(edit self, sample: Sample, length: Duration) {
   @history.add(sample.scan)
-  changed_since = @history.changed_since()
-  @curve.add(changed_since, length)
+  @curve.add(@history.changed_since(), length)
   @layout = sample.layout
-  @peak_pages = max(@peak_pages, changed_since[0])
   @peak_untracked_pages = max(@peak_untracked_pages, sample.scan.count(mark => mark is :untracked))
   @elapsed += length
   @blind_time += sample.cleared - sample.blind_from
