@@ -11,6 +11,8 @@
 8. A page is newly mapped if a checkpoint would have to hold it now, and didn't at the last sample. So reserved space counts once it's touched, and a private page of a file once it's modified.
 9. A freed page counts only in the intervals that end while it's there.
 10. If the self-test fails, I still get the state's size and a plan for full checkpoints, with a failing exit code.
+11. If my simulation repeats one cycle, and the watch covers four rounds or more, "Each save" is no more than the table's largest "At most", wherever the watch stops.
+12. Writes that spread steadily through memory that stays mapped are taken to keep spreading, whether or not scratch is there at the last sample.
 
 ## Other rules
 - A page is constantly rewritten if it changed in at least nine samples out of ten, and stable if it changed in none. Regions describe the pages that were there at the last sample.
@@ -18,6 +20,6 @@
 - The tool rests for at least as long as a sample took to read, so samples may be longer than `--every`. Intervals are labeled by the samples' median length.
 - A watch that's cut short, by Ctrl-C, SIGTERM or the process's exit or exec, reports its whole samples and exits with 0. With none, it exits with 1.
 - Plans are for the largest state that was seen, and use round intervals from 1 s to 7 days.
-- Beyond the length of the watch, change is taken to keep growing as it did between half that length and all of it. The report says so if the recommended style depends on that.
+- Beyond the length of the watch, a save is the most that changed in any stretch of it, and each further half watch adds what a stretch of half the watch missed, on average. A stretch misses the pages that it held unchanged, if they changed before or after it. It also misses the state's later growth, up to the amount that it missed from before. The report says so if the recommended style depends on what's added.
 - No plan is recommended if it would lose over 99% of the time.
 - A disk speed is in bytes. One that ends in a lower-case b, such as 10Gb, is refused.

@@ -90,7 +90,7 @@ pub fn best_incremental(
   page_size: Int,
   outlook: Outlook = :keeps_growing,
 ) -> Plan {
-  state_bytes = change.peak_pages * page_size
+  state_bytes = change.peak_pages() * page_size
   best(interval => {
     bytes = change.pages_over(interval, outlook) * F64(page_size)
     bytes_per_save = bytes.ceil().to_int() else panic("no more than the state can change")

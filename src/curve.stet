@@ -10,21 +10,35 @@ pub fn Windows.share(self) -> F64 {
   if @held == 0 { 0.0 } else { F64(@changed) / F64(@held) }
 }
 
+// How things stood at the end of one sample, in pages.
+data Totals {
+  changed: Int = 0,       // since the baseline, and still there
+  first_writes: Int = 0,  // so far, to pages that had been there since the baseline
+  peak: Int = 0,          // the largest state so far
+}
+
 pub type Curve {
   by_length: List<Windows> = [],        // Item 0 is for runs of one sample.
   sample_lengths: List<Duration> = [],  // from shortest to longest
-  pub readonly peak_pages: Int = 0,
+  totals: List<Totals> = [Totals {}],   // Item 0 is for the baseline.
 }
 
 pub fn Curve.new() -> Curve { Curve {} }
 pub fn Curve.samples(self) -> Size { @by_length.size }
+pub fn Curve.peak_pages(self) -> Int { @totals[@samples()].peak }
 
-// Takes what `History.changed_since` returns after each sample.
-pub fn Curve.add(edit self, changed_since: [Int], length: Duration) {
+// Takes what `History.changed_since` and `History.count_first_writes` return for each sample.
+pub fn Curve.add(edit self, changed_since: [Int], first_writes: Int, length: Duration) {
   require changed_since.size == @samples() + 2, length > 0s
 
+  before = @totals[@samples()]
+  @totals.push(Totals {
+    changed: changed_since[1],
+    first_writes: before.first_writes + first_writes,
+    peak: max(before.peak, changed_since[0]),
+  })
+
   @sample_lengths.insert(@sample_lengths.partition_point(other => other <= length), length)
-  @peak_pages = max(@peak_pages, changed_since[0])
   @by_length.push(Windows {})
   latest = @samples()
   for at in 0..latest {
@@ -61,28 +75,42 @@ pub type Outlook = keeps_growing | levels_off
 pub fn Curve.pages_over(self, interval: Duration, outlook: Outlook = :keeps_growing) -> F64 {
   samples = interval.float_seconds() / @sample_length().float_seconds()
 
-  // All of a sample's writes may have come in its first instant, so no less is assumed.
-  if samples <= 1.0 { return @pages_in(1) }
   if interval >= @span() {
-    return match outlook {
-      :keeps_growing => @extrapolate(samples)
-      :levels_off => @pages_in(@samples())
+    further = match outlook {
+      :keeps_growing => @spread_per_sample() * (samples - F64(@samples()))
+      :levels_off => 0.0
     }
+
+    return min(F64(@most_changed()) + further, F64(@peak_pages()))
   }
 
+  // All of a sample's writes may have come in its first instant, so no less is assumed.
+  if samples <= 1.0 { return @pages_in(1) }
   below = interval / @sample_length()
   @pages_in(below) + (samples - F64(below)) * (@pages_in(below + 1) - @pages_in(below))
 }
 
-// Goes on at the rate of the curve's second half. Real change tends to level off, as the same pages
-// are written again, so this errs toward too much.
-fn Curve.extrapolate(self, samples: F64) -> F64 {
-  all = @samples()
-  half = all / 2
-  slope = max(@pages_in(all) - @pages_in(half), 0.0) / F64(all - half)
-  min(@pages_in(all) + slope * (samples - F64(all)), F64(@peak_pages))
+fn Curve.pages_in(self, samples: Int) -> F64 { @windows(samples).share() * F64(@peak_pages()) }
+
+// The most that changed in any run. No run has more than the one from the baseline to its end.
+fn Curve.most_changed(self) -> Int {
+  @totals.map(totals => totals.changed).max() else panic("the baseline has totals")
 }
 
-fn Curve.pages_in(self, samples: Int) -> F64 {
-  if samples == 0 { 0.0 } else { @windows(samples).share() * F64(@peak_pages) }
+// Change is spreading if a run of half the watch misses some of it. This is what such a run misses
+// on average, for each sample that it leaves out. Real change tends to level off, as the same pages
+// are written again, so going on at this rate errs toward too much.
+fn Curve.spread_per_sample(self) -> F64 {
+  all = @samples()
+  if all == 1 { return F64(@most_changed()) }
+  half = all / 2
+  ends = @totals[half..]
+  changed_before = ends.sum(end => end.changed) - @windows(half).changed
+  written_after = ends.sum(end => @totals[all].first_writes - end.first_writes)
+  grown_after = ends.sum(end => @totals[all].peak - end.peak)
+
+  // A new peak may be only scratch that a sample caught fuller. A state that's really growing also
+  // leaves as many pages behind it.
+  missed = changed_before + written_after + min(grown_after, changed_before)
+  F64(missed) / F64(ends.size) / F64(all - half)
 }

@@ -24,15 +24,54 @@ test "one sample doesn't show that change levels off" {
 
 test "a falling curve isn't extrapolated downward" {
   expect curve_of(["....", "ww  ", "....", "...."], 10s).pages_over(1h) == 4.0
-  expect curve_of(["....", "w.ww", "w.  "], 10s).pages_over(1h) == 2.0
+  expect curve_of(["....", "w.ww", "w.  "], 10s).pages_over(1h) == 3.0
+}
+
+test "a state that grows steadily goes on changing at that rate" {
+  pictures = List.filled_by(9, sample => ".".repeat(100 + sample))
+  expect curve_of(pictures.map(picture => picture[..]), 1s).pages_over(1m) == 60.0
+}
+
+test "freeing stable pages isn't change" {
+  expect curve_of(["....", "w...", "w...", "w...", "w"], 1s).pages_over(1h) == 1.0
+}
+
+test "scratch that's caught a little fuller each time isn't spreading" {
+  pictures = ["....", "....w", "....", "....ww", "....", "....www", "....", "....wwww", "...."]
+  expect curve_of(pictures, 1s).pages_over(1h) == 4.0
+}
+
+test "scratch that's mapped somewhere new each time isn't spreading" {
+  pictures = ["....", "....w", "....", ".... w", "....", "....  w", "....", "....   w", "...."]
+  expect curve_of(pictures, 1s).pages_over(1h) == 1.0
+}
+
+test "a sweep isn't forgotten when its memory is freed as the run winds up" {
+  expect curve_of(["......", "w.....", ".w....", "..w...", ""], 1s).pages_over(1h) == 6.0
+}
+
+type Writes = List<[Bool; 12]> where 2 <= it.size <= 12
+
+test "with fixed pages, change goes on as it grew from half the watch to all" (writes: Writes) {
+  stable = ".".repeat(24)
+  pictures = ([[false; 12]] + writes).map(sample => {
+    stable + sample.map(is_written => if is_written { "w" } else { "." }).join("")
+  })
+
+  curve = curve_of(pictures.map(picture => picture[..]), 1s)
+  all = writes.size
+  half = all / 2
+  in_all = F64(curve.windows(all).changed)
+  in_half = F64(curve.windows(half).changed) / F64(curve.windows(half).count)
+  expect (curve.pages_over(1s * (2 * all - half)) - (2.0 * in_all - in_half)).abs() < 1e-9
 }
 
 test "no state means no change" { expect curve_of(["", ""], 1s).pages_over(1h) == 0.0 }
 
 test "one stalled sample doesn't stretch the others" {
   var curve = Curve()
-  curve.add([4, 1], 10s)
-  curve.add([4, 1, 1], 5h)
-  curve.add([4, 1, 1, 1], 10s)
+  curve.add([4, 1], 0, 10s)
+  curve.add([4, 1, 1], 0, 5h)
+  curve.add([4, 1, 1, 1], 0, 10s)
   expect curve.span() == 30s
 }

@@ -23,8 +23,10 @@ table mark_of(letter: u8) -> Mark {
 pub fn curve_of(pictures: [Str], sample_length: Duration) -> Curve {
   var pages = History(scan_of(pictures[0])), change = Curve()
   for picture in pictures[1..] {
-    pages.add(scan_of(picture))
-    change.add(pages.changed_since(), sample_length)
+    next = scan_of(picture)
+    first_writes = pages.count_first_writes(next)
+    pages.add(next)
+    change.add(pages.changed_since(), first_writes, sample_length)
   }
 
   change

@@ -171,6 +171,19 @@ fn tally(edit counts: [Int], block: Block) {
   }
 }
 
+// Counts the pages that have been stable so far, and change in `next`, which hasn't been added yet.
+pub fn History.count_first_writes(self, next: Scan) -> Int {
+  var count = 0
+  for number, marks in next.blocks {
+    block = @blocks.get(number) else continue
+    for slot, mark in marks {
+      if mark is :written | :untracked and block[slot]?.changes == 0 { count += 1 }
+    }
+  }
+
+  count
+}
+
 // Visits the pages in the order of their addresses.
 pub fn History.each_page(self, visit: fn(Int, Page)) {
   for number in @blocks.keys().sorted() {

@@ -24,6 +24,12 @@ test "a page that has gone isn't counted" { expect counts_after(["..", "ww", ". 
 test "the baseline's markers are ignored" { expect counts_after(["ww", ".."]) == [2, 0] }
 test "an untracked page always counts" { expect counts_after(["?.", "?.", "?."]) == [2, 1, 1] }
 
+test "a first write is to a page that had been there, unchanged, since the baseline" {
+  var history = History(scan_of("...... "))
+  history.add(scan_of("....w  "))
+  expect history.count_first_writes(scan_of("w?. www")) == 2
+}
+
 // These are at the edges of blocks, and near the top of a 57-bit address space.
 const model_pages: [Size; 5] = [0, 63, 64, 65, 1 << 44]
 

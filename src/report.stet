@@ -10,7 +10,7 @@ import ./watch { Measurement }
 pub fn summary(pid: Int, measured: Measurement) -> Text {
   samples = measured.curve.samples().with_noun("sample", "samples")
   sample_length = units.length(measured.curve.sample_length())
-  state = units.size(measured.curve.peak_pages * measured.page_size)
+  state = units.size(measured.curve.peak_pages() * measured.page_size)
   """
     Watched process {pid} for {units.length(measured.elapsed)}, in {samples} of {sample_length}.
     Its state, which a full checkpoint saves, was at most {state}.
@@ -65,7 +65,7 @@ fn name_of(mapping: Mapping) -> Text {
 }
 
 pub fn comparison(measured: Measurement, machine: Machine) -> Text {
-  state_bytes = measured.curve.peak_pages * measured.page_size
+  state_bytes = measured.curve.peak_pages() * measured.page_size
   full = advice.best_full(machine, state_bytes)
   incremental = advice.best_incremental(machine, measured.curve, measured.page_size)
   var text = "{plan_table([full, incremental])}\n\n{recommendation(full, incremental)}"

@@ -75,8 +75,9 @@ fn take_sample(edit target: Target) -> Sample {
 }
 
 fn Measurement.add(edit self, sample: Sample, length: Duration) {
+  first_writes = @history.count_first_writes(sample.scan)
   @history.add(sample.scan)
-  @curve.add(@history.changed_since(), length)
+  @curve.add(@history.changed_since(), first_writes, length)
   @layout = sample.layout
   @peak_untracked_pages = max(@peak_untracked_pages, sample.scan.count(mark => mark is :untracked))
   @elapsed += length
