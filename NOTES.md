@@ -1,5 +1,8 @@
 # Notes
 
+## Open questions
+- **Does rule 13 go by the table as it's printed?** Taken so: "Changed" is rounded up to a whole page, and a row counts if it's labeled with the plan's interval. That rounding can raise a plan slightly even when no pages come or go, though such plans were otherwise to stay as they are.
+
 ## Rules that must always hold
 1. A page that's written in several samples counts once in their combined interval.
 2. A newly mapped page counts as changed, whatever its marker says.
@@ -13,6 +16,7 @@
 10. If the self-test fails, I still get the state's size and a plan for full checkpoints, with a failing exit code.
 11. If my simulation repeats one cycle, and the watch covers four rounds or more, "Each save" is no more than the table's largest "At most", wherever the watch stops.
 12. Writes that spread steadily through memory that stays mapped are taken to keep spreading, whether or not scratch is there at the last sample.
+13. The incremental plan's "Each save" is never less than "Changed" in any row that's no longer than its interval.
 
 ## Other rules
 - A page is constantly rewritten if it changed in at least nine samples out of ten, and stable if it changed in none. Regions describe the pages that were there at the last sample.
@@ -20,6 +24,7 @@
 - The tool rests for at least as long as a sample took to read, so samples may be longer than `--every`. Intervals are labeled by the samples' median length.
 - A watch that's cut short, by Ctrl-C, SIGTERM or the process's exit or exec, reports its whole samples and exits with 0. With none, it exits with 1.
 - Plans are for the largest state that was seen, and use round intervals from 1 s to 7 days.
+- Inside the watch, a save is the largest mean share that changed in its interval or a shorter one, taken of the largest state, but no more than changed in any stretch.
 - Beyond the length of the watch, a save is the most that changed in any stretch of it, and each further half watch adds what a stretch of half the watch missed, on average. A stretch misses the pages that it held unchanged, if they changed before or after it. It also misses the state's later growth, up to the amount that it missed from before. The report says so if the recommended style depends on what's added.
 - No plan is recommended if it would lose over 99% of the time.
 - A disk speed is in bytes. One that ends in a lower-case b, such as 10Gb, is refused.

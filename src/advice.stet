@@ -92,8 +92,9 @@ pub fn best_incremental(
 ) -> Plan {
   state_bytes = change.peak_pages() * page_size
   best(interval => {
-    bytes = change.pages_over(interval, outlook) * F64(page_size)
-    bytes_per_save = bytes.ceil().to_int() else panic("no more than the state can change")
+    estimate = (change.pages_over(interval, outlook) * F64(page_size)).ceil().to_int()
+      else panic("no more than the state can change")
+    bytes_per_save = max(estimate, change.pages_shown_within(interval) * page_size)
     chain_bytes = bytes_per_save * (full_every - 1)
     disk_bytes = state_bytes + chain_bytes
     lost_per_week = machine.loss(

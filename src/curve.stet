@@ -1,4 +1,5 @@
 // How the part of the state that changes grows with the time between two saves.
+import ./units
 
 // Totals over every run of a given number of consecutive samples. The runs overlap. Each counts the
 // pages that were there at its end, as a checkpoint taken then would.
@@ -68,6 +69,34 @@ pub fn Curve.sample_length(self) -> Duration {
 // The longest interval whose change was measured.
 pub fn Curve.span(self) -> Duration { @sample_length() * @samples() }
 
+// A row of the report's table of change.
+pub data Row { length: Duration, windows: Windows }
+
+// Has rows for 1, 2, 4 samples and so on, and lastly for all of them.
+pub fn Curve.rows(self) -> List<Row> {
+  var counts = List<Int>(), count = 1
+  while count < @samples() {
+    counts.push(count)
+    count *= 2
+  }
+
+  counts.push(@samples())
+  counts.map(samples => Row { length: @sample_length() * samples, windows: @windows(samples) })
+}
+
+// The most that the table shows as changed in this interval or a shorter one.
+pub fn Curve.pages_shown_within(self, interval: Duration) -> Int {
+  var pages = 0
+  for row in @rows() {
+    // Samples run a little late, so the row that's labeled 10 min may be just over that.
+    if row.length <= interval or units.length(row.length) == units.length(interval) {
+      pages = max(pages, row.windows.mean_changed())
+    }
+  }
+
+  pages
+}
+
 // What to assume about intervals that are longer than the watch was.
 pub type Outlook = keeps_growing | levels_off
 
@@ -90,7 +119,13 @@ pub fn Curve.pages_over(self, interval: Duration, outlook: Outlook = :keeps_grow
   @pages_in(below) + (samples - F64(below)) * (@pages_in(below + 1) - @pages_in(below))
 }
 
-fn Curve.pages_in(self, samples: Int) -> F64 { @windows(samples).share() * F64(@peak_pages()) }
+// Long runs are few, and may all end while some memory is freed. So a share isn't taken to fall as
+// runs get longer, nor to stand for more pages than were ever seen to change.
+fn Curve.pages_in(self, samples: Int) -> F64 {
+  var share = 0.0
+  for windows in @by_length[..samples] { share = max(share, windows.share()) }
+  min(share * F64(@peak_pages()), F64(@most_changed()))
+}
 
 // The most that changed in any run. No run has more than the one from the baseline to its end.
 fn Curve.most_changed(self) -> Int {

@@ -27,6 +27,21 @@ test "a falling curve isn't extrapolated downward" {
   expect curve_of(["....", "w.ww", "w.  "], 10s).pages_over(1h) == 3.0
 }
 
+test "the longest intervals inside the watch don't follow what's freed at its end" {
+  interval = each(30s, 35s)
+
+  // A third of the state changes in a sample, on average, though none does in the longest runs.
+  expect curve_of(["....", "..ww", "..ww", "..", ".."], 10s).pages_over(interval) == 4.0 / 3.0
+
+  // All of the state changes in the longest runs, but by then it's only two pages.
+  expect curve_of(["....", "..ww", "..ww", "  ww", "  ww"], 10s).pages_over(interval) == 2.0
+}
+
+test "a row counts for the interval that it's labeled with" {
+  curve = curve_of(["....", "w...", ".www"], 10_001ms)
+  expect [5s, 10s, 15s, 20s].map(interval => curve.pages_shown_within(interval)) == [0, 2, 2, 4]
+}
+
 test "a state that grows steadily goes on changing at that rate" {
   pictures = List.filled_by(9, sample => ".".repeat(100 + sample))
   expect curve_of(pictures.map(picture => picture[..]), 1s).pages_over(1m) == 60.0

@@ -19,28 +19,16 @@ pub fn summary(pid: Int, measured: Measurement) -> Text {
 
 pub fn change_table(measured: Measurement) -> Text {
   var rows: List<List<Text>> = [["Between saves", "Changed", "Of the state", "At most"]]
-  for samples in lengths_to_show(measured.curve.samples()) {
-    windows = measured.curve.windows(samples)
+  for row in measured.curve.rows() {
     rows.push([
-      units.length(measured.curve.sample_length() * samples),
-      units.size(windows.mean_changed() * measured.page_size),
-      units.percent(windows.share()),
-      units.size(windows.most_changed * measured.page_size),
+      units.length(row.length),
+      units.size(row.windows.mean_changed() * measured.page_size),
+      units.percent(row.windows.share()),
+      units.size(row.windows.most_changed * measured.page_size),
     ])
   }
 
   unicode.format_table(rows, [:right, :right, :right, :right]).trim_end()
-}
-
-// Returns 1, 2, 4 and so on, and lastly all of the samples.
-fn lengths_to_show(samples: Int) -> List<Int> {
-  var lengths = List<Int>(), length = 1
-  while length < samples {
-    lengths.push(length)
-    length *= 2
-  }
-
-  lengths + [samples]
 }
 
 pub fn region_list(measured: Measurement, listed: Size) -> Text {
