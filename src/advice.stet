@@ -90,6 +90,13 @@ pub fn best_incremental(
   page_size: Int,
   outlook: Outlook = :keeps_growing,
 ) -> Plan {
+  require page_size >= 0
+
+  // A save is never less than what the table shows as changed in that time or less.
+  claim every row in change.rows() {
+    if row.length <= result.interval { result.bytes_per_save >= row.changed * page_size }
+  }
+
   state_bytes = change.peak_pages() * page_size
   best(interval => {
     estimate = (change.pages_over(interval, outlook) * F64(page_size)).ceil().to_int()

@@ -69,8 +69,8 @@ pub fn Curve.sample_length(self) -> Duration {
 // The longest interval whose change was measured.
 pub fn Curve.span(self) -> Duration { @sample_length() * @samples() }
 
-// A row of the report's table of change.
-pub data Row { length: Duration, windows: Windows }
+// A row of the report's table of change. Its sizes are in pages.
+pub data Row { length: Duration, changed: Int, share: F64, most_changed: Int }
 
 // Has rows for 1, 2, 4 samples and so on, and lastly for all of them.
 pub fn Curve.rows(self) -> List<Row> {
@@ -81,16 +81,33 @@ pub fn Curve.rows(self) -> List<Row> {
   }
 
   counts.push(@samples())
-  counts.map(samples => Row { length: @sample_length() * samples, windows: @windows(samples) })
+  counts.map(samples => {
+    windows = @windows(samples)
+    Row {
+      length: @sample_length() * samples,
+      changed: windows.mean_changed(),
+      share: windows.share(),
+      most_changed: windows.most_changed,
+    }
+  })
 }
 
 // The most that the table shows as changed in this interval or a shorter one.
 pub fn Curve.pages_shown_within(self, interval: Duration) -> Int {
+  claim every row in @rows() {
+    if row.length <= interval { result >= row.changed }
+  }
+
+  rows = @rows()
   var pages = 0
-  for row in @rows() {
+  for at, row in rows {
+    invariant every earlier in rows[..at] {
+      if earlier.length <= interval { pages >= earlier.changed }
+    }
+
     // Samples run a little late, so the row that's labeled 10 min may be just over that.
     if row.length <= interval or units.length(row.length) == units.length(interval) {
-      pages = max(pages, row.windows.mean_changed())
+      pages = max(pages, row.changed)
     }
   }
 

@@ -22,9 +22,9 @@ pub fn change_table(measured: Measurement) -> Text {
   for row in measured.curve.rows() {
     rows.push([
       units.length(row.length),
-      units.size(row.windows.mean_changed() * measured.page_size),
-      units.percent(row.windows.share()),
-      units.size(row.windows.most_changed * measured.page_size),
+      units.size(row.changed * measured.page_size),
+      units.percent(row.share),
+      units.size(row.most_changed * measured.page_size),
     ])
   }
 
