@@ -98,13 +98,8 @@ pub fn Curve.pages_shown_within(self, interval: Duration) -> Int {
     if row.length <= interval { result >= row.changed }
   }
 
-  rows = @rows()
   var pages = 0
-  for at, row in rows {
-    invariant every earlier in rows[..at] {
-      if earlier.length <= interval { pages >= earlier.changed }
-    }
-
+  for row in @rows() {
     // Samples run a little late, so the row that's labeled 10 min may be just over that.
     if row.length <= interval or units.length(row.length) == units.length(interval) {
       pages = max(pages, row.changed)
