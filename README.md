@@ -43,6 +43,11 @@ markers don't work.
 With a 16 GiB simulation, the tool took 50 MB, and 0.13 s of CPU for each sample. The simulation
 takes one extra page fault for each page that it writes in a sample.
 
+- No watch can settle what happens beyond it. A longer interval starts from the most that was seen to
+  change, and adds change that was still spreading (NOTES.md has the rule). So watch four rounds or
+  more of your simulation's cycle. With fewer, a burst can look like spreading, and a phase that
+  wasn't seen isn't planned for. Scratch that's used only once is taken to be in every save, and
+  scratch that's larger than the state's own growth can hide up to half of that growth.
 - A write is missed if it falls between a page's read and the clear that follows the scan. The report
   warns if scans take over 5% of the time.
 - The kernel marks all of a transparent huge page, and all of a mapping that grows, so those are
@@ -62,11 +67,15 @@ Proved:
   only tested.
 - A page-table entry is never taken as clean if its marker is set, or if it's hugetlb memory, or
   shared memory that's mapped more than once. Telling the kinds of mapping apart is only tested.
+- The incremental plan's save is never less than "Changed" in a row of the table that's no longer
+  than its interval. Working out the rows, and rounding both for print, are only tested.
 - Of the two plans, the incremental one is chosen only if its predicted loss is smaller, and always if
   it's smaller by an hour a week. The predictions are only tested, against simulated failures.
 
 Only tested: regions, extrapolation, and the system calls in src/kernel.c, which is in C because Stet
 can't open pagemap. A trace of those calls checks that no memory is read and no signal is sent.
+Generated simulations check that a cycle's save is within the table's largest "At most", and that a
+steady sweep keeps spreading whatever scratch comes and goes.
 
 test/watch.py runs the built tool on a real process. On a kernel with no soft-dirty markers, it
 preloads a stand-in that makes them from userfaultfd's write protection. **So far it has only been run
