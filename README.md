@@ -40,7 +40,7 @@ markers don't work.
 
 ## What it costs, and what it can't see
 
-With a 16 GiB simulation, the tool took 50 MB, and 0.13 s of CPU for each sample. The simulation
+With a 16 GiB simulation, the tool took 60 MB, and 0.13 s of CPU for each sample. The simulation
 takes one extra page fault for each page that it writes in a sample.
 
 - No watch can settle what happens beyond it. A longer interval starts from the most that was seen to
@@ -53,7 +53,7 @@ takes one extra page fault for each page that it writes in a sample.
 - The kernel marks all of a transparent huge page, and all of a mapping that grows, so those are
   overcounted.
 - Markers miss what a GPU or a network card writes, and writes to a shared page by a process that
-  doesn't have it mapped at the scan.
+  doesn't have it mapped at either end of the sample.
 - It watches one process. For an MPI job, watch one rank, and give its share of the disk's speed.
 - Nothing else, such as CRIU, should clear the markers meanwhile. A second run of this tool is refused.
 

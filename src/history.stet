@@ -4,8 +4,8 @@
 // change is among them, so one record for each page answers for intervals of every length.
 import ./scan { Mark, Scan, block_size }
 
-// Samples are numbered from 1. A page that hasn't changed since the baseline has 0 in both fields.
-pub data Page { last_change: u32, changes: u32 }
+// Samples are numbered from 1. A page that hasn't changed since the baseline has 0 in both counts.
+pub data Page { last_change: u32, changes: u32, is_untracked: Bool }
 
 type Block = [Page?; block_size]
 
@@ -31,14 +31,14 @@ pub fn History.add(edit self, scan: Scan) {
   claim every number: Size { (@page(number) is none) == (scan.mark(number) is :absent) }
 
   // Each interval's pages are the union of those that it had and those that changed in this sample,
-  // less any that have gone. A new page has changed, whatever its mark.
+  // less any that have gone. A page that's new or was untracked has changed, whatever its mark.
   claim every number: Size {
     every first in 1..=Int(@samples) {
       is_changed_since(@page(number), first)
         == (scan.mark(number) is not :absent
           and (is_changed_since((old self).page(number), first)
             or scan.mark(number) is :written | :untracked
-            or (old self).page(number) is none))
+            or (old self).page(number)?.is_untracked != false))
     }
   }
 
@@ -94,7 +94,10 @@ spec fn block_follows(
 
 spec fn follows(before: Page?, after: Page?, mark: Mark, sample: u32) -> Bool {
   page = after else return mark is :absent
-  if mark is :clean and sample > 0 and before is some(earlier) { return page == earlier }
+  if mark is :clean and sample > 0 and before is some(earlier) and not earlier.is_untracked {
+    return page == earlier
+  }
+
   mark is not :absent and page.last_change == sample
 }
 
@@ -106,9 +109,20 @@ fn empty_block() -> Block { [none; block_size] }
 
 fn after_sample(before: Page?, mark: Mark, sample: u32) -> Page? {
   if mark is :absent { return none }
-  if sample == 0 { return Page { last_change: 0, changes: 0 } }
-  page = before else return Page { last_change: sample, changes: 1 }
-  if mark is :clean { page } else { Page { last_change: sample, changes: page.changes + 1 } }
+  is_untracked = mark is :untracked
+  if sample == 0 { return Page { last_change: 0, changes: 0, is_untracked } }
+  page = before else return Page { last_change: sample, changes: 1, is_untracked }
+  if not page.is_changed_by(mark) { return page }
+  Page { last_change: sample, changes: page.changes + 1, is_untracked }
+}
+
+fn Page.is_changed_by(self, mark: Mark) -> Bool {
+  match mark {
+    :absent => false
+    // The process that shared it at the last scan may have written to it, and then let it go.
+    :clean => @is_untracked
+    :written | :untracked => true
+  }
 }
 
 pub fn History.page(self, number: Size) -> Page? {
@@ -177,7 +191,7 @@ pub fn History.count_first_writes(self, next: Scan) -> Int {
   for number, marks in next.blocks {
     block = @blocks.get(number) else continue
     for slot, mark in marks {
-      if mark is :written | :untracked and block[slot]?.changes == 0 { count += 1 }
+      if block[slot] is some(page) and page.changes == 0 and page.is_changed_by(mark) { count += 1 }
     }
   }
 

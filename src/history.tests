@@ -24,6 +24,11 @@ test "a page that has gone isn't counted" { expect counts_after(["..", "ww", ". 
 test "the baseline's markers are ignored" { expect counts_after(["ww", ".."]) == [2, 0] }
 test "an untracked page always counts" { expect counts_after(["?.", "?.", "?."]) == [2, 1, 1] }
 
+test "a page counts in the sample in which it stops being shared, and not after that" {
+  expect counts_after(["?.", "..", ".."]) == [2, 1, 0]
+  expect History(scan_of("?.")).count_first_writes(scan_of("..")) == 1
+}
+
 test "a first write is to a page that had been there, unchanged, since the baseline" {
   var history = History(scan_of("...... "))
   history.add(scan_of("....w  "))
@@ -38,8 +43,8 @@ test "agrees with the union of plain sets" (baseline: [Mark; 5], samples: List<[
   for marks in samples {
     var changed = Set<Int>()
     for at, mark in marks {
-      is_new = previous[at] is :absent and mark is not :absent
-      if is_new or mark is :written | :untracked { changed.add(at) }
+      was_unseen = previous[at] is :absent | :untracked and mark is not :absent
+      if was_unseen or mark is :written | :untracked { changed.add(at) }
     }
 
     sets.push(changed)

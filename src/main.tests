@@ -110,6 +110,14 @@ test "says when the numbers may mislead" {
   expect Stdout.out.contains("Note: {note}")
 }
 
+test "memory that another process shared as the watch began isn't stable" {
+  Kernel.steps = ["??.", "...", "..."]
+  expect run("watch 42 --for 20s") == 0
+  expect Stdout.out.contains("Sometimes rewritten: 2.0 MiB")
+  expect Stdout.out.contains("Stable: 1.0 MiB")
+  expect Stdout.out.contains("Note: 2.0 MiB is shared")
+}
+
 test "refuses a bad command line" {
   expect run(each("watch", "watch 0", "watch 42 --every 0s", "watch 42 --every 1m --for 10s")) == 2
 }

@@ -15,7 +15,7 @@ pub data Measurement {
   curve: Curve = Curve(),
   page_size: Int,
   layout: List<Mapping>,  // at the last sample
-  peak_untracked_pages: Int = 0,
+  peak_untracked_pages: Int,
   elapsed: Duration = 0s,
   blind_time: Duration = 0s,
   ending: Ending = :finished,
@@ -38,6 +38,7 @@ pub fn measure(edit target: Target, schedule: Schedule, stop: SignalQueue) -> Me
     history: History(baseline.scan),
     page_size: Kernel.page_size(),
     layout: baseline.layout,
+    peak_untracked_pages: baseline.scan.count(mark => mark is :untracked),
   }
 
   // This stops at the sample that ends closest to the total.
