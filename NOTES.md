@@ -20,7 +20,7 @@
 
 ## Other rules
 - A page is constantly rewritten if it changed in at least nine samples out of ten, and stable if it changed in none. Regions describe the pages that were there at the last sample.
-- Hugetlb pages, and shared pages that another process has mapped, count as changed in every sample that begins or ends that way. The report gives their size.
+- Hugetlb pages, and pages that are shared with another process or a device, count as changed in every sample that begins or ends that way. The report gives their size.
 - The tool rests for at least as long as a sample took to read, so samples may be longer than `--every`. Intervals are labeled by the samples' median length.
 - A watch that's cut short, by Ctrl-C, SIGTERM or the process's exit or exec, reports its whole samples and exits with 0. With none, it exits with 1.
 - Plans are for the largest state that was seen, and use round intervals from 1 s to 7 days.

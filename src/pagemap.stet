@@ -14,7 +14,7 @@ pub fn mark_of(entry: u64, mapping: Mapping) -> Mark {
   claim if result is :clean {
     (entry & soft_dirty) == 0
       and not mapping.is_hugetlb
-      and (not mapping.is_shared or (entry & exclusive) != 0)
+      and (not mapping.is_shared or ((entry & exclusive) != 0 and not mapping.is_device))
   }
 
   // A guard page claims to be swapped, but has no contents.
@@ -26,7 +26,7 @@ pub fn mark_of(entry: u64, mapping: Mapping) -> Mark {
   // The kernel keeps no markers for hugetlb pages.
   if mapping.is_hugetlb { return :untracked }
 
-  // A write by another process sets only that process's marker.
-  if mapping.is_shared and (entry & exclusive) == 0 { return :untracked }
+  // A write by another process sets only that process's marker, and a device's sets none.
+  if mapping.is_shared and ((entry & exclusive) == 0 or mapping.is_device) { return :untracked }
   if (entry & soft_dirty) != 0 { :written } else { :clean }
 }

@@ -1,6 +1,7 @@
 const private_memory = Mapping { start: 0, end: 4096 }
 const shared_memory = Mapping { start: 0, end: 4096, is_shared: true }
 const huge_memory = Mapping { start: 0, end: 4096, is_hugetlb: true }
+const device_memory = Mapping { start: 0, end: 4096, is_shared: true, is_device: true }
 
 // The entries are written out, so that a wrong constant can't agree with itself.
 test mark_of {
@@ -17,4 +18,5 @@ test mark_of {
   0xa000_0000_0001_2345, shared_memory  => :untracked
   0x8100_0000_0001_2345, huge_memory    => :untracked
   0x0000_0000_0000_0000, huge_memory    => :absent
+  0xa100_0000_0001_2345, device_memory  => :untracked
 }
