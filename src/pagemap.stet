@@ -9,13 +9,29 @@ pub const file_page: u64 = 1 << 61
 pub const swapped: u64 = 1 << 62
 pub const present: u64 = 1 << 63
 
+// The claims number the bits as the kernel's guide does, so that they check the constants too.
+spec fn has_bit(entry: u64, bit: Int) -> Bool {
+  require 0 <= bit < 64
+
+  ((entry >> bit) & 1) == 1
+}
+
+// The page is in RAM or in swap.
+pub spec fn is_in_use(entry: u64) -> Bool { has_bit(entry, 63) or has_bit(entry, 62) }
+
 pub fn mark_of(entry: u64, mapping: Mapping) -> Mark {
-  // A page is only called clean if its marker is clear, and would have shown a write.
-  claim if result is :clean {
-    (entry & soft_dirty) == 0
-      and not mapping.is_hugetlb
-      and (not mapping.is_shared or ((entry & exclusive) != 0 and not mapping.is_device))
-  }
+  spec is_guard = has_bit(entry, 58)
+  spec is_unmodified_file = has_bit(entry, 61) and not mapping.is_shared
+  spec is_held = is_in_use(entry) and not is_guard and not is_unmodified_file
+  spec has_one_writer = not mapping.is_shared or (has_bit(entry, 56) and not mapping.is_device)
+  spec is_tracked = has_one_writer and not mapping.is_hugetlb
+
+  // Every page that a checkpoint would have to hold is found, and no other.
+  claim (result is not :absent) == is_held
+
+  // Its marker decides, if that would have shown every write. Otherwise it's untracked.
+  claim (result is :clean) == (is_held and is_tracked and not has_bit(entry, 55))
+  claim (result is :written) == (is_held and is_tracked and has_bit(entry, 55))
 
   // A guard page claims to be swapped, but has no contents.
   if (entry & (present | swapped)) == 0 or (entry & guard_page) != 0 { return :absent }
