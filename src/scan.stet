@@ -20,6 +20,10 @@ pub fn Scan.mark(self, page: Size) -> Mark {
 }
 
 pub fn Scan.set(edit self, page: Size, mark: Mark) {
+  claim every other: Size {
+    @mark(other) == if other == page { mark } else { (old self).mark(other) }
+  }
+
   edit marks = @blocks.get_or_insert_by(page / block_size, () => [Mark.absent; block_size])
   marks[page % block_size] = mark
 }

@@ -2,33 +2,134 @@
 import ./kernel { Kernel, Target }
 import ./mappings { Mapping }
 import ./pagemap
-import ./scan { Scan }
+import ./scan { Mark, Scan }
 
 const entries_per_read = 1 << 14
 
+// All that the kernel has said of this page agrees with this entry. A running process's page table
+// keeps changing, but a scan asks about a page only once for each mapping that it's in.
+spec fn kernel_shows(page: Int, entry: u64) -> Bool {
+  reads_agree = every Kernel.read_pagemap(_, first, entries) returned _ {
+    if first <= page < first + entries.size { entries[page - first] == entry }
+  }
+
+  skips_agree = every Kernel.skip_unused(_, first, _) returned next {
+    if first <= page < next { not pagemap.is_in_use(entry) }
+  }
+
+  reads_agree and skips_agree
+}
+
+// Mappings can overlap if they merge while smaps is read. The last one that holds a page decides.
+spec fn mark_in_layout(layout: [Mapping], page_size: Int, page: Int, entry: u64) -> Mark {
+  require page_size > 0
+
+  mapping = layout.last() else return :absent
+  earlier = mark_in_layout(layout[..layout.size - 1], page_size, page, entry)
+  overlaid(earlier, mark_in(mapping, page_size, page, entry))
+}
+
+spec fn mark_in(mapping: Mapping, page_size: Int, page: Int, entry: u64) -> Mark {
+  require page_size > 0
+
+  is_inside = mapping.start / page_size <= page < mapping.end / page_size
+  if is_inside and not mapping.is_empty { pagemap.mark_of(entry, mapping) } else { :absent }
+}
+
+spec fn overlaid(earlier: Mark, later: Mark) -> Mark {
+  if later is :absent { earlier } else { later }
+}
+
 pub fn scan_pages(target: Target, layout: [Mapping]) -> Scan {
+  // Each page gets the mark of its own entry. None is passed over, and none is made up.
+  claim if succeeds {
+    last Kernel.page_size returned page_size and every page: Size {
+      every entry: u64 {
+        if kernel_shows(page, entry) {
+          result.mark(page) == mark_in_layout(layout, page_size, page, entry)
+        }
+      }
+    }
+  }
+
+  claim if succeeds {
+    Kernel.read_pagemap called and not Kernel.read_pagemap failed
+  }
+
+  claim never uses Kernel.clear_markers
+
   page_size = Kernel.page_size()
   var found = Scan(), entries = List.filled(entries_per_read, u64(0))
-  for mapping in layout {
-    if mapping.is_empty { continue }
-    end = mapping.end / page_size
-    var first = target.skip_unused(mapping.start / page_size, end)
-    while first < end {
-      count = min(entries_per_read, end - first)
-      target.read_pagemap(first, edit entries[..count])
-      for at, entry in entries[..count] {
-        mark = pagemap.mark_of(entry, mapping)
-        if mark is not :absent { found.set(first + at, mark) }
+  for done, mapping in layout {
+    invariant every page: Size {
+      every entry: u64 {
+        if kernel_shows(page, entry) {
+          found.mark(page) == mark_in_layout(layout[..done], page_size, page, entry)
+        }
       }
-
-      first = target.skip_unused(first + count, end)
     }
+
+    scan_mapping(target, mapping, page_size, edit entries, edit found)
   }
 
   // smaps just stops short if the process ends. This read fails then, so that part of a layout is
   // never taken for all of it.
   target.read_pagemap(0, edit entries[..1])
   found
+}
+
+fn scan_mapping(
+  target: Target,
+  mapping: Mapping,
+  page_size: Int,
+  edit entries: [u64],
+  edit found: Scan,
+) {
+  require page_size > 0
+
+  claim every page: Size {
+    every entry: u64 {
+      mark = mark_in(mapping, page_size, page, entry)
+      if succeeds and kernel_shows(page, entry) {
+        found.mark(page) == overlaid((old found).mark(page), mark)
+      }
+    }
+  }
+
+  if mapping.is_empty { return }
+  end = mapping.end / page_size
+  var first = target.skip_unused(mapping.start / page_size, end)
+  while first < end {
+    invariant mapping.start / page_size <= first <= end
+    invariant every page: Size {
+      every entry: u64 {
+        mark = if page < first { mark_in(mapping, page_size, page, entry) } else { Mark.absent }
+        if kernel_shows(page, entry) { found.mark(page) == overlaid((old found).mark(page), mark) }
+      }
+    }
+
+    count = min(entries.size, end - first)
+    target.read_pagemap(first, edit entries[..count])
+    add_marks(edit found, first, entries[..count], mapping)
+    first = target.skip_unused(first + count, end)
+  }
+}
+
+fn add_marks(edit found: Scan, first: Size, entries: [u64], mapping: Mapping) {
+  claim every page: Size {
+    mark = pagemap.mark_of(entries.get(page - first) else 0, mapping)
+    found.mark(page) == overlaid((old found).mark(page), mark)
+  }
+
+  for at, entry in entries {
+    invariant every page: Size {
+      so_far = pagemap.mark_of(entries[..at].get(page - first) else 0, mapping)
+      found.mark(page) == overlaid((old found).mark(page), so_far)
+    }
+
+    mark = pagemap.mark_of(entry, mapping)
+    if mark is not :absent { found.set(first + at, mark) }
+  }
 }
 
 // Returns how much a full checkpoint would save now. It leaves the markers alone.
