@@ -2,7 +2,8 @@
 //
 // The sets themselves aren't kept. A page is in the union of the last few exactly if its latest
 // change is among them, so one record for each page answers for intervals of every length.
-import ./scan { Mark, Scan, block_size }
+import ./change
+import ./scan { BlockNumber, Mark, PageNumber, Scan, block_size }
 
 // Samples are numbered from 1. A page that hasn't changed since the baseline has 0 in both counts.
 pub data Page { last_change: u32, changes: u32, is_untracked: Bool }
@@ -10,29 +11,47 @@ pub data Page { last_change: u32, changes: u32, is_untracked: Bool }
 type Block = [Page?; block_size]
 
 // Holds the pages that the latest scan found. One that has gone is forgotten.
-pub type History { pub readonly samples: u32 = 0, blocks: Map<Int, Block> = Map() }
+pub type History {
+  pub readonly samples: u32 = 0,
+  blocks: Map<BlockNumber, Block>,
+  pub readonly scans: ProofOnly<List<Scan>>,
+}
+  claim @scans.size == @samples + 1
+  claim every number: PageNumber { sums_up(page_in(@blocks, number), @scans, number) }
+
+// A page's record says all that the scans would say of it, if they had been kept.
+spec fn sums_up(held: Page?, scans: [Scan], number: PageNumber) -> Bool {
+  page = held else return not change.is_held(scans, number)
+  change.is_held(scans, number)
+    and page.is_untracked == (scans[scans.size - 1].mark(number) is :untracked)
+    and page.changes == change.times_changed(scans, number)
+    and page.last_change < scans.size
+    and every first in 1..scans.size {
+      (page.last_change >= first) == change.has_changed_since(scans, first, number)
+    }
+}
 
 // The markers in the baseline are ignored, since nobody knows when they were last cleared.
 pub fn History.new(baseline: Scan) -> History {
-  claim result.samples == 0
-  claim every number: Size {
+  claim result.samples == 0 and identical(result.scans, [baseline])
+  claim every number: PageNumber {
     (result.page(number) is none) == (baseline.mark(number) is :absent)
   }
 
-  claim every number: Size { not is_changed_since(result.page(number), 1) }
+  claim every number: PageNumber { not is_changed_since(result.page(number), 1) }
 
-  var history = History {}
-  history.record(baseline)
-  history
+  var blocks = Map<BlockNumber, Block>()
+  record(edit blocks, baseline, 0)
+  History { blocks, scans: proof_only([baseline]) }
 }
 
 pub fn History.add(edit self, scan: Scan) {
-  claim @samples == old @samples + 1
-  claim every number: Size { (@page(number) is none) == (scan.mark(number) is :absent) }
+  claim @samples == old @samples + 1 and identical(@scans, old @scans + [scan])
+  claim every number: PageNumber { (@page(number) is none) == (scan.mark(number) is :absent) }
 
   // Each interval's pages are the union of those that it had and those that changed in this sample,
   // less any that have gone. A page that's new or was untracked has changed, whatever its mark.
-  claim every number: Size {
+  claim every number: PageNumber {
     every first in 1..=Int(@samples) {
       is_changed_since(@page(number), first)
         == (scan.mark(number) is not :absent
@@ -43,30 +62,47 @@ pub fn History.add(edit self, scan: Scan) {
   }
 
   @samples += 1
-  @record(scan)
-}
-
-fn History.record(edit self, scan: Scan) {
-  claim every key: Int { @blocks.has(key) == scan.blocks.has(key) }
-  claim every key, marks in scan.blocks {
-    block_follows((old @blocks).get(key), @blocks[key], marks, @samples)
+  record(edit @blocks, scan, @samples)
+  prove every number: PageNumber { sums_up(page_in(@blocks, number), @scans + [scan], number) } by {
+    sums_up_one_more(page_in(old @blocks, number), page_in(@blocks, number), @scans, scan, number)
   }
 
-  sample = @samples
-  @blocks.retain((number, _) => scan.blocks.has(number))
+  @scans = proof_only(@scans + [scan])
+}
+
+proof fn sums_up_one_more(
+  before: Page?,
+  after: Page?,
+  scans: [Scan],
+  scan: Scan,
+  number: PageNumber,
+) {
+  require scans.size > 0, sums_up(before, scans, number)
+  require follows(before, after, scan.mark(number), scans.size)
+
+  claim sums_up(after, scans + [scan], number)
+}
+
+fn record(edit blocks: Map<BlockNumber, Block>, scan: Scan, sample: u32) {
+  claim every key: BlockNumber { blocks.has(key) == scan.blocks.has(key) }
+  claim every number: PageNumber {
+    follows(page_in(old blocks, number), page_in(blocks, number), scan.mark(number), sample)
+  }
+
+  blocks.retain((number, _) => scan.blocks.has(number))
   for number, marks in scan.blocks {
-    invariant every key: Int {
+    invariant every key: BlockNumber {
       if not scan.blocks.has(key) {
-        not @blocks.has(key)
+        not blocks.has(key)
       } else if _rest.has(key) {
-        @blocks.get(key) == (old @blocks).get(key)
+        blocks.get(key) == (old blocks).get(key)
       } else {
-        @blocks.has(key)
-          and block_follows((old @blocks).get(key), @blocks[key], scan.blocks[key], sample)
+        blocks.has(key)
+          and block_follows((old blocks).get(key), blocks[key], scan.blocks[key], sample)
       }
     }
 
-    update_block(edit @blocks.get_or_insert_by(number, empty_block), marks, sample)
+    update_block(edit blocks.get_or_insert_by(number, empty_block), marks, sample)
   }
 }
 
@@ -92,13 +128,16 @@ spec fn block_follows(
   }
 }
 
-spec fn follows(before: Page?, after: Page?, mark: Mark, sample: u32) -> Bool {
+spec fn follows(before: Page?, after: Page?, mark: Mark, sample: Int) -> Bool {
   page = after else return mark is :absent
   if mark is :clean and sample > 0 and before is some(earlier) and not earlier.is_untracked {
     return page == earlier
   }
 
-  mark is not :absent and page.last_change == sample
+  mark is not :absent
+    and page.is_untracked == (mark is :untracked)
+    and page.last_change == sample
+    and page.changes == if sample == 0 { 0 } else { (before?.changes else 0) + 1 }
 }
 
 spec fn is_changed_since(held: Page?, first: Int) -> Bool {
@@ -125,8 +164,10 @@ fn Page.is_changed_by(self, mark: Mark) -> Bool {
   }
 }
 
-pub fn History.page(self, number: Size) -> Page? {
-  block = try @blocks.get(number / block_size)
+pub fn History.page(self, number: PageNumber) -> Page? { page_in(@blocks, number) }
+
+fn page_in(blocks: Map<BlockNumber, Block>, number: PageNumber) -> Page? {
+  block = try blocks.get(number / block_size)
   block[number % block_size]
 }
 

@@ -4,23 +4,29 @@
 // An address space is mostly empty, so pages are kept in blocks, and empty blocks are left out.
 pub const block_size = 64
 
+// An address has 64 bits, and a page at least 4 KiB.
+pub const page_limit = 1 << 52
+
+pub type PageNumber = Int where 0 <= it < page_limit
+pub type BlockNumber = Int where 0 <= it < page_limit / block_size
+
 pub type Mark =
   | absent  // A checkpoint wouldn't have to hold this page.
   | clean   // It hasn't been written since the markers were cleared.
   | written
   | untracked  // It could have been written without its marker being set.
 
-pub type Scan { pub readonly blocks: Map<Int, [Mark; block_size]> = Map() }
+pub type Scan { pub readonly blocks: Map<BlockNumber, [Mark; block_size]> = Map() }
 
 pub fn Scan.new() -> Scan { Scan {} }
 
-pub fn Scan.mark(self, page: Size) -> Mark {
+pub fn Scan.mark(self, page: PageNumber) -> Mark {
   marks = @blocks.get(page / block_size) else return :absent
   marks[page % block_size]
 }
 
-pub fn Scan.set(edit self, page: Size, mark: Mark) {
-  claim every other: Size {
+pub fn Scan.set(edit self, page: PageNumber, mark: Mark) {
+  claim every other: PageNumber {
     @mark(other) == if other == page { mark } else { (old self).mark(other) }
   }
 

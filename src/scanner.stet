@@ -2,7 +2,7 @@
 import ./kernel { Kernel, Target }
 import ./mappings { Mapping }
 import ./pagemap
-import ./scan { Mark, Scan }
+import ./scan { Mark, PageNumber, Scan }
 
 const entries_per_read = 1 << 14
 
@@ -43,7 +43,7 @@ spec fn overlaid(earlier: Mark, later: Mark) -> Mark {
 pub fn scan_pages(target: Target, layout: [Mapping]) -> Scan {
   // Each page gets the mark of its own entry. None is passed over, and none is made up.
   claim if succeeds {
-    last Kernel.page_size returned page_size and every page: Size {
+    last Kernel.page_size returned page_size and every page: PageNumber {
       every entry: u64 {
         if kernel_shows(page, entry) {
           result.mark(page) == mark_in_layout(layout, page_size, page, entry)
@@ -61,7 +61,7 @@ pub fn scan_pages(target: Target, layout: [Mapping]) -> Scan {
   page_size = Kernel.page_size()
   var found = Scan(), entries = List.filled(entries_per_read, u64(0))
   for done, mapping in layout {
-    invariant every page: Size {
+    invariant every page: PageNumber {
       every entry: u64 {
         if kernel_shows(page, entry) {
           found.mark(page) == mark_in_layout(layout[..done], page_size, page, entry)
@@ -87,7 +87,7 @@ fn scan_mapping(
 ) {
   require page_size > 0
 
-  claim every page: Size {
+  claim every page: PageNumber {
     every entry: u64 {
       mark = mark_in(mapping, page_size, page, entry)
       if succeeds and kernel_shows(page, entry) {
@@ -101,7 +101,7 @@ fn scan_mapping(
   var first = target.skip_unused(mapping.start / page_size, end)
   while first < end {
     invariant mapping.start / page_size <= first <= end
-    invariant every page: Size {
+    invariant every page: PageNumber {
       every entry: u64 {
         mark = if page < first { mark_in(mapping, page_size, page, entry) } else { Mark.absent }
         if kernel_shows(page, entry) { found.mark(page) == overlaid((old found).mark(page), mark) }
@@ -116,13 +116,13 @@ fn scan_mapping(
 }
 
 fn add_marks(edit found: Scan, first: Size, entries: [u64], mapping: Mapping) {
-  claim every page: Size {
+  claim every page: PageNumber {
     mark = pagemap.mark_of(entries.get(page - first) else 0, mapping)
     found.mark(page) == overlaid((old found).mark(page), mark)
   }
 
   for at, entry in entries {
-    invariant every page: Size {
+    invariant every page: PageNumber {
       so_far = pagemap.mark_of(entries[..at].get(page - first) else 0, mapping)
       found.mark(page) == overlaid((old found).mark(page), so_far)
     }
