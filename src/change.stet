@@ -26,3 +26,14 @@ pub spec fn times_changed(scans: [Scan], page: PageNumber) -> Int {
   latest = scans.size - 1
   times_changed(scans[..latest], page) + Int(is_changed(scans[latest - 1], scans[latest], page))
 }
+
+// This goes through the page numbers, so no page can count twice.
+pub spec fn count_pages(is_counted: fn(PageNumber) -> Bool) -> Int {
+  range_list(0, page_limit).count(page => is_counted(page))
+}
+
+pub spec fn pages_held(scans: [Scan]) -> Int { count_pages(page => is_held(scans, page)) }
+
+pub spec fn pages_changed_since(scans: [Scan], first: Int) -> Int {
+  count_pages(page => has_changed_since(scans, first, page))
+}

@@ -2,18 +2,21 @@
 //
 // The sets themselves aren't kept. A page is in the union of the last few exactly if its latest
 // change is among them, so one record for each page answers for intervals of every length.
+part proofs/history
+
 import ./change
-import ./scan { BlockNumber, Mark, PageNumber, Scan, block_size }
+import ./scan { BlockNumber, Mark, PageNumber, Scan, block_size, page_limit }
 
 // Samples are numbered from 1. A page that hasn't changed since the baseline has 0 in both counts.
 pub data Page { last_change: u32, changes: u32, is_untracked: Bool }
 
 type Block = [Page?; block_size]
+type Blocks = Map<BlockNumber, Block>
 
 // Holds the pages that the latest scan found. One that has gone is forgotten.
 pub type History {
   pub readonly samples: u32 = 0,
-  blocks: Map<BlockNumber, Block>,
+  blocks: Blocks,
   pub readonly scans: ProofOnly<List<Scan>>,
 }
   claim @scans.size == @samples + 1
@@ -40,7 +43,7 @@ pub fn History.new(baseline: Scan) -> History {
 
   claim every number: PageNumber { not is_changed_since(result.page(number), 1) }
 
-  var blocks = Map<BlockNumber, Block>()
+  var blocks = Blocks()
   record(edit blocks, baseline, 0)
   History { blocks, scans: proof_only([baseline]) }
 }
@@ -70,20 +73,7 @@ pub fn History.add(edit self, scan: Scan) {
   @scans = proof_only(@scans + [scan])
 }
 
-proof fn sums_up_one_more(
-  before: Page?,
-  after: Page?,
-  scans: [Scan],
-  scan: Scan,
-  number: PageNumber,
-) {
-  require scans.size > 0, sums_up(before, scans, number)
-  require follows(before, after, scan.mark(number), scans.size)
-
-  claim sums_up(after, scans + [scan], number)
-}
-
-fn record(edit blocks: Map<BlockNumber, Block>, scan: Scan, sample: u32) {
+fn record(edit blocks: Blocks, scan: Scan, sample: u32) {
   claim every key: BlockNumber { blocks.has(key) == scan.blocks.has(key) }
   claim every number: PageNumber {
     follows(page_in(old blocks, number), page_in(blocks, number), scan.mark(number), sample)
@@ -166,7 +156,7 @@ fn Page.is_changed_by(self, mark: Mark) -> Bool {
 
 pub fn History.page(self, number: PageNumber) -> Page? { page_in(@blocks, number) }
 
-fn page_in(blocks: Map<BlockNumber, Block>, number: PageNumber) -> Page? {
+fn page_in(blocks: Blocks, number: PageNumber) -> Page? {
   block = try blocks.get(number / block_size)
   block[number % block_size]
 }
@@ -175,9 +165,11 @@ fn page_in(blocks: Map<BlockNumber, Block>, number: PageNumber) -> Page? {
 pub fn History.changed_since(self) -> List<Int> {
   // Each page counts once, however often it was written.
   claim result.size == @samples + 1
-  claim every first in 0..result.size {
-    result[first]
-      == @blocks.values().sum(block => block.count(held => is_changed_since(held, first)))
+  claim result[0] == change.pages_held(@scans) by { blocks_count_pages(self, 0) }
+  claim every first in 1..result.size {
+    result[first] == change.pages_changed_since(@scans, first)
+  } by {
+    blocks_count_pages(self, first)
   }
 
   var counts = @count_by_last_change()
