@@ -32,8 +32,30 @@ pub spec fn count_pages(is_counted: fn(PageNumber) -> Bool) -> Int {
   range_list(0, page_limit).count(page => is_counted(page))
 }
 
-pub spec fn pages_held(scans: [Scan]) -> Int { count_pages(page => is_held(scans, page)) }
+pub spec fn pages_held(scans: [Scan]) -> Int {
+  opaque
+
+  count_pages(page => is_held(scans, page))
+}
 
 pub spec fn pages_changed_since(scans: [Scan], first: Int) -> Int {
+  opaque
+
+  claim result >= 0
+
   count_pages(page => has_changed_since(scans, first, page))
+}
+
+// How many pages changed in each run of this many consecutive samples.
+pub spec fn changed_in_runs(scans: [Scan], samples: Int) -> [Int] {
+  require samples > 0
+
+  range_list(samples, scans.size).map(end => pages_changed_since(scans[..=end], end - samples + 1))
+}
+
+// How many pages were there at the end of each such run.
+pub spec fn held_after_runs(scans: [Scan], samples: Int) -> [Int] {
+  require samples > 0
+
+  range_list(samples, scans.size).map(end => pages_held(scans[..=end]))
 }

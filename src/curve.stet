@@ -1,4 +1,8 @@
 // How the part of the state that changes grows with the time between two saves.
+part proofs/curve
+
+import ./change
+import ./scan { Scan }
 import ./units
 
 // Totals over every run of a given number of consecutive samples. The runs overlap. Each counts the
@@ -9,6 +13,24 @@ pub fn Windows.mean_changed(self) -> Int { @changed.ceil_div(@count) }
 
 pub fn Windows.share(self) -> F64 {
   if @held == 0 { 0.0 } else { F64(@changed) / F64(@held) }
+}
+
+spec fn Windows.sums_up(self, changed: [Int], held: [Int]) -> Bool {
+  @count == changed.size
+    and @changed == changed.sum()
+    and @held == held.sum()
+    and is_largest(@most_changed, changed)
+}
+
+spec fn Windows.follows(self, before: Windows, changed: Int, held: Int) -> Bool {
+  @count == before.count + 1
+    and @changed == before.changed + changed
+    and @held == before.held + held
+    and @most_changed == max(before.most_changed, changed)
+}
+
+spec fn is_largest(most: Int, counts: [Int]) -> Bool {
+  counts.has(most) and every count in counts { count <= most }
 }
 
 // How things stood at the end of one sample, in pages.
@@ -23,14 +45,34 @@ pub type Curve {
   sample_lengths: List<Duration> = [],  // from shortest to longest
   totals: List<Totals> = [Totals {}],   // Item 0 is for the baseline.
 }
+  claim @totals.size == @by_length.size + 1
 
 pub fn Curve.new() -> Curve { Curve {} }
 pub fn Curve.samples(self) -> Size { @by_length.size }
 pub fn Curve.peak_pages(self) -> Int { @totals[@samples()].peak }
 
+// The curve counts every run of these scans' samples once, and knows their largest state.
+pub spec fn Curve.sums_up(self, scans: [Scan]) -> Bool {
+  if scans.size != @by_length.size + 1 { return false }
+  has_runs = every at, windows in @by_length {
+    windows.sums_up(change.changed_in_runs(scans, at + 1), change.held_after_runs(scans, at + 1))
+  }
+
+  has_runs and is_largest(@peak_pages(), [0] + change.held_after_runs(scans, 1))
+}
+
 // Takes what `History.changed_since` and `History.count_first_writes` return for each sample.
 pub fn Curve.add(edit self, changed_since: [Int], first_writes: Int, length: Duration) {
   require changed_since.size == @samples() + 2, length > 0s
+
+  claim @peak_pages() == max((old self).peak_pages(), changed_since[0])
+
+  // One more run of each length ends with this sample.
+  claim @by_length.size == old @by_length.size + 1
+  claim every at, windows in @by_length {
+    earlier = (old @by_length).get(at) else Windows {}
+    windows.follows(earlier, changed_since[@by_length.size - at], changed_since[0])
+  }
 
   before = @totals[@samples()]
   @totals.push(Totals {
@@ -70,26 +112,50 @@ pub fn Curve.sample_length(self) -> Duration {
 pub fn Curve.span(self) -> Duration { @sample_length() * @samples() }
 
 // A row of the report's table of change. Its sizes are in pages.
-pub data Row { length: Duration, changed: Int, share: F64, most_changed: Int }
+pub data Row { samples: Int, length: Duration, changed: Int, share: F64, most_changed: Int }
+
+// The row has the mean of its runs, rounded up, and the largest of them.
+pub spec fn Row.sums_up(self, scans: [Scan]) -> Bool {
+  if not (1 <= @samples < scans.size) { return false }
+  runs = change.changed_in_runs(scans, @samples)
+  (@changed - 1) * runs.size < runs.sum() <= @changed * runs.size
+    and is_largest(@most_changed, runs)
+}
 
 // Has rows for 1, 2, 4 samples and so on, and lastly for all of them.
 pub fn Curve.rows(self) -> List<Row> {
-  var counts = List<Int>(), count = 1
-  while count < @samples() {
-    counts.push(count)
-    count *= 2
+  claim result[0].samples == 1 and result[result.size - 1].samples == @samples()
+  claim every row in result { @has_row(row) }
+
+  var rows = List<Row>(), samples = 1
+  while samples < @samples() {
+    invariant every row in rows { @has_row(row) }
+
+    rows.push(@row(samples))
+    samples *= 2
   }
 
-  counts.push(@samples())
-  counts.map(samples => {
-    windows = @windows(samples)
-    Row {
-      length: @sample_length() * samples,
-      changed: windows.mean_changed(),
-      share: windows.share(),
-      most_changed: windows.most_changed,
-    }
-  })
+  rows.push(@row(@samples()))
+  rows
+}
+
+fn Curve.row(self, samples: Int) -> Row {
+  claim result.samples == samples and @has_row(result)
+
+  windows = @windows(samples)
+  Row {
+    samples,
+    length: @sample_length() * samples,
+    changed: windows.mean_changed(),
+    share: windows.share(),
+    most_changed: windows.most_changed,
+  }
+}
+
+pub spec fn Curve.has_row(self, row: Row) -> Bool {
+  every scans: List<Scan> {
+    if @sums_up(scans) { row.sums_up(scans) }
+  }
 }
 
 // The most that the table shows as changed in this interval or a shorter one.

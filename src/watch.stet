@@ -10,16 +10,17 @@ import ./scanner
 pub data Schedule { sample_length: Duration, total: Duration }
 pub type Ending = finished | interrupted | process_ended
 
-pub data Measurement {
-  history: History,
-  curve: Curve = Curve(),
-  page_size: Int,
-  layout: List<Mapping>,  // at the last sample
-  peak_untracked_pages: Int,
-  elapsed: Duration = 0s,
-  blind_time: Duration = 0s,
-  ending: Ending = :finished,
+pub type Measurement {
+  pub readonly history: History,
+  pub readonly curve: Curve = Curve(),
+  pub readonly page_size: Int,
+  pub readonly layout: List<Mapping>,  // at the last sample
+  pub readonly peak_untracked_pages: Int,
+  pub readonly elapsed: Duration = 0s,
+  pub readonly blind_time: Duration = 0s,
+  pub readonly ending: Ending = :finished,
 }
+  claim @curve.sums_up(@history.scans)
 
 data Sample {
   layout: List<Mapping>,
@@ -76,9 +77,12 @@ fn take_sample(edit target: Target) -> Sample {
 }
 
 fn Measurement.add(edit self, sample: Sample, length: Duration) {
+  claim identical(@history.scans, old @history.scans + [sample.scan])
+
   first_writes = @history.count_first_writes(sample.scan)
   @history.add(sample.scan)
   @curve.add(@history.changed_since(), first_writes, length)
+  proof curve.sums_up_one_more(old @curve, @curve, old @history.scans, sample.scan)
   @layout = sample.layout
   @peak_untracked_pages = max(@peak_untracked_pages, sample.scan.count(mark => mark is :untracked))
   @elapsed += length
