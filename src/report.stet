@@ -2,6 +2,7 @@
 import printf
 import unicode
 import ./advice { Machine, Plan }
+import ./curve { Row }
 import ./mappings { Mapping }
 import ./regions { Activity }
 import ./units
@@ -18,17 +19,26 @@ pub fn summary(pid: Int, measured: Measurement) -> Text {
 }
 
 pub fn change_table(measured: Measurement) -> Text {
-  var rows: List<List<Text>> = [["Between saves", "Changed", "Of the state", "At most"]]
-  for row in measured.curve.rows() {
-    rows.push([
-      units.length(row.length),
-      units.size(row.changed * measured.page_size),
-      units.percent(row.share),
-      units.size(row.most_changed * measured.page_size),
-    ])
+  // Below its heading, each line shows a row that's true of the scans.
+  spec rows = measured.curve.rows()
+  claim any unicode.format_table(lines, _) returned table {
+    result == table.trim_end() and lines.size == rows.size + 1 and every at, row in rows {
+      row.sums_up(measured.history.scans) and lines[at + 1] == row_cells(row, measured.page_size)
+    }
   }
 
-  unicode.format_table(rows, [:right, :right, :right, :right]).trim_end()
+  var lines: List<List<Text>> = [["Between saves", "Changed", "Of the state", "At most"]]
+  lines += measured.curve.rows().map(row => row_cells(row, measured.page_size))
+  unicode.format_table(lines, [:right, :right, :right, :right]).trim_end()
+}
+
+fn row_cells(row: Row, page_size: Int) -> List<Text> {
+  [
+    units.length(row.length),
+    units.size(row.changed * page_size),
+    units.percent(row.share),
+    units.size(row.most_changed * page_size),
+  ]
 }
 
 pub fn region_list(measured: Measurement, listed: Size) -> Text {

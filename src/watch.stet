@@ -31,8 +31,14 @@ data Sample {
   cleared: MonotonicTime,
 }
 
+spec fn scans_taken() -> [Scan] { take_sample.calls.filter_map(call => call.result?.scan) }
+
 // If it ends early, the measurement may have no samples.
 pub fn measure(edit target: Target, schedule: Schedule, stop: SignalQueue) -> Measurement {
+  // Every sample that's taken is counted, once and in order, and nothing else clears the markers.
+  claim if succeeds { identical(result.history.scans, scans_taken()) }
+  claim never uses Kernel.clear_markers except [take_sample]
+
   baseline = take_sample(edit target)
   var work = baseline.cleared - baseline.started, last_cleared = baseline.cleared
   var measurement = Measurement {
@@ -44,6 +50,8 @@ pub fn measure(edit target: Target, schedule: Schedule, stop: SignalQueue) -> Me
 
   // This stops at the sample that ends closest to the total.
   while measurement.elapsed + schedule.sample_length / 2 < schedule.total {
+    invariant identical(measurement.history.scans, scans_taken())
+
     if stop.next(wait: rest_after(work, schedule.sample_length)) is not none {
       measurement.ending = :interrupted
       break
@@ -68,6 +76,16 @@ fn rest_after(work: Duration, sample_length: Duration) -> Duration {
 }
 
 fn take_sample(edit target: Target) -> Sample {
+  // The markers are read, and only then cleared.
+  claim before Kernel.clear_markers(_) { scanner.scan_pages returned _ }
+  claim scanner.scan_pages.calls.size <= 1
+  claim if succeeds { Kernel.clear_markers returned _ }
+  claim if succeeds {
+    any scanner.scan_pages(_, layout) returned found {
+      layout == result.layout and identical(found, result.scan)
+    }
+  }
+
   started = Clock.monotonic()
   layout = mappings.parse(target.read_smaps())
   blind_from = Clock.monotonic()
