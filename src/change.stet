@@ -22,6 +22,8 @@ pub spec fn has_changed_since(scans: [Scan], first: Int, page: PageNumber) -> Bo
 
 // The number of samples in which a page has changed, since it was last absent.
 pub spec fn times_changed(scans: [Scan], page: PageNumber) -> Int {
+  claim result >= 0
+
   if scans.size < 2 or not is_held(scans, page) { return 0 }
   latest = scans.size - 1
   times_changed(scans[..latest], page) + Int(is_changed(scans[latest - 1], scans[latest], page))

@@ -10,7 +10,7 @@ import ./scan { BlockNumber, Mark, PageNumber, Scan, block_size, page_limit }
 // Samples are numbered from 1. A page that hasn't changed since the baseline has 0 in both counts.
 pub data Page { last_change: u32, changes: u32, is_untracked: Bool }
 
-type Block = [Page?; block_size]
+pub type Block = [Page?; block_size]
 type Blocks = Map<BlockNumber, Block>
 
 // Holds the pages that the latest scan found. One that has gone is forgotten.
@@ -23,7 +23,7 @@ pub type History {
   claim every number: PageNumber { sums_up(page_in(@blocks, number), @scans, number) }
 
 // A page's record says all that the scans would say of it, if they had been kept.
-spec fn sums_up(held: Page?, scans: [Scan], number: PageNumber) -> Bool {
+pub spec fn sums_up(held: Page?, scans: [Scan], number: PageNumber) -> Bool {
   page = held else return not change.is_held(scans, number)
   change.is_held(scans, number)
     and page.is_untracked == (scans[scans.size - 1].mark(number) is :untracked)
@@ -231,11 +231,21 @@ pub fn History.count_first_writes(self, next: Scan) -> Int {
   count
 }
 
-// Visits the pages in the order of their addresses.
-pub fn History.each_page(self, visit: fn(Int, Page)) {
-  for number in @blocks.keys().sorted() {
-    for slot, held in @blocks[number] {
-      if held is some(page) { visit(number * block_size + slot, page) }
-    }
+// Returns the numbers of the blocks that have pages, in the order of their addresses.
+pub fn History.block_numbers(self) -> List<BlockNumber> {
+  claim every later in 0..result.size {
+    every earlier in 0..later { result[earlier] < result[later] }
   }
+
+  claim every number: PageNumber {
+    if change.is_held(@scans, number) { result.has(number / block_size) }
+  }
+
+  @blocks.keys().sorted()
+}
+
+pub fn History.block(self, number: BlockNumber) -> read Block {
+  claim every slot, held in result { sums_up(held, @scans, number * block_size + slot) }
+
+  @blocks[number]
 }

@@ -1,6 +1,10 @@
 // Separates memory that's constantly rewritten from memory that's stable.
+part proofs/regions
+
+import ./change
 import ./history { History }
 import ./mappings { Mapping }
+import ./scan { BlockNumber, PageNumber, Scan, block_size, page_limit }
 
 pub table Activity | title: Str {
   constant         | "Constantly rewritten"
@@ -14,6 +18,28 @@ pub fn activity_of(changes: u32, samples: u32) -> Activity {
   if Int(changes) * 10 >= Int(samples) * 9 { :constant } else { :occasional }
 }
 
+pub spec fn has_activity(scans: [Scan], page: Int, activity: Activity) -> Bool {
+  if not (0 <= page < page_limit and change.is_held(scans, page)) { return false }
+  times = change.times_changed(scans, page)
+  samples = scans.size - 1
+  match activity {
+    :constant => times > 0 and times * 10 >= samples * 9
+    :occasional => times > 0 and times * 10 < samples * 9
+    :stable => times == 0
+  }
+}
+
+// A stable page was there all along, and its marker could have shown a write, but never did.
+pub proof fn stable_means_always_clean(scans: [Scan], page: PageNumber) {
+  require scans.size >= 2
+
+  spec is_always_clean = every sample in 1..scans.size { scans[sample].mark(page) is :clean }
+  claim has_activity(scans, page, :stable)
+    == (scans[0].mark(page) is :clean | :written and is_always_clean)
+
+  if scans.size > 2 { stable_means_always_clean(scans[..scans.size - 1], page) }
+}
+
 // A run of neighboring pages with the same activity, inside one mapping.
 pub data Region { start: Int, end: Int, activity: Activity, mapping: Size }
 
@@ -21,31 +47,84 @@ pub fn Region.bytes(self) -> Int { @end - @start }
 
 pub data Group { bytes: Int = 0, count: Int = 0, largest: List<Region> = [] }
 
+pub spec fn Group.lists(self, address: Int) -> Bool {
+  any region in @largest { region.start <= address < region.end }
+}
+
+// The group's size is that of all the pages with this activity, and it lists no others.
+pub spec fn Group.sums_up(self, scans: [Scan], page_size: Int, activity: Activity) -> Bool {
+  page_size > 0
+    and @bytes == page_size * change.count_pages(page => has_activity(scans, page, activity))
+    and every address: Int {
+      if @lists(address) { has_activity(scans, address.floor_div(page_size), activity) }
+    }
+}
+
 // Returns a group for each of `Activity.all`. There may be as many regions as pages, so each group
 // keeps only its `kept` largest. The layout has to be the one of the history's latest scan.
 pub fn find(pages: History, layout: [Mapping], page_size: Int, kept: Size) -> List<Group> {
-  var groups = Activity.all.map(_ => Group {}), mapping = 0
-  var open: Region? = none
-  pages.each_page((number, page) => {
-    start = number * page_size
-    while layout[mapping].end <= start { mapping += 1 }
-    next = Region {
-      start,
-      end: start + page_size,
-      activity: activity_of(page.changes, pages.samples),
-      mapping,
+  require page_size > 0
+
+  claim result.size == Activity.all.size
+  claim every activity: Activity {
+    result[Int(activity)].sums_up(pages.scans, page_size, activity)
+  }
+
+  var found = Tally { kept }, mapping = 0
+  spec var done = 0
+  blocks = pages.block_numbers()
+  for at, block in blocks {
+    invariant done == if at == 0 { 0 } else { (blocks[at - 1] + 1) * block_size }
+    invariant found.has_pages_below(done, pages.scans, page_size)
+
+    proof skip_gap(found, pages.scans, page_size, done, block * block_size)
+    for slot, held in pages.block(block) {
+      invariant found.has_pages_below(block * block_size + slot, pages.scans, page_size)
+
+      number = block * block_size + slot
+      spec before = found
+      if held is some(page) {
+        start = number * page_size
+        while layout[mapping].end <= start { mapping += 1 }
+        activity = activity_of(page.changes, pages.samples)
+        found.add(Region { start, end: start + page_size, activity, mapping })
+        proof one_more_page(before, found, pages.scans, page_size, number, activity)
+      } else {
+        proof skip_gap(found, pages.scans, page_size, number, number + 1)
+      }
     }
 
-    if open is some(region) and region.continues_in(next) {
-      open = Region { ..region, end: next.end }
-    } else {
-      if open is some(region) { groups[Int(region.activity)].add(region, kept) }
-      open = next
-    }
-  })
+    spec done = (block + 1) * block_size
+  }
 
-  if open is some(region) { groups[Int(region.activity)].add(region, kept) }
-  groups
+  proof skip_gap(found, pages.scans, page_size, done, page_limit)
+  found.close()
+  found.groups
+}
+
+// The regions so far. The last one stays open, since the next page may continue it.
+type Tally {
+  kept: Size,
+  groups: List<Group> = Activity.all.map(_ => Group {}),
+  open: Region? = none,
+}
+  claim @groups.size == Activity.all.size
+
+fn Tally.add(edit self, next: Region) {
+  claim @follows(old self, next.start, next.end, next.activity)
+
+  if @open is some(region) and region.continues_in(next) {
+    @open = Region { ..region, end: next.end }
+  } else {
+    @close()
+    @open = next
+  }
+}
+
+fn Tally.close(edit self) {
+  claim @open is none and @follows(old self, 0, 0, :stable)
+
+  if @open.take() is some(region) { @groups[Int(region.activity)].add(region, @kept) }
 }
 
 fn Region.continues_in(self, next: Region) -> Bool {
@@ -53,6 +132,13 @@ fn Region.continues_in(self, next: Region) -> Bool {
 }
 
 fn Group.add(edit self, region: Region, kept: Size) {
+  claim @bytes == old @bytes + region.end - region.start
+  claim every address: Int {
+    if @lists(address) {
+      (old self).lists(address) or region.start <= address < region.end
+    }
+  }
+
   @bytes += region.bytes()
   @count += 1
   @largest.insert(@largest.partition_point(other => other.bytes() >= region.bytes()), region)

@@ -29,6 +29,12 @@ test "a region ends at a gap, and at the end of its mapping" {
   expect groups[Int(Activity.stable)].ranges() == [(4, 7), (0, 2), (3, 4)]
 }
 
+test "a region runs on into the next block, even if that was mapped first" {
+  pictures = [" ".repeat(64) + "..", " ".repeat(62) + "wwww"]
+  groups = groups_of(pictures.map(picture => picture[..]), [(0, 99)], 5)
+  expect groups[Int(Activity.constant)].ranges() == [(62, 66)]
+}
+
 test "regions that aren't listed still count in the totals" {
   stable = groups_of([". .. ...", ". .. ..."], [(0, 9)], each(0, 1))[Int(Activity.stable)]
   expect stable.bytes == 6 and stable.count == 3 and stable.largest.size <= 1

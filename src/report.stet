@@ -4,7 +4,7 @@ import unicode
 import ./advice { Machine, Plan }
 import ./curve { Row }
 import ./mappings { Mapping }
-import ./regions { Activity }
+import ./regions { Activity, Group }
 import ./units
 import ./watch { Measurement }
 
@@ -42,20 +42,26 @@ fn row_cells(row: Row, page_size: Int) -> List<Text> {
 }
 
 pub fn region_list(measured: Measurement, listed: Size) -> Text {
-  groups = regions.find(measured.history, measured.layout, measured.page_size, listed)
-  var lines = List<Text>()
-  for activity in Activity.all {
-    group = groups[Int(activity)]
-    count = group.count.with_noun("region", "regions")
-    lines.push("{activity.title}: {units.size(group.bytes)} in {count}")
-    for region in group.largest {
-      size = units.size(region.bytes()).pad_start(12)
-      name = name_of(measured.layout[region.mapping])
-      lines.push("{size}  {region.start.hex(12)}-{region.end.hex(12)}  {name}")
-    }
+  // What's under each title is true of the scans.
+  claim before group_text(activity, group, _) {
+    group.sums_up(measured.history.scans, measured.page_size, activity)
   }
 
-  lines.join("\n")
+  groups = regions.find(measured.history, measured.layout, measured.page_size, listed)
+  parts = Activity.all.map(activity => group_text(activity, groups[Int(activity)], measured.layout))
+  parts.join("\n")
+}
+
+fn group_text(activity: Activity, group: Group, layout: [Mapping]) -> Text {
+  count = group.count.with_noun("region", "regions")
+  var text = "{activity.title}: {units.size(group.bytes)} in {count}"
+  for region in group.largest {
+    size = units.size(region.bytes()).pad_start(12)
+    name = name_of(layout[region.mapping])
+    text += "\n{size}  {region.start.hex(12)}-{region.end.hex(12)}  {name}"
+  }
+
+  text
 }
 
 fn name_of(mapping: Mapping) -> Text {
