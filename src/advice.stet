@@ -71,17 +71,26 @@ const intervals = [
 ]
 
 pub fn best_full(machine: Machine, state_bytes: Int) -> Plan {
-  best(interval => {
-    bytes = F64(state_bytes)
-    lost_per_week = machine.loss(interval, saved_bytes: bytes, restored_bytes: bytes)
-    Plan {
-      style: :full,
-      interval,
-      bytes_per_save: state_bytes,
-      disk_bytes: state_bytes,
-      lost_per_week,
-    }
-  })
+  claim result.style is :full and result.bytes_per_save == state_bytes
+  claim intervals.has(result.interval)
+    and result == full_plan(machine, state_bytes, result.interval)
+  claim every interval in intervals {
+    result.lost_per_week <= full_plan(machine, state_bytes, interval).lost_per_week
+  }
+
+  best(interval => full_plan(machine, state_bytes, interval))
+}
+
+fn full_plan(machine: Machine, state_bytes: Int, interval: Duration) -> Plan {
+  bytes = F64(state_bytes)
+  lost_per_week = machine.loss(interval, saved_bytes: bytes, restored_bytes: bytes)
+  Plan {
+    style: :full,
+    interval,
+    bytes_per_save: state_bytes,
+    disk_bytes: state_bytes,
+    lost_per_week,
+  }
 }
 
 pub fn best_incremental(
@@ -92,26 +101,41 @@ pub fn best_incremental(
 ) -> Plan {
   require page_size >= 0
 
+  claim result.style is :incremental and intervals.has(result.interval)
+  claim result == incremental_plan(machine, change, page_size, outlook, result.interval)
+  claim every interval in intervals {
+    other = incremental_plan(machine, change, page_size, outlook, interval)
+    result.lost_per_week <= other.lost_per_week
+  }
+
   // A save is never less than what the table shows as changed in that time or less.
   claim every row in change.rows() {
     if row.length <= result.interval { result.bytes_per_save >= row.changed * page_size }
   }
 
-  state_bytes = change.peak_pages() * page_size
-  best(interval => {
-    estimate = (change.pages_over(interval, outlook) * F64(page_size)).ceil().to_int()
-      else panic("no more than the state can change")
-    bytes_per_save = max(estimate, change.pages_shown_within(interval) * page_size)
-    chain_bytes = bytes_per_save * (full_every - 1)
-    disk_bytes = state_bytes + chain_bytes
-    lost_per_week = machine.loss(
-      interval,
-      saved_bytes: F64(disk_bytes) / F64(full_every),
-      restored_bytes: F64(state_bytes) + F64(chain_bytes) / 2.0,
-    )
+  best(interval => incremental_plan(machine, change, page_size, outlook, interval))
+}
 
-    Plan { style: :incremental, interval, bytes_per_save, disk_bytes, lost_per_week }
-  })
+fn incremental_plan(
+  machine: Machine,
+  change: Curve,
+  page_size: Int,
+  outlook: Outlook,
+  interval: Duration,
+) -> Plan {
+  state_bytes = change.peak_pages() * page_size
+  estimate = (change.pages_over(interval, outlook) * F64(page_size)).ceil().to_int()
+    else panic("no more than the state can change")
+  bytes_per_save = max(estimate, change.pages_shown_within(interval) * page_size)
+  chain_bytes = bytes_per_save * (full_every - 1)
+  disk_bytes = state_bytes + chain_bytes
+  lost_per_week = machine.loss(
+    interval,
+    saved_bytes: F64(disk_bytes) / F64(full_every),
+    restored_bytes: F64(state_bytes) + F64(chain_bytes) / 2.0,
+  )
+
+  Plan { style: :incremental, interval, bytes_per_save, disk_bytes, lost_per_week }
 }
 
 fn best(plan_for: fn(Duration) -> Plan) -> Plan {
