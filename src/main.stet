@@ -72,6 +72,13 @@ fn print_fault(fault: self_test.Fault) {
 fn run_watch(pid: Pid, options: Options) -> u8 {
   claim if succeeds and result == 0 { self_test.find_fault returned none }
 
+  // What's printed is the report on what was measured.
+  claim if succeeds and result == 0 {
+    any watch.measure(_, _, _) returned measured {
+      io.printed() == "{report.whole(pid, measured, options.regions, options.machine())}\n"
+    }
+  }
+
   if self_test.find_fault() is some(fault) {
     print_fault(fault)
     Console.print("So no estimate of change is made.")
@@ -91,18 +98,7 @@ fn run_watch(pid: Pid, options: Options) -> u8 {
     return report_error("{cause} before the first sample")
   }
 
-  var sections: List<Text> = [
-    report.summary(pid, measured),
-    report.change_table(measured),
-    report.region_list(measured, options.regions),
-  ]
-  if options.machine() is some(machine) { sections.push(report.comparison(measured, machine)) }
-  cautions = report.cautions(measured)
-  if not cautions.is_empty() {
-    sections.push(cautions.map(line => "Note: {line}").join("\n"))
-  }
-
-  Console.print(sections.join("\n\n"))
+  Console.print(report.whole(pid, measured, options.regions, options.machine()))
   0
 }
 

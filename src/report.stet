@@ -1,4 +1,4 @@
-// Words a measurement. Each function returns one section of the report, with no final newline.
+// Words a measurement. Neither a report nor one of its sections ends with a newline.
 import printf
 import unicode
 import ./advice { Machine, Plan }
@@ -8,17 +8,33 @@ import ./regions { Activity, Group }
 import ./units
 import ./watch { Measurement }
 
-pub fn summary(pid: Int, measured: Measurement) -> Text {
+pub fn whole(pid: Int, measured: Measurement, listed: Size, machine: Machine?) -> Text {
+  spec findings =
+    "{summary(pid, measured)}\n\n{change_table(measured)}\n\n{region_list(measured, listed)}"
+  claim result.starts_with(findings)
+  claim if machine is some(given) {
+    result.starts_with("{findings}\n\n{comparison(measured, given)}")
+  }
+
+  var text = summary(pid, measured)
+  text += "\n\n{change_table(measured)}\n\n{region_list(measured, listed)}"
+  if machine is some(given) { text += "\n\n{comparison(measured, given)}" }
+  notes = cautions(measured).map(line => "Note: {line}").join("\n")
+  if notes != "" { text += "\n\n{notes}" }
+  text
+}
+
+fn summary(pid: Int, measured: Measurement) -> Text {
   samples = measured.curve.samples().with_noun("sample", "samples")
   sample_length = units.length(measured.curve.sample_length())
-  state = units.size(measured.curve.peak_pages() * measured.page_size)
+  state = units.size(measured.peak_bytes())
   """
     Watched process {pid} for {units.length(measured.elapsed)}, in {samples} of {sample_length}.
     Its state, which a full checkpoint saves, was at most {state}.
     """
 }
 
-pub fn change_table(measured: Measurement) -> Text {
+fn change_table(measured: Measurement) -> Text {
   // Below its heading, each line shows a row that's true of the scans.
   spec rows = measured.curve.rows()
   claim any unicode.format_table(lines, _) returned table {
@@ -41,7 +57,7 @@ fn row_cells(row: Row, page_size: Int) -> List<Text> {
   ]
 }
 
-pub fn region_list(measured: Measurement, listed: Size) -> Text {
+fn region_list(measured: Measurement, listed: Size) -> Text {
   // What's under each title is true of the scans.
   claim before group_text(activity, group, _) {
     group.sums_up(measured.history.scans, measured.page_size, activity)
@@ -68,9 +84,15 @@ fn name_of(mapping: Mapping) -> Text {
   if mapping.name == "" { "[anonymous]" } else { printf.replace_control_chars(mapping.name) }
 }
 
-pub fn comparison(measured: Measurement, machine: Machine) -> Text {
-  state_bytes = measured.curve.peak_pages() * measured.page_size
-  full = advice.best_full(machine, state_bytes)
+fn comparison(measured: Measurement, machine: Machine) -> Text {
+  // The table and the advice are about the same two plans, which are the best of their styles.
+  spec best_full = advice.best_full(machine, measured.peak_bytes())
+  spec best_incremental =
+    advice.best_incremental(machine, measured.curve, measured.page_size, :keeps_growing)
+  spec table = plan_table([best_full, best_incremental])
+  claim result.starts_with("{table}\n\n{recommendation(best_full, best_incremental)}")
+
+  full = advice.best_full(machine, measured.peak_bytes())
   incremental = advice.best_incremental(machine, measured.curve, measured.page_size)
   var text = "{plan_table([full, incremental])}\n\n{recommendation(full, incremental)}"
   if incremental.interval > measured.curve.span() {
@@ -92,6 +114,22 @@ const hopeless =
   "Almost no work would get done between failures. The disk is too slow for this state."
 
 fn recommendation(full: Plan, incremental: Plan) -> Text {
+  proved require full.style is :full and incremental.style is :incremental
+
+  // It gives the chosen plan's style and interval, unless that would lose over 99% of the time.
+  spec plan = advice.choose(full, incremental)
+  spec saved = if plan.style is :full { "everything" } else { "only the changes" }
+  claim if plan.lost_per_week > 168h * 99 / 100 {
+    result == hopeless
+  } else {
+    result.starts_with("Recommended: save {saved} every {units.length(plan.interval)}")
+  }
+
+  // Nobody is told to save only the changes when full checkpoints would lose less time.
+  claim if result.starts_with("Recommended: save only") {
+    incremental.lost_per_week < full.lost_per_week
+  }
+
   chosen = advice.choose(full, incremental)
   if chosen.is_hopeless() { return hopeless }
   interval = units.length(chosen.interval)
@@ -131,7 +169,7 @@ fn plan_table(plans: [Plan]) -> Text {
 }
 
 // Says why the numbers may be off.
-pub fn cautions(measured: Measurement) -> List<Text> {
+fn cautions(measured: Measurement) -> List<Text> {
   var lines = List<Text>()
   match measured.ending {
     :finished => {}

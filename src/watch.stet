@@ -22,6 +22,8 @@ pub type Measurement {
 }
   claim @curve.sums_up(@history.scans)
 
+pub fn Measurement.peak_bytes(self) -> Int { @curve.peak_pages() * @page_size }
+
 data Sample {
   layout: List<Mapping>,
   scan: Scan,
