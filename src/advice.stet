@@ -1,6 +1,7 @@
 // Chooses a checkpoint interval and style. It assumes that failures come at random, that the
 // simulation waits while it saves, and that the disk reads as fast as it writes.
 import ./curve { Curve, Outlook }
+import ./units
 
 pub const week = 168h
 
@@ -110,7 +111,10 @@ pub fn best_incremental(
 
   // A save is never less than what the table shows as changed in that time or less.
   claim every row in change.rows() {
-    if row.length <= result.interval { result.bytes_per_save >= row.changed * page_size }
+    is_labeled_so = units.length(row.length) == units.length(result.interval)
+    if row.length <= result.interval or is_labeled_so {
+      result.bytes_per_save >= row.changed * page_size
+    }
   }
 
   best(interval => incremental_plan(machine, change, page_size, outlook, interval))

@@ -161,7 +161,8 @@ pub spec fn Curve.has_row(self, row: Row) -> Bool {
 // The most that the table shows as changed in this interval or a shorter one.
 pub fn Curve.pages_shown_within(self, interval: Duration) -> Int {
   claim every row in @rows() {
-    if row.length <= interval { result >= row.changed }
+    is_labeled_so = units.length(row.length) == units.length(interval)
+    if row.length <= interval or is_labeled_so { result >= row.changed }
   }
 
   var pages = 0
