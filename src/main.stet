@@ -3,7 +3,7 @@ import io
 import sockets
 import system
 import ./advice { Machine }
-import ./kernel { Pid, Problem, Target }
+import ./kernel { Kernel, Pid, Problem, Target }
 import ./mappings { Malformed }
 import ./report
 import ./scanner
@@ -51,13 +51,18 @@ fn Options.machine(self) -> Machine? {
 
 // Change is only measured after the self-test has passed.
 claim before watch.measure(_, _, _) { last self_test.find_fault returned none }
+claim never uses Kernel.clear_markers except [watch.measure, self_test.find_fault]
+
+// A process's ID can be used again, so it's looked up only once.
+claim before Kernel.open(_) { not Kernel.open called }
+claim never uses Kernel.open_self except [self_test.find_fault]
 
 const exit_failed: u8 = 1
 const exit_no_markers: u8 = 3
 
 fn run_self_test() -> u8 {
   if self_test.find_fault() is some(fault) {
-    print_fault(fault)
+    Console.print(fault_text(fault))
     return exit_no_markers
   }
 
@@ -65,12 +70,15 @@ fn run_self_test() -> u8 {
   0
 }
 
-fn print_fault(fault: self_test.Fault) {
-  Console.print("The page-written markers don't work here: {fault.explanation()}.")
+fn fault_text(fault: self_test.Fault) -> Text {
+  "The page-written markers don't work here: {fault.explanation()}."
 }
+
+const no_estimate = "So no estimate of change is made."
 
 fn run_watch(pid: Pid, options: Options) -> u8 {
   claim if succeeds and result == 0 { self_test.find_fault returned none }
+  claim before Kernel.open(opened) { opened == pid }
 
   // What's printed is the report on what was measured.
   claim if succeeds and result == 0 {
@@ -79,9 +87,20 @@ fn run_watch(pid: Pid, options: Options) -> u8 {
     }
   }
 
+  // If the self-test fails, all that's printed is why, the state's size and a plan to save it all.
+  claim if succeeds {
+    last self_test.find_fault returned found
+      and if found is some(fault) {
+        result == 3 and any scanner.state_bytes(_) returned size {
+          plan = report.full_only(size, options.machine())
+          io.printed() == "{fault_text(fault)}\n{no_estimate}\n{plan}\n"
+        }
+      }
+  }
+
   if self_test.find_fault() is some(fault) {
-    print_fault(fault)
-    Console.print("So no estimate of change is made.")
+    Console.print(fault_text(fault))
+    Console.print(no_estimate)
     Console.print(report.full_only(scanner.state_bytes(Target.open(pid)), options.machine()))
     return exit_no_markers
   }

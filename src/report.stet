@@ -147,6 +147,10 @@ fn recommendation(full: Plan, incremental: Plan) -> Text {
 
 // This needs no markers.
 pub fn full_only(state_bytes: Int, machine: Machine?) -> Text {
+  claim before plan_table(plans) {
+    machine is some(given) and plans == [advice.best_full(given, state_bytes)]
+  }
+
   size = "The state, which a full checkpoint saves, is now {units.size(state_bytes)}."
   full = advice.best_full(machine else return size, state_bytes)
   warning = if full.is_hopeless() { "\n\n{hopeless}" } else { "" }
