@@ -1,6 +1,7 @@
 #!/usr/bin/env python3
 """Runs the built tool on a real process whose writes are known."""
 import contextlib
+import fcntl
 import os
 import pathlib
 import re
@@ -13,6 +14,8 @@ from subprocess import PIPE
 
 PROGRAM = os.environ["PROGRAM"]
 SUPPORT = pathlib.Path(__file__).resolve().parent / "support"
+MACHINE = "--disk-speed 10MB --failure-every 1d"
+STRACE = ["strace", "-D", "-f", "-y", "-o", "calls"]  # With -D, the tool is still this script's child.
 
 
 def find_markers():
@@ -39,19 +42,19 @@ def command(process, options):
     return [PROGRAM, "watch", str(process.pid), *options.split()]
 
 
-def start_watch(process, options):
+def start_watch(process, options, tracer=()):
     """Returns once the baseline has been taken, which is when the tool takes its lock."""
-    tool = subprocess.Popen(command(process, options), stdout=PIPE, text=True)
+    tool = subprocess.Popen([*tracer, *command(process, options)], stdout=PIPE, text=True)
     while not re.search(rf"WRITE +{tool.pid} ", pathlib.Path("/proc/locks").read_text()):
         assert tool.poll() is None
         time.sleep(0.01)
     return tool
 
 
-def report_of(tool):
+def report_of(tool, exit_code=0):
     report = tool.communicate(timeout=60)[0]
     print(report)
-    assert tool.returncode == 0, tool.returncode
+    assert tool.returncode == exit_code, tool.returncode
     return report
 
 
@@ -61,7 +64,7 @@ def regions(report, title):
 
 def finds_each_array():
     with workload(stable_mib=2048) as process:
-        tool = start_watch(process, "--every 1s --for 6s --disk-speed 10MB --failure-every 1d")
+        tool = start_watch(process, f"--every 1s --for 6s {MACHINE}")
         process.stdin.write(b"n")
         report = report_of(tool)
     assert f"16.0 MiB  {process.hot}" in regions(report, "Constantly rewritten")
@@ -107,22 +110,85 @@ def warns_of_samples_that_are_too_short():
         assert "Raise --every" in report_of(start_watch(process, "--every 1ms --for 2s"))
 
 
-def reads_no_contents_and_sends_no_signal():
+def can_trace():
     if not shutil.which("strace"):
         pathlib.Path(os.environ["SKIP_FILE"]).write_text("checking the system calls needs strace")
-        return
-    with workload() as process:
-        subprocess.run(["strace", "-f", "-y", "-o", "calls", *command(process, "--every 100ms --for 300ms")], check=True)
-    calls = pathlib.Path("calls").read_text()
-    assert set(re.findall(rf"</proc/{process.pid}/([^>]+)>", calls)) == {"smaps", "pagemap", "clear_refs"}
+        return False
+    return True
+
+
+def calls_of(tool):
+    """The tracer ends a little after the tool does."""
+    for _ in range(1000):
+        calls = pathlib.Path("calls").read_text()
+        if re.search(rf"^{tool.pid} +\+\+\+ exited", calls, re.M):
+            return calls
+        time.sleep(0.01)
+    raise AssertionError("the trace never ended")
+
+
+def check_calls(tool, process, files):
+    """Checks that the tool tried only these files of the process, and had no other way to reach it."""
+    calls = calls_of(tool)
+    assert set(re.findall(rf'/proc/{process.pid}(?:/|>, ")([^">]+)', calls)) == files
     assert not re.search(r"\b(ptrace|process_\w+|pidfd_\w+|\w*kill|\w*sigqueueinfo)\(", calls)
+    assert len(re.findall(r"\bexecve\w*\(", calls)) == 1
+    assert set(re.findall(r'clear_refs>, "(.*?)"', calls)) <= {"4"}
+
+    # Opening either of these again could reach another program.
+    assert calls.count(f'"/proc/{process.pid}"') == 1
+    assert calls.count(f'/proc/{process.pid}>, "pagemap"') == 1
+    assert set(re.findall(r"/proc/(\d+)", calls)) == {str(tool.pid), str(process.pid)}
+
+
+def only_looks_however_the_watch_ends():
+    for length, end, words in [
+        ("300ms", lambda: None, "Recommended: "),
+        ("50s", lambda: tool.send_signal(signal.SIGINT), "was interrupted"),
+        ("50s", lambda: tool.send_signal(signal.SIGTERM), "was interrupted"),
+        ("50s", lambda: process.stdin.close(), "process ended"),
+        ("50s", lambda: process.stdin.write(b"x"), "process ended"),
+    ]:
+        with workload() as process:
+            tool = start_watch(process, f"--every 100ms --for {length} {MACHINE}", STRACE)
+            # The second clear ends the first sample.
+            while pathlib.Path("calls").read_text().count(f'/proc/{process.pid}/clear_refs>, "') < 2 and tool.poll() is None:
+                time.sleep(0.01)
+            end()
+            assert words in report_of(tool)
+        check_calls(tool, process, {"smaps", "pagemap", "clear_refs"})
+
+
+def only_looks_when_it_is_refused():
+    with workload() as process:
+        with open(f"/proc/{process.pid}/clear_refs", "w") as markers:
+            fcntl.flock(markers, fcntl.LOCK_EX)
+            tool = subprocess.Popen([*STRACE, *command(process, "--for 10s")])
+            assert tool.wait(timeout=60) == 1
+    check_calls(tool, process, {"smaps", "pagemap", "clear_refs"})
+    assert f'/proc/{process.pid}/clear_refs>, "' not in calls_of(tool)
+
+
+def only_looks_when_the_self_test_fails():
+    # The tool's first lock and first write are the self-test's, so these break it on any kernel.
+    for fault in ["flock:error=EACCES:when=1", "write:retval=1:when=1"]:
+        with workload() as process:
+            tool = subprocess.Popen([*STRACE, f"--inject={fault}", *command(process, MACHINE)], stdout=PIPE, text=True)
+            report = report_of(tool, exit_code=3)
+        assert "no estimate of change" in report and "incremental" not in report
+        assert 88 <= float(re.search(r"^full .*? (\S+) MiB", report, re.M)[1]) < 93
+        check_calls(tool, process, {"smaps", "pagemap"})
 
 
 subprocess.run(["cc", "-O2", "-o", "workload", SUPPORT / "workload.c"], check=True)
+if can_trace():
+    only_looks_when_the_self_test_fails()
 find_markers()
 finds_each_array()
 skips_reserved_address_space()
 stops_when_the_program_does()
 refuses_a_second_run_and_reports_at_ctrl_c()
 warns_of_samples_that_are_too_short()
-reads_no_contents_and_sends_no_signal()
+if can_trace():
+    only_looks_however_the_watch_ends()
+    only_looks_when_it_is_refused()
