@@ -9,6 +9,7 @@
 #include <sys/file.h>
 #include <sys/ioctl.h>
 #include <sys/mman.h>
+#include <sys/prctl.h>
 #include <unistd.h>
 #include "stet.h"
 
@@ -61,6 +62,9 @@ static StetOutcome kernel_Target_open(int64_t pid, StetOutcome ok(Target *result
 }
 
 static StetOutcome kernel_Target_open_self(StetOutcome ok(Target *result)) {
+  // Stet's runtime makes the process undumpable, and then only root may open its pagemap and
+  // clear_refs. This tool holds no secrets, so it can go back to Linux's default.
+  if (prctl(PR_SET_DUMPABLE, 1L) < 0) return fail_with_errno(errno);
   return open_target("/proc/self", ok);
 }
 

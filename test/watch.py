@@ -180,9 +180,18 @@ def only_looks_when_the_self_test_fails():
         check_calls(tool, process, {"smaps", "pagemap"})
 
 
+def owns_the_files_that_the_self_test_opens():
+    """They're root's unless the tool is dumpable, which a run as root wouldn't otherwise notice."""
+    tool = subprocess.Popen([*STRACE, PROGRAM, "self-test"])
+    tool.wait(timeout=60)
+    before, _ = calls_of(tool).split('"pagemap"', 1)
+    assert re.findall(r"PR_SET_DUMPABLE, (\w+)", before)[-1] == "SUID_DUMP_USER"
+
+
 subprocess.run(["cc", "-O2", "-o", "workload", SUPPORT / "workload.c"], check=True)
 if can_trace():
     only_looks_when_the_self_test_fails()
+    owns_the_files_that_the_self_test_opens()
 find_markers()
 finds_each_array()
 skips_reserved_address_space()
