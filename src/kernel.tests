@@ -13,6 +13,8 @@ pub shared type FakeKernel {
   pub markers: Markers = :working,
   pub steps: List<Text> = [],
   pub extra_smaps: Text = "",
+  pub smaps_problem: Problem? = none,  // what reading smaps fails with, after the last step
+  pub outlives_steps: Bool = false,
   pub simulation_clears: Int = 0,
   heap: List<u64> = [],
   is_simulation_open: Bool = false,  // Until it is, calls are about the tool itself.
@@ -44,8 +46,9 @@ pub FakeKernel is Kernel {
 
   fn open_self(self) -> Target { Target { number: 1 } }
 
-  fn read_smaps(edit self, _target: Target) -> List<u8> {
-    @has_ended = @steps.is_empty()
+  fn read_smaps(edit self, _target: Target) -> List<u8> fails Problem {
+    @has_ended = @steps.is_empty() and not @outlives_steps
+    if @steps.is_empty() and @smaps_problem is some(problem) { fail problem }
     if @has_ended { return [] }
     picture = @steps.remove(0)
     @heap = List.filled_by(picture.size, at => entry_after(@heap.get(at) else 0, picture[at]))

@@ -75,6 +75,21 @@ test "a process that ends is reported up to its last whole sample" {
   expect Stdout.out.contains("Note: The process ended")
 }
 
+test "a process that starts a setuid program is reported up to then" {
+  Kernel.steps = simulation
+  Kernel.smaps_problem = :denied
+  expect run("watch 42") == 0
+  expect Stdout.out.contains("in 4 samples") and Stdout.out.contains("started another program")
+}
+
+test "a process that's still running isn't said to have ended when access is lost" {
+  Kernel.steps = simulation
+  Kernel.smaps_problem = :denied
+  Kernel.outlives_steps = true
+  expect run("watch 42") == 1 and Stdout.out == ""
+  expect Log.lines.any(line => line.contains("access to process 42 is denied"))
+}
+
 test "Ctrl-C reports the samples so far" {
   Kernel.steps = simulation
   Signals.after(25s, each(:int, :term))

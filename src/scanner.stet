@@ -6,6 +6,22 @@ import ./scan { Mark, PageNumber, Scan }
 
 const entries_per_read = 1 << 14
 
+pub fn read_layout(target: Target) -> List<Mapping> {
+  smaps = target.read_smaps() catch problem {
+    // If the process has started a setuid program, it's that program's smaps that is denied.
+    check_running(target)
+    fail problem
+  }
+
+  mappings.parse(smaps)
+}
+
+// Fails with `missing` if the process has ended, or has started another program.
+fn check_running(target: Target) {
+  var entry = [u64(0)]
+  target.read_pagemap(0, edit entry)
+}
+
 // All that the kernel has said of this page agrees with this entry. A running process's page table
 // keeps changing, but a scan asks about a page only once for each mapping that it's in.
 spec fn kernel_shows(page: Int, entry: u64) -> Bool {
@@ -72,9 +88,9 @@ pub fn scan_pages(target: Target, layout: [Mapping]) -> Scan {
     scan_mapping(target, mapping, page_size, edit entries, edit found)
   }
 
-  // smaps just stops short if the process ends. This read fails then, so that part of a layout is
+  // smaps just stops short if the process ends. This fails then, so that part of a layout is
   // never taken for all of it.
-  target.read_pagemap(0, edit entries[..1])
+  check_running(target)
   found
 }
 
@@ -134,6 +150,6 @@ fn add_marks(edit found: Scan, first: Size, entries: [u64], mapping: Mapping) {
 
 // Returns how much a full checkpoint would save now. It leaves the markers alone.
 pub fn state_bytes(target: Target) -> Int {
-  found = scan_pages(target, mappings.parse(target.read_smaps()))
+  found = scan_pages(target, read_layout(target))
   found.count(mark => mark is not :absent) * Kernel.page_size()
 }

@@ -89,7 +89,7 @@ fn take_sample(edit target: Target) -> Sample {
   }
 
   started = Clock.monotonic()
-  layout = mappings.parse(target.read_smaps())
+  layout = scanner.read_layout(target)
   blind_from = Clock.monotonic()
   found = scanner.scan_pages(target, layout)
   target.clear_markers()
