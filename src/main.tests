@@ -202,9 +202,9 @@ test "broken markers still allow a plan for full checkpoints" {
 }
 
 // Watches for all of the steps, a second apart, and returns the report. The first is the baseline.
-fn report_on(steps: List<Text>, machine: Str = "--disk-speed 2MB --failure-every 1d") -> Text {
+fn report_on(steps: List<Text>, options: Str = "--disk-speed 2MB --failure-every 1d") -> Text {
   Kernel.steps = steps
-  expect run("watch 42 --every 1s --for {steps.size - 1}s {machine}") == 0
+  expect run("watch 42 --every 1s --for {steps.size - 1}s {options}") == 0
   Stdout.out.utf8_lossy()
 }
 
@@ -298,6 +298,7 @@ test "an array that's freed as the run winds up still has to be saved" {
 table Touch | letter: Str {
   written   | "w"
   left      | "."
+  untracked | "?"
   freed     | " "
 }
 
@@ -337,4 +338,86 @@ test "a sweep goes on at its own speed, whatever comes and goes beside it" (scra
   text = report_on(steps, each(machines))
   interval = amount(rows_of(text, "Style")[1][1])
   expect each_save(text) >= min(interval, 200.0)
+}
+
+// The rest is a plain model of the report, which shares no code with the tool.
+fn is_changed(steps: [Step], sample: Int, page: Int) -> Bool {
+  match steps[sample][page] {
+    :freed => false
+    :written | :untracked => true
+    :left => steps[sample - 1][page] is :freed | :untracked
+  }
+}
+
+fn size_text(pages: Int) -> Text {
+  if pages == 0 { "0 B" } else { "{pages}.0 MiB" }
+}
+
+fn model_row(steps: [Step], length: Int) -> List<Text> {
+  var counts = List<Int>(), held = 0
+  for end in length..steps.size {
+    var union = Set<Int>()
+    for page, touch in steps[end] {
+      if touch is :freed { continue }
+      held += 1
+      for sample in end - length + 1..=end {
+        if is_changed(steps, sample, page) { union.add(page) }
+      }
+    }
+
+    counts.push(union.size)
+  }
+
+  share = F64(counts.sum()) / F64(max(held, 1))
+  [
+    "{length} s",
+    size_text(counts.sum().ceil_div(counts.size)),
+    "{(share * 100.0).to_fixed(1)}%",
+    size_text(counts.max() else panic("there's a run of this length")),
+  ]
+}
+
+test "the printed table agrees with plain sets" (steps: Run) {
+  sim.set_max_delay(0s)  // Each sample is then exactly a second.
+  text = report_on(steps.map(picture_of))
+  samples = steps.size - 1
+  lengths = [1, 2, 4, 8, 16, 32].filter(length => length < samples) + [samples]
+  expect rows_of(text, "Between saves") == lengths.map(length => model_row(steps, length))
+
+  sizes = steps[1..].map(step => step.count(touch => touch is not :freed))
+  expect text.contains("was at most {size_text(sizes.sorted()[samples - 1])}.")
+}
+
+fn model_title(steps: [Step], page: Int) -> Text? {
+  if steps[steps.size - 1][page] is :freed { return none }
+  var changes = 0
+  for sample in 1..steps.size {
+    if steps[sample][page] is :freed { changes = 0 }
+    if is_changed(steps, sample, page) { changes += 1 }
+  }
+
+  if changes == 0 { return "Stable" }
+  is_constant = steps.size - 1 - changes <= (steps.size - 1) / 10
+  if is_constant { "Constantly rewritten" } else { "Sometimes rewritten" }
+}
+
+// Lists the two largest regions. The fake's heap starts at 16 MiB.
+fn model_regions(steps: [Step], title: Str) -> Text {
+  runs = [0, 1, 2, 3, 4, 5].split_where(page => model_title(steps, page) != title)
+  found = runs.filter(pages => pages.size > 0).map(pages => (pages[0], pages.size))
+  count = if found.size == 1 { "1 region" } else { "{found.size} regions" }
+  var text = "{title}: {size_text(found.sum(((_, size)) => size))} in {count}\n"
+  for (first, size) in found.sorted_by(((_, pages)) => -pages).first_items(2) {
+    (start, end) = ((16 + first) << 20, (16 + first + size) << 20)
+    text += "     {size_text(size)}  {start.hex(12)}-{end.hex(12)}  [heap]\n"
+  }
+
+  text
+}
+
+test "the printed regions agree with each page's own story" (steps: Run) {
+  text = report_on(steps.map(picture_of), "--regions 2")
+  titles = ["Constantly rewritten", "Sometimes rewritten", "Stable"]
+  expected = titles.map(title => model_regions(steps, title)).join("")
+  expect text.split_text("\n\n").list()[2].trim_end() == expected.trim_end()
 }
