@@ -90,3 +90,12 @@ test "one stalled sample doesn't stretch the others" {
   curve.add([4, 1, 1, 1], 0, 10s)
   expect curve.span() == 30s
 }
+
+test "a sample's length is the median, in whatever order they came" {
+  var curve = Curve()
+  for length in each([1s, 2s, 9s], [9s, 1s, 2s], [2s, 9s, 1s]) {
+    curve.add(List.filled(curve.samples() + 2, 1), 0, length)
+  }
+
+  expect curve.sample_length() == 2s
+}

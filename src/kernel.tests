@@ -1,6 +1,14 @@
+import sim
 import ./pagemap
 
-pub type Markers = working | never_set | never_cleared | cleared_once | set_in_pairs | forbidden
+pub type Markers =
+  | working
+  | never_set
+  | never_cleared
+  | cleared_once
+  | set_in_pairs
+  | forbidden
+  | blank
 
 const page_bytes = 1 << 20
 const probe_page = 1 << 20
@@ -12,6 +20,8 @@ const heap_page = 16
 pub shared type FakeKernel {
   pub markers: Markers = :working,
   pub steps: List<Text> = [],
+  pub layouts: List<Text> = [],  // smaps for the first steps, in place of the one heap
+  pub scan_ms: Size = 0,
   pub extra_smaps: Text = "",
   pub smaps_problem: Problem? = none,  // what reading smaps fails with, after the last step
   pub outlives_steps: Bool = false,
@@ -52,6 +62,7 @@ pub FakeKernel is Kernel {
     if @has_ended { return [] }
     picture = @steps.remove(0)
     @heap = List.filled_by(picture.size, at => entry_after(@heap.get(at) else 0, picture[at]))
+    if not @layouts.is_empty() { return @layouts.remove(0).into_bytes() }
     concat(["1000000-40000000 rw-s 0 00:00 0 [heap]\nRss: 4 kB\nVmFlags: rd wr sh\n", @extra_smaps])
   }
 
@@ -62,6 +73,8 @@ pub FakeKernel is Kernel {
     for at in 0..entries.size {
       entries[at] = if @is_simulation_open {
         @heap.get(first_page + at - heap_page) else 0
+      } else if @markers is :blank {
+        0
       } else {
         entry_after(0, if @probe.get(first_page + at - probe_page) == true { 'w' } else { '.' })
       }
@@ -70,6 +83,7 @@ pub FakeKernel is Kernel {
 
   fn clear_markers(edit self, edit _target: Target) fails Problem {
     if @is_simulation_open {
+      if @scan_ms > 0 { Sim.delay(@scan_ms) }
       @simulation_clears += 1
       for edit entry in @heap { entry &= ~pagemap.soft_dirty }
       return

@@ -24,6 +24,7 @@ test "the self-test passes markers that work" {
 test "the self-test catches each way for the markers to be broken" {
   (markers, reason) = each(
     (Markers.never_set, "weren't marked"),
+    (Markers.blank, "weren't marked"),
     (Markers.never_cleared, "didn't read as clean"),
     (Markers.cleared_once, "didn't read as clean"),
     (Markers.set_in_pairs, "didn't read as clean"),
@@ -133,6 +134,42 @@ test "memory that another process shared as the watch began isn't stable" {
   expect Stdout.out.contains("Note: 2.0 MiB is shared")
 }
 
+test "a mapping that's made during the watch has changed, and is listed by its own name" {
+  first = "1000000-1100000 rw-p 0 00:00 0\nRss: 4 kB\n"
+  Kernel.layouts = [first, "{first}1100000-1300000 rw-p 0 00:00 7 /late\u{1b}[2J\nRss: 4 kB\n"]
+  Kernel.steps = [".", "..."]
+  expect run("watch 42 --for 10s") == 0
+  expect Stdout.out.contains(
+    "rewritten: 2.0 MiB in 1 region\n     2.0 MiB  000001100000-000001300000  /late"
+  )
+  expect Stdout.out.ends_with("000001000000-000001100000  [anonymous]\n")
+  expect not Stdout.out.has(0x1b)
+}
+
+test "no kind of memory whose markers miss writes is called stable" {
+  (fields, step) = each(
+    ("Private_Hugetlb: 2048 kB\nVmFlags: rd wr ht", ".."),
+    ("Shared_Hugetlb: 2048 kB\nVmFlags: rd wr sh ht", ".."),
+    ("Rss: 2048 kB\nVmFlags: rd wr sh io", ".."),
+    ("Rss: 2048 kB\nVmFlags: rd wr sh pf", ".."),
+    ("Rss: 2048 kB\nVmFlags: rd wr sh", "??"),
+  )
+
+  Kernel.layouts = List.filled(3, "1000000-1200000 rw-s 0 00:00 0\n{fields}\n")
+  Kernel.steps = List.filled(3, "{step}")
+  expect run("watch 42 --for 20s") == 0
+  expect Stdout.out.contains("Constantly rewritten: 2.0 MiB") and Stdout.out.contains("Stable: 0 B")
+}
+
+test "a scan's time counts toward its sample, and a slow one is followed by as long a rest" {
+  sim.set_max_delay(0s)
+  (scan_ms, summary) = each((2000, "in 4 samples of 10 s"), (10_000, "in 2 samples of 20 s"))
+  Kernel.scan_ms = scan_ms
+  Kernel.steps = simulation
+  expect run("watch 42 --for 40s") == 0
+  expect Stdout.out.contains(summary) and Stdout.out.contains("Raise --every")
+}
+
 test "refuses a bad command line" {
   expect run(each("watch", "watch 0", "watch 42 --every 0s", "watch 42 --every 1m --for 10s")) == 2
 }
@@ -201,6 +238,13 @@ test "broken markers still allow a plan for full checkpoints" {
     """
 }
 
+test "without markers, the state still has every kind of page" {
+  Kernel.markers = :never_set
+  Kernel.steps = ["w. ?"]
+  expect run("watch 42 --disk-speed 1kB --failure-every 1m") == 3
+  expect Stdout.out.contains("is now 3.0 MiB") and Stdout.out.contains("Almost no work")
+}
+
 // Watches for all of the steps, a second apart, and returns the report. The first is the baseline.
 fn report_on(steps: List<Text>, options: Str = "--disk-speed 2MB --failure-every 1d") -> Text {
   Kernel.steps = steps
@@ -235,6 +279,18 @@ fn scale_of(unit: Str) -> F64 {
 }
 
 fn each_save(text: Str) -> F64 { amount(rows_of(text, "Style")[1][2]) }
+
+test "a plan that's inside the watch isn't called extrapolated" {
+  text = report_on(List.filled(33, "w..."), "--disk-speed 100MB --failure-every 20s")
+  expect amount(rows_of(text, "Style")[1][1]) < 32.0 and not text.contains("extrapolated")
+}
+
+// By Young's rule, the interval is the root of twice the cost times the time between failures.
+test "the fixed cost sets the interval when writing takes no time" {
+  (cost, interval) = each(("2s", "10 min"), ("75s", "1 h"))
+  text = report_on(["w", "w"], "--disk-speed 1TB --failure-every 1d --fixed-cost {cost}")
+  expect rows_of(text, "Style")[0][1] == interval
+}
 
 // Sizes are in MiB. Each sample writes the next `swept` of the tables, and all of the scratch,
 // which is gone at the multiples of `period`.
