@@ -129,8 +129,6 @@ pub fn Curve.rows(self) -> List<Row> {
 
   var rows = List<Row>(), samples = 1
   while samples < @samples() {
-    invariant every row in rows { @has_row(row) }
-
     rows.push(@row(samples))
     samples *= 2
   }

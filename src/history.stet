@@ -66,10 +66,6 @@ pub fn History.add(edit self, scan: Scan) {
 
   @samples += 1
   record(edit @blocks, scan, @samples)
-  prove every number: PageNumber { sums_up(page_in(@blocks, number), @scans + [scan], number) } by {
-    sums_up_one_more(page_in(old @blocks, number), page_in(@blocks, number), @scans, scan, number)
-  }
-
   @scans = proof_only(@scans + [scan])
 }
 

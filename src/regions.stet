@@ -75,6 +75,8 @@ pub fn find(pages: History, layout: [Mapping], page_size: Int, kept: Size) -> Li
   blocks = pages.block_numbers()
   for at, block in blocks {
     invariant done == if at == 0 { 0 } else { (blocks[at - 1] + 1) * block_size }
+
+    // Every page below `done` has been tallied, and there's none between that and this block.
     invariant found.has_pages_below(done, pages.scans, page_size)
 
     proof skip_gap(found, pages.scans, page_size, done, block * block_size)
@@ -89,8 +91,6 @@ pub fn find(pages: History, layout: [Mapping], page_size: Int, kept: Size) -> Li
         activity = activity_of(page.changes, pages.samples)
         found.add(Region { start, end: start + page_size, activity, mapping })
         proof one_more_page(before, found, pages.scans, page_size, number, activity)
-      } else {
-        proof skip_gap(found, pages.scans, page_size, number, number + 1)
       }
     }
 

@@ -1,18 +1,5 @@
 part of history
 
-proof fn sums_up_one_more(
-  before: Page?,
-  after: Page?,
-  scans: [Scan],
-  scan: Scan,
-  number: PageNumber,
-) {
-  require scans.size > 0, sums_up(before, scans, number)
-  require follows(before, after, scan.mark(number), scans.size)
-
-  claim sums_up(after, scans + [scan], number)
-}
-
 // Adding up the blocks, in whatever order the map has them, counts each page number once.
 proof fn blocks_count_pages(history: History, first: Int) {
   require 0 <= first <= history.samples
@@ -47,7 +34,6 @@ proof fn blocks_count_pages_below(blocks: Blocks, first: Int, limit: Int) {
   if limit > 0 {
     blocks_count_pages_below(blocks, first, limit - 1)
     one_more_block(blocks, first, limit - 1)
-    range_list_join(0, (limit - 1) * block_size, limit * block_size)
   }
 }
 

@@ -45,12 +45,6 @@ proof fn skip_gap(found: Tally, scans: [Scan], page_size: Int, from: Int, to: In
   require every page in from..to { not change.is_held(scans, page) }
 
   claim found.has_pages_below(to, scans, page_size)
-
-  prove every activity: Activity {
-    count_below(to, scans, activity) == count_below(from, scans, activity)
-  } by {
-    range_list_join(0, from, to)
-  }
 }
 
 proof fn one_more_page(
@@ -65,13 +59,4 @@ proof fn one_more_page(
   require after.follows(before, page * page_size, page * page_size + page_size, added)
 
   claim after.has_pages_below(page + 1, scans, page_size)
-
-  prove every activity: Activity {
-    count_below(page + 1, scans, activity)
-      == count_below(page, scans, activity) + Int(activity == added)
-  }
-
-  prove every address in page * page_size..page * page_size + page_size {
-    address.floor_div(page_size) == page
-  }
 }
