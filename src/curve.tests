@@ -87,6 +87,7 @@ test "one stalled sample doesn't stretch the others" {
   var curve = Curve()
   curve.add([4, 1], 0, 10s)
   curve.add([4, 1, 1], 0, 5h)
+  expect curve.span() == 20s
   curve.add([4, 1, 1, 1], 0, 10s)
   expect curve.span() == 30s
 }
