@@ -53,29 +53,52 @@ takes one extra page fault for each page that it writes in a sample.
 - The kernel marks all of a transparent huge page, and all of a mapping that grows, so those are
   overcounted.
 - Markers miss what a GPU or a network card writes, and writes to a shared page by a process that
-  doesn't have it mapped at either end of the sample.
+  has it mapped at neither end of the sample.
 - It watches one process. For an MPI job, watch one rank, and give its share of the disk's speed.
 - Nothing else, such as CRIU, should clear the markers meanwhile. A second run of this tool is refused.
 
 ## What's proved, and what's tested
 
-Proved:
-- When scans are combined, an interval's pages are exactly those that were written, untracked or new
-  in any of its samples and are still there, and each counts once. Making the scans, and averaging
-  and printing the counts, are only tested.
-- Sampling starts only after the self-test has passed. That the self-test notices broken markers is
-  only tested.
-- A page-table entry is never taken as clean if its marker is set, or if it's hugetlb memory, or
-  shared memory that's mapped more than once. Telling the kinds of mapping apart is only tested.
-- The incremental plan's save is never less than "Changed" in a row of the table that's no longer
-  than its interval. Working out the rows, and rounding both for print, are only tested.
-- Of the two plans, the incremental one is chosen only if its predicted loss is smaller, and always if
-  it's smaller by an hour a week. The predictions are only tested, against simulated failures.
+The rules' numbers are those of NOTES.md, and src/change.stet defines change for the proofs. They
+cover the runs that don't panic, and they trust the kernel and src/kernel.c, which is in C because
+Stet can't open pagemap.
 
-Only tested: regions, extrapolation, and the system calls in src/kernel.c, which is in C because Stet
-can't open pagemap. A trace of those calls checks that no memory is read and no signal is sent.
-Generated simulations check that a cycle's save is within the table's largest "At most", and that a
-steady sweep keeps spreading whatever scratch comes and goes.
+Proved:
+- **Scans (5, 8).** A scan finds each page of the listed mappings that a checkpoint would have to
+  hold, and no other, provided that the kernel's answers about that page agree during the scan. Its
+  marker decides whether it's written or clean, unless it's hugetlb memory, or is shared with another
+  process or a device. Then it's untracked. Reading the mappings and their kinds is only tested.
+- **The table (1, 2, 9).** Every whole sample is counted. A stretch's pages are exactly those that
+  were written, untracked or new in any of its samples and are there at its end, and each counts once.
+  "Changed" is the mean over every stretch of that length, rounded up to a page, and "At most" is the
+  largest. The other two columns, and turning a row into text, are only tested.
+- **Regions (5).** A page is stable exactly if it was there and tracked all along, and clean in every
+  sample. Each of the three totals is the size of all the pages of its kind, and a listed region has
+  only such pages. Counting the regions, picking the largest, naming them and turning them into text
+  are only tested.
+- **Plans (13).** No other round interval has a smaller predicted loss than a plan's. The incremental
+  plan's save is never less than "Changed" in a row that's no longer than its interval, or is labeled
+  with it. The predictions are only tested, against simulated failures, and so is the plans' table.
+- **Advice (6).** The printed advice has the style and the interval of one of those two plans. It's to
+  save only the changes only if that's predicted to lose less, and always if it's less by an hour a
+  week, except that nothing is recommended if the chosen plan would lose over 99% of the time. Rounding
+  the interval for print, and the rest of the wording, are only tested.
+- **The self-test (4, 10).** Sampling starts only after it has passed. If it fails, and the process
+  can be read, the tool prints only why and the report that needs no markers, and exits with 3. That
+  report's size and wording, and that the self-test notices broken markers, are only tested.
+- **The process (7).** A watch looks up only the ID that it was given, and only once. That it stays
+  tied to that program through an exit or an exec is only tested.
+
+Only tested:
+- **No memory is read and no signal is sent (3, 7).** Traces of the system calls check that for a
+  watch that finishes, is interrupted, is refused, or sees an exit or an exec, and for one whose
+  self-test fails.
+- **Extrapolation (11, 12).** Generated simulations check that a cycle's save is within the table's
+  largest "At most", and that a steady sweep keeps spreading whatever scratch comes and goes.
+- **The text** of the table and the regions is compared with a plain model's, on generated simulations.
+- **Hugetlb, device and shared memory, and an exec of a setuid program,** are tried on a fake kernel.
+- **Running as an ordinary user hasn't been tried.** A trace checks only that the tool makes its own
+  files in /proc the user's before the self-test opens them.
 
 test/watch.py runs the built tool on a real process. On a kernel with no soft-dirty markers, it
 preloads a stand-in that makes them from userfaultfd's write protection. **So far it has only been run
