@@ -153,6 +153,7 @@ test "no kind of memory whose markers miss writes is called stable" {
     ("Rss: 2048 kB\nVmFlags: rd wr sh io", ".."),
     ("Rss: 2048 kB\nVmFlags: rd wr sh pf", ".."),
     ("Rss: 2048 kB\nVmFlags: rd wr sh", "??"),
+    ("Rss: 2048 kB\nVmFlags: rd wr sh", ".."),
   )
 
   Kernel.layouts = List.filled(3, "1000000-1200000 rw-s 0 00:00 0\n{fields}\n")

@@ -38,6 +38,13 @@ def workload(stable_mib=64, reserved_gib=1):
         yield process
 
 
+@contextlib.contextmanager
+def habit(name):
+    with subprocess.Popen(["./habits", name], stdin=PIPE, stdout=PIPE, bufsize=0) as process:
+        process.array = process.stdout.readline().decode().strip()
+        yield process
+
+
 def command(process, options):
     return [PROGRAM, "watch", str(process.pid), *options.split()]
 
@@ -76,6 +83,12 @@ def finds_each_array():
     constant = float(re.search(r"Constantly rewritten: (\S+) MiB", report)[1])
     whole = float(re.findall(r" s +(\S+) MiB +\S+%", report)[-1])
     assert abs(whole - constant - 4) < 0.15, (whole, constant)
+
+
+def does_not_call_shared_memory_stable():
+    with habit("writes-through-a-file") as process:
+        report = report_of(start_watch(process, "--every 500ms --for 1s"))
+    assert f"64.0 MiB  {process.array}" in regions(report, "Constantly rewritten")
 
 
 def skips_reserved_address_space():
@@ -188,12 +201,14 @@ def owns_the_files_that_the_self_test_opens():
     assert re.findall(r"PR_SET_DUMPABLE, (\w+)", before)[-1] == "SUID_DUMP_USER"
 
 
-subprocess.run(["cc", "-O2", "-o", "workload", SUPPORT / "workload.c"], check=True)
+for name in ["workload", "habits"]:
+    subprocess.run(["cc", "-O2", "-o", name, SUPPORT / f"{name}.c"], check=True)
 if can_trace():
     only_looks_when_the_self_test_fails()
     owns_the_files_that_the_self_test_opens()
 find_markers()
 finds_each_array()
+does_not_call_shared_memory_stable()
 skips_reserved_address_space()
 stops_when_the_program_does()
 refuses_a_second_run_and_reports_at_ctrl_c()

@@ -1,0 +1,50 @@
+// habits HABIT
+//
+// A simulation with one array of 64 MiB, and a habit that could mislead the tool. It prints the
+// array's addresses once it's ready to be watched, and runs until its input ends.
+#define _GNU_SOURCE
+#include <poll.h>
+#include <stdio.h>
+#include <stdlib.h>
+#include <string.h>
+#include <sys/mman.h>
+#include <unistd.h>
+
+static const size_t SIZE = 64 << 20;
+
+static char *map_array(int flags, int file) {
+  char *array = mmap(NULL, SIZE, PROT_READ | PROT_WRITE, flags, file, 0);
+  if (array == MAP_FAILED) abort();
+  madvise(array, SIZE, MADV_NOHUGEPAGE);
+  return array;
+}
+
+static void announce(const char *array) {
+  printf("%012lx-%012lx\n", (long)array, (long)(array + SIZE));
+  fflush(stdout);
+}
+
+static int has_input(void) {
+  struct pollfd input = {.fd = 0, .events = POLLIN};
+  return poll(&input, 1, 5) != 0;
+}
+
+// Nothing else maps the array, but it's rewritten all the time, through its file.
+static void writes_through_a_file(void) {
+  int file = memfd_create("array", 0);
+  if (ftruncate(file, SIZE) < 0) abort();
+  char *array = map_array(MAP_SHARED, file);
+  memset(array, 1, SIZE);
+  announce(array);
+  for (char step = 0; !has_input(); step++) {
+    for (size_t at = 0; at < SIZE; at += 4096) {
+      if (pwrite(file, &step, 1, at) != 1) abort();
+    }
+  }
+}
+
+int main(int argc, char **argv) {
+  if (argc != 2) return 2;
+  if (strcmp(argv[1], "writes-through-a-file") == 0) writes_through_a_file();
+  else return 2;
+}
