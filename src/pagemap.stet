@@ -23,8 +23,10 @@ pub fn mark_of(entry: u64, mapping: Mapping) -> Mark {
   spec is_guard = has_bit(entry, 58)
   spec is_unmodified_file = has_bit(entry, 61) and not mapping.is_shared
   spec is_held = is_in_use(entry) and not is_guard and not is_unmodified_file
-  spec has_one_writer = not mapping.is_shared or (has_bit(entry, 56) and not mapping.is_device)
-  spec is_tracked = has_one_writer and not mapping.is_hugetlb
+
+  // A marker is set only by a write through this process's own page table. That's the only way to
+  // write to private memory, but no entry can show that it's the only way to a shared page.
+  spec is_tracked = not mapping.is_shared and not mapping.is_hugetlb
 
   // Every page that a checkpoint would have to hold is found, and no other.
   claim (result is not :absent) == is_held
