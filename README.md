@@ -52,8 +52,9 @@ takes one extra page fault for each page that it writes in a sample.
   warns if scans take over 5% of the time.
 - The kernel marks all of a transparent huge page, and all of a mapping that grows, so those are
   overcounted.
-- Markers miss what a GPU or a network card writes, and writes to a shared page by a process that
-  has it mapped at neither end of the sample.
+- Markers miss what others write to a shared mapping, so all of one counts as changed, even if nothing
+  writes to it. They also miss what a GPU or a network card writes to private memory, which can then
+  be called stable.
 - It watches one process. For an MPI job, watch one rank, and give its share of the disk's speed.
 - Nothing else, such as CRIU, should clear the markers meanwhile. A second run of this tool is refused.
 
@@ -66,8 +67,8 @@ Stet can't open pagemap.
 Proved:
 - **Scans (5, 8).** A scan finds each page of the listed mappings that a checkpoint would have to
   hold, and no other, provided that the kernel's answers about that page agree during the scan. Its
-  marker decides whether it's written or clean, unless it's hugetlb memory, or is shared with another
-  process or a device. Then it's untracked. Reading the mappings and their kinds is only tested.
+  marker decides whether it's written or clean, unless its mapping is hugetlb or shared. Then it's
+  untracked. Reading the mappings and their kinds is only tested.
 - **The table (1, 2, 9).** Every whole sample is counted. A stretch's pages are exactly those that
   were written, untracked or new in any of its samples and are there at its end, and each counts once.
   "Changed" is the mean over every stretch of that length, rounded up to a page, and "At most" is the
@@ -96,7 +97,7 @@ Only tested:
 - **Extrapolation (11, 12).** Generated simulations check that a cycle's save is within the table's
   largest "At most", and that a steady sweep keeps spreading whatever scratch comes and goes.
 - **The text** of the table and the regions is compared with a plain model's, on generated simulations.
-- **Hugetlb, device and shared memory, and an exec of a setuid program,** are tried on a fake kernel.
+- **Hugetlb and device memory, and an exec of a setuid program,** are tried on a fake kernel.
 - **Running as an ordinary user hasn't been tried.** A trace checks only that the tool makes its own
   files in /proc the user's before the self-test opens them.
 

@@ -144,7 +144,7 @@ fn after_sample(before: Page?, mark: Mark, sample: u32) -> Page? {
 fn Page.is_changed_by(self, mark: Mark) -> Bool {
   match mark {
     :absent => false
-    // The process that shared it at the last scan may have written to it, and then let it go.
+    // It may have been written unseen after the last scan, before tracked memory took its place.
     :clean => @is_untracked
     :written | :untracked => true
   }

@@ -16,11 +16,11 @@ const heap_page = 16
 
 // Has one simulation, which takes a step each time that its smaps is read, and ends when there are
 // none left. A step is a picture of its heap, in pages of 1 MiB: `w` is written, `.` is left alone,
-// `?` is mapped by another process too, and a space is unmapped.
+// `?` is in a shared mapping, and a space is unmapped.
 pub shared type FakeKernel {
   pub markers: Markers = :working,
   pub steps: List<Text> = [],
-  pub layouts: List<Text> = [],  // smaps for the first steps, in place of the one heap
+  pub layouts: List<Text> = [],  // smaps for the first steps, in place of the heap's
   pub scan_ms: Size = 0,
   pub extra_smaps: Text = "",
   pub smaps_problem: Problem? = none,  // what reading smaps fails with, after the last step
@@ -37,11 +37,23 @@ pub fn FakeKernel.new() -> FakeKernel { FakeKernel {} }
 
 fn entry_after(before: u64, letter: u8) -> u64 {
   match letter {
-    'w' => pagemap.present | pagemap.exclusive | pagemap.soft_dirty
-    '.' => pagemap.present | pagemap.exclusive | (before & pagemap.soft_dirty)
+    'w' => pagemap.present | pagemap.soft_dirty
+    '.' => pagemap.present | (before & pagemap.soft_dirty)
     '?' => pagemap.present
     else => 0
   }
+}
+
+fn smaps_of(picture: Str) -> Text {
+  var text = "", page = heap_page
+  for run in picture.bytes.chunks_by(letter => letter == '?') {
+    range = "{(page * page_bytes).hex(1)}-{((page + run.size) * page_bytes).hex(1)}"
+    (permissions, flags) = if run[0] == '?' { ("rw-s", "rd wr sh") } else { ("rw-p", "rd wr") }
+    text += "{range} {permissions} 0 00:00 0 [heap]\nRss: 4 kB\nVmFlags: {flags}\n"
+    page += run.size
+  }
+
+  text
 }
 
 pub FakeKernel is Kernel {
@@ -63,7 +75,7 @@ pub FakeKernel is Kernel {
     picture = @steps.remove(0)
     @heap = List.filled_by(picture.size, at => entry_after(@heap.get(at) else 0, picture[at]))
     if not @layouts.is_empty() { return @layouts.remove(0).into_bytes() }
-    concat(["1000000-40000000 rw-s 0 00:00 0 [heap]\nRss: 4 kB\nVmFlags: rd wr sh\n", @extra_smaps])
+    concat([smaps_of(picture), @extra_smaps])
   }
 
   fn skip_unused(self, _target: Target, first: Size, _end: Size) -> Size { first }

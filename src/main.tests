@@ -126,7 +126,7 @@ test "says when the numbers may mislead" {
   expect Stdout.out.contains("Note: {note}")
 }
 
-test "memory that another process shared as the watch began isn't stable" {
+test "memory that was shared as the watch began isn't stable" {
   Kernel.steps = ["??.", "...", "..."]
   expect run("watch 42 --for 20s") == 0
   expect Stdout.out.contains("Sometimes rewritten: 2.0 MiB")
@@ -458,10 +458,13 @@ fn model_title(steps: [Step], page: Int) -> Text? {
   if is_constant { "Constantly rewritten" } else { "Sometimes rewritten" }
 }
 
-// Lists the two largest regions. The fake's heap starts at 16 MiB.
+// Lists the two largest regions. The fake's heap starts at 16 MiB, and its untracked pages are in
+// mappings of their own.
 fn model_regions(steps: [Step], title: Str) -> Text {
-  runs = [0, 1, 2, 3, 4, 5].split_where(page => model_title(steps, page) != title)
-  found = runs.filter(pages => pages.size > 0).map(pages => (pages[0], pages.size))
+  last = steps[steps.size - 1]
+  runs = [0, 1, 2, 3, 4, 5].chunks_by(page => (model_title(steps, page), last[page] is :untracked))
+  titled = runs.filter(pages => model_title(steps, pages[0]) == title)
+  found = titled.map(pages => (pages[0], pages.size))
   count = if found.size == 1 { "1 region" } else { "{found.size} regions" }
   var text = "{title}: {size_text(found.sum(((_, size)) => size))} in {count}\n"
   for (first, size) in found.sorted_by(((_, pages)) => -pages).first_items(2) {

@@ -3,7 +3,6 @@ import ./mappings { Mapping }
 import ./scan { Mark }
 
 pub const soft_dirty: u64 = 1 << 55  // This is the page-written marker.
-pub const exclusive: u64 = 1 << 56
 pub const guard_page: u64 = 1 << 58
 pub const file_page: u64 = 1 << 61
 pub const swapped: u64 = 1 << 62
@@ -44,7 +43,7 @@ pub fn mark_of(entry: u64, mapping: Mapping) -> Mark {
   // The kernel keeps no markers for hugetlb pages.
   if mapping.is_hugetlb { return :untracked }
 
-  // A write by another process sets only that process's marker, and a device's sets none.
-  if mapping.is_shared and ((entry & exclusive) == 0 or mapping.is_device) { return :untracked }
+  // Another process, a device or a write to the file can change it, and none sets this marker.
+  if mapping.is_shared { return :untracked }
   if (entry & soft_dirty) != 0 { :written } else { :clean }
 }

@@ -13,8 +13,8 @@ test mark_of {
   0x0080_0000_0000_0000, private_memory => :absent  // reserved, and never touched
   0x4400_0000_0000_0000, private_memory => :absent  // a guard page
   0xa180_0000_0001_2345, private_memory => :absent  // an unmodified page of a file
-  0xa180_0000_0001_2345, shared_memory  => :written
-  0xa100_0000_0001_2345, shared_memory  => :clean
+  0xa180_0000_0001_2345, shared_memory  => :untracked
+  0xa100_0000_0001_2345, shared_memory  => :untracked  // Nothing else maps it just now.
   0xa000_0000_0001_2345, shared_memory  => :untracked
   0x8100_0000_0001_2345, huge_memory    => :untracked
   0x0000_0000_0000_0000, huge_memory    => :absent
