@@ -146,6 +146,14 @@ test "a mapping that's made during the watch has changed, and is listed by its o
   expect not Stdout.out.has(0x1b)
 }
 
+// smaps leaves a page that has only been read out of Rss, since it's the kernel's page of zeros.
+test "the first write to an array of zeros changes just its own page" {
+  Kernel.layouts = [0, 1024].map(rss => "1000000-1400000 rw-p 0 00:00 0\nRss: {rss} kB\n")
+  Kernel.steps = ["....", "w..."]
+  expect run("watch 42 --for 10s") == 0
+  expect Stdout.out.contains("rewritten: 1.0 MiB") and Stdout.out.contains("Stable: 3.0 MiB")
+}
+
 test "no kind of memory whose markers miss writes is called stable" {
   (fields, step) = each(
     ("Private_Hugetlb: 2048 kB\nVmFlags: rd wr ht", ".."),

@@ -91,6 +91,17 @@ def does_not_call_shared_memory_stable():
     assert f"64.0 MiB  {process.array}" in regions(report, "Constantly rewritten")
 
 
+def one_write_changes_one_page_of_an_array_of_zeros():
+    with habit("reads-before-writing") as process:
+        tool = start_watch(process, "--every 500ms --for 2s")
+        time.sleep(0.2)
+        process.stdin.write(b"w")
+        report = report_of(tool)
+    start, end = process.array.split("-")
+    assert f"4.0 KiB  {start}-" in regions(report, "Sometimes rewritten")
+    assert f"-{end}" in regions(report, "Stable")
+
+
 def skips_reserved_address_space():
     with workload(reserved_gib=32 << 10) as process:
         report = report_of(start_watch(process, "--every 1s --for 2s"))
@@ -209,6 +220,7 @@ if can_trace():
 find_markers()
 finds_each_array()
 does_not_call_shared_memory_stable()
+one_write_changes_one_page_of_an_array_of_zeros()
 skips_reserved_address_space()
 stops_when_the_program_does()
 refuses_a_second_run_and_reports_at_ctrl_c()

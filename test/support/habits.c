@@ -43,8 +43,17 @@ static void writes_through_a_file(void) {
   }
 }
 
+// Every page is read, so it's the kernel's page of zeros. At the first input, one byte is written.
+static void reads_before_writing(void) {
+  volatile char *array = map_array(MAP_PRIVATE | MAP_ANONYMOUS, -1);
+  for (size_t at = 0; at < SIZE; at += 4096) (void)array[at];
+  announce((char *)array);
+  while (getchar() != EOF) array[0] = 1;
+}
+
 int main(int argc, char **argv) {
   if (argc != 2) return 2;
   if (strcmp(argv[1], "writes-through-a-file") == 0) writes_through_a_file();
+  else if (strcmp(argv[1], "reads-before-writing") == 0) reads_before_writing();
   else return 2;
 }
