@@ -4,7 +4,8 @@ pub data Mapping {
   start: Size,
   end: Size,
   name: Text = "",
-  is_empty: Bool = true,  // Nothing of it is in RAM or in swap.
+  is_accessible: Bool = true,
+  is_empty: Bool = true,  // It takes no RAM or swap, though it may map the kernel's page of zeros.
   is_shared: Bool = false,
   is_hugetlb: Bool = false,
   is_device: Bool = false,  // The process writes to a device through it, such as a GPU.
@@ -39,7 +40,7 @@ fn parse_heading(range: [u8], rest: [u8]) -> Mapping? {
 
   var name = rest
   for _ in 0..4 { name = name[name.find_or_end(' ')..].trim_start() }
-  Mapping { start, end, name: name.utf8_lossy() }
+  Mapping { start, end, name: name.utf8_lossy(), is_accessible: not rest.starts_with("---") }
 }
 
 fn parse_address(digits: [u8]) -> Size? { Size.of(try digits.parse_digits(16)) }

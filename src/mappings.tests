@@ -29,7 +29,7 @@ test "reads each kind of mapping" {
       name: "/opt/my sim (deleted)",
       is_empty: false,
     },
-    Mapping { start: 0x7f0000000000, end: 0x7f1000000000 },
+    Mapping { start: 0x7f0000000000, end: 0x7f1000000000, is_accessible: false },
     Mapping {
       start: 0x7f2000000000,
       end: 0x7f2000200000,

@@ -48,8 +48,10 @@ spec fn mark_in_layout(layout: [Mapping], page_size: Int, page: Int, entry: u64)
 spec fn mark_in(mapping: Mapping, page_size: Int, page: Int, entry: u64) -> Mark {
   require page_size > 0
 
+  // In private memory that the process can use, only a page's own entry says whether it's there.
+  is_looked_at = (mapping.is_accessible and not mapping.is_shared) or not mapping.is_empty
   is_inside = mapping.start / page_size <= page < mapping.end / page_size
-  if is_inside and not mapping.is_empty { pagemap.mark_of(entry, mapping) } else { :absent }
+  if is_inside and is_looked_at { pagemap.mark_of(entry, mapping) } else { :absent }
 }
 
 spec fn overlaid(earlier: Mark, later: Mark) -> Mark {
