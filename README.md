@@ -55,6 +55,8 @@ takes one extra page fault for each page that it writes in a sample.
 - Markers miss what others write to a shared mapping, so all of one counts as changed, even if nothing
   writes to it. They also miss what a GPU or a network card writes to private memory, which can then
   be called stable.
+- A shared page is in the state only while it's in this process's page table. So the state is too small
+  if the kernel has swapped such pages out or written them back, or only another process has used them.
 - It watches one process. For an MPI job, watch one rank, and give its share of the disk's speed.
 - Nothing else, such as CRIU, should clear the markers meanwhile. A second run of this tool is refused.
 
@@ -65,10 +67,12 @@ cover the runs that don't panic, and they trust the kernel and src/kernel.c, whi
 Stet can't open pagemap.
 
 Proved:
-- **Scans (5, 8).** A scan finds each page of the listed mappings that a checkpoint would have to
-  hold, and no other, provided that the kernel's answers about that page agree during the scan. Its
-  marker decides whether it's written or clean, unless its mapping is hugetlb or shared. Then it's
-  untracked. Reading the mappings and their kinds is only tested.
+- **Scans (5, 8).** A scan finds each page that the process's page table has in RAM or in swap, apart
+  from guard pages and a file's unmodified pages in a private mapping, and it finds no other. That's
+  provided that the kernel's answers about the page agree during the scan. It passes over a shared or
+  inaccessible mapping that smaps lists as empty. A page's marker decides whether it's written or
+  clean, unless its mapping is hugetlb or shared. Then it's untracked. Reading the mappings and their
+  kinds is only tested.
 - **The table (1, 2, 9).** Every whole sample is counted. A stretch's pages are exactly those that
   were written, untracked or new in any of its samples and are there at its end, and each counts once.
   "Changed" is the mean over every stretch of that length, rounded up to a page, and "At most" is the

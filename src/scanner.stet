@@ -114,7 +114,8 @@ fn scan_mapping(
     }
   }
 
-  if mapping.is_empty { return }
+  // Before Linux 6.7 it takes long to go through a large reservation or file that's not in use.
+  if mapping.is_empty and (mapping.is_shared or not mapping.is_accessible) { return }
   end = mapping.end / page_size
   var first = target.skip_unused(mapping.start / page_size, end)
   while first < end {

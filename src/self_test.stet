@@ -17,7 +17,7 @@ fn try_markers() -> Fault? {
   var own = Target.open_self(), probe = Probe.map(probe_pages)
   start = probe.address()
   page_size = Kernel.page_size()
-  mapping = Mapping { start, end: start + probe_pages * page_size, is_empty: false }
+  mapping = Mapping { start, end: start + probe_pages * page_size }
   for page in 0..probe_pages { probe.write(page) }
 
   // Some pages are written in both rounds, some in one and some in neither.
