@@ -360,6 +360,11 @@ test "an array that's freed as the run winds up still has to be saved" {
   expect 62.0 <= each_save(text) <= 64.0
 }
 
+test "an array that's freed in the first sample is still part of the largest state" {
+  text = report_on([".".repeat(256), "w", "w"])
+  expect text.contains("was at most 256.0 MiB") and rows_of(text, "Style")[0][2] == "256.0 MiB"
+}
+
 table Touch | letter: Str {
   written   | "w"
   left      | "."
