@@ -58,7 +58,8 @@ pub spec fn Curve.sums_up(self, scans: [Scan]) -> Bool {
     windows.sums_up(change.changed_in_runs(scans, at + 1), change.held_after_runs(scans, at + 1))
   }
 
-  has_runs and is_largest(@peak_pages(), [0] + change.held_after_runs(scans, 1))
+  states = [change.pages_held(scans[..1])] + change.held_after_runs(scans, 1)
+  has_runs and is_largest(@peak_pages(), states)
 }
 
 // Takes what `History.changed_since` and `History.count_first_writes` return for each sample.

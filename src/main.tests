@@ -454,8 +454,8 @@ test "the printed table agrees with plain sets" (steps: Run) {
   lengths = [1, 2, 4, 8, 16, 32].filter(length => length < samples) + [samples]
   expect rows_of(text, "Between saves") == lengths.map(length => model_row(steps, length))
 
-  sizes = steps[1..].map(step => step.count(touch => touch is not :freed))
-  expect text.contains("was at most {size_text(sizes.sorted()[samples - 1])}.")
+  sizes = steps.map(step => step.count(touch => touch is not :freed))
+  expect text.contains("was at most {size_text(sizes.sorted()[samples])}.")
 }
 
 fn model_title(steps: [Step], page: Int) -> Text? {
