@@ -43,11 +43,14 @@ data Totals {
 pub type Curve {
   by_length: List<Windows> = [],        // Item 0 is for runs of one sample.
   sample_lengths: List<Duration> = [],  // from shortest to longest
-  totals: List<Totals> = [Totals {}],   // Item 0 is for the baseline.
+  totals: List<Totals>,                 // Item 0 is for the baseline.
 }
   claim @totals.size == @by_length.size + 1
 
-pub fn Curve.new() -> Curve { Curve {} }
+pub fn Curve.new(baseline_pages: Int) -> Curve {
+  Curve { totals: [Totals { peak: baseline_pages }] }
+}
+
 pub fn Curve.samples(self) -> Size { @by_length.size }
 pub fn Curve.peak_pages(self) -> Int { @totals[@samples()].peak }
 

@@ -84,7 +84,7 @@ test "with fixed pages, change goes on as it grew from half the watch to all" (w
 test "no state means no change" { expect curve_of(["", ""], 1s).pages_over(1h) == 0.0 }
 
 test "one stalled sample doesn't stretch the others" {
-  var curve = Curve()
+  var curve = Curve(4)
   curve.add([4, 1], 0, 10s)
   curve.add([4, 1, 1], 0, 5h)
   expect curve.span() == 20s
@@ -93,7 +93,7 @@ test "one stalled sample doesn't stretch the others" {
 }
 
 test "a sample's length is the median, in whatever order they came" {
-  var curve = Curve()
+  var curve = Curve(1)
   for length in each([1s, 2s, 9s], [9s, 1s, 2s], [2s, 9s, 1s]) {
     curve.add(List.filled(curve.samples() + 2, 1), 0, length)
   }

@@ -21,7 +21,7 @@ table mark_of(letter: u8) -> Mark {
 
 // The first picture is the baseline.
 pub fn curve_of(pictures: [Str], sample_length: Duration) -> Curve {
-  var pages = History(scan_of(pictures[0])), change = Curve()
+  var pages = History(scan_of(pictures[0])), change = Curve(pages.changed_since()[0])
   for picture in pictures[1..] {
     next = scan_of(picture)
     first_writes = pages.count_first_writes(next)

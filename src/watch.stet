@@ -12,7 +12,7 @@ pub type Ending = finished | interrupted | process_ended
 
 pub type Measurement {
   pub readonly history: History,
-  pub readonly curve: Curve = Curve(),
+  pub readonly curve: Curve,
   pub readonly page_size: Int,
   pub readonly layout: List<Mapping>,  // at the last sample
   pub readonly peak_untracked_pages: Int,
@@ -43,8 +43,10 @@ pub fn measure(edit target: Target, schedule: Schedule, stop: SignalQueue) -> Me
 
   baseline = take_sample(edit target)
   var work = baseline.cleared - baseline.started, last_cleared = baseline.cleared
+  history = History(baseline.scan)
   var measurement = Measurement {
-    history: History(baseline.scan),
+    curve: Curve(history.changed_since()[0]),
+    history,
     page_size: Kernel.page_size(),
     layout: baseline.layout,
     peak_untracked_pages: baseline.scan.count(mark => mark is :untracked),
