@@ -118,6 +118,15 @@ def stops_when_the_program_does():
             assert "The process ended, or started another program" in report_of(tool)
 
 
+def stops_even_if_the_memory_outlives_the_program():
+    for name in ["leaves-a-helper", "ends-its-main-thread"]:
+        with habit(name) as process:
+            tool = start_watch(process, "--every 50ms --for 10s")
+            time.sleep(1.5)
+            process.stdin.write(b"x")
+            assert "The process ended, or started another program" in report_of(tool), name
+
+
 def refuses_a_second_run_and_reports_at_ctrl_c():
     with workload() as process:
         tool = start_watch(process, "--every 50ms --for 50s")
@@ -213,7 +222,7 @@ def owns_the_files_that_the_self_test_opens():
 
 
 for name in ["workload", "habits"]:
-    subprocess.run(["cc", "-O2", "-o", name, SUPPORT / f"{name}.c"], check=True)
+    subprocess.run(["cc", "-O2", "-pthread", "-o", name, SUPPORT / f"{name}.c"], check=True)
 if can_trace():
     only_looks_when_the_self_test_fails()
     owns_the_files_that_the_self_test_opens()
@@ -223,6 +232,7 @@ does_not_call_shared_memory_stable()
 one_write_changes_one_page_of_an_array_of_zeros()
 skips_reserved_address_space()
 stops_when_the_program_does()
+stops_even_if_the_memory_outlives_the_program()
 refuses_a_second_run_and_reports_at_ctrl_c()
 warns_of_samples_that_are_too_short()
 if can_trace():

@@ -4,10 +4,14 @@
 // array's addresses once it's ready to be watched, and runs until its input ends.
 #define _GNU_SOURCE
 #include <poll.h>
+#include <pthread.h>
+#include <sched.h>
+#include <signal.h>
 #include <stdio.h>
 #include <stdlib.h>
 #include <string.h>
 #include <sys/mman.h>
+#include <sys/prctl.h>
 #include <unistd.h>
 
 static const size_t SIZE = 64 << 20;
@@ -51,9 +55,41 @@ static void reads_before_writing(void) {
   while (getchar() != EOF) array[0] = 1;
 }
 
+static void *rewrite(void *array) {
+  for (char step = 0; !has_input(); step++) memset(array, step, SIZE);
+  exit(0);
+}
+
+// At the first input, the main thread ends, and another goes on.
+static void ends_its_main_thread(void) {
+  char *array = map_array(MAP_PRIVATE | MAP_ANONYMOUS, -1);
+  announce(array);
+  getchar();
+  pthread_t worker;
+  if (pthread_create(&worker, NULL, rewrite, array)) abort();
+  pthread_exit(NULL);
+}
+
+static int outlive_the_program(void *unused) {
+  prctl(PR_SET_PDEATHSIG, SIGKILL);
+  sleep(60);
+  return 0;
+}
+
+// At the first input, it starts another program, while a helper keeps the old memory alive.
+static void leaves_a_helper(void) {
+  char *array = map_array(MAP_PRIVATE | MAP_ANONYMOUS, -1);
+  if (clone(outlive_the_program, array + SIZE, CLONE_VM | SIGCHLD, NULL) < 0) abort();
+  announce(array);
+  getchar();
+  execlp("cat", "cat", NULL);
+}
+
 int main(int argc, char **argv) {
   if (argc != 2) return 2;
   if (strcmp(argv[1], "writes-through-a-file") == 0) writes_through_a_file();
   else if (strcmp(argv[1], "reads-before-writing") == 0) reads_before_writing();
+  else if (strcmp(argv[1], "ends-its-main-thread") == 0) ends_its_main_thread();
+  else if (strcmp(argv[1], "leaves-a-helper") == 0) leaves_a_helper();
   else return 2;
 }

@@ -53,7 +53,8 @@ ssize_t write(int fd, const void *bytes, size_t size) {
     struct scan_request protect = {
       .size = sizeof protect, .flags = WP_MATCHING, .end = 0x7ffffffff000, .category_mask = IS_PRESENT,
     };
-    if (pagemap < 0 || ioctl(pagemap, _IOWR('f', 16, struct scan_request), &protect) < 0) return -1;
+    // If the process has no memory, the kernel still accepts the request.
+    if (pagemap >= 0 && ioctl(pagemap, _IOWR('f', 16, struct scan_request), &protect) < 0) return -1;
     close(pagemap);
   }
   return syscall(SYS_write, fd, bytes, size);
