@@ -10,25 +10,34 @@ pub type Markers =
   | forbidden
   | blank
 
+// What becomes of the simulation after its last step.
+pub table Fate                 | keeps_memory: Bool {
+  exits                        | false
+  starts_program               | false
+  starts_setuid_program        | false
+  starts_program_beside_helper | true
+  ends_main_thread             | true
+  denies_access                | true
+}
+
 const page_bytes = 1 << 20
 const probe_page = 1 << 20
 const heap_page = 16
 
-// Has one simulation, which takes a step each time that its smaps is read, and ends when there are
-// none left. A step is a picture of its heap, in pages of 1 MiB: `w` is written, `.` is left alone,
-// `?` is in a shared mapping, and a space is unmapped.
+// Has one simulation, which takes a step each time that its smaps is read, until there are none
+// left. A step is a picture of its heap, in pages of 1 MiB: `w` is written, `.` is left alone, `?`
+// is in a shared mapping, and a space is unmapped.
 pub shared type FakeKernel {
   pub markers: Markers = :working,
   pub steps: List<Text> = [],
   pub layouts: List<Text> = [],  // smaps for the first steps, in place of the heap's
   pub scan_ms: Size = 0,
   pub extra_smaps: Text = "",
-  pub smaps_problem: Problem? = none,  // what reading smaps fails with, after the last step
-  pub outlives_steps: Bool = false,
+  pub fate: Fate = :exits,
   pub simulation_clears: Int = 0,
   heap: List<u64> = [],
   is_simulation_open: Bool = false,  // Until it is, calls are about the tool itself.
-  has_ended: Bool = false,
+  is_past_steps: Bool = false,
   probe: List<Bool> = [],
   own_clears: Int = 0,
 }
@@ -69,9 +78,15 @@ pub FakeKernel is Kernel {
   fn open_self(self) -> Target { Target { number: 1 } }
 
   fn read_smaps(edit self, _target: Target) -> List<u8> fails Problem {
-    @has_ended = @steps.is_empty() and not @outlives_steps
-    if @steps.is_empty() and @smaps_problem is some(problem) { fail problem }
-    if @has_ended { return [] }
+    @is_past_steps = @steps.is_empty()
+    if @is_past_steps {
+      return match @fate {
+        :exits | :ends_main_thread => []
+        :starts_program | :starts_program_beside_helper => smaps_of("..").into_bytes()
+        :starts_setuid_program | :denies_access => fail Problem.denied
+      }
+    }
+
     picture = @steps.remove(0)
     @heap = List.filled_by(picture.size, at => entry_after(@heap.get(at) else 0, picture[at]))
     if not @layouts.is_empty() { return @layouts.remove(0).into_bytes() }
@@ -81,7 +96,7 @@ pub FakeKernel is Kernel {
   fn skip_unused(self, _target: Target, first: Size, _end: Size) -> Size { first }
 
   fn read_pagemap(self, _target: Target, first_page: Size, edit entries: [u64]) fails Problem {
-    if @has_ended and @is_simulation_open { fail Problem.missing }
+    if @is_past_steps and not @fate.keeps_memory { fail Problem.missing }
     for at in 0..entries.size {
       entries[at] = if @is_simulation_open {
         @heap.get(first_page + at - heap_page) else 0

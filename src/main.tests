@@ -3,7 +3,7 @@ import sim
 import sockets { FakeSignals }
 import system { FakeEnv, FakeLog, FakeStdout }
 import unix { FakeStderr }
-import ./kernel { FakeKernel, Kernel, Markers }
+import ./kernel { FakeKernel, Fate, Kernel, Markers }
 
 with Kernel = FakeKernel.new(),
   Signals = FakeSignals.new(),
@@ -78,15 +78,14 @@ test "a process that ends is reported up to its last whole sample" {
 
 test "a process that starts a setuid program is reported up to then" {
   Kernel.steps = simulation
-  Kernel.smaps_problem = :denied
+  Kernel.fate = :starts_setuid_program
   expect run("watch 42") == 0
   expect Stdout.out.contains("in 4 samples") and Stdout.out.contains("started another program")
 }
 
 test "a process that's still running isn't said to have ended when access is lost" {
   Kernel.steps = simulation
-  Kernel.smaps_problem = :denied
-  Kernel.outlives_steps = true
+  Kernel.fate = :denies_access
   expect run("watch 42") == 1 and Stdout.out == ""
   expect Log.lines.any(line => line.contains("access to process 42 is denied"))
 }
@@ -456,6 +455,16 @@ test "the printed table agrees with plain sets" (steps: Run) {
 
   sizes = steps.map(step => step.count(touch => touch is not :freed))
   expect text.contains("was at most {size_text(sizes.sorted()[samples])}.")
+}
+
+test "however the program ends, the report has its samples and no others" (steps: Run) {
+  sim.set_max_delay(0s)  // Each sample is then exactly a second.
+  Kernel.steps = steps.map(picture_of)
+  Kernel.fate = each(Fate.all.filter(fate => fate is not :denies_access))
+  expect run("watch 42 --every 1s --for 1m") == 0
+  text = Stdout.out.utf8_lossy()
+  expect rows_of(text, "Between saves").last() == model_row(steps, steps.size - 1)
+  expect text.contains("Note: The process ended") and Kernel.simulation_clears == steps.size
 }
 
 fn model_title(steps: [Step], page: Int) -> Text? {
