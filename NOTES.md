@@ -25,7 +25,7 @@
 - Reserved space counts as touched once it's read, even if it's never written. Where the kernel answers the read with its huge page of zeros, it counts only once it's written.
 - The pages of a hugetlb or shared mapping count as changed in every sample that begins or ends that way. The report gives their size.
 - The tool rests for at least as long as a sample took to read, so samples may be longer than `--every`. Intervals are labeled by the samples' median length.
-- A watch that's cut short, by Ctrl-C, SIGTERM or the process's exit or exec, reports its whole samples and exits with 0. With none, or if access is lost while the program still runs, it exits with 1.
+- A watch that's cut short, by Ctrl-C, SIGTERM or the process's exit or exec, reports its whole samples and exits with 0. The end of its main thread counts as its exit, since /proc shows no mappings after that. With no sample, or if access is lost while the program still runs, it exits with 1.
 - Plans are for the largest state that was seen, and use round intervals from 1 s to 7 days.
 - Inside the watch, a save is the largest mean share that changed in its interval or a shorter one, taken of the largest state, but no more than changed in any stretch.
 - Beyond the length of the watch, a save is the most that changed in any stretch of it, and each further half watch adds what a stretch of half the watch missed, on average. A stretch misses the pages that it held unchanged, if they changed before or after it. It also misses the state's later growth, up to the amount that it missed from before. The report says so if the recommended style depends on what's added.

@@ -91,8 +91,9 @@ Proved:
 - **The self-test (4, 10).** Sampling starts only after it has passed. If it fails, and the process
   can be read, the tool prints only why and the report that needs no markers, and exits with 3. That
   report's size and wording, and that the self-test notices broken markers, are only tested.
-- **The process (7).** A watch looks up only the ID that it was given, and only once. That it stays
-  tied to that program through an exit or an exec is only tested.
+- **The process (7).** A watch looks up only the ID that it was given, and only once. Each sample
+  checks which program is running before it clears the markers. That this notices every exit and exec
+  is only tested.
 
 Only tested:
 - **No memory is read and no signal is sent (3, 7).** Traces of the system calls check that for a

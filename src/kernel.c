@@ -1,5 +1,5 @@
 // The C side of kernel.stet. It makes the system calls, and leaves every decision to Stet.
-// The only files of a process that it opens are smaps, pagemap and clear_refs.
+// The only files of a process that it opens are stat, smaps, pagemap and clear_refs.
 // cc: -D_GNU_SOURCE
 #include <errno.h>
 #include <fcntl.h>
@@ -75,14 +75,14 @@ static void kernel_free_Target(Target *self) {
   free(self);
 }
 
-static StetOutcome kernel_Target_read_smaps(Target *self, StetOutcome ok(Bytes result)) {
-  int smaps = openat(self->folder, "smaps", O_RDONLY | O_CLOEXEC);
-  if (smaps < 0) return fail_with_errno(errno);
+static StetOutcome read_whole(Target *self, const char *name, StetOutcome ok(Bytes result)) {
+  int file = openat(self->folder, name, O_RDONLY | O_CLOEXEC);
+  if (file < 0) return fail_with_errno(errno);
 
   size_t size = 0, room = 1 << 16;
   uint8_t *text = or_abort(malloc(room));
   ssize_t count;
-  while ((count = TEMP_FAILURE_RETRY(read(smaps, text + size, room - size))) > 0) {
+  while ((count = TEMP_FAILURE_RETRY(read(file, text + size, room - size))) > 0) {
     size += count;
     if (size == room) text = or_abort(realloc(text, room *= 2));
   }
@@ -90,8 +90,16 @@ static StetOutcome kernel_Target_read_smaps(Target *self, StetOutcome ok(Bytes r
   int code = errno;
   Bytes result = stet_bytes(text, size);
   free(text);
-  close(smaps);
+  close(file);
   return count < 0 ? fail_with_errno(code) : ok(result);
+}
+
+static StetOutcome kernel_Target_read_smaps(Target *self, StetOutcome ok(Bytes result)) {
+  return read_whole(self, "smaps", ok);
+}
+
+static StetOutcome kernel_Target_read_stat(Target *self, StetOutcome ok(Bytes result)) {
+  return read_whole(self, "stat", ok);
 }
 
 // The PAGEMAP_SCAN request, which older headers don't have.

@@ -9,8 +9,8 @@ pub type Problem =
   | busy  // Another run of this tool is clearing the same markers.
   | other(Text)
 
-// One address space. It's missing for good once the process exits or starts another program, even
-// if its ID is used again.
+// One process, even if its ID is used again. Its pagemap is that of the memory that it had when it
+// was opened, and the other files follow it into any program that it starts.
 pub foreign type Target
 
 // Pages of this tool's own, in a mapping that has nothing else, for the self-test to write to.
@@ -23,6 +23,7 @@ pub port Kernel {
   Target.open(pid: Pid) -> Target fails Problem
   Target.open_self() -> Target fails Problem
   Target.read_smaps(self) readonly -> List<u8> fails Problem
+  Target.read_stat(self) readonly -> List<u8> fails Problem
 
   // Returns a page before which none is in RAM or in swap. Before Linux 6.7 that's just `first`.
   Target.skip_unused(self, first: Size, end: Size) readonly -> Size

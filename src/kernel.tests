@@ -10,14 +10,14 @@ pub type Markers =
   | forbidden
   | blank
 
-// What becomes of the simulation after its last step.
-pub table Fate                 | keeps_memory: Bool {
-  exits                        | false
-  starts_program               | false
-  starts_setuid_program        | false
-  starts_program_beside_helper | true
-  ends_main_thread             | true
-  denies_access                | true
+// What becomes of the simulation after its last step. The addresses are those in stat.
+pub table Fate                 | keeps_memory: Bool | addresses: Str {
+  exits                        | false              | "0 0 0"
+  starts_program               | false              | "4096 8192 69632"
+  starts_setuid_program        | false              | "1 1 0"
+  starts_program_beside_helper | true               | "4096 8192 69632"
+  ends_main_thread             | true               | "0 0 0"
+  denies_access                | true               | "1 1 0"
 }
 
 const page_bytes = 1 << 20
@@ -91,6 +91,11 @@ pub FakeKernel is Kernel {
     @heap = List.filled_by(picture.size, at => entry_after(@heap.get(at) else 0, picture[at]))
     if not @layouts.is_empty() { return @layouts.remove(0).into_bytes() }
     concat([smaps_of(picture), @extra_smaps])
+  }
+
+  fn read_stat(self, _target: Target) -> List<u8> {
+    addresses = if @is_past_steps { @fate.addresses } else { "4096 8192 65536" }
+    concat(["42 (sim) S{" 0".repeat(22)} {addresses}{" 0".repeat(9)} 17{" 0".repeat(14)}\n"])
   }
 
   fn skip_unused(self, _target: Target, first: Size, _end: Size) -> Size { first }

@@ -16,8 +16,8 @@ pub fn read_layout(target: Target) -> List<Mapping> {
   mappings.parse(smaps)
 }
 
-// Fails with `missing` if the process has ended, or has started another program.
-fn check_running(target: Target) {
+// Fails with `missing` if the memory has gone, as it usually does at an exit or an exec.
+pub fn check_running(target: Target) {
   var entry = [u64(0)]
   target.read_pagemap(0, edit entry)
 }

@@ -4,6 +4,7 @@ import ./curve { Curve }
 import ./history { History }
 import ./kernel { Kernel, Problem, Target }
 import ./mappings { Mapping }
+import ./program { Program }
 import ./scan { Scan }
 import ./scanner
 
@@ -41,7 +42,8 @@ pub fn measure(edit target: Target, schedule: Schedule, stop: SignalQueue) -> Me
   claim if succeeds { identical(result.history.scans, scans_taken()) }
   claim never uses Kernel.clear_markers except [take_sample]
 
-  baseline = take_sample(edit target)
+  watched = program.identify(target)
+  baseline = take_sample(edit target, watched)
   var work = baseline.cleared - baseline.started, last_cleared = baseline.cleared
   history = History(baseline.scan)
   var measurement = Measurement {
@@ -61,7 +63,7 @@ pub fn measure(edit target: Target, schedule: Schedule, stop: SignalQueue) -> Me
       break
     }
 
-    sample = take_sample(edit target) catch Problem(:missing) {
+    sample = take_sample(edit target, watched) catch Problem(:missing) {
       measurement.ending = :process_ended
       break
     }
@@ -79,7 +81,10 @@ fn rest_after(work: Duration, sample_length: Duration) -> Duration {
   max(sample_length - work, work)
 }
 
-fn take_sample(edit target: Target) -> Sample {
+fn take_sample(edit target: Target, watched: Program) -> Sample {
+  // No other program's markers are cleared, so it yields no sample.
+  claim before Kernel.clear_markers(_) { last program.identify returned found and found == watched }
+
   // The markers are read, and only then cleared.
   claim before Kernel.clear_markers(_) { scanner.scan_pages returned _ }
   claim scanner.scan_pages.calls.size <= 1
@@ -94,6 +99,7 @@ fn take_sample(edit target: Target) -> Sample {
   layout = scanner.read_layout(target)
   blind_from = Clock.monotonic()
   found = scanner.scan_pages(target, layout)
+  if program.identify(target) != watched { fail Problem.missing }
   target.clear_markers()
   Sample { layout, scan: found, started, blind_from, cleared: Clock.monotonic() }
 }

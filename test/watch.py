@@ -189,7 +189,7 @@ def only_looks_however_the_watch_ends():
                 time.sleep(0.01)
             end()
             assert words in report_of(tool)
-        check_calls(tool, process, {"smaps", "pagemap", "clear_refs"})
+        check_calls(tool, process, {"stat", "smaps", "pagemap", "clear_refs"})
 
 
 def only_looks_when_it_is_refused():
@@ -198,7 +198,7 @@ def only_looks_when_it_is_refused():
             fcntl.flock(markers, fcntl.LOCK_EX)
             tool = subprocess.Popen([*STRACE, *command(process, "--for 10s")])
             assert tool.wait(timeout=60) == 1
-    check_calls(tool, process, {"smaps", "pagemap", "clear_refs"})
+    check_calls(tool, process, {"stat", "smaps", "pagemap", "clear_refs"})
     assert f'/proc/{process.pid}/clear_refs>, "' not in calls_of(tool)
 
 

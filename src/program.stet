@@ -1,0 +1,35 @@
+// Tells which program a process is running, by /proc/PID/stat. An open pagemap can't tell, since it
+// answers for as long as any thread or helper keeps the old memory alive.
+import ./kernel { Problem, Target }
+import ./scanner
+
+// Where the kernel put a program as it started it.
+pub data Program { code_start: u64, code_end: u64, stack_start: u64 }
+
+// Fails with `missing` if the process's main thread has ended.
+pub fn identify(target: Target) -> Program {
+  found = parse(target.read_stat()) else fail Problem.other("its stat file can't be understood")
+  if found.code_start == 0 { fail Problem.missing }
+
+  // This is what the kernel shows to someone who may not look.
+  if found.code_start == 1 {
+    scanner.check_running(target)
+    fail Problem.denied
+  }
+
+  found
+}
+
+fn parse(stat: [u8]) -> Program? {
+  Program {
+    code_start: try field(stat, 26).to_u64(),
+    code_end: try field(stat, 27).to_u64(),
+    stack_start: try field(stat, 28).to_u64(),
+  }
+}
+
+// Fields are numbered as in proc(5). The second is a name in parentheses, which can have any bytes.
+fn field(stat: [u8], number: Int) -> [u8] {
+  (_, some(rest)) = stat.cut_last(')') else return ""
+  rest.words().get(number - 3) else ""
+}
