@@ -138,6 +138,16 @@ def refuses_a_second_run_and_reports_at_ctrl_c():
         assert process.poll() is None
 
 
+def refuses_a_second_run_by_way_of_a_thread():
+    with habit("has-a-worker") as process:
+        [thread] = set(os.listdir(f"/proc/{process.pid}/task")) - {str(process.pid)}
+        tool = start_watch(process, "--every 50ms --for 50s")
+        second = subprocess.run([PROGRAM, "watch", thread, "--every", "1s", "--for", "1s"], capture_output=True, text=True)
+        tool.kill()
+        tool.communicate()
+    assert second.returncode == 1 and "is a thread" in second.stderr, second
+
+
 def warns_of_samples_that_are_too_short():
     with workload() as process:
         assert "Raise --every" in report_of(start_watch(process, "--every 1ms --for 2s"))
@@ -234,6 +244,7 @@ skips_reserved_address_space()
 stops_when_the_program_does()
 stops_even_if_the_memory_outlives_the_program()
 refuses_a_second_run_and_reports_at_ctrl_c()
+refuses_a_second_run_by_way_of_a_thread()
 warns_of_samples_that_are_too_short()
 if can_trace():
     only_looks_however_the_watch_ends()

@@ -60,6 +60,14 @@ static void *rewrite(void *array) {
   exit(0);
 }
 
+static void has_a_worker(void) {
+  char *array = map_array(MAP_PRIVATE | MAP_ANONYMOUS, -1);
+  pthread_t worker;
+  if (pthread_create(&worker, NULL, rewrite, array)) abort();
+  announce(array);
+  pthread_join(worker, NULL);
+}
+
 // At the first input, the main thread ends, and another goes on.
 static void ends_its_main_thread(void) {
   char *array = map_array(MAP_PRIVATE | MAP_ANONYMOUS, -1);
@@ -89,6 +97,7 @@ int main(int argc, char **argv) {
   if (argc != 2) return 2;
   if (strcmp(argv[1], "writes-through-a-file") == 0) writes_through_a_file();
   else if (strcmp(argv[1], "reads-before-writing") == 0) reads_before_writing();
+  else if (strcmp(argv[1], "has-a-worker") == 0) has_a_worker();
   else if (strcmp(argv[1], "ends-its-main-thread") == 0) ends_its_main_thread();
   else if (strcmp(argv[1], "leaves-a-helper") == 0) leaves_a_helper();
   else return 2;
