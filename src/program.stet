@@ -3,8 +3,13 @@
 import ./kernel { Problem, Target }
 import ./scanner
 
-// Where the kernel put a program as it started it.
-pub data Program { code_start: u64, code_end: u64, stack_start: u64 }
+// The addresses are where the kernel put the program as it started it.
+pub data Program {
+  code_start: u64,
+  code_end: u64,
+  stack_start: u64,
+  is_by_thread: Bool,  // It was looked up by a thread's ID, and not by its process's.
+}
 
 // Fails with `missing` if the process's main thread has ended.
 pub fn identify(target: Target) -> Program {
@@ -25,6 +30,7 @@ fn parse(stat: [u8]) -> Program? {
     code_start: try field(stat, 26).to_u64(),
     code_end: try field(stat, 27).to_u64(),
     stack_start: try field(stat, 28).to_u64(),
+    is_by_thread: (try field(stat, 38).to_int()) == -1,  // A thread has no exit signal.
   }
 }
 

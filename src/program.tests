@@ -12,6 +12,7 @@ test "reads where a program is, whatever its name" {
     code_start: 94088905195520,
     code_end: 94088905215401,
     stack_start: 140720981512896,
+    is_by_thread: false,
   }
 }
 

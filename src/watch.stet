@@ -42,6 +42,9 @@ pub fn measure(edit target: Target, schedule: Schedule, stop: SignalQueue) -> Me
   claim if succeeds { identical(result.history.scans, scans_taken()) }
   claim never uses Kernel.clear_markers except [take_sample]
 
+  // Each ID has its own lock against a second run, so all runs have to use the same one.
+  claim before take_sample(_, sampled) { not sampled.is_by_thread }
+
   watched = program.identify(target)
   baseline = take_sample(edit target, watched)
   var work = baseline.cleared - baseline.started, last_cleared = baseline.cleared
