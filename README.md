@@ -58,7 +58,8 @@ takes one extra page fault for each page that it writes in a sample.
 - A shared page is in the state only while it's in this process's page table. So the state is too small
   if the kernel has swapped such pages out or written them back, or only another process has used them.
 - It watches one process. For an MPI job, watch one rank, and give its share of the disk's speed.
-- Nothing else, such as CRIU, should clear the markers meanwhile. A second run of this tool is refused.
+- Nothing else, such as CRIU, should clear the markers meanwhile. A second run of this tool is refused,
+  unless it has a /proc of its own, as in another container. So is a thread's ID.
 
 ## What's proved, and what's tested
 
@@ -93,7 +94,7 @@ Proved:
   report's size and wording, and that the self-test notices broken markers, are only tested.
 - **The process (7).** A watch looks up only the ID that it was given, and only once. Each sample
   checks which program is running before it clears the markers. That this notices every exit and exec
-  is only tested.
+  is only tested, and so is the refusal of a second run.
 
 Only tested:
 - **No memory is read and no signal is sent (3, 7).** Traces of the system calls check that for a

@@ -9,7 +9,7 @@ import ./report
 import ./scanner
 import ./self_test
 import ./units
-import ./watch { Schedule }
+import ./watch { NotAProcess, Schedule }
 
 // Measures which memory pages a simulation rewrites, to plan its checkpoints.
 type Action =
@@ -141,6 +141,7 @@ fn main() -> u8 {
     :watch(pid, options) => run_watch(pid, options) catch failure {
       match failure {
         Problem(problem) => report_error(explain(problem, pid))
+        NotAProcess(_) => report_error("{pid} is a thread. Give the Tgid from /proc/{pid}/status")
         Malformed(bad) => report_error("can't understand this line of smaps: {bad.line}")
       }
     }

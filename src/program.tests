@@ -16,6 +16,10 @@ test "reads where a program is, whatever its name" {
   }
 }
 
+test "a thread has no exit signal" {
+  expect parse("4461 (cat) {after_name.replace(" 17 ", " -1 ")}")?.is_by_thread == true
+}
+
 test "refuses what isn't a stat file" {
   expect parse(each("", "4460 cat", "4460 (cat) R 4457")) is none
 }

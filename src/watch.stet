@@ -9,6 +9,7 @@ import ./scan { Scan }
 import ./scanner
 
 pub data Schedule { sample_length: Duration, total: Duration }
+pub data NotAProcess {}
 pub type Ending = finished | interrupted | process_ended
 
 pub type Measurement {
@@ -46,6 +47,7 @@ pub fn measure(edit target: Target, schedule: Schedule, stop: SignalQueue) -> Me
   claim before take_sample(_, sampled) { not sampled.is_by_thread }
 
   watched = program.identify(target)
+  if watched.is_by_thread { fail NotAProcess {} }
   baseline = take_sample(edit target, watched)
   var work = baseline.cleared - baseline.started, last_cleared = baseline.cleared
   history = History(baseline.scan)
