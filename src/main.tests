@@ -293,6 +293,13 @@ test "a plan that's inside the watch isn't called extrapolated" {
   expect amount(rows_of(text, "Style")[1][1]) < 32.0 and not text.contains("extrapolated")
 }
 
+test "says to watch for longer when the style rests on that, though the plan is inside the watch" {
+  steps = List.filled_by(9, sample => sweep(64, 1, sample))
+  text = report_on(steps, "--disk-speed 2MB --failure-every 2m")
+  expect amount(rows_of(text, "Style")[1][1]) < 8.0
+  expect text.contains("is extrapolated. Watch for longer to measure it.\nThat matters")
+}
+
 // By Young's rule, the interval is the root of twice the cost times the time between failures.
 test "the fixed cost sets the interval when writing takes no time" {
   (cost, interval) = each(("2s", "10 min"), ("75s", "1 h"))
