@@ -416,6 +416,14 @@ test "a sweep goes on at its own speed, whatever comes and goes beside it" (scra
   expect each_save(text) >= min(interval, 200.0)
 }
 
+type Samples = Int where 4 <= it <= 16
+
+test "a report that casts doubt on its advice says how to settle it" (samples: Samples) {
+  steps = List.filled_by(samples + 1, sample => sweep(64, 1, sample))
+  text = report_on(steps, "--disk-speed {each(1, 2, 5)}MB --failure-every {each(1, 2, 5, 60)}m")
+  if text.contains("if the change levels off") { expect text.contains("Watch for longer") }
+}
+
 // The rest is a plain model of the report, which shares no code with the tool.
 fn is_changed(steps: [Step], sample: Int, page: Int) -> Bool {
   match steps[sample][page] {
