@@ -95,19 +95,26 @@ fn comparison(measured: Measurement, machine: Machine) -> Text {
   full = advice.best_full(machine, measured.peak_bytes())
   incremental = advice.best_incremental(machine, measured.curve, measured.page_size)
   var text = "{plan_table([full, incremental])}\n\n{recommendation(full, incremental)}"
-  if incremental.interval > measured.curve.span() {
-    interval = units.length(incremental.interval)
-    text += "\nThe change over {interval} is extrapolated. Watch for longer to measure it."
-  }
 
   // In a short watch, one burst of writes can look like steady growth, and decide the style.
   hopeful = advice.best_incremental(machine, measured.curve, measured.page_size, :levels_off)
-  if advice.choose(full, hopeful).style != advice.choose(full, incremental).style {
+  is_in_doubt = advice.choose(full, hopeful).style != advice.choose(full, incremental).style
+  if incremental.interval > measured.curve.span() {
+    text += extrapolation_warning(units.length(incremental.interval))
+  } else if is_in_doubt {
+    text += extrapolation_warning("more than {units.length(measured.curve.span())}")
+  }
+
+  if is_in_doubt {
     saving = units.length(full.lost_per_week - hopeful.lost_per_week)
     text += "\nThat matters: if the change levels off, saving only it would win back {saving} a week."
   }
 
   text
+}
+
+fn extrapolation_warning(interval: Str) -> Text {
+  "\nThe change over {interval} is extrapolated. Watch for longer to measure it."
 }
 
 const hopeless =
