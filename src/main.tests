@@ -231,6 +231,12 @@ test "recommends nothing if no plan would get work done" {
   expect Stdout.out.contains("Almost no work") and not Stdout.out.contains("Recommended")
 }
 
+test "a fast disk isn't blamed when the fixed cost is what's too long" {
+  Kernel.steps = simulation
+  expect run("watch 42 --for 40s --disk-speed 1TB --failure-every 1m --fixed-cost 1h") == 0
+  expect Stdout.out.contains("Almost no work") and not Stdout.out.contains("disk is too slow")
+}
+
 test "broken markers still allow a plan for full checkpoints" {
   Kernel.markers = :forbidden
   Kernel.steps = [".........."]
