@@ -117,8 +117,7 @@ fn extrapolation_warning(interval: Str) -> Text {
   "\nThe change over {interval} is extrapolated. Watch for longer to measure it."
 }
 
-const hopeless =
-  "Almost no work would get done between failures. The disk is too slow for this state."
+const hopeless = "Almost no work would get done between failures. Saving takes too long."
 
 fn recommendation(full: Plan, incremental: Plan) -> Text {
   proved require full.style is :full and incremental.style is :incremental
