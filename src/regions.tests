@@ -40,6 +40,13 @@ test "regions that aren't listed still count in the totals" {
   expect stable.bytes == 6 and stable.count == 3 and stable.largest.size <= 1
 }
 
+// This is about speed. It takes minutes if the list is kept in order as it grows.
+test "half a million regions can all be listed" {
+  picture = ". .. ".repeat(250_000)
+  stable = groups_of([picture, picture], [(0, picture.size)], 500_000)[Int(Activity.stable)]
+  expect stable.largest.size == 500_000 and stable.ranges()[250_000] == (0, 1)
+}
+
 // smaps can list such mappings if they merge while it's being read.
 test "mappings that overlap don't count a page twice" {
   expect groups_of(["......", "......"], [(2, 4), (0, 6)], 5).sum(group => group.bytes) == 6
