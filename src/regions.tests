@@ -40,11 +40,14 @@ test "regions that aren't listed still count in the totals" {
   expect stable.bytes == 6 and stable.count == 3 and stable.largest.size <= 1
 }
 
-// This is about speed. It takes minutes if the list is kept in order as it grows.
-test "half a million regions can all be listed" {
+// This is about speed too, since it runs out of time if each region moves the others.
+test "any number of the largest regions can be listed, from half a million" {
   picture = ". .. ".repeat(250_000)
-  stable = groups_of([picture, picture], [(0, picture.size)], 500_000)[Int(Activity.stable)]
-  expect stable.largest.size == 500_000 and stable.ranges()[250_000] == (0, 1)
+  kept = each(3, 200_000, 500_000)
+  stable = groups_of([picture, picture], [(0, picture.size)], kept)[Int(Activity.stable)]
+  pairs = List.filled_by(250_000, at => (5 * at + 2, 5 * at + 4))
+  singles = List.filled_by(250_000, at => (5 * at, 5 * at + 1))
+  expect stable.ranges() == (pairs + singles)[..kept]
 }
 
 // smaps can list such mappings if they merge while it's being read.
