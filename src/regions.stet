@@ -99,7 +99,9 @@ pub fn find(pages: History, layout: [Mapping], page_size: Int, kept: Size) -> Li
 
   proof skip_gap(found, pages.scans, page_size, done, page_limit)
   found.close()
-  found.groups
+  var groups = found.groups
+  for edit group in groups { group.keep_largest(kept) }
+  groups
 }
 
 // The regions so far. The last one stays open, since the next page may continue it.
@@ -141,6 +143,18 @@ fn Group.add(edit self, region: Region, kept: Size) {
 
   @bytes += region.bytes()
   @count += 1
-  @largest.insert(@largest.partition_point(other => other.bytes() >= region.bytes()), region)
+  @largest.push(region)
+
+  // Sorting for each region would take too long if many are kept.
+  if @largest.size > 2 * kept { @keep_largest(kept) }
+}
+
+fn Group.keep_largest(edit self, kept: Size) {
+  claim @bytes == old @bytes
+  claim every address: Int {
+    if @lists(address) { (old self).lists(address) }
+  }
+
+  @largest.sort_by(region => -region.bytes())
   @largest.truncate(kept)
 }
