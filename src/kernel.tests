@@ -9,6 +9,7 @@ pub type Markers =
   | set_in_pairs
   | forbidden
   | blank
+  | blank_unless_written
 
 // What becomes of the simulation after its last step. The addresses are those in stat.
 pub table Fate                 | keeps_memory: Bool | addresses: Str {
@@ -103,12 +104,13 @@ pub FakeKernel is Kernel {
   fn read_pagemap(self, _target: Target, first_page: Size, edit entries: [u64]) fails Problem {
     if @is_past_steps and not @fate.keeps_memory { fail Problem.missing }
     for at in 0..entries.size {
+      is_marked = @probe.get(first_page + at - probe_page) == true
       entries[at] = if @is_simulation_open {
         @heap.get(first_page + at - heap_page) else 0
-      } else if @markers is :blank {
+      } else if @markers is :blank or (@markers is :blank_unless_written and not is_marked) {
         0
       } else {
-        entry_after(0, if @probe.get(first_page + at - probe_page) == true { 'w' } else { '.' })
+        entry_after(0, if is_marked { 'w' } else { '.' })
       }
     }
   }

@@ -25,6 +25,7 @@ test "the self-test catches each way for the markers to be broken" {
   (markers, reason) = each(
     (Markers.never_set, "weren't marked"),
     (Markers.blank, "weren't marked"),
+    (Markers.blank_unless_written, "didn't read as clean"),
     (Markers.never_cleared, "didn't read as clean"),
     (Markers.cleared_once, "didn't read as clean"),
     (Markers.set_in_pairs, "didn't read as clean"),
