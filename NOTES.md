@@ -4,6 +4,7 @@
 - **Does rule 13 go by the table as it's printed?** Taken so: "Changed" is rounded up to a whole page, and a row counts if it's labeled with the plan's interval. That rounding can raise a plan slightly even when no pages come or go, though such plans were otherwise to stay as they are.
 - **Should shared memory that only the simulation writes count as changed?** It does now, because /proc can't show that nothing else writes to it (rule 5). So a large table in a shared mapping, such as a `numpy.memmap` that's opened for writing, makes saving only the changes look worse than it is. The alternative is an option by which you vouch for such memory.
 - **Should all of a shared mapping be in the state?** Now only the pages that are in the simulation's page table are, so a shared array that's been swapped out or dropped from it is left out. Counting whole mappings would be safe, but would overstate a large file that's little used.
+- **Does rule 5 reach writes that the tool can't place?** Taken not to. A page can be called stable if a GPU or a network card writes it in private memory, or if its only write falls between its read and the clear. The report warns if it sees a device's mapping, or if scans take over 5% of the time. Being sure would mean calling nothing stable beside a device, and stopping the simulation for each scan, against rule 7.
 
 ## Rules that must always hold
 1. A page that's written in several samples counts once in their combined interval.
@@ -21,7 +22,7 @@
 13. The incremental plan's "Each save" is never less than "Changed" in any row that's no longer than its interval.
 
 ## Other rules
-- A page is constantly rewritten if it changed in at least nine samples out of ten, and stable if it changed in none. Regions describe the pages that were there at the last sample.
+- A page is constantly rewritten if it changed in at least nine samples out of ten, and stable if it changed in none. If it was freed and came back, only its changes since then count. Regions describe the pages that were there at the last sample.
 - Reserved space counts as touched once it's read, even if it's never written. Where the kernel answers the read with its huge page of zeros, it counts only once it's written.
 - The pages of a hugetlb or shared mapping count as changed in every sample that begins or ends that way. The report gives their size.
 - The tool rests for at least as long as a sample took to read, so samples may be longer than `--every`. Intervals are labeled by the samples' median length.

@@ -36,7 +36,7 @@ repeating work, by Daly's model of random failures.
 
 The kernel needs `CONFIG_MEM_SOFT_DIRTY`, and each watch begins with the self-test. The exit code is
 0 after a report, 1 if the process couldn't be sampled, 2 for a wrong command line, and 3 if the
-markers don't work.
+markers don't work. If the report can't be written, it's 101, or 141 for a closed pipe.
 
 ## What it costs, and what it can't see
 
@@ -82,9 +82,10 @@ Proved:
   sample. Each of the three totals is the size of all the pages of its kind, and a listed region has
   only such pages. Counting the regions, picking the largest, naming them and turning them into text
   are only tested.
-- **Plans (13).** No other round interval has a smaller predicted loss than a plan's. The incremental
-  plan's save is never less than "Changed" in a row that's no longer than its interval, or is labeled
-  with it. The predictions are only tested, against simulated failures, and so is the plans' table.
+- **Plans (13).** They're for the largest state that any scan found, the first included. No other
+  round interval has a smaller predicted loss than a plan's. The incremental plan's save is never less
+  than "Changed" in a row that's no longer than its interval, or is labeled with it. The predictions
+  are only tested, against simulated failures, and so is the plans' table.
 - **Advice (6).** The printed advice has the style and the interval of one of those two plans. It's to
   save only the changes only if that's predicted to lose less, and always if it's less by an hour a
   week, except that nothing is recommended if the chosen plan would lose over 99% of the time. Rounding

@@ -27,7 +27,7 @@ pub fn mark_of(entry: u64, mapping: Mapping) -> Mark {
   // write to private memory, but no entry can show that it's the only way to a shared page.
   spec is_tracked = not mapping.is_shared and not mapping.is_hugetlb
 
-  // Every page that a checkpoint would have to hold is found, and no other.
+  // Of the pages in the page table, those that a checkpoint would have to hold are found.
   claim (result is not :absent) == is_held
 
   // Its marker decides, if that would have shown every write. Otherwise it's untracked.

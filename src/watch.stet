@@ -87,7 +87,7 @@ fn rest_after(work: Duration, sample_length: Duration) -> Duration {
 }
 
 fn take_sample(edit target: Target, watched: Program) -> Sample {
-  // No other program's markers are cleared, so it yields no sample.
+  // Another program's markers are left alone, and so it never gives a sample.
   claim before Kernel.clear_markers(_) { last program.identify returned found and found == watched }
 
   // The markers are read, and only then cleared.
