@@ -1,17 +1,15 @@
 # Notes
 
 ## Open questions
-- **Does rule 13 go by the table as it's printed?** Taken so: "Changed" is rounded up to a whole page, and a row counts if it's labeled with the plan's interval. That rounding can raise a plan slightly even when no pages come or go, though such plans were otherwise to stay as they are.
-- **Should shared memory that only the simulation writes count as changed?** It does now, because /proc can't show that nothing else writes to it (rule 5). So a large table in a shared mapping, such as a `numpy.memmap` that's opened for writing, makes saving only the changes look worse than it is. The alternative is an option by which you vouch for such memory.
-- **Should all of a shared mapping be in the state?** Now only the pages that are in the simulation's page table are, so a shared array that's been swapped out or dropped from it is left out. Counting whole mappings would be safe, but would overstate a large file that's little used.
-- **Does rule 5 reach writes that the tool can't place?** Taken not to. A page can be called stable if a GPU or a network card writes it in private memory, or if its only write falls between its read and the clear. The report warns if it sees a device's mapping, or if scans take over 5% of the time. Being sure would mean calling nothing stable beside a device, and stopping the simulation for each scan, against rule 7.
+- **Does a read-only view hold a shared page?** Taken not to. If a file or a segment was opened only for reading, its mapping can never be written, and its pages are left out like a library's, as they always were. So a page that's only in such a view isn't in the state, even if another rank could write it.
+- **If the self-test fails, is a thread's ID refused?** Alone it isn't, as before. Among several IDs it is, since its process's memory could be counted twice in the job's size (rule 10).
 
 ## Rules that must always hold
 1. A page that's written in several samples counts once in their combined interval.
 2. A newly mapped page counts as changed, whatever its marker says.
 3. The contents of my simulation's memory are never read.
 4. If the self-test shows that the markers don't work, I get no estimate of change.
-5. Memory whose markers are known to miss writes is never called stable.
+5. Memory whose markers are known to miss writes is never called stable. That doesn't reach writes that the tool can't place: a device's to private memory, or one between a page's read and the clear.
 6. I'm never told to save only the changes when full checkpoints would lose less time.
 7. My simulation is never stopped or signaled, and no other program is measured in its place.
 8. A page is newly mapped if a checkpoint would have to hold it now, and didn't at the last sample. So reserved space counts once it's touched, and a private page of a file once it's modified.
@@ -19,14 +17,23 @@
 10. If the self-test fails, I still get the state's size and a plan for full checkpoints, with a failing exit code.
 11. If my simulation repeats one cycle, and the watch covers four rounds or more, "Each save" is no more than the table's largest "At most", wherever the watch stops.
 12. Writes that spread steadily through memory that stays mapped are taken to keep spreading, whether or not scratch is there at the last sample.
-13. The incremental plan's "Each save" is never less than "Changed" in any row that's no longer than its interval.
+13. The incremental plan's "Each save" is never less than "Changed" in any row that's no longer than its interval. That goes by the table as it's printed.
+14. A shared page counts once however many of my processes hold it, and two different pages never count as one.
+15. Every sample in the report has all of my processes in it.
+16. A watch that's refused at the start has cleared none of my processes' markers.
 
 ## Other rules
+- The table of change, the regions and the plans are those of one process that held all of the job's pages.
+- Private pages of different processes are different. A shared page is a place in a file or a segment, and is there while any watched process has it in its page table. So a private page that takes its address is a new page.
+- With several IDs, a table has a row for each process's private memory, in the order given, and one for all shared memory if there ever was any. Shared memory that can't be placed, such as a device's, is in that last row, once for each mapping of it.
+- A shared page is listed under the first process given that has it at the last sample, at its lowest address there. Regions of equal size go by the order given, then by address.
+- Each process is read and cleared before the next is read. The warning about scans goes by the process that's worst off, and the note on a device names the first that uses one.
+- An ID given twice is a wrong command line. If any ID would be refused alone, the whole watch is refused in the same way, naming it.
 - A page is constantly rewritten if it changed in at least nine samples out of ten, and stable if it changed in none. If it was freed and came back, only its changes since then count. Regions describe the pages that were there at the last sample.
 - Reserved space counts as touched once it's read, even if it's never written. Where the kernel answers the read with its huge page of zeros, it counts only once it's written.
-- The pages of a hugetlb or shared mapping count as changed in every sample that begins or ends that way. The report gives their size.
-- The tool rests for at least as long as a sample took to read, so samples may be longer than `--every`. Intervals are labeled by the samples' median length.
-- A watch that's cut short, by Ctrl-C, SIGTERM or the process's exit or exec, reports its whole samples and exits with 0. The end of its main thread counts as its exit, since /proc shows no mappings after that. With no sample, or if access is lost while the program still runs, it exits with 1.
+- The pages of a hugetlb or shared mapping count as changed in every sample that begins or ends that way, and there's no option to vouch for them. The report gives their size.
+- The tool rests for at least as long as a whole sample took to read, so samples may be longer than `--every`. Intervals are labeled by the samples' median length.
+- A watch that's cut short, by Ctrl-C, SIGTERM or any process's exit or exec, reports the samples that were whole for all and exits with 0. Its note names the process, if there are several. The end of a main thread counts as an exit, since /proc shows no mappings after that. With no sample, or if access is lost while the program still runs, it exits with 1.
 - Plans are for the largest state that was seen, and use round intervals from 1 s to 7 days.
 - Inside the watch, a save is the largest mean share that changed in its interval or a shorter one, taken of the largest state, but no more than changed in any stretch.
 - Beyond the length of the watch, a save is the most that changed in any stretch of it, and each further half watch adds what a stretch of half the watch missed, on average. A stretch misses the pages that it held unchanged, if they changed before or after it. It also misses the state's later growth, up to the amount that it missed from before. The report says so if the recommended style depends on what's added.
