@@ -1,5 +1,18 @@
 // Parses /proc/PID/smaps, which lists a process's mappings and what kind each is.
 
+// A file or a shared segment. Its name isn't part of it, since two can have the same name, and one
+// can have several.
+pub data File {
+  device: Text,
+  inode: u64,
+
+  // A System V segment's ID stands in for its inode, so a file on its device can have that number.
+  is_segment: Bool = false,
+}
+
+// Where a mapping's first byte is in its file.
+pub data Source { file: File, offset: Int } where offset >= 0
+
 pub data Mapping {
   start: Size,
   end: Size,
@@ -9,6 +22,7 @@ pub data Mapping {
   is_shared: Bool = false,
   is_hugetlb: Bool = false,
   is_device: Bool = false,  // The process writes to a device through it, such as a GPU.
+  source: Source? = none,   // It's a shared view of this, and any other view has the same pages.
 } where start < end
 
 pub data Malformed { line: Text }
@@ -40,7 +54,35 @@ fn parse_heading(range: [u8], rest: [u8]) -> Mapping? {
 
   var name = rest
   for _ in 0..4 { name = name[name.find_or_end(' ')..].trim_start() }
-  Mapping { start, end, name: name.utf8_lossy(), is_accessible: not rest.starts_with("---") }
+  Mapping {
+    start,
+    end,
+    name: name.utf8_lossy(),
+    is_accessible: not rest.starts_with("---"),
+    source: parse_source(rest, name),
+  }
+}
+
+fn parse_source(rest: [u8], name: [u8]) -> Source? {
+  [permissions, offset, device, inode, ..] = rest.words().list() else return none
+  if not permissions.ends_with("s") or not is_file_name(name) { return none }
+  is_segment = name.starts_with("/SYSV") and name.size == "/SYSV00000000 (deleted)".size
+  file = File { device: device.utf8_lossy(), inode: try inode.to_u64(), is_segment }
+  if file.inode == 0 and not is_segment { return none }
+  Source { file, offset: try offset.parse_digits(16) }
+}
+
+// A device can give each mapping its own pages, at the same inode and offset. So can the kernel's
+// other objects, such as anon_inode:[perf_event].
+fn is_file_name(name: [u8]) -> Bool {
+  if name.starts_with("/dev/") {
+    // The last of these is shared anonymous memory, as is [anon_shmem:NAME].
+    name.starts_with("/dev/shm/")
+      or name.starts_with("/dev/hugepages")
+      or name == "/dev/zero (deleted)"
+  } else {
+    name.starts_with("/") or name.starts_with("[anon_shmem:")
+  }
 }
 
 fn parse_address(digits: [u8]) -> Size? { Size.of(try digits.parse_digits(16)) }
@@ -54,9 +96,18 @@ fn Mapping.read_field(edit self, key: [u8], value: [u8]) {
       @is_shared = has_flag(value, "sh")
       @is_hugetlb = has_flag(value, "ht")
       @is_device = has_flag(value, "wr") and (has_flag(value, "io") or has_flag(value, "pf"))
+      if not @is_shared or is_filled_by_driver(value) { @source = none }
     }
     else => {}
   }
+}
+
+// This tells a device that isn't in /dev. Of real files, only hugetlb ones can't be expanded.
+fn is_filled_by_driver(flags: [u8]) -> Bool {
+  has_flag(flags, "io")
+    or has_flag(flags, "pf")
+    or has_flag(flags, "mm")
+    or (has_flag(flags, "de") and not has_flag(flags, "ht"))
 }
 
 fn has_flag(flags: [u8], flag: [u8]) -> Bool { flags.words().any(word => word == flag) }
