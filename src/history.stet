@@ -227,19 +227,6 @@ pub fn History.count_first_writes(self, next: Scan) -> Int {
   count
 }
 
-// Returns the numbers of the blocks that have pages, in the order of their addresses.
-pub fn History.block_numbers(self) -> List<BlockNumber> {
-  claim every later in 0..result.size {
-    every earlier in 0..later { result[earlier] < result[later] }
-  }
-
-  claim every number: PageNumber {
-    if change.is_held(@scans, number) { result.has(number / block_size) }
-  }
-
-  @blocks.keys().sorted()
-}
-
 pub fn History.block(self, number: BlockNumber) -> read Block {
   claim every slot, held in result { sums_up(held, @scans, number * block_size + slot) }
 

@@ -170,6 +170,38 @@ test "no kind of memory whose markers miss writes is called stable" {
   expect Stdout.out.contains("Constantly rewritten: 2.0 MiB") and Stdout.out.contains("Stable: 0 B")
 }
 
+test "a shared page that's mapped twice counts once, and is listed at its first address" {
+  layout = """
+    1000000-1300000 rw-s 0 00:01 7 /window
+    Rss: 4 kB
+    VmFlags: rd wr sh
+    1300000-1600000 rw-s 100000 00:01 7 /window
+    Rss: 4 kB
+    VmFlags: rd wr sh
+    """
+  Kernel.layouts = [layout, layout]
+  Kernel.steps = ["? ????", "? ????"]
+  expect run("watch 42 --for 10s") == 0
+  expect Stdout.out.contains("was at most 4.0 MiB")
+    and Stdout.out.contains("Note: 4.0 MiB is shared")
+  expect Stdout.out.contains("""
+    Constantly rewritten: 4.0 MiB in 4 regions
+         1.0 MiB  000001000000-000001100000  /window
+         1.0 MiB  000001200000-000001300000  /window
+         1.0 MiB  000001300000-000001400000  /window
+    """)
+}
+
+test "a shared page is the same page after its mapping moves" {
+  Kernel.layouts = ["1000000-1100000", "1000000-1100000", "1100000-1200000"].map(range => {
+    "{range} rw-s 0 00:01 7 /window\nRss: 4 kB\nVmFlags: rd wr sh\n"
+  })
+
+  Kernel.steps = ["?", "?", " ?"]
+  expect run("watch 42 --for 20s") == 0
+  expect Stdout.out.contains("Constantly rewritten: 1.0 MiB")
+}
+
 test "a scan's time counts toward its sample, and a slow one is followed by as long a rest" {
   sim.set_max_delay(0s)
   (scan_ms, summary) = each((2000, "in 4 samples of 10 s"), (10_000, "in 2 samples of 20 s"))
@@ -493,7 +525,9 @@ fn model_title(steps: [Step], page: Int) -> Text? {
   if steps[steps.size - 1][page] is :freed { return none }
   var changes = 0
   for sample in 1..steps.size {
-    if steps[sample][page] is :freed { changes = 0 }
+    // A shared page and a private one are different pages, even at one address.
+    is_replaced = (steps[sample][page] is :untracked) != (steps[sample - 1][page] is :untracked)
+    if steps[sample][page] is :freed or is_replaced { changes = 0 }
     if is_changed(steps, sample, page) { changes += 1 }
   }
 

@@ -3,7 +3,8 @@ part proofs/regions
 
 import ./change
 import ./history { History }
-import ./mappings { Mapping }
+import ./job_scan { JobScan }
+import ./places
 import ./scan { BlockNumber, PageNumber, Scan, block_size, page_limit }
 
 pub table Activity | title: Str {
@@ -40,64 +41,78 @@ pub proof fn stable_means_always_clean(scans: [Scan], page: PageNumber) {
   if scans.size > 2 { stable_means_always_clean(scans[..scans.size - 1], page) }
 }
 
-// A run of neighboring pages with the same activity, inside one mapping.
-pub data Region { start: Int, end: Int, activity: Activity, mapping: Size }
+// A run of neighboring pages with the same activity, inside one of a job scan's views.
+pub data Region { start: Int, end: Int, activity: Activity, view: Size }
 
 pub fn Region.bytes(self) -> Int { @end - @start }
 
 pub data Group { bytes: Int = 0, count: Int = 0, largest: List<Region> = [] }
 
-pub spec fn Group.lists(self, address: Int) -> Bool {
-  any region in @largest { region.start <= address < region.end }
+// An address in one view.
+pub data Spot { view: Size, address: Int }
+
+pub spec fn Region.has(self, spot: Spot) -> Bool {
+  @view == spot.view and @start <= spot.address < @end
+}
+
+pub spec fn Group.lists(self, spot: Spot) -> Bool {
+  any region in @largest { region.has(spot) }
 }
 
 // The group's size is that of all the pages with this activity, and it lists no others.
-pub spec fn Group.sums_up(self, scans: [Scan], page_size: Int, activity: Activity) -> Bool {
+pub spec fn Group.sums_up(
+  self,
+  scans: [Scan],
+  latest: JobScan,
+  page_size: Int,
+  activity: Activity,
+) -> Bool {
   page_size > 0
     and @bytes == page_size * change.count_pages(page => has_activity(scans, page, activity))
-    and every address: Int {
-      if @lists(address) { has_activity(scans, address.floor_div(page_size), activity) }
+    and every spot: Spot {
+      if @lists(spot) { has_activity_at(scans, latest, page_size, spot, activity) }
     }
 }
 
-// Returns a group for each of `Activity.all`. There may be as many regions as pages, so each group
-// keeps only its `kept` largest. The layout has to be the one of the history's latest scan.
-pub fn find(pages: History, layout: [Mapping], page_size: Int, kept: Size) -> List<Group> {
+pub spec fn has_activity_at(
+  scans: [Scan],
+  latest: JobScan,
+  page_size: Int,
+  spot: Spot,
+  activity: Activity,
+) -> Bool {
   require page_size > 0
+
+  view = latest.views.get(spot.view) else return false
+  position = spot.address.floor_div(page_size) + places.shift_of(view.mapping, page_size)
+  0 <= position < page_limit
+    and latest.numbering.number(places.space_of(view.rank, view.mapping), position) is some(page)
+    and has_activity(scans, page, activity)
+}
+
+// Returns a group for each of `Activity.all`. There may be as many regions as pages, so each group
+// keeps only its `kept` largest. Those of one size stay in the order of their views and addresses.
+pub fn find(pages: History, latest: JobScan, page_size: Int, kept: Size) -> List<Group> {
+  require page_size > 0
+  proved require identical(pages.scans[pages.samples], latest.scan)
 
   claim result.size == Activity.all.size
   claim every activity: Activity {
-    result[Int(activity)].sums_up(pages.scans, page_size, activity)
+    result[Int(activity)].sums_up(pages.scans, latest, page_size, activity)
   }
 
-  var found = Tally { kept }, mapping = 0
-  spec var done = 0
-  blocks = pages.block_numbers()
-  for at, block in blocks {
-    invariant done == if at == 0 { 0 } else { (blocks[at - 1] + 1) * block_size }
-
-    // Every page below `done` has been tallied, and there's none between that and this block.
-    invariant found.has_pages_below(done, pages.scans, page_size)
-
-    proof skip_gap(found, pages.scans, page_size, done, block * block_size)
-    for slot, held in pages.block(block) {
-      invariant found.has_pages_below(block * block_size + slot, pages.scans, page_size)
-
-      number = block * block_size + slot
-      spec before = found
-      if held is some(page) {
-        start = number * page_size
-        while layout[mapping].end <= start { mapping += 1 }
+  var found = Tally { kept }
+  for holding in latest.holdings {
+    shift = places.shift_of(latest.views[holding.view].mapping, page_size)
+    for slot, held in pages.block(holding.number) {
+      if holding.slots.has(slot) and held is some(page) {
+        start = (holding.block * block_size + slot - shift) * page_size
         activity = activity_of(page.changes, pages.samples)
-        found.add(Region { start, end: start + page_size, activity, mapping })
-        proof one_more_page(before, found, pages.scans, page_size, number, activity)
+        found.add(Region { start, end: start + page_size, activity, view: holding.view })
       }
     }
-
-    spec done = (block + 1) * block_size
   }
 
-  proof skip_gap(found, pages.scans, page_size, done, page_limit)
   found.close()
   var groups = found.groups
   for edit group in groups { group.keep_largest(kept) }
@@ -113,7 +128,7 @@ type Tally {
   claim @groups.size == Activity.all.size
 
 fn Tally.add(edit self, next: Region) {
-  claim @follows(old self, next.start, next.end, next.activity)
+  claim @follows(old self, next)
 
   if @open is some(region) and region.continues_in(next) {
     @open = Region { ..region, end: next.end }
@@ -124,21 +139,20 @@ fn Tally.add(edit self, next: Region) {
 }
 
 fn Tally.close(edit self) {
-  claim @open is none and @follows(old self, 0, 0, :stable)
+  claim @open is none
+    and @follows(old self, Region { start: 0, end: 0, activity: :stable, view: 0 })
 
   if @open.take() is some(region) { @groups[Int(region.activity)].add(region, @kept) }
 }
 
 fn Region.continues_in(self, next: Region) -> Bool {
-  @end == next.start and @activity == next.activity and @mapping == next.mapping
+  @end == next.start and @activity == next.activity and @view == next.view
 }
 
 fn Group.add(edit self, region: Region, kept: Size) {
   claim @bytes == old @bytes + region.end - region.start
-  claim every address: Int {
-    if @lists(address) {
-      (old self).lists(address) or region.start <= address < region.end
-    }
+  claim every spot: Spot {
+    if @lists(spot) { (old self).lists(spot) or region.has(spot) }
   }
 
   @bytes += region.bytes()
@@ -151,8 +165,8 @@ fn Group.add(edit self, region: Region, kept: Size) {
 
 fn Group.keep_largest(edit self, kept: Size) {
   claim @bytes == old @bytes
-  claim every address: Int {
-    if @lists(address) { (old self).lists(address) }
+  claim every spot: Spot {
+    if @lists(spot) { (old self).lists(spot) }
   }
 
   @largest.sort_by(region => -region.bytes())

@@ -1,4 +1,6 @@
 import ./helpers { scan_of }
+import ./mappings { Mapping }
+import ./places { Numbering }
 
 test activity_of {
   0, 10 => :stable
@@ -10,9 +12,24 @@ test activity_of {
 
 // Pages are one byte long here. The first picture is the baseline.
 fn groups_of(pictures: [Str], bounds: [(Size, Size)], kept: Size) -> List<Group> {
-  var pages = History(scan_of(pictures[0]))
-  for picture in pictures[1..] { pages.add(scan_of(picture)) }
-  find(pages, bounds.map(((start, end)) => Mapping { start, end }), 1, kept)
+  layout = bounds.map(((start, end)) => Mapping { start, end })
+  var latest = job_scan_of(pictures[0], layout, Numbering()), pages = History(latest.scan)
+  for picture in pictures[1..] {
+    latest = job_scan_of(picture, layout, latest.numbering)
+    pages.add(latest.scan)
+  }
+
+  find(pages, latest, 1, kept)
+}
+
+fn job_scan_of(picture: Str, layout: [Mapping], numbering: Numbering) -> JobScan {
+  var found = JobScan(numbering)
+  scans = layout.map(mapping => {
+    scan_of(" ".repeat(mapping.start) + picture.first_bytes(mapping.end)[mapping.start..])
+  })
+
+  found.add_process(0, layout, scans)
+  found
 }
 
 fn Group.ranges(self) -> List<(Int, Int)> { @largest.map(region => (region.start, region.end)) }

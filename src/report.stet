@@ -3,6 +3,7 @@ import printf
 import unicode
 import ./advice { Machine, Plan }
 import ./curve { Row }
+import ./job_scan { View }
 import ./mappings { Mapping }
 import ./regions { Activity, Group }
 import ./units
@@ -60,20 +61,21 @@ fn row_cells(row: Row, page_size: Int) -> List<Text> {
 fn region_list(measured: Measurement, listed: Size) -> Text {
   // What's under each title is true of the scans.
   claim before group_text(activity, group, _) {
-    group.sums_up(measured.history.scans, measured.page_size, activity)
+    group.sums_up(measured.history.scans, measured.latest, measured.page_size, activity)
   }
 
-  groups = regions.find(measured.history, measured.layout, measured.page_size, listed)
-  parts = Activity.all.map(activity => group_text(activity, groups[Int(activity)], measured.layout))
+  groups = regions.find(measured.history, measured.latest, measured.page_size, listed)
+  parts =
+    Activity.all.map(activity => group_text(activity, groups[Int(activity)], measured.latest.views))
   parts.join("\n")
 }
 
-fn group_text(activity: Activity, group: Group, layout: [Mapping]) -> Text {
+fn group_text(activity: Activity, group: Group, views: [View]) -> Text {
   count = group.count.with_noun("region", "regions")
   var text = "{activity.title}: {units.size(group.bytes)} in {count}"
   for region in group.largest {
     size = units.size(region.bytes()).pad_start(12)
-    name = name_of(layout[region.mapping])
+    name = name_of(views[region.view].mapping)
     text += "\n{size}  {region.start.hex(12)}-{region.end.hex(12)}  {name}"
   }
 
@@ -198,8 +200,8 @@ fn cautions(measured: Measurement) -> List<Text> {
     )
   }
 
-  if measured.layout.first_where(mapping => mapping.is_device) is some(device) {
-    name = name_of(device)
+  if measured.latest.views.first_where(view => view.mapping.is_device) is some(device) {
+    name = name_of(device.mapping)
     lines.push("The process uses {name}. A device's own memory, and its writes, aren't seen.")
   }
 

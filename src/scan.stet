@@ -1,5 +1,4 @@
-// What one pass over a process's page table found. A page's number is its address divided by the
-// page size.
+// What one pass over a mapping, or a whole job, found. places.stet says how pages are numbered.
 
 // An address space is mostly empty, so pages are kept in blocks, and empty blocks are left out.
 pub const block_size = 64
@@ -32,6 +31,30 @@ pub fn Scan.set(edit self, page: PageNumber, mark: Mark) {
 
   edit marks = @blocks.get_or_insert_by(page / block_size, () => [Mark.absent; block_size])
   marks[page % block_size] = mark
+}
+
+// Some of a block's pages, with a bit for each.
+pub type Slots { bits: u64 }
+
+pub fn Slots.has(self, slot: Int) -> Bool {
+  require 0 <= slot < block_size
+
+  ((@bits >> slot) & 1) == 1
+}
+
+pub fn Slots.is_empty(self) -> Bool { @bits == 0 }
+
+// Sets each of a block's marks that isn't absent, and returns the pages that weren't there before.
+pub fn Scan.overlay(edit self, number: BlockNumber, later: [Mark; block_size]) -> Slots {
+  edit marks = @blocks.get_or_insert_by(number, () => [Mark.absent; block_size])
+  var bits: u64 = 0
+  for slot in 0..block_size {
+    is_new = marks[slot] is :absent and later[slot] is not :absent
+    bits |= if is_new { u64(1) <<% slot } else { 0 }
+    marks[slot] = if later[slot] is :absent { marks[slot] } else { later[slot] }
+  }
+
+  Slots { bits }
 }
 
 pub fn Scan.count(self, is_counted: fn(Mark) -> Bool) -> Int {

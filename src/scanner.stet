@@ -1,7 +1,9 @@
 // Reads a process's markers back.
+import ./job_scan { JobScan }
 import ./kernel { Kernel, Target }
 import ./mappings { Mapping }
 import ./pagemap
+import ./places { Numbering }
 import ./scan { Mark, PageNumber, Scan }
 
 const entries_per_read = 1 << 14
@@ -36,15 +38,6 @@ spec fn kernel_shows(page: Int, entry: u64) -> Bool {
   reads_agree and skips_agree
 }
 
-// Mappings can overlap if they merge while smaps is read. The last one that holds a page decides.
-spec fn mark_in_layout(layout: [Mapping], page_size: Int, page: Int, entry: u64) -> Mark {
-  require page_size > 0
-
-  mapping = layout.last() else return :absent
-  earlier = mark_in_layout(layout[..layout.size - 1], page_size, page, entry)
-  overlaid(earlier, mark_in(mapping, page_size, page, entry))
-}
-
 spec fn mark_in(mapping: Mapping, page_size: Int, page: Int, entry: u64) -> Mark {
   require page_size > 0
 
@@ -58,16 +51,25 @@ spec fn overlaid(earlier: Mark, later: Mark) -> Mark {
   if later is :absent { earlier } else { later }
 }
 
-pub fn scan_pages(target: Target, layout: [Mapping]) -> Scan {
-  // Each page gets the mark of its own entry. None is passed over, and none is made up.
-  claim if succeeds {
-    last Kernel.page_size returned page_size and every page: PageNumber {
-      every entry: u64 {
-        if kernel_shows(page, entry) {
-          result.mark(page) == mark_in_layout(layout, page_size, page, entry)
-        }
+// The scan has each of the mapping's pages at its position, with the mark of its own entry. None is
+// passed over, and none is made up.
+spec fn is_scan_of(found: Scan, mapping: Mapping, page_size: Int) -> Bool {
+  page_size > 0 and every position: PageNumber {
+    every entry: u64 {
+      page = position - places.shift_of(mapping, page_size)
+      if kernel_shows(page, entry) {
+        found.mark(position) == mark_in(mapping, page_size, page, entry)
       }
     }
+  }
+}
+
+// Returns a scan for each mapping.
+pub fn scan_pages(target: Target, layout: [Mapping]) -> List<Scan> {
+  claim if succeeds { result.size == layout.size }
+  claim if succeeds {
+    last Kernel.page_size returned page_size
+      and every at, mapping in layout { is_scan_of(result[at], mapping, page_size) }
   }
 
   claim if succeeds {
@@ -77,17 +79,12 @@ pub fn scan_pages(target: Target, layout: [Mapping]) -> Scan {
   claim never uses Kernel.clear_markers
 
   page_size = Kernel.page_size()
-  var found = Scan(), entries = List.filled(entries_per_read, u64(0))
+  var found = List<Scan>(), entries = List.filled(entries_per_read, u64(0))
   for done, mapping in layout {
-    invariant every page: PageNumber {
-      every entry: u64 {
-        if kernel_shows(page, entry) {
-          found.mark(page) == mark_in_layout(layout[..done], page_size, page, entry)
-        }
-      }
-    }
+    invariant found.size == done
+    invariant every at in 0..done { is_scan_of(found[at], layout[at], page_size) }
 
-    scan_mapping(target, mapping, page_size, edit entries, edit found)
+    found.push(scan_mapping(target, mapping, page_size, edit entries))
   }
 
   // smaps just stops short if the process ends. This fails then, so that part of a layout is
@@ -96,42 +93,33 @@ pub fn scan_pages(target: Target, layout: [Mapping]) -> Scan {
   found
 }
 
-fn scan_mapping(
-  target: Target,
-  mapping: Mapping,
-  page_size: Int,
-  edit entries: [u64],
-  edit found: Scan,
-) {
+fn scan_mapping(target: Target, mapping: Mapping, page_size: Int, edit entries: [u64]) -> Scan {
   require page_size > 0
 
-  claim every page: PageNumber {
-    every entry: u64 {
-      mark = mark_in(mapping, page_size, page, entry)
-      if succeeds and kernel_shows(page, entry) {
-        found.mark(page) == overlaid((old found).mark(page), mark)
-      }
-    }
-  }
+  claim if succeeds { is_scan_of(result, mapping, page_size) }
 
   // Before Linux 6.7 it takes long to go through a large reservation or file that's not in use.
-  if mapping.is_empty and (mapping.is_shared or not mapping.is_accessible) { return }
+  if mapping.is_empty and (mapping.is_shared or not mapping.is_accessible) { return Scan() }
   end = mapping.end / page_size
-  var first = target.skip_unused(mapping.start / page_size, end)
+  shift = places.shift_of(mapping, page_size)
+  var found = Scan(), first = target.skip_unused(mapping.start / page_size, end)
   while first < end {
     invariant mapping.start / page_size <= first <= end
-    invariant every page: PageNumber {
+    invariant every position: PageNumber {
       every entry: u64 {
+        page = position - shift
         mark = if page < first { mark_in(mapping, page_size, page, entry) } else { Mark.absent }
-        if kernel_shows(page, entry) { found.mark(page) == overlaid((old found).mark(page), mark) }
+        if kernel_shows(page, entry) { found.mark(position) == mark }
       }
     }
 
     count = min(entries.size, end - first)
     target.read_pagemap(first, edit entries[..count])
-    add_marks(edit found, first, entries[..count], mapping)
+    add_marks(edit found, first + shift, entries[..count], mapping)
     first = target.skip_unused(first + count, end)
   }
+
+  found
 }
 
 fn add_marks(edit found: Scan, first: Size, entries: [u64], mapping: Mapping) {
@@ -153,6 +141,8 @@ fn add_marks(edit found: Scan, first: Size, entries: [u64], mapping: Mapping) {
 
 // Returns how much a full checkpoint would save now. It leaves the markers alone.
 pub fn state_bytes(target: Target) -> Int {
-  found = scan_pages(target, read_layout(target))
-  found.count(mark => mark is not :absent) * Kernel.page_size()
+  layout = read_layout(target)
+  var found = JobScan(Numbering())
+  found.add_process(0, layout, scan_pages(target, layout))
+  found.scan.count(mark => mark is not :absent) * Kernel.page_size()
 }

@@ -27,7 +27,7 @@ fn try_markers() -> Fault? {
       if page % stride == 0 { probe.write(page) }
     }
 
-    found = scanner.scan_pages(own, [mapping])
+    found = scanner.scan_pages(own, [mapping])[0]
     for page in 0..probe_pages {
       mark = found.mark(start / page_size + page)
       if page % stride == 0 and mark is not :written { return :misses_writes }

@@ -2,8 +2,9 @@
 import sockets { SignalQueue }
 import ./curve { Curve }
 import ./history { History }
+import ./job_scan { JobScan }
 import ./kernel { Kernel, Problem, Target }
-import ./mappings { Mapping }
+import ./places { Numbering }
 import ./program { Program }
 import ./scan { Scan }
 import ./scanner
@@ -16,26 +17,28 @@ pub type Measurement {
   pub readonly history: History,
   pub readonly curve: Curve,
   pub readonly page_size: Int,
-  pub readonly layout: List<Mapping>,  // at the last sample
+  pub readonly latest: JobScan,
   pub readonly peak_untracked_pages: Int,
   pub readonly elapsed: Duration = 0s,
   pub readonly blind_time: Duration = 0s,
   pub readonly ending: Ending = :finished,
 }
   claim @curve.sums_up(@history.scans)
+  claim identical(@history.scans[@history.samples], @latest.scan)
 
 pub fn Measurement.peak_bytes(self) -> Int { @curve.peak_pages() * @page_size }
 
 data Sample {
-  layout: List<Mapping>,
-  scan: Scan,
+  found: JobScan,
   started: MonotonicTime,
   // A write is missed if it falls between its page's read and the clear.
   blind_from: MonotonicTime,
   cleared: MonotonicTime,
 }
 
-spec fn scans_taken() -> [Scan] { take_sample.calls.filter_map(call => call.result?.scan) }
+spec fn scans_taken() -> [Scan] {
+  take_sample.calls.filter_map(call => call.result?.found.scan)
+}
 
 // If it ends early, the measurement may have no samples.
 pub fn measure(edit target: Target, schedule: Schedule, stop: SignalQueue) -> Measurement {
@@ -44,19 +47,19 @@ pub fn measure(edit target: Target, schedule: Schedule, stop: SignalQueue) -> Me
   claim never uses Kernel.clear_markers except [take_sample]
 
   // Each ID has its own lock against a second run, so all runs have to use the same one.
-  claim before take_sample(_, sampled) { not sampled.is_by_thread }
+  claim before take_sample(_, sampled, _) { not sampled.is_by_thread }
 
   watched = program.identify(target)
   if watched.is_by_thread { fail NotAProcess {} }
-  baseline = take_sample(edit target, watched)
+  baseline = take_sample(edit target, watched, Numbering())
   var work = baseline.cleared - baseline.started, last_cleared = baseline.cleared
-  history = History(baseline.scan)
+  history = History(baseline.found.scan)
   var measurement = Measurement {
     curve: Curve(history.changed_since()[0]),
     history,
     page_size: Kernel.page_size(),
-    layout: baseline.layout,
-    peak_untracked_pages: baseline.scan.count(mark => mark is :untracked),
+    peak_untracked_pages: baseline.found.scan.count(mark => mark is :untracked),
+    latest: take baseline.found,
   }
 
   // This stops at the sample that ends closest to the total.
@@ -68,14 +71,19 @@ pub fn measure(edit target: Target, schedule: Schedule, stop: SignalQueue) -> Me
       break
     }
 
-    sample = take_sample(edit target, watched) catch Problem(:missing) {
+    sample = take_sample(
+      edit target,
+      watched,
+      measurement.latest.numbering,
+    ) catch Problem(:missing) {
       measurement.ending = :process_ended
       break
     }
 
-    measurement.add(sample, sample.cleared - last_cleared)
-    work = Clock.monotonic() - sample.started
-    last_cleared = sample.cleared
+    (started, cleared) = (sample.started, sample.cleared)
+    measurement.add(sample, cleared - last_cleared)
+    work = Clock.monotonic() - started
+    last_cleared = cleared
   }
 
   measurement
@@ -86,7 +94,7 @@ fn rest_after(work: Duration, sample_length: Duration) -> Duration {
   max(sample_length - work, work)
 }
 
-fn take_sample(edit target: Target, watched: Program) -> Sample {
+fn take_sample(edit target: Target, watched: Program, numbering: Numbering) -> Sample {
   // Another program's markers are left alone, and so it never gives a sample.
   claim before Kernel.clear_markers(_) { last program.identify returned found and found == watched }
 
@@ -95,29 +103,35 @@ fn take_sample(edit target: Target, watched: Program) -> Sample {
   claim scanner.scan_pages.calls.size <= 1
   claim if succeeds { Kernel.clear_markers returned _ }
   claim if succeeds {
-    any scanner.scan_pages(_, layout) returned found {
-      layout == result.layout and identical(found, result.scan)
+    any scanner.scan_pages(_, layout) returned scans {
+      any JobScan.add_process(job, _, added, marks) returned _ {
+        added == layout and identical(marks, scans) and identical(job, result.found)
+      }
     }
   }
 
   started = Clock.monotonic()
   layout = scanner.read_layout(target)
   blind_from = Clock.monotonic()
-  found = scanner.scan_pages(target, layout)
+  scans = scanner.scan_pages(target, layout)
   if program.identify(target) != watched { fail Problem.missing }
   target.clear_markers()
-  Sample { layout, scan: found, started, blind_from, cleared: Clock.monotonic() }
+  cleared = Clock.monotonic()
+  var found = JobScan(numbering)
+  found.add_process(0, layout, scans)
+  Sample { found, started, blind_from, cleared }
 }
 
-fn Measurement.add(edit self, sample: Sample, length: Duration) {
-  claim identical(@history.scans, old @history.scans + [sample.scan])
+fn Measurement.add(edit self, take sample: Sample, length: Duration) {
+  claim identical(@history.scans, old @history.scans + [sample.found.scan])
 
-  first_writes = @history.count_first_writes(sample.scan)
-  @history.add(sample.scan)
+  scan = sample.found.scan
+  first_writes = @history.count_first_writes(scan)
+  @history.add(scan)
   @curve.add(@history.changed_since(), first_writes, length)
-  proof curve.sums_up_one_more(old @curve, @curve, old @history.scans, sample.scan)
-  @layout = sample.layout
-  @peak_untracked_pages = max(@peak_untracked_pages, sample.scan.count(mark => mark is :untracked))
+  proof curve.sums_up_one_more(old @curve, @curve, old @history.scans, scan)
+  @peak_untracked_pages = max(@peak_untracked_pages, scan.count(mark => mark is :untracked))
   @elapsed += length
   @blind_time += sample.cleared - sample.blind_from
+  @latest = take sample.found
 }
