@@ -14,9 +14,14 @@
 #include "stet.h"
 
 // The folder stays tied to one process, and pagemap to the address space that it had when opened.
-struct Target {
+typedef struct {
   int folder, pagemap;
-  int clear_refs;  // -1 until the markers are first cleared
+  int clear_refs;  // -1 until it's first locked
+} Target;
+
+struct Targets {
+  Target *items;
+  size_t count;
 };
 
 struct Probe {
@@ -40,7 +45,14 @@ static void *or_abort(void *allocated) {
 
 static int64_t kernel_page_size(void) { return sysconf(_SC_PAGESIZE); }
 
-static StetOutcome open_target(const char *path, StetOutcome ok(Target *result)) {
+static Targets *kernel_Targets_empty(void) { return or_abort(calloc(1, sizeof(Targets))); }
+
+static Target *target_at(Targets *self, int64_t rank) {
+  if ((size_t)rank >= self->count) abort();
+  return &self->items[rank];
+}
+
+static StetOutcome open_target(Targets *self, const char *path, StetOutcome ok(void)) {
   int folder = open(path, O_RDONLY | O_DIRECTORY | O_CLOEXEC);
   if (folder < 0) return fail_with_errno(errno);
   int pagemap = openat(folder, "pagemap", O_RDONLY | O_CLOEXEC);
@@ -50,33 +62,37 @@ static StetOutcome open_target(const char *path, StetOutcome ok(Target *result))
     return fail_with_errno(code);
   }
 
-  Target *target = or_abort(malloc(sizeof *target));
-  *target = (Target){.folder = folder, .pagemap = pagemap, .clear_refs = -1};
-  return ok(target);
+  self->items = or_abort(reallocarray(self->items, self->count + 1, sizeof(Target)));
+  self->items[self->count++] = (Target){.folder = folder, .pagemap = pagemap, .clear_refs = -1};
+  return ok();
 }
 
-static StetOutcome kernel_Target_open(int64_t pid, StetOutcome ok(Target *result)) {
+static StetOutcome kernel_Targets_open(Targets *self, int64_t pid, StetOutcome ok(void)) {
   char path[32];
   snprintf(path, sizeof path, "/proc/%lld", (long long)pid);
-  return open_target(path, ok);
+  return open_target(self, path, ok);
 }
 
-static StetOutcome kernel_Target_open_self(StetOutcome ok(Target *result)) {
+static StetOutcome kernel_Targets_open_self(Targets *self, StetOutcome ok(void)) {
   // Stet's runtime makes the process undumpable, and then only root may open its pagemap and
   // clear_refs. This tool holds no secrets, so it can go back to Linux's default.
   if (prctl(PR_SET_DUMPABLE, 1L) < 0) return fail_with_errno(errno);
-  return open_target("/proc/self", ok);
+  return open_target(self, "/proc/self", ok);
 }
 
-static void kernel_free_Target(Target *self) {
-  close(self->folder);
-  close(self->pagemap);
-  if (self->clear_refs >= 0) close(self->clear_refs);
+static void kernel_free_Targets(Targets *self) {
+  for (size_t rank = 0; rank < self->count; rank++) {
+    Target *target = &self->items[rank];
+    close(target->folder);
+    close(target->pagemap);
+    if (target->clear_refs >= 0) close(target->clear_refs);
+  }
+  free(self->items);
   free(self);
 }
 
-static StetOutcome read_whole(Target *self, const char *name, StetOutcome ok(Bytes result)) {
-  int file = openat(self->folder, name, O_RDONLY | O_CLOEXEC);
+static StetOutcome read_whole(Target *target, const char *name, StetOutcome ok(Bytes result)) {
+  int file = openat(target->folder, name, O_RDONLY | O_CLOEXEC);
   if (file < 0) return fail_with_errno(errno);
 
   size_t size = 0, room = 1 << 16;
@@ -94,12 +110,14 @@ static StetOutcome read_whole(Target *self, const char *name, StetOutcome ok(Byt
   return count < 0 ? fail_with_errno(code) : ok(result);
 }
 
-static StetOutcome kernel_Target_read_smaps(Target *self, StetOutcome ok(Bytes result)) {
-  return read_whole(self, "smaps", ok);
+static StetOutcome kernel_Targets_read_smaps(Targets *self, int64_t rank,
+                                             StetOutcome ok(Bytes result)) {
+  return read_whole(target_at(self, rank), "smaps", ok);
 }
 
-static StetOutcome kernel_Target_read_stat(Target *self, StetOutcome ok(Bytes result)) {
-  return read_whole(self, "stat", ok);
+static StetOutcome kernel_Targets_read_stat(Targets *self, int64_t rank,
+                                            StetOutcome ok(Bytes result)) {
+  return read_whole(target_at(self, rank), "stat", ok);
 }
 
 // The PAGEMAP_SCAN request, which older headers don't have.
@@ -110,7 +128,8 @@ struct scan_request {
 struct scan_region { uint64_t start, end, categories; };
 enum { IS_PRESENT = 1 << 3, IS_SWAPPED = 1 << 4 };
 
-static int64_t kernel_Target_skip_unused(Target *self, int64_t first, int64_t end) {
+static int64_t kernel_Targets_skip_unused(Targets *self, int64_t rank, int64_t first, int64_t end) {
+  Target *target = target_at(self, rank);
   int64_t page_size = kernel_page_size();
   struct scan_region found;
   struct scan_request request = {
@@ -120,16 +139,17 @@ static int64_t kernel_Target_skip_unused(Target *self, int64_t first, int64_t en
   };
 
   // If the kernel can't say, nothing is skipped, and the read that follows reports any real fault.
-  int count = ioctl(self->pagemap, _IOWR('f', 16, struct scan_request), &request);
+  int count = ioctl(target->pagemap, _IOWR('f', 16, struct scan_request), &request);
   if (count < 0) return first;
   return count == 0 ? end : (int64_t)found.start / page_size;
 }
 
-static StetOutcome kernel_Target_read_pagemap(Target *self, int64_t first_page, U64List entries,
-                                              StetOutcome ok(void)) {
+static StetOutcome kernel_Targets_read_pagemap(Targets *self, int64_t rank, int64_t first_page,
+                                               U64List entries, StetOutcome ok(void)) {
+  Target *target = target_at(self, rank);
   const size_t width = sizeof *entries.data;
   for (size_t done = 0; done < entries.size;) {
-    ssize_t count = TEMP_FAILURE_RETRY(pread(self->pagemap, entries.data + done,
+    ssize_t count = TEMP_FAILURE_RETRY(pread(target->pagemap, entries.data + done,
                                              (entries.size - done) * width,
                                              (first_page + done) * width));
     if (count < 0) return fail_with_errno(errno);
@@ -139,17 +159,23 @@ static StetOutcome kernel_Target_read_pagemap(Target *self, int64_t first_page, 
   return ok();
 }
 
-static StetOutcome kernel_Target_clear_markers(Target *self, StetOutcome ok(void)) {
-  if (self->clear_refs < 0) {
-    self->clear_refs = openat(self->folder, "clear_refs", O_WRONLY | O_CLOEXEC);
-    if (self->clear_refs < 0) return fail_with_errno(errno);
+static StetOutcome kernel_Targets_lock(Targets *self, int64_t rank, StetOutcome ok(void)) {
+  Target *target = target_at(self, rank);
+  if (target->clear_refs < 0) {
+    target->clear_refs = openat(target->folder, "clear_refs", O_WRONLY | O_CLOEXEC);
+    if (target->clear_refs < 0) return fail_with_errno(errno);
   }
 
-  // Two runs would hide writes from each other. The lock lasts until the target is closed.
-  if (flock(self->clear_refs, LOCK_EX | LOCK_NB) < 0) return fail_with_errno(errno);
+  // Two runs would hide writes from each other.
+  if (flock(target->clear_refs, LOCK_EX | LOCK_NB) < 0) return fail_with_errno(errno);
+  return ok();
+}
+
+static StetOutcome kernel_Targets_clear_markers(Targets *self, int64_t rank, StetOutcome ok(void)) {
+  Target *target = target_at(self, rank);
 
   // 4 clears the soft-dirty bits, and leaves alone those that decide what's swapped out.
-  if (TEMP_FAILURE_RETRY(write(self->clear_refs, "4", 1)) < 0) return fail_with_errno(errno);
+  if (TEMP_FAILURE_RETRY(write(target->clear_refs, "4", 1)) < 0) return fail_with_errno(errno);
   return ok();
 }
 

@@ -9,9 +9,10 @@ pub type Problem =
   | busy  // Another run of this tool is clearing the same markers.
   | other(Text)
 
-// One process, even if its ID is used again. Its pagemap is that of the memory that it had when it
-// was opened, and the other files follow it into any program that it starts.
-pub foreign type Target
+// Some processes, whose ranks count from 0 in the order that they were opened. Each stays the same
+// process, even if its ID is used again. Its pagemap is that of the memory that it had when it was
+// opened, and the other files follow it into any program that it starts.
+pub foreign type Targets
 
 // Pages of this tool's own, in a mapping that has nothing else, for the self-test to write to.
 pub foreign type Probe
@@ -20,19 +21,26 @@ pub port Kernel {
   page_size() readonly -> Int
     guarded claim 4096 <= result <= 1 << 20
 
-  Target.open(pid: Pid) -> Target fails Problem
-  Target.open_self() -> Target fails Problem
-  Target.read_smaps(self) readonly -> List<u8> fails Problem
-  Target.read_stat(self) readonly -> List<u8> fails Problem
+  Targets.empty() -> Targets
+  Targets.open(edit self, pid: Pid) fails Problem
+  Targets.open_self(edit self) fails Problem
+  Targets.read_smaps(self, rank: Size) readonly -> List<u8> fails Problem
+  Targets.read_stat(self, rank: Size) readonly -> List<u8> fails Problem
 
   // Returns a page before which none is in RAM or in swap. Before Linux 6.7 that's just `first`.
-  Target.skip_unused(self, first: Size, end: Size) readonly -> Size
+  Targets.skip_unused(self, rank: Size, first: Size, end: Size) readonly -> Size
     require first <= end
     guarded claim first <= result <= end
 
   // Fills all of `entries`, with one for each page.
-  Target.read_pagemap(self, first_page: Size, edit entries: [u64]) fails Problem
-  Target.clear_markers(edit self) fails Problem
+  Targets.read_pagemap(self, rank: Size, first_page: Size, edit entries: [u64]) fails Problem
+
+  // Keeps other runs from clearing the markers until the targets are closed. It may be called
+  // again.
+  Targets.lock(edit self, rank: Size) fails Problem
+
+  // The process has to be locked.
+  Targets.clear_markers(edit self, rank: Size) fails Problem
 
   Probe.map(pages: Size) -> Probe fails Problem
   Probe.address(self) readonly -> Size

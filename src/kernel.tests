@@ -24,21 +24,36 @@ pub table Fate                 | keeps_memory: Bool | addresses: Str {
 const page_bytes = 1 << 20
 const probe_page = 1 << 20
 const heap_page = 16
+const own_pid = 0
 
-// Has one simulation, which takes a step each time that its smaps is read, until there are none
-// left. A step is a picture of its heap, in pages of 1 MiB: `w` is written, `.` is left alone, `?`
-// is in a shared mapping, and a space is unmapped.
+// A picture of a process's memory from 16 MiB on, in pages of 1 MiB, and the smaps that goes with
+// it. `w` is written, `.` is left alone, `?` is in a shared mapping, and a space is unmapped.
+pub data Snapshot { picture: Text, smaps: Text }
+
+// It takes a step each time that its markers are cleared, until there are none left.
+pub data FakeProcess {
+  steps: List<Snapshot>,
+  scan_ms: Size = 0,
+  is_thread: Bool = false,
+  is_busy: Bool = false,  // Another run has its lock.
+  is_locked: Bool = false,
+  is_past_steps: Bool = false,
+  heap: List<u64> = [],
+}
+
+// Has the processes that a test adds, and a lone simulation, whose ID is 42.
 pub shared type FakeKernel {
   pub markers: Markers = :working,
-  pub steps: List<Text> = [],
+  pub processes: Map<Int, FakeProcess> = Map(),
+  pub fate: Fate = :exits,
+  pub simulation_clears: Int = 0,  // of all the processes
+
+  // These describe the lone simulation.
+  pub steps: List<Text> = [],    // pictures of its heap
   pub layouts: List<Text> = [],  // smaps for the first steps, in place of the heap's
   pub scan_ms: Size = 0,
   pub extra_smaps: Text = "",
-  pub fate: Fate = :exits,
-  pub simulation_clears: Int = 0,
-  heap: List<u64> = [],
-  is_simulation_open: Bool = false,  // Until it is, calls are about the tool itself.
-  is_past_steps: Bool = false,
+  opened: List<Int> = [],  // the IDs of the latest targets
   probe: List<Bool> = [],
   own_clears: Int = 0,
 }
@@ -69,18 +84,32 @@ fn smaps_of(picture: Str) -> Text {
 pub FakeKernel is Kernel {
   fn page_size(self) -> Int { page_bytes }
 
-  fn open(edit self, pid: Pid) -> Target fails Problem {
-    if pid == 1 { fail Problem.denied }
-    if pid != 42 { fail Problem.missing }
-    @is_simulation_open = true
-    Target { number: 2 }
+  fn empty(edit self) -> Targets {
+    @opened = []
+    Targets { number: 1 }
   }
 
-  fn open_self(self) -> Target { Target { number: 1 } }
+  fn open(edit self, edit _targets: Targets, pid: Pid) fails Problem {
+    if pid == 1 { fail Problem.denied }
+    if pid == 42 {
+      steps = List.filled_by(@steps.size, at => Snapshot {
+        picture: @steps[at],
+        smaps: @layouts.get(at) else (smaps_of(@steps[at]) + @extra_smaps),
+      })
 
-  fn read_smaps(edit self, _target: Target) -> List<u8> fails Problem {
-    @is_past_steps = @steps.is_empty()
-    if @is_past_steps {
+      @processes[pid] = FakeProcess { steps, scan_ms: @scan_ms }
+    }
+
+    if not @processes.has(pid) { fail Problem.missing }
+    @opened.push(pid)
+  }
+
+  fn open_self(edit self, edit _targets: Targets) { @opened.push(own_pid) }
+
+  fn read_smaps(edit self, _targets: Targets, rank: Size) -> List<u8> fails Problem {
+    edit process = @processes[@opened[rank]]
+    process.is_past_steps = process.steps.is_empty()
+    if process.is_past_steps {
       return match @fate {
         :exits | :ends_main_thread => []
         :starts_program | :starts_program_beside_helper => smaps_of("..").into_bytes()
@@ -88,26 +117,36 @@ pub FakeKernel is Kernel {
       }
     }
 
-    picture = @steps.remove(0)
-    @heap = List.filled_by(picture.size, at => entry_after(@heap.get(at) else 0, picture[at]))
-    if not @layouts.is_empty() { return @layouts.remove(0).into_bytes() }
-    concat([smaps_of(picture), @extra_smaps])
+    picture = process.steps[0].picture
+    process.heap =
+      List.filled_by(picture.size, at => entry_after(process.heap.get(at) else 0, picture[at]))
+    copy process.steps[0].smaps.bytes
   }
 
-  fn read_stat(self, _target: Target) -> List<u8> {
-    addresses = if @is_past_steps { @fate.addresses } else { "4096 8192 65536" }
-    concat(["42 (sim) S{" 0".repeat(22)} {addresses}{" 0".repeat(9)} 17{" 0".repeat(14)}\n"])
+  fn read_stat(self, _targets: Targets, rank: Size) -> List<u8> {
+    process = @processes[@opened[rank]]
+    addresses = if process.is_past_steps { @fate.addresses } else { "4096 8192 65536" }
+    signal = if process.is_thread { -1 } else { 17 }
+    concat(["42 (sim) S{" 0".repeat(22)} {addresses}{" 0".repeat(9)} {signal}{" 0".repeat(14)}\n"])
   }
 
-  fn skip_unused(self, _target: Target, first: Size, _end: Size) -> Size { first }
+  fn skip_unused(self, _targets: Targets, _rank: Size, first: Size, _end: Size) -> Size { first }
 
-  fn read_pagemap(self, _target: Target, first_page: Size, edit entries: [u64]) fails Problem {
-    if @is_past_steps and not @fate.keeps_memory { fail Problem.missing }
+  fn read_pagemap(self, _targets: Targets, rank: Size, first_page: Size, edit entries: [u64])
+      fails Problem {
+    if @processes.get(@opened[rank]) is some(process) {
+      if process.is_past_steps and not @fate.keeps_memory { fail Problem.missing }
+      for at in 0..entries.size {
+        entries[at] = process.heap.get(first_page + at - heap_page) else 0
+      }
+
+      return
+    }
+
     for at in 0..entries.size {
       is_marked = @probe.get(first_page + at - probe_page) == true
-      entries[at] = if @is_simulation_open {
-        @heap.get(first_page + at - heap_page) else 0
-      } else if @markers is :blank or (@markers is :blank_unless_written and not is_marked) {
+      is_blank = @markers is :blank or (@markers is :blank_unless_written and not is_marked)
+      entries[at] = if is_blank {
         0
       } else {
         entry_after(0, if is_marked { 'w' } else { '.' })
@@ -115,11 +154,19 @@ pub FakeKernel is Kernel {
     }
   }
 
-  fn clear_markers(edit self, edit _target: Target) fails Problem {
-    if @is_simulation_open {
-      if @scan_ms > 0 { Sim.delay(@scan_ms) }
+  fn lock(edit self, edit _targets: Targets, rank: Size) fails Problem {
+    edit process = @processes.get(@opened[rank]) else return
+    if process.is_busy { fail Problem.busy }
+    process.is_locked = true
+  }
+
+  fn clear_markers(edit self, edit _targets: Targets, rank: Size) fails Problem {
+    if edit @processes.get(@opened[rank]) is some(process) {
+      if not process.is_locked { fail Problem.other("it isn't locked") }
+      if process.scan_ms > 0 { Sim.delay(process.scan_ms) }
+      for edit entry in process.heap { entry &= ~pagemap.soft_dirty }
+      _ = process.steps.remove(0)
       @simulation_clears += 1
-      for edit entry in @heap { entry &= ~pagemap.soft_dirty }
       return
     }
 

@@ -3,7 +3,7 @@ import io
 import sockets
 import system
 import ./advice { Machine }
-import ./kernel { Kernel, Pid, Problem, Target }
+import ./kernel { Kernel, Pid, Problem, Targets }
 import ./mappings { Malformed }
 import ./report
 import ./scanner
@@ -54,7 +54,7 @@ claim before watch.measure(_, _, _) { last self_test.find_fault returned none }
 claim never uses Kernel.clear_markers except [watch.measure, self_test.find_fault]
 
 // A process's ID can be used again, so it's looked up only once.
-claim before Kernel.open(_) { not Kernel.open called }
+claim before Kernel.open(_, _) { not Kernel.open called }
 claim never uses Kernel.open_self except [self_test.find_fault]
 
 const exit_failed: u8 = 1
@@ -78,7 +78,7 @@ const no_estimate = "So no estimate of change is made."
 
 fn run_watch(pid: Pid, options: Options) -> u8 {
   claim if succeeds and result == 0 { self_test.find_fault returned none }
-  claim before Kernel.open(opened) { opened == pid }
+  claim before Kernel.open(_, opened) { opened == pid }
 
   // What's printed is the report on what was measured.
   claim if succeeds and result == 0 {
@@ -91,7 +91,7 @@ fn run_watch(pid: Pid, options: Options) -> u8 {
   claim if succeeds {
     last self_test.find_fault returned found
       and if found is some(fault) {
-        result == 3 and any scanner.state_bytes(_) returned size {
+        result == 3 and any scanner.state_bytes(_, _) returned size {
           plan = report.full_only(size, options.machine())
           io.printed() == "{fault_text(fault)}\n{no_estimate}\n{plan}\n"
         }
@@ -101,15 +101,15 @@ fn run_watch(pid: Pid, options: Options) -> u8 {
   if self_test.find_fault() is some(fault) {
     Console.print(fault_text(fault))
     Console.print(no_estimate)
-    Console.print(report.full_only(scanner.state_bytes(Target.open(pid)), options.machine()))
+    Console.print(report.full_only(scanner.state_bytes(open(pid), 0), options.machine()))
     return exit_no_markers
   }
 
-  var target = Target.open(pid)
+  var targets = open(pid)
   schedule = Schedule { sample_length: options.sample_length, total: options.total }
   measured = sockets.receive_signals([:int, :term], stop => {
     io.print_error("Watching for {units.length(schedule.total)}. Press Ctrl-C to report sooner.")
-    watch.measure(edit target, schedule, stop)
+    watch.measure(edit targets, schedule, stop)
   })
 
   if measured.curve.samples() == 0 {
@@ -119,6 +119,12 @@ fn run_watch(pid: Pid, options: Options) -> u8 {
 
   Console.print(report.whole(pid, measured, options.regions, options.machine()))
   0
+}
+
+fn open(pid: Pid) -> Targets {
+  var targets = Targets.empty()
+  targets.open(pid)
+  targets
 }
 
 fn explain(problem: Problem, pid: Pid) -> Text {

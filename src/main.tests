@@ -3,7 +3,7 @@ import sim
 import sockets { FakeSignals }
 import system { FakeEnv, FakeLog, FakeStdout }
 import unix { FakeStderr }
-import ./kernel { FakeKernel, Fate, Kernel, Markers }
+import ./kernel { FakeKernel, FakeProcess, Fate, Kernel, Markers, Snapshot }
 
 with Kernel = FakeKernel.new(),
   Signals = FakeSignals.new(),
@@ -111,6 +111,12 @@ test "there's no report without a sample" {
   Signals.after(5s, :int)
   expect run(command_line) == 1 and Stdout.out == ""
   expect Log.lines.any(line => line.contains(message))
+}
+
+test "a process that another run has locked is refused, and its markers are left alone" {
+  Kernel.processes[7] = FakeProcess { steps: [Snapshot { picture: "", smaps: "" }], is_busy: true }
+  expect run("watch 7") == 1 and Kernel.simulation_clears == 0
+  expect Log.lines.any(line => line.contains("another run is already watching process 7"))
 }
 
 test "says when the numbers may mislead" {

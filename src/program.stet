@@ -1,6 +1,6 @@
 // Tells which program a process is running, by /proc/PID/stat. An open pagemap can't tell, since it
 // answers for as long as any thread or helper keeps the old memory alive.
-import ./kernel { Problem, Target }
+import ./kernel { Problem, Targets }
 import ./scanner
 
 // The addresses are where the kernel put the program as it started it.
@@ -12,13 +12,14 @@ pub data Program {
 }
 
 // Fails with `missing` if the process's main thread has ended.
-pub fn identify(target: Target) -> Program {
-  found = parse(target.read_stat()) else fail Problem.other("its stat file can't be understood")
+pub fn identify(targets: Targets, rank: Size) -> Program {
+  found =
+    parse(targets.read_stat(rank)) else fail Problem.other("its stat file can't be understood")
   if found.code_start == 0 { fail Problem.missing }
 
   // This is what the kernel shows to someone who may not look.
   if found.code_start == 1 {
-    scanner.check_running(target)
+    scanner.check_running(targets, rank)
     fail Problem.denied
   }
 

@@ -25,10 +25,11 @@ test "refuses what isn't a stat file" {
 }
 
 test "hidden addresses mean that access is lost, unless the memory has gone too" {
-  target = Target.open(42)
+  var targets = Targets.empty()
+  targets.open(42)
   Kernel.fate = :denies_access
-  expect target.read_smaps() fails Problem.denied
-  expect identify(target) fails Problem.denied
+  expect targets.read_smaps(0) fails Problem.denied
+  expect identify(targets, 0) fails Problem.denied
   Kernel.fate = :starts_setuid_program
-  expect identify(target) fails Problem.missing
+  expect identify(targets, 0) fails Problem.missing
 }

@@ -1,6 +1,6 @@
 // Reads a process's markers back.
 import ./job_scan { JobScan }
-import ./kernel { Kernel, Target }
+import ./kernel { Kernel, Targets }
 import ./mappings { Mapping }
 import ./pagemap
 import ./places { Numbering }
@@ -8,10 +8,10 @@ import ./scan { Mark, PageNumber, Scan }
 
 const entries_per_read = 1 << 14
 
-pub fn read_layout(target: Target) -> List<Mapping> {
-  smaps = target.read_smaps() catch problem {
+pub fn read_layout(targets: Targets, rank: Size) -> List<Mapping> {
+  smaps = targets.read_smaps(rank) catch problem {
     // If the process has started a setuid program, it's that program's smaps that is denied.
-    check_running(target)
+    check_running(targets, rank)
     fail problem
   }
 
@@ -19,20 +19,20 @@ pub fn read_layout(target: Target) -> List<Mapping> {
 }
 
 // Fails with `missing` if the memory has gone, as it usually does at an exit or an exec.
-pub fn check_running(target: Target) {
+pub fn check_running(targets: Targets, rank: Size) {
   var entry = [u64(0)]
-  target.read_pagemap(0, edit entry)
+  targets.read_pagemap(rank, 0, edit entry)
 }
 
 // All that the kernel has said of this page agrees with this entry. A running process's page table
 // keeps changing, but a scan asks about a page only once for each mapping that it's in.
-spec fn kernel_shows(page: Int, entry: u64) -> Bool {
-  reads_agree = every Kernel.read_pagemap(_, first, entries) returned _ {
-    if first <= page < first + entries.size { entries[page - first] == entry }
+spec fn kernel_shows(rank: Int, page: Int, entry: u64) -> Bool {
+  reads_agree = every Kernel.read_pagemap(_, asked, first, entries) returned _ {
+    if asked == rank and first <= page < first + entries.size { entries[page - first] == entry }
   }
 
-  skips_agree = every Kernel.skip_unused(_, first, _) returned next {
-    if first <= page < next { not pagemap.is_in_use(entry) }
+  skips_agree = every Kernel.skip_unused(_, asked, first, _) returned next {
+    if asked == rank and first <= page < next { not pagemap.is_in_use(entry) }
   }
 
   reads_agree and skips_agree
@@ -53,11 +53,11 @@ spec fn overlaid(earlier: Mark, later: Mark) -> Mark {
 
 // The scan has each of the mapping's pages at its position, with the mark of its own entry. None is
 // passed over, and none is made up.
-spec fn is_scan_of(found: Scan, mapping: Mapping, page_size: Int) -> Bool {
+spec fn is_scan_of(found: Scan, rank: Int, mapping: Mapping, page_size: Int) -> Bool {
   page_size > 0 and every position: PageNumber {
     every entry: u64 {
       page = position - places.shift_of(mapping, page_size)
-      if kernel_shows(page, entry) {
+      if kernel_shows(rank, page, entry) {
         found.mark(position) == mark_in(mapping, page_size, page, entry)
       }
     }
@@ -65,11 +65,11 @@ spec fn is_scan_of(found: Scan, mapping: Mapping, page_size: Int) -> Bool {
 }
 
 // Returns a scan for each mapping.
-pub fn scan_pages(target: Target, layout: [Mapping]) -> List<Scan> {
+pub fn scan_pages(targets: Targets, rank: Size, layout: [Mapping]) -> List<Scan> {
   claim if succeeds { result.size == layout.size }
   claim if succeeds {
     last Kernel.page_size returned page_size
-      and every at, mapping in layout { is_scan_of(result[at], mapping, page_size) }
+      and every at, mapping in layout { is_scan_of(result[at], rank, mapping, page_size) }
   }
 
   claim if succeeds {
@@ -82,41 +82,47 @@ pub fn scan_pages(target: Target, layout: [Mapping]) -> List<Scan> {
   var found = List<Scan>(), entries = List.filled(entries_per_read, u64(0))
   for done, mapping in layout {
     invariant found.size == done
-    invariant every at in 0..done { is_scan_of(found[at], layout[at], page_size) }
+    invariant every at in 0..done { is_scan_of(found[at], rank, layout[at], page_size) }
 
-    found.push(scan_mapping(target, mapping, page_size, edit entries))
+    found.push(scan_mapping(targets, rank, mapping, page_size, edit entries))
   }
 
   // smaps just stops short if the process ends. This fails then, so that part of a layout is
   // never taken for all of it.
-  check_running(target)
+  check_running(targets, rank)
   found
 }
 
-fn scan_mapping(target: Target, mapping: Mapping, page_size: Int, edit entries: [u64]) -> Scan {
+fn scan_mapping(
+  targets: Targets,
+  rank: Size,
+  mapping: Mapping,
+  page_size: Int,
+  edit entries: [u64],
+) -> Scan {
   require page_size > 0
 
-  claim if succeeds { is_scan_of(result, mapping, page_size) }
+  claim if succeeds { is_scan_of(result, rank, mapping, page_size) }
 
   // Before Linux 6.7 it takes long to go through a large reservation or file that's not in use.
   if mapping.is_empty and (mapping.is_shared or not mapping.is_accessible) { return Scan() }
   end = mapping.end / page_size
   shift = places.shift_of(mapping, page_size)
-  var found = Scan(), first = target.skip_unused(mapping.start / page_size, end)
+  var found = Scan(), first = targets.skip_unused(rank, mapping.start / page_size, end)
   while first < end {
     invariant mapping.start / page_size <= first <= end
     invariant every position: PageNumber {
       every entry: u64 {
         page = position - shift
         mark = if page < first { mark_in(mapping, page_size, page, entry) } else { Mark.absent }
-        if kernel_shows(page, entry) { found.mark(position) == mark }
+        if kernel_shows(rank, page, entry) { found.mark(position) == mark }
       }
     }
 
     count = min(entries.size, end - first)
-    target.read_pagemap(first, edit entries[..count])
+    targets.read_pagemap(rank, first, edit entries[..count])
     add_marks(edit found, first + shift, entries[..count], mapping)
-    first = target.skip_unused(first + count, end)
+    first = targets.skip_unused(rank, first + count, end)
   }
 
   found
@@ -140,9 +146,9 @@ fn add_marks(edit found: Scan, first: Size, entries: [u64], mapping: Mapping) {
 }
 
 // Returns how much a full checkpoint would save now. It leaves the markers alone.
-pub fn state_bytes(target: Target) -> Int {
-  layout = read_layout(target)
+pub fn state_bytes(targets: Targets, rank: Size) -> Int {
+  layout = read_layout(targets, rank)
   var found = JobScan(Numbering())
-  found.add_process(0, layout, scan_pages(target, layout))
+  found.add_process(rank, layout, scan_pages(targets, rank, layout))
   found.scan.count(mark => mark is not :absent) * Kernel.page_size()
 }

@@ -1,6 +1,6 @@
 // Tries the markers on pages of this tool's own. A kernel that was built without them still accepts
 // the request to clear them, and then reports that nothing is ever written.
-import ./kernel { Kernel, Probe, Problem, Target }
+import ./kernel { Kernel, Probe, Problem, Targets }
 import ./mappings { Mapping }
 import ./scanner
 
@@ -14,7 +14,10 @@ pub fn find_fault() -> Fault? {
 }
 
 fn try_markers() -> Fault? {
-  var own = Target.open_self(), probe = Probe.map(probe_pages)
+  var own = Targets.empty()
+  own.open_self()
+  own.lock(0)
+  var probe = Probe.map(probe_pages)
   start = probe.address()
   page_size = Kernel.page_size()
   mapping = Mapping { start, end: start + probe_pages * page_size }
@@ -22,12 +25,12 @@ fn try_markers() -> Fault? {
 
   // Some pages are written in both rounds, some in one and some in neither.
   for stride in [2, 3] {
-    own.clear_markers()
+    own.clear_markers(0)
     for page in 0..probe_pages {
       if page % stride == 0 { probe.write(page) }
     }
 
-    found = scanner.scan_pages(own, [mapping])[0]
+    found = scanner.scan_pages(own, 0, [mapping])[0]
     for page in 0..probe_pages {
       mark = found.mark(start / page_size + page)
       if page % stride == 0 and mark is not :written { return :misses_writes }

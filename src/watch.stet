@@ -3,7 +3,7 @@ import sockets { SignalQueue }
 import ./curve { Curve }
 import ./history { History }
 import ./job_scan { JobScan }
-import ./kernel { Kernel, Problem, Target }
+import ./kernel { Kernel, Problem, Targets }
 import ./places { Numbering }
 import ./program { Program }
 import ./scan { Scan }
@@ -41,17 +41,17 @@ spec fn scans_taken() -> [Scan] {
 }
 
 // If it ends early, the measurement may have no samples.
-pub fn measure(edit target: Target, schedule: Schedule, stop: SignalQueue) -> Measurement {
+pub fn measure(edit targets: Targets, schedule: Schedule, stop: SignalQueue) -> Measurement {
   // Every sample that's taken is counted, once and in order, and nothing else clears the markers.
   claim if succeeds { identical(result.history.scans, scans_taken()) }
   claim never uses Kernel.clear_markers except [take_sample]
 
   // Each ID has its own lock against a second run, so all runs have to use the same one.
-  claim before take_sample(_, sampled, _) { not sampled.is_by_thread }
+  claim before take_sample(_, _, sampled, _) { not sampled.is_by_thread }
 
-  watched = program.identify(target)
+  watched = program.identify(targets, 0)
   if watched.is_by_thread { fail NotAProcess {} }
-  baseline = take_sample(edit target, watched, Numbering())
+  baseline = take_sample(edit targets, 0, watched, Numbering())
   var work = baseline.cleared - baseline.started, last_cleared = baseline.cleared
   history = History(baseline.found.scan)
   var measurement = Measurement {
@@ -72,7 +72,8 @@ pub fn measure(edit target: Target, schedule: Schedule, stop: SignalQueue) -> Me
     }
 
     sample = take_sample(
-      edit target,
+      edit targets,
+      0,
       watched,
       measurement.latest.numbering,
     ) catch Problem(:missing) {
@@ -94,16 +95,24 @@ fn rest_after(work: Duration, sample_length: Duration) -> Duration {
   max(sample_length - work, work)
 }
 
-fn take_sample(edit target: Target, watched: Program, numbering: Numbering) -> Sample {
+fn take_sample(
+  edit targets: Targets,
+  rank: Size,
+  watched: Program,
+  numbering: Numbering,
+) -> Sample {
   // Another program's markers are left alone, and so it never gives a sample.
-  claim before Kernel.clear_markers(_) { last program.identify returned found and found == watched }
+  claim before Kernel.clear_markers(_, _) {
+    last program.identify returned found and found == watched
+  }
 
   // The markers are read, and only then cleared.
-  claim before Kernel.clear_markers(_) { scanner.scan_pages returned _ }
+  claim before Kernel.clear_markers(_, cleared) { Kernel.lock(rank: cleared) returned _ }
+  claim before Kernel.clear_markers(_, _) { scanner.scan_pages returned _ }
   claim scanner.scan_pages.calls.size <= 1
   claim if succeeds { Kernel.clear_markers returned _ }
   claim if succeeds {
-    any scanner.scan_pages(_, layout) returned scans {
+    any scanner.scan_pages(_, _, layout) returned scans {
       any JobScan.add_process(job, _, added, marks) returned _ {
         added == layout and identical(marks, scans) and identical(job, result.found)
       }
@@ -111,14 +120,15 @@ fn take_sample(edit target: Target, watched: Program, numbering: Numbering) -> S
   }
 
   started = Clock.monotonic()
-  layout = scanner.read_layout(target)
+  layout = scanner.read_layout(targets, rank)
   blind_from = Clock.monotonic()
-  scans = scanner.scan_pages(target, layout)
-  if program.identify(target) != watched { fail Problem.missing }
-  target.clear_markers()
+  scans = scanner.scan_pages(targets, rank, layout)
+  targets.lock(rank)
+  if program.identify(targets, rank) != watched { fail Problem.missing }
+  targets.clear_markers(rank)
   cleared = Clock.monotonic()
   var found = JobScan(numbering)
-  found.add_process(0, layout, scans)
+  found.add_process(rank, layout, scans)
   Sample { found, started, blind_from, cleared }
 }
 
