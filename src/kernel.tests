@@ -188,3 +188,24 @@ pub FakeKernel is Kernel {
     if @markers is :set_in_pairs { @probe[page ^ 1] = true }
   }
 }
+
+// One mapping of a process. It starts at `at` MiB, and `offset` MiB into any file.
+pub data Array { at: Int, picture: Text, inode: Int? = none, offset: Int = 0, name: Text = "" }
+
+// The arrays have to be in the order of their addresses. One is shared if it has an inode.
+pub fn snapshot_of(arrays: [Array]) -> Snapshot {
+  var picture = "", smaps = ""
+  for array in arrays {
+    picture = picture.pad_end(array.at - heap_page) + array.picture
+    (start, end) = (array.at * page_bytes, (array.at + array.picture.size) * page_bytes)
+    (source, flags) = if array.inode is some(inode) {
+      ("rw-s {(array.offset * page_bytes).hex(1)} 00:01 {inode}", "rd wr sh")
+    } else {
+      ("rw-p 0 00:00 0", "rd wr")
+    }
+
+    smaps += "{start.hex(1)}-{end.hex(1)} {source} {array.name}\nRss: 4 kB\nVmFlags: {flags}\n"
+  }
+
+  Snapshot { picture, smaps }
+}

@@ -3,18 +3,17 @@ import io
 import sockets
 import system
 import ./advice { Machine }
-import ./kernel { Kernel, Pid, Problem, Targets }
-import ./mappings { Malformed }
+import ./job { Failure, Job, Pids }
+import ./kernel { Kernel }
 import ./report
-import ./scanner
 import ./self_test
 import ./units
-import ./watch { NotAProcess, Schedule }
+import ./watch { Schedule }
 
 // Measures which memory pages a simulation rewrites, to plan its checkpoints.
 type Action =
-  | watch(pid: Pid, Options)  // sample a running process, and report how much of it changes
-  | self_test                 // check that this kernel's page-written markers work
+  | watch(pids: Pids, Options)  // sample running processes as one job, and report how much changes
+  | self_test                   // check that this kernel's page-written markers work
 
 type Length = Duration where it > 0s, "has to be more than 0s"
 type Cost = Duration where it >= 0s, "can't be negative"
@@ -54,7 +53,7 @@ claim before watch.measure(_, _, _) { last self_test.find_fault returned none }
 claim never uses Kernel.clear_markers except [watch.measure, self_test.find_fault]
 
 // A process's ID can be used again, so it's looked up only once.
-claim before Kernel.open(_, _) { not Kernel.open called }
+claim before Kernel.open(_, opened) { not Kernel.open(pid: opened) called }
 claim never uses Kernel.open_self except [self_test.find_fault]
 
 const exit_failed: u8 = 1
@@ -76,14 +75,14 @@ fn fault_text(fault: self_test.Fault) -> Text {
 
 const no_estimate = "So no estimate of change is made."
 
-fn run_watch(pid: Pid, options: Options) -> u8 {
+fn run_watch(pids: Pids, options: Options) -> u8 {
   claim if succeeds and result == 0 { self_test.find_fault returned none }
-  claim before Kernel.open(_, opened) { opened == pid }
+  claim before Kernel.open(_, opened) { pids.has(opened) }
 
   // What's printed is the report on what was measured.
   claim if succeeds and result == 0 {
     any watch.measure(_, _, _) returned measured {
-      io.printed() == "{report.whole(pid, measured, options.regions, options.machine())}\n"
+      io.printed() == "{report.whole(measured, options.regions, options.machine())}\n"
     }
   }
 
@@ -91,48 +90,51 @@ fn run_watch(pid: Pid, options: Options) -> u8 {
   claim if succeeds {
     last self_test.find_fault returned found
       and if found is some(fault) {
-        result == 3 and any scanner.state_bytes(_, _) returned size {
-          plan = report.full_only(size, options.machine())
-          io.printed() == "{fault_text(fault)}\n{no_estimate}\n{plan}\n"
-        }
+        result == 3
+          and any Job.state_bytes(_) returned size {
+            plan = report.full_only(size, options.machine())
+            io.printed() == "{fault_text(fault)}\n{no_estimate}\n{plan}\n"
+          }
       }
   }
 
   if self_test.find_fault() is some(fault) {
     Console.print(fault_text(fault))
     Console.print(no_estimate)
-    Console.print(report.full_only(scanner.state_bytes(open(pid), 0), options.machine()))
+    Console.print(report.full_only(Job.open(pids).state_bytes(), options.machine()))
     return exit_no_markers
   }
 
-  var targets = open(pid)
+  var watched = Job.open(pids)
   schedule = Schedule { sample_length: options.sample_length, total: options.total }
   measured = sockets.receive_signals([:int, :term], stop => {
     io.print_error("Watching for {units.length(schedule.total)}. Press Ctrl-C to report sooner.")
-    watch.measure(edit targets, schedule, stop)
+    watch.measure(edit watched, schedule, stop)
   })
 
   if measured.curve.samples() == 0 {
-    cause = if measured.ending is :interrupted { "interrupted" } else { "process {pid} ended" }
+    cause = if measured.ending is :process_ended(pid) {
+      "process {pid} ended"
+    } else {
+      "interrupted"
+    }
+
     return report_error("{cause} before the first sample")
   }
 
-  Console.print(report.whole(pid, measured, options.regions, options.machine()))
+  Console.print(report.whole(measured, options.regions, options.machine()))
   0
 }
 
-fn open(pid: Pid) -> Targets {
-  var targets = Targets.empty()
-  targets.open(pid)
-  targets
-}
-
-fn explain(problem: Problem, pid: Pid) -> Text {
-  match problem {
-    :missing => "process {pid} isn't running, or has no memory of its own"
-    :denied => "access to process {pid} is denied. Run this as the user who owns it"
-    :busy => "another run is already watching process {pid}"
-    :other(reason) => "can't watch process {pid}: {reason}"
+fn explain(failure: Failure) -> Text {
+  pid = failure.pid
+  match failure.cause {
+    :problem(:missing) => "process {pid} isn't running, or has no memory of its own"
+    :problem(:denied) => "access to process {pid} is denied. Run this as the user who owns it"
+    :problem(:busy) => "another run is already watching process {pid}"
+    :problem(:other(reason)) => "can't watch process {pid}: {reason}"
+    :thread => "{pid} is a thread. Give the Tgid from /proc/{pid}/status"
+    :malformed(line) => "can't understand this line of smaps for process {pid}: {line}"
   }
 }
 
@@ -144,12 +146,8 @@ fn main() -> u8 {
   action = cli.read<Action>("pagechurn") catch e { return cli.report(e) }
   match action {
     :self_test => run_self_test()
-    :watch(pid, options) => run_watch(pid, options) catch failure {
-      match failure {
-        Problem(problem) => report_error(explain(problem, pid))
-        NotAProcess(_) => report_error("{pid} is a thread. Give the Tgid from /proc/{pid}/status")
-        Malformed(bad) => report_error("can't understand this line of smaps: {bad.line}")
-      }
+    :watch(pids, options) => run_watch(pids, options) catch failure {
+      report_error(explain(failure))
     }
   }
 }

@@ -3,7 +3,7 @@ import sim
 import sockets { FakeSignals }
 import system { FakeEnv, FakeLog, FakeStdout }
 import unix { FakeStderr }
-import ./kernel { FakeKernel, FakeProcess, Fate, Kernel, Markers, Snapshot }
+import ./kernel { Array, FakeKernel, FakeProcess, Fate, Kernel, Markers, Snapshot, snapshot_of }
 
 with Kernel = FakeKernel.new(),
   Signals = FakeSignals.new(),
@@ -564,4 +564,197 @@ test "the printed regions agree with each page's own story" (steps: Run) {
   titles = ["Constantly rewritten", "Sometimes rewritten", "Stable"]
   expected = titles.map(title => model_regions(steps, title)).join("")
   expect text.split_text("\n\n").list()[2].trim_end() == expected.trim_end()
+}
+
+// The rest is about jobs of several processes.
+const a = 4101
+const b = 4102
+const c = 4103
+const d = 4104
+const job_options = "--every 1s --for 32s --disk-speed 8MB --failure-every 1d"
+
+fn tables(mib: Int) -> Array { Array { at: 16, picture: ".".repeat(mib) } }
+fn rewritten(mib: Int) -> Array { Array { at: 1024, picture: "w".repeat(mib) } }
+
+fn shared_view(at: Int, mib: Int, inode: Int, offset: Int = 0, name: Str = "/window") -> Array {
+  Array { at, picture: "?".repeat(mib), inode, offset, name }
+}
+
+// It stays like this for a baseline and 32 samples.
+fn steady(arrays: [Array]) -> FakeProcess {
+  FakeProcess { steps: List.filled(33, snapshot_of(arrays)) }
+}
+
+fn job_report(pids: [Int], options: Str = job_options) -> Text {
+  expect run("watch {pids.map(pid => "{pid}").join(" ")} {options}") == 0
+  Stdout.out.utf8_lossy()
+}
+
+fn start_uneven_job() {
+  Kernel.processes[a] = steady([tables(768), rewritten(16)])
+  for pid in [b, c, d] { Kernel.processes[pid] = steady([tables(16), rewritten(64)]) }
+}
+
+fn start_job_with_segment() {
+  for rank, pid in [a, b, c, d] {
+    segment = shared_view(1100 + 100 * rank, 256, inode: 0, name: "/SYSV00000000 (deleted)")
+    Kernel.processes[pid] = steady([tables(256), rewritten(16), segment])
+  }
+}
+
+test "a job's plan is for all of its ranks, however uneven" {
+  start_uneven_job()
+  text = job_report([a, b, c, d])
+  expect text.starts_with("""
+    Watched 4 processes for 32 s, in 32 samples of 1 s.
+    Their state, which a full checkpoint saves, was at most 1.0 GiB.
+    """)
+  expect rows_of(text, "Between saves").all(row => row[1..3] == ["208.0 MiB", "20.3%"])
+  [full, incremental] = rows_of(text, "Style") else panic("there are two plans")
+  expect full[1] == "1.5 h" and full[4] == "9.5 h" and incremental[2] == "208.0 MiB"
+  expect text.contains("save only the changes every 45 min") and text.contains("wins back 4.1 h")
+}
+
+test "a segment that four ranks hold at four addresses counts once" {
+  start_job_with_segment()
+  text = job_report([a, b, c, d])
+  expect text.contains("was at most 1.3 GiB") and text.contains("Note: 256.0 MiB is shared")
+  expect rows_of(text, "Between saves").all(row => row[1..3] == ["320.0 MiB", "23.8%"])
+  expect text.contains("""
+    Constantly rewritten: 320.0 MiB in 5 regions
+       256.0 MiB  4101  000044c00000-000054c00000  /SYSV00000000 (deleted)
+        16.0 MiB  4101  000040000000-000041000000  [anonymous]
+        16.0 MiB  4102  000040000000-000041000000  [anonymous]
+    Sometimes rewritten: 0 B in 0 regions
+    Stable: 1.0 GiB in 4 regions
+    """)
+  expect text.contains("save only the changes every 45 min") and text.contains("wins back 4.1 h")
+}
+
+test "a shared page is listed under the first process given, and a name doesn't make it the same" {
+  Kernel.processes[a] = steady([tables(8), shared_view(256, 48, inode: 7)])
+  Kernel.processes[b] = steady([tables(8), shared_view(512, 48, inode: 7, offset: 16)])
+  Kernel.processes[c] = steady([tables(8), shared_view(256, 16, inode: 8)])
+  (pids, first, second) = each(
+    ([a, b, c], "4101  000010000000-000013000000", "4102  000022000000-000023000000"),
+    ([b, a, c], "4102  000020000000-000023000000", "4101  000010000000-000011000000"),
+  )
+
+  text = job_report(pids)
+  expect text.contains("was at most 104.0 MiB")
+  expect text.contains("""
+    Constantly rewritten: 80.0 MiB in 3 regions
+        48.0 MiB  {first}  /window
+        16.0 MiB  {second}  /window
+        16.0 MiB  4103  000010000000-000011000000  /window
+    """)
+}
+
+test "the largest state and change are the job's, and not a sum of each rank's" {
+  for rank, pid in [a, b] {
+    steps = List.filled_by(33, sample => {
+      snapshot_of(if sample % 2 == rank { [tables(256)] } else { [tables(256), rewritten(256)] })
+    })
+
+    Kernel.processes[pid] = FakeProcess { steps }
+  }
+
+  text = job_report([a, b])
+  expect text.contains("was at most 768.0 MiB")
+  expect rows_of(text, "Between saves").all(row => row[1] == "256.0 MiB" and row[3] == "256.0 MiB")
+  expect text.contains("save only the changes every 45 min") and text.contains("wins back 2.5 h")
+}
+
+test "a sample that one rank doesn't last through is left out for all" {
+  start_uneven_job()
+  Kernel.processes[a].steps[6] =
+    snapshot_of([Array { at: 16, picture: "w".repeat(768) }, rewritten(16)])
+  Kernel.processes[c].steps.truncate(6)
+  Kernel.fate = each(Fate.all.filter(fate => fate is not :denies_access))
+  text = job_report([a, b, c, d])
+  expect text.contains("in 5 samples") and text.contains("Stable: 816.0 MiB")
+  expect rows_of(text, "Between saves").all(row => row[1] == "208.0 MiB")
+  expect text.contains("Note: Process 4103 ended, or started another program")
+}
+
+test "there's no report if a rank ends before the first sample, or access to it is lost" {
+  (steps, fate, message) = each(
+    (1, Fate.exits, "process 4103 ended before the first sample"),
+    (6, Fate.denies_access, "access to process 4103 is denied"),
+  )
+
+  start_uneven_job()
+  Kernel.processes[c].steps.truncate(steps)
+  Kernel.fate = fate
+  expect run("watch {a} {b} {c} {d} {job_options}") == 1 and Stdout.out == ""
+  expect Log.lines.any(line => line.contains(message))
+}
+
+test "one process that's refused refuses the job, before any markers are cleared" {
+  start_uneven_job()
+  Kernel.processes[5] = FakeProcess { ..steady([tables(1)]), is_busy: true }
+  Kernel.processes[6] = FakeProcess { ..steady([tables(1)]), is_thread: true }
+  Kernel.processes[8] = FakeProcess { steps: [] }
+  Kernel.processes[9] = FakeProcess { steps: [Snapshot { picture: "", smaps: "x-y rw-p" }] }
+  (pid, message) = each(
+    (1, "access to process 1 is denied"),
+    (5, "another run is already watching process 5"),
+    (6, "6 is a thread"),
+    (7, "process 7 isn't running"),
+    (8, "process 8 isn't running"),
+    (9, "smaps for process 9: x-y"),
+  )
+
+  pids = each("{pid} {a} {b}", "{a} {pid} {b}", "{a} {b} {pid}")
+  expect run("watch {pids}") == 1 and Stdout.out == "" and Kernel.simulation_clears == 0
+  expect Log.lines.any(line => line.contains(message))
+}
+
+test "an ID can't be given twice" {
+  start_uneven_job()
+  expect run("watch {a} {b} {each("4101", "4102", "04101")}") == 2 and Kernel.simulation_clears == 0
+}
+
+test "broken markers still give the job's size and a full plan" {
+  start_job_with_segment()
+  Kernel.markers = :never_set
+  expect run("watch {a} {b} {c} {d} {job_options}") == 3 and Kernel.simulation_clears == 0
+  text = Stdout.out.utf8_lossy()
+  expect text.contains("no estimate of change") and text.contains("is now 1.3 GiB")
+  expect rows_of(text, "Style") == [["full", "1.5 h", "1.3 GiB", "1.3 GiB", "10.9 h"]]
+}
+
+test "broken markers don't let a thread's ID add its process's size again" {
+  start_uneven_job()
+  Kernel.processes[b].is_thread = true
+  Kernel.markers = :never_set
+  expect run("watch {a} {b}") == 1 and not Stdout.out.contains("is now")
+  expect Log.lines.any(line => line.contains("4102 is a thread"))
+}
+
+test "the warning about scans goes by the worst process, and the rest by the whole sample" {
+  sim.set_max_delay(0s)
+  (scan_ms, length, warning) = each(
+    ([40, 40, 40, 40], "1 s", none),
+    ([40, 100, 40, 40], "1 s", some("10.0%")),
+    ([300, 300, 600, 300], "3 s", some("20.0%")),
+  )
+
+  start_uneven_job()
+  for rank, pid in [a, b, c, d] { Kernel.processes[pid].scan_ms = Size(scan_ms[rank]) }
+  text = job_report([a, b, c, d], "--every 1s --for 6s")
+  expect text.contains("samples of {length}.")
+  expect text.cut_text("Scans took ").1?.first_bytes(5) == warning
+}
+
+test "a device's pages count for each process, and the note names the first that has one" {
+  Kernel.processes[a] = steady([tables(1)])
+  for pid in [b, c] {
+    view = snapshot_of([shared_view(16, 2, inode: 7, name: "/dev/gpu")])
+    steps = List.filled(33, Snapshot { ..view, smaps: view.smaps.replace("wr sh", "wr sh io") })
+    Kernel.processes[pid] = FakeProcess { steps }
+  }
+
+  text = job_report([a, c, b])
+  expect text.contains("was at most 5.0 MiB") and text.contains("Note: Process 4103 uses /dev/gpu.")
 }

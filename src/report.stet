@@ -3,21 +3,20 @@ import printf
 import unicode
 import ./advice { Machine, Plan }
 import ./curve { Row }
-import ./job_scan { View }
 import ./mappings { Mapping }
 import ./regions { Activity, Group }
 import ./units
 import ./watch { Measurement }
 
-pub fn whole(pid: Int, measured: Measurement, listed: Size, machine: Machine?) -> Text {
+pub fn whole(measured: Measurement, listed: Size, machine: Machine?) -> Text {
   spec findings =
-    "{summary(pid, measured)}\n\n{change_table(measured)}\n\n{region_list(measured, listed)}"
+    "{summary(measured)}\n\n{change_table(measured)}\n\n{region_list(measured, listed)}"
   claim result.starts_with(findings)
   claim if machine is some(given) {
     result.starts_with("{findings}\n\n{comparison(measured, given)}")
   }
 
-  var text = summary(pid, measured)
+  var text = summary(measured)
   text += "\n\n{change_table(measured)}\n\n{region_list(measured, listed)}"
   if machine is some(given) { text += "\n\n{comparison(measured, given)}" }
   notes = cautions(measured).map(line => "Note: {line}").join("\n")
@@ -25,13 +24,18 @@ pub fn whole(pid: Int, measured: Measurement, listed: Size, machine: Machine?) -
   text
 }
 
-fn summary(pid: Int, measured: Measurement) -> Text {
+fn summary(measured: Measurement) -> Text {
   samples = measured.curve.samples().with_noun("sample", "samples")
   sample_length = units.length(measured.curve.sample_length())
   state = units.size(measured.peak_bytes())
+  (watched, whose) = match measured.pids {
+    [pid] => ("process {pid}", "Its")
+    else => ("{measured.pids.size} processes", "Their")
+  }
+
   """
-    Watched process {pid} for {units.length(measured.elapsed)}, in {samples} of {sample_length}.
-    Its state, which a full checkpoint saves, was at most {state}.
+    Watched {watched} for {units.length(measured.elapsed)}, in {samples} of {sample_length}.
+    {whose} state, which a full checkpoint saves, was at most {state}.
     """
 }
 
@@ -65,18 +69,25 @@ fn region_list(measured: Measurement, listed: Size) -> Text {
   }
 
   groups = regions.find(measured.history, measured.latest, measured.page_size, listed)
-  parts =
-    Activity.all.map(activity => group_text(activity, groups[Int(activity)], measured.latest.views))
+  parts = Activity.all.map(activity => group_text(activity, groups[Int(activity)], measured))
   parts.join("\n")
 }
 
-fn group_text(activity: Activity, group: Group, views: [View]) -> Text {
+fn group_text(activity: Activity, group: Group, measured: Measurement) -> Text {
   count = group.count.with_noun("region", "regions")
   var text = "{activity.title}: {units.size(group.bytes)} in {count}"
+  width = "{measured.pids.max() else panic("a job has a process")}".size
   for region in group.largest {
     size = units.size(region.bytes()).pad_start(12)
-    name = name_of(views[region.view].mapping)
-    text += "\n{size}  {region.start.hex(12)}-{region.end.hex(12)}  {name}"
+    view = measured.latest.views[region.view]
+    owner = if measured.pids.size == 1 {
+      ""
+    } else {
+      "{measured.pids[view.rank]}  ".pad_start(width + 2)
+    }
+
+    name = name_of(view.mapping)
+    text += "\n{size}  {owner}{region.start.hex(12)}-{region.end.hex(12)}  {name}"
   }
 
   text
@@ -186,7 +197,8 @@ fn cautions(measured: Measurement) -> List<Text> {
   match measured.ending {
     :finished => {}
     :interrupted => lines.push("The watch was interrupted.")
-    :process_ended => lines.push("The process ended, or started another program, during the watch.")
+    :process_ended(pid) =>
+      lines.push("{subject(measured, pid)} ended, or started another program, during the watch.")
   }
 
   if measured.curve.windows(1).changed == 0 {
@@ -201,14 +213,20 @@ fn cautions(measured: Measurement) -> List<Text> {
   }
 
   if measured.latest.views.first_where(view => view.mapping.is_device) is some(device) {
+    user = subject(measured, measured.pids[device.rank])
     name = name_of(device.mapping)
-    lines.push("The process uses {name}. A device's own memory, and its writes, aren't seen.")
+    lines.push("{user} uses {name}. A device's own memory, and its writes, aren't seen.")
   }
 
-  if measured.blind_time * 20 > measured.elapsed {
-    share = units.percent(measured.blind_time.float_seconds() / measured.elapsed.float_seconds())
+  blind_time = measured.worst_blind_time()
+  if blind_time * 20 > measured.elapsed {
+    share = units.percent(blind_time.float_seconds() / measured.elapsed.float_seconds())
     lines.push("Scans took {share} of the time, and can miss writes meanwhile. Raise --every.")
   }
 
   lines
+}
+
+fn subject(measured: Measurement, pid: Int) -> Text {
+  if measured.pids.size == 1 { "The process" } else { "Process {pid}" }
 }

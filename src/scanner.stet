@@ -1,9 +1,8 @@
 // Reads a process's markers back.
-import ./job_scan { JobScan }
 import ./kernel { Kernel, Targets }
 import ./mappings { Mapping }
 import ./pagemap
-import ./places { Numbering }
+import ./places
 import ./scan { Mark, PageNumber, Scan }
 
 const entries_per_read = 1 << 14
@@ -143,12 +142,4 @@ fn add_marks(edit found: Scan, first: Size, entries: [u64], mapping: Mapping) {
     mark = pagemap.mark_of(entry, mapping)
     if mark is not :absent { found.set(first + at, mark) }
   }
-}
-
-// Returns how much a full checkpoint would save now. It leaves the markers alone.
-pub fn state_bytes(targets: Targets, rank: Size) -> Int {
-  layout = read_layout(targets, rank)
-  var found = JobScan(Numbering())
-  found.add_process(rank, layout, scan_pages(targets, rank, layout))
-  found.scan.count(mark => mark is not :absent) * Kernel.page_size()
 }

@@ -1,26 +1,28 @@
-// Samples a running process: clears its markers, waits, and reads them back.
+// Samples a running job: clears its markers, waits, and reads them back.
 import sockets { SignalQueue }
 import ./curve { Curve }
 import ./history { History }
+import ./job { Failure, Job, Pids }
 import ./job_scan { JobScan }
-import ./kernel { Kernel, Problem, Targets }
+import ./kernel { Kernel, Pid, Problem, Targets }
+import ./mappings { Mapping }
 import ./places { Numbering }
 import ./program { Program }
 import ./scan { Scan }
 import ./scanner
 
 pub data Schedule { sample_length: Duration, total: Duration }
-pub data NotAProcess {}
-pub type Ending = finished | interrupted | process_ended
+pub type Ending = finished | interrupted | process_ended(Pid)
 
 pub type Measurement {
+  pub readonly pids: Pids,
   pub readonly history: History,
   pub readonly curve: Curve,
   pub readonly page_size: Int,
   pub readonly latest: JobScan,
   pub readonly peak_untracked_pages: Int,
   pub readonly elapsed: Duration = 0s,
-  pub readonly blind_time: Duration = 0s,
+  blind_times: List<Duration>,  // by rank
   pub readonly ending: Ending = :finished,
 }
   claim @curve.sums_up(@history.scans)
@@ -28,12 +30,22 @@ pub type Measurement {
 
 pub fn Measurement.peak_bytes(self) -> Int { @curve.peak_pages() * @page_size }
 
+pub fn Measurement.worst_blind_time(self) -> Duration {
+  @blind_times.max() else panic("a job has a process")
+}
+
 data Sample {
   found: JobScan,
   started: MonotonicTime,
+  cleared: MonotonicTime,  // the last process's markers
+  blind_times: List<Duration>,
+}
+
+data Reading {
+  layout: List<Mapping>,
+  scans: List<Scan>,
   // A write is missed if it falls between its page's read and the clear.
   blind_from: MonotonicTime,
-  cleared: MonotonicTime,
 }
 
 spec fn scans_taken() -> [Scan] {
@@ -41,25 +53,32 @@ spec fn scans_taken() -> [Scan] {
 }
 
 // If it ends early, the measurement may have no samples.
-pub fn measure(edit targets: Targets, schedule: Schedule, stop: SignalQueue) -> Measurement {
+pub fn measure(edit watched: Job, schedule: Schedule, stop: SignalQueue) -> Measurement {
   // Every sample that's taken is counted, once and in order, and nothing else clears the markers.
   claim if succeeds { identical(result.history.scans, scans_taken()) }
   claim never uses Kernel.clear_markers except [take_sample]
 
   // Each ID has its own lock against a second run, so all runs have to use the same one.
-  claim before take_sample(_, _, sampled, _) { not sampled.is_by_thread }
+  claim before take_sample(_, sampled, _) {
+    every running in sampled { not running.is_by_thread }
+  }
 
-  watched = program.identify(targets, 0)
-  if watched.is_by_thread { fail NotAProcess {} }
-  baseline = take_sample(edit targets, 0, watched, Numbering())
+  programs = watched.identify()
+
+  // Whatever refuses a process has to do so before any markers are cleared. The baseline reads the
+  // first process before that, so only the others need a trial.
+  for rank in 1..programs.size { _ = read_process(edit watched, rank, programs[rank]) }
+  baseline = take_sample(edit watched, programs, Numbering())
   var work = baseline.cleared - baseline.started, last_cleared = baseline.cleared
   history = History(baseline.found.scan)
   var measurement = Measurement {
+    pids: watched.pids,
     curve: Curve(history.changed_since()[0]),
     history,
     page_size: Kernel.page_size(),
     peak_untracked_pages: baseline.found.scan.count(mark => mark is :untracked),
     latest: take baseline.found,
+    blind_times: List.filled(programs.size, 0s),
   }
 
   // This stops at the sample that ends closest to the total.
@@ -71,13 +90,10 @@ pub fn measure(edit targets: Targets, schedule: Schedule, stop: SignalQueue) -> 
       break
     }
 
-    sample = take_sample(
-      edit targets,
-      0,
-      watched,
-      measurement.latest.numbering,
-    ) catch Problem(:missing) {
-      measurement.ending = :process_ended
+    numbering = measurement.latest.numbering
+    sample = take_sample(edit watched, programs, numbering) catch failure {
+      if failure.cause is not :problem(:missing) { fail failure }
+      measurement.ending = :process_ended(failure.pid)
       break
     }
 
@@ -90,46 +106,52 @@ pub fn measure(edit targets: Targets, schedule: Schedule, stop: SignalQueue) -> 
   measurement
 }
 
-// Scanning locks the process's memory map, so it never takes more than half of the time.
+// Scanning locks a process's memory map, so it never takes more than half of the time.
 fn rest_after(work: Duration, sample_length: Duration) -> Duration {
   max(sample_length - work, work)
 }
 
-fn take_sample(
-  edit targets: Targets,
-  rank: Size,
-  watched: Program,
-  numbering: Numbering,
-) -> Sample {
+// Each process is cleared as soon as it has been read, so that it doesn't wait for the others.
+fn take_sample(edit watched: Job, programs: [Program], numbering: Numbering) -> Sample {
   // Another program's markers are left alone, and so it never gives a sample.
-  claim before Kernel.clear_markers(_, _) {
-    last program.identify returned found and found == watched
+  claim before Kernel.clear_markers(_, rank) {
+    last program.identify(_, asked) returned found and asked == rank and programs.get(rank) == found
   }
 
   // The markers are read, and only then cleared.
-  claim before Kernel.clear_markers(_, cleared) { Kernel.lock(rank: cleared) returned _ }
-  claim before Kernel.clear_markers(_, _) { scanner.scan_pages returned _ }
-  claim scanner.scan_pages.calls.size <= 1
-  claim if succeeds { Kernel.clear_markers returned _ }
+  claim before Kernel.clear_markers(_, rank) { Kernel.lock(rank: rank) returned _ }
+  claim before Kernel.clear_markers(_, rank) {
+    last scanner.scan_pages(_, scanned, _) returned _ and scanned == rank
+  }
+
+  claim before scanner.scan_pages(_, rank, _) { not scanner.scan_pages(rank: rank) called }
   claim if succeeds {
-    any scanner.scan_pages(_, _, layout) returned scans {
-      any JobScan.add_process(job, _, added, marks) returned _ {
-        added == layout and identical(marks, scans) and identical(job, result.found)
-      }
-    }
+    every rank in 0..programs.size { Kernel.clear_markers(rank: rank) returned _ }
   }
 
   started = Clock.monotonic()
-  layout = scanner.read_layout(targets, rank)
-  blind_from = Clock.monotonic()
-  scans = scanner.scan_pages(targets, rank, layout)
-  targets.lock(rank)
-  if program.identify(targets, rank) != watched { fail Problem.missing }
-  targets.clear_markers(rank)
-  cleared = Clock.monotonic()
-  var found = JobScan(numbering)
-  found.add_process(rank, layout, scans)
-  Sample { found, started, blind_from, cleared }
+  var found = JobScan(numbering), blind_times = List<Duration>(), cleared = started
+  for rank, running in programs {
+    reading = read_process(edit watched, rank, running)
+    job.naming(watched.pids[rank], () => watched.targets.clear_markers(rank))
+    cleared = Clock.monotonic()
+    blind_times.push(cleared - reading.blind_from)
+    found.add_process(rank, reading.layout, reading.scans)
+  }
+
+  Sample { found, started, cleared, blind_times }
+}
+
+// Once this has succeeded, the process's markers may be cleared.
+fn read_process(edit watched: Job, rank: Size, running: Program) -> Reading {
+  job.naming(watched.pids[rank], () => {
+    layout = scanner.read_layout(watched.targets, rank)
+    blind_from = Clock.monotonic()
+    scans = scanner.scan_pages(watched.targets, rank, layout)
+    watched.targets.lock(rank)
+    if program.identify(watched.targets, rank) != running { fail Problem.missing }
+    Reading { layout, scans, blind_from }
+  })
 }
 
 fn Measurement.add(edit self, take sample: Sample, length: Duration) {
@@ -142,6 +164,6 @@ fn Measurement.add(edit self, take sample: Sample, length: Duration) {
   proof curve.sums_up_one_more(old @curve, @curve, old @history.scans, scan)
   @peak_untracked_pages = max(@peak_untracked_pages, scan.count(mark => mark is :untracked))
   @elapsed += length
-  @blind_time += sample.cleared - sample.blind_from
+  for rank, blind_time in sample.blind_times { @blind_times[rank] += blind_time }
   @latest = take sample.found
 }

@@ -1,0 +1,61 @@
+// The processes that are watched together. A failure here names the process that caused it.
+import ./job_scan { JobScan }
+import ./kernel { Kernel, Pid, Problem, Targets }
+import ./mappings { Malformed }
+import ./places { Numbering }
+import ./program { Program }
+import ./scanner
+
+pub type Pids = List<Pid> where it.size > 0, are_distinct(it), "has an ID twice"
+
+fn are_distinct(pids: [Pid]) -> Bool {
+  every later in 0..pids.size {
+    every earlier in 0..later { pids[earlier] != pids[later] }
+  }
+}
+
+// A process's rank is its position in `pids`.
+pub type Job { pub readonly pids: Pids, pub targets: Targets }
+
+pub type Cause = problem(Problem) | thread | malformed(line: Text)
+pub data Failure { pid: Pid, cause: Cause }
+
+pub fn naming<T>(pid: Pid, action: fn() -> T fails Problem | Malformed) -> T {
+  action() catch failure {
+    match failure {
+      Problem(problem) => fail Failure { pid, cause: :problem(problem) }
+      Malformed(bad) => fail Failure { pid, cause: :malformed(bad.line) }
+    }
+  }
+}
+
+pub fn Job.open(pids: Pids) -> Job {
+  var targets = Targets.empty()
+  for pid in pids { naming(pid, () => targets.open(pid)) }
+  Job { pids, targets }
+}
+
+// Returns the program that each process is running.
+pub fn Job.identify(self) -> List<Program> {
+  var programs = List<Program>()
+  for rank, pid in @pids {
+    found = naming(pid, () => program.identify(@targets, rank))
+    if found.is_by_thread { fail Failure { pid, cause: :thread } }
+    programs.push(found)
+  }
+
+  programs
+}
+
+// Returns how much a full checkpoint would save now. It leaves the markers alone.
+pub fn Job.state_bytes(self) -> Int {
+  // A thread's ID beside its process's would count their memory twice.
+  if @pids.size > 1 { _ = @identify() }
+  var found = JobScan(Numbering())
+  for rank, pid in @pids {
+    layout = naming(pid, () => scanner.read_layout(@targets, rank))
+    found.add_process(rank, layout, naming(pid, () => scanner.scan_pages(@targets, rank, layout)))
+  }
+
+  found.scan.count(mark => mark is not :absent) * Kernel.page_size()
+}
