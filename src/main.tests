@@ -590,6 +590,10 @@ fn job_report(pids: [Int], options: Str = job_options) -> Text {
   Stdout.out.utf8_lossy()
 }
 
+fn row_of(title: Str, peak: Int, changed: Int) -> List<Text> {
+  [title, size_text(peak), size_text(changed)]
+}
+
 fn start_uneven_job() {
   Kernel.processes[a] = steady([tables(768), rewritten(16)])
   for pid in [b, c, d] { Kernel.processes[pid] = steady([tables(16), rewritten(64)]) }
@@ -610,6 +614,13 @@ test "a job's plan is for all of its ranks, however uneven" {
     Their state, which a full checkpoint saves, was at most 1.0 GiB.
     """)
   expect rows_of(text, "Between saves").all(row => row[1..3] == ["208.0 MiB", "20.3%"])
+  expect rows_of(text, "Process") == [
+    ["4101", "784.0 MiB", "16.0 MiB"],
+    ["4102", "80.0 MiB", "64.0 MiB"],
+    ["4103", "80.0 MiB", "64.0 MiB"],
+    ["4104", "80.0 MiB", "64.0 MiB"],
+  ]
+
   [full, incremental] = rows_of(text, "Style") else panic("there are two plans")
   expect full[1] == "1.5 h" and full[4] == "9.5 h" and incremental[2] == "208.0 MiB"
   expect text.contains("save only the changes every 45 min") and text.contains("wins back 4.1 h")
@@ -621,6 +632,15 @@ test "a segment that four ranks hold at four addresses counts once" {
   expect text.contains("was at most 1.3 GiB") and text.contains("Note: 256.0 MiB is shared")
   expect rows_of(text, "Between saves").all(row => row[1..3] == ["320.0 MiB", "23.8%"])
   expect text.contains("""
+    320.0 MiB
+
+    Process  State at most  Changed per sample
+       4101      272.0 MiB            16.0 MiB
+       4102      272.0 MiB            16.0 MiB
+       4103      272.0 MiB            16.0 MiB
+       4104      272.0 MiB            16.0 MiB
+     shared      256.0 MiB           256.0 MiB
+
     Constantly rewritten: 320.0 MiB in 5 regions
        256.0 MiB  4101  000044c00000-000054c00000  /SYSV00000000 (deleted)
         16.0 MiB  4101  000040000000-000041000000  [anonymous]
@@ -642,6 +662,8 @@ test "a shared page is listed under the first process given, and a name doesn't 
 
   text = job_report(pids)
   expect text.contains("was at most 104.0 MiB")
+  expect rows_of(text, "Process")
+    == pids.map(pid => row_of("{pid}", 8, 0)) + [row_of("shared", 80, 80)]
   expect text.contains("""
     Constantly rewritten: 80.0 MiB in 3 regions
         48.0 MiB  {first}  /window
@@ -661,6 +683,7 @@ test "the largest state and change are the job's, and not a sum of each rank's" 
 
   text = job_report([a, b])
   expect text.contains("was at most 768.0 MiB")
+  expect rows_of(text, "Process") == [row_of("4101", 512, 128), row_of("4102", 512, 128)]
   expect rows_of(text, "Between saves").all(row => row[1] == "256.0 MiB" and row[3] == "256.0 MiB")
   expect text.contains("save only the changes every 45 min") and text.contains("wins back 2.5 h")
 }
@@ -674,6 +697,7 @@ test "a sample that one rank doesn't last through is left out for all" {
   text = job_report([a, b, c, d])
   expect text.contains("in 5 samples") and text.contains("Stable: 816.0 MiB")
   expect rows_of(text, "Between saves").all(row => row[1] == "208.0 MiB")
+  expect rows_of(text, "Process")[0] == row_of("4101", 784, 16)
   expect text.contains("Note: Process 4103 ended, or started another program")
 }
 
@@ -757,4 +781,6 @@ test "a device's pages count for each process, and the note names the first that
 
   text = job_report([a, c, b])
   expect text.contains("was at most 5.0 MiB") and text.contains("Note: Process 4103 uses /dev/gpu.")
+  expect rows_of(text, "Process")[1..]
+    == [row_of("4103", 0, 0), row_of("4102", 0, 0), row_of("shared", 4, 4)]
 }

@@ -9,15 +9,23 @@ import ./units
 import ./watch { Measurement }
 
 pub fn whole(measured: Measurement, listed: Size, machine: Machine?) -> Text {
-  spec findings =
-    "{summary(measured)}\n\n{change_table(measured)}\n\n{region_list(measured, listed)}"
+  spec changes = "{summary(measured)}\n\n{change_table(measured)}"
+  spec regions_text = region_list(measured, listed)
+  spec findings = if measured.pids.size == 1 {
+    "{changes}\n\n{regions_text}"
+  } else {
+    "{changes}\n\n{process_table(measured)}\n\n{regions_text}"
+  }
+
   claim result.starts_with(findings)
   claim if machine is some(given) {
     result.starts_with("{findings}\n\n{comparison(measured, given)}")
   }
 
   var text = summary(measured)
-  text += "\n\n{change_table(measured)}\n\n{region_list(measured, listed)}"
+  text += "\n\n{change_table(measured)}"
+  if measured.pids.size > 1 { text += "\n\n{process_table(measured)}" }
+  text += "\n\n{region_list(measured, listed)}"
   if machine is some(given) { text += "\n\n{comparison(measured, given)}" }
   notes = cautions(measured).map(line => "Note: {line}").join("\n")
   if notes != "" { text += "\n\n{notes}" }
@@ -60,6 +68,21 @@ fn row_cells(row: Row, page_size: Int) -> List<Text> {
     units.percent(row.share),
     units.size(row.most_changed * page_size),
   ]
+}
+
+fn process_table(measured: Measurement) -> Text {
+  var lines: List<List<Text>> = [["Process", "State at most", "Changed per sample"]]
+  for rank, part in measured.breakdown.parts {
+    is_shared = rank == measured.pids.size
+    if is_shared and part.peak == 0 { continue }
+    lines.push([
+      if is_shared { "shared" } else { "{measured.pids[rank]}" },
+      units.size(part.peak * measured.page_size),
+      units.size(part.changed.ceil_div(measured.curve.samples()) * measured.page_size),
+    ])
+  }
+
+  unicode.format_table(lines, [:right, :right, :right]).trim_end()
 }
 
 fn region_list(measured: Measurement, listed: Size) -> Text {

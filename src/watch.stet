@@ -1,5 +1,6 @@
 // Samples a running job: clears its markers, waits, and reads them back.
 import sockets { SignalQueue }
+import ./breakdown { Breakdown }
 import ./curve { Curve }
 import ./history { History }
 import ./job { Failure, Job, Pids }
@@ -18,6 +19,7 @@ pub type Measurement {
   pub readonly pids: Pids,
   pub readonly history: History,
   pub readonly curve: Curve,
+  pub readonly breakdown: Breakdown,
   pub readonly page_size: Int,
   pub readonly latest: JobScan,
   pub readonly peak_untracked_pages: Int,
@@ -71,10 +73,13 @@ pub fn measure(edit watched: Job, schedule: Schedule, stop: SignalQueue) -> Meas
   baseline = take_sample(edit watched, programs, Numbering())
   var work = baseline.cleared - baseline.started, last_cleared = baseline.cleared
   history = History(baseline.found.scan)
+  var breakdown = Breakdown(programs.size)
+  breakdown.add(baseline.found, history)
   var measurement = Measurement {
     pids: watched.pids,
     curve: Curve(history.changed_since()[0]),
     history,
+    breakdown,
     page_size: Kernel.page_size(),
     peak_untracked_pages: baseline.found.scan.count(mark => mark is :untracked),
     latest: take baseline.found,
@@ -162,6 +167,7 @@ fn Measurement.add(edit self, take sample: Sample, length: Duration) {
   @history.add(scan)
   @curve.add(@history.changed_since(), first_writes, length)
   proof curve.sums_up_one_more(old @curve, @curve, old @history.scans, scan)
+  @breakdown.add(sample.found, @history)
   @peak_untracked_pages = max(@peak_untracked_pages, scan.count(mark => mark is :untracked))
   @elapsed += length
   for rank, blind_time in sample.blind_times { @blind_times[rank] += blind_time }
