@@ -10,6 +10,7 @@
 #include <sys/ioctl.h>
 #include <sys/mman.h>
 #include <sys/prctl.h>
+#include <sys/stat.h>
 #include <unistd.h>
 #include "stet.h"
 
@@ -118,6 +119,13 @@ static StetOutcome kernel_Targets_read_smaps(Targets *self, int64_t rank,
 static StetOutcome kernel_Targets_read_stat(Targets *self, int64_t rank,
                                             StetOutcome ok(Bytes result)) {
   return read_whole(target_at(self, rank), "stat", ok);
+}
+
+static StetOutcome kernel_Targets_ipc_namespace(Targets *self, int64_t rank,
+                                                StetOutcome ok(uint64_t result)) {
+  struct stat found;
+  if (fstatat(target_at(self, rank)->folder, "ns/ipc", &found, 0) == 0) return ok(found.st_ino);
+  return errno == ENOENT ? ok(0) : fail_with_errno(errno);
 }
 
 // The PAGEMAP_SCAN request, which older headers don't have.

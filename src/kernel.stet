@@ -27,6 +27,9 @@ pub port Kernel {
   Targets.read_smaps(self, rank: Size) readonly -> List<u8> fails Problem
   Targets.read_stat(self, rank: Size) readonly -> List<u8> fails Problem
 
+  // Tells the process's IPC namespace from any other. It's 0 if the kernel shows none.
+  Targets.ipc_namespace(self, rank: Size) readonly -> u64 fails Problem
+
   // Returns a page before which none is in RAM or in swap. Before Linux 6.7 that's just `first`.
   Targets.skip_unused(self, rank: Size, first: Size, end: Size) readonly -> Size
     require first <= end

@@ -34,6 +34,7 @@ pub data Snapshot { picture: Text, smaps: Text }
 pub data FakeProcess {
   steps: List<Snapshot>,
   scan_ms: Size = 0,
+  ipc_namespace: u64 = 1,
   is_thread: Bool = false,
   is_busy: Bool = false,  // Another run has its lock.
   is_locked: Bool = false,
@@ -128,6 +129,10 @@ pub FakeKernel is Kernel {
     addresses = if process.is_past_steps { @fate.addresses } else { "4096 8192 65536" }
     signal = if process.is_thread { -1 } else { 17 }
     concat(["42 (sim) S{" 0".repeat(22)} {addresses}{" 0".repeat(9)} {signal}{" 0".repeat(14)}\n"])
+  }
+
+  fn ipc_namespace(self, _targets: Targets, rank: Size) -> u64 {
+    @processes[@opened[rank]].ipc_namespace
   }
 
   fn skip_unused(self, _targets: Targets, _rank: Size, first: Size, _end: Size) -> Size { first }

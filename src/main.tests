@@ -651,6 +651,16 @@ test "a segment that four ranks hold at four addresses counts once" {
   expect text.contains("save only the changes every 45 min") and text.contains("wins back 4.1 h")
 }
 
+test "a segment in another container is another segment, though a file is the same file" {
+  (name, size) = each(("/SYSV00000000 (deleted)", "8.0 MiB"), ("/dev/shm/window", "4.0 MiB"))
+  for pid in [a, b, c] {
+    Kernel.processes[pid] = steady([shared_view(16, 4, inode: 7, name: name)])
+  }
+
+  Kernel.processes[b].ipc_namespace = 2
+  expect job_report([a, b, c]).contains("was at most {size}")
+}
+
 test "a shared page is listed under the first process given, and a name doesn't make it the same" {
   Kernel.processes[a] = steady([tables(8), shared_view(256, 48, inode: 7)])
   Kernel.processes[b] = steady([tables(8), shared_view(512, 48, inode: 7, offset: 16)])

@@ -8,6 +8,8 @@ pub data File {
 
   // A System V segment's ID stands in for its inode, so a file on its device can have that number.
   is_segment: Bool = false,
+  // Each container can number its own segments. smaps doesn't show whose it is.
+  namespace: u64 = 0,
 }
 
 // Where a mapping's first byte is in its file.

@@ -1,5 +1,5 @@
 // Reads a process's markers back.
-import ./kernel { Kernel, Targets }
+import ./kernel { Kernel, Problem, Targets }
 import ./mappings { Mapping }
 import ./pagemap
 import ./places
@@ -8,13 +8,22 @@ import ./scan { Mark, PageNumber, Scan }
 const entries_per_read = 1 << 14
 
 pub fn read_layout(targets: Targets, rank: Size) -> List<Mapping> {
-  smaps = targets.read_smaps(rank) catch problem {
-    // If the process has started a setuid program, it's that program's smaps that is denied.
+  read_mappings(targets, rank) catch Problem(problem) {
+    // If the process has started a setuid program, it's that program's files that are denied.
     check_running(targets, rank)
     fail problem
   }
+}
 
-  mappings.parse(smaps)
+fn read_mappings(targets: Targets, rank: Size) -> List<Mapping> {
+  var layout = mappings.parse(targets.read_smaps(rank))
+  for edit mapping in layout {
+    if edit mapping.source is some(source) and source.file.is_segment {
+      source.file.namespace = targets.ipc_namespace(rank)
+    }
+  }
+
+  layout
 }
 
 // Fails with `missing` if the memory has gone, as it usually does at an exit or an exec.
