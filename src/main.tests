@@ -469,7 +469,7 @@ test "a report that casts doubt on its advice says how to settle it" (samples: S
   if text.contains("if the change levels off") { expect text.contains("Watch for longer") }
 }
 
-// The rest is a plain model of the report, which shares no code with the tool.
+// Next is a plain model of the report, which shares no code with the tool.
 fn is_changed(steps: [Step], sample: Int, page: Int) -> Bool {
   match steps[sample][page] {
     :freed => false
@@ -497,6 +497,10 @@ fn model_row(steps: [Step], length: Int) -> List<Text> {
     counts.push(union.size)
   }
 
+  row_text(length, counts, held)
+}
+
+fn row_text(length: Int, counts: [Int], held: Int) -> List<Text> {
   share = F64(counts.sum()) / F64(max(held, 1))
   [
     "{length} s",
@@ -537,8 +541,12 @@ fn model_title(steps: [Step], page: Int) -> Text? {
     if is_changed(steps, sample, page) { changes += 1 }
   }
 
+  title_of(changes, steps.size - 1)
+}
+
+fn title_of(changes: Int, samples: Int) -> Text {
   if changes == 0 { return "Stable" }
-  is_constant = steps.size - 1 - changes <= (steps.size - 1) / 10
+  is_constant = samples - changes <= samples / 10
   if is_constant { "Constantly rewritten" } else { "Sometimes rewritten" }
 }
 
@@ -566,7 +574,7 @@ test "the printed regions agree with each page's own story" (steps: Run) {
   expect text.split_text("\n\n").list()[2].trim_end() == expected.trim_end()
 }
 
-// The rest is about jobs of several processes.
+// These are about jobs of several processes.
 const a = 4101
 const b = 4102
 const c = 4103
@@ -793,4 +801,180 @@ test "a device's pages count for each process, and the note names the first that
   expect text.contains("was at most 5.0 MiB") and text.contains("Note: Process 4103 uses /dev/gpu.")
   expect rows_of(text, "Process")[1..]
     == [row_of("4103", 0, 0), row_of("4102", 0, 0), row_of("shared", 4, 4)]
+}
+
+test "256 processes each get a row" {
+  pids = List.filled_by(256, rank => 900 + rank)
+  for pid in pids {
+    Kernel.processes[pid] = steady([tables(2), shared_view(32, 3, inode: 7)])
+  }
+
+  text = job_report(pids, "--every 1s --for 2s")
+  expect rows_of(text, "Process")
+    == pids.map(pid => row_of("{pid}", 2, 0)) + [row_of("shared", 3, 3)]
+  expect text.contains("was at most 515.0 MiB") and text.contains("\n     3.0 MiB   900  0000")
+}
+
+// The rest is a plain model of a job's report. It gives each page a name, and keeps sets of those.
+type Offset = Int where 0 <= it <= 2
+
+// The files have one name, and the segment has the first file's number.
+table Backing  | inode: Int | path: Str {
+  one_file     | 7          | "/window"
+  another_file | 8          | "/window"
+  segment      | 7          | "/SYSV00000000 (deleted)"
+  device       | 9          | "/dev/gpu"
+}
+
+data Window { backing: Backing, offset: Offset, held: [Bool; 3] }
+
+// `own` is at 16 MiB, where `none` is unmapped and `true` is written. The windows follow it.
+data Memory { own: [Bool?; 3], windows: [Window; 2] }
+
+type JobStep = [Memory; 3]
+type JobRun = List<JobStep> where 2 <= it.size <= 12
+
+fn fake_memory(memory: Memory) -> Snapshot {
+  own = memory.own.map(page => if page is none { " " } else if page == true { "w" } else { "." })
+  var arrays: List<Array> = [Array { at: 16, picture: own.join("") }]
+  for at, window in memory.windows {
+    picture = window.held.map(is_held => if is_held { "?" } else { " " }).join("")
+    backing = window.backing
+    arrays.push(Array {
+      ..shared_view(19 + 3 * at, 0, backing.inode, window.offset, backing.path),
+      picture,
+    })
+  }
+
+  snapshot_of(arrays)
+}
+
+const model_pids = [c, a, b]
+
+// Its address is in MiB. `row` is its title in the table of processes.
+data ModelPage { id: Text, row: Text, pid: Int, address: Int, path: Text, is_written: Bool }
+
+// They're in the order of the processes, and then of the addresses.
+fn model_pages(step: JobStep) -> List<ModelPage> {
+  var pages = List<ModelPage>()
+  for rank, memory in step {
+    pid = model_pids[rank]
+    for at, page in memory.own {
+      is_written = page else continue
+      id = "{pid} {at}"
+      pages.push(ModelPage {
+        id,
+        row: "{pid}",
+        pid,
+        address: 16 + at,
+        path: "[anonymous]",
+        is_written,
+      })
+    }
+
+    for address in 19..25 {
+      (window, at) = (memory.windows[(address - 19) / 3], (address - 19) % 3)
+      id = if window.backing is :device {
+        "{pid} device {address}"
+      } else {
+        "{window.backing} {window.offset + at}"
+      }
+
+      if window.held[at] and not pages.any(page => page.id == id) {
+        path = window.backing.path
+        pages.push(ModelPage { id, row: "shared", pid, address, path, is_written: true })
+      }
+    }
+  }
+
+  pages
+}
+
+fn has_id(pages: [ModelPage], id: Str) -> Bool { pages.any(page => page.id == id) }
+
+fn changed_in(scans: [List<ModelPage>], sample: Int) -> List<ModelPage> {
+  scans[sample].filter(page => page.is_written or not has_id(scans[sample - 1], page.id))
+}
+
+fn model_job_row(scans: [List<ModelPage>], length: Int) -> List<Text> {
+  var counts = List<Int>(), held = 0
+  for end in length..scans.size {
+    var union = List<ModelPage>()
+    for sample in end - length + 1..=end { union += changed_in(scans, sample) }
+    counts.push(scans[end].count(page => has_id(union, page.id)))
+    held += scans[end].size
+  }
+
+  row_text(length, counts, held)
+}
+
+fn model_process_rows(scans: [List<ModelPage>]) -> List<List<Text>> {
+  var rows = List<List<Text>>()
+  for title in model_pids.map(pid => "{pid}") + ["shared"] {
+    var peak = 0, changed = 0
+    for sample, pages in scans {
+      peak = max(peak, pages.count(page => page.row == title))
+      if sample > 0 {
+        changed += changed_in(scans, sample).count(page => page.row == title)
+      }
+    }
+
+    if title != "shared" or peak > 0 {
+      rows.push(row_of(title, peak, changed.ceil_div(scans.size - 1)))
+    }
+  }
+
+  rows
+}
+
+fn model_job_regions(scans: [List<ModelPage>], title: Str) -> Text {
+  var runs = List<List<ModelPage>>()
+  for page in scans[scans.size - 1] {
+    var changes = 0
+    for sample in 1..scans.size {
+      if not has_id(scans[sample], page.id) { changes = 0 }
+      if has_id(changed_in(scans, sample), page.id) { changes += 1 }
+    }
+
+    if title_of(changes, scans.size - 1) != title { continue }
+    before = runs.last()?.last()
+    is_next = before?.pid == page.pid and before?.address == page.address - 1
+    if not is_next or page.address is 19 | 22 { runs.push([]) }
+    runs[runs.size - 1].push(page)
+  }
+
+  count = if runs.size == 1 { "1 region" } else { "{runs.size} regions" }
+  var text = "{title}: {size_text(runs.sum(pages => pages.size))} in {count}\n"
+  for pages in runs.sorted_by(found => -found.size).first_items(5) {
+    (start, end) = (pages[0].address << 20, (pages[0].address + pages.size) << 20)
+    range = "{start.hex(12)}-{end.hex(12)}"
+    text += "     {size_text(pages.size)}  {pages[0].pid}  {range}  {pages[0].path}\n"
+  }
+
+  text
+}
+
+test "a job's report agrees with plain sets, up to when a rank ends" (steps: JobRun, ending: u8) {
+  sim.set_max_delay(0s)  // Each sample is then exactly a second.
+  for rank, pid in model_pids {
+    Kernel.processes[pid] = FakeProcess { steps: steps.map(step => fake_memory(step[rank])) }
+  }
+
+  // The others go on for a sample that has all their pages written.
+  ended = model_pids[ending % 3]
+  for pid in model_pids.filter(other => other != ended) {
+    Kernel.processes[pid].steps.push(snapshot_of([Array { at: 16, picture: "w".repeat(20) }]))
+  }
+
+  text = job_report(model_pids, "--every 1s --for 1m --regions 5")
+  scans = steps.map(model_pages)
+  samples = steps.size - 1
+  expect text.contains("was at most {size_text(scans.map(pages => pages.size).sorted()[samples])}.")
+  lengths = [1, 2, 4, 8].filter(length => length < samples) + [samples]
+  expect rows_of(text, "Between saves") == lengths.map(length => model_job_row(scans, length))
+  expect rows_of(text, "Process") == model_process_rows(scans)
+  titles = ["Constantly rewritten", "Sometimes rewritten", "Stable"]
+  expected = titles.map(title => model_job_regions(scans, title)).join("")
+  expect text.split_text("\n\n").list()[3].trim_end() == expected.trim_end()
+  expect text.contains("Note: Process {ended} ended")
 }
