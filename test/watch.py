@@ -5,30 +5,14 @@ import fcntl
 import os
 import pathlib
 import re
-import shutil
 import signal
 import subprocess
-import sys
 import time
 from subprocess import PIPE
 
-PROGRAM = os.environ["PROGRAM"]
-SUPPORT = pathlib.Path(__file__).resolve().parent / "support"
+from support.harness import PROGRAM, STRACE, SUPPORT, calls_of, can_trace, find_markers, regions, report_of
+
 MACHINE = "--disk-speed 10MB --failure-every 1d"
-STRACE = ["strace", "-D", "-f", "-y", "-o", "calls"]  # With -D, the tool is still this script's child.
-
-
-def find_markers():
-    """Uses the kernel's own markers if they work, and otherwise the stand-in."""
-    if subprocess.run([PROGRAM, "self-test"]).returncode == 0:
-        return
-    subprocess.run(["cc", "-O2", "-shared", "-fPIC", "-o", "markers.so", SUPPORT / "stand_in_markers.c"], check=True)
-    os.environ["LD_PRELOAD"] = os.path.abspath("markers.so")
-    code = subprocess.run([PROGRAM, "self-test"]).returncode
-    if code == 77:
-        pathlib.Path(os.environ["SKIP_FILE"]).write_text("this kernel can't track writes in either way")
-        sys.exit(0)
-    assert code == 0, code
 
 
 @contextlib.contextmanager
@@ -56,17 +40,6 @@ def start_watch(process, options, tracer=()):
         assert tool.poll() is None
         time.sleep(0.01)
     return tool
-
-
-def report_of(tool, exit_code=0):
-    report = tool.communicate(timeout=60)[0]
-    print(report)
-    assert tool.returncode == exit_code, tool.returncode
-    return report
-
-
-def regions(report, title):
-    return re.search(rf"^{title}:.*\n((?: .*\n)*)", report, re.M)[1]
 
 
 def finds_each_array():
@@ -151,23 +124,6 @@ def refuses_a_second_run_by_way_of_a_thread():
 def warns_of_samples_that_are_too_short():
     with workload() as process:
         assert "Raise --every" in report_of(start_watch(process, "--every 1ms --for 2s"))
-
-
-def can_trace():
-    if not shutil.which("strace"):
-        pathlib.Path(os.environ["SKIP_FILE"]).write_text("checking the system calls needs strace")
-        return False
-    return True
-
-
-def calls_of(tool):
-    """The tracer ends a little after the tool does."""
-    for _ in range(1000):
-        calls = pathlib.Path("calls").read_text()
-        if re.search(rf"^{tool.pid} +\+\+\+ exited", calls, re.M):
-            return calls
-        time.sleep(0.01)
-    raise AssertionError("the trace never ended")
 
 
 def check_calls(tool, process, files):
