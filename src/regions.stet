@@ -3,7 +3,7 @@ part proofs/regions
 
 import ./change
 import ./history { History }
-import ./job_scan { JobScan }
+import ./job_scan { Holding, JobScan }
 import ./places
 import ./scan { BlockNumber, PageNumber, Scan, block_size, page_limit }
 
@@ -84,10 +84,9 @@ pub spec fn has_activity_at(
   require page_size > 0
 
   view = latest.views.get(spot.view) else return false
-  position = spot.address.floor_div(page_size) + places.shift_of(view.mapping, page_size)
-  0 <= position < page_limit
-    and latest.numbering.number(places.space_of(view.rank, view.mapping), position) is some(page)
-    and has_activity(scans, page, activity)
+  page = spot.address.floor_div(page_size)
+  latest.numbering.number_at(view.rank, view.mapping, page, page_size) is some(number)
+    and has_activity(scans, number, activity)
 }
 
 // Returns a group for each of `Activity.all`. There may be as many regions as pages, so each group
@@ -102,17 +101,28 @@ pub fn find(pages: History, latest: JobScan, page_size: Int, kept: Size) -> List
   }
 
   var found = Tally { kept }
-  for holding in latest.holdings {
+  for at, holding in latest.holdings {
+    invariant found.has_pages_of(latest, at, pages.scans, page_size)
+
     shift = places.shift_of(latest.views[holding.view].mapping, page_size)
+    spec earlier = found
     for slot, held in pages.block(holding.number) {
+      invariant found.has_gained(earlier, holding, slot, pages.scans, page_size)
+      invariant found.lists_truly(latest, pages.scans, page_size)
+
+      spec before = found
       if holding.slots.has(slot) and held is some(page) {
         start = (holding.block * block_size + slot - shift) * page_size
         activity = activity_of(page.changes, pages.samples)
-        found.add(Region { start, end: start + page_size, activity, view: holding.view })
+        region = Region { start, end: start + page_size, activity, view: holding.view }
+        found.add(region)
+        proof one_more_page(earlier, before, found, holding, slot, pages.scans, page_size, region)
+        proof one_more_listed(before, found, latest, holding, slot, pages.scans, page_size, region)
       }
     }
   }
 
+  proof holdings_count_pages(latest.holdings, pages.scans)
   found.close()
   var groups = found.groups
   for edit group in groups { group.keep_largest(kept) }

@@ -33,6 +33,10 @@ pub fn Scan.set(edit self, page: PageNumber, mark: Mark) {
   marks[page % block_size] = mark
 }
 
+pub spec fn overlaid(earlier: Mark, later: Mark) -> Mark {
+  if later is :absent { earlier } else { later }
+}
+
 // Some of a block's pages, with a bit for each.
 pub type Slots { bits: u64 }
 
@@ -42,14 +46,40 @@ pub fn Slots.has(self, slot: Int) -> Bool {
   ((@bits >> slot) & 1) == 1
 }
 
-pub fn Slots.is_empty(self) -> Bool { @bits == 0 }
+pub fn Slots.is_empty(self) -> Bool {
+  claim if result {
+    every slot in 0..block_size { not @has(slot) }
+  }
+
+  @bits == 0
+}
 
 // Sets each of a block's marks that isn't absent, and returns the pages that weren't there before.
 pub fn Scan.overlay(edit self, number: BlockNumber, later: [Mark; block_size]) -> Slots {
+  claim every page: PageNumber {
+    mark = if page / block_size == number { later[page % block_size] } else { Mark.absent }
+    @mark(page) == overlaid((old self).mark(page), mark)
+  }
+
+  claim every slot in 0..block_size {
+    was_absent = (old self).mark(number * block_size + slot) is :absent
+    result.has(slot) == (was_absent and later[slot] is not :absent)
+  }
+
   edit marks = @blocks.get_or_insert_by(number, () => [Mark.absent; block_size])
+  spec earlier = marks
   var bits: u64 = 0
   for slot in 0..block_size {
+    invariant every at in 0..block_size {
+      marks[at] == if at < slot { overlaid(earlier[at], later[at]) } else { earlier[at] }
+    }
+
+    invariant every at in 0..block_size {
+      has_bit(bits, at) == (at < slot and earlier[at] is :absent and later[at] is not :absent)
+    }
+
     is_new = marks[slot] is :absent and later[slot] is not :absent
+    proof set_bit_if(bits, slot, is_new)
     bits |= if is_new { u64(1) <<% slot } else { 0 }
     marks[slot] = if later[slot] is :absent { marks[slot] } else { later[slot] }
   }

@@ -3,7 +3,7 @@ import ./kernel { Kernel, Problem, Targets }
 import ./mappings { Mapping }
 import ./pagemap
 import ./places
-import ./scan { Mark, PageNumber, Scan }
+import ./scan { Mark, PageNumber, Scan, overlaid }
 
 const entries_per_read = 1 << 14
 
@@ -53,10 +53,6 @@ spec fn mark_in(mapping: Mapping, page_size: Int, page: Int, entry: u64) -> Mark
   is_looked_at = (mapping.is_accessible and not mapping.is_shared) or not mapping.is_empty
   is_inside = mapping.start / page_size <= page < mapping.end / page_size
   if is_inside and is_looked_at { pagemap.mark_of(entry, mapping) } else { :absent }
-}
-
-spec fn overlaid(earlier: Mark, later: Mark) -> Mark {
-  if later is :absent { earlier } else { later }
 }
 
 // The scan has each of the mapping's pages at its position, with the mark of its own entry. None is
