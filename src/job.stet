@@ -30,6 +30,9 @@ pub fn naming<T>(pid: Pid, action: fn() -> T fails Problem | Malformed) -> T {
 }
 
 pub fn Job.open(pids: Pids) -> Job {
+  claim if succeeds { result.pids == pids and Kernel.open never failed }
+  claim if succeeds { Kernel.open.calls.map(call => call.args.pid) == pids }
+
   var targets = Targets.empty()
   for pid in pids { naming(pid, () => targets.open(pid)) }
   Job { pids, targets }
@@ -37,6 +40,8 @@ pub fn Job.open(pids: Pids) -> Job {
 
 // Returns the program that each process is running.
 pub fn Job.identify(self) -> List<Program> {
+  claim if succeeds { result.size == @pids.size }
+
   var programs = List<Program>()
   for rank, pid in @pids {
     found = naming(pid, () => program.identify(@targets, rank))

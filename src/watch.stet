@@ -4,7 +4,7 @@ import ./breakdown { Breakdown }
 import ./curve { Curve }
 import ./history { History }
 import ./job { Failure, Job, Pids }
-import ./job_scan { JobScan }
+import ./job_scan { JobScan, Piece }
 import ./kernel { Kernel, Pid, Problem, Targets }
 import ./mappings { Mapping }
 import ./places { Numbering }
@@ -44,14 +44,22 @@ data Sample {
 }
 
 data Reading {
+  rank: Size,
   layout: List<Mapping>,
   scans: List<Scan>,
   // A write is missed if it falls between its page's read and the clear.
   blind_from: MonotonicTime,
 }
 
+spec fn Reading.pieces(self) -> [Piece] { job_scan.pieces_of(@rank, @layout, @scans) }
+spec fn readings() -> [Reading] { read_process.calls.filter_map(call => call.result) }
+
 spec fn scans_taken() -> [Scan] {
   take_sample.calls.filter_map(call => call.result?.found.scan)
+}
+
+spec fn is_admitted(rank: Int) -> Bool {
+  any read_process(_, asked, _) returned _ { asked == rank }
 }
 
 // If it ends early, the measurement may have no samples.
@@ -65,11 +73,29 @@ pub fn measure(edit watched: Job, schedule: Schedule, stop: SignalQueue) -> Meas
     every running in sampled { not running.is_by_thread }
   }
 
+  // Every sample has all of the job's processes, and numbers their pages as the one before did.
+  claim if succeeds { result.pids == (old watched).pids }
+  claim before take_sample(_, sampled, _) { sampled.size == (old watched).pids.size }
+  claim before take_sample(_, _, numbering) {
+    not take_sample called
+      or (last take_sample returned previous and identical(previous.found.numbering, numbering))
+  }
+
+  // No markers are cleared until every process has been identified, read and locked.
+  claim before Kernel.clear_markers(_, _) {
+    every rank in 0..(old watched).pids.size { is_admitted(rank) }
+  }
+
   programs = watched.identify()
 
   // Whatever refuses a process has to do so before any markers are cleared. The baseline reads the
   // first process before that, so only the others need a trial.
-  for rank in 1..programs.size { _ = read_process(edit watched, rank, programs[rank]) }
+  for rank in 1..programs.size {
+    invariant every earlier in 1..rank { is_admitted(earlier) }
+
+    _ = read_process(edit watched, rank, programs[rank])
+  }
+
   baseline = take_sample(edit watched, programs, Numbering())
   var work = baseline.cleared - baseline.started, last_cleared = baseline.cleared
   history = History(baseline.found.scan)
@@ -124,6 +150,7 @@ fn take_sample(edit watched: Job, programs: [Program], numbering: Numbering) -> 
   }
 
   // The markers are read, and only then cleared.
+  claim before Kernel.clear_markers(_, _) { is_admitted(0) }
   claim before Kernel.clear_markers(_, rank) { Kernel.lock(rank: rank) returned _ }
   claim before Kernel.clear_markers(_, rank) {
     last scanner.scan_pages(_, scanned, _) returned _ and scanned == rank
@@ -134,14 +161,27 @@ fn take_sample(edit watched: Job, programs: [Program], numbering: Numbering) -> 
     every rank in 0..programs.size { Kernel.clear_markers(rank: rank) returned _ }
   }
 
+  // The sample has what was read in each process, and nothing else.
+  claim if succeeds {
+    readings().map(reading => Int(reading.rank)) == range_list(0, programs.size)
+      and identical(result.found.pieces, readings().flat_map(reading => reading.pieces()))
+  }
+
+  claim if succeeds { result.found.numbering.continues(numbering) }
+
   started = Clock.monotonic()
   var found = JobScan(numbering), blind_times = List<Duration>(), cleared = started
   for rank, running in programs {
+    invariant readings().map(reading => Int(reading.rank)) == range_list(0, rank)
+    invariant identical(found.pieces, readings().flat_map(reading => reading.pieces()))
+    invariant rank == 0 or is_admitted(0)
+    invariant found.numbering.continues(numbering)
+
     reading = read_process(edit watched, rank, running)
     job.naming(watched.pids[rank], () => watched.targets.clear_markers(rank))
     cleared = Clock.monotonic()
     blind_times.push(cleared - reading.blind_from)
-    found.add_process(rank, reading.layout, reading.scans)
+    found.add_process(reading.rank, reading.layout, reading.scans)
   }
 
   Sample { found, started, cleared, blind_times }
@@ -149,13 +189,20 @@ fn take_sample(edit watched: Job, programs: [Program], numbering: Numbering) -> 
 
 // Once this has succeeded, the process's markers may be cleared.
 fn read_process(edit watched: Job, rank: Size, running: Program) -> Reading {
+  claim if succeeds { result.rank == rank and Kernel.lock(rank: rank) returned _ }
+  claim if succeeds {
+    any scanner.scan_pages(_, scanned, layout) returned scans {
+      scanned == rank and layout == result.layout and identical(scans, result.scans)
+    }
+  }
+
   job.naming(watched.pids[rank], () => {
     layout = scanner.read_layout(watched.targets, rank)
     blind_from = Clock.monotonic()
     scans = scanner.scan_pages(watched.targets, rank, layout)
     watched.targets.lock(rank)
     if program.identify(watched.targets, rank) != running { fail Problem.missing }
-    Reading { layout, scans, blind_from }
+    Reading { rank, layout, scans, blind_from }
   })
 }
 
