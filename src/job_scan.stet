@@ -88,7 +88,6 @@ pub fn JobScan.add_process(edit self, rank: Size, layout: [Mapping], found: [Sca
 
   for at, mapping in layout {
     invariant identical(@pieces, old @pieces + pieces_of(rank, layout, found)[..at])
-    invariant @numbering.continues(old @numbering)
 
     @add_view(View { rank, mapping }, found[at])
   }

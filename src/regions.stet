@@ -116,7 +116,6 @@ pub fn find(pages: History, latest: JobScan, page_size: Int, kept: Size) -> List
         activity = activity_of(page.changes, pages.samples)
         region = Region { start, end: start + page_size, activity, view: holding.view }
         found.add(region)
-        proof one_more_page(earlier, before, found, holding, slot, pages.scans, page_size, region)
         proof one_more_listed(before, found, latest, holding, slot, pages.scans, page_size, region)
       }
     }

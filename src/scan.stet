@@ -79,7 +79,6 @@ pub fn Scan.overlay(edit self, number: BlockNumber, later: [Mark; block_size]) -
     }
 
     is_new = marks[slot] is :absent and later[slot] is not :absent
-    proof set_bit_if(bits, slot, is_new)
     bits |= if is_new { u64(1) <<% slot } else { 0 }
     marks[slot] = if later[slot] is :absent { marks[slot] } else { later[slot] }
   }

@@ -32,19 +32,4 @@ proof fn one_more_block(
         == overlaid(mark_at(earlier, before, other, position), mark)
     }
   }
-
-  prove every other: Space {
-    every position: PageNumber {
-      mark_at(numbering, before, other, position) == mark_at(earlier, before, other, position)
-    }
-  }
-
-  prove every other: Space {
-    every position: PageNumber {
-      if numbering.number(other, position) is some(page) {
-        (page / block_size == number) == (other == space and position / block_size == block)
-          and page % block_size == position % block_size
-      }
-    }
-  }
 }

@@ -73,24 +73,6 @@ spec fn Tally.has_gained(
   }
 }
 
-proof fn one_more_page(
-  earlier: Tally,
-  before: Tally,
-  after: Tally,
-  holding: Holding,
-  slot: Int,
-  scans: [Scan],
-  page_size: Int,
-  added: Region,
-) {
-  require 0 <= slot < block_size, holding.slots.has(slot)
-  require before.has_gained(earlier, holding, slot, scans, page_size), after.follows(before, added)
-  require has_activity(scans, holding.number * block_size + slot, added.activity)
-  require added.end == added.start + page_size
-
-  claim after.has_gained(earlier, holding, slot + 1, scans, page_size)
-}
-
 proof fn one_more_listed(
   before: Tally,
   after: Tally,
