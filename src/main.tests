@@ -690,6 +690,20 @@ test "a shared page is listed under the first process given, and a name doesn't 
     """)
 }
 
+// Pages are numbered 2^20 at a time, and an offset can have 63 bits.
+test "a view can be anywhere in its file" {
+  offset = each(1 << 20, (1 << 43) - 8)
+  Kernel.processes[a] = steady([shared_view(16, 4, inode: 7, offset: offset - 2)])
+  Kernel.processes[b] =
+    steady([shared_view(16, 3, inode: 7, offset: offset), shared_view(32, 2, inode: 7)])
+  expect job_report([a, b]).contains("""
+    Constantly rewritten: 7.0 MiB in 3 regions
+         4.0 MiB  4101  000001000000-000001400000  /window
+         2.0 MiB  4102  000002000000-000002200000  /window
+         1.0 MiB  4102  000001200000-000001300000  /window
+    """)
+}
+
 test "the largest state and change are the job's, and not a sum of each rank's" {
   for rank, pid in [a, b] {
     steps = List.filled_by(33, sample => {
