@@ -2,6 +2,7 @@
 
 ## Open questions
 - **Does a read-only view hold a shared page?** Taken not to. If a file or a segment was opened only for reading, its mapping can never be written, and its pages are left out like a library's, as they always were. So a page that's only in such a view isn't in the state, even if another rank could write it.
+- **Is a file's device and inode enough for rule 14?** Taken so, as smaps shows nothing better. Files in two Btrfs subvolumes can have the same numbers, and would count as one. Going by names too would count a hard-linked or renamed file twice.
 - **If the self-test fails, is a thread's ID refused?** Alone it isn't, as before. Among several IDs it is, since its process's memory could be counted twice in the job's size (rule 10).
 
 ## Rules that must always hold
@@ -23,8 +24,7 @@
 16. A watch that's refused at the start has cleared none of my processes' markers.
 
 ## Other rules
-- The table of change, the regions and the plans are those of one process that held all of the job's pages.
-- Private pages of different processes are different. A shared page is a place in a file or a segment, and is there while any watched process has it in its page table. So a private page that takes its address is a new page.
+- A shared page keeps its history when its mapping moves. A private page that takes its address is a new page.
 - With several IDs, a table has a row for each process's private memory, in the order given, and one for all shared memory if there ever was any. Shared memory that can't be placed, such as a device's, is in that last row, once for each mapping of it.
 - A shared page is listed under the first process given that has it at the last sample, at its lowest address there. Regions of equal size go by the order given, then by address.
 - Each process is read and cleared before the next is read. The warning about scans goes by the process that's worst off, and the note on a device names the first that uses one.

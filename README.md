@@ -9,6 +9,7 @@ would make its checkpoints cheaper. It clears Linux's page-written (soft-dirty) 
     stet build    # writes tmp/main, which needs tmp/main.foreign beside it
     tmp/main self-test
     tmp/main watch $PID --every 10s --for 1m --disk-speed 200MB --failure-every 2d
+    tmp/main watch $(pgrep -x cp2k) --disk-speed 200MB --failure-every 2d
 
 Run it as the user who owns the process, once the simulation has settled, and if you can, for longer
 than you'd leave between checkpoints. Ctrl-C reports on the samples so far. `watch --help` lists the
@@ -34,30 +35,54 @@ options. This is part of a report on a test workload:
 "Changed" is the mean over every stretch of that length. Time is lost to saving, restarting and
 repeating work, by Daly's model of random failures.
 
+Several IDs are watched as one job, as if one process held all of its pages, so give the disk speed
+and the fixed cost of the whole job. A shared page counts once. Each region has its process's ID, and
+another table shows each process's private memory, and then all that's shared:
+
+    Process  State at most  Changed per sample
+       4101      272.0 MiB            16.0 MiB
+       4102      272.0 MiB            16.0 MiB
+     shared      256.0 MiB           256.0 MiB
+
+The watch stops when any of the processes ends, and is refused if any of them would be.
+
 The kernel needs `CONFIG_MEM_SOFT_DIRTY`, and each watch begins with the self-test. The exit code is
-0 after a report, 1 if the process couldn't be sampled, 2 for a wrong command line, and 3 if the
+0 after a report, 1 if a process couldn't be sampled, 2 for a wrong command line, and 3 if the
 markers don't work. If the report can't be written, it's 101, or 141 for a closed pipe.
 
 ## What it costs, and what it can't see
 
-With a 16 GiB simulation, the tool took 60 MB, and 0.13 s of CPU for each sample. The simulation
-takes one extra page fault for each page that it writes in a sample.
+With a 16 GiB simulation, the tool took 80 MB, and 0.3 s of CPU for each sample. The simulation
+takes one extra page fault for each page that it writes in a sample. Shared memory is read in every
+process that has it, so 256 ranks that each held the same 1 GiB took 4 s a sample. Each process takes
+three open files, so a hard limit of 1,024 allows about 330.
 
 - No watch can settle what happens beyond it. A longer interval starts from the most that was seen to
   change, and adds change that was still spreading (NOTES.md has the rule). So watch four rounds or
   more of your simulation's cycle. With fewer, a burst can look like spreading, and a phase that
   wasn't seen isn't planned for. Scratch that's used only once is taken to be in every save, and
   scratch that's larger than the state's own growth can hide up to half of that growth.
-- A write is missed if it falls between a page's read and the clear that follows the scan. The report
-  warns if scans take over 5% of the time.
+- A write is missed if it falls between a page's read and the clear that follows its process's scan.
+  The report warns if any one process's scans take over 5% of the time. Processes are read in turn,
+  so a sample isn't of one instant.
 - The kernel marks all of a transparent huge page, and all of a mapping that grows, so those are
   overcounted.
 - Markers miss what others write to a shared mapping, so all of one counts as changed, even if nothing
   writes to it. They also miss what a GPU or a network card writes to private memory, which can then
   be called stable.
-- A shared page is in the state only while it's in this process's page table. So the state is too small
-  if the kernel has swapped such pages out or written them back, or only another process has used them.
-- It watches one process. For an MPI job, watch one rank, and give its share of the disk's speed.
+- A shared page is in the state only while it's in a watched process's page table. So the state is too
+  small if the kernel has swapped such pages out or written them back, or only other processes have
+  used them. A view of a file or segment that was opened only for reading doesn't count.
+- Private pages of different processes are different, even at one address or after a fork. So don't
+  give two processes that have one address space, by `CLONE_VM` or `vfork`. It would count twice, and
+  each clear would hide writes from the other's scan.
+- Shared pages are the same if they have the same offset in the same file or System V segment. A file
+  is known by the device and inode that smaps shows, and not by its name, and a segment by its ID and
+  IPC namespace. Two files that show the same numbers, as they can in two Btrfs subvolumes, are taken
+  for one.
+- Where nothing shows that two shared pages are the same, both count. That's so for a device, for the
+  kernel's own objects, such as an io_uring, and for files in /dev outside shm/ and hugepages/.
+- It sees only this machine's ranks.
 - Nothing else, such as CRIU, should clear the markers meanwhile. A second run of this tool is refused,
   unless it has a /proc of its own, as in another container. So is a thread's ID.
 
@@ -68,20 +93,28 @@ cover the runs that don't panic, and they trust the kernel and src/kernel.c, whi
 Stet can't open pagemap.
 
 Proved:
-- **Scans (5, 8).** A scan finds each page that the process's page table has in RAM or in swap, apart
+- **Scans (5, 8).** A scan finds each page that a process's page table has in RAM or in swap, apart
   from guard pages and a file's unmodified pages in a private mapping, and it finds no other. That's
   provided that the kernel's answers about the page agree during the scan. It passes over a shared or
   inaccessible mapping that smaps lists as empty. A page's marker decides whether it's written or
   clean, unless its mapping is hugetlb or shared. Then it's untracked. Reading the mappings and their
   kinds is only tested.
+- **The same page (14).** Two pages count as one exactly if they're shared and at the same place in the
+  same file, or are of the same kind, with no file, at one address of one process. A sample has a page
+  exactly if the scan of some mapping found it. Working out a mapping's file and offset from /proc,
+  and telling a device from a file, are only tested.
+- **Whole samples (15).** Each sample is made of one reading of each process, and nothing else.
+- **Refusals (16).** No markers are cleared until every process has been read and locked, and none is
+  a thread. A process that ends, or is denied, just after that can still fail the watch after others
+  have been cleared.
 - **The table (1, 2, 9).** Every whole sample is counted. A stretch's pages are exactly those that
   were written, untracked or new in any of its samples and are there at its end, and each counts once.
   "Changed" is the mean over every stretch of that length, rounded up to a page, and "At most" is the
   largest. The other two columns, and turning a row into text, are only tested.
 - **Regions (5).** A page is stable exactly if it was there and tracked all along, and clean in every
   sample. Each of the three totals is the size of all the pages of its kind, and a listed region has
-  only such pages. Counting the regions, picking the largest, naming them and turning them into text
-  are only tested.
+  only such pages. Counting the regions, picking the largest, naming them, choosing the process for
+  a shared page and turning them into text are only tested.
 - **Plans (13).** They're for the largest state that any scan found, the first included. No other
   round interval has a smaller predicted loss than a plan's. The incremental plan's save is never less
   than "Changed" in a row that's no longer than its interval, or is labeled with it. The predictions
@@ -90,11 +123,11 @@ Proved:
   save only the changes only if that's predicted to lose less, and always if it's less by an hour a
   week, except that nothing is recommended if the chosen plan would lose over 99% of the time. Rounding
   the interval for print, and the rest of the wording, are only tested.
-- **The self-test (4, 10).** Sampling starts only after it has passed. If it fails, and the process
+- **The self-test (4, 10).** Sampling starts only after it has passed. If it fails, and every process
   can be read, the tool prints only why and the report that needs no markers, and exits with 3. That
   report's size and wording, and that the self-test notices broken markers, are only tested.
-- **The process (7).** A watch looks up only the ID that it was given, and only once. Each sample
-  checks which program is running before it clears the markers. That this notices every exit and exec
+- **The processes (7).** A watch looks up only the IDs that it was given, and each only once. It checks
+  which program a process is running before each clear of its markers. That this notices every exit and exec
   is only tested, and so is the refusal of a second run.
 
 Only tested:
@@ -103,11 +136,15 @@ Only tested:
   self-test fails.
 - **Extrapolation (11, 12).** Generated simulations check that a cycle's save is within the table's
   largest "At most", and that a steady sweep keeps spreading whatever scratch comes and goes.
-- **The text** of the table and the regions is compared with a plain model's, on generated simulations.
-- **Hugetlb and device memory, and an exec of a setuid program,** are tried on a fake kernel.
+- **The text** of the table and the regions is compared with a plain model's, on generated simulations
+  and jobs. So is **the table of processes**.
+- **Reading one process doesn't delay another's clear,** by a trace. The warning about scans and the
+  tool's rest are tried on a fake kernel.
+- **Hugetlb and device memory, segments in other containers, and an exec of a setuid program,** are
+  tried on a fake kernel.
 - **Running as an ordinary user hasn't been tried.** A trace checks only that the tool makes its own
   files in /proc the user's before the self-test opens them.
 
-test/watch.py runs the built tool on a real process. On a kernel with no soft-dirty markers, it
-preloads a stand-in that makes them from userfaultfd's write protection. **So far it has only been run
-that way.** On a kernel that has the markers, the same script uses them.
+test/watch.py runs the built tool on a real process, and test/job.py on up to 256. On a kernel with no
+soft-dirty markers, they preload a stand-in that makes them from userfaultfd's write protection. **So
+far they have only been run that way.** On a kernel that has the markers, the same scripts use them.

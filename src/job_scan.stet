@@ -36,8 +36,8 @@ pub type JobScan {
   pub readonly holdings: List<Holding> = [],  // by view, and then by address
   pub readonly pieces: ProofOnly<List<Piece>> = proof_only([]),
 }
-  // A page is there if any view has it.
   claim @views == @pieces.map(piece => piece.view)
+  // A page is there if any view has it.
   claim every space: Space {
     every position: PageNumber {
       mark_at(@numbering, @scan, space, position) == mark_in(@pieces, space, position)

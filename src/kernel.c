@@ -1,5 +1,6 @@
 // The C side of kernel.stet. It makes the system calls, and leaves every decision to Stet.
-// The only files of a process that it opens are stat, smaps, pagemap and clear_refs.
+// The only files of a process that it opens are stat, smaps, pagemap and clear_refs. It also looks
+// up the inode of ns/ipc.
 // cc: -D_GNU_SOURCE
 #include <errno.h>
 #include <fcntl.h>
