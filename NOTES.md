@@ -1,9 +1,7 @@
 # Notes
 
 ## Open questions
-- **Does a read-only view hold a shared page?** Taken not to. If a file or a segment was opened only for reading, its mapping can never be written, and its pages are left out like a library's, as they always were. So a page that's only in such a view isn't in the state, even if another rank could write it.
-- **Is a file's device and inode enough for rule 14?** Taken so, as smaps shows nothing better. Files in two Btrfs subvolumes can have the same numbers, and would count as one. Going by names too would count a hard-linked or renamed file twice.
-- **If the self-test fails, is a thread's ID refused?** Alone it isn't, as before. Among several IDs it is, since its process's memory could be counted twice in the job's size (rule 10).
+- **Should `--skip-zeros` leave out a page that was filled with zeros, as by `memset` or `A = 0`?** Taken not to. Only reading it could tell, which rule 3 forbids, so it's a page of which the tool can't be sure, and it counts as data. A code that zeroes its matrices that way gets nothing from the option.
 
 ## Rules that must always hold
 1. A page that's written in several samples counts once in their combined interval.
@@ -13,24 +11,30 @@
 5. Memory whose markers are known to miss writes is never called stable. That doesn't reach writes that the tool can't place: a device's to private memory, or one between a page's read and the clear.
 6. I'm never told to save only the changes when full checkpoints would lose less time.
 7. My simulation is never stopped or signaled, and no other program is measured in its place.
-8. A page is newly mapped if a checkpoint would have to hold it now, and didn't at the last sample. So reserved space counts once it's touched, and a private page of a file once it's modified.
+8. A page is newly mapped if a checkpoint would have to hold it now, and didn't at the last sample. So reserved space counts once it's touched, and a private page of a file once it's modified. A page that `--skip-zeros` left out counts once it holds data.
 9. A freed page counts only in the intervals that end while it's there.
 10. If the self-test fails, I still get the state's size and a plan for full checkpoints, with a failing exit code.
 11. If my simulation repeats one cycle, and the watch covers four rounds or more, "Each save" is no more than the table's largest "At most", wherever the watch stops.
 12. Writes that spread steadily through memory that stays mapped are taken to keep spreading, whether or not scratch is there at the last sample.
 13. The incremental plan's "Each save" is never less than "Changed" in any row that's no longer than its interval. That goes by the table as it's printed.
-14. A shared page counts once however many of my processes hold it, and two different pages never count as one.
+14. A shared page counts once however many of my processes hold it, and two different pages never count as one. That doesn't reach files that show the same device and inode.
 15. Every sample in the report has all of my processes in it.
 16. A watch that's refused at the start has cleared none of my processes' markers.
+17. A page that holds any data is never left out as zeros.
+18. Without `--skip-zeros`, no page is left out as zeros, and no report mentions them.
 
 ## Other rules
+- With `--skip-zeros`, a private page that's known to hold only zeros at a sample or the baseline isn't there. It's newly mapped once it holds data, and freed if it goes back to zeros. Shared and hugetlb pages are never left out.
+- With `--skip-zeros`, every report ends with the note on zeros, even for 0 B or after a failed self-test. Its size is the most that the option took off the whole job's state at the baseline or any one reported sample. So it doesn't include pages that wouldn't have counted anyway.
+- A view of a file or a segment that was opened only for reading holds no shared page. A file is known by its device and inode.
+- If the self-test fails, a thread's ID is refused only among several IDs.
 - A shared page keeps its history when its mapping moves. A private page that takes its address is a new page.
 - With several IDs, a table has a row for each process's private memory, in the order given, and one for all shared memory if there ever was any. Shared memory that can't be placed, such as a device's, is in that last row, once for each mapping of it.
 - A shared page is listed under the first process given that has it at the last sample, at its lowest address there. Regions of equal size go by the order given, then by address.
 - Each process is read and cleared before the next is read. The warning about scans goes by the process that's worst off, and the note on a device names the first that uses one.
 - An ID given twice is a wrong command line. If any ID would be refused alone, the whole watch is refused in the same way, naming it.
 - A page is constantly rewritten if it changed in at least nine samples out of ten, and stable if it changed in none. If it was freed and came back, only its changes since then count. Regions describe the pages that were there at the last sample.
-- Reserved space counts as touched once it's read, even if it's never written. Where the kernel answers the read with its huge page of zeros, it counts only once it's written.
+- Reserved space counts as touched once it's read, even if it's never written. With `--skip-zeros`, or where the kernel answers the read with its huge page of zeros, it counts only once it's written.
 - The pages of a hugetlb or shared mapping count as changed in every sample that begins or ends that way, and there's no option to vouch for them. The report gives their size.
 - The tool rests for at least as long as a whole sample took to read, so samples may be longer than `--every`. Intervals are labeled by the samples' median length.
 - A watch that's cut short, by Ctrl-C, SIGTERM or any process's exit or exec, reports the samples that were whole for all and exits with 0. Its note names the process, if there are several. The end of a main thread counts as an exit, since /proc shows no mappings after that. With no sample, or if access is lost while the program still runs, it exits with 1.
