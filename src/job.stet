@@ -5,6 +5,7 @@ import ./mappings { Malformed }
 import ./places { Numbering }
 import ./program { Program }
 import ./scanner
+import ./zeros
 
 pub type Pids = List<Pid> where it.size > 0, are_distinct(it), "has an ID twice"
 
@@ -15,7 +16,7 @@ fn are_distinct(pids: [Pid]) -> Bool {
 }
 
 // A process's rank is its position in `pids`.
-pub type Job { pub readonly pids: Pids, pub targets: Targets }
+pub type Job { pub readonly pids: Pids, pub readonly skips_zeros: Bool, pub targets: Targets }
 
 pub type Cause = problem(Problem) | thread | malformed(line: Text)
 pub data Failure { pid: Pid, cause: Cause }
@@ -29,13 +30,13 @@ pub fn naming<T>(pid: Pid, action: fn() -> T fails Problem | Malformed) -> T {
   }
 }
 
-pub fn Job.open(pids: Pids) -> Job {
+pub fn Job.open(pids: Pids, skips_zeros: Bool) -> Job {
   claim if succeeds { result.pids == pids and Kernel.open never failed }
   claim if succeeds { Kernel.open.calls.map(call => call.args.pid) == pids }
 
   var targets = Targets.empty()
   for pid in pids { naming(pid, () => targets.open(pid)) }
-  Job { pids, targets }
+  Job { pids, skips_zeros, targets }
 }
 
 // Returns the program that each process is running.
@@ -58,8 +59,12 @@ pub fn Job.state_bytes(self) -> Int {
   if @pids.size > 1 { _ = @identify() }
   var found = JobScan(Numbering())
   for rank, pid in @pids {
-    layout = naming(pid, () => scanner.read_layout(@targets, rank))
-    found.add_process(rank, layout, naming(pid, () => scanner.scan_pages(@targets, rank, layout)))
+    naming(pid, () => {
+      layout = scanner.read_layout(@targets, rank)
+      var scans = scanner.scan_pages(@targets, rank, layout)
+      if @skips_zeros { _ = zeros.leave_out(@targets, rank, layout, edit scans) }
+      found.add_process(rank, layout, scans)
+    })
   }
 
   found.scan.count(mark => mark is not :absent) * Kernel.page_size()

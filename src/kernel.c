@@ -135,7 +135,8 @@ struct scan_request {
   uint64_t category_inverted, category_mask, category_anyof_mask, return_mask;
 };
 struct scan_region { uint64_t start, end, categories; };
-enum { IS_PRESENT = 1 << 3, IS_SWAPPED = 1 << 4 };
+enum { IS_PRESENT = 1 << 3, IS_SWAPPED = 1 << 4, IS_PFNZERO = 1 << 5 };
+#define SCAN_PAGEMAP _IOWR('f', 16, struct scan_request)
 
 static int64_t kernel_Targets_skip_unused(Targets *self, int64_t rank, int64_t first, int64_t end) {
   Target *target = target_at(self, rank);
@@ -148,7 +149,7 @@ static int64_t kernel_Targets_skip_unused(Targets *self, int64_t rank, int64_t f
   };
 
   // If the kernel can't say, nothing is skipped, and the read that follows reports any real fault.
-  int count = ioctl(target->pagemap, _IOWR('f', 16, struct scan_request), &request);
+  int count = ioctl(target->pagemap, SCAN_PAGEMAP, &request);
   if (count < 0) return first;
   return count == 0 ? end : (int64_t)found.start / page_size;
 }
@@ -166,6 +167,30 @@ static StetOutcome kernel_Targets_read_pagemap(Targets *self, int64_t rank, int6
     done += count / width;
   }
   return ok();
+}
+
+static RunList kernel_Targets_find_zeros(Targets *self, int64_t rank, Run pages) {
+  Target *target = target_at(self, rank);
+  int64_t page_size = kernel_page_size();
+  enum { ROOM = 512 };
+  struct scan_region found[ROOM];
+  struct scan_request request = {
+    .size = sizeof request, .start = pages.first * page_size, .end = pages.end * page_size,
+    .vec = (uintptr_t)found, .vec_len = ROOM,
+    .category_mask = IS_PFNZERO, .return_mask = IS_PFNZERO,
+  };
+
+  RunList runs = {0};
+  while (request.start < request.end) {
+    int count = ioctl(target->pagemap, SCAN_PAGEMAP, &request);
+    for (int at = 0; at < count; at++) {
+      Run run = {.first = found[at].start / page_size, .end = found[at].end / page_size};
+      stet_push(&runs, run);
+    }
+    if (count < ROOM) break;  // There are no more, or the kernel can't say.
+    request.start = found[ROOM - 1].end;
+  }
+  return runs;
 }
 
 static StetOutcome kernel_Targets_lock(Targets *self, int64_t rank, StetOutcome ok(void)) {

@@ -17,6 +17,9 @@ pub foreign type Targets
 // Pages of this tool's own, in a mapping that has nothing else, for the self-test to write to.
 pub foreign type Probe
 
+// The pages from `first` up to `end`, which isn't one of them.
+pub data Run { first: Size, end: Size }
+
 pub port Kernel {
   page_size() readonly -> Int
     guarded claim 4096 <= result <= 1 << 20
@@ -37,6 +40,10 @@ pub port Kernel {
 
   // Fills all of `entries`, with one for each page.
   Targets.read_pagemap(self, rank: Size, first_page: Size, edit entries: [u64]) fails Problem
+
+  // Returns the pages that are mapped to the kernel's own page of zeros, which can't be written. If
+  // the kernel can't say, as before Linux 6.7, there are none.
+  Targets.find_zeros(self, rank: Size, pages: Run) readonly -> List<Run>
 
   // Keeps other runs from clearing the markers until the targets are closed. It may be called
   // again.

@@ -27,7 +27,8 @@ const heap_page = 16
 const own_pid = 0
 
 // A picture of a process's memory from 16 MiB on, in pages of 1 MiB, and the smaps that goes with
-// it. `w` is written, `.` is left alone, `?` is in a shared mapping, and a space is unmapped.
+// it. `w` is written, `.` is left alone, `?` is in a shared mapping, `0` is the kernel's
+// page of zeros, and a space is unmapped.
 pub data Snapshot { picture: Text, smaps: Text }
 
 // It takes a step each time that its markers are cleared, until there are none left.
@@ -40,6 +41,7 @@ pub data FakeProcess {
   is_locked: Bool = false,
   is_past_steps: Bool = false,
   heap: List<u64> = [],
+  picture: Text = "",  // as of the latest read of smaps
 }
 
 // Has the processes that a test adds, and a lone simulation, whose ID is 42.
@@ -47,6 +49,7 @@ pub shared type FakeKernel {
   pub markers: Markers = :working,
   pub processes: Map<Int, FakeProcess> = Map(),
   pub fate: Fate = :exits,
+  pub can_find_zeros: Bool = true,
   pub simulation_clears: Int = 0,  // of all the processes
 
   // These describe the lone simulation.
@@ -64,7 +67,7 @@ pub fn FakeKernel.new() -> FakeKernel { FakeKernel {} }
 fn entry_after(before: u64, letter: u8) -> u64 {
   match letter {
     'w' => pagemap.present | pagemap.soft_dirty
-    '.' => pagemap.present | (before & pagemap.soft_dirty)
+    '.' | '0' => pagemap.present | (before & pagemap.soft_dirty)
     '?' => pagemap.present
     else => 0
   }
@@ -119,6 +122,7 @@ pub FakeKernel is Kernel {
     }
 
     picture = process.steps[0].picture
+    process.picture = picture
     process.heap =
       List.filled_by(picture.size, at => entry_after(process.heap.get(at) else 0, picture[at]))
     copy process.steps[0].smaps.bytes
@@ -157,6 +161,18 @@ pub FakeKernel is Kernel {
         entry_after(0, if is_marked { 'w' } else { '.' })
       }
     }
+  }
+
+  fn find_zeros(self, _targets: Targets, rank: Size, pages: Run) -> List<Run> {
+    if not @can_find_zeros { return [] }
+    var runs = List<Run>(), page = heap_page
+    for letters in @processes[@opened[rank]].picture.bytes.chunks_by(letter => letter) {
+      run = Run { first: max(page, pages.first), end: min(page + letters.size, pages.end) }
+      if letters[0] == '0' and run.first < run.end { runs.push(run) }
+      page += letters.size
+    }
+
+    runs
   }
 
   fn lock(edit self, edit _targets: Targets, rank: Size) fails Problem {

@@ -25,6 +25,7 @@ data Options {
   disk_speed: units.Speed?,        // bytes per second, such as 500MB
   time_between_failures: Length?,  // the mean time between failures, such as 2d
   fixed_cost: Cost = 1s,           // what each checkpoint costs besides writing it
+  skip_zeros: Bool = false,        // leave out private pages that are known to hold only zeros
 }
   where sample_length <= total, "--for is shorter than --every",
     (disk_speed is none) == (time_between_failures is none),
@@ -101,11 +102,12 @@ fn run_watch(pids: Pids, options: Options) -> u8 {
   if self_test.find_fault() is some(fault) {
     Console.print(fault_text(fault))
     Console.print(no_estimate)
-    Console.print(report.full_only(Job.open(pids).state_bytes(), options.machine()))
+    size = Job.open(pids, options.skip_zeros).state_bytes()
+    Console.print(report.full_only(size, options.machine()))
     return exit_no_markers
   }
 
-  var watched = Job.open(pids)
+  var watched = Job.open(pids, options.skip_zeros)
   schedule = Schedule { sample_length: options.sample_length, total: options.total }
   measured = sockets.receive_signals([:int, :term], stop => {
     io.print_error("Watching for {units.length(schedule.total)}. Press Ctrl-C to report sooner.")

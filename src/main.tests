@@ -829,7 +829,7 @@ test "256 processes each get a row" {
   expect text.contains("was at most 515.0 MiB") and text.contains("\n     3.0 MiB   900  0000")
 }
 
-// The rest is a plain model of a job's report. It gives each page a name, and keeps sets of those.
+// Next is a plain model of a job's report. It gives each page a name, and keeps sets of those.
 type Offset = Int where 0 <= it <= 2
 
 // The files have one name, and the segment has the first file's number.
@@ -991,4 +991,107 @@ test "a job's report agrees with plain sets, up to when a rank ends" (steps: Job
   expected = titles.map(title => model_job_regions(scans, title)).join("")
   expect text.split_text("\n\n").list()[3].trim_end() == expected.trim_end()
   expect text.contains("Note: Process {ended} ended")
+}
+
+// These are about pages of zeros.
+const zero_options = "--skip-zeros {job_options}"
+
+fn matrix(picture: Str) -> Array { Array { at: 2048, picture } }
+fn empty_matrix(mib: Int) -> Array { matrix("0".repeat(mib)) }
+
+// It has 256 MiB of tables, an array of 16 MiB, and a matrix that's pictured for each sample.
+fn with_matrix(picture_in: fn(Int) -> Text) -> FakeProcess {
+  FakeProcess {
+    steps: List.filled_by(33, sample => {
+      snapshot_of([tables(256), rewritten(16), matrix(picture_in(sample))])
+    }),
+  }
+}
+
+test "an empty matrix is in no size, table, region or plan" {
+  Kernel.processes[a] = steady([rewritten(64), empty_matrix(960)])
+  text = job_report([a], zero_options)
+  expect text.contains("was at most 64.0 MiB") and text.contains("Stable: 0 B in 0 regions")
+  expect rows_of(text, "Between saves").all(row => row[1..3] == ["64.0 MiB", "100.0%"])
+  expect rows_of(text, "Style")[0] == ["full", "20 min", "64.0 MiB", "64.0 MiB", "2.5 h"]
+  expect text.contains("Recommended: save everything every 20 min.")
+}
+
+test "without the option, an empty matrix is stable state" {
+  Kernel.processes[a] = steady([rewritten(64), empty_matrix(960)])
+  text = job_report([a])
+  expect text.contains("was at most 1.0 GiB") and text.contains("Stable: 960.0 MiB")
+  expect text.contains("save only the changes every 30 min") and not text.contains("Note")
+  expect Kernel.find_zeros never called
+}
+
+test "a page of zeros is newly mapped once it holds data" {
+  Kernel.processes[a] = with_matrix(sample => {
+    (if sample == 0 { "0" } else if sample == 1 { "w" } else { "." }).repeat(128) + "0".repeat(384)
+  })
+
+  text = job_report([a], zero_options)
+  changes = rows_of(text, "Between saves")
+  expect text.contains("was at most 400.0 MiB")
+  expect changes[0][..2] == ["1 s", "20.0 MiB"] and changes[5][..2] == ["32 s", "144.0 MiB"]
+  expect text.contains("Constantly rewritten: 16.0 MiB")
+  expect text.contains("Sometimes rewritten: 128.0 MiB") and text.contains("Stable: 256.0 MiB")
+}
+
+test "a page that goes back to zeros is freed" {
+  Kernel.processes[a] = with_matrix(sample => (if sample < 17 { "." } else { "0" }).repeat(512))
+  text = job_report([a], zero_options)
+  expect text.contains("was at most 784.0 MiB") and text.contains("Stable: 256.0 MiB in 1 region")
+  expect rows_of(text, "Between saves").all(row => row[1] == "16.0 MiB")
+}
+
+// The fake's entries are all as they'd be after a fork, when none is the process's alone.
+test "tables that are never written aren't taken for zeros" {
+  Kernel.processes[a] = steady([tables(960), rewritten(64)])
+  text = job_report([a], zero_options)
+  expect text.contains("was at most 1.0 GiB") and text.contains("Stable: 960.0 MiB")
+  expect text.contains("save only the changes every 30 min") and text.contains("wins back 5.9 h")
+}
+
+test "zeros count if the kernel can't say where they are" {
+  Kernel.processes[a] = steady([rewritten(64), empty_matrix(960)])
+  Kernel.can_find_zeros = false
+  text = job_report([a], zero_options)
+  expect text.contains("was at most 1.0 GiB") and text.contains("Stable: 960.0 MiB")
+}
+
+test "shared and hugetlb pages count even if they're zeros" {
+  flags = each("sh", "ht", "sh ht")
+  Kernel.layouts = List.filled(3, "1000000-1200000 rw-s 0 00:00 0\nRss: 4 kB\nVmFlags: {flags}\n")
+  text = report_on(["00", "00", "00"], "--skip-zeros")
+  expect text.contains("was at most 2.0 MiB") and text.contains("Constantly rewritten: 2.0 MiB")
+}
+
+fn start_job_with_matrices() {
+  segment = Array {
+    ..shared_view(1100, 0, 0, 0, "/SYSV00000000 (deleted)"),
+    picture: "0".repeat(128),
+  }
+
+  Kernel.processes[a] = steady([tables(256), rewritten(16), segment, empty_matrix(512)])
+  Kernel.processes[b] = steady([tables(256), rewritten(16), segment, empty_matrix(256)])
+}
+
+test "each rank's zeros are left out, but not those of a segment" {
+  start_job_with_matrices()
+  text = job_report([a, b], zero_options)
+  expect text.contains("was at most 672.0 MiB")
+  expect rows_of(text, "Between saves").all(row => row[1..3] == ["160.0 MiB", "23.8%"])
+  expect rows_of(text, "Process")
+    == [row_of("4101", 272, 16), row_of("4102", 272, 16), row_of("shared", 128, 128)]
+  expect text.contains("save only the changes every 30 min") and text.contains("wins back 3.1 h")
+}
+
+test "broken markers give a size and a full plan without the zeros" {
+  Kernel.processes[a] = steady([rewritten(64), empty_matrix(960)])
+  Kernel.markers = :never_set
+  expect run("watch {a} {zero_options}") == 3 and Kernel.simulation_clears == 0
+  text = Stdout.out.utf8_lossy()
+  expect text.contains("no estimate of change") and text.contains("is now 64.0 MiB")
+  expect rows_of(text, "Style") == [["full", "20 min", "64.0 MiB", "64.0 MiB", "2.5 h"]]
 }

@@ -11,6 +11,7 @@ import ./places { Numbering }
 import ./program { Program }
 import ./scan { Scan }
 import ./scanner
+import ./zeros
 
 pub data Schedule { sample_length: Duration, total: Duration }
 pub type Ending = finished | interrupted | process_ended(Pid)
@@ -199,7 +200,11 @@ fn read_process(edit watched: Job, rank: Size, running: Program) -> Reading {
   job.naming(watched.pids[rank], () => {
     layout = scanner.read_layout(watched.targets, rank)
     blind_from = Clock.monotonic()
-    scans = scanner.scan_pages(watched.targets, rank, layout)
+    var scans = scanner.scan_pages(watched.targets, rank, layout)
+    if watched.skips_zeros {
+      _ = zeros.leave_out(watched.targets, rank, layout, edit scans)
+    }
+
     watched.targets.lock(rank)
     if program.identify(watched.targets, rank) != running { fail Problem.missing }
     Reading { rank, layout, scans, blind_from }
