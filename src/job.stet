@@ -53,19 +53,31 @@ pub fn Job.identify(self) -> List<Program> {
   programs
 }
 
+pub data State {
+  bytes: Int,
+  zero_bytes: Int?,  // These are left out. It's none if the job doesn't skip zeros.
+}
+
 // Returns how much a full checkpoint would save now. It leaves the markers alone.
-pub fn Job.state_bytes(self) -> Int {
+pub fn Job.state(self) -> State {
   // A thread's ID beside its process's would count their memory twice.
   if @pids.size > 1 { _ = @identify() }
-  var found = JobScan(Numbering())
+  var found = JobScan(Numbering()), zero_pages = 0
   for rank, pid in @pids {
     naming(pid, () => {
       layout = scanner.read_layout(@targets, rank)
       var scans = scanner.scan_pages(@targets, rank, layout)
-      if @skips_zeros { _ = zeros.leave_out(@targets, rank, layout, edit scans) }
+      if @skips_zeros {
+        zero_pages += zeros.leave_out(@targets, rank, layout, edit scans)
+      }
+
       found.add_process(rank, layout, scans)
     })
   }
 
-  found.scan.count(mark => mark is not :absent) * Kernel.page_size()
+  page_size = Kernel.page_size()
+  State {
+    bytes: found.scan.count(mark => mark is not :absent) * page_size,
+    zero_bytes: if @skips_zeros { zero_pages * page_size } else { none },
+  }
 }

@@ -37,7 +37,8 @@ pub data FakeProcess {
   scan_ms: Size = 0,
   ipc_namespace: u64 = 1,
   is_thread: Bool = false,
-  is_busy: Bool = false,  // Another run has its lock.
+  is_busy: Bool = false,           // Another run has its lock.
+  exits_after_scan: Bool = false,  // before the kernel is asked for its zeros
   is_locked: Bool = false,
   is_past_steps: Bool = false,
   heap: List<u64> = [],
@@ -163,10 +164,12 @@ pub FakeKernel is Kernel {
     }
   }
 
-  fn find_zeros(self, _targets: Targets, rank: Size, pages: Run) -> List<Run> {
-    if not @can_find_zeros { return [] }
+  fn find_zeros(edit self, _targets: Targets, rank: Size, pages: Run) -> List<Run> {
+    edit process = @processes[@opened[rank]]
+    if process.exits_after_scan { process.is_past_steps = true }
+    if process.is_past_steps or not @can_find_zeros { return [] }
     var runs = List<Run>(), page = heap_page
-    for letters in @processes[@opened[rank]].picture.bytes.chunks_by(letter => letter) {
+    for letters in process.picture.bytes.chunks_by(letter => letter) {
       run = Run { first: max(page, pages.first), end: min(page + letters.size, pages.end) }
       if letters[0] == '0' and run.first < run.end { runs.push(run) }
       page += letters.size

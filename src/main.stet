@@ -92,8 +92,8 @@ fn run_watch(pids: Pids, options: Options) -> u8 {
     last self_test.find_fault returned found
       and if found is some(fault) {
         result == 3
-          and any Job.state_bytes(_) returned size {
-            plan = report.full_only(size, options.machine())
+          and any Job.state(_) returned state {
+            plan = report.full_only(state, options.machine())
             io.printed() == "{fault_text(fault)}\n{no_estimate}\n{plan}\n"
           }
       }
@@ -102,8 +102,8 @@ fn run_watch(pids: Pids, options: Options) -> u8 {
   if self_test.find_fault() is some(fault) {
     Console.print(fault_text(fault))
     Console.print(no_estimate)
-    size = Job.open(pids, options.skip_zeros).state_bytes()
-    Console.print(report.full_only(size, options.machine()))
+    state = Job.open(pids, options.skip_zeros).state()
+    Console.print(report.full_only(state, options.machine()))
     return exit_no_markers
   }
 

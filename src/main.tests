@@ -999,6 +999,8 @@ const zero_options = "--skip-zeros {job_options}"
 fn matrix(picture: Str) -> Array { Array { at: 2048, picture } }
 fn empty_matrix(mib: Int) -> Array { matrix("0".repeat(mib)) }
 
+fn zeros_note(mib: Int) -> Text { "\nNote: Up to {size_text(mib)} of zeros is left out.\n" }
+
 // It has 256 MiB of tables, an array of 16 MiB, and a matrix that's pictured for each sample.
 fn with_matrix(picture_in: fn(Int) -> Text) -> FakeProcess {
   FakeProcess {
@@ -1015,6 +1017,7 @@ test "an empty matrix is in no size, table, region or plan" {
   expect rows_of(text, "Between saves").all(row => row[1..3] == ["64.0 MiB", "100.0%"])
   expect rows_of(text, "Style")[0] == ["full", "20 min", "64.0 MiB", "64.0 MiB", "2.5 h"]
   expect text.contains("Recommended: save everything every 20 min.")
+  expect text.ends_with("\n\nNote: Up to 960.0 MiB of zeros is left out.\n")
 }
 
 test "without the option, an empty matrix is stable state" {
@@ -1036,6 +1039,7 @@ test "a page of zeros is newly mapped once it holds data" {
   expect changes[0][..2] == ["1 s", "20.0 MiB"] and changes[5][..2] == ["32 s", "144.0 MiB"]
   expect text.contains("Constantly rewritten: 16.0 MiB")
   expect text.contains("Sometimes rewritten: 128.0 MiB") and text.contains("Stable: 256.0 MiB")
+  expect text.ends_with(zeros_note(512))
 }
 
 test "a page that goes back to zeros is freed" {
@@ -1043,6 +1047,7 @@ test "a page that goes back to zeros is freed" {
   text = job_report([a], zero_options)
   expect text.contains("was at most 784.0 MiB") and text.contains("Stable: 256.0 MiB in 1 region")
   expect rows_of(text, "Between saves").all(row => row[1] == "16.0 MiB")
+  expect text.ends_with(zeros_note(512))
 }
 
 // The fake's entries are all as they'd be after a fork, when none is the process's alone.
@@ -1051,6 +1056,7 @@ test "tables that are never written aren't taken for zeros" {
   text = job_report([a], zero_options)
   expect text.contains("was at most 1.0 GiB") and text.contains("Stable: 960.0 MiB")
   expect text.contains("save only the changes every 30 min") and text.contains("wins back 5.9 h")
+  expect text.ends_with(zeros_note(0))
 }
 
 test "zeros count if the kernel can't say where they are" {
@@ -1058,6 +1064,7 @@ test "zeros count if the kernel can't say where they are" {
   Kernel.can_find_zeros = false
   text = job_report([a], zero_options)
   expect text.contains("was at most 1.0 GiB") and text.contains("Stable: 960.0 MiB")
+  expect text.ends_with(zeros_note(0))
 }
 
 test "shared and hugetlb pages count even if they're zeros" {
@@ -1065,6 +1072,7 @@ test "shared and hugetlb pages count even if they're zeros" {
   Kernel.layouts = List.filled(3, "1000000-1200000 rw-s 0 00:00 0\nRss: 4 kB\nVmFlags: {flags}\n")
   text = report_on(["00", "00", "00"], "--skip-zeros")
   expect text.contains("was at most 2.0 MiB") and text.contains("Constantly rewritten: 2.0 MiB")
+  expect text.ends_with(zeros_note(0))
 }
 
 fn start_job_with_matrices() {
@@ -1085,6 +1093,7 @@ test "each rank's zeros are left out, but not those of a segment" {
   expect rows_of(text, "Process")
     == [row_of("4101", 272, 16), row_of("4102", 272, 16), row_of("shared", 128, 128)]
   expect text.contains("save only the changes every 30 min") and text.contains("wins back 3.1 h")
+  expect text.ends_with("It counts as changed.{zeros_note(768)}")
 }
 
 test "broken markers give a size and a full plan without the zeros" {
@@ -1094,4 +1103,52 @@ test "broken markers give a size and a full plan without the zeros" {
   text = Stdout.out.utf8_lossy()
   expect text.contains("no estimate of change") and text.contains("is now 64.0 MiB")
   expect rows_of(text, "Style") == [["full", "20 min", "64.0 MiB", "64.0 MiB", "2.5 h"]]
+  expect text.ends_with("2.5 h\n{zeros_note(960)}")
+}
+
+test "with broken markers, the note on a job's zeros follows whatever else is said" {
+  (options, before) = each(
+    ("", "is now 672.0 MiB."),
+    ("--disk-speed 1kB --failure-every 1m", "Saving takes too long."),
+  )
+
+  start_job_with_matrices()
+  Kernel.markers = :never_set
+  expect run("watch {a} {b} --skip-zeros {options}") == 3
+  expect Stdout.out.ends_with("{before}\n{zeros_note(768)}")
+}
+
+test "the note on zeros comes after all the others" {
+  Kernel.steps = ["0.", "0."]
+  Kernel.scan_ms = 500
+  Kernel.extra_smaps = "50000000-50100000 rw-s 0 0:0 0 /dev/gpu\nVmFlags: wr io"
+  expect run("watch 42 --skip-zeros --every 1s") == 0
+  expect Stdout.out.utf8_lossy().count("Note: ") == 5 and Stdout.out.ends_with(zeros_note(1))
+}
+
+test "the note has the job's most zeros in one whole sample, and not a sum of each rank's" {
+  Kernel.processes[a] = with_matrix(sample => ["000", "0ww", "00.", "000000"][min(sample, 3)])
+  Kernel.processes[b] = with_matrix(sample => if sample == 0 { ".." } else { "00" })
+  Kernel.processes[b].steps.truncate(3)
+  expect job_report([a, b], zero_options).ends_with(zeros_note(4))
+}
+
+test "zeros count once in the note if smaps lists their mapping twice" {
+  merging = "1000000-1200000 rw-p 0 00:00 0\nRss: 0 kB\n1000000-1400000 rw-p 0 00:00 0\nRss: 4 kB\n"
+  Kernel.layouts = [merging, merging]
+  text = report_on(["000w", "000w"], "--skip-zeros")
+  expect text.contains("was at most 1.0 MiB") and text.ends_with(zeros_note(3))
+}
+
+test "zeros that wouldn't have counted anyway aren't in the note" {
+  layout = "1000000-1200000 ---p 0 00:00 0\nRss: 0 kB\n1200000-1400000 rw-p 0 00:00 0\nRss: 4 kB\n"
+  Kernel.layouts = [layout, layout]
+  expect report_on(["000w", "000w"], "--skip-zeros").ends_with(zeros_note(1))
+}
+
+test "a process that ends before its zeros are found doesn't have them counted as data" {
+  Kernel.processes[a] = FakeProcess { ..steady([empty_matrix(8)]), exits_after_scan: true }
+  Kernel.markers = each(Markers.working, Markers.never_set)
+  expect run("watch {a} {zero_options}") == 1 and not Stdout.out.contains("MiB")
+  expect Log.lines.any(line => line.contains("process 4101 isn't running"))
 }

@@ -3,6 +3,7 @@ import printf
 import unicode
 import ./advice { Machine, Plan }
 import ./curve { Row }
+import ./job { State }
 import ./mappings { Mapping }
 import ./regions { Activity, Group }
 import ./units
@@ -188,16 +189,23 @@ fn recommendation(full: Plan, incremental: Plan) -> Text {
 }
 
 // This needs no markers.
-pub fn full_only(state_bytes: Int, machine: Machine?) -> Text {
+pub fn full_only(state: State, machine: Machine?) -> Text {
   claim before plan_table(plans) {
-    machine is some(given) and plans == [advice.best_full(given, state_bytes)]
+    machine is some(given) and plans == [advice.best_full(given, state.bytes)]
   }
 
-  size = "The state, which a full checkpoint saves, is now {units.size(state_bytes)}."
-  full = advice.best_full(machine else return size, state_bytes)
-  warning = if full.is_hopeless() { "\n\n{hopeless}" } else { "" }
-  "{size}\n\n{plan_table([full])}{warning}"
+  var text = "The state, which a full checkpoint saves, is now {units.size(state.bytes)}."
+  if machine is some(given) {
+    full = advice.best_full(given, state.bytes)
+    text += "\n\n{plan_table([full])}"
+    if full.is_hopeless() { text += "\n\n{hopeless}" }
+  }
+
+  if state.zero_bytes is some(bytes) { text += "\n\nNote: {zeros_left_out(bytes)}" }
+  text
 }
+
+fn zeros_left_out(bytes: Int) -> Text { "Up to {units.size(bytes)} of zeros is left out." }
 
 fn plan_table(plans: [Plan]) -> Text {
   var rows: List<List<Text>> = [["Style", "Best interval", "Each save", "On disk", "Lost per week"]]
@@ -245,6 +253,10 @@ fn cautions(measured: Measurement) -> List<Text> {
   if blind_time * 20 > measured.elapsed {
     share = units.percent(blind_time.float_seconds() / measured.elapsed.float_seconds())
     lines.push("Scans took {share} of the time, and can miss writes meanwhile. Raise --every.")
+  }
+
+  if measured.peak_zero_pages is some(pages) {
+    lines.push(zeros_left_out(pages * measured.page_size))
   }
 
   lines

@@ -24,6 +24,7 @@ pub type Measurement {
   pub readonly page_size: Int,
   pub readonly latest: JobScan,
   pub readonly peak_untracked_pages: Int,
+  pub readonly peak_zero_pages: Int?,  // It's none if the job doesn't skip zeros.
   pub readonly elapsed: Duration = 0s,
   blind_times: List<Duration>,  // by rank
   pub readonly ending: Ending = :finished,
@@ -39,6 +40,7 @@ pub fn Measurement.worst_blind_time(self) -> Duration {
 
 data Sample {
   found: JobScan,
+  zero_pages: Int,  // left out of all the processes
   started: MonotonicTime,
   cleared: MonotonicTime,  // the last process's markers
   blind_times: List<Duration>,
@@ -48,6 +50,7 @@ data Reading {
   rank: Size,
   layout: List<Mapping>,
   scans: List<Scan>,
+  zero_pages: Int,  // left out of the scans
   // A write is missed if it falls between its page's read and the clear.
   blind_from: MonotonicTime,
 }
@@ -109,6 +112,7 @@ pub fn measure(edit watched: Job, schedule: Schedule, stop: SignalQueue) -> Meas
     breakdown,
     page_size: Kernel.page_size(),
     peak_untracked_pages: baseline.found.scan.count(mark => mark is :untracked),
+    peak_zero_pages: if watched.skips_zeros { baseline.zero_pages } else { none },
     latest: take baseline.found,
     blind_times: List.filled(programs.size, 0s),
   }
@@ -171,7 +175,7 @@ fn take_sample(edit watched: Job, programs: [Program], numbering: Numbering) -> 
   claim if succeeds { result.found.numbering.continues(numbering) }
 
   started = Clock.monotonic()
-  var found = JobScan(numbering), blind_times = List<Duration>(), cleared = started
+  var found = JobScan(numbering), zero_pages = 0, blind_times = List<Duration>(), cleared = started
   for rank, running in programs {
     invariant readings().map(reading => Int(reading.rank)) == range_list(0, rank)
     invariant identical(found.pieces, readings().flat_map(reading => reading.pieces()))
@@ -183,9 +187,10 @@ fn take_sample(edit watched: Job, programs: [Program], numbering: Numbering) -> 
     cleared = Clock.monotonic()
     blind_times.push(cleared - reading.blind_from)
     found.add_process(reading.rank, reading.layout, reading.scans)
+    zero_pages += reading.zero_pages
   }
 
-  Sample { found, started, cleared, blind_times }
+  Sample { found, zero_pages, started, cleared, blind_times }
 }
 
 // Once this has succeeded, the process's markers may be cleared.
@@ -200,14 +205,14 @@ fn read_process(edit watched: Job, rank: Size, running: Program) -> Reading {
   job.naming(watched.pids[rank], () => {
     layout = scanner.read_layout(watched.targets, rank)
     blind_from = Clock.monotonic()
-    var scans = scanner.scan_pages(watched.targets, rank, layout)
+    var scans = scanner.scan_pages(watched.targets, rank, layout), zero_pages = 0
     if watched.skips_zeros {
-      _ = zeros.leave_out(watched.targets, rank, layout, edit scans)
+      zero_pages = zeros.leave_out(watched.targets, rank, layout, edit scans)
     }
 
     watched.targets.lock(rank)
     if program.identify(watched.targets, rank) != running { fail Problem.missing }
-    Reading { rank, layout, scans, blind_from }
+    Reading { rank, layout, scans, zero_pages, blind_from }
   })
 }
 
@@ -221,6 +226,7 @@ fn Measurement.add(edit self, take sample: Sample, length: Duration) {
   proof curve.sums_up_one_more(old @curve, @curve, old @history.scans, scan)
   @breakdown.add(sample.found, @history)
   @peak_untracked_pages = max(@peak_untracked_pages, scan.count(mark => mark is :untracked))
+  @peak_zero_pages = @peak_zero_pages.map(peak => max(peak, sample.zero_pages))
   @elapsed += length
   for rank, blind_time in sample.blind_times { @blind_times[rank] += blind_time }
   @latest = take sample.found
