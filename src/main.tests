@@ -840,19 +840,27 @@ table Backing  | inode: Int | path: Str {
   device       | 9          | "/dev/gpu"
 }
 
-data Window { backing: Backing, offset: Offset, held: [Bool; 3] }
+data Window { backing: Backing, offset: Offset, held: [Bool; 3], is_zeros: Bool }
 
-// `own` is at 16 MiB, where `none` is unmapped and `true` is written. The windows follow it.
-data Memory { own: [Bool?; 3], windows: [Window; 2] }
+table OwnPage | letter: Str {
+  unmapped    | " "
+  left        | "."
+  written     | "w"
+  zeros       | "0"
+}
+
+// `own` is at 16 MiB, and the windows follow it.
+data Memory { own: [OwnPage; 3], windows: [Window; 2] }
 
 type JobStep = [Memory; 3]
 type JobRun = List<JobStep> where 2 <= it.size <= 12
 
 fn fake_memory(memory: Memory) -> Snapshot {
-  own = memory.own.map(page => if page is none { " " } else if page == true { "w" } else { "." })
+  own = memory.own.map(page => page.letter)
   var arrays: List<Array> = [Array { at: 16, picture: own.join("") }]
   for at, window in memory.windows {
-    picture = window.held.map(is_held => if is_held { "?" } else { " " }).join("")
+    letter = if window.is_zeros { "0" } else { "?" }
+    picture = window.held.map(is_held => if is_held { letter } else { " " }).join("")
     backing = window.backing
     arrays.push(Array {
       ..shared_view(19 + 3 * at, 0, backing.inode, window.offset, backing.path),
@@ -869,12 +877,12 @@ const model_pids = [c, a, b]
 data ModelPage { id: Text, row: Text, pid: Int, address: Int, path: Text, is_written: Bool }
 
 // They're in the order of the processes, and then of the addresses.
-fn model_pages(step: JobStep) -> List<ModelPage> {
+fn model_pages(step: JobStep, skips_zeros: Bool) -> List<ModelPage> {
   var pages = List<ModelPage>()
   for rank, memory in step {
     pid = model_pids[rank]
     for at, page in memory.own {
-      is_written = page else continue
+      if page is :unmapped or (page is :zeros and skips_zeros) { continue }
       id = "{pid} {at}"
       pages.push(ModelPage {
         id,
@@ -882,7 +890,7 @@ fn model_pages(step: JobStep) -> List<ModelPage> {
         pid,
         address: 16 + at,
         path: "[anonymous]",
-        is_written,
+        is_written: page is :written,
       })
     }
 
@@ -980,8 +988,9 @@ test "a job's report agrees with plain sets, up to when a rank ends" (steps: Job
     Kernel.processes[pid].steps.push(snapshot_of([Array { at: 16, picture: "w".repeat(20) }]))
   }
 
-  text = job_report(model_pids, "--every 1s --for 1m --regions 5")
-  scans = steps.map(model_pages)
+  (skips_zeros, option) = each((false, ""), (true, "--skip-zeros"))
+  text = job_report(model_pids, "--every 1s --for 1m --regions 5 {option}")
+  scans = steps.map(step => model_pages(step, skips_zeros))
   samples = steps.size - 1
   expect text.contains("was at most {size_text(scans.map(pages => pages.size).sorted()[samples])}.")
   lengths = [1, 2, 4, 8].filter(length => length < samples) + [samples]
@@ -991,6 +1000,13 @@ test "a job's report agrees with plain sets, up to when a rank ends" (steps: Job
   expected = titles.map(title => model_job_regions(scans, title)).join("")
   expect text.split_text("\n\n").list()[3].trim_end() == expected.trim_end()
   expect text.contains("Note: Process {ended} ended")
+
+  taken_off = steps.map(step => model_pages(step, false).size - model_pages(step, true).size)
+  if skips_zeros {
+    expect text.ends_with(zeros_note(taken_off.sorted()[samples]))
+  } else {
+    expect not text.contains("zeros")
+  }
 }
 
 // These are about pages of zeros.
@@ -1048,6 +1064,13 @@ test "a page that goes back to zeros is freed" {
   expect text.contains("was at most 784.0 MiB") and text.contains("Stable: 256.0 MiB in 1 region")
   expect rows_of(text, "Between saves").all(row => row[1] == "16.0 MiB")
   expect text.ends_with(zeros_note(512))
+}
+
+test "a sweep that fills an empty matrix is taken to keep spreading" {
+  Kernel.processes[a] =
+    with_matrix(sample => sweep(2 * sample, 2 * min(sample, 1), sample).pad_end(512, '0'))
+  text = job_report([a], zero_options)
+  expect text.contains("was at most 336.0 MiB") and each_save(text) == 336.0
 }
 
 // The fake's entries are all as they'd be after a fork, when none is the process's alone.
