@@ -1,7 +1,5 @@
 #!/usr/bin/env python3
 """Runs the built tool on real jobs of several processes."""
-import contextlib
-import ctypes
 import fcntl
 import os
 import pathlib
@@ -11,48 +9,10 @@ import subprocess
 import time
 from subprocess import PIPE
 
-from support.harness import PROGRAM, STRACE, SUPPORT, calls_of, can_trace, find_markers, regions, report_of
+from support.harness import STRACE, SUPPORT, calls_of, can_trace, find_markers, regions, report_of
+from support.jobs import MIB, is_about, job, process_rows, segment, start
 
-MIB = 1 << 20
 SHORT = "--every 500ms --for 1s"
-
-
-@contextlib.contextmanager
-def job(*ranks, files=()):
-    with contextlib.ExitStack() as stack:
-        processes = []
-        for arrays in ranks:
-            process = subprocess.Popen(["./rank", *arrays.split()], stdin=PIPE, stdout=PIPE, pass_fds=files)
-            processes.append(stack.enter_context(process))
-            assert process.stdout.readline() == b"ready\n"
-        yield processes
-
-
-@contextlib.contextmanager
-def segment(mib):
-    """It's marked for removal at once, so it goes when the last process that has it does."""
-    libc = ctypes.CDLL(None)
-    libc.shmat.restype = ctypes.c_void_p
-    number = libc.shmget(0, ctypes.c_size_t(mib * MIB), 0o600)
-    assert number >= 0
-    address = libc.shmat(number, None, 0)
-    libc.shmctl(number, 0, None)
-    yield number
-    libc.shmdt(ctypes.c_void_p(address))
-
-
-def start(processes, options, tracer=(), **more):
-    pids = [str(process.pid) for process in processes]
-    return subprocess.Popen([*tracer, PROGRAM, "watch", *pids, *options.split()], stdout=PIPE, text=True, **more)
-
-
-def process_rows(report):
-    return [re.split(" {2,}", line.strip()) for line in re.search(r"^Process .*\n((?:.+\n)*)", report, re.M)[1].splitlines()]
-
-
-def is_about(size, mib, processes=1):
-    """Each process has a stack and its libraries' data too."""
-    return size.endswith(" MiB") and mib <= float(size.split()[0]) < mib + 0.5 * processes
 
 
 def listed(report, title):

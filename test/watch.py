@@ -158,6 +158,18 @@ def only_looks_however_the_watch_ends():
         check_calls(tool, process, {"stat", "smaps", "pagemap", "clear_refs"})
 
 
+def only_looks_when_it_skips_zeros():
+    for fault, exit_code, files in [
+        ([], 0, {"stat", "smaps", "pagemap", "clear_refs"}),
+        (["--inject=flock:error=EACCES:when=1"], 3, {"smaps", "pagemap"}),
+    ]:
+        with habit("reads-before-writing") as process:
+            options = "--skip-zeros --every 100ms --for 300ms"
+            tool = subprocess.Popen([*STRACE, *fault, *command(process, options)], stdout=PIPE, text=True)
+            assert report_of(tool, exit_code).endswith(" of zeros is left out.\n")
+        check_calls(tool, process, files)
+
+
 def only_looks_when_it_is_refused():
     with workload() as process:
         with open(f"/proc/{process.pid}/clear_refs", "w") as markers:
@@ -204,4 +216,5 @@ refuses_a_second_run_by_way_of_a_thread()
 warns_of_samples_that_are_too_short()
 if can_trace():
     only_looks_however_the_watch_ends()
+    only_looks_when_it_skips_zeros()
     only_looks_when_it_is_refused()

@@ -1,0 +1,86 @@
+// matrices ARRAY...
+//
+// A simulation whose arrays may be empty. It maps each, prints a line, and runs until its input
+// ends. The first array is at 0x100000000000, and each is 64 GiB after the one before. Sizes are in
+// MiB, and all but the last kind are private:
+//   tables:SIZE       only the last byte of each page isn't zero
+//   hot:SIZE          rewritten all the time
+//   empty:SIZE        read all through, and never written
+//   huge:SIZE         the same, with transparent huge pages
+//   striped:SIZE      read all through, with data in every other page
+//   cleared:SIZE      written with zeros
+//   segment:SIZE:ID   a System V segment that's read all through
+// It answers each letter on its input with a line:
+//   w  writes data to the first quarter of the last array
+//   g  gives the last array's pages back to the kernel, and reads it all through again
+//   f  forks a child, which only waits
+#include <poll.h>
+#include <stdio.h>
+#include <stdlib.h>
+#include <string.h>
+#include <sys/mman.h>
+#include <sys/shm.h>
+#include <unistd.h>
+
+static const size_t MIB = 1 << 20, PAGE = 4096;
+
+typedef struct {
+  char *start;
+  size_t size;
+} Array;
+
+static void read_through(Array array) {
+  for (size_t at = 0; at < array.size; at += PAGE) (void)((volatile char *)array.start)[at];
+}
+
+static void write_every(size_t stride, Array array, char value) {
+  for (size_t at = stride - 1; at < array.size; at += stride) ((volatile char *)array.start)[at] = value;
+}
+
+static void map(Array array, const char *kind, int segment) {
+  if (strcmp(kind, "segment") == 0) {
+    if (shmat(segment, array.start, 0) != array.start) abort();
+  } else {
+    int flags = MAP_PRIVATE | MAP_ANONYMOUS | MAP_NORESERVE;
+    if (mmap(array.start, array.size, PROT_READ | PROT_WRITE, flags, -1, 0) != array.start) abort();
+    madvise(array.start, array.size, strcmp(kind, "huge") == 0 ? MADV_HUGEPAGE : MADV_NOHUGEPAGE);
+  }
+
+  read_through(array);
+  if (strcmp(kind, "tables") == 0 || strcmp(kind, "hot") == 0) write_every(PAGE, array, 1);
+  if (strcmp(kind, "striped") == 0) write_every(2 * PAGE, array, 1);
+  if (strcmp(kind, "cleared") == 0) write_every(PAGE, array, 0);
+}
+
+static void obey(char command, Array last) {
+  if (command == 'w') write_every(PAGE, (Array){last.start, last.size / 4}, 1);
+  if (command == 'g') {
+    madvise(last.start, last.size, MADV_DONTNEED);
+    read_through(last);
+  }
+
+  if (command == 'f' && fork() == 0) {
+    poll(&(struct pollfd){.fd = 0}, 1, -1);  // This waits only for the input to end.
+    _exit(0);
+  }
+}
+
+int main(int argc, char **argv) {
+  Array hot = {0}, last = {0};
+  for (long at = 1; at < argc; at++) {
+    char kind[8];
+    size_t mib;
+    int segment = -1;
+    if (sscanf(argv[at], "%7[a-z]:%zu:%d", kind, &mib, &segment) < 2) return 2;
+    last = (Array){(char *)0x100000000000 + ((at - 1) << 36), mib * MIB};
+    map(last, kind, segment);
+    if (strcmp(kind, "hot") == 0) hot = last;
+  }
+
+  for (char command;; obey(command, last)) {
+    puts("ready");
+    fflush(stdout);
+    while (poll(&(struct pollfd){.fd = 0, .events = POLLIN}, 1, 20) == 0) write_every(PAGE, hot, 1);
+    if (read(0, &command, 1) != 1) return 0;
+  }
+}

@@ -1,0 +1,141 @@
+#!/usr/bin/env python3
+"""Runs the built tool with --skip-zeros on real processes."""
+import os
+import pathlib
+import re
+import subprocess
+import sys
+import time
+
+from support.harness import STRACE, SUPPORT, can_trace, find_markers, regions, report_of
+from support.jobs import is_about, job, process_rows, segment, start
+
+PLAIN = "--every 500ms --for 1s --disk-speed 8MB --failure-every 1d"
+SKIPPING = f"--skip-zeros {PLAIN}"
+
+
+def simulations(*ranks):
+    return job(*ranks, program="./matrices")
+
+
+def tell(process, command):
+    process.stdin.write(command)
+    process.stdin.flush()
+    assert process.stdout.readline() == b"ready\n"
+
+
+def state(report):
+    return re.search(r"(?:was at most|is now) (.*)\.", report)[1]
+
+
+def zeros(report):
+    return re.search(r"\nNote: Up to (.*) of zeros is left out\.\n\Z", report)[1]
+
+
+def is_next_to_nothing(size):
+    """The libraries may have read a few pages that they never wrote."""
+    return size == "0 B" or size.endswith(" KiB")
+
+
+def report_with_command(arrays, command):
+    """The command is given after the baseline's scan, which is when the tool locks the process."""
+    with simulations(arrays) as [process]:
+        tool = start([process], "--skip-zeros --every 1s --for 4s")
+        markers = f"/proc/{process.pid}/clear_refs"
+        while not re.search(rf"WRITE +{tool.pid} \S+:{os.stat(markers).st_ino} ", pathlib.Path("/proc/locks").read_text()):
+            assert tool.poll() is None
+            time.sleep(0.01)
+        tell(process, command)
+        return report_of(tool)
+
+
+def leaves_out_an_empty_matrix_only_if_asked():
+    with simulations("hot:64 empty:960") as processes:
+        report = report_of(start(processes, SKIPPING))
+        plain = report_of(start(processes, PLAIN))
+    assert is_about(state(report), 64) and is_about(zeros(report), 960) and "101000000000" not in report
+    assert "Recommended: save everything every 20 min" in report
+    assert state(plain) == "1.0 GiB" and "960.0 MiB  101000000000-" in regions(plain, "Stable")
+    assert "zeros" not in plain
+
+
+def counts_a_page_once_it_holds_data():
+    report = report_with_command("tables:256 hot:16 empty:512", b"w")
+    assert is_about(state(report), 400) and is_about(zeros(report), 512)
+    assert "128.0 MiB  102000000000-102008000000" in regions(report, "Sometimes rewritten")
+
+
+def frees_a_page_that_goes_back_to_zeros():
+    report = report_with_command("tables:256 hot:16 tables:512", b"g")
+    assert is_about(state(report), 784) and is_about(zeros(report), 512)
+    assert "Stable: 256.0 MiB in 1 region" in report and "102000000000" not in report
+
+
+def keeps_data_that_a_child_shares():
+    with simulations("tables:960 hot:64") as [process]:
+        tell(process, b"f")
+        report = report_of(start([process], SKIPPING))
+    assert state(report) == "1.0 GiB" and "960.0 MiB  100000000000-" in regions(report, "Stable")
+    assert is_next_to_nothing(zeros(report))
+
+
+def keeps_a_segment_that_was_never_written():
+    with segment(128) as number:
+        with simulations(*[f"tables:256 hot:16 segment:128:{number} empty:{mib}" for mib in [512, 256]]) as processes:
+            report = report_of(start(processes, SKIPPING))
+    *own, shared = process_rows(report)
+    assert all(is_about(row[1], 272) for row in own) and shared == ["shared", "128.0 MiB", "128.0 MiB"]
+    assert is_about(zeros(report), 768, processes=2)
+
+
+def keeps_each_page_of_data_between_zeros():
+    """The kernel lists 512 runs of zeros at a time. These have exactly that many, and far more."""
+    with simulations("striped:4 striped:250") as processes:
+        report = report_of(start(processes, f"{SKIPPING} --regions 100000"))
+    assert is_about(state(report), 127) and is_about(zeros(report), 127)
+    kept = {int(address, 16) for address in re.findall(r" (10[01]0\w{8})-", regions(report, "Stable"))}
+    arrays = [(0x100000000000, 4), (0x101000000000, 250)]
+    assert kept == {page for first, mib in arrays for page in range(first + 4096, first + (mib << 20), 8192)}
+
+
+def keeps_written_zeros_and_notes_just_what_it_took_off():
+    with simulations("cleared:32 huge:64") as processes:
+        report = report_of(start(processes, SKIPPING))
+        plain = report_of(start(processes, PLAIN))
+    assert "32.0 MiB  100000000000-" in regions(report, "Stable")
+
+    # Kernels differ in what they say of huge zeros, but the note is always what was taken off.
+    taken_off = round(float(state(plain).split()[0]) - float(state(report).split()[0]))
+    assert is_about(zeros(report), taken_off) if taken_off else is_next_to_nothing(zeros(report))
+
+
+def leaves_out_nothing_if_the_kernel_cannot_say():
+    with simulations("hot:8 empty:64") as processes:
+        old_kernel = ["--inject=flock:error=EACCES:when=1", "--inject=ioctl:error=ENOTTY"]
+        report = report_of(start(processes, SKIPPING, [*STRACE, *old_kernel]), exit_code=3)
+    assert is_about(state(report), 72) and zeros(report) == "0 B"
+
+
+def leaves_out_zeros_when_the_self_test_fails():
+    with simulations("hot:64 empty:960") as processes:
+        tool = start(processes, SKIPPING, [*STRACE, "--inject=flock:error=EACCES:when=1"])
+        report = report_of(tool, exit_code=3)
+    assert is_about(state(report), 64) and is_about(zeros(report), 960)
+    assert re.search(r"^full +20 min .* 2\.5 h\n\nNote: ", report, re.M)
+
+
+if tuple(map(int, re.findall(r"\d+", os.uname().release)[:2])) < (6, 7):
+    pathlib.Path(os.environ["SKIP_FILE"]).write_text("finding zeros needs Linux 6.7")
+    sys.exit(0)
+subprocess.run(["cc", "-O2", "-o", "matrices", SUPPORT / "matrices.c"], check=True)
+if can_trace():
+    leaves_out_nothing_if_the_kernel_cannot_say()
+    leaves_out_zeros_when_the_self_test_fails()
+find_markers()
+leaves_out_an_empty_matrix_only_if_asked()
+counts_a_page_once_it_holds_data()
+frees_a_page_that_goes_back_to_zeros()
+keeps_data_that_a_child_shares()
+keeps_a_segment_that_was_never_written()
+keeps_each_page_of_data_between_zeros()
+keeps_written_zeros_and_notes_just_what_it_took_off()
