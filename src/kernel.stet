@@ -20,6 +20,8 @@ pub foreign type Probe
 // The pages from `first` up to `end`, which isn't one of them.
 pub data Run { first: Size, end: Size }
 
+pub spec fn Run.has(self, page: Int) -> Bool { @first <= page < @end }
+
 pub port Kernel {
   page_size() readonly -> Int
     guarded claim 4096 <= result <= 1 << 20

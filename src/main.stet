@@ -9,6 +9,7 @@ import ./report
 import ./self_test
 import ./units
 import ./watch { Schedule }
+import ./zeros
 
 // Measures which memory pages a simulation rewrites, to plan its checkpoints.
 type Action =
@@ -79,6 +80,8 @@ const no_estimate = "So no estimate of change is made."
 fn run_watch(pids: Pids, options: Options) -> u8 {
   claim if succeeds and result == 0 { self_test.find_fault returned none }
   claim before Kernel.open(_, opened) { pids.has(opened) }
+
+  claim if not options.skip_zeros { zeros.leave_out never called }
 
   // What's printed is the report on what was measured.
   claim if succeeds and result == 0 {

@@ -198,9 +198,23 @@ fn read_process(edit watched: Job, rank: Size, running: Program) -> Reading {
   claim if succeeds { result.rank == rank and Kernel.lock(rank: rank) returned _ }
   claim if succeeds {
     any scanner.scan_pages(_, scanned, layout) returned scans {
-      scanned == rank and layout == result.layout and identical(scans, result.scans)
+      scanned == rank
+        and layout == result.layout
+        and if (old watched).skips_zeros {
+          zeros.keeps_data(scans, result.scans, rank, layout)
+        } else {
+          identical(scans, result.scans)
+        }
     }
   }
+
+  claim if succeeds and (old watched).skips_zeros {
+    last Kernel.page_size returned page_size and every at, mapping in result.layout {
+      zeros.has_no_zeros(result.scans[at], rank, mapping, page_size)
+    }
+  }
+
+  claim before Kernel.find_zeros(_, _, _) { scanner.scan_pages(rank: rank) returned _ }
 
   job.naming(watched.pids[rank], () => {
     layout = scanner.read_layout(watched.targets, rank)
