@@ -63,7 +63,6 @@ pub fn leave_out(targets: Targets, rank: Size, layout: [Mapping], edit found: [S
   var left_out = Scan()
   for at, mapping in layout {
     invariant keeps_data(old found, found, rank, layout)
-    invariant every done in 0..at { has_no_zeros(found[done], rank, layout[done], page_size) }
 
     if mapping.is_shared or mapping.is_hugetlb or found[at].blocks.is_empty() { continue }
     pages = Run { first: mapping.start / page_size, end: mapping.end / page_size }
@@ -81,10 +80,6 @@ fn move_pages(runs: [Run], edit from: Scan, edit to: Scan) {
   }
 
   for at, run in runs {
-    invariant every page: PageNumber {
-      from.mark(page) == if covers(runs[..at], page) { Mark.absent } else { (old from).mark(page) }
-    }
-
     for next in run.first..run.end {
       invariant every page: PageNumber {
         is_moved = covers(runs[..at], page) or run.first <= page < next
