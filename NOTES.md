@@ -34,7 +34,7 @@
 - Each process is read and cleared before the next is read. The warning about scans goes by the process that's worst off, and the note on a device names the first that uses one.
 - An ID given twice is a wrong command line. If any ID would be refused alone, the whole watch is refused in the same way, naming it.
 - A page is constantly rewritten if it changed in at least nine samples out of ten, and stable if it changed in none. If it was freed and came back, only its changes since then count. Regions describe the pages that were there at the last sample.
-- Reserved space counts as touched once it's read, even if it's never written. With `--skip-zeros`, or where the kernel answers the read with its huge page of zeros, it counts only once it's written.
+- Reserved space counts as touched once it's read, even if it's never written. It counts only once it's written with `--skip-zeros`, or where the kernel answers the read with its huge page of zeros and shows that as a file's page, as only some kernels do.
 - The pages of a hugetlb or shared mapping count as changed in every sample that begins or ends that way, and there's no option to vouch for them. The report gives their size.
 - The tool rests for at least as long as a whole sample took to read, so samples may be longer than `--every`. Intervals are labeled by the samples' median length.
 - A watch that's cut short, by Ctrl-C, SIGTERM or any process's exit or exec, reports the samples that were whole for all and exits with 0. Its note names the process, if there are several. The end of a main thread counts as an exit, since /proc shows no mappings after that. With no sample, or if access is lost while the program still runs, it exits with 1.

@@ -46,6 +46,13 @@ another table shows each process's private memory, and then all that's shared:
 
 The watch stops when any of the processes ends, and is refused if any of them would be.
 
+If your checkpoints don't write pages that hold only zeros, add `--skip-zeros`. A private page that's
+known to be zeros is then in no size, table, region or plan. It's newly mapped once it holds data, and
+freed if it goes back to zeros. The report ends with the most that this took off the state in any one
+sample, even if the self-test fails:
+
+    Note: Up to 960.0 MiB of zeros is left out.
+
 The kernel needs `CONFIG_MEM_SOFT_DIRTY`, and each watch begins with the self-test. The exit code is
 0 after a report, 1 if a process couldn't be sampled, 2 for a wrong command line, and 3 if the
 markers don't work. If the report can't be written, it's 101, or 141 for a closed pipe.
@@ -86,6 +93,22 @@ three open files, so a hard limit of 1,024 allows about 330.
 - Nothing else, such as CRIU, should clear the markers meanwhile. A second run of this tool is refused,
   unless it has a /proc of its own, as in another container. So is a thread's ID.
 
+### Which zeros it can be sure of
+
+`--skip-zeros` reads no memory either. It asks the kernel which private pages are mapped to the
+kernel's own page of zeros. Those are pages that have been read, but not written, since they were
+allocated or given back, as by `MADV_DONTNEED`. Every other page counts as it does without the option,
+so the state can still be larger than your checkpoints. That includes:
+- **Zeros that were written,** as by `memset`, Fortran's `A = 0`, or a `calloc` that reuses memory.
+- Pages that the kernel gave memory of their own, as for `mlock` or `MAP_POPULATE`, or because another
+  part of their transparent huge page was written.
+- Pages in swap, and all shared and hugetlb memory.
+- **All pages before Linux 6.7,** or if the kernel won't answer. The note then says 0 B.
+
+Plans are for the largest state that was seen, so they don't allow for zeros that get data after the
+watch. With 16 GiB of zeros, the option added 0.06 s of CPU to each sample. Where every other page was
+zeros, it added 0.15 s and 140 MB. That time is part of the scan.
+
 ## What's proved, and what's tested
 
 The rules' numbers are those of NOTES.md, and src/change.stet defines change for the proofs. They
@@ -99,6 +122,11 @@ Proved:
   inaccessible mapping that smaps lists as empty. A page's marker decides whether it's written or
   clean, unless its mapping is hugetlb or shared. Then it's untracked. Reading the mappings and their
   kinds is only tested.
+- **Zeros (17, 18).** With `--skip-zeros`, a sample loses a page that a scan found only if it's private,
+  isn't hugetlb, and the kernel said after that scan that it's the page of zeros. The kernel is asked
+  about every such private page, and one that it calls zeros each time is left out. Without the option,
+  nothing is taken out of any scan. Below, a scan is what's left of it. The note's size and wording,
+  and the state's size when the self-test fails, are only tested.
 - **The same page (14).** Two pages count as one exactly if they're shared and at the same place in the
   same file, or are of the same kind, with no file, at one address of one process. A sample has a page
   exactly if the scan of some mapping found it. Working out a mapping's file and offset from /proc,
@@ -133,18 +161,20 @@ Proved:
 Only tested:
 - **No memory is read and no signal is sent (3, 7).** Traces of the system calls check that for a
   watch that finishes, is interrupted, is refused, or sees an exit or an exec, and for one whose
-  self-test fails.
+  self-test fails or that skips zeros.
 - **Extrapolation (11, 12).** Generated simulations check that a cycle's save is within the table's
   largest "At most", and that a steady sweep keeps spreading whatever scratch comes and goes.
 - **The text** of the table and the regions is compared with a plain model's, on generated simulations
-  and jobs. So is **the table of processes**.
+  and jobs. So are **the table of processes** and **the note on zeros**.
 - **Reading one process doesn't delay another's clear,** by a trace. The warning about scans and the
   tool's rest are tried on a fake kernel.
 - **Hugetlb and device memory, segments in other containers, and an exec of a setuid program,** are
   tried on a fake kernel.
+- **A kernel that can't find zeros** is tried on a fake one, and by making the real request fail.
 - **Running as an ordinary user hasn't been tried.** A trace checks only that the tool makes its own
   files in /proc the user's before the self-test opens them.
 
-test/watch.py runs the built tool on a real process, and test/job.py on up to 256. On a kernel with no
-soft-dirty markers, they preload a stand-in that makes them from userfaultfd's write protection. **So
-far they have only been run that way.** On a kernel that has the markers, the same scripts use them.
+test/watch.py runs the built tool on a real process, test/job.py on up to 256, and test/zeros.py on
+ones with empty matrices. On a kernel with no soft-dirty markers, they preload a stand-in that makes
+them from userfaultfd's write protection. **So far they have only been run that way.** On a kernel
+that has the markers, the same scripts use them. The answers about zeros are always the real kernel's.
