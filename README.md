@@ -115,22 +115,26 @@ The rules' numbers are those of NOTES.md, and src/change.stet defines change for
 cover the runs that don't panic, and they trust the kernel and src/kernel.c, which is in C because
 Stet can't open pagemap.
 
+Two gaps apply throughout. The proofs go by what the kernel answered, and the simulation keeps running
+between one answer and the next. And it's only tested that the options that you give are the ones used.
+
 Proved:
-- **Scans (5, 8).** A scan finds each page that a process's page table has in RAM or in swap, apart
-  from guard pages and a file's unmodified pages in a private mapping, and it finds no other. That's
-  provided that the kernel's answers about the page agree during the scan. It passes over a shared or
-  inaccessible mapping that smaps lists as empty. A page's marker decides whether it's written or
-  clean, unless its mapping is hugetlb or shared. Then it's untracked. Reading the mappings and their
-  kinds is only tested.
-- **Zeros (17, 18).** With `--skip-zeros`, a sample loses a page that a scan found only if it's private,
-  isn't hugetlb, and the kernel said after that scan that it's the page of zeros. The kernel is asked
-  about every such private page, and one that it calls zeros each time is left out. Without the option,
-  nothing is taken out of any scan. Below, a scan is what's left of it. The note's size and wording,
-  and the state's size when the self-test fails, are only tested.
-- **The same page (14).** Two pages count as one exactly if they're shared and at the same place in the
-  same file, or are of the same kind, with no file, at one address of one process. A sample has a page
-  exactly if the scan of some mapping found it. Working out a mapping's file and offset from /proc,
-  and telling a device from a file, are only tested.
+- **Scans (5, 8).** A scan, which is one pass over a process's page table, finds exactly the pages that
+  are in RAM or in swap. It leaves out guard pages, a file's unmodified pages in a private mapping, and
+  any shared or inaccessible mapping that /proc lists as empty. That holds for each page about which
+  the kernel's answers agree during the scan. Shared and hugetlb pages are *untracked*, and any other is
+  *written* or *clean*, as its marker says. Reading the mappings and their kinds is only tested.
+- **Zeros (17, 18).** `--skip-zeros` takes a page out of a scan only if it's private, isn't hugetlb, and
+  the kernel said after that scan that it's the page of zeros. The kernel is asked about every such
+  private page, and one that it calls zeros each time is taken out. Without the option, none is. It
+  isn't proved that every page that's left holds data: zeros that are freed while a sample is taken can
+  count as data, which is a bug (see REVIEWS.md). The note's size and wording are only tested, and so
+  is leaving out zeros when the self-test fails. The rules below are about the pages that are left.
+- **The same page (14).** Shared pages of a file or a segment count as one exactly if they're at the
+  same place in the same one. Any other page is known by its process and its address, and a private
+  page is never taken for a shared one. A sample has a page exactly if the scan of some mapping found
+  it. Working out a mapping's file and offset from /proc, and telling a device from a file, are only
+  tested.
 - **Whole samples (15).** Each sample is made of one reading of each process, and nothing else.
 - **Refusals (16).** No markers are cleared until every process has been read and locked, and none is
   a thread. A process that ends, or is denied, just after that can still fail the watch after others
@@ -140,9 +144,10 @@ Proved:
   "Changed" is the mean over every stretch of that length, rounded up to a page, and "At most" is the
   largest. The other two columns, and turning a row into text, are only tested.
 - **Regions (5).** A page is stable exactly if it was there and tracked all along, and clean in every
-  sample. Each of the three totals is the size of all the pages of its kind, and a listed region has
-  only such pages. Counting the regions, picking the largest, naming them, choosing the process for
-  a shared page and turning them into text are only tested.
+  sample. So a page whose writes the markers missed can be called stable. Each of the three totals is
+  the size of all the pages of its kind, and a listed region has only such pages. Counting the regions,
+  picking the largest, naming them, choosing the process for a shared page and turning them into text
+  are only tested.
 - **Plans (13).** They're for the largest state that any scan found, the first included. No other
   round interval has a smaller predicted loss than a plan's. The incremental plan's save is never less
   than "Changed" in a row that's no longer than its interval, or is labeled with it. The predictions
