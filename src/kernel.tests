@@ -21,7 +21,7 @@ pub table Fate                 | keeps_memory: Bool | addresses: Str {
   denies_access                | true               | "1 1 0"
 }
 
-const page_bytes = 1 << 20
+const mebibyte = 1 << 20
 const probe_page = 1 << 20
 const heap_page = 16
 const own_pid = 0
@@ -47,6 +47,7 @@ pub data FakeProcess {
 
 // Has the processes that a test adds, and a lone simulation, whose ID is 42.
 pub shared type FakeKernel {
+  pub page_bytes: Int = mebibyte,  // Addresses and sizes in a picture shrink with it.
   pub markers: Markers = :working,
   pub processes: Map<Int, FakeProcess> = Map(),
   pub fate: Fate = :exits,
@@ -74,7 +75,7 @@ fn entry_after(before: u64, letter: u8) -> u64 {
   }
 }
 
-fn smaps_of(picture: Str) -> Text {
+fn smaps_of(picture: Str, page_bytes: Int) -> Text {
   var text = "", page = heap_page
   for run in picture.bytes.chunks_by(letter => letter == '?') {
     range = "{(page * page_bytes).hex(1)}-{((page + run.size) * page_bytes).hex(1)}"
@@ -87,7 +88,7 @@ fn smaps_of(picture: Str) -> Text {
 }
 
 pub FakeKernel is Kernel {
-  fn page_size(self) -> Int { page_bytes }
+  fn page_size(self) -> Int { @page_bytes }
 
   fn empty(edit self) -> Targets {
     @opened = []
@@ -99,7 +100,7 @@ pub FakeKernel is Kernel {
     if pid == 42 {
       steps = List.filled_by(@steps.size, at => Snapshot {
         picture: @steps[at],
-        smaps: @layouts.get(at) else (smaps_of(@steps[at]) + @extra_smaps),
+        smaps: @layouts.get(at) else (smaps_of(@steps[at], @page_bytes) + @extra_smaps),
       })
 
       @processes[pid] = FakeProcess { steps, scan_ms: @scan_ms }
@@ -117,7 +118,7 @@ pub FakeKernel is Kernel {
     if process.is_past_steps {
       return match @fate {
         :exits | :ends_main_thread => []
-        :starts_program | :starts_program_beside_helper => smaps_of("..").into_bytes()
+        :starts_program | :starts_program_beside_helper => smaps_of("..", @page_bytes).into_bytes()
         :starts_setuid_program | :denies_access => fail Problem.denied
       }
     }
@@ -205,7 +206,7 @@ pub FakeKernel is Kernel {
     Probe { number: 1 }
   }
 
-  fn address(self, _probe: Probe) -> Size { probe_page * page_bytes }
+  fn address(self, _probe: Probe) -> Size { probe_page * @page_bytes }
 
   fn write(edit self, edit _probe: Probe, page: Size) {
     @probe[page] = @markers is not :never_set
@@ -221,9 +222,9 @@ pub fn snapshot_of(arrays: [Array]) -> Snapshot {
   var picture = "", smaps = ""
   for array in arrays {
     picture = picture.pad_end(array.at - heap_page) + array.picture
-    (start, end) = (array.at * page_bytes, (array.at + array.picture.size) * page_bytes)
+    (start, end) = (array.at * mebibyte, (array.at + array.picture.size) * mebibyte)
     (source, flags) = if array.inode is some(inode) {
-      ("rw-s {(array.offset * page_bytes).hex(1)} 00:01 {inode}", "rd wr sh")
+      ("rw-s {(array.offset * mebibyte).hex(1)} 00:01 {inode}", "rd wr sh")
     } else {
       ("rw-p 0 00:00 0", "rd wr")
     }

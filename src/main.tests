@@ -1175,3 +1175,51 @@ test "a process that ends before its zeros are found doesn't have them counted a
   expect run("watch {a} {zero_options}") == 1 and not Stdout.out.contains("MiB")
   expect Log.lines.any(line => line.contains("process 4101 isn't running"))
 }
+
+// These are about new data. By each sample, this many frames have been replaced by new ones at the
+// next addresses. A frame is one page.
+fn frames(count: Int, replaced: fn(Int) -> Int) -> List<Text> {
+  List.filled_by(33, sample => " ".repeat(replaced(sample)) + ".".repeat(count))
+}
+
+fn one_mapping(picture: Str) -> Snapshot { snapshot_of([Array { at: 16, picture }]) }
+
+fn mapping_for_each_page(picture: Str) -> Snapshot {
+  pages = List.filled_by(picture.size, at => Array { at: 16 + at, picture: picture[at..=at] })
+  snapshot_of(pages.filter(page => page.picture != " "))
+}
+
+test "frames that replace the oldest are planned at their whole rate" {
+  pictures = frames(1024, sample => sample / 2)
+  steps = each(pictures.map(one_mapping), pictures.map(mapping_for_each_page))
+  Kernel.processes[a] = FakeProcess { steps }
+  text = job_report([a])
+  expect rows_of(text, "Between saves")[5] == ["32 s", "16.0 MiB", "1.6%", "16.0 MiB"]
+  expect rows_of(text, "Style")[0] == ["full", "1.5 h", "1.0 GiB", "1.0 GiB", "9.5 h"]
+  expect text.contains("Recommended: save everything every 1.5 h.") and not text.contains("Note")
+}
+
+test "small frames are planned alike, whether they're new or rewritten in place" {
+  sim.set_max_delay(0s)  // Each sample is then exactly a second.
+  Kernel.page_bytes = 256 << 10
+  steps = each(List.filled_by(33, sample => sweep(4096, 1, sample)), frames(4096, sample => sample))
+  text = report_on(steps, "--disk-speed 8MB --failure-every 1d")
+  expect each_save(text) == 225.0
+  expect text.contains("save only the changes every 15 min") and text.contains("wins back 1.5 h")
+}
+
+test "scratch that's freed doesn't hide a state's growth" {
+  scratch = each(0, 32)
+  Kernel.processes[a] = FakeProcess {
+    steps: List.filled_by(33, sample => {
+      held = Array {
+        at: 2048,
+        picture: ".".repeat(if sample < 4 { scratch } else { 0 }).pad_end(32),
+      }
+
+      snapshot_of([tables(1024 + sample / 2), held])
+    }),
+  }
+
+  expect job_report([a]).contains("Recommended: save everything every 1.5 h.")
+}
