@@ -81,6 +81,65 @@ test "with fixed pages, change goes on as it grew from half the watch to all" (w
   expect (curve.pages_over(1s * (2 * all - half)) - (2.0 * in_all - in_half)).abs() < 1e-9
 }
 
+type Few = Int where 0 <= it <= 3
+type Period = Int where 1 <= it <= 4
+type Rounds = Int where 2 <= it <= 5
+
+// A simulation that adds `size` pages once in each period, and sweeps through its tables too. It's
+// watched for twice `rounds` periods.
+data Stream {
+  size: Few,
+  period: Period,
+  phase: Few,
+  rounds: Rounds,
+  rewrites: u8,  // A new page is written again in this many samples.
+  frees_oldest: Bool,
+  swept: Few,  // in each sample
+}
+
+fn Stream.samples(self) -> Int { 2 * @rounds * @period }
+fn Stream.rate(self) -> F64 { F64(@size) / F64(@period) + F64(@swept) }
+
+fn Stream.added_by(self, sample: Int) -> Int {
+  (max(sample, 0) + @phase % @period) / @period * @size
+}
+
+fn Stream.picture(self, sample: Int) -> Text {
+  tables = (".".repeat(max(sample - 1, 0) * @swept) + "w".repeat(@swept)).pad_end(400, '.')
+  added = @added_by(sample)
+  settled = @added_by(sample - @rewrites - 1)
+  oldest = " ".repeat(if @frees_oldest { added } else { 0 }).pad_end(40, '.')
+  tables + oldest + (".".repeat(settled) + "w".repeat(added - settled)).pad_end(40)
+}
+
+// How many pages the plan adds for each sample beyond the watch. The scratch is repeated.
+fn planned_rate(stream: Stream, scratch: [[Scratch; 3]]) -> F64 {
+  pictures = List.filled_by(stream.samples() + 1, sample => {
+    others = scratch[sample % scratch.size].map(page => page.letter.repeat(8))
+    stream.picture(sample) + others.join("")
+  })
+
+  curve = curve_of(pictures, 1s)
+  curve.pages_over(curve.span() + 1s) - curve.pages_over(curve.span())
+}
+
+table Scratch | letter: Str {
+  freed       | " "
+  left        | "."
+  written     | "w"
+}
+
+type Steps = List<[Scratch; 3]> where 1 <= it.size <= 41
+
+test "steady new data goes on at its whole rate, whatever is freed" (stream: Stream, steps: Steps) {
+  expect planned_rate(stream, steps) > stream.rate() - 1e-9
+}
+
+test "it goes on at just that rate beside scratch that repeats" (stream: Stream, steps: Steps) {
+  cycle = steps.first_items(stream.samples() / 4)
+  expect (planned_rate(stream, cycle) - stream.rate()).abs() < 1e-9
+}
+
 test "no state means no change" { expect curve_of(["", ""], 1s).pages_over(1h) == 0.0 }
 
 test "one stalled sample doesn't stretch the others" {
