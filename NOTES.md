@@ -22,6 +22,7 @@
 16. A watch that's refused at the start has cleared none of my processes' markers.
 17. A page that holds any data is never left out as zeros.
 18. Without `--skip-zeros`, no page is left out as zeros, and no report mentions them.
+19. Steady new data that outlasts the watch is planned at its whole rate, whatever is freed meanwhile, up to the largest state seen.
 
 ## Other rules
 - With `--skip-zeros`, a private page that's known to hold only zeros at a sample or the baseline isn't there. It's newly mapped once it holds data, and freed if it goes back to zeros. Shared and hugetlb pages are never left out.
@@ -40,6 +41,7 @@
 - A watch that's cut short, by Ctrl-C, SIGTERM or any process's exit or exec, reports the samples that were whole for all and exits with 0. Its note names the process, if there are several. The end of a main thread counts as an exit, since /proc shows no mappings after that. With no sample, or if access is lost while the program still runs, it exits with 1.
 - Plans are for the largest state that was seen, and use round intervals from 1 s to 7 days.
 - Inside the watch, a save is the largest mean share that changed in its interval or a shorter one, taken of the largest state, but no more than changed in any stretch.
-- Beyond the length of the watch, a save is the most that changed in any stretch of it, and each further half watch adds what a stretch of half the watch missed, on average. A stretch misses the pages that it held unchanged, if they changed before or after it. It also misses the state's later growth, up to the amount that it missed from before. The report says so if the recommended style depends on what's added.
+- Beyond the length of the watch, a save is the most that changed in any stretch of it, and each further half watch adds what a stretch of half the watch missed, on average. A stretch misses the pages that it held unchanged, if they changed before or after it. The report says so if the recommended style depends on what's added.
+- In what's added, newly mapped pages count at no less than the rate at which they came in the slower half of the watch. Of the first half's, only those that lasted for over half of the watch count toward that rate.
 - No plan is recommended if it would lose over 99% of the time.
 - A disk speed is in bytes. One that ends in a lower-case b, such as 10Gb, is refused.

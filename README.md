@@ -67,8 +67,11 @@ three open files, so a hard limit of 1,024 allows about 330.
 - No watch can settle what happens beyond it. A longer interval starts from the most that was seen to
   change, and adds change that was still spreading (NOTES.md has the rule). So watch four rounds or
   more of your simulation's cycle. With fewer, a burst can look like spreading, and a phase that
-  wasn't seen isn't planned for. Scratch that's used only once is taken to be in every save, and
-  scratch that's larger than the state's own growth can hide up to half of that growth.
+  wasn't seen isn't planned for. Scratch that's used only once is taken to be in every save.
+- New data that lasts for over half of the watch is taken to keep coming, as fast as in the slower
+  half, up to the largest state that was seen. So data that's freed a little later than that is planned
+  as if it stayed, and an early allocation can look steady if scratch comes later. Data that comes in
+  steps can be short by up to one step in each half, so watch for many of them.
 - A write is missed if it falls between a page's read and the clear that follows its process's scan.
   The report warns if any one process's scans take over 5% of the time. Processes are read in turn,
   so a sample isn't of one instant.
@@ -167,8 +170,9 @@ Only tested:
 - **No memory is read and no signal is sent (3, 7).** Traces of the system calls check that for a
   watch that finishes, is interrupted, is refused, or sees an exit or an exec, and for one whose
   self-test fails or that skips zeros.
-- **Extrapolation (11, 12).** Generated simulations check that a cycle's save is within the table's
-  largest "At most", and that a steady sweep keeps spreading whatever scratch comes and goes.
+- **Extrapolation (11, 12, 19).** Generated simulations check that a cycle's save is within the table's
+  largest "At most", and that a steady sweep and steady new data go on at their whole rates, whatever
+  scratch comes and goes.
 - **The text** of the table and the regions is compared with a plain model's, on generated simulations
   and jobs. So are **the table of processes** and **the note on zeros**.
 - **Reading one process doesn't delay another's clear,** by a trace. The warning about scans and the

@@ -2,12 +2,22 @@
 part proofs/curve
 
 import ./change
+import ./history { NewPages }
 import ./scan { Scan }
 import ./units
 
 // Totals over every run of a given number of consecutive samples. The runs overlap. Each counts the
 // pages that were there at its end, as a checkpoint taken then would.
-pub data Windows { count: Int = 0, changed: Int = 0, held: Int = 0, most_changed: Int = 0 }
+pub data Windows {
+  count: Int = 0,
+  changed: Int = 0,
+  held: Int = 0,
+  most_changed: Int = 0,
+
+  // These are of pages that were newly mapped before the run, and lasted through it.
+  new_just_before: Int = 0,  // They came in the sample before it, so none counts twice.
+  new_and_unchanged: Int = 0,
+}
 
 pub fn Windows.mean_changed(self) -> Int { @changed.ceil_div(@count) }
 
@@ -37,6 +47,7 @@ spec fn is_largest(most: Int, counts: [Int]) -> Bool {
 data Totals {
   changed: Int = 0,       // since the baseline, and still there
   first_writes: Int = 0,  // so far, to pages that had been there since the baseline
+  arrivals: Int = 0,      // newly mapped so far, even if they've gone since
   peak: Int = 0,          // the largest state so far
 }
 
@@ -65,8 +76,14 @@ pub spec fn Curve.sums_up(self, scans: [Scan]) -> Bool {
   has_runs and is_largest(@peak_pages(), states)
 }
 
-// Takes what `History.changed_since` and `History.count_first_writes` return for each sample.
-pub fn Curve.add(edit self, changed_since: [Int], first_writes: Int, length: Duration) {
+// Takes what the history counts for each sample.
+pub fn Curve.add(
+  edit self,
+  changed_since: [Int],
+  first_writes: Int,
+  new_pages: NewPages,
+  length: Duration,
+) {
   require changed_since.size == @samples() + 2, length > 0s
 
   claim @peak_pages() == max((old self).peak_pages(), changed_since[0])
@@ -82,19 +99,24 @@ pub fn Curve.add(edit self, changed_since: [Int], first_writes: Int, length: Dur
   @totals.push(Totals {
     changed: changed_since[1],
     first_writes: before.first_writes + first_writes,
+    arrivals: before.arrivals + new_pages.by_arrival[@samples() + 1],
     peak: max(before.peak, changed_since[0]),
   })
 
   @sample_lengths.insert(@sample_lengths.partition_point(other => other <= length), length)
   @by_length.push(Windows {})
   latest = @samples()
+  var unchanged = new_pages.by_last_change.sum()
   for at in 0..latest {
+    unchanged -= new_pages.by_last_change[latest - at]
     changed = changed_since[latest - at]
     edit windows = @by_length[at]
     windows.count += 1
     windows.changed += changed
     windows.held += changed_since[0]
     windows.most_changed = max(windows.most_changed, changed)
+    windows.new_just_before += new_pages.by_arrival[latest - at - 1]
+    windows.new_and_unchanged += unchanged
   }
 }
 
@@ -221,12 +243,21 @@ fn Curve.spread_per_sample(self) -> F64 {
   if all == 1 { return F64(@most_changed()) }
   half = all / 2
   ends = @totals[half..]
-  changed_before = ends.sum(end => end.changed) - @windows(half).changed
+  runs = @windows(half)
+  changed_before = ends.sum(end => end.changed) - runs.changed
   written_after = ends.sum(end => @totals[all].first_writes - end.first_writes)
-  grown_after = ends.sum(end => @totals[all].peak - end.peak)
+  left_out = F64(ends.size * (all - half))
 
-  // A new peak may be only scratch that a sample caught fuller. A state that's really growing also
-  // leaves as many pages behind it.
-  missed = changed_before + written_after + min(grown_after, changed_before)
-  F64(missed) / F64(ends.size) / F64(all - half)
+  // Of steady new data, that has only what came before the run and wasn't written again.
+  new_data = max(F64(runs.new_and_unchanged) / left_out, @new_data_per_sample(half))
+  F64(changed_before + written_after - runs.new_and_unchanged) / left_out + new_data
+}
+
+// New data is steady if it comes in both halves of the watch, so this is the slower half's rate.
+// The first half's has to last through a run of `half` samples, which a cycle's scratch doesn't.
+fn Curve.new_data_per_sample(self, half: Int) -> F64 {
+  all = @samples()
+  early = F64(@windows(half).new_just_before) / F64(all - half)
+  late = F64(@totals[all].arrivals - @totals[all - half].arrivals) / F64(half)
+  min(early, late)
 }

@@ -47,6 +47,27 @@ test "a state that grows steadily goes on changing at that rate" {
   expect curve_of(pictures.map(picture => picture[..]), 1s).pages_over(1m) == 60.0
 }
 
+test "steady growth isn't forgotten when it's freed as the run winds up" {
+  pictures = List.filled_by(33, sample => ".".repeat(100 + sample % 32))
+  expect curve_of(pictures, 1s).pages_over(48s) == 31.0 + 15.0
+}
+
+test "an array that's allocated once, and then always rewritten, isn't taken to keep coming" {
+  arrival = each(1..=8)
+  pictures = List.filled_by(9, sample => if sample < arrival { "...." } else { "....ww" })
+  expect curve_of(pictures, 1s).pages_over(1h) == 2.0
+}
+
+test "frames that last for no more than half of the watch aren't taken to pile up" {
+  pictures = List.filled_by(9, sample => ".".repeat(100) + " ".repeat(sample) + "....")
+  expect curve_of(pictures, 1s).pages_over(1h) == 4.0
+}
+
+test "new data that comes in large steps is planned by the half of the watch that has fewer" {
+  pictures = List.filled_by(33, sample => ".".repeat(100 + sample / 10))
+  expect curve_of(pictures, 1s).pages_over(48s) == 3.0 + 1.0
+}
+
 test "freeing stable pages isn't change" {
   expect curve_of(["....", "w...", "w...", "w...", "w"], 1s).pages_over(1h) == 1.0
 }
@@ -142,20 +163,25 @@ test "it goes on at just that rate beside scratch that repeats" (stream: Stream,
 
 test "no state means no change" { expect curve_of(["", ""], 1s).pages_over(1h) == 0.0 }
 
+// Adds a sample in which the same one of four pages is written.
+fn Curve.add_lasting(edit self, length: Duration) {
+  nothing = List.filled(@samples() + 2, 0)
+  new_pages = NewPages { by_arrival: nothing, by_last_change: nothing }
+  @add([4] + List.filled(@samples() + 1, 1), 0, new_pages, length)
+}
+
 test "one stalled sample doesn't stretch the others" {
   var curve = Curve(4)
-  curve.add([4, 1], 0, 10s)
-  curve.add([4, 1, 1], 0, 5h)
+  curve.add_lasting(10s)
+  curve.add_lasting(5h)
   expect curve.span() == 20s
-  curve.add([4, 1, 1, 1], 0, 10s)
+  curve.add_lasting(10s)
   expect curve.span() == 30s
 }
 
 test "a sample's length is the median, in whatever order they came" {
-  var curve = Curve(1)
-  for length in each([1s, 2s, 9s], [9s, 1s, 2s], [2s, 9s, 1s]) {
-    curve.add(List.filled(curve.samples() + 2, 1), 0, length)
-  }
+  var curve = Curve(4)
+  for length in each([1s, 2s, 9s], [9s, 1s, 2s], [2s, 9s, 1s]) { curve.add_lasting(length) }
 
   expect curve.sample_length() == 2s
 }

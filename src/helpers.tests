@@ -26,7 +26,7 @@ pub fn curve_of(pictures: [Str], sample_length: Duration) -> Curve {
     next = scan_of(picture)
     first_writes = pages.count_first_writes(next)
     pages.add(next)
-    change.add(pages.changed_since(), first_writes, sample_length)
+    change.add(pages.changed_since(), first_writes, pages.count_new_pages(), sample_length)
   }
 
   change

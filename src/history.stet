@@ -7,8 +7,13 @@ part proofs/history
 import ./change
 import ./scan { BlockNumber, Mark, PageNumber, Scan, block_size, page_limit }
 
-// Samples are numbered from 1. A page that hasn't changed since the baseline has 0 in both counts.
-pub data Page { last_change: u32, changes: u32, is_untracked: Bool }
+// Samples are numbered from 1. A page that hasn't changed since the baseline has 0 in each number.
+pub data Page {
+  arrival: u32,  // the sample in which it was newly mapped
+  last_change: u32,
+  changes: u32,
+  is_untracked: Bool,
+}
 
 pub type Block = [Page?; block_size]
 type Blocks = Map<BlockNumber, Block>
@@ -135,10 +140,13 @@ fn empty_block() -> Block { [none; block_size] }
 fn after_sample(before: Page?, mark: Mark, sample: u32) -> Page? {
   if mark is :absent { return none }
   is_untracked = mark is :untracked
-  if sample == 0 { return Page { last_change: 0, changes: 0, is_untracked } }
-  page = before else return Page { last_change: sample, changes: 1, is_untracked }
+  if sample == 0 {
+    return Page { arrival: 0, last_change: 0, changes: 0, is_untracked }
+  }
+
+  page = before else return Page { arrival: sample, last_change: sample, changes: 1, is_untracked }
   if not page.is_changed_by(mark) { return page }
-  Page { last_change: sample, changes: page.changes + 1, is_untracked }
+  Page { ..page, last_change: sample, changes: page.changes + 1, is_untracked }
 }
 
 fn Page.is_changed_by(self, mark: Mark) -> Bool {
@@ -225,6 +233,24 @@ pub fn History.count_first_writes(self, next: Scan) -> Int {
   }
 
   count
+}
+
+// Counts of the pages that were newly mapped since the baseline, and are still there. Item s of
+// each list is for sample s.
+pub data NewPages { by_arrival: List<Int>, by_last_change: List<Int> }
+
+pub fn History.count_new_pages(self) -> NewPages {
+  var by_arrival = List.filled(Int(@samples) + 1, 0), by_last_change = by_arrival
+  for _, block in @blocks {
+    for slot in block {
+      if slot is some(page) and page.arrival > 0 {
+        by_arrival[page.arrival] += 1
+        by_last_change[page.last_change] += 1
+      }
+    }
+  }
+
+  NewPages { by_arrival, by_last_change }
 }
 
 pub fn History.block(self, number: BlockNumber) -> read Block {

@@ -236,7 +236,7 @@ fn Measurement.add(edit self, take sample: Sample, length: Duration) {
   scan = sample.found.scan
   first_writes = @history.count_first_writes(scan)
   @history.add(scan)
-  @curve.add(@history.changed_since(), first_writes, length)
+  @curve.add(@history.changed_since(), first_writes, @history.count_new_pages(), length)
   proof curve.sums_up_one_more(old @curve, @curve, old @history.scans, scan)
   @breakdown.add(sample.found, @history)
   @peak_untracked_pages = max(@peak_untracked_pages, scan.count(mark => mark is :untracked))
