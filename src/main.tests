@@ -1223,3 +1223,37 @@ test "scratch that's freed doesn't hide a state's growth" {
 
   expect job_report([a]).contains("Recommended: save everything every 1.5 h.")
 }
+
+// These are about a job that may not be running.
+const nothing_changed =
+  "Note: Nothing changed at all. Check that this is the simulation, and that it's running."
+
+const only_shared_changed = "Note: Nothing changed outside shared and hugetlb memory. Check that this is the simulation, and that it's running."
+
+fn notes_of(text: Str) -> List<Text> {
+  text.lines().filter(line => line.starts_with("Note: ")).map(line => "{line}")
+}
+
+test "one shared page doesn't hide that a process is suspended" {
+  Kernel.page_bytes = 4096
+  text =
+    report_on(List.filled(33, ".".repeat(512 << 8) + "?"), "--disk-speed 8MB --failure-every 1d")
+  expect rows_of(text, "Between saves").all(row => row[1] == "4.0 KiB")
+  expect text.contains("wins back 4.9 h")
+  expect notes_of(text) == [
+    only_shared_changed,
+    "Note: 4.0 KiB is shared or hugetlb memory, where markers miss writes. It counts as changed.",
+  ]
+}
+
+test "with no shared page, nothing changed at all" {
+  Kernel.processes[a] = steady([tables(512)])
+  expect notes_of(job_report([a])) == [nothing_changed]
+}
+
+test "one write to a private page of any rank shows that the job is running" {
+  Kernel.processes[a] = steady([tables(512), shared_view(1024, 1, inode: 7)])
+  Kernel.processes[b] = steady([tables(1)])
+  Kernel.processes[b].steps[9] = one_mapping("w")
+  expect not job_report([a, b]).contains("Nothing changed")
+}
