@@ -1257,3 +1257,44 @@ test "one write to a private page of any rank shows that the job is running" {
   Kernel.processes[b].steps[9] = one_mapping("w")
   expect not job_report([a, b]).contains("Nothing changed")
 }
+
+table Unseen    | flags: Str {
+  shared_memory | "sh"
+  hugetlb       | "ht"
+  both          | "sh ht"
+}
+
+// A private page in a baseline and two samples. Only a write or a new page is a change.
+table Story | pictures: [Str; 3] | is_change: Bool {
+  idle      | [".", ".", "."]    | false
+  prepared  | ["w", ".", "."]    | false
+  freed     | [".", ".", " "]    | false
+  written   | [".", "w", "."]    | true
+  mapped    | [" ", " ", "."]    | true
+}
+
+// It has that private page, and at times one whose writes can't be seen.
+data Rank { story: Story, unseen: Unseen, is_held: [Bool; 3] }
+
+test "a job is doubted just if none of its private pages changed" (ranks: [Rank; 2]) {
+  for pid, rank in Map.of_pairs([(a, ranks[0]), (b, ranks[1])]) {
+    steps = List.filled_by(3, at => {
+      own = Array { at: 16, picture: rank.story.pictures[at] }
+      other = Array { at: 17, picture: if rank.is_held[at] { "?" } else { " " }, inode: 7 }
+      step = snapshot_of([own, other])
+      Snapshot { ..step, smaps: step.smaps.replace("wr sh", "wr {rank.unseen.flags}") }
+    })
+
+    Kernel.processes[pid] = FakeProcess { steps }
+  }
+
+  doubts =
+    notes_of(job_report([a, b], "--every 1s --for 2s")).filter(note => note.contains("Nothing"))
+  if ranks.any(rank => rank.story.is_change) {
+    expect doubts == []
+  } else if ranks.any(rank => rank.is_held[1..].has(true)) {
+    expect doubts == [only_shared_changed]
+  } else {
+    expect doubts == [nothing_changed]
+  }
+}
