@@ -37,6 +37,7 @@
 - A page is constantly rewritten if it changed in at least nine samples out of ten, and stable if it changed in none. If it was freed and came back, only its changes since then count. Regions describe the pages that were there at the last sample.
 - Reserved space counts as touched once it's read, even if it's never written. It counts only once it's written with `--skip-zeros`, or where the kernel answers the read with its huge page of zeros and shows that as a file's page, as only some kernels do.
 - The pages of a hugetlb or shared mapping count as changed in every sample that begins or ends that way, and there's no option to vouch for them. The report gives their size.
+- If no page counted as changed in the whole job, a note says "Nothing changed at all". If only shared or hugetlb pages did, it says "Nothing changed outside shared and hugetlb memory" instead. Both say to check that the simulation is running.
 - The tool rests for at least as long as a whole sample took to read, so samples may be longer than `--every`. Intervals are labeled by the samples' median length.
 - A watch that's cut short, by Ctrl-C, SIGTERM or any process's exit or exec, reports the samples that were whole for all and exits with 0. Its note names the process, if there are several. The end of a main thread counts as an exit, since /proc shows no mappings after that. With no sample, or if access is lost while the program still runs, it exits with 1.
 - Plans are for the largest state that was seen, and use round intervals from 1 s to 7 days.

@@ -175,6 +175,8 @@ Only tested:
   scratch comes and goes.
 - **The text** of the table and the regions is compared with a plain model's, on generated simulations
   and jobs. So are **the table of processes** and **the note on zeros**.
+- **The note that nothing changed** is checked on generated jobs, with and without shared and hugetlb
+  memory.
 - **Reading one process doesn't delay another's clear,** by a trace. The warning about scans and the
   tool's rest are tried on a fake kernel.
 - **Hugetlb and device memory, segments in other containers, and an exec of a setuid program,** are

@@ -232,8 +232,12 @@ fn cautions(measured: Measurement) -> List<Text> {
       lines.push("{subject(measured, pid)} ended, or started another program, during the watch.")
   }
 
-  if measured.curve.windows(1).changed == 0 {
-    lines.push("Nothing changed at all. Check that this is the simulation, and that it's running.")
+  if not measured.has_tracked_change {
+    is_idle = measured.curve.windows(1).changed == 0
+    extent = if is_idle { "at all" } else { "outside shared and hugetlb memory" }
+    lines.push(
+      "Nothing changed {extent}. Check that this is the simulation, and that it's running."
+    )
   }
 
   if measured.peak_untracked_pages > 0 {

@@ -24,7 +24,8 @@ pub type Measurement {
   pub readonly page_size: Int,
   pub readonly latest: JobScan,
   pub readonly peak_untracked_pages: Int,
-  pub readonly peak_zero_pages: Int?,  // It's none if the job doesn't skip zeros.
+  pub readonly has_tracked_change: Bool = false,  // It's outside shared and hugetlb memory.
+  pub readonly peak_zero_pages: Int?,             // It's none if the job doesn't skip zeros.
   pub readonly elapsed: Duration = 0s,
   blind_times: List<Duration>,  // by rank
   pub readonly ending: Ending = :finished,
@@ -236,10 +237,15 @@ fn Measurement.add(edit self, take sample: Sample, length: Duration) {
   scan = sample.found.scan
   first_writes = @history.count_first_writes(scan)
   @history.add(scan)
-  @curve.add(@history.changed_since(), first_writes, @history.count_new_pages(), length)
+  changed_since = @history.changed_since()
+  @curve.add(changed_since, first_writes, @history.count_new_pages(), length)
   proof curve.sums_up_one_more(old @curve, @curve, old @history.scans, scan)
   @breakdown.add(sample.found, @history)
-  @peak_untracked_pages = max(@peak_untracked_pages, scan.count(mark => mark is :untracked))
+
+  // Every untracked page counts as changed.
+  untracked = scan.count(mark => mark is :untracked)
+  if changed_since[@history.samples] > untracked { @has_tracked_change = true }
+  @peak_untracked_pages = max(@peak_untracked_pages, untracked)
   @peak_zero_pages = @peak_zero_pages.map(peak => max(peak, sample.zero_pages))
   @elapsed += length
   for rank, blind_time in sample.blind_times { @blind_times[rank] += blind_time }
