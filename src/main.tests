@@ -1298,3 +1298,34 @@ test "a job is doubted just if none of its private pages changed" (ranks: [Rank;
     expect doubts == [nothing_changed]
   }
 }
+
+// These are about bursts that are taken to spread.
+const burst_note = "Note: A burst may only seem to spread, if it came once or was partly missed. Raise --every and --for."
+
+// A list of 128 MiB is rewritten every 7 s. The first two times, the markers miss `missed` MiB of
+// it.
+fn with_burst(missed: Int) -> List<Text> {
+  List.filled_by(33, sample => {
+    seen = if sample % 7 != 0 { 0 } else if sample <= 14 { 128 - missed } else { 128 }
+    ".".repeat(1024) + "w".repeat(48) + "w".repeat(seen).pad_start(128, '.')
+  })
+}
+
+test "a burst that was partly missed keeps its plan, and gets a note" {
+  text = report_on(with_burst(missed: 32))
+  expect rows_of(text, "Between saves").all(row => row[3] == "176.0 MiB")
+  expect text.contains("Recommended: save everything every 3 h.") and text.contains("That matters")
+  expect text.ends_with("\n\n{burst_note}\n")
+}
+
+test "a burst that's seen whole each time gets no note" {
+  text = report_on(with_burst(missed: 0))
+  expect text.contains("save only the changes every 1.5 h") and each_save(text) == 176.0
+  expect notes_of(text) == []
+}
+
+test "the note on a burst comes after that on scans, and before that on zeros" {
+  Kernel.scan_ms = 100
+  text = report_on(with_burst(missed: 32), "--skip-zeros --disk-speed 2MB --failure-every 1d")
+  expect text.ends_with("meanwhile. Raise --every.\n{burst_note}{zeros_note(0)}")
+}
