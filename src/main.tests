@@ -1329,3 +1329,15 @@ test "the note on a burst comes after that on scans, and before that on zeros" {
   text = report_on(with_burst(missed: 32), "--skip-zeros --disk-speed 2MB --failure-every 1d")
   expect text.ends_with("meanwhile. Raise --every.\n{burst_note}{zeros_note(0)}")
 }
+
+// Beside a hot array of 1 GiB, sizes that differ by a few pages are printed alike.
+test "the note on a burst follows from the table and the doubt, as they're printed" (steps: Run) {
+  sim.set_max_delay(0s)  // Each sample is then exactly a second.
+  fixed = each(".".repeat(64), ".".repeat(3072) + "w".repeat(1024))
+  options = each("", "--disk-speed 2MB --failure-every 1d", "--disk-speed 1GB --failure-every 2m")
+  text = report_on(steps.map(step => fixed + picture_of(step)), options)
+  rows = rows_of(text, "Between saves")
+  longest = rows[rows.size - 1]
+  is_level = rows.any(row => amount(row[0]) <= amount(longest[0]) / 2.0 and row[3] == longest[3])
+  expect text.contains(burst_note) == (text.contains("That matters") and is_level)
+}
