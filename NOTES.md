@@ -14,7 +14,7 @@
 8. A page is newly mapped if a checkpoint would have to hold it now, and didn't at the last sample. So reserved space counts once it's touched, and a private page of a file once it's modified. A page that `--skip-zeros` left out counts once it holds data.
 9. A freed page counts only in the intervals that end while it's there.
 10. If the self-test fails, I still get the state's size and a plan for full checkpoints, with a failing exit code.
-11. If my simulation repeats one cycle, and the watch covers four rounds or more, "Each save" is no more than the table's largest "At most", wherever the watch stops.
+11. If my simulation repeats one cycle, and the watch covers four rounds or more, "Each save" is no more than the table's largest "At most", wherever the watch stops. That's for watches of two samples or more, in which no write was missed.
 12. Writes that spread steadily through memory that stays mapped are taken to keep spreading, whether or not scratch is there at the last sample.
 13. The incremental plan's "Each save" is never less than "Changed" in any row that's no longer than its interval. That goes by the table as it's printed.
 14. A shared page counts once however many of my processes hold it, and two different pages never count as one. That doesn't reach files that show the same device and inode.
@@ -44,5 +44,6 @@
 - Inside the watch, a save is the largest mean share that changed in its interval or a shorter one, taken of the largest state, but no more than changed in any stretch.
 - Beyond the length of the watch, a save is the most that changed in any stretch of it, and each further half watch adds what a stretch of half the watch missed, on average. A stretch misses the pages that it held unchanged, if they changed before or after it. The report says so if the recommended style depends on what's added.
 - In what's added, newly mapped pages count at no less than the rate at which they came in the slower half of the watch. Of the first half's, only those that lasted for over half of the watch count toward that rate.
+- If the report says "That matters", and a row of half the samples or fewer prints the same "At most" as the last row, a note says that a burst may only seem to spread. It comes after any note on scans, and before any on zeros.
 - No plan is recommended if it would lose over 99% of the time.
 - A disk speed is in bytes. One that ends in a lower-case b, such as 10Gb, is refused.

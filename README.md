@@ -68,6 +68,11 @@ three open files, so a hard limit of 1,024 allows about 330.
   change, and adds change that was still spreading (NOTES.md has the rule). So watch four rounds or
   more of your simulation's cycle. With fewer, a burst can look like spreading, and a phase that
   wasn't seen isn't planned for. Scratch that's used only once is taken to be in every save.
+- A cycle that's watched for four rounds is kept from looking like spreading only if the watch has two
+  samples or more, and no write was missed. One sample can't tell a cycle from a sweep, so its change is
+  taken to keep spreading. And if part of a burst is missed, that part looks new when it's next seen.
+  The plan stays as it is, but if the style rests on it, and half of the watch shows as much change "At
+  most" as all of it, a note says to raise `--every` and `--for`.
 - New data that lasts for over half of the watch is taken to keep coming, as fast as in the slower
   half, up to the largest state that was seen. So data that's freed a little later than that is planned
   as if it stayed, and an early allocation can look steady if scratch comes later. Data that comes in
@@ -176,7 +181,7 @@ Only tested:
 - **The text** of the table and the regions is compared with a plain model's, on generated simulations
   and jobs. So are **the table of processes** and **the note on zeros**.
 - **The note that nothing changed** is checked on generated jobs, with and without shared and hugetlb
-  memory.
+  memory, and **the note on a burst** against the printed table of generated simulations.
 - **Reading one process doesn't delay another's clear,** by a trace. The warning about scans and the
   tool's rest are tried on a fake kernel.
 - **Hugetlb and device memory, segments in other containers, and an exec of a setuid program,** are

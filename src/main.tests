@@ -1341,3 +1341,10 @@ test "the note on a burst follows from the table and the doubt, as they're print
   is_level = rows.any(row => amount(row[0]) <= amount(longest[0]) / 2.0 and row[3] == longest[3])
   expect text.contains(burst_note) == (text.contains("That matters") and is_level)
 }
+
+test "rows that differ by less than is printed count as the same for that note" {
+  steps = List.filled_by(33, sample => sweep(4096, 1, sample) + "w".repeat(1024))
+  text = report_on(steps, "--disk-speed 8MB --failure-every 1d")
+  expect rows_of(text, "Between saves").all(row => row[3] == "1.0 GiB")
+  expect text.ends_with("{burst_note}\n")
+}

@@ -28,7 +28,7 @@ pub fn whole(measured: Measurement, listed: Size, machine: Machine?) -> Text {
   if measured.pids.size > 1 { text += "\n\n{process_table(measured)}" }
   text += "\n\n{region_list(measured, listed)}"
   if machine is some(given) { text += "\n\n{comparison(measured, given)}" }
-  notes = cautions(measured).map(line => "Note: {line}").join("\n")
+  notes = cautions(measured, machine).map(line => "Note: {line}").join("\n")
   if notes != "" { text += "\n\n{notes}" }
   text
 }
@@ -133,21 +133,29 @@ fn comparison(measured: Measurement, machine: Machine) -> Text {
   incremental = advice.best_incremental(machine, measured.curve, measured.page_size)
   var text = "{plan_table([full, incremental])}\n\n{recommendation(full, incremental)}"
 
-  // In a short watch, one burst of writes can look like steady growth, and decide the style.
-  hopeful = advice.best_incremental(machine, measured.curve, measured.page_size, :levels_off)
-  is_in_doubt = advice.choose(full, hopeful).style != advice.choose(full, incremental).style
+  doubt = saving_in_doubt(measured, machine)
   if incremental.interval > measured.curve.span() {
     text += extrapolation_warning(units.length(incremental.interval))
-  } else if is_in_doubt {
+  } else if doubt is not none {
     text += extrapolation_warning("more than {units.length(measured.curve.span())}")
   }
 
-  if is_in_doubt {
-    saving = units.length(full.lost_per_week - hopeful.lost_per_week)
+  if doubt is some(time) {
+    saving = units.length(time)
     text += "\nThat matters: if the change levels off, saving only it would win back {saving} a week."
   }
 
   text
+}
+
+// In a short watch, one burst of writes can look like steady growth, and decide the style. If it
+// may have, this is what saving only the changes would win back were the change to level off.
+fn saving_in_doubt(measured: Measurement, machine: Machine) -> Duration? {
+  full = advice.best_full(machine, measured.peak_bytes())
+  incremental = advice.best_incremental(machine, measured.curve, measured.page_size)
+  hopeful = advice.best_incremental(machine, measured.curve, measured.page_size, :levels_off)
+  if advice.choose(full, hopeful).style == advice.choose(full, incremental).style { return none }
+  full.lost_per_week - hopeful.lost_per_week
 }
 
 fn extrapolation_warning(interval: Str) -> Text {
@@ -223,7 +231,7 @@ fn plan_table(plans: [Plan]) -> Text {
 }
 
 // Says why the numbers may be off.
-fn cautions(measured: Measurement) -> List<Text> {
+fn cautions(measured: Measurement, machine: Machine?) -> List<Text> {
   var lines = List<Text>()
   match measured.ending {
     :finished => {}
@@ -259,11 +267,28 @@ fn cautions(measured: Measurement) -> List<Text> {
     lines.push("Scans took {share} of the time, and can miss writes meanwhile. Raise --every.")
   }
 
+  is_in_doubt = machine is some(given) and saving_in_doubt(measured, given) is not none
+  if is_in_doubt and peaks_within_half(measured) {
+    lines.push(
+      "A burst may only seem to spread, if it came once or was partly missed. Raise --every and --for."
+    )
+  }
+
   if measured.peak_zero_pages is some(pages) {
     lines.push(zeros_left_out(pages * measured.page_size))
   }
 
   lines
+}
+
+// Some row of half the samples or fewer prints the same "At most" as the last row.
+fn peaks_within_half(measured: Measurement) -> Bool {
+  rows = measured.curve.rows()
+  last = rows[rows.size - 1]
+  most = units.size(last.most_changed * measured.page_size)
+  rows.any(row => {
+    row.samples * 2 <= last.samples and units.size(row.most_changed * measured.page_size) == most
+  })
 }
 
 fn subject(measured: Measurement, pid: Int) -> Text {
