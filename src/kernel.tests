@@ -29,7 +29,11 @@ const own_pid = 0
 // A picture of a process's memory from 16 MiB on, in pages of 1 MiB, and the smaps that goes with
 // it. `w` is written, `.` is left alone, `?` is in a shared mapping, `0` is the kernel's
 // page of zeros, and a space is unmapped.
-pub data Snapshot { picture: Text, smaps: Text }
+pub data Snapshot {
+  picture: Text,
+  smaps: Text,
+  later: List<Snapshot> = [],  // One takes its place after each of the kernel's answers.
+}
 
 // It takes a step each time that its markers are cleared, until there are none left.
 pub data FakeProcess {
@@ -42,7 +46,19 @@ pub data FakeProcess {
   is_locked: Bool = false,
   is_past_steps: Bool = false,
   heap: List<u64> = [],
-  picture: Text = "",  // as of the latest read of smaps
+}
+
+fn FakeProcess.load_heap(edit self) {
+  picture = @steps[0].picture
+  @heap = List.filled_by(picture.size, at => entry_after(@heap.get(at) else 0, picture[at]))
+}
+
+// The process keeps running while it's read.
+fn FakeProcess.run_on(edit self) {
+  if @steps.first()?.later is some([next, ..]) {
+    @steps[0] = Snapshot { ..next, later: @steps[0].later[1..] }
+    @load_heap()
+  }
 }
 
 // Has the processes that a test adds, and a lone simulation, whose ID is 42.
@@ -123,11 +139,10 @@ pub FakeKernel is Kernel {
       }
     }
 
-    picture = process.steps[0].picture
-    process.picture = picture
-    process.heap =
-      List.filled_by(picture.size, at => entry_after(process.heap.get(at) else 0, picture[at]))
-    copy process.steps[0].smaps.bytes
+    process.load_heap()
+    smaps = copy process.steps[0].smaps.bytes
+    process.run_on()
+    smaps
   }
 
   fn read_stat(self, _targets: Targets, rank: Size) -> List<u8> {
@@ -143,14 +158,15 @@ pub FakeKernel is Kernel {
 
   fn skip_unused(self, _targets: Targets, _rank: Size, first: Size, _end: Size) -> Size { first }
 
-  fn read_pagemap(self, _targets: Targets, rank: Size, first_page: Size, edit entries: [u64])
+  fn read_pagemap(edit self, _targets: Targets, rank: Size, first_page: Size, edit entries: [u64])
       fails Problem {
-    if @processes.get(@opened[rank]) is some(process) {
+    if edit @processes.get(@opened[rank]) is some(process) {
       if process.is_past_steps and not @fate.keeps_memory { fail Problem.missing }
       for at in 0..entries.size {
         entries[at] = process.heap.get(first_page + at - heap_page) else 0
       }
 
+      process.run_on()
       return
     }
 
@@ -170,12 +186,13 @@ pub FakeKernel is Kernel {
     if process.exits_after_scan { process.is_past_steps = true }
     if process.is_past_steps or not @can_find_zeros { return [] }
     var runs = List<Run>(), page = heap_page
-    for letters in process.picture.bytes.chunks_by(letter => letter) {
+    for letters in process.steps[0].picture.bytes.chunks_by(letter => letter) {
       run = Run { first: max(page, pages.first), end: min(page + letters.size, pages.end) }
       if letters[0] == '0' and run.first < run.end { runs.push(run) }
       page += letters.size
     }
 
+    process.run_on()
     runs
   }
 

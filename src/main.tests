@@ -1176,6 +1176,34 @@ test "a process that ends before its zeros are found doesn't have them counted a
   expect Log.lines.any(line => line.contains("process 4101 isn't running"))
 }
 
+// In each sample, the matrix has the first picture for this many of the kernel's answers.
+fn with_changing_matrix(first: Str, answers: Int, then: Str) -> FakeProcess {
+  arrays = ".".repeat(256) + "w".repeat(16)
+  (before, after) = (one_mapping(arrays + first), one_mapping(arrays + then))
+  later = List.filled(answers - 1, before) + [after]
+  FakeProcess { steps: List.filled(33, Snapshot { ..before, later }) }
+}
+
+test "an empty matrix isn't data, at whatever moment it's freed" {
+  Kernel.processes[a] = with_changing_matrix("0".repeat(960), each(1..=5), " ".repeat(960))
+  text = job_report([a], zero_options)
+  expect text.contains("was at most 272.0 MiB")
+  expect rows_of(text, "Between saves").all(row => row[1] == "16.0 MiB" and row[3] == "16.0 MiB")
+  expect text.contains("save only the changes every 15 min") and text.contains("wins back 3.1 h")
+  expect text.ends_with(zeros_note(0)) or text.ends_with(zeros_note(960))
+}
+
+test "that's so with broken markers too" {
+  Kernel.processes[a] = with_changing_matrix("0".repeat(960), each(1..=5), " ".repeat(960))
+  Kernel.markers = :never_set
+  expect run("watch {a} {zero_options}") == 3 and Stdout.out.contains("is now 272.0 MiB")
+}
+
+test "data that's freed during a sample isn't in the note on zeros" {
+  Kernel.processes[a] = with_changing_matrix("w".repeat(960), each(1..=5), " ".repeat(960))
+  expect job_report([a], zero_options).ends_with(zeros_note(0))
+}
+
 // These are about new data. By each sample, this many frames have been replaced by new ones at the
 // next addresses. A frame is one page.
 fn frames(count: Int, replaced: fn(Int) -> Int) -> List<Text> {

@@ -71,6 +71,15 @@ def frees_a_page_that_goes_back_to_zeros():
     assert "Stable: 256.0 MiB in 1 region" in report and "102000000000" not in report
 
 
+def leaves_out_zeros_that_keep_being_freed():
+    """With this many samples, the matrix is freed at all sorts of moments in them."""
+    for kind in ["fleeting", "recycled"]:
+        with simulations(f"tables:256 hot:16 {kind}:240") as processes:
+            report = report_of(start(processes, "--skip-zeros --every 10ms --for 3s"))
+        assert is_about(state(report), 272)
+        assert not re.search(r" 102\w{9}-", report)
+
+
 def keeps_data_that_a_child_shares():
     with simulations("tables:960 hot:64") as [process]:
         tell(process, b"f")
@@ -135,6 +144,7 @@ find_markers()
 leaves_out_an_empty_matrix_only_if_asked()
 counts_a_page_once_it_holds_data()
 frees_a_page_that_goes_back_to_zeros()
+leaves_out_zeros_that_keep_being_freed()
 keeps_data_that_a_child_shares()
 keeps_a_segment_that_was_never_written()
 keeps_each_page_of_data_between_zeros()

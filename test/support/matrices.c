@@ -9,7 +9,10 @@
 //   huge:SIZE         the same, with transparent huge pages
 //   striped:SIZE      read all through, with data in every other page
 //   cleared:SIZE      written with zeros
+//   fleeting:SIZE     unmapped, mapped again and read all through, all the time
+//   recycled:SIZE     given back to the kernel and read all through, all the time
 //   segment:SIZE:ID   a System V segment that's read all through
+// Only the last array can be fleeting or recycled.
 // It answers each letter on its input with a line:
 //   w  writes data to the first quarter of the last array
 //   g  gives the last array's pages back to the kernel, and reads it all through again
@@ -37,12 +40,16 @@ static void write_every(size_t stride, Array array, char value) {
   for (size_t at = stride - 1; at < array.size; at += stride) ((volatile char *)array.start)[at] = value;
 }
 
+static void map_private(Array array) {
+  int flags = MAP_PRIVATE | MAP_ANONYMOUS | MAP_NORESERVE;
+  if (mmap(array.start, array.size, PROT_READ | PROT_WRITE, flags, -1, 0) != array.start) abort();
+}
+
 static void map(Array array, const char *kind, int segment) {
   if (strcmp(kind, "segment") == 0) {
     if (shmat(segment, array.start, 0) != array.start) abort();
   } else {
-    int flags = MAP_PRIVATE | MAP_ANONYMOUS | MAP_NORESERVE;
-    if (mmap(array.start, array.size, PROT_READ | PROT_WRITE, flags, -1, 0) != array.start) abort();
+    map_private(array);
     madvise(array.start, array.size, strcmp(kind, "huge") == 0 ? MADV_HUGEPAGE : MADV_NOHUGEPAGE);
   }
 
@@ -65,13 +72,26 @@ static void obey(char command, Array last) {
   }
 }
 
+static void renew(Array array, const char *kind) {
+  if (strcmp(kind, "fleeting") == 0) {
+    munmap(array.start, array.size);
+    map_private(array);
+  } else if (strcmp(kind, "recycled") == 0) {
+    madvise(array.start, array.size, MADV_DONTNEED);
+  } else {
+    return;
+  }
+
+  read_through(array);
+}
+
 int main(int argc, char **argv) {
   Array hot = {0}, last = {0};
+  char kind[16] = "";
   for (long at = 1; at < argc; at++) {
-    char kind[8];
     size_t mib;
     int segment = -1;
-    if (sscanf(argv[at], "%7[a-z]:%zu:%d", kind, &mib, &segment) < 2) return 2;
+    if (sscanf(argv[at], "%15[a-z]:%zu:%d", kind, &mib, &segment) < 2) return 2;
     last = (Array){(char *)0x100000000000 + ((at - 1) << 36), mib * MIB};
     map(last, kind, segment);
     if (strcmp(kind, "hot") == 0) hot = last;
@@ -80,7 +100,10 @@ int main(int argc, char **argv) {
   for (char command;; obey(command, last)) {
     puts("ready");
     fflush(stdout);
-    while (poll(&(struct pollfd){.fd = 0, .events = POLLIN}, 1, 20) == 0) write_every(PAGE, hot, 1);
+    while (poll(&(struct pollfd){.fd = 0, .events = POLLIN}, 1, 20) == 0) {
+      write_every(PAGE, hot, 1);
+      renew(last, kind);
+    }
     if (read(0, &command, 1) != 1) return 0;
   }
 }
