@@ -1204,6 +1204,31 @@ test "data that's freed during a sample isn't in the note on zeros" {
   expect job_report([a], zero_options).ends_with(zeros_note(0))
 }
 
+table Blank | letter: Str {
+  unmapped  | " "
+  zeros     | "0"
+}
+
+// What four pages that never hold data are like after each of the kernel's answers, in a baseline
+// and two samples. A page of data follows each.
+type Flicker = [[[Blank; 4]; 8]; 3]
+
+fn flickering(flicker: Flicker) -> FakeProcess {
+  steps = flicker.map(moments => {
+    later = moments.map(pages => one_mapping(pages.map(page => "{page.letter}.").join("")))
+    Snapshot { ..later[0], later: later[1..] }
+  })
+
+  FakeProcess { steps }
+}
+
+test "just the pages of data count, however the others flicker while they're read" (ways: Flicker) {
+  Kernel.processes[a] = flickering(ways)
+  text = job_report([a], "--skip-zeros --every 1s --for 2s")
+  expect text.contains("was at most 4.0 MiB") and text.contains("Stable: 4.0 MiB in 4 regions")
+  expect rows_of(text, "Between saves").all(row => row[3] == "0 B")
+}
+
 // These are about new data. By each sample, this many frames have been replaced by new ones at the
 // next addresses. A frame is one page.
 fn frames(count: Int, replaced: fn(Int) -> Int) -> List<Text> {
