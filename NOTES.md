@@ -1,7 +1,7 @@
 # Notes
 
 ## Open questions
-- **Should `--skip-zeros` leave out a page that was filled with zeros, as by `memset` or `A = 0`?** Taken not to. Only reading it could tell, which rule 3 forbids, so it's a page of which the tool can't be sure, and it counts as data. A code that zeroes its matrices that way gets nothing from the option.
+None.
 
 ## Rules that must always hold
 1. A page that's written in several samples counts once in their combined interval.
@@ -23,10 +23,11 @@
 17. A page that holds any data is never left out as zeros.
 18. Without `--skip-zeros`, no page is left out as zeros, and no report mentions them.
 19. Steady new data that outlasts the watch is planned at its whole rate, whatever is freed meanwhile, up to the largest state seen.
+20. With `--skip-zeros`, where the kernel can find zeros, a page that's only ever its page of zeros, or not there, is in no size, table, region or plan.
 
 ## Other rules
-- With `--skip-zeros`, a private page that's known to hold only zeros at a sample or the baseline isn't there. It's newly mapped once it holds data, and freed if it goes back to zeros. Shared and hugetlb pages are never left out.
-- With `--skip-zeros`, every report ends with the note on zeros, even for 0 B or after a failed self-test. Its size is the most that the option took off the whole job's state at the baseline or any one reported sample. So it doesn't include pages that wouldn't have counted anyway.
+- With `--skip-zeros`, a private page that's known to hold only zeros at a sample or the baseline isn't there. It's newly mapped once it holds data, and freed if it goes back to zeros. Zeros that were written count as data. Shared and hugetlb pages are never left out.
+- With `--skip-zeros`, every report ends with the note on zeros, even for 0 B or after a failed self-test. Its size is the most that the option took off the whole job's state at the baseline or any one reported sample. So it doesn't include pages that wouldn't have counted anyway, nor any that are freed while the sample is taken.
 - A view of a file or a segment that was opened only for reading holds no shared page. A file is known by its device and inode.
 - If the self-test fails, a thread's ID is refused only among several IDs.
 - A shared page keeps its history when its mapping moves. A private page that takes its address is a new page.

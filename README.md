@@ -132,12 +132,12 @@ Proved:
   any shared or inaccessible mapping that /proc lists as empty. That holds for each page about which
   the kernel's answers agree during the scan. Shared and hugetlb pages are *untracked*, and any other is
   *written* or *clean*, as its marker says. Reading the mappings and their kinds is only tested.
-- **Zeros (17, 18).** `--skip-zeros` takes a page out of a scan only if it's private, isn't hugetlb, and
-  the kernel said after that scan that it's the page of zeros. The kernel is asked about every such
-  private page, and one that it calls zeros each time is taken out. Without the option, none is. It
-  isn't proved that every page that's left holds data: zeros that are freed while a sample is taken can
-  count as data, which is a bug (see REVIEWS.md). The note's size and wording are only tested, and so
-  is leaving out zeros when the self-test fails. The rules below are about the pages that are left.
+- **Zeros (17, 18, 20).** `--skip-zeros` takes a page out of a scan only if it's private, isn't hugetlb,
+  and the kernel said after that scan that it's the page of zeros, or is no longer there. The kernel is
+  asked about every such private page, and one is left only if it said that the page is there and isn't
+  zeros, or couldn't say. Without the option, none is taken out. The note's size and wording are only
+  tested, and so is leaving out zeros when the self-test fails. The rules below are about the pages that
+  are left.
 - **The same page (14).** Shared pages of a file or a segment count as one exactly if they're at the
   same place in the same one. Any other page is known by its process and its address, and a private
   page is never taken for a shared one. A sample has a page exactly if the scan of some mapping found

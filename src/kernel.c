@@ -169,7 +169,7 @@ static StetOutcome kernel_Targets_read_pagemap(Targets *self, int64_t rank, int6
   return ok();
 }
 
-static RunList kernel_Targets_find_zeros(Targets *self, int64_t rank, Run pages) {
+static HeldListOrNone kernel_Targets_find_held(Targets *self, int64_t rank, Run pages) {
   Target *target = target_at(self, rank);
   int64_t page_size = kernel_page_size();
   enum { ROOM = 512 };
@@ -177,20 +177,22 @@ static RunList kernel_Targets_find_zeros(Targets *self, int64_t rank, Run pages)
   struct scan_request request = {
     .size = sizeof request, .start = pages.first * page_size, .end = pages.end * page_size,
     .vec = (uintptr_t)found, .vec_len = ROOM,
-    .category_mask = IS_PFNZERO, .return_mask = IS_PFNZERO,
+    .category_anyof_mask = IS_PRESENT | IS_SWAPPED, .return_mask = IS_PRESENT | IS_PFNZERO,
   };
 
-  RunList runs = {0};
+  HeldList runs = {0};
   while (request.start < request.end) {
     int count = ioctl(target->pagemap, SCAN_PAGEMAP, &request);
+    if (count < 0) return (HeldListOrNone){.is_some = false};  // Part of a list would pass for all of it.
     for (int at = 0; at < count; at++) {
       Run run = {.first = found[at].start / page_size, .end = found[at].end / page_size};
-      stet_push(&runs, run);
+      Held held = {.pages = run, .is_zeros = found[at].categories & IS_PFNZERO};
+      stet_push(&runs, held);
     }
-    if (count < ROOM) break;  // There are no more, or the kernel can't say.
+    if (count < ROOM) break;
     request.start = found[ROOM - 1].end;
   }
-  return runs;
+  return (HeldListOrNone){.is_some = true, .value = runs};
 }
 
 static StetOutcome kernel_Targets_lock(Targets *self, int64_t rank, StetOutcome ok(void)) {

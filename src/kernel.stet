@@ -22,6 +22,12 @@ pub data Run { first: Size, end: Size }
 
 pub spec fn Run.has(self, page: Int) -> Bool { @first <= page < @end }
 
+// Pages that are in RAM or in swap.
+pub data Held {
+  pages: Run,
+  is_zeros: Bool,  // They're mapped to the kernel's own page of zeros, which can't be written.
+}
+
 pub port Kernel {
   page_size() readonly -> Int
     guarded claim 4096 <= result <= 1 << 20
@@ -43,9 +49,9 @@ pub port Kernel {
   // Fills all of `entries`, with one for each page.
   Targets.read_pagemap(self, rank: Size, first_page: Size, edit entries: [u64]) fails Problem
 
-  // Returns the pages that are mapped to the kernel's own page of zeros, which can't be written. If
-  // the kernel can't say, as before Linux 6.7, there are none.
-  Targets.find_zeros(self, rank: Size, pages: Run) readonly -> List<Run>
+  // Returns all of these pages that are held, in order, or none if the kernel can't say, as before
+  // Linux 6.7. Whether a page is there, and whether it's zeros, are as of one instant.
+  Targets.find_held(self, rank: Size, pages: Run) readonly -> List<Held>?
 
   // Keeps other runs from clearing the markers until the targets are closed. It may be called
   // again.

@@ -181,14 +181,18 @@ pub FakeKernel is Kernel {
     }
   }
 
-  fn find_zeros(edit self, _targets: Targets, rank: Size, pages: Run) -> List<Run> {
+  fn find_held(edit self, _targets: Targets, rank: Size, pages: Run) -> List<Held>? {
     edit process = @processes[@opened[rank]]
     if process.exits_after_scan { process.is_past_steps = true }
-    if process.is_past_steps or not @can_find_zeros { return [] }
-    var runs = List<Run>(), page = heap_page
+    if not @can_find_zeros { return none }
+    if process.is_past_steps { return some([]) }
+    var runs = List<Held>(), page = heap_page
     for letters in process.steps[0].picture.bytes.chunks_by(letter => letter) {
       run = Run { first: max(page, pages.first), end: min(page + letters.size, pages.end) }
-      if letters[0] == '0' and run.first < run.end { runs.push(run) }
+      if letters[0] != ' ' and run.first < run.end {
+        runs.push(Held { pages: run, is_zeros: letters[0] == '0' })
+      }
+
       page += letters.size
     }
 

@@ -1041,7 +1041,7 @@ test "without the option, an empty matrix is stable state" {
   text = job_report([a])
   expect text.contains("was at most 1.0 GiB") and text.contains("Stable: 960.0 MiB")
   expect text.contains("save only the changes every 30 min") and not text.contains("Note")
-  expect Kernel.find_zeros never called
+  expect Kernel.find_held never called
 }
 
 test "a page of zeros is newly mapped once it holds data" {

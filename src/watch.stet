@@ -202,7 +202,11 @@ fn read_process(edit watched: Job, rank: Size, running: Program) -> Reading {
       scanned == rank
         and layout == result.layout
         and if (old watched).skips_zeros {
-          zeros.keeps_data(scans, result.scans, rank, layout)
+          last Kernel.page_size returned page_size
+            and result.scans.size == layout.size
+            and every at, mapping in layout {
+              zeros.keeps_data(scans[at], result.scans[at], rank, mapping, page_size)
+            }
         } else {
           identical(scans, result.scans)
         }
@@ -215,7 +219,7 @@ fn read_process(edit watched: Job, rank: Size, running: Program) -> Reading {
     }
   }
 
-  claim before Kernel.find_zeros(_, _, _) { scanner.scan_pages(rank: rank) returned _ }
+  claim before Kernel.find_held(_, _, _) { scanner.scan_pages(rank: rank) returned _ }
 
   job.naming(watched.pids[rank], () => {
     layout = scanner.read_layout(watched.targets, rank)

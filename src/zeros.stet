@@ -1,95 +1,109 @@
 // Leaves out pages of zeros, without reading any page.
 //
 // Private memory that has been read, but not written, is all mapped to one page of zeros that the
-// kernel keeps. Only those pages are known to be zeros. Any other may hold data.
-import ./kernel { Kernel, Run, Targets }
+// kernel keeps. Only those pages are known to be zeros. Any other that's there may hold data.
+import ./kernel { Held, Kernel, Run, Targets }
 import ./mappings { Mapping }
 import ./scan { Mark, PageNumber, Scan }
 import ./scanner
 
-spec fn covers(runs: [Run], page: Int) -> Bool {
-  any run in runs { run.has(page) }
+spec fn shows_data(answer: [Held], page: Int) -> Bool {
+  any held in answer { held.pages.has(page) and not held.is_zeros }
 }
 
-// The kernel has said that this page of this process is its page of zeros.
-spec fn is_vouched_for(rank: Int, page: Int) -> Bool {
-  any Kernel.find_zeros(_, asked, _) returned runs { asked == rank and covers(runs, page) }
+spec fn is_inside(mapping: Mapping, page_size: Int, page: Int) -> Bool {
+  page_size > 0 and mapping.start / page_size <= page < mapping.end / page_size
+}
+
+// The kernel has said that this page of this process is its page of zeros, or isn't there.
+spec fn is_shown_empty(rank: Int, page: Int) -> Bool {
+  any Kernel.find_held(_, asked, pages) returned found {
+    asked == rank and pages.has(page) and found is some(answer) and not shows_data(answer, page)
+  }
 }
 
 // Nothing that may hold data is lost or changed, and neither is any shared or hugetlb page.
-pub spec fn keeps_data(before: [Scan], after: [Scan], rank: Int, layout: [Mapping]) -> Bool {
-  before.size == layout.size and after.size == layout.size and every at, mapping in layout {
-    every page: PageNumber {
-      if after[at].mark(page) != before[at].mark(page) {
-        after[at].mark(page) is :absent
-          and is_vouched_for(rank, page)
-          and not mapping.is_shared
-          and not mapping.is_hugetlb
-      }
+pub spec fn keeps_data(
+  before: Scan,
+  after: Scan,
+  rank: Int,
+  mapping: Mapping,
+  page_size: Int,
+) -> Bool {
+  page_size > 0 and every page: PageNumber {
+    if after.mark(page) != before.mark(page) {
+      after.mark(page) is :absent
+        and (is_shown_empty(rank, page) or not is_inside(mapping, page_size, page))
+        and not mapping.is_shared
+        and not mapping.is_hugetlb
     }
   }
 }
 
-// The kernel has never denied that this page is zeros. That's so too if it wasn't asked.
-spec fn may_be_zeros(rank: Int, page: Int) -> Bool {
-  every Kernel.find_zeros(_, asked, pages) returned runs {
-    if asked == rank and pages.has(page) { covers(runs, page) }
+// The kernel has been asked about this page, and has shown that it holds data, or couldn't say.
+spec fn may_hold_data(rank: Int, page: Int) -> Bool {
+  any Kernel.find_held(_, asked, pages) returned found {
+    asked == rank and pages.has(page) and if found is some(answer) { shows_data(answer, page) }
   }
 }
 
-// No private page is left that the kernel would vouch for, so the kernel has to be asked about
-// each.
+// That's so of every private page that's left, so none is only ever zeros or not there.
 pub spec fn has_no_zeros(found: Scan, rank: Int, mapping: Mapping, page_size: Int) -> Bool {
   page_size > 0 and every page: PageNumber {
-    is_inside = mapping.start / page_size <= page < mapping.end / page_size
-    if is_inside and not mapping.is_shared and not mapping.is_hugetlb and may_be_zeros(rank, page) {
-      found.mark(page) is :absent
+    is_plain = not mapping.is_shared and not mapping.is_hugetlb
+    if is_plain and is_inside(mapping, page_size, page) and found.mark(page) is not :absent {
+      may_hold_data(rank, page)
     }
   }
 }
 
-// Takes the zeros out of what `scanner.scan_pages` has just found, and returns how many pages went.
-// Asking the kernel before that scan would take out a page that was given data in between.
+// Takes the zeros out of what `scanner.scan_pages` has just found, and returns how many there were.
+// A page that has been freed since goes too, as it may have been zeros, but isn't counted. Asking
+// the kernel before that scan would take out a page that was given data in between.
 pub fn leave_out(targets: Targets, rank: Size, layout: [Mapping], edit found: [Scan]) -> Int {
   require found.size == layout.size
 
-  claim keeps_data(old found, found, rank, layout)
-  claim last Kernel.page_size returned page_size
-    and every at, mapping in layout { has_no_zeros(found[at], rank, mapping, page_size) }
+  claim last Kernel.page_size returned page_size and every at, mapping in layout {
+    keeps_data((old found)[at], found[at], rank, mapping, page_size)
+      and has_no_zeros(found[at], rank, mapping, page_size)
+  }
 
   page_size = Kernel.page_size()
 
   // Mappings can overlap if they merge while smaps is read, so pages are counted at the end.
   var left_out = Scan()
   for at, mapping in layout {
-    invariant keeps_data(old found, found, rank, layout)
-
     if mapping.is_shared or mapping.is_hugetlb or found[at].blocks.is_empty() { continue }
     pages = Run { first: mapping.start / page_size, end: mapping.end / page_size }
-    move_pages(targets.find_zeros(rank, pages), edit found[at], edit left_out)
+    answer = targets.find_held(rank, pages) else continue
+    found[at] = split_off_zeros(found[at], answer, edit left_out)
   }
 
-  // A process that has just ended shows no zeros, and they mustn't be taken for data.
+  // A process that has just ended shows no pages, and that mustn't be taken for its state.
   scanner.check_running(targets, rank)
   left_out.count(mark => mark is not :absent)
 }
 
-fn move_pages(runs: [Run], edit from: Scan, edit to: Scan) {
+// Returns the pages that hold data.
+fn split_off_zeros(found: Scan, answer: [Held], edit zeros: Scan) -> Scan {
   claim every page: PageNumber {
-    from.mark(page) == if covers(runs, page) { Mark.absent } else { (old from).mark(page) }
+    result.mark(page) == if shows_data(answer, page) { found.mark(page) } else { Mark.absent }
   }
 
-  for at, run in runs {
-    for next in run.first..run.end {
+  var kept = Scan()
+  for at, held in answer {
+    for next in held.pages.first..held.pages.end {
       invariant every page: PageNumber {
-        is_moved = covers(runs[..at], page) or run.first <= page < next
-        from.mark(page) == if is_moved { Mark.absent } else { (old from).mark(page) }
+        is_kept =
+          shows_data(answer[..at], page) or (not held.is_zeros and held.pages.first <= page < next)
+        kept.mark(page) == if is_kept { found.mark(page) } else { Mark.absent }
       }
 
-      mark = from.mark(next)
+      mark = found.mark(next)
       if mark is :absent { continue }
-      from.set(next, :absent)
-      to.set(next, mark)
+      if held.is_zeros { zeros.set(next, mark) } else { kept.set(next, mark) }
     }
   }
+
+  kept
 }
