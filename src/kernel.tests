@@ -28,7 +28,8 @@ const own_pid = 0
 
 // A picture of a process's memory from 16 MiB on, in pages of 1 MiB, and the smaps that goes with
 // it. `w` is written, `.` is left alone, `?` is in a shared mapping, `0` is the kernel's
-// page of zeros, and a space is unmapped.
+// page of zeros, and a space is unmapped. The process has write-protected the rest: `p` was never
+// touched, `s` is data in swap, and `m` is data that the kernel is moving.
 pub data Snapshot {
   picture: Text,
   smaps: Text,
@@ -68,7 +69,8 @@ pub shared type FakeKernel {
   pub processes: Map<Int, FakeProcess> = Map(),
   pub fate: Fate = :exits,
   pub can_find_zeros: Bool = true,
-  pub simulation_clears: Int = 0,  // of all the processes
+  pub is_privileged: Bool = false,  // Only then does an entry say where its page is.
+  pub simulation_clears: Int = 0,   // of all the processes
 
   // These describe the lone simulation.
   pub steps: List<Text> = [],    // pictures of its heap
@@ -87,6 +89,9 @@ fn entry_after(before: u64, letter: u8) -> u64 {
     'w' => pagemap.present | pagemap.soft_dirty
     '.' | '0' => pagemap.present | (before & pagemap.soft_dirty)
     '?' => pagemap.present
+    'p' => 0x4200_0000_0000_003f
+    's' => 0x4200_0000_0000_0020
+    'm' => 0x4200_0000_0246_8abd
     else => 0
   }
 }
@@ -164,6 +169,7 @@ pub FakeKernel is Kernel {
       if process.is_past_steps and not @fate.keeps_memory { fail Problem.missing }
       for at in 0..entries.size {
         entries[at] = process.heap.get(first_page + at - heap_page) else 0
+        if not @is_privileged { entries[at] &= 0xff80_0000_0000_0000 }
       }
 
       process.run_on()
@@ -250,7 +256,8 @@ pub fn snapshot_of(arrays: [Array]) -> Snapshot {
       ("rw-p 0 00:00 0", "rd wr")
     }
 
-    smaps += "{start.hex(1)}-{end.hex(1)} {source} {array.name}\nRss: 4 kB\nVmFlags: {flags}\n"
+    sizes = "Rss: 4 kB\nSwap: {array.picture.count("s") * 1024} kB"
+    smaps += "{start.hex(1)}-{end.hex(1)} {source} {array.name}\n{sizes}\nVmFlags: {flags}\n"
   }
 
   Snapshot { picture, smaps }

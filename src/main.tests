@@ -1401,3 +1401,24 @@ test "rows that differ by less than is printed count as the same for that note" 
   expect rows_of(text, "Between saves").all(row => row[3] == "1.0 GiB")
   expect text.ends_with("{burst_note}\n")
 }
+
+// These are about memory that the process has write-protected.
+test "untouched space isn't state once it's write-protected" {
+  Kernel.processes[a] = steady([Array { at: 16, picture: ".".repeat(64).pad_end(16 << 10, 'p') }])
+  Kernel.is_privileged = each(false, true)
+  Kernel.can_find_zeros = each(true, false)
+  (markers, exit_code) = each((Markers.working, u8(0)), (Markers.never_set, u8(3)))
+  Kernel.markers = markers
+  options = each(job_options, zero_options)
+  expect run("watch {a} {options}") == exit_code
+  text = Stdout.out.utf8_lossy()
+  expect rows_of(text, "Style")[0] == ["full", "20 min", "64.0 MiB", "64.0 MiB", "2.5 h"]
+  if options == zero_options { expect text.ends_with(zeros_note(0)) }
+}
+
+test "write-protected pages in swap are state" {
+  Kernel.processes[a] = steady([Array { at: 16, picture: ".".repeat(32) + "s".repeat(32) }])
+  Kernel.is_privileged = each(false, true)
+  text = job_report([a], each(job_options, zero_options))
+  expect text.contains("was at most 64.0 MiB") and text.contains("Stable: 64.0 MiB in 1 region")
+}

@@ -11,11 +11,11 @@ MIB = 1 << 20
 
 
 @contextlib.contextmanager
-def job(*ranks, files=(), program="./rank"):
+def job(*ranks, files=(), program="./rank", **more):
     with contextlib.ExitStack() as stack:
         processes = []
         for arrays in ranks:
-            process = subprocess.Popen([program, *arrays.split()], stdin=PIPE, stdout=PIPE, pass_fds=files)
+            process = subprocess.Popen([program, *arrays.split()], stdin=PIPE, stdout=PIPE, pass_fds=files, **more)
             processes.append(stack.enter_context(process))
             assert process.stdout.readline() == b"ready\n"
         yield processes

@@ -1,0 +1,40 @@
+#!/usr/bin/env python3
+"""Runs the built tool on real processes that write-protect their own memory."""
+import ctypes
+import os
+import pathlib
+import re
+import subprocess
+import sys
+from subprocess import DEVNULL
+
+from support.harness import STRACE, SUPPORT, can_trace, find_markers, report_of
+from support.jobs import is_about, job, start
+
+OPTIONS = "--every 500ms --for 500ms --disk-speed 8MB --failure-every 1d"
+
+
+def hide_where_pages_are():
+    """Without CAP_SYS_ADMIN, pagemap shows root just what it shows an ordinary user."""
+    PR_CAPBSET_DROP, CAP_SYS_ADMIN = 24, 21
+    ctypes.CDLL(None).prctl(PR_CAPBSET_DROP, ctypes.c_ulong(CAP_SYS_ADMIN))
+
+
+def leaves_out_untouched_space(tracer=(), exit_code=0):
+    for arguments in ["async private", "unpopulated private", "async shared"]:
+        for setup in [None, hide_where_pages_are]:
+            with job(arguments, program="./protector", preexec_fn=setup) as processes:
+                for option in ["", "--skip-zeros"]:
+                    report = report_of(start(processes, f"{option} {OPTIONS}", tracer, preexec_fn=setup), exit_code)
+                    assert is_about(re.search(r"^full +20 min +(\S+ \S+) .* 2\.5 h$", report, re.M)[1], 64)
+                    assert bool(re.search(r"Up to (0 B|\S+ KiB) of zeros", report)) == bool(option)
+
+
+subprocess.run(["cc", "-O2", "-o", "protector", SUPPORT / "protector.c"], check=True)
+if subprocess.run(["./protector", "async", "private"], stdin=DEVNULL).returncode == 77:
+    pathlib.Path(os.environ["SKIP_FILE"]).write_text("this kernel can't write-protect untouched space")
+    sys.exit(0)
+if can_trace():
+    leaves_out_untouched_space([*STRACE, "--inject=flock:error=EACCES:when=1"], exit_code=3)
+find_markers()
+leaves_out_untouched_space()
