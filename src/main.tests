@@ -1207,15 +1207,18 @@ test "data that's freed during a sample isn't in the note on zeros" {
 table Blank | letter: Str {
   unmapped  | " "
   zeros     | "0"
+  protected | "p"
 }
 
 // What four pages that never hold data are like after each of the kernel's answers, in a baseline
 // and two samples. A page of data follows each.
 type Flicker = [[[Blank; 4]; 8]; 3]
 
-fn flickering(flicker: Flicker) -> FakeProcess {
+fn flickering(flicker: Flicker, zeros: Str = "0") -> FakeProcess {
   steps = flicker.map(moments => {
-    later = moments.map(pages => one_mapping(pages.map(page => "{page.letter}.").join("")))
+    later = moments.map(
+      pages => one_mapping(pages.map(page => "{page.letter}.").join("").replace("0", zeros))
+    )
     Snapshot { ..later[0], later: later[1..] }
   })
 
@@ -1224,6 +1227,7 @@ fn flickering(flicker: Flicker) -> FakeProcess {
 
 test "just the pages of data count, however the others flicker while they're read" (ways: Flicker) {
   Kernel.processes[a] = flickering(ways)
+  Kernel.is_privileged = each(false, true)
   text = job_report([a], "--skip-zeros --every 1s --for 2s")
   expect text.contains("was at most 4.0 MiB") and text.contains("Stable: 4.0 MiB in 4 regions")
   expect rows_of(text, "Between saves").all(row => row[3] == "0 B")
@@ -1421,4 +1425,43 @@ test "write-protected pages in swap are state" {
   Kernel.is_privileged = each(false, true)
   text = job_report([a], each(job_options, zero_options))
   expect text.contains("was at most 64.0 MiB") and text.contains("Stable: 64.0 MiB in 1 region")
+}
+
+test "without --skip-zeros, untouched space doesn't count however it flickers" (ways: Flicker) {
+  Kernel.processes[a] = flickering(ways, zeros: "p")
+  Kernel.is_privileged = each(false, true)
+  text = job_report([a], "--every 1s --for 2s")
+  expect text.contains("was at most 4.0 MiB") and text.contains("Stable: 4.0 MiB in 4 regions")
+}
+
+type Answer = Int where 0 <= it <= 10
+
+// A page of data is away from RAM between two of the kernel's answers, or for just one.
+type Trip = to_swap(Answer, Answer) | moved(Answer)
+
+fn Trip.letter(self, answer: Int) -> Str {
+  match self {
+    :to_swap(from, to) if from <= answer < to => "s"
+    :moved(at) if answer == at => "m"
+    else => "."
+  }
+}
+
+test "a written page is never left out, whenever it leaves RAM" (trips: [[Trip; 3]; 3]) {
+  steps = trips.map(pages => {
+    moments = List.filled_by(12, at => one_mapping(pages.map(trip => trip.letter(at)).join("")))
+    Snapshot { ..moments[0], later: moments[1..] }
+  })
+
+  Kernel.processes[a] = FakeProcess { steps }
+  Kernel.is_privileged = each(false, true)
+  text = job_report([a], "--every 1s --for 2s {each("", "--skip-zeros")}")
+  expect text.contains("was at most 3.0 MiB") and text.contains("Stable: 3.0 MiB")
+}
+
+test "untouched space counts only in a mapping with swap, and if entries don't say where pages are" {
+  Kernel.processes[a] = steady([Array { at: 16, picture: ".spp" }, matrix(".pppppppp")])
+  (is_privileged, size) = each((false, "5.0 MiB"), (true, "3.0 MiB"))
+  Kernel.is_privileged = is_privileged
+  expect job_report([a], each(job_options, zero_options)).contains("was at most {size}")
 }
