@@ -24,6 +24,7 @@ None.
 18. Without `--skip-zeros`, no page is left out as zeros, and no report mentions them.
 19. Steady new data that outlasts the watch is planned at its whole rate, whatever is freed meanwhile, up to the largest state seen.
 20. With `--skip-zeros`, where the kernel can find zeros, a page that's only ever its page of zeros, or not there, is in no size, table, region or plan.
+21. A private page that my simulation has written, and holds throughout a sample, is never left out, even in swap.
 
 ## Other rules
 - With `--skip-zeros`, a private page that's known to hold only zeros at a sample or the baseline isn't there. It's newly mapped once it holds data, and freed if it goes back to zeros. Zeros that were written count as data. Shared and hugetlb pages are never left out.
@@ -37,6 +38,7 @@ None.
 - An ID given twice is a wrong command line. If any ID would be refused alone, the whole watch is refused in the same way, naming it.
 - A page is constantly rewritten if it changed in at least nine samples out of ten, and stable if it changed in none. If it was freed and came back, only its changes since then count. Regions describe the pages that were there at the last sample.
 - Reserved space counts as touched once it's read, even if it's never written. It counts only once it's written with `--skip-zeros`, or where the kernel answers the read with its huge page of zeros and shows that as a file's page, as only some kernels do.
+- Untouched space isn't state, even if it's write-protected by userfaultfd, with or without `--skip-zeros` and whether or not the self-test passes. Where it can't be told from pages in swap, it counts.
 - The pages of a hugetlb or shared mapping count as changed in every sample that begins or ends that way, and there's no option to vouch for them. The report gives their size.
 - If no page counted as changed in the whole job, a note says "Nothing changed at all". If only shared or hugetlb pages did, it says "Nothing changed outside shared and hugetlb memory" instead. Both say to check that the simulation is running.
 - The tool rests for at least as long as a whole sample took to read, so samples may be longer than `--every`. Intervals are labeled by the samples' median length.

@@ -59,7 +59,7 @@ markers don't work. If the report can't be written, it's 101, or 141 for a close
 
 ## What it costs, and what it can't see
 
-With a 16 GiB simulation, the tool took 80 MB, and 0.3 s of CPU for each sample. The simulation
+With a 16 GiB simulation, the tool took 110 MB, and up to 0.3 s of CPU for each sample. The simulation
 takes one extra page fault for each page that it writes in a sample. Shared memory is read in every
 process that has it, so 256 ranks that each held the same 1 GiB took 4 s a sample. Each process takes
 three open files, so a hard limit of 1,024 allows about 330.
@@ -85,6 +85,13 @@ three open files, so a hard limit of 1,024 allows about 330.
 - Markers miss what others write to a shared mapping, so all of one counts as changed, even if nothing
   writes to it. They also miss what a GPU or a network card writes to private memory, which can then
   be called stable.
+- Untouched space that's write-protected by userfaultfd looks like pages in swap. With `CAP_SYS_ADMIN`,
+  as for root, the kernel tells them apart. Otherwise that space is left out only if nothing in its
+  mapping is in swap, and **all of it counts if anything is.** Since data can leave RAM meanwhile, such a
+  mapping is read twice. A write-protected page of data is missed only if it's out of RAM both times,
+  while its mapping shows no swap, as it could be if a driver has moved it to a GPU.
+- A private page is known by its address. So an array that's moved while it's being read, as by
+  `realloc`, can be missing from that one sample.
 - A shared page is in the state only while it's in a watched process's page table. So the state is too
   small if the kernel has swapped such pages out or written them back, or only other processes have
   used them. A view of a file or segment that was opened only for reading doesn't count.
@@ -110,12 +117,13 @@ so the state can still be larger than your checkpoints. That includes:
 - **Zeros that were written,** as by `memset`, Fortran's `A = 0`, or a `calloc` that reuses memory.
 - Pages that the kernel gave memory of their own, as for `mlock` or `MAP_POPULATE`, or because another
   part of their transparent huge page was written.
-- Pages in swap, and all shared and hugetlb memory.
+- Pages in swap, and all shared and hugetlb memory. Zeros that are freed and write-protected during a
+  sample count too, if their mapping has pages in swap.
 - **All pages before Linux 6.7,** or if the kernel won't answer. The note then says 0 B.
 
 Plans are for the largest state that was seen, so they don't allow for zeros that get data after the
-watch. With 16 GiB of zeros, the option added 0.06 s of CPU to each sample. Where every other page was
-zeros, it added 0.15 s and 140 MB. That time is part of the scan.
+watch. With 16 GiB of data, the option added 0.06 s of CPU to each sample, and less with as many zeros.
+Where every other page was zeros, it added 0.3 s and 390 MB. That time is part of the scan.
 
 ## What's proved, and what's tested
 
@@ -129,15 +137,17 @@ between one answer and the next. And it's only tested that the options that you 
 Proved:
 - **Scans (5, 8).** A scan, which is one pass over a process's page table, finds exactly the pages that
   are in RAM or in swap. It leaves out guard pages, a file's unmodified pages in a private mapping, and
-  any shared or inaccessible mapping that /proc lists as empty. That holds for each page about which
-  the kernel's answers agree during the scan. Shared and hugetlb pages are *untracked*, and any other is
-  *written* or *clean*, as its marker says. Reading the mappings and their kinds is only tested.
+  any shared or inaccessible mapping that /proc lists as empty. It also leaves out a write-protected
+  page that's not in RAM, if the kernel shows that it's untouched, or hides that and showed no swap in
+  its mapping. That holds for each page about which the kernel's answers agree during the scan. Shared
+  and hugetlb pages are *untracked*, and any other is *written* or *clean*, as its marker says. Reading
+  the mappings and their kinds is only tested.
 - **Zeros (17, 18, 20).** `--skip-zeros` takes a page out of a scan only if it's private, isn't hugetlb,
-  and the kernel said after that scan that it's the page of zeros, or is no longer there. The kernel is
-  asked about every such private page, and one is left only if it said that the page is there and isn't
-  zeros, or couldn't say. Without the option, none is taken out. The note's size and wording are only
-  tested, and so is leaving out zeros when the self-test fails. The rules below are about the pages that
-  are left.
+  and the kernel said after that scan that it's the page of zeros, or is no longer there, which includes
+  a write-protected page that's not in RAM, in a mapping that had no swap. The kernel is asked about
+  every such private page, and one is left only if it said that the page is there and isn't zeros, or
+  couldn't say. Without the option, none is taken out. The note's size and wording are only tested, and
+  so is leaving out zeros when the self-test fails. The rules below are about the pages that are left.
 - **The same page (14).** Shared pages of a file or a segment count as one exactly if they're at the
   same place in the same one. Any other page is known by its process and its address, and a private
   page is never taken for a shared one. A sample has a page exactly if the scan of some mapping found
@@ -178,6 +188,8 @@ Only tested:
 - **Extrapolation (11, 12, 19).** Generated simulations check that a cycle's save is within the table's
   largest "At most", and that a steady sweep and steady new data go on at their whole rates, whatever
   scratch comes and goes.
+- **Reading a mapping again, so that data that has just left RAM isn't taken for untouched space (21).**
+  Generated processes change between any two of a fake kernel's answers. Real swap hasn't been tried.
 - **The text** of the table and the regions is compared with a plain model's, on generated simulations
   and jobs. So are **the table of processes** and **the note on zeros**.
 - **The note that nothing changed** is checked on generated jobs, with and without shared and hugetlb
@@ -190,7 +202,8 @@ Only tested:
 - **Running as an ordinary user hasn't been tried.** A trace checks only that the tool makes its own
   files in /proc the user's before the self-test opens them.
 
-test/watch.py runs the built tool on a real process, test/job.py on up to 256, and test/zeros.py on
-ones with empty matrices. On a kernel with no soft-dirty markers, they preload a stand-in that makes
-them from userfaultfd's write protection. **So far they have only been run that way.** On a kernel
-that has the markers, the same scripts use them. The answers about zeros are always the real kernel's.
+test/watch.py runs the built tool on a real process, test/job.py on up to 256, test/zeros.py on ones
+with empty matrices, and test/protected.py on ones that write-protect their own memory. On a kernel with
+no soft-dirty markers, they preload a stand-in that makes them from userfaultfd's write protection. **So
+far they have only been run that way.** On a kernel that has the markers, the same scripts use them. The
+answers about zeros are always the real kernel's.

@@ -135,7 +135,7 @@ struct scan_request {
   uint64_t category_inverted, category_mask, category_anyof_mask, return_mask;
 };
 struct scan_region { uint64_t start, end, categories; };
-enum { IS_PRESENT = 1 << 3, IS_SWAPPED = 1 << 4, IS_PFNZERO = 1 << 5 };
+enum { IS_WRITTEN = 1 << 1, IS_PRESENT = 1 << 3, IS_SWAPPED = 1 << 4, IS_PFNZERO = 1 << 5 };
 #define SCAN_PAGEMAP _IOWR('f', 16, struct scan_request)
 
 static int64_t kernel_Targets_skip_unused(Targets *self, int64_t rank, int64_t first, int64_t end) {
@@ -177,7 +177,7 @@ static HeldListOrNone kernel_Targets_find_held(Targets *self, int64_t rank, Run 
   struct scan_request request = {
     .size = sizeof request, .start = pages.first * page_size, .end = pages.end * page_size,
     .vec = (uintptr_t)found, .vec_len = ROOM,
-    .category_anyof_mask = IS_PRESENT | IS_SWAPPED, .return_mask = IS_PRESENT | IS_PFNZERO,
+    .category_anyof_mask = IS_PRESENT | IS_SWAPPED, .return_mask = IS_WRITTEN | IS_PRESENT | IS_PFNZERO,
   };
 
   HeldList runs = {0};
@@ -186,7 +186,11 @@ static HeldListOrNone kernel_Targets_find_held(Targets *self, int64_t rank, Run 
     if (count < 0) return (HeldListOrNone){.is_some = false};  // Part of a list would pass for all of it.
     for (int at = 0; at < count; at++) {
       Run run = {.first = found[at].start / page_size, .end = found[at].end / page_size};
-      Held held = {.pages = run, .is_zeros = found[at].categories & IS_PFNZERO};
+      uint64_t kind = found[at].categories;
+      Held held = {
+        .pages = run, .is_zeros = kind & IS_PFNZERO, .is_in_ram = kind & IS_PRESENT,
+        .is_protected = !(kind & IS_WRITTEN),
+      };
       stet_push(&runs, held);
     }
     if (count < ROOM) break;

@@ -22,10 +22,12 @@ pub data Run { first: Size, end: Size }
 
 pub spec fn Run.has(self, page: Int) -> Bool { @first <= page < @end }
 
-// Pages that are in RAM or in swap.
+// Pages that are in RAM, or claim to be in swap.
 pub data Held {
   pages: Run,
   is_zeros: Bool,  // They're mapped to the kernel's own page of zeros, which can't be written.
+  is_in_ram: Bool,
+  is_protected: Bool,  // against writes, by userfaultfd
 }
 
 pub port Kernel {

@@ -196,7 +196,13 @@ pub FakeKernel is Kernel {
     for letters in process.steps[0].picture.bytes.chunks_by(letter => letter) {
       run = Run { first: max(page, pages.first), end: min(page + letters.size, pages.end) }
       if letters[0] != ' ' and run.first < run.end {
-        runs.push(Held { pages: run, is_zeros: letters[0] == '0' })
+        is_protected = letters[0] is 'p' | 's' | 'm'
+        runs.push(Held {
+          pages: run,
+          is_zeros: letters[0] == '0',
+          is_in_ram: not is_protected,
+          is_protected,
+        })
       }
 
       page += letters.size

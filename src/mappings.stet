@@ -21,11 +21,14 @@ pub data Mapping {
   name: Text = "",
   is_accessible: Bool = true,
   is_empty: Bool = true,  // It takes no RAM or swap, though it may map the kernel's page of zeros.
+  has_swap: Bool = false,
   is_shared: Bool = false,
   is_hugetlb: Bool = false,
   is_device: Bool = false,  // The process writes to a device through it, such as a GPU.
   source: Source? = none,   // It's a shared view of this, and any other view has the same pages.
 } where start < end
+
+pub fn Mapping.overlaps(self, other: Mapping) -> Bool { @start < other.end and other.start < @end }
 
 pub data Malformed { line: Text }
 
@@ -92,7 +95,9 @@ fn parse_address(digits: [u8]) -> Size? { Size.of(try digits.parse_digits(16)) }
 fn Mapping.read_field(edit self, key: [u8], value: [u8]) {
   match key {
     "Rss:" | "Swap:" | "Shared_Hugetlb:" | "Private_Hugetlb:" => {
-      if value.trim() != "0 kB" { @is_empty = false }
+      if value.trim() == "0 kB" { return }
+      @is_empty = false
+      if key == "Swap:" { @has_swap = true }
     }
     "VmFlags:" => {
       @is_shared = has_flag(value, "sh")

@@ -28,6 +28,7 @@ test "reads each kind of mapping" {
       end: 0x55d0a0002000,
       name: "/opt/my sim (deleted)",
       is_empty: false,
+      has_swap: true,
     },
     Mapping { start: 0x7f0000000000, end: 0x7f1000000000, is_accessible: false },
     Mapping {

@@ -145,6 +145,10 @@ fn add_marks(edit found: Scan, first: Size, entries: [u64], mapping: Mapping) {
     }
 
     mark = pagemap.mark_of(entry, mapping)
-    if mark is not :absent { found.set(first + at, mark) }
+    if mark is not :absent {
+      found.set(first + at, mark)
+    } else if pagemap.seems_untouched(entry, mapping) {
+      found.is_in_doubt = true
+    }
   }
 }

@@ -3,15 +3,13 @@ import sockets { SignalQueue }
 import ./breakdown { Breakdown }
 import ./curve { Curve }
 import ./history { History }
-import ./job { Failure, Job, Pids }
+import ./job { Failure, Findings, Job, Pids }
 import ./job_scan { JobScan, Piece }
 import ./kernel { Kernel, Pid, Problem, Targets }
-import ./mappings { Mapping }
 import ./places { Numbering }
 import ./program { Program }
 import ./scan { Scan }
 import ./scanner
-import ./zeros
 
 pub data Schedule { sample_length: Duration, total: Duration }
 pub type Ending = finished | interrupted | process_ended(Pid)
@@ -49,14 +47,12 @@ data Sample {
 
 data Reading {
   rank: Size,
-  layout: List<Mapping>,
-  scans: List<Scan>,
-  zero_pages: Int,  // left out of the scans
+  found: Findings,
   // A write is missed if it falls between its page's read and the clear.
   blind_from: MonotonicTime,
 }
 
-spec fn Reading.pieces(self) -> [Piece] { job_scan.pieces_of(@rank, @layout, @scans) }
+spec fn Reading.pieces(self) -> [Piece] { job_scan.pieces_of(@rank, @found.layout, @found.scans) }
 spec fn readings() -> [Reading] { read_process.calls.filter_map(call => call.result) }
 
 spec fn scans_taken() -> [Scan] {
@@ -162,7 +158,8 @@ fn take_sample(edit watched: Job, programs: [Program], numbering: Numbering) -> 
     last scanner.scan_pages(_, scanned, _) returned _ and scanned == rank
   }
 
-  claim before scanner.scan_pages(_, rank, _) { not scanner.scan_pages(rank: rank) called }
+  claim before scanner.scan_pages(_, rank, _) { not Kernel.clear_markers(rank: rank) called }
+  claim before Job.read_pages(_, rank, _) { not Job.read_pages(rank: rank) called }
   claim if succeeds {
     every rank in 0..programs.size { Kernel.clear_markers(rank: rank) returned _ }
   }
@@ -187,8 +184,8 @@ fn take_sample(edit watched: Job, programs: [Program], numbering: Numbering) -> 
     job.naming(watched.pids[rank], () => watched.targets.clear_markers(rank))
     cleared = Clock.monotonic()
     blind_times.push(cleared - reading.blind_from)
-    found.add_process(reading.rank, reading.layout, reading.scans)
-    zero_pages += reading.zero_pages
+    found.add_process(reading.rank, reading.found.layout, reading.found.scans)
+    zero_pages += reading.found.zero_pages
   }
 
   Sample { found, zero_pages, started, cleared, blind_times }
@@ -198,45 +195,24 @@ fn take_sample(edit watched: Job, programs: [Program], numbering: Numbering) -> 
 fn read_process(edit watched: Job, rank: Size, running: Program) -> Reading {
   claim if succeeds { result.rank == rank and Kernel.lock(rank: rank) returned _ }
   claim if succeeds {
-    any scanner.scan_pages(_, scanned, layout) returned scans {
-      scanned == rank
-        and layout == result.layout
-        and if (old watched).skips_zeros {
-          last Kernel.page_size returned page_size
-            and result.scans.size == layout.size
-            and every at, mapping in layout {
-              zeros.keeps_data(scans[at], result.scans[at], rank, mapping, page_size)
-            }
-        } else {
-          identical(scans, result.scans)
-        }
+    any Job.read_pages(_, asked, _) returned found {
+      asked == rank and identical(found, result.found)
     }
   }
-
-  claim if succeeds and (old watched).skips_zeros {
-    last Kernel.page_size returned page_size and every at, mapping in result.layout {
-      zeros.has_no_zeros(result.scans[at], rank, mapping, page_size)
-    }
-  }
-
-  claim before Kernel.find_held(_, _, _) { scanner.scan_pages(rank: rank) returned _ }
 
   job.naming(watched.pids[rank], () => {
     layout = scanner.read_layout(watched.targets, rank)
     blind_from = Clock.monotonic()
-    var scans = scanner.scan_pages(watched.targets, rank, layout), zero_pages = 0
-    if watched.skips_zeros {
-      zero_pages = zeros.leave_out(watched.targets, rank, layout, edit scans)
-    }
-
+    found = watched.read_pages(rank, layout)
     watched.targets.lock(rank)
     if program.identify(watched.targets, rank) != running { fail Problem.missing }
-    Reading { rank, layout, scans, zero_pages, blind_from }
+    Reading { rank, found, blind_from }
   })
 }
 
 fn Measurement.add(edit self, take sample: Sample, length: Duration) {
   claim identical(@history.scans, old @history.scans + [sample.found.scan])
+  claim identical(@latest, sample.found)
 
   scan = sample.found.scan
   first_writes = @history.count_first_writes(scan)

@@ -7,18 +7,26 @@ import ./mappings { Mapping }
 import ./scan { Mark, PageNumber, Scan }
 import ./scanner
 
-spec fn shows_data(answer: [Held], page: Int) -> Bool {
-  any held in answer { held.pages.has(page) and not held.is_zeros }
+spec fn shows_data(answer: [Held], mapping: Mapping, page: Int) -> Bool {
+  any held in answer { held.pages.has(page) and is_data(held, mapping) }
+}
+
+// Write-protected pages that aren't in RAM are taken for untouched space, if none was in swap.
+spec fn is_data(held: Held, mapping: Mapping) -> Bool {
+  not held.is_zeros and (held.is_in_ram or not held.is_protected or mapping.has_swap)
 }
 
 spec fn is_inside(mapping: Mapping, page_size: Int, page: Int) -> Bool {
   page_size > 0 and mapping.start / page_size <= page < mapping.end / page_size
 }
 
-// The kernel has said that this page of this process is its page of zeros, or isn't there.
-spec fn is_shown_empty(rank: Int, page: Int) -> Bool {
+// The kernel has said that this page of this process is zeros or untouched space, or isn't there.
+spec fn is_shown_empty(rank: Int, mapping: Mapping, page: Int) -> Bool {
   any Kernel.find_held(_, asked, pages) returned found {
-    asked == rank and pages.has(page) and found is some(answer) and not shows_data(answer, page)
+    asked == rank
+      and pages.has(page)
+      and found is some(answer)
+      and not shows_data(answer, mapping, page)
   }
 }
 
@@ -33,7 +41,7 @@ pub spec fn keeps_data(
   page_size > 0 and every page: PageNumber {
     if after.mark(page) != before.mark(page) {
       after.mark(page) is :absent
-        and (is_shown_empty(rank, page) or not is_inside(mapping, page_size, page))
+        and (is_shown_empty(rank, mapping, page) or not is_inside(mapping, page_size, page))
         and not mapping.is_shared
         and not mapping.is_hugetlb
     }
@@ -41,9 +49,11 @@ pub spec fn keeps_data(
 }
 
 // The kernel has been asked about this page, and has shown that it holds data, or couldn't say.
-spec fn may_hold_data(rank: Int, page: Int) -> Bool {
+spec fn may_hold_data(rank: Int, mapping: Mapping, page: Int) -> Bool {
   any Kernel.find_held(_, asked, pages) returned found {
-    asked == rank and pages.has(page) and if found is some(answer) { shows_data(answer, page) }
+    asked == rank
+      and pages.has(page)
+      and if found is some(answer) { shows_data(answer, mapping, page) }
   }
 }
 
@@ -52,7 +62,7 @@ pub spec fn has_no_zeros(found: Scan, rank: Int, mapping: Mapping, page_size: In
   page_size > 0 and every page: PageNumber {
     is_plain = not mapping.is_shared and not mapping.is_hugetlb
     if is_plain and is_inside(mapping, page_size, page) and found.mark(page) is not :absent {
-      may_hold_data(rank, page)
+      may_hold_data(rank, mapping, page)
     }
   }
 }
@@ -76,7 +86,7 @@ pub fn leave_out(targets: Targets, rank: Size, layout: [Mapping], edit found: [S
     if mapping.is_shared or mapping.is_hugetlb or found[at].blocks.is_empty() { continue }
     pages = Run { first: mapping.start / page_size, end: mapping.end / page_size }
     answer = targets.find_held(rank, pages) else continue
-    found[at] = split_off_zeros(found[at], answer, edit left_out)
+    found[at] = split_off_zeros(found[at], answer, mapping, edit left_out)
   }
 
   // A process that has just ended shows no pages, and that mustn't be taken for its state.
@@ -85,23 +95,33 @@ pub fn leave_out(targets: Targets, rank: Size, layout: [Mapping], edit found: [S
 }
 
 // Returns the pages that hold data.
-fn split_off_zeros(found: Scan, answer: [Held], edit zeros: Scan) -> Scan {
+fn split_off_zeros(found: Scan, answer: [Held], mapping: Mapping, edit zeros: Scan) -> Scan {
   claim every page: PageNumber {
-    result.mark(page) == if shows_data(answer, page) { found.mark(page) } else { Mark.absent }
+    result.mark(page)
+      == if shows_data(answer, mapping, page) { found.mark(page) } else { Mark.absent }
   }
 
   var kept = Scan()
+  kept.is_in_doubt = found.is_in_doubt
   for at, held in answer {
+    // Zeros can be freed and write-protected after the scan. See `pagemap.seems_untouched`.
+    seems_untouched = held.is_protected and not held.is_in_ram and not mapping.has_swap
     for next in held.pages.first..held.pages.end {
       invariant every page: PageNumber {
-        is_kept =
-          shows_data(answer[..at], page) or (not held.is_zeros and held.pages.first <= page < next)
+        is_kept = shows_data(answer[..at], mapping, page)
+          or (is_data(held, mapping) and held.pages.first <= page < next)
         kept.mark(page) == if is_kept { found.mark(page) } else { Mark.absent }
       }
 
       mark = found.mark(next)
       if mark is :absent { continue }
-      if held.is_zeros { zeros.set(next, mark) } else { kept.set(next, mark) }
+      if held.is_zeros {
+        zeros.set(next, mark)
+      } else if seems_untouched {
+        kept.is_in_doubt = true
+      } else {
+        kept.set(next, mark)
+      }
     }
   }
 
