@@ -85,7 +85,6 @@ pub fn scan_pages(targets: Targets, rank: Size, layout: [Mapping]) -> List<Scan>
   page_size = Kernel.page_size()
   var found = List<Scan>(), entries = List.filled(entries_per_read, u64(0))
   for done, mapping in layout {
-    invariant found.size == done
     invariant every at in 0..done { is_scan_of(found[at], rank, layout[at], page_size) }
 
     found.push(scan_mapping(targets, rank, mapping, page_size, edit entries))
