@@ -1,7 +1,7 @@
 # Notes
 
 ## Open questions
-None.
+- **Does rule 21 reach an array that's moved, as by `realloc`, at the moment that it's read?** Taken not to. A private page is known by its address, so it's freed at the old one and new at the next sample. Following it would take stopping the simulation, which rule 7 forbids.
 
 ## Rules that must always hold
 1. A page that's written in several samples counts once in their combined interval.
@@ -24,7 +24,7 @@ None.
 18. Without `--skip-zeros`, no page is left out as zeros, and no report mentions them.
 19. Steady new data that outlasts the watch is planned at its whole rate, whatever is freed meanwhile, up to the largest state seen.
 20. With `--skip-zeros`, where the kernel can find zeros, a page that's only ever its page of zeros, or not there, is in no size, table, region or plan.
-21. A private page that my simulation has written, and holds throughout a sample, is never left out, even in swap.
+21. A private page that my simulation has written, and holds throughout a sample, is never left out, even in swap. README.md gives the one case in which the kernel's answers can't show such a page.
 
 ## Other rules
 - With `--skip-zeros`, a private page that's known to hold only zeros at a sample or the baseline isn't there. It's newly mapped once it holds data, and freed if it goes back to zeros. Zeros that were written count as data. Shared and hugetlb pages are never left out.

@@ -71,8 +71,8 @@ three open files, so a hard limit of 1,024 allows about 330.
 - A cycle that's watched for four rounds is kept from looking like spreading only if the watch has two
   samples or more, and no write was missed. One sample can't tell a cycle from a sweep, so its change is
   taken to keep spreading. And if part of a burst is missed, that part looks new when it's next seen.
-  The plan stays as it is, but if the style rests on it, and half of the watch shows as much change "At
-  most" as all of it, a note says to raise `--every` and `--for`.
+  If that decides the style, and half of the watch shows the same "At most" as all of it, a note says to
+  raise `--every` and `--for`.
 - New data that lasts for over half of the watch is taken to keep coming, as fast as in the slower
   half, up to the largest state that was seen. So data that's freed a little later than that is planned
   as if it stayed, and an early allocation can look steady if scratch comes later. Data that comes in

@@ -1,5 +1,8 @@
 # Reviews
 
+Each review describes the commit that it names. Their bugs have since been fixed, or for a watch of one
+sample, made a stated limit. So have the second review's first two gaps. The other gaps stand.
+
 ## 2027-01-08, of 6207509 (`--skip-zeros`)
 
 ### Bug: zeros that are freed while a sample is taken count as data

@@ -248,7 +248,8 @@ fn Curve.spread_per_sample(self) -> F64 {
   written_after = ends.sum(end => @totals[all].first_writes - end.first_writes)
   left_out = F64(ends.size * (all - half))
 
-  // Of steady new data, that has only what came before the run and wasn't written again.
+  // Of new data, `changed_before` has only what came before a run and wasn't written again. So that
+  // part is raised to the data's steady rate.
   new_data = max(F64(runs.new_and_unchanged) / left_out, @new_data_per_sample(half))
   F64(changed_before + written_after - runs.new_and_unchanged) / left_out + new_data
 }
