@@ -32,8 +32,10 @@ options. This is part of a report on a test workload:
     That wins back 3.9 h a week.
     The change over 20 min is extrapolated. Watch for longer to measure it.
 
-"Changed" is the mean over every stretch of that length. Time is lost to saving, restarting and
-repeating work, by Daly's model of random failures.
+"Changed" is the mean over every stretch of that length, and intervals are labeled by the samples' median
+length. A page is constantly rewritten if it changed in at least nine samples out of ten. Reserved space
+is in the state once it has been read or written. The disk speed is in bytes a second. Time is lost to
+saving, restarting and repeating work, by Daly's model of random failures.
 
 Several IDs are watched as one job, as if one process held all of its pages, so give the disk speed
 and the fixed cost of the whole job. A shared page counts once. Each region has its process's ID, and
@@ -135,29 +137,29 @@ Two gaps apply throughout. The proofs go by what the kernel answered, and the si
 between one answer and the next. And it's only tested that the options that you give are the ones used.
 
 Proved:
-- **Scans (5, 8).** A scan, which is one pass over a process's page table, finds exactly the pages that
+- **Scans (2, 5).** A scan, which is one pass over a process's page table, finds exactly the pages that
   are in RAM or in swap. It leaves out guard pages, a file's unmodified pages in a private mapping, and
   any shared or inaccessible mapping that /proc lists as empty. It also leaves out a write-protected
   page that's not in RAM, if the kernel shows that it's untouched, or hides that and showed no swap in
   its mapping. That holds for each page about which the kernel's answers agree during the scan. Shared
   and hugetlb pages are *untracked*, and any other is *written* or *clean*, as its marker says. Reading
   the mappings and their kinds is only tested.
-- **Zeros (17, 18, 20).** `--skip-zeros` takes a page out of a scan only if it's private, isn't hugetlb,
+- **Zeros (15).** `--skip-zeros` takes a page out of a scan only if it's private, isn't hugetlb,
   and the kernel said after that scan that it's the page of zeros, or is no longer there, which includes
   a write-protected page that's not in RAM, in a mapping that had no swap. The kernel is asked about
   every such private page, and one is left only if it said that the page is there and isn't zeros, or
   couldn't say. Without the option, none is taken out. The note's size and wording are only tested, and
   so is leaving out zeros when the self-test fails. The rules below are about the pages that are left.
-- **The same page (14).** Shared pages of a file or a segment count as one exactly if they're at the
+- **The same page (12).** Shared pages of a file or a segment count as one exactly if they're at the
   same place in the same one. Any other page is known by its process and its address, and a private
   page is never taken for a shared one. A sample has a page exactly if the scan of some mapping found
   it. Working out a mapping's file and offset from /proc, and telling a device from a file, are only
   tested.
-- **Whole samples (15).** Each sample is made of one reading of each process, and nothing else.
-- **Refusals (16).** No markers are cleared until every process has been read and locked, and none is
+- **Whole samples (13).** Each sample is made of one reading of each process, and nothing else.
+- **Refusals (14).** No markers are cleared until every process has been read and locked, and none is
   a thread. A process that ends, or is denied, just after that can still fail the watch after others
   have been cleared.
-- **The table (1, 2, 9).** Every whole sample is counted. A stretch's pages are exactly those that
+- **The table (1, 2, 8).** Every whole sample is counted. A stretch's pages are exactly those that
   were written, untracked or new in any of its samples and are there at its end, and each counts once.
   "Changed" is the mean over every stretch of that length, rounded up to a page, and "At most" is the
   largest. The other two columns, and turning a row into text, are only tested.
@@ -166,7 +168,7 @@ Proved:
   the size of all the pages of its kind, and a listed region has only such pages. Counting the regions,
   picking the largest, naming them, choosing the process for a shared page and turning them into text
   are only tested.
-- **Plans (13).** They're for the largest state that any scan found, the first included. No other
+- **Plans (11).** They're for the largest state that any scan found, the first included. No other
   round interval has a smaller predicted loss than a plan's. The incremental plan's save is never less
   than "Changed" in a row that's no longer than its interval, or is labeled with it. The predictions
   are only tested, against simulated failures, and so is the plans' table.
@@ -174,7 +176,7 @@ Proved:
   save only the changes only if that's predicted to lose less, and always if it's less by an hour a
   week, except that nothing is recommended if the chosen plan would lose over 99% of the time. Rounding
   the interval for print, and the rest of the wording, are only tested.
-- **The self-test (4, 10).** Sampling starts only after it has passed. If it fails, and every process
+- **The self-test (4).** Sampling starts only after it has passed. If it fails, and every process
   can be read, the tool prints only why and the report that needs no markers, and exits with 3. That
   report's size and wording, and that the self-test notices broken markers, are only tested.
 - **The processes (7).** A watch looks up only the IDs that it was given, and each only once. It checks
@@ -185,10 +187,10 @@ Only tested:
 - **No memory is read and no signal is sent (3, 7).** Traces of the system calls check that for a
   watch that finishes, is interrupted, is refused, or sees an exit or an exec, and for one whose
   self-test fails or that skips zeros.
-- **Extrapolation (11, 12, 19).** Generated simulations check that a cycle's save is within the table's
+- **Extrapolation (9, 10).** Generated simulations check that a cycle's save is within the table's
   largest "At most", and that a steady sweep and steady new data go on at their whole rates, whatever
   scratch comes and goes.
-- **Reading a mapping again, so that data that has just left RAM isn't taken for untouched space (21).**
+- **Reading a mapping again, so that data that has just left RAM isn't taken for untouched space (16).**
   Generated processes change between any two of a fake kernel's answers. Real swap hasn't been tried.
 - **The text** of the table and the regions is compared with a plain model's, on generated simulations
   and jobs. So are **the table of processes** and **the note on zeros**.
