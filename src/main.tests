@@ -1465,3 +1465,98 @@ test "untouched space counts only in a mapping with swap, and if entries don't s
   Kernel.is_privileged = is_privileged
   expect job_report([a], each(job_options, zero_options)).contains("was at most {size}")
 }
+
+// It has 256 MiB of tables, and an array of 16 MiB that's rewritten in every sample.
+fn small_simulation() -> FakeProcess { steady([tables(256), rewritten(16)]) }
+
+// Its one mapping has 64 MiB of tables, 32 MiB that it has only read, and then untouched space.
+fn partly_touched() -> FakeProcess {
+  steady([Array { at: 16, picture: ".".repeat(64) + "0".repeat(32) + "p".repeat(160) }])
+}
+
+test "a watch ends with the sample that ends closest to its length" {
+  (total, samples) = each(("2400ms", 2), ("2600ms", 3))
+  Kernel.processes[a] = small_simulation()
+  expect run("watch {a} --every 1s --for {total}") == 0
+  text = Stdout.out.utf8_lossy()
+  expect text.contains("for {samples} s, in {samples} samples of 1 s")
+  rows = rows_of(text, "Between saves")
+  expect rows.size == samples
+  for at, row in rows { expect row == ["{at + 1} s", "16.0 MiB", "5.9%", "16.0 MiB"] }
+}
+
+test "--regions 0 gives the totals and no addresses" {
+  Kernel.processes[a] = small_simulation()
+  expect run("watch {a} --every 1s --for 2400ms --regions 0") == 0
+  expect Stdout.out.ends_with("""
+
+    Constantly rewritten: 16.0 MiB in 1 region
+    Sometimes rewritten: 0 B in 0 regions
+    Stable: 256.0 MiB in 1 region
+
+    """)
+}
+
+test "refuses a negative number of regions" {
+  Kernel.processes[a] = small_simulation()
+  expect run("watch {a} --every 1s --for 2400ms --regions=-1") == 2 and Stdout.out == ""
+}
+
+test "a mapping that's read twice has its data and its zeros counted once" {
+  (option, size, end) = each(("--skip-zeros", "64.0 MiB", zeros_note(32)), ("", "96.0 MiB", "\n"))
+  Kernel.processes[a] = partly_touched()
+  text = job_report([a], "--every 1s --for 4s {option}")
+  expect text.contains("was at most {size}") and text.contains("Stable: {size} in 1 region")
+  expect text.ends_with("{nothing_changed}{end}")
+}
+
+test "with broken markers, a mapping that's read twice still counts once" {
+  Kernel.processes[a] = partly_touched()
+  Kernel.markers = :never_set
+  expect run("watch {a} --every 1s --for 4s --skip-zeros") == 3
+  expect Stdout.out.ends_with("is now 64.0 MiB.\n{zeros_note(32)}")
+}
+
+test "a rank that's read twice counts once in its job" {
+  Kernel.processes[a] = partly_touched()
+  Kernel.processes[b] = small_simulation()
+  text = job_report([a, b], "--every 1s --for 4s --skip-zeros")
+  expect text.contains("was at most 336.0 MiB") and text.contains("Stable: 320.0 MiB in 2 regions")
+  expect rows_of(text, "Between saves").all(row => row[1..3] == ["16.0 MiB", "4.8%"])
+  expect rows_of(text, "Process") == [row_of("4101", 64, 0), row_of("4102", 272, 16)]
+  expect text.ends_with(zeros_note(32))
+}
+
+test "a thread's ID is refused" {
+  Kernel.processes[a] = FakeProcess { ..small_simulation(), is_thread: true }
+  expect run("watch {a}") == 1 and Log.lines.any(line => line.contains("4101 is a thread"))
+}
+
+test "with broken markers, a thread's ID alone gives its process's size" {
+  Kernel.processes[a] = FakeProcess { ..small_simulation(), is_thread: each(false, true) }
+  Kernel.markers = :never_set
+  expect run("watch {a}") == 3 and Stdout.out.contains("is now 272.0 MiB")
+}
+
+test "a disk's speed can be in MB, MB/s, bytes or MiB" {
+  (speed, lost) =
+    each(("8MB", "4.9 h"), ("8MB/s", "4.9 h"), ("8000000", "4.9 h"), ("8MiB", "4.8 h"))
+  Kernel.processes[a] = small_simulation()
+  Kernel.markers = :never_set
+  expect run("watch {a} --failure-every 1d --disk-speed {speed}") == 3
+  expect rows_of(Stdout.out.utf8_lossy(), "Style")
+    == [["full", "45 min", "272.0 MiB", "272.0 MiB", lost]]
+}
+
+test "the notes on an exit, no change, shared memory, a device and zeros come in that order" {
+  memory = snapshot_of([tables(256), shared_view(1024, 2, inode: 7, name: "/dev/gpu")])
+  steps = List.filled(3, Snapshot { ..memory, smaps: memory.smaps.replace("wr sh", "wr sh io") })
+  Kernel.processes[a] = FakeProcess { steps }
+  expect notes_of(job_report([a], "--every 1s --for 4s --skip-zeros")) == [
+    "Note: The process ended, or started another program, during the watch.",
+    only_shared_changed,
+    "Note: 2.0 MiB is shared or hugetlb memory, where markers miss writes. It counts as changed.",
+    "Note: The process uses /dev/gpu. A device's own memory, and its writes, aren't seen.",
+    "Note: Up to 0 B of zeros is left out.",
+  ]
+}

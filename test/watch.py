@@ -126,6 +126,17 @@ def warns_of_samples_that_are_too_short():
         assert "Raise --every" in report_of(start_watch(process, "--every 1ms --for 2s"))
 
 
+def fails_if_the_report_cannot_be_written():
+    reader, closed_pipe = os.pipe()
+    os.close(reader)
+    full_disk = os.open("/dev/full", os.O_WRONLY)
+    with workload() as process:
+        for output, exit_code in [(full_disk, 101), (closed_pipe, -signal.SIGPIPE)]:
+            tool = subprocess.Popen(command(process, "--every 1s --for 1s"), stdout=output)
+            os.close(output)
+            assert tool.wait(timeout=60) == exit_code, tool.returncode
+
+
 def check_calls(tool, process, files):
     """Checks that the tool tried only these files of the process, and had no other way to reach it."""
     calls = calls_of(tool)
@@ -214,6 +225,7 @@ stops_even_if_the_memory_outlives_the_program()
 refuses_a_second_run_and_reports_at_ctrl_c()
 refuses_a_second_run_by_way_of_a_thread()
 warns_of_samples_that_are_too_short()
+fails_if_the_report_cannot_be_written()
 if can_trace():
     only_looks_however_the_watch_ends()
     only_looks_when_it_skips_zeros()
