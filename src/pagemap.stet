@@ -1,6 +1,7 @@
 // Interprets the entries of /proc/PID/pagemap. See the kernel's admin-guide/mm/pagemap.rst.
 import ./mappings { Mapping }
 import ./scan { Mark }
+import ./untouched
 
 pub const soft_dirty: u64 = 1 << 55       // This is the page-written marker.
 pub const write_protected: u64 = 1 << 57  // by userfaultfd
@@ -25,14 +26,16 @@ spec fn has_bit(entry: u64, bit: Int) -> Bool {
 // The page is in RAM or in swap.
 pub spec fn is_in_use(entry: u64) -> Bool { has_bit(entry, 63) or has_bit(entry, 62) }
 
-fn is_protected_and_swapped(entry: u64) -> Bool {
-  (entry & (present | swapped | file_page | write_protected)) == (swapped | write_protected)
+fn is_surely_untouched(entry: u64) -> Bool {
+  (entry & (present | swapped | file_page | write_protected | location))
+    == (swapped | write_protected | untouched_location)
 }
 
-// If its location is hidden, such space is told from data only by its mapping's having had no swap.
-// But a page of data looks the same if it has gone to swap since, or while the kernel moves it.
 pub fn seems_untouched(entry: u64, mapping: Mapping) -> Bool {
-  is_protected_and_swapped(entry) and (entry & location) == 0 and not mapping.has_swap
+  is_in_hidden_swap = (entry & (swapped | file_page | location)) == swapped
+  is_protected = (entry & write_protected) != 0
+  is_in_ram = (entry & present) != 0
+  is_in_hidden_swap and untouched.seems_untouched(mapping, is_protected, is_in_ram)
 }
 
 pub fn mark_of(entry: u64, mapping: Mapping) -> Mark {
@@ -59,8 +62,7 @@ pub fn mark_of(entry: u64, mapping: Mapping) -> Mark {
   // A guard page claims to be swapped, but has no contents.
   if (entry & (present | swapped)) == 0 or (entry & guard_page) != 0 { return :absent }
 
-  if is_protected_and_swapped(entry) and (entry & location) == untouched_location { return :absent }
-  if seems_untouched(entry, mapping) { return :absent }
+  if is_surely_untouched(entry) or seems_untouched(entry, mapping) { return :absent }
 
   // In a private mapping, a page stops being the file's when it's first written.
   if (entry & file_page) != 0 and not mapping.is_shared { return :absent }

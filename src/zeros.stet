@@ -6,6 +6,7 @@ import ./kernel { Held, Kernel, Run, Targets }
 import ./mappings { Mapping }
 import ./scan { Mark, PageNumber, Scan }
 import ./scanner
+import ./untouched
 
 spec fn shows_data(answer: [Held], mapping: Mapping, page: Int) -> Bool {
   any held in answer { held.pages.has(page) and is_data(held, mapping) }
@@ -86,7 +87,7 @@ pub fn leave_out(targets: Targets, rank: Size, layout: [Mapping], edit found: [S
     if mapping.is_shared or mapping.is_hugetlb or found[at].blocks.is_empty() { continue }
     pages = Run { first: mapping.start / page_size, end: mapping.end / page_size }
     answer = targets.find_held(rank, pages) else continue
-    found[at] = split_off_zeros(found[at], answer, mapping, edit left_out)
+    found[at] = keep_data(found[at], answer, mapping, edit left_out)
   }
 
   // A process that has just ended shows no pages, and that mustn't be taken for its state.
@@ -95,7 +96,7 @@ pub fn leave_out(targets: Targets, rank: Size, layout: [Mapping], edit found: [S
 }
 
 // Returns the pages that hold data.
-fn split_off_zeros(found: Scan, answer: [Held], mapping: Mapping, edit zeros: Scan) -> Scan {
+fn keep_data(found: Scan, answer: [Held], mapping: Mapping, edit zeros: Scan) -> Scan {
   claim every page: PageNumber {
     result.mark(page)
       == if shows_data(answer, mapping, page) { found.mark(page) } else { Mark.absent }
@@ -104,8 +105,8 @@ fn split_off_zeros(found: Scan, answer: [Held], mapping: Mapping, edit zeros: Sc
   var kept = Scan()
   kept.is_in_doubt = found.is_in_doubt
   for at, held in answer {
-    // Zeros can be freed and write-protected after the scan. See `pagemap.seems_untouched`.
-    seems_untouched = held.is_protected and not held.is_in_ram and not mapping.has_swap
+    // Zeros can be freed and write-protected after the scan.
+    seems_untouched = untouched.seems_untouched(mapping, held.is_protected, held.is_in_ram)
     for next in held.pages.first..held.pages.end {
       invariant every page: PageNumber {
         is_kept = shows_data(answer[..at], mapping, page)
