@@ -1,12 +1,10 @@
 // The processes that are watched together. A failure here names the process that caused it.
 import ./job_scan { JobScan }
 import ./kernel { Kernel, Pid, Problem, Targets }
-import ./mappings { Malformed, Mapping }
+import ./mappings { Malformed }
 import ./places { Numbering }
+import ./process
 import ./program { Program }
-import ./scan { Scan }
-import ./scanner
-import ./zeros
 
 pub type Pids = List<Pid> where it.size > 0, are_distinct(it), "has an ID twice"
 
@@ -46,71 +44,12 @@ pub fn Job.identify(self) -> List<Program> {
 
   var programs = List<Program>()
   for rank, pid in @pids {
-    found = naming(pid, () => program.identify(@targets, rank))
-    if found.is_by_thread { fail Failure { pid, cause: :thread } }
-    programs.push(found)
+    running = naming(pid, () => program.identify(@targets, rank))
+    if running.is_by_thread { fail Failure { pid, cause: :thread } }
+    programs.push(running)
   }
 
   programs
-}
-
-// What was found in some of a process's mappings. There's a scan for each.
-pub data Findings {
-  layout: List<Mapping>,
-  scans: List<Scan>,
-  zero_pages: Int,  // left out of the scans
-}
-
-spec fn passes() -> [Findings] { Job.read_once.calls.filter_map(call => call.result) }
-
-// Data that's away from RAM for a moment can seem to be untouched space. So a mapping that's in
-// doubt is read again, smaps first. It's then listed twice, and has the pages of both scans.
-pub fn Job.read_pages(self, rank: Size, layout: [Mapping]) -> Findings {
-  claim before Job.read_once(_, asked, _) { asked == rank }
-  claim if succeeds {
-    result.layout.starts_with(layout)
-      and result.layout == passes().flat_map(pass => pass.layout)
-      and identical(result.scans, passes().flat_map(pass => pass.scans))
-  }
-
-  var found = @read_once(rank, layout), doubted = List<Mapping>()
-  for at, mapping in layout {
-    if found.scans[at].is_in_doubt { doubted.push(mapping) }
-  }
-
-  if doubted.is_empty() { return found }
-  latest = scanner.read_layout(@targets, rank)
-  again = @read_once(rank, latest.filter(mapping => doubted.any(other => mapping.overlaps(other))))
-  found.layout += again.layout
-  found.scans += again.scans
-  found
-}
-
-fn Job.read_once(self, rank: Size, layout: [Mapping]) -> Findings {
-  claim if succeeds { result.layout == layout and result.scans.size == layout.size }
-  claim if succeeds {
-    any scanner.scan_pages(_, scanned, given) returned scans {
-      scanned == rank
-        and given == layout
-        and if @skips_zeros {
-          last Kernel.page_size returned page_size and every at, mapping in layout {
-            zeros.keeps_data(scans[at], result.scans[at], rank, mapping, page_size)
-              and zeros.has_no_zeros(result.scans[at], rank, mapping, page_size)
-          }
-        } else {
-          identical(scans, result.scans)
-        }
-    }
-  }
-
-  claim before Kernel.find_held(_, _, _) { scanner.scan_pages(rank: rank) returned _ }
-
-  var scans = scanner.scan_pages(@targets, rank, layout), zero_pages = 0
-  if @skips_zeros {
-    zero_pages = zeros.leave_out(@targets, rank, layout, edit scans)
-  }
-
-  Findings { layout, scans, zero_pages }
 }
 
 pub data State {
@@ -122,18 +61,16 @@ pub data State {
 pub fn Job.state(self) -> State {
   // A thread's ID beside its process's would count their memory twice.
   if @pids.size > 1 { _ = @identify() }
-  var found = JobScan(Numbering()), zero_pages = 0
+  var whole = JobScan(Numbering()), zero_pages = 0
   for rank, pid in @pids {
-    naming(pid, () => {
-      pages = @read_pages(rank, scanner.read_layout(@targets, rank))
-      found.add_process(rank, pages.layout, pages.scans)
-      zero_pages += pages.zero_pages
-    })
+    reading = naming(pid, () => process.read_pages(@targets, rank, @skips_zeros))
+    whole.add(reading.pieces)
+    zero_pages += reading.zero_pages
   }
 
   page_size = Kernel.page_size()
   State {
-    bytes: found.scan.count(mark => mark is not :absent) * page_size,
+    bytes: whole.scan.count(mark => mark is not :absent) * page_size,
     zero_bytes: if @skips_zeros { zero_pages * page_size } else { none },
   }
 }

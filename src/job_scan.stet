@@ -21,13 +21,7 @@ pub spec fn Holding.has(self, page: Int) -> Bool {
 }
 
 // What was found in one view.
-pub data Piece { view: View, found: Scan }
-
-pub spec fn pieces_of(rank: Size, layout: [Mapping], found: [Scan]) -> [Piece] {
-  range_list(0, min(layout.size, found.size)).map(at => {
-    Piece { view: View { rank, mapping: layout[at] }, found: found[at] }
-  })
-}
+pub data Piece { view: View, scan: Scan }
 
 pub type JobScan {
   pub readonly numbering: Numbering,
@@ -57,7 +51,7 @@ spec fn mark_in(pieces: [Piece], space: Space, position: PageNumber) -> Mark {
   piece = pieces.last() else return :absent
   earlier = mark_in(pieces[..pieces.size - 1], space, position)
   is_in_space = places.space_of(piece.view.rank, piece.view.mapping) == space
-  if is_in_space { overlaid(earlier, piece.found.mark(position)) } else { earlier }
+  if is_in_space { overlaid(earlier, piece.scan.mark(position)) } else { earlier }
 }
 
 pub spec fn is_numbered(holding: Holding, views: [View], numbering: Numbering) -> Bool {
@@ -79,27 +73,24 @@ pub fn JobScan.new(numbering: Numbering) -> JobScan {
   JobScan { numbering }
 }
 
-// Adds what `scanner.scan_pages` found in each of a process's mappings.
-pub fn JobScan.add_process(edit self, rank: Size, layout: [Mapping], found: [Scan]) {
-  require found.size == layout.size
-
-  claim identical(@pieces, old @pieces + pieces_of(rank, layout, found))
+pub fn JobScan.add(edit self, pieces: [Piece]) {
+  claim identical(@pieces, old @pieces + pieces)
   claim @numbering.continues(old @numbering)
 
-  for at, mapping in layout {
-    invariant identical(@pieces, old @pieces + pieces_of(rank, layout, found)[..at])
+  for at, piece in pieces {
+    invariant identical(@pieces, old @pieces + pieces[..at])
 
-    @add_view(View { rank, mapping }, found[at])
+    @add_view(piece.view, piece.scan)
   }
 }
 
-fn JobScan.add_view(edit self, view: View, found: Scan) {
-  claim identical(@pieces, old @pieces + [Piece { view, found }])
+fn JobScan.add_view(edit self, view: View, scan: Scan) {
+  claim identical(@pieces, old @pieces + [Piece { view, scan }])
   claim @numbering.continues(old @numbering)
 
   space = places.space_of(view.rank, view.mapping)
   @views.push(view)
-  for block, marks in found.blocks {
+  for block, marks in scan.blocks {
     invariant @numbering.continues(old @numbering)
     invariant every holding in @holdings { is_numbered(holding, @views, @numbering) }
     invariant holds_each_once(@holdings, @scan)
@@ -107,7 +98,7 @@ fn JobScan.add_view(edit self, view: View, found: Scan) {
     invariant every other: Space {
       every position: PageNumber {
         is_done = other == space and not _rest.has(position / block_size)
-        later = if is_done { found.mark(position) } else { Mark.absent }
+        later = if is_done { scan.mark(position) } else { Mark.absent }
         mark_at(@numbering, @scan, other, position)
           == overlaid(mark_in(old @pieces, other, position), later)
       }
@@ -123,5 +114,5 @@ fn JobScan.add_view(edit self, view: View, found: Scan) {
     }
   }
 
-  @pieces = proof_only(@pieces + [Piece { view, found }])
+  @pieces = proof_only(@pieces + [Piece { view, scan }])
 }

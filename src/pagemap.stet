@@ -26,16 +26,16 @@ spec fn has_bit(entry: u64, bit: Int) -> Bool {
 // The page is in RAM or in swap.
 pub spec fn is_in_use(entry: u64) -> Bool { has_bit(entry, 63) or has_bit(entry, 62) }
 
+fn is_protected_and_swapped(entry: u64) -> Bool {
+  (entry & (present | swapped | file_page | write_protected)) == (swapped | write_protected)
+}
+
 fn is_surely_untouched(entry: u64) -> Bool {
-  (entry & (present | swapped | file_page | write_protected | location))
-    == (swapped | write_protected | untouched_location)
+  is_protected_and_swapped(entry) and (entry & location) == untouched_location
 }
 
 pub fn seems_untouched(entry: u64, mapping: Mapping) -> Bool {
-  is_in_hidden_swap = (entry & (swapped | file_page | location)) == swapped
-  is_protected = (entry & write_protected) != 0
-  is_in_ram = (entry & present) != 0
-  is_in_hidden_swap and untouched.seems_untouched(mapping, is_protected, is_in_ram)
+  (entry & location) == 0 and untouched.seems_untouched(mapping, is_protected_and_swapped(entry))
 }
 
 pub fn mark_of(entry: u64, mapping: Mapping) -> Mark {

@@ -1,4 +1,5 @@
 import ./helpers { scan_of }
+import ./job_scan { Piece, View }
 import ./mappings { Mapping }
 import ./places { Numbering }
 
@@ -23,13 +24,13 @@ fn groups_of(pictures: [Str], bounds: [(Size, Size)], kept: Size) -> List<Group>
 }
 
 fn job_scan_of(picture: Str, layout: [Mapping], numbering: Numbering) -> JobScan {
-  var found = JobScan(numbering)
-  scans = layout.map(mapping => {
-    scan_of(" ".repeat(mapping.start) + picture.first_bytes(mapping.end)[mapping.start..])
-  })
+  var whole = JobScan(numbering)
+  whole.add(layout.map(mapping => Piece {
+    view: View { rank: 0, mapping },
+    scan: scan_of(" ".repeat(mapping.start) + picture.first_bytes(mapping.end)[mapping.start..]),
+  }))
 
-  found.add_process(0, layout, scans)
-  found
+  whole
 }
 
 fn Group.ranges(self) -> List<(Int, Int)> { @largest.map(region => (region.start, region.end)) }

@@ -15,10 +15,7 @@ pub type Mark =
   | written
   | untracked  // It could have been written without its marker being set.
 
-pub type Scan {
-  pub readonly blocks: Map<BlockNumber, [Mark; block_size]> = Map(),
-  pub is_in_doubt: Bool = false,  // It left out a page that only seemed to be untouched space.
-}
+pub type Scan { pub readonly blocks: Map<BlockNumber, [Mark; block_size]> = Map() }
 
 pub fn Scan.new() -> Scan { Scan {} }
 

@@ -1,4 +1,5 @@
 // Reads a process's markers back.
+import ./job_scan { Piece, View }
 import ./kernel { Kernel, Problem, Targets }
 import ./mappings { Mapping }
 import ./pagemap
@@ -57,23 +58,36 @@ spec fn mark_in(mapping: Mapping, page_size: Int, page: Int, entry: u64) -> Mark
 
 // The scan has each of the mapping's pages at its position, with the mark of its own entry. None is
 // passed over, and none is made up.
-spec fn is_scan_of(found: Scan, rank: Int, mapping: Mapping, page_size: Int) -> Bool {
+spec fn is_scan_of(scan: Scan, rank: Int, mapping: Mapping, page_size: Int) -> Bool {
   page_size > 0 and every position: PageNumber {
     every entry: u64 {
       page = position - places.shift_of(mapping, page_size)
       if kernel_shows(rank, page, entry) {
-        found.mark(position) == mark_in(mapping, page_size, page, entry)
+        scan.mark(position) == mark_in(mapping, page_size, page, entry)
       }
     }
   }
 }
 
-// Returns a scan for each mapping.
-pub fn scan_pages(targets: Targets, rank: Size, layout: [Mapping]) -> List<Scan> {
-  claim if succeeds { result.size == layout.size }
+// What one pass over some of a process's mappings found.
+pub data Pass {
+  pieces: List<Piece> = [],
+  to_read_again: List<Mapping> = [],  // Each lost a page that only seemed to be untouched space.
+  zero_pages: Int = 0,                // left out of the pieces
+}
+
+// It has a piece for each of these mappings.
+pub spec fn Pass.covers(self, rank: Int, layout: [Mapping]) -> Bool {
+  @pieces.size == layout.size
+    and every at, piece in @pieces { piece.view.rank == rank and piece.view.mapping == layout[at] }
+}
+
+pub fn scan_pages(targets: Targets, rank: Size, layout: [Mapping]) -> Pass {
+  claim if succeeds { result.covers(rank, layout) }
   claim if succeeds {
-    last Kernel.page_size returned page_size
-      and every at, mapping in layout { is_scan_of(result[at], rank, mapping, page_size) }
+    last Kernel.page_size returned page_size and every at, mapping in layout {
+      is_scan_of(result.pieces[at].scan, rank, mapping, page_size)
+    }
   }
 
   claim if succeeds {
@@ -83,71 +97,86 @@ pub fn scan_pages(targets: Targets, rank: Size, layout: [Mapping]) -> List<Scan>
   claim never uses Kernel.clear_markers
 
   page_size = Kernel.page_size()
-  var found = List<Scan>(), entries = List.filled(entries_per_read, u64(0))
+  var pass = Pass {}, entries = List.filled(entries_per_read, u64(0))
   for done, mapping in layout {
-    invariant every at in 0..done { is_scan_of(found[at], rank, layout[at], page_size) }
+    invariant pass.covers(rank, layout[..done])
+    invariant every at in 0..done {
+      is_scan_of(pass.pieces[at].scan, rank, layout[at], page_size)
+    }
 
-    found.push(scan_mapping(targets, rank, mapping, page_size, edit entries))
+    (scan, may_lack_data) = scan_mapping(targets, rank, mapping, page_size, edit entries)
+    pass.pieces.push(Piece { view: View { rank, mapping }, scan })
+    if may_lack_data { pass.to_read_again.push(mapping) }
   }
 
   // smaps just stops short if the process ends. This fails then, so that part of a layout is
   // never taken for all of it.
   check_running(targets, rank)
-  found
+  pass
 }
 
+// Also returns whether it left out a page that only seemed to be untouched space.
 fn scan_mapping(
   targets: Targets,
   rank: Size,
   mapping: Mapping,
   page_size: Int,
   edit entries: [u64],
-) -> Scan {
+) -> (Scan, Bool) {
   require page_size > 0
 
-  claim if succeeds { is_scan_of(result, rank, mapping, page_size) }
+  claim if succeeds { is_scan_of(result.0, rank, mapping, page_size) }
 
   // Before Linux 6.7 it takes long to go through a large reservation or file that's not in use.
-  if mapping.is_empty and (mapping.is_shared or not mapping.is_accessible) { return Scan() }
+  if mapping.is_empty and (mapping.is_shared or not mapping.is_accessible) {
+    return (Scan(), false)
+  }
+
   end = mapping.end / page_size
   shift = places.shift_of(mapping, page_size)
-  var found = Scan(), first = targets.skip_unused(rank, mapping.start / page_size, end)
+  var scan = Scan(), may_lack_data = false
+  var first = targets.skip_unused(rank, mapping.start / page_size, end)
   while first < end {
     invariant mapping.start / page_size <= first <= end
     invariant every position: PageNumber {
       every entry: u64 {
         page = position - shift
         mark = if page < first { mark_in(mapping, page_size, page, entry) } else { Mark.absent }
-        if kernel_shows(rank, page, entry) { found.mark(position) == mark }
+        if kernel_shows(rank, page, entry) { scan.mark(position) == mark }
       }
     }
 
     count = min(entries.size, end - first)
     targets.read_pagemap(rank, first, edit entries[..count])
-    add_marks(edit found, first + shift, entries[..count], mapping)
+    if add_marks(edit scan, first + shift, entries[..count], mapping) { may_lack_data = true }
     first = targets.skip_unused(rank, first + count, end)
   }
 
-  found
+  (scan, may_lack_data)
 }
 
-fn add_marks(edit found: Scan, first: Size, entries: [u64], mapping: Mapping) {
+// Returns whether it left out a page that only seemed to be untouched space.
+fn add_marks(edit scan: Scan, first: Size, entries: [u64], mapping: Mapping) -> Bool {
   claim every page: PageNumber {
     mark = pagemap.mark_of(entries.get(page - first) else 0, mapping)
-    found.mark(page) == overlaid((old found).mark(page), mark)
+    scan.mark(page) == overlaid((old scan).mark(page), mark)
   }
 
+  var may_lack_data = false
   for at, entry in entries {
     invariant every page: PageNumber {
       so_far = pagemap.mark_of(entries[..at].get(page - first) else 0, mapping)
-      found.mark(page) == overlaid((old found).mark(page), so_far)
+      scan.mark(page) == overlaid((old scan).mark(page), so_far)
+    }
+
+    if pagemap.seems_untouched(entry, mapping) {
+      may_lack_data = true
+      continue
     }
 
     mark = pagemap.mark_of(entry, mapping)
-    if mark is not :absent {
-      found.set(first + at, mark)
-    } else if pagemap.seems_untouched(entry, mapping) {
-      found.is_in_doubt = true
-    }
+    if mark is not :absent { scan.set(first + at, mark) }
   }
+
+  may_lack_data
 }

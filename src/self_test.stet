@@ -30,9 +30,9 @@ fn try_markers() -> Fault? {
       if page % stride == 0 { probe.write(page) }
     }
 
-    found = scanner.scan_pages(own, 0, [mapping])[0]
+    scan = scanner.scan_pages(own, 0, [mapping]).pieces[0].scan
     for page in 0..probe_pages {
-      mark = found.mark(start / page_size + page)
+      mark = scan.mark(start / page_size + page)
       if page % stride == 0 and mark is not :written { return :misses_writes }
       if page % stride != 0 and mark is not :clean { return :marks_unwritten_pages }
     }

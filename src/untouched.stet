@@ -6,7 +6,7 @@
 // left out, and its mapping is then read a second time.
 import ./mappings { Mapping }
 
-// This is for a page that the kernel shows as there, without saying where.
-pub fn seems_untouched(mapping: Mapping, is_protected: Bool, is_in_ram: Bool) -> Bool {
-  is_protected and not is_in_ram and not mapping.has_swap
+// This is for a page whose location the kernel didn't give.
+pub fn seems_untouched(mapping: Mapping, is_protected_and_swapped: Bool) -> Bool {
+  is_protected_and_swapped and not mapping.has_swap
 }

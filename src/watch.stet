@@ -3,10 +3,11 @@ import sockets { SignalQueue }
 import ./breakdown { Breakdown }
 import ./curve { Curve }
 import ./history { History }
-import ./job { Failure, Findings, Job, Pids }
-import ./job_scan { JobScan, Piece }
+import ./job { Failure, Job, Pids }
+import ./job_scan { JobScan }
 import ./kernel { Kernel, Pid, Problem, Targets }
 import ./places { Numbering }
+import ./process { Reading }
 import ./program { Program }
 import ./scan { Scan }
 import ./scanner
@@ -38,29 +39,23 @@ pub fn Measurement.worst_blind_time(self) -> Duration {
 }
 
 data Sample {
-  found: JobScan,
+  whole: JobScan,
   zero_pages: Int,  // left out of all the processes
   started: MonotonicTime,
   cleared: MonotonicTime,  // the last process's markers
+
+  // A write is missed if it falls between its page's read and the clear.
   blind_times: List<Duration>,
 }
 
-data Reading {
-  rank: Size,
-  found: Findings,
-  // A write is missed if it falls between its page's read and the clear.
-  blind_from: MonotonicTime,
-}
-
-spec fn Reading.pieces(self) -> [Piece] { job_scan.pieces_of(@rank, @found.layout, @found.scans) }
-spec fn readings() -> [Reading] { read_process.calls.filter_map(call => call.result) }
+spec fn readings() -> [Reading] { read_and_lock.calls.filter_map(call => call.result) }
 
 spec fn scans_taken() -> [Scan] {
-  take_sample.calls.filter_map(call => call.result?.found.scan)
+  take_sample.calls.filter_map(call => call.result?.whole.scan)
 }
 
 spec fn is_admitted(rank: Int) -> Bool {
-  any read_process(_, asked, _) returned _ { asked == rank }
+  any read_and_lock(_, asked, _) returned _ { asked == rank }
 }
 
 // If it ends early, the measurement may have no samples.
@@ -79,7 +74,7 @@ pub fn measure(edit watched: Job, schedule: Schedule, stop: SignalQueue) -> Meas
   claim before take_sample(_, sampled, _) { sampled.size == (old watched).pids.size }
   claim before take_sample(_, _, numbering) {
     not take_sample called
-      or (last take_sample returned previous and identical(previous.found.numbering, numbering))
+      or (last take_sample returned previous and identical(previous.whole.numbering, numbering))
   }
 
   // No markers are cleared until every process has been identified, read and locked.
@@ -94,23 +89,23 @@ pub fn measure(edit watched: Job, schedule: Schedule, stop: SignalQueue) -> Meas
   for rank in 1..programs.size {
     invariant every earlier in 1..rank { is_admitted(earlier) }
 
-    _ = read_process(edit watched, rank, programs[rank])
+    _ = read_and_lock(edit watched, rank, programs[rank])
   }
 
   baseline = take_sample(edit watched, programs, Numbering())
   var work = baseline.cleared - baseline.started, last_cleared = baseline.cleared
-  history = History(baseline.found.scan)
+  history = History(baseline.whole.scan)
   var breakdown = Breakdown(programs.size)
-  breakdown.add(baseline.found, history)
+  breakdown.add(baseline.whole, history)
   var measurement = Measurement {
     pids: watched.pids,
     curve: Curve(history.changed_since()[0]),
     history,
     breakdown,
     page_size: Kernel.page_size(),
-    peak_untracked_pages: baseline.found.scan.count(mark => mark is :untracked),
+    peak_untracked_pages: baseline.whole.scan.count(mark => mark is :untracked),
     peak_zero_pages: if watched.skips_zeros { baseline.zero_pages } else { none },
-    latest: take baseline.found,
+    latest: take baseline.whole,
     blind_times: List.filled(programs.size, 0s),
   }
 
@@ -148,7 +143,9 @@ fn rest_after(work: Duration, sample_length: Duration) -> Duration {
 fn take_sample(edit watched: Job, programs: [Program], numbering: Numbering) -> Sample {
   // Another program's markers are left alone, and so it never gives a sample.
   claim before Kernel.clear_markers(_, rank) {
-    last program.identify(_, asked) returned found and asked == rank and programs.get(rank) == found
+    last program.identify(_, asked) returned running
+      and asked == rank
+      and programs.get(rank) == running
   }
 
   // The markers are read, and only then cleared.
@@ -159,7 +156,7 @@ fn take_sample(edit watched: Job, programs: [Program], numbering: Numbering) -> 
   }
 
   claim before scanner.scan_pages(_, rank, _) { not Kernel.clear_markers(rank: rank) called }
-  claim before Job.read_pages(_, rank, _) { not Job.read_pages(rank: rank) called }
+  claim before process.read_pages(_, rank, _) { not process.read_pages(rank: rank) called }
   claim if succeeds {
     every rank in 0..programs.size { Kernel.clear_markers(rank: rank) returned _ }
   }
@@ -167,60 +164,58 @@ fn take_sample(edit watched: Job, programs: [Program], numbering: Numbering) -> 
   // The sample has what was read in each process, and nothing else.
   claim if succeeds {
     readings().map(reading => Int(reading.rank)) == range_list(0, programs.size)
-      and identical(result.found.pieces, readings().flat_map(reading => reading.pieces()))
+      and identical(result.whole.pieces, readings().flat_map(reading => reading.pieces))
   }
 
-  claim if succeeds { result.found.numbering.continues(numbering) }
+  claim if succeeds { result.whole.numbering.continues(numbering) }
 
   started = Clock.monotonic()
-  var found = JobScan(numbering), zero_pages = 0, blind_times = List<Duration>(), cleared = started
+  var whole = JobScan(numbering), zero_pages = 0, blind_times = List<Duration>(), cleared = started
   for rank, running in programs {
     invariant readings().map(reading => Int(reading.rank)) == range_list(0, rank)
-    invariant identical(found.pieces, readings().flat_map(reading => reading.pieces()))
+    invariant identical(whole.pieces, readings().flat_map(reading => reading.pieces))
     invariant rank == 0 or is_admitted(0)
-    invariant found.numbering.continues(numbering)
+    invariant whole.numbering.continues(numbering)
 
-    reading = read_process(edit watched, rank, running)
+    reading = read_and_lock(edit watched, rank, running)
     job.naming(watched.pids[rank], () => watched.targets.clear_markers(rank))
     cleared = Clock.monotonic()
-    blind_times.push(cleared - reading.blind_from)
-    found.add_process(reading.rank, reading.found.layout, reading.found.scans)
-    zero_pages += reading.found.zero_pages
+    blind_times.push(cleared - reading.scans_began)
+    whole.add(reading.pieces)
+    zero_pages += reading.zero_pages
   }
 
-  Sample { found, zero_pages, started, cleared, blind_times }
+  Sample { whole, zero_pages, started, cleared, blind_times }
 }
 
 // Once this has succeeded, the process's markers may be cleared.
-fn read_process(edit watched: Job, rank: Size, running: Program) -> Reading {
+fn read_and_lock(edit watched: Job, rank: Size, running: Program) -> Reading {
   claim if succeeds { result.rank == rank and Kernel.lock(rank: rank) returned _ }
   claim if succeeds {
-    any Job.read_pages(_, asked, _) returned found {
-      asked == rank and identical(found, result.found)
+    any process.read_pages(_, asked, skips_zeros) returned reading {
+      asked == rank and skips_zeros == watched.skips_zeros and identical(reading, result)
     }
   }
 
   job.naming(watched.pids[rank], () => {
-    layout = scanner.read_layout(watched.targets, rank)
-    blind_from = Clock.monotonic()
-    found = watched.read_pages(rank, layout)
+    reading = process.read_pages(watched.targets, rank, watched.skips_zeros)
     watched.targets.lock(rank)
     if program.identify(watched.targets, rank) != running { fail Problem.missing }
-    Reading { rank, found, blind_from }
+    reading
   })
 }
 
 fn Measurement.add(edit self, take sample: Sample, length: Duration) {
-  claim identical(@history.scans, old @history.scans + [sample.found.scan])
-  claim identical(@latest, sample.found)
+  claim identical(@history.scans, old @history.scans + [sample.whole.scan])
+  claim identical(@latest, sample.whole)
 
-  scan = sample.found.scan
+  scan = sample.whole.scan
   first_writes = @history.count_first_writes(scan)
   @history.add(scan)
   changed_since = @history.changed_since()
   @curve.add(changed_since, first_writes, @history.count_new_pages(), length)
   proof curve.sums_up_one_more(old @curve, @curve, old @history.scans, scan)
-  @breakdown.add(sample.found, @history)
+  @breakdown.add(sample.whole, @history)
 
   // Every untracked page counts as changed.
   untracked = scan.count(mark => mark is :untracked)
@@ -229,5 +224,5 @@ fn Measurement.add(edit self, take sample: Sample, length: Duration) {
   @peak_zero_pages = @peak_zero_pages.map(peak => max(peak, sample.zero_pages))
   @elapsed += length
   for rank, blind_time in sample.blind_times { @blind_times[rank] += blind_time }
-  @latest = take sample.found
+  @latest = take sample.whole
 }
