@@ -23,17 +23,55 @@ pub table Fate                 | keeps_memory: Bool | addresses: Str {
 
 const mebibyte = 1 << 20
 const probe_page = 1 << 20
-const heap_page = 16
+const first_page = 16
 const own_pid = 0
 
-// A picture of a process's memory from 16 MiB on, in pages of 1 MiB, and the smaps that goes with
-// it. `w` is written, `.` is left alone, `?` is in a shared mapping, `0` is the kernel's
-// page of zeros, and a space is unmapped. The process has write-protected the rest: `p` was never
-// touched, `s` is data in swap, and `m` is data that the kernel is moving.
-pub data Snapshot {
+// One mapping of a process. It starts at page `at`, which is 16 or more, and `offset` pages into
+// any file. Its picture has a letter for each page. `w` is written, `.` is left alone, `?` is in a
+// shared mapping, `0` is the kernel's page of zeros, and a space is unmapped. The process has
+// write-protected the rest: `p` was never touched, `s` is data in swap, and `m` is data that the
+// kernel is moving.
+pub data Array {
+  at: Int = first_page,
   picture: Text,
-  smaps: Text,
+  name: Text = "",
+  inode: Int = 0,
+  offset: Int = 0,
+  is_accessible: Bool = true,
+  flags: Text = "",           // smaps has these after "rd wr". It's shared if they include "sh".
+  sizes: Text = "Rss: 4 kB",  // smaps has these lines before the one on swap.
+}
+
+fn Array.smaps(self, page_bytes: Int) -> Text {
+  range = "{(@at * page_bytes).hex(1)}-{((@at + @picture.size) * page_bytes).hex(1)}"
+  access = if @is_accessible { "rw-" } else { "---" }
+  sharing = if @flags.contains("sh") { "s" } else { "p" }
+  """
+    {range} {access}{sharing} {(@offset * page_bytes).hex(1)} 00:01 {@inode} {@name}
+    {@sizes}
+    Swap: {@picture.count("s") * page_bytes / 1024} kB
+    VmFlags: rd wr {@flags}
+
+    """
+}
+
+// A process's memory, in the order of the addresses.
+pub data Snapshot {
+  arrays: List<Array>,
   later: List<Snapshot> = [],  // One takes its place after each of the kernel's answers.
+}
+
+pub fn snapshot_of(arrays: [Array]) -> Snapshot { Snapshot { arrays } }
+
+// An array that overlaps the one before it takes its place.
+fn Snapshot.picture(self) -> Text {
+  var picture = ""
+  for array in @arrays {
+    start = array.at - first_page
+    picture = picture.first_bytes(start).pad_end(start) + array.picture
+  }
+
+  picture
 }
 
 // It takes a step each time that its markers are cleared, until there are none left.
@@ -50,7 +88,7 @@ pub data FakeProcess {
 }
 
 fn FakeProcess.load_heap(edit self) {
-  picture = @steps[0].picture
+  picture = @steps[0].picture()
   @heap = List.filled_by(picture.size, at => entry_after(@heap.get(at) else 0, picture[at]))
 }
 
@@ -62,7 +100,7 @@ fn FakeProcess.run_on(edit self) {
   }
 }
 
-// Has the processes that a test adds, and a lone simulation, whose ID is 42.
+// Has the processes that a test adds. Access to process 1 is denied.
 pub shared type FakeKernel {
   pub page_bytes: Int = mebibyte,  // Addresses and sizes in a picture shrink with it.
   pub markers: Markers = :working,
@@ -71,13 +109,7 @@ pub shared type FakeKernel {
   pub can_find_zeros: Bool = true,
   pub is_privileged: Bool = false,  // Only then does an entry say where its page is.
   pub simulation_clears: Int = 0,   // of all the processes
-
-  // These describe the lone simulation.
-  pub steps: List<Text> = [],    // pictures of its heap
-  pub layouts: List<Text> = [],  // smaps for the first steps, in place of the heap's
-  pub scan_ms: Size = 0,
-  pub extra_smaps: Text = "",
-  opened: List<Int> = [],  // the IDs of the latest targets
+  opened: List<Int> = [],           // the IDs of the latest targets
   probe: List<Bool> = [],
   own_clears: Int = 0,
 }
@@ -96,18 +128,6 @@ fn entry_after(before: u64, letter: u8) -> u64 {
   }
 }
 
-fn smaps_of(picture: Str, page_bytes: Int) -> Text {
-  var text = "", page = heap_page
-  for run in picture.bytes.chunks_by(letter => letter == '?') {
-    range = "{(page * page_bytes).hex(1)}-{((page + run.size) * page_bytes).hex(1)}"
-    (permissions, flags) = if run[0] == '?' { ("rw-s", "rd wr sh") } else { ("rw-p", "rd wr") }
-    text += "{range} {permissions} 0 00:00 0 [heap]\nRss: 4 kB\nVmFlags: {flags}\n"
-    page += run.size
-  }
-
-  text
-}
-
 pub FakeKernel is Kernel {
   fn page_size(self) -> Int { @page_bytes }
 
@@ -118,15 +138,6 @@ pub FakeKernel is Kernel {
 
   fn open(edit self, edit _targets: Targets, pid: Pid) fails Problem {
     if pid == 1 { fail Problem.denied }
-    if pid == 42 {
-      steps = List.filled_by(@steps.size, at => Snapshot {
-        picture: @steps[at],
-        smaps: @layouts.get(at) else (smaps_of(@steps[at], @page_bytes) + @extra_smaps),
-      })
-
-      @processes[pid] = FakeProcess { steps, scan_ms: @scan_ms }
-    }
-
     if not @processes.has(pid) { fail Problem.missing }
     @opened.push(pid)
   }
@@ -139,15 +150,16 @@ pub FakeKernel is Kernel {
     if process.is_past_steps {
       return match @fate {
         :exits | :ends_main_thread => []
-        :starts_program | :starts_program_beside_helper => smaps_of("..", @page_bytes).into_bytes()
+        :starts_program | :starts_program_beside_helper =>
+          Array { picture: ".." }.smaps(@page_bytes).into_bytes()
         :starts_setuid_program | :denies_access => fail Problem.denied
       }
     }
 
     process.load_heap()
-    smaps = copy process.steps[0].smaps.bytes
+    smaps = process.steps[0].arrays.map(array => array.smaps(@page_bytes)).join("")
     process.run_on()
-    smaps
+    smaps.into_bytes()
   }
 
   fn read_stat(self, _targets: Targets, rank: Size) -> List<u8> {
@@ -163,12 +175,12 @@ pub FakeKernel is Kernel {
 
   fn skip_unused(self, _targets: Targets, _rank: Size, first: Size, _end: Size) -> Size { first }
 
-  fn read_pagemap(edit self, _targets: Targets, rank: Size, first_page: Size, edit entries: [u64])
+  fn read_pagemap(edit self, _targets: Targets, rank: Size, first: Size, edit entries: [u64])
       fails Problem {
     if edit @processes.get(@opened[rank]) is some(process) {
       if process.is_past_steps and not @fate.keeps_memory { fail Problem.missing }
       for at in 0..entries.size {
-        entries[at] = process.heap.get(first_page + at - heap_page) else 0
+        entries[at] = process.heap.get(first + at - first_page) else 0
         if not @is_privileged { entries[at] &= 0xff80_0000_0000_0000 }
       }
 
@@ -177,7 +189,7 @@ pub FakeKernel is Kernel {
     }
 
     for at in 0..entries.size {
-      is_marked = @probe.get(first_page + at - probe_page) == true
+      is_marked = @probe.get(first + at - probe_page) == true
       is_blank = @markers is :blank or (@markers is :blank_unless_written and not is_marked)
       entries[at] = if is_blank {
         0
@@ -192,8 +204,8 @@ pub FakeKernel is Kernel {
     if process.exits_after_scan { process.is_past_steps = true }
     if not @can_find_zeros { return none }
     if process.is_past_steps { return some([]) }
-    var runs = List<Held>(), page = heap_page
-    for letters in process.steps[0].picture.bytes.chunks_by(letter => letter) {
+    var runs = List<Held>(), page = first_page
+    for letters in process.steps[0].picture().bytes.chunks_by(letter => letter) {
       run = Run { first: max(page, pages.first), end: min(page + letters.size, pages.end) }
       if letters[0] != ' ' and run.first < run.end {
         is_protected = letters[0] is 'p' | 's' | 'm'
@@ -245,26 +257,4 @@ pub FakeKernel is Kernel {
     @probe[page] = @markers is not :never_set
     if @markers is :set_in_pairs { @probe[page ^ 1] = true }
   }
-}
-
-// One mapping of a process. It starts at `at` MiB, and `offset` MiB into any file.
-pub data Array { at: Int, picture: Text, inode: Int? = none, offset: Int = 0, name: Text = "" }
-
-// The arrays have to be in the order of their addresses. One is shared if it has an inode.
-pub fn snapshot_of(arrays: [Array]) -> Snapshot {
-  var picture = "", smaps = ""
-  for array in arrays {
-    picture = picture.pad_end(array.at - heap_page) + array.picture
-    (start, end) = (array.at * mebibyte, (array.at + array.picture.size) * mebibyte)
-    (source, flags) = if array.inode is some(inode) {
-      ("rw-s {(array.offset * mebibyte).hex(1)} 00:01 {inode}", "rd wr sh")
-    } else {
-      ("rw-p 0 00:00 0", "rd wr")
-    }
-
-    sizes = "Rss: 4 kB\nSwap: {array.picture.count("s") * 1024} kB"
-    smaps += "{start.hex(1)}-{end.hex(1)} {source} {array.name}\n{sizes}\nVmFlags: {flags}\n"
-  }
-
-  Snapshot { picture, smaps }
 }

@@ -17,6 +17,26 @@ fn run(command_line: Str) -> u8 {
   main()
 }
 
+// Its untracked pages are in shared mappings of their own, which have no file.
+fn heap(picture: Str) -> List<Array> {
+  var arrays = List<Array>(), at = 16
+  for letters in picture.bytes.chunks_by(letter => letter == '?') {
+    flags = if letters[0] == '?' { "sh" } else { "" }
+    arrays.push(Array { at, picture: letters.utf8_lossy(), name: "[heap]", flags })
+    at += letters.size
+  }
+
+  arrays
+}
+
+// The first picture is the baseline. The other arrays stay as they are.
+fn with_heap(pictures: List<Text>, others: [Array] = []) -> FakeProcess {
+  FakeProcess { steps: pictures.map(picture => snapshot_of(heap(picture) + others)) }
+}
+
+// None of its pages is in the page table.
+const gpu = Array { at: 1280, picture: " ", name: "/dev/gpu", flags: "io", sizes: "" }
+
 test "the self-test passes markers that work" {
   expect run("self-test") == 0 and Stdout.out == "The page-written markers work.\n"
 }
@@ -38,8 +58,8 @@ test "the self-test catches each way for the markers to be broken" {
 
 test "broken markers give no estimate of change" {
   Kernel.markers = each(Markers.all.filter(markers => markers is not :working))
-  Kernel.steps = ["..", "w.", "w."]
-  expect run("watch 42 --for 20s") == 3
+  Kernel.processes[a] = with_heap(["..", "w.", "w."])
+  expect run("watch {a} --for 20s") == 3
   expect Stdout.out.contains("no estimate of change") and not Stdout.out.contains("%")
   expect Kernel.simulation_clears == 0
 }
@@ -48,10 +68,10 @@ test "broken markers give no estimate of change" {
 const simulation: List<Text> = ["wwwwwwwww", "www......", "ww.w.....", "ww..w.....", "ww...w...."]
 
 test "reports the change over each interval, and where it is" {
-  Kernel.steps = simulation
-  expect run("watch 42 --for 40s") == 0
+  Kernel.processes[a] = with_heap(simulation)
+  expect run("watch {a} --for 40s") == 0
   expect Stdout.out == """
-    Watched process 42 for 40 s, in 4 samples of 10 s.
+    Watched process 4101 for 40 s, in 4 samples of 10 s.
     Its state, which a full checkpoint saves, was at most 10.0 MiB.
 
     Between saves  Changed  Of the state  At most
@@ -71,80 +91,81 @@ test "reports the change over each interval, and where it is" {
 }
 
 test "a process that ends is reported up to its last whole sample" {
-  Kernel.steps = simulation
-  expect run("watch 42") == 0
+  Kernel.processes[a] = with_heap(simulation)
+  expect run("watch {a}") == 0
   expect Stdout.out.contains("in 4 samples") and Stdout.out.contains("70.0%")
   expect Stdout.out.contains("Note: The process ended")
 }
 
 test "a process that starts a setuid program is reported up to then" {
-  Kernel.steps = simulation
+  Kernel.processes[a] = with_heap(simulation)
   Kernel.fate = :starts_setuid_program
-  expect run("watch 42") == 0
+  expect run("watch {a}") == 0
   expect Stdout.out.contains("in 4 samples") and Stdout.out.contains("started another program")
 }
 
 test "a process that's still running isn't said to have ended when access is lost" {
-  Kernel.steps = simulation
+  Kernel.processes[a] = with_heap(simulation)
   Kernel.fate = :denies_access
-  expect run("watch 42") == 1 and Stdout.out == ""
-  expect Log.lines.any(line => line.contains("access to process 42 is denied"))
+  expect run("watch {a}") == 1 and Stdout.out == ""
+  expect Log.lines.any(line => line.contains("access to process 4101 is denied"))
 }
 
 test "Ctrl-C reports the samples so far" {
-  Kernel.steps = simulation
+  Kernel.processes[a] = with_heap(simulation)
   Signals.after(25s, each(:int, :term))
-  expect run("watch 42") == 0
+  expect run("watch {a}") == 0
   expect Stdout.out.contains("in 2 samples")
     and Stdout.out.contains("Note: The watch was interrupted")
 }
 
 test "there's no report without a sample" {
   (command_line, message) = each(
-    ("watch 42 --every 1s", "process 42 ended before the first sample"),
-    ("watch 42", "interrupted before the first sample"),
+    ("watch {a} --every 1s", "process 4101 ended before the first sample"),
+    ("watch {a}", "interrupted before the first sample"),
     ("watch 7", "process 7 isn't running"),
     ("watch 1", "access to process 1 is denied"),
   )
 
-  Kernel.steps = ["ww"]
+  Kernel.processes[a] = with_heap(["ww"])
   Signals.after(5s, :int)
   expect run(command_line) == 1 and Stdout.out == ""
   expect Log.lines.any(line => line.contains(message))
 }
 
 test "a process that another run has locked is refused, and its markers are left alone" {
-  Kernel.processes[7] = FakeProcess { steps: [Snapshot { picture: "", smaps: "" }], is_busy: true }
+  Kernel.processes[7] = FakeProcess { steps: [snapshot_of([])], is_busy: true }
   expect run("watch 7") == 1 and Kernel.simulation_clears == 0
   expect Log.lines.any(line => line.contains("another run is already watching process 7"))
 }
 
 test "says when the numbers may mislead" {
-  (step, smaps, note) = each(
-    ("..", "", "Nothing changed at all"),
-    ("?.", "", "1.0 MiB is shared or hugetlb"),
-    ("w.", "50000000-50100000 rw-s 0 0:0 0 /dev/gpu\nVmFlags: wr io", "The process uses /dev/gpu"),
+  (process, note) = each(
+    (with_heap(["..", ".."]), "Nothing changed at all"),
+    (with_heap(["..", "?."]), "1.0 MiB is shared or hugetlb"),
+    (with_heap(["..", "w."], [gpu]), "The process uses /dev/gpu"),
   )
 
-  Kernel.steps = ["..", step]
-  Kernel.extra_smaps = smaps
-  expect run("watch 42 --for 10s") == 0
+  Kernel.processes[a] = process
+  expect run("watch {a} --for 10s") == 0
   expect Stdout.out.contains("Note: {note}")
 }
 
 test "memory that was shared as the watch began isn't stable" {
-  Kernel.steps = ["??.", "...", "..."]
-  expect run("watch 42 --for 20s") == 0
+  Kernel.processes[a] = with_heap(["??.", "...", "..."])
+  expect run("watch {a} --for 20s") == 0
   expect Stdout.out.contains("Sometimes rewritten: 2.0 MiB")
   expect Stdout.out.contains("Stable: 1.0 MiB")
   expect Stdout.out.contains("Note: 2.0 MiB is shared")
 }
 
 test "a mapping that's made during the watch has changed, and is listed by its own name" {
-  first = "1000000-1100000 rw-p 0 00:00 0\nRss: 4 kB\n"
-  Kernel.layouts = [first, "{first}1100000-1300000 rw-p 0 00:00 7 /late\u{1b}[2J\nRss: 4 kB\n"]
-  Kernel.steps = [".", "..."]
-  expect run("watch 42 --for 10s") == 0
+  late = Array { at: 17, picture: "..", name: "/late\u{1b}[2J", inode: 7 }
+  Kernel.processes[a] = FakeProcess {
+    steps: [snapshot_of([tables(1)]), snapshot_of([tables(1), late])],
+  }
+
+  expect run("watch {a} --for 10s") == 0
   expect Stdout.out.contains(
     "rewritten: 2.0 MiB in 1 region\n     2.0 MiB  000001100000-000001300000  /late"
   )
@@ -154,40 +175,31 @@ test "a mapping that's made during the watch has changed, and is listed by its o
 
 // smaps leaves a page that has only been read out of Rss, since it's the kernel's page of zeros.
 test "the first write to an array of zeros changes just its own page" {
-  Kernel.layouts = [0, 1024].map(rss => "1000000-1400000 rw-p 0 00:00 0\nRss: {rss} kB\n")
-  Kernel.steps = ["....", "w..."]
-  expect run("watch 42 --for 10s") == 0
+  only_read = snapshot_of([Array { picture: "....", sizes: "Rss: 0 kB" }])
+  Kernel.processes[a] = FakeProcess { steps: [only_read, one_mapping("w...")] }
+  expect run("watch {a} --for 10s") == 0
   expect Stdout.out.contains("rewritten: 1.0 MiB") and Stdout.out.contains("Stable: 3.0 MiB")
 }
 
 test "no kind of memory whose markers miss writes is called stable" {
-  (fields, step) = each(
-    ("Private_Hugetlb: 2048 kB\nVmFlags: rd wr ht", ".."),
-    ("Shared_Hugetlb: 2048 kB\nVmFlags: rd wr sh ht", ".."),
-    ("Rss: 2048 kB\nVmFlags: rd wr sh io", ".."),
-    ("Rss: 2048 kB\nVmFlags: rd wr sh pf", ".."),
-    ("Rss: 2048 kB\nVmFlags: rd wr sh", "??"),
-    ("Rss: 2048 kB\nVmFlags: rd wr sh", ".."),
+  (sizes, flags, picture) = each(
+    ("Private_Hugetlb: 2048 kB", "ht", ".."),
+    ("Shared_Hugetlb: 2048 kB", "sh ht", ".."),
+    ("Rss: 2048 kB", "sh io", ".."),
+    ("Rss: 2048 kB", "sh pf", ".."),
+    ("Rss: 2048 kB", "sh", "??"),
+    ("Rss: 2048 kB", "sh", ".."),
   )
 
-  Kernel.layouts = List.filled(3, "1000000-1200000 rw-s 0 00:00 0\n{fields}\n")
-  Kernel.steps = List.filled(3, "{step}")
-  expect run("watch 42 --for 20s") == 0
+  Kernel.processes[a] = steady([Array { picture, sizes, flags }])
+  expect run("watch {a} --for 20s") == 0
   expect Stdout.out.contains("Constantly rewritten: 2.0 MiB") and Stdout.out.contains("Stable: 0 B")
 }
 
 test "a shared page that's mapped twice counts once, and is listed at its first address" {
-  layout = """
-    1000000-1300000 rw-s 0 00:01 7 /window
-    Rss: 4 kB
-    VmFlags: rd wr sh
-    1300000-1600000 rw-s 100000 00:01 7 /window
-    Rss: 4 kB
-    VmFlags: rd wr sh
-    """
-  Kernel.layouts = [layout, layout]
-  Kernel.steps = ["? ????", "? ????"]
-  expect run("watch 42 --for 10s") == 0
+  first = Array { ..shared_view(16, 3, inode: 7), picture: "? ?" }
+  Kernel.processes[a] = steady([first, shared_view(19, 3, inode: 7, offset: 1)])
+  expect run("watch {a} --for 10s") == 0
   expect Stdout.out.contains("was at most 4.0 MiB")
     and Stdout.out.contains("Note: 4.0 MiB is shared")
   expect Stdout.out.contains("""
@@ -199,26 +211,23 @@ test "a shared page that's mapped twice counts once, and is listed at its first 
 }
 
 test "a shared page is the same page after its mapping moves" {
-  Kernel.layouts = ["1000000-1100000", "1000000-1100000", "1100000-1200000"].map(range => {
-    "{range} rw-s 0 00:01 7 /window\nRss: 4 kB\nVmFlags: rd wr sh\n"
-  })
-
-  Kernel.steps = ["?", "?", " ?"]
-  expect run("watch 42 --for 20s") == 0
+  steps = [16, 16, 17].map(at => snapshot_of([shared_view(at, 1, inode: 7)]))
+  Kernel.processes[a] = FakeProcess { steps }
+  expect run("watch {a} --for 20s") == 0
   expect Stdout.out.contains("Constantly rewritten: 1.0 MiB")
 }
 
 test "a scan's time counts toward its sample, and a slow one is followed by as long a rest" {
   sim.set_max_delay(0s)
   (scan_ms, summary) = each((2000, "in 4 samples of 10 s"), (10_000, "in 2 samples of 20 s"))
-  Kernel.scan_ms = scan_ms
-  Kernel.steps = simulation
-  expect run("watch 42 --for 40s") == 0
+  Kernel.processes[a] = FakeProcess { ..with_heap(simulation), scan_ms }
+  expect run("watch {a} --for 40s") == 0
   expect Stdout.out.contains(summary) and Stdout.out.contains("Raise --every")
 }
 
 test "refuses a bad command line" {
-  expect run(each("watch", "watch 0", "watch 42 --every 0s", "watch 42 --every 1m --for 10s")) == 2
+  expect run(each("watch", "watch 0", "watch {a} --every 0s", "watch {a} --every 1m --for 10s"))
+    == 2
 }
 
 test "refuses a machine that's half described, or impossible" {
@@ -231,14 +240,14 @@ test "refuses a machine that's half described, or impossible" {
     "--fixed-cost=-1s",
   )
 
-  expect run("watch 42 {options}") == 2
+  expect run("watch {a} {options}") == 2
 }
 
-const slow_disk = "--disk-speed 20kB/s --failure-every 2d"
+const crawling_disk = "--disk-speed 20kB/s --failure-every 2d"
 
 test "recommends saving the changes when the same few pages are rewritten" {
-  Kernel.steps = List.filled(5, "w.........")
-  expect run("watch 42 --for 40s {slow_disk}") == 0
+  Kernel.processes[a] = with_heap(List.filled(5, "w........."))
+  expect run("watch {a} --for 40s {crawling_disk}") == 0
   expect Stdout.out.ends_with("""
     Style        Best interval  Each save   On disk  Lost per week
     full                   4 h   10.0 MiB  10.0 MiB         13.3 h
@@ -252,34 +261,34 @@ test "recommends saving the changes when the same few pages are rewritten" {
 }
 
 test "recommends saving everything when the change keeps spreading" {
-  Kernel.steps = simulation
-  expect run("watch 42 --for 40s {slow_disk}") == 0
+  Kernel.processes[a] = with_heap(simulation)
+  expect run("watch {a} --for 40s {crawling_disk}") == 0
   expect Stdout.out.contains("Recommended: save everything every 4 h.")
 }
 
 test "says when the style rests on extrapolating a single burst" {
-  Kernel.steps = ["..........", "ww........", "w.........", "w........."]
-  expect run("watch 42 --for 30s {slow_disk}") == 0
+  Kernel.processes[a] = with_heap(["..........", "ww........", "w.........", "w........."])
+  expect run("watch {a} --for 30s {crawling_disk}") == 0
   expect Stdout.out.contains("Recommended: save everything")
   expect Stdout.out.contains("That matters: if the change levels off")
 }
 
 test "recommends nothing if no plan would get work done" {
-  Kernel.steps = simulation
-  expect run("watch 42 --for 40s --disk-speed 1kB --failure-every 1m") == 0
+  Kernel.processes[a] = with_heap(simulation)
+  expect run("watch {a} --for 40s --disk-speed 1kB --failure-every 1m") == 0
   expect Stdout.out.contains("Almost no work") and not Stdout.out.contains("Recommended")
 }
 
 test "a fast disk isn't blamed when the fixed cost is what's too long" {
-  Kernel.steps = simulation
-  expect run("watch 42 --for 40s --disk-speed 1TB --failure-every 1m --fixed-cost 1h") == 0
+  Kernel.processes[a] = with_heap(simulation)
+  expect run("watch {a} --for 40s --disk-speed 1TB --failure-every 1m --fixed-cost 1h") == 0
   expect Stdout.out.contains("Almost no work") and not Stdout.out.contains("disk is too slow")
 }
 
 test "broken markers still allow a plan for full checkpoints" {
   Kernel.markers = :forbidden
-  Kernel.steps = [".........."]
-  expect run("watch 42 {slow_disk}") == 3
+  Kernel.processes[a] = with_heap([".........."])
+  expect run("watch {a} {crawling_disk}") == 3
   expect Stdout.out == """
     The page-written markers don't work here: access to them is denied.
     So no estimate of change is made.
@@ -293,16 +302,9 @@ test "broken markers still allow a plan for full checkpoints" {
 
 test "without markers, the state still has every kind of page" {
   Kernel.markers = :never_set
-  Kernel.steps = ["w. ?"]
-  expect run("watch 42 --disk-speed 1kB --failure-every 1m") == 3
+  Kernel.processes[a] = with_heap(["w. ?"])
+  expect run("watch {a} --disk-speed 1kB --failure-every 1m") == 3
   expect Stdout.out.contains("is now 3.0 MiB") and Stdout.out.contains("Almost no work")
-}
-
-// Watches for all of the steps, a second apart, and returns the report. The first is the baseline.
-fn report_on(steps: List<Text>, options: Str = "--disk-speed 2MB --failure-every 1d") -> Text {
-  Kernel.steps = steps
-  expect run("watch 42 --every 1s --for {steps.size - 1}s {options}") == 0
-  Stdout.out.utf8_lossy()
 }
 
 // Returns the cells of each row of the table whose first column has this title.
@@ -334,13 +336,15 @@ fn scale_of(unit: Str) -> F64 {
 fn each_save(text: Str) -> F64 { amount(rows_of(text, "Style")[1][2]) }
 
 test "a plan that's inside the watch isn't called extrapolated" {
-  text = report_on(List.filled(33, "w..."), "--disk-speed 100MB --failure-every 20s")
+  Kernel.processes[a] = with_heap(List.filled(33, "w..."))
+  text = report_on([a], "--disk-speed 100MB --failure-every 20s")
   expect amount(rows_of(text, "Style")[1][1]) < 32.0 and not text.contains("extrapolated")
 }
 
 test "says to watch for longer when the style rests on that, though the plan is inside the watch" {
   steps = List.filled_by(9, sample => sweep(64, 1, sample))
-  text = report_on(steps, "--disk-speed 2MB --failure-every 2m")
+  Kernel.processes[a] = with_heap(steps)
+  text = report_on([a], "--disk-speed 2MB --failure-every 2m")
   expect amount(rows_of(text, "Style")[1][1]) < 8.0
   expect text.contains("is extrapolated. Watch for longer to measure it.\nThat matters")
 }
@@ -348,7 +352,8 @@ test "says to watch for longer when the style rests on that, though the plan is 
 // By Young's rule, the interval is the root of twice the cost times the time between failures.
 test "the fixed cost sets the interval when writing takes no time" {
   (cost, interval) = each(("2s", "10 min"), ("75s", "1 h"))
-  text = report_on(["w", "w"], "--disk-speed 1TB --failure-every 1d --fixed-cost {cost}")
+  Kernel.processes[a] = with_heap(["w", "w"])
+  text = report_on([a], "--disk-speed 1TB --failure-every 1d --fixed-cost {cost}")
   expect rows_of(text, "Style")[0][1] == interval
 }
 
@@ -371,7 +376,8 @@ fn sweep(pages: Int, per_sample: Int, sample: Int) -> Text {
 }
 
 test "scratch that's gone at the last sample still has to be saved" {
-  text = report_on(with_scratch(tables: 256, scratch: 256, period: 4, samples: 32))
+  Kernel.processes[a] = with_heap(with_scratch(tables: 256, scratch: 256, period: 4, samples: 32))
+  text = report_on([a], slow_disk)
   changes = rows_of(text, "Between saves")
   expect changes[0][..2] == ["1 s", "192.0 MiB"] and changes[5][..2] == ["32 s", "0 B"]
   expect rows_of(text, "Style")[0] == ["full", "2 h", "512.0 MiB", "512.0 MiB", "13.4 h"]
@@ -380,25 +386,30 @@ test "scratch that's gone at the last sample still has to be saved" {
 }
 
 test "scratch that's there at the last sample isn't taken to spread" {
-  text = report_on(with_scratch(tables: 256, scratch: 256, period: 4, samples: each(29, 30, 31)))
+  Kernel.processes[a] =
+    with_heap(with_scratch(tables: 256, scratch: 256, period: 4, samples: each(29, 30, 31)))
+  text = report_on([a], slow_disk)
   expect rows_of(text, "Between saves")[5][1] == "256.0 MiB"
   expect each_save(text) == 256.0
   expect text.contains("save only the changes every 1.5 h") and text.contains("wins back 1.1 h")
 }
 
 test "a state that's nearly all scratch is saved in full" {
-  text = report_on(with_scratch(tables: 8, scratch: 504, period: 8, samples: 32))
+  Kernel.processes[a] = with_heap(with_scratch(tables: 8, scratch: 504, period: 8, samples: 32))
+  text = report_on([a], slow_disk)
   expect 441.0 <= each_save(text) <= 504.0
   expect text.contains("Recommended: save everything every 2 h.")
 }
 
 test "scratch doesn't hide a sweep through the tables" {
   steps = with_scratch(tables: 256, scratch: 256, period: 4, samples: each(31, 32), swept: 2)
-  expect report_on(steps).contains("Recommended: save everything every 2 h.")
+  Kernel.processes[a] = with_heap(steps)
+  expect report_on([a], slow_disk).contains("Recommended: save everything every 2 h.")
 }
 
 test "an array that's never freed is all that each save writes" {
-  text = report_on(List.filled(33, ".".repeat(256) + "w".repeat(64)))
+  Kernel.processes[a] = with_heap(List.filled(33, ".".repeat(256) + "w".repeat(64)))
+  text = report_on([a], slow_disk)
   expect each_save(text) == 64.0
   expect text.contains("save only the changes every 45 min") and text.contains("wins back 4.5 h")
 }
@@ -406,13 +417,15 @@ test "an array that's never freed is all that each save writes" {
 test "an array that's freed as the run winds up still has to be saved" {
   var steps = List.filled(32, ".".repeat(256) + "w".repeat(64))
   steps.push(".".repeat(256))
-  text = report_on(steps)
+  Kernel.processes[a] = with_heap(steps)
+  text = report_on([a], slow_disk)
   expect rows_of(text, "Between saves")[0][1] == "62.0 MiB"
   expect 62.0 <= each_save(text) <= 64.0
 }
 
 test "an array that's freed in the first sample is still part of the largest state" {
-  text = report_on([".".repeat(256), "w", "w"])
+  Kernel.processes[a] = with_heap([".".repeat(256), "w", "w"])
+  text = report_on([a], slow_disk)
   expect text.contains("was at most 256.0 MiB") and rows_of(text, "Style")[0][2] == "256.0 MiB"
 }
 
@@ -439,7 +452,8 @@ const machines: List<Text> = [
 ]
 
 test "a save is never less than what changed in a shorter time" (steps: Run) {
-  text = report_on(steps.map(picture_of), each(machines))
+  Kernel.processes[a] = with_heap(steps.map(picture_of))
+  text = report_on([a], each(machines))
   interval = amount(rows_of(text, "Style")[1][1])
   for row in rows_of(text, "Between saves") {
     if amount(row[0]) <= interval { expect each_save(text) >= amount(row[1]) }
@@ -449,14 +463,16 @@ test "a save is never less than what changed in a shorter time" (steps: Run) {
 test "a cycle never needs more saved than was seen to change" (cycle: Cycle, stop: u8) {
   samples = 4 * cycle.size + Int(stop) % (2 * cycle.size)
   steps = List.filled_by(samples + 1, sample => "......" + picture_of(cycle[sample % cycle.size]))
-  text = report_on(steps, each(machines))
+  Kernel.processes[a] = with_heap(steps)
+  text = report_on([a], each(machines))
   expect rows_of(text, "Between saves").any(row => each_save(text) <= amount(row[3]))
 }
 
 test "a sweep goes on at its own speed, whatever comes and goes beside it" (scratch: Run) {
   sim.set_max_delay(0s)  // A page in each sample is then exactly 1 MiB a second.
   steps = List.filled_by(scratch.size, at => sweep(200, 1, at) + picture_of(scratch[at]).repeat(9))
-  text = report_on(steps, each(machines))
+  Kernel.processes[a] = with_heap(steps)
+  text = report_on([a], each(machines))
   interval = amount(rows_of(text, "Style")[1][1])
   expect each_save(text) >= min(interval, 200.0)
 }
@@ -465,7 +481,8 @@ type Samples = Int where 4 <= it <= 16
 
 test "a report that casts doubt on its advice says how to settle it" (samples: Samples) {
   steps = List.filled_by(samples + 1, sample => sweep(64, 1, sample))
-  text = report_on(steps, "--disk-speed {each(1, 2, 5)}MB --failure-every {each(1, 2, 5, 60)}m")
+  Kernel.processes[a] = with_heap(steps)
+  text = report_on([a], "--disk-speed {each(1, 2, 5)}MB --failure-every {each(1, 2, 5, 60)}m")
   if text.contains("if the change levels off") { expect text.contains("Watch for longer") }
 }
 
@@ -512,7 +529,8 @@ fn row_text(length: Int, counts: [Int], held: Int) -> List<Text> {
 
 test "the printed table agrees with plain sets" (steps: Run) {
   sim.set_max_delay(0s)  // Each sample is then exactly a second.
-  text = report_on(steps.map(picture_of))
+  Kernel.processes[a] = with_heap(steps.map(picture_of))
+  text = report_on([a], slow_disk)
   samples = steps.size - 1
   lengths = [1, 2, 4, 8, 16, 32].filter(length => length < samples) + [samples]
   expect rows_of(text, "Between saves") == lengths.map(length => model_row(steps, length))
@@ -523,9 +541,9 @@ test "the printed table agrees with plain sets" (steps: Run) {
 
 test "however the program ends, the report has its samples and no others" (steps: Run) {
   sim.set_max_delay(0s)  // Each sample is then exactly a second.
-  Kernel.steps = steps.map(picture_of)
+  Kernel.processes[a] = with_heap(steps.map(picture_of))
   Kernel.fate = each(Fate.all.filter(fate => fate is not :denies_access))
-  expect run("watch 42 --every 1s --for 1m") == 0
+  expect run("watch {a} --every 1s --for 1m") == 0
   text = Stdout.out.utf8_lossy()
   expect rows_of(text, "Between saves").last() == model_row(steps, steps.size - 1)
   expect text.contains("Note: The process ended") and Kernel.simulation_clears == steps.size
@@ -568,7 +586,8 @@ fn model_regions(steps: [Step], title: Str) -> Text {
 }
 
 test "the printed regions agree with each page's own story" (steps: Run) {
-  text = report_on(steps.map(picture_of), "--regions 2")
+  Kernel.processes[a] = with_heap(steps.map(picture_of))
+  text = report_on([a], "--regions 2")
   titles = ["Constantly rewritten", "Sometimes rewritten", "Stable"]
   expected = titles.map(title => model_regions(steps, title)).join("")
   expect text.split_text("\n\n").list()[2].trim_end() == expected.trim_end()
@@ -579,13 +598,18 @@ const a = 4101
 const b = 4102
 const c = 4103
 const d = 4104
-const job_options = "--every 1s --for 32s --disk-speed 8MB --failure-every 1d"
+const usual_disk = "--disk-speed 8MB --failure-every 1d"
+const slow_disk = "--disk-speed 2MB --failure-every 1d"
 
-fn tables(mib: Int) -> Array { Array { at: 16, picture: ".".repeat(mib) } }
+fn tables(mib: Int) -> Array { Array { picture: ".".repeat(mib) } }
 fn rewritten(mib: Int) -> Array { Array { at: 1024, picture: "w".repeat(mib) } }
 
 fn shared_view(at: Int, mib: Int, inode: Int, offset: Int = 0, name: Str = "/window") -> Array {
-  Array { at, picture: "?".repeat(mib), inode, offset, name }
+  Array { at, picture: "?".repeat(mib), name, inode, offset, flags: "sh" }
+}
+
+fn gpu_view(at: Int, mib: Int) -> Array {
+  Array { ..shared_view(at, mib, inode: 7, name: "/dev/gpu"), flags: "sh io" }
 }
 
 // It stays like this for a baseline and 32 samples.
@@ -593,8 +617,11 @@ fn steady(arrays: [Array]) -> FakeProcess {
   FakeProcess { steps: List.filled(33, snapshot_of(arrays)) }
 }
 
-fn job_report(pids: [Int], options: Str = job_options) -> Text {
-  expect run("watch {pids.map(pid => "{pid}").join(" ")} {options}") == 0
+// Takes a sample each second. Unless it's told how long, it goes through the first process's steps.
+fn report_on(pids: [Int], options: Str = usual_disk, seconds: Int? = none) -> Text {
+  ids = pids.map(pid => "{pid}").join(" ")
+  length = seconds else (Kernel.processes[pids[0]].steps.size - 1)
+  expect run("watch {ids} --every 1s --for {length}s {options}") == 0
   Stdout.out.utf8_lossy()
 }
 
@@ -616,7 +643,7 @@ fn start_job_with_segment() {
 
 test "a job's plan is for all of its ranks, however uneven" {
   start_uneven_job()
-  text = job_report([a, b, c, d])
+  text = report_on([a, b, c, d])
   expect text.starts_with("""
     Watched 4 processes for 32 s, in 32 samples of 1 s.
     Their state, which a full checkpoint saves, was at most 1.0 GiB.
@@ -636,7 +663,7 @@ test "a job's plan is for all of its ranks, however uneven" {
 
 test "a segment that four ranks hold at four addresses counts once" {
   start_job_with_segment()
-  text = job_report([a, b, c, d])
+  text = report_on([a, b, c, d])
   expect text.contains("was at most 1.3 GiB") and text.contains("Note: 256.0 MiB is shared")
   expect rows_of(text, "Between saves").all(row => row[1..3] == ["320.0 MiB", "23.8%"])
   expect text.contains("""
@@ -666,7 +693,7 @@ test "a segment in another container is another segment, though a file is the sa
   }
 
   Kernel.processes[b].ipc_namespace = 2
-  expect job_report([a, b, c]).contains("was at most {size}")
+  expect report_on([a, b, c]).contains("was at most {size}")
 }
 
 test "a shared page is listed under the first process given, and a name doesn't make it the same" {
@@ -678,7 +705,7 @@ test "a shared page is listed under the first process given, and a name doesn't 
     ([b, a, c], "4102  000020000000-000023000000", "4101  000010000000-000011000000"),
   )
 
-  text = job_report(pids)
+  text = report_on(pids)
   expect text.contains("was at most 104.0 MiB")
   expect rows_of(text, "Process")
     == pids.map(pid => row_of("{pid}", 8, 0)) + [row_of("shared", 80, 80)]
@@ -696,7 +723,7 @@ test "a view can be anywhere in its file" {
   Kernel.processes[a] = steady([shared_view(16, 4, inode: 7, offset: offset - 2)])
   Kernel.processes[b] =
     steady([shared_view(16, 3, inode: 7, offset: offset), shared_view(32, 2, inode: 7)])
-  expect job_report([a, b]).contains("""
+  expect report_on([a, b]).contains("""
     Constantly rewritten: 7.0 MiB in 3 regions
          4.0 MiB  4101  000001000000-000001400000  /window
          2.0 MiB  4102  000002000000-000002200000  /window
@@ -713,7 +740,7 @@ test "the largest state and change are the job's, and not a sum of each rank's" 
     Kernel.processes[pid] = FakeProcess { steps }
   }
 
-  text = job_report([a, b])
+  text = report_on([a, b])
   expect text.contains("was at most 768.0 MiB")
   expect rows_of(text, "Process") == [row_of("4101", 512, 128), row_of("4102", 512, 128)]
   expect rows_of(text, "Between saves").all(row => row[1] == "256.0 MiB" and row[3] == "256.0 MiB")
@@ -722,11 +749,10 @@ test "the largest state and change are the job's, and not a sum of each rank's" 
 
 test "a sample that one rank doesn't last through is left out for all" {
   start_uneven_job()
-  Kernel.processes[a].steps[6] =
-    snapshot_of([Array { at: 16, picture: "w".repeat(768) }, rewritten(16)])
+  Kernel.processes[a].steps[6] = snapshot_of([Array { picture: "w".repeat(768) }, rewritten(16)])
   Kernel.processes[c].steps.truncate(6)
   Kernel.fate = each(Fate.all.filter(fate => fate is not :denies_access))
-  text = job_report([a, b, c, d])
+  text = report_on([a, b, c, d])
   expect text.contains("in 5 samples") and text.contains("Stable: 816.0 MiB")
   expect rows_of(text, "Between saves").all(row => row[1] == "208.0 MiB")
   expect rows_of(text, "Process")[0] == row_of("4101", 784, 16)
@@ -742,7 +768,7 @@ test "there's no report if a rank ends before the first sample, or access to it 
   start_uneven_job()
   Kernel.processes[c].steps.truncate(steps)
   Kernel.fate = fate
-  expect run("watch {a} {b} {c} {d} {job_options}") == 1 and Stdout.out == ""
+  expect run("watch {a} {b} {c} {d} --every 1s --for 32s {usual_disk}") == 1 and Stdout.out == ""
   expect Log.lines.any(line => line.contains(message))
 }
 
@@ -751,7 +777,7 @@ test "one process that's refused refuses the job, before any markers are cleared
   Kernel.processes[5] = FakeProcess { ..steady([tables(1)]), is_busy: true }
   Kernel.processes[6] = FakeProcess { ..steady([tables(1)]), is_thread: true }
   Kernel.processes[8] = FakeProcess { steps: [] }
-  Kernel.processes[9] = FakeProcess { steps: [Snapshot { picture: "", smaps: "x-y rw-p" }] }
+  Kernel.processes[9] = steady([Array { picture: ".", sizes: "x-y rw-p" }])
   (pid, message) = each(
     (1, "access to process 1 is denied"),
     (5, "another run is already watching process 5"),
@@ -774,7 +800,8 @@ test "an ID can't be given twice" {
 test "broken markers still give the job's size and a full plan" {
   start_job_with_segment()
   Kernel.markers = :never_set
-  expect run("watch {a} {b} {c} {d} {job_options}") == 3 and Kernel.simulation_clears == 0
+  expect run("watch {a} {b} {c} {d} --every 1s --for 32s {usual_disk}") == 3
+    and Kernel.simulation_clears == 0
   text = Stdout.out.utf8_lossy()
   expect text.contains("no estimate of change") and text.contains("is now 1.3 GiB")
   expect rows_of(text, "Style") == [["full", "1.5 h", "1.3 GiB", "1.3 GiB", "10.9 h"]]
@@ -798,20 +825,15 @@ test "the warning about scans goes by the worst process, and the rest by the who
 
   start_uneven_job()
   for rank, pid in [a, b, c, d] { Kernel.processes[pid].scan_ms = Size(scan_ms[rank]) }
-  text = job_report([a, b, c, d], "--every 1s --for 6s")
+  text = report_on([a, b, c, d], "", seconds: 6)
   expect text.contains("samples of {length}.")
   expect text.cut_text("Scans took ").1?.first_bytes(5) == warning
 }
 
 test "a device's pages count for each process, and the note names the first that has one" {
   Kernel.processes[a] = steady([tables(1)])
-  for pid in [b, c] {
-    view = snapshot_of([shared_view(16, 2, inode: 7, name: "/dev/gpu")])
-    steps = List.filled(33, Snapshot { ..view, smaps: view.smaps.replace("wr sh", "wr sh io") })
-    Kernel.processes[pid] = FakeProcess { steps }
-  }
-
-  text = job_report([a, c, b])
+  for pid in [b, c] { Kernel.processes[pid] = steady([gpu_view(16, 2)]) }
+  text = report_on([a, c, b])
   expect text.contains("was at most 5.0 MiB") and text.contains("Note: Process 4103 uses /dev/gpu.")
   expect rows_of(text, "Process")[1..]
     == [row_of("4103", 0, 0), row_of("4102", 0, 0), row_of("shared", 4, 4)]
@@ -823,7 +845,7 @@ test "256 processes each get a row" {
     Kernel.processes[pid] = steady([tables(2), shared_view(32, 3, inode: 7)])
   }
 
-  text = job_report(pids, "--every 1s --for 2s")
+  text = report_on(pids, "", seconds: 2)
   expect rows_of(text, "Process")
     == pids.map(pid => row_of("{pid}", 2, 0)) + [row_of("shared", 3, 3)]
   expect text.contains("was at most 515.0 MiB") and text.contains("\n     3.0 MiB   900  0000")
@@ -857,7 +879,7 @@ type JobRun = List<JobStep> where 2 <= it.size <= 12
 
 fn fake_memory(memory: Memory) -> Snapshot {
   own = memory.own.map(page => page.letter)
-  var arrays: List<Array> = [Array { at: 16, picture: own.join("") }]
+  var arrays: List<Array> = [Array { picture: own.join("") }]
   for at, window in memory.windows {
     letter = if window.is_zeros { "0" } else { "?" }
     picture = window.held.map(is_held => if is_held { letter } else { " " }).join("")
@@ -985,11 +1007,11 @@ test "a job's report agrees with plain sets, up to when a rank ends" (steps: Job
   // The others go on for a sample that has all their pages written.
   ended = model_pids[ending % 3]
   for pid in model_pids.filter(other => other != ended) {
-    Kernel.processes[pid].steps.push(snapshot_of([Array { at: 16, picture: "w".repeat(20) }]))
+    Kernel.processes[pid].steps.push(snapshot_of([Array { picture: "w".repeat(20) }]))
   }
 
   (skips_zeros, option) = each((false, ""), (true, "--skip-zeros"))
-  text = job_report(model_pids, "--every 1s --for 1m --regions 5 {option}")
+  text = report_on(model_pids, "--regions 5 {option}", seconds: 60)
   scans = steps.map(step => model_pages(step, skips_zeros))
   samples = steps.size - 1
   expect text.contains("was at most {size_text(scans.map(pages => pages.size).sorted()[samples])}.")
@@ -1010,7 +1032,7 @@ test "a job's report agrees with plain sets, up to when a rank ends" (steps: Job
 }
 
 // These are about pages of zeros.
-const zero_options = "--skip-zeros {job_options}"
+const zero_options = "--skip-zeros {usual_disk}"
 
 fn matrix(picture: Str) -> Array { Array { at: 2048, picture } }
 fn empty_matrix(mib: Int) -> Array { matrix("0".repeat(mib)) }
@@ -1028,7 +1050,7 @@ fn with_matrix(picture_in: fn(Int) -> Text) -> FakeProcess {
 
 test "an empty matrix is in no size, table, region or plan" {
   Kernel.processes[a] = steady([rewritten(64), empty_matrix(960)])
-  text = job_report([a], zero_options)
+  text = report_on([a], zero_options)
   expect text.contains("was at most 64.0 MiB") and text.contains("Stable: 0 B in 0 regions")
   expect rows_of(text, "Between saves").all(row => row[1..3] == ["64.0 MiB", "100.0%"])
   expect rows_of(text, "Style")[0] == ["full", "20 min", "64.0 MiB", "64.0 MiB", "2.5 h"]
@@ -1038,7 +1060,7 @@ test "an empty matrix is in no size, table, region or plan" {
 
 test "without the option, an empty matrix is stable state" {
   Kernel.processes[a] = steady([rewritten(64), empty_matrix(960)])
-  text = job_report([a])
+  text = report_on([a])
   expect text.contains("was at most 1.0 GiB") and text.contains("Stable: 960.0 MiB")
   expect text.contains("save only the changes every 30 min") and not text.contains("Note")
   expect Kernel.find_held never called
@@ -1049,7 +1071,7 @@ test "a page of zeros is newly mapped once it holds data" {
     (if sample == 0 { "0" } else if sample == 1 { "w" } else { "." }).repeat(128) + "0".repeat(384)
   })
 
-  text = job_report([a], zero_options)
+  text = report_on([a], zero_options)
   changes = rows_of(text, "Between saves")
   expect text.contains("was at most 400.0 MiB")
   expect changes[0][..2] == ["1 s", "20.0 MiB"] and changes[5][..2] == ["32 s", "144.0 MiB"]
@@ -1060,7 +1082,7 @@ test "a page of zeros is newly mapped once it holds data" {
 
 test "a page that goes back to zeros is freed" {
   Kernel.processes[a] = with_matrix(sample => (if sample < 17 { "." } else { "0" }).repeat(512))
-  text = job_report([a], zero_options)
+  text = report_on([a], zero_options)
   expect text.contains("was at most 784.0 MiB") and text.contains("Stable: 256.0 MiB in 1 region")
   expect rows_of(text, "Between saves").all(row => row[1] == "16.0 MiB")
   expect text.ends_with(zeros_note(512))
@@ -1069,14 +1091,14 @@ test "a page that goes back to zeros is freed" {
 test "a sweep that fills an empty matrix is taken to keep spreading" {
   Kernel.processes[a] =
     with_matrix(sample => sweep(2 * sample, 2 * min(sample, 1), sample).pad_end(512, '0'))
-  text = job_report([a], zero_options)
+  text = report_on([a], zero_options)
   expect text.contains("was at most 336.0 MiB") and each_save(text) == 336.0
 }
 
 // The fake's entries are all as they'd be after a fork, when none is the process's alone.
 test "tables that are never written aren't taken for zeros" {
   Kernel.processes[a] = steady([tables(960), rewritten(64)])
-  text = job_report([a], zero_options)
+  text = report_on([a], zero_options)
   expect text.contains("was at most 1.0 GiB") and text.contains("Stable: 960.0 MiB")
   expect text.contains("save only the changes every 30 min") and text.contains("wins back 5.9 h")
   expect text.ends_with(zeros_note(0))
@@ -1085,15 +1107,14 @@ test "tables that are never written aren't taken for zeros" {
 test "zeros count if the kernel can't say where they are" {
   Kernel.processes[a] = steady([rewritten(64), empty_matrix(960)])
   Kernel.can_find_zeros = false
-  text = job_report([a], zero_options)
+  text = report_on([a], zero_options)
   expect text.contains("was at most 1.0 GiB") and text.contains("Stable: 960.0 MiB")
   expect text.ends_with(zeros_note(0))
 }
 
 test "shared and hugetlb pages count even if they're zeros" {
-  flags = each("sh", "ht", "sh ht")
-  Kernel.layouts = List.filled(3, "1000000-1200000 rw-s 0 00:00 0\nRss: 4 kB\nVmFlags: {flags}\n")
-  text = report_on(["00", "00", "00"], "--skip-zeros")
+  Kernel.processes[a] = steady([Array { picture: "00", flags: each("sh", "ht", "sh ht") }])
+  text = report_on([a], "--skip-zeros", seconds: 2)
   expect text.contains("was at most 2.0 MiB") and text.contains("Constantly rewritten: 2.0 MiB")
   expect text.ends_with(zeros_note(0))
 }
@@ -1110,7 +1131,7 @@ fn start_job_with_matrices() {
 
 test "each rank's zeros are left out, but not those of a segment" {
   start_job_with_matrices()
-  text = job_report([a, b], zero_options)
+  text = report_on([a, b], zero_options)
   expect text.contains("was at most 672.0 MiB")
   expect rows_of(text, "Between saves").all(row => row[1..3] == ["160.0 MiB", "23.8%"])
   expect rows_of(text, "Process")
@@ -1122,7 +1143,7 @@ test "each rank's zeros are left out, but not those of a segment" {
 test "broken markers give a size and a full plan without the zeros" {
   Kernel.processes[a] = steady([rewritten(64), empty_matrix(960)])
   Kernel.markers = :never_set
-  expect run("watch {a} {zero_options}") == 3 and Kernel.simulation_clears == 0
+  expect run("watch {a} --every 1s --for 32s {zero_options}") == 3 and Kernel.simulation_clears == 0
   text = Stdout.out.utf8_lossy()
   expect text.contains("no estimate of change") and text.contains("is now 64.0 MiB")
   expect rows_of(text, "Style") == [["full", "20 min", "64.0 MiB", "64.0 MiB", "2.5 h"]]
@@ -1142,10 +1163,8 @@ test "with broken markers, the note on a job's zeros follows whatever else is sa
 }
 
 test "the note on zeros comes after all the others" {
-  Kernel.steps = ["0.", "0."]
-  Kernel.scan_ms = 500
-  Kernel.extra_smaps = "50000000-50100000 rw-s 0 0:0 0 /dev/gpu\nVmFlags: wr io"
-  expect run("watch 42 --skip-zeros --every 1s") == 0
+  Kernel.processes[a] = FakeProcess { ..with_heap(["0.", "0."], [gpu]), scan_ms: 500 }
+  expect run("watch {a} --skip-zeros --every 1s") == 0
   expect Stdout.out.utf8_lossy().count("Note: ") == 5 and Stdout.out.ends_with(zeros_note(1))
 }
 
@@ -1153,26 +1172,27 @@ test "the note has the job's most zeros in one whole sample, and not a sum of ea
   Kernel.processes[a] = with_matrix(sample => ["000", "0ww", "00.", "000000"][min(sample, 3)])
   Kernel.processes[b] = with_matrix(sample => if sample == 0 { ".." } else { "00" })
   Kernel.processes[b].steps.truncate(3)
-  expect job_report([a, b], zero_options).ends_with(zeros_note(4))
+  expect report_on([a, b], zero_options).ends_with(zeros_note(4))
 }
 
 test "zeros count once in the note if smaps lists their mapping twice" {
-  merging = "1000000-1200000 rw-p 0 00:00 0\nRss: 0 kB\n1000000-1400000 rw-p 0 00:00 0\nRss: 4 kB\n"
-  Kernel.layouts = [merging, merging]
-  text = report_on(["000w", "000w"], "--skip-zeros")
+  Kernel.processes[a] =
+    steady([Array { picture: "00", sizes: "Rss: 0 kB" }, Array { picture: "000w" }])
+  text = report_on([a], "--skip-zeros", seconds: 1)
   expect text.contains("was at most 1.0 MiB") and text.ends_with(zeros_note(3))
 }
 
 test "zeros that wouldn't have counted anyway aren't in the note" {
-  layout = "1000000-1200000 ---p 0 00:00 0\nRss: 0 kB\n1200000-1400000 rw-p 0 00:00 0\nRss: 4 kB\n"
-  Kernel.layouts = [layout, layout]
-  expect report_on(["000w", "000w"], "--skip-zeros").ends_with(zeros_note(1))
+  hidden = Array { picture: "00", is_accessible: false, sizes: "Rss: 0 kB" }
+  Kernel.processes[a] = steady([hidden, Array { at: 18, picture: "0w" }])
+  expect report_on([a], "--skip-zeros", seconds: 1).ends_with(zeros_note(1))
 }
 
 test "a process that ends before its zeros are found doesn't have them counted as data" {
   Kernel.processes[a] = FakeProcess { ..steady([empty_matrix(8)]), exits_after_scan: true }
   Kernel.markers = each(Markers.working, Markers.never_set)
-  expect run("watch {a} {zero_options}") == 1 and not Stdout.out.contains("MiB")
+  expect run("watch {a} --every 1s --for 32s {zero_options}") == 1
+    and not Stdout.out.contains("MiB")
   expect Log.lines.any(line => line.contains("process 4101 isn't running"))
 }
 
@@ -1186,7 +1206,7 @@ fn with_changing_matrix(first: Str, answers: Int, then: Str) -> FakeProcess {
 
 test "an empty matrix isn't data, at whatever moment it's freed" {
   Kernel.processes[a] = with_changing_matrix("0".repeat(960), each(1..=5), " ".repeat(960))
-  text = job_report([a], zero_options)
+  text = report_on([a], zero_options)
   expect text.contains("was at most 272.0 MiB")
   expect rows_of(text, "Between saves").all(row => row[1] == "16.0 MiB" and row[3] == "16.0 MiB")
   expect text.contains("save only the changes every 15 min") and text.contains("wins back 3.1 h")
@@ -1196,12 +1216,13 @@ test "an empty matrix isn't data, at whatever moment it's freed" {
 test "that's so with broken markers too" {
   Kernel.processes[a] = with_changing_matrix("0".repeat(960), each(1..=5), " ".repeat(960))
   Kernel.markers = :never_set
-  expect run("watch {a} {zero_options}") == 3 and Stdout.out.contains("is now 272.0 MiB")
+  expect run("watch {a} --every 1s --for 32s {zero_options}") == 3
+    and Stdout.out.contains("is now 272.0 MiB")
 }
 
 test "data that's freed during a sample isn't in the note on zeros" {
   Kernel.processes[a] = with_changing_matrix("w".repeat(960), each(1..=5), " ".repeat(960))
-  expect job_report([a], zero_options).ends_with(zeros_note(0))
+  expect report_on([a], zero_options).ends_with(zeros_note(0))
 }
 
 table Blank | letter: Str {
@@ -1228,7 +1249,7 @@ fn flickering(flicker: Flicker, zeros: Str = "0") -> FakeProcess {
 test "just the pages of data count, however the others flicker while they're read" (ways: Flicker) {
   Kernel.processes[a] = flickering(ways)
   Kernel.is_privileged = each(false, true)
-  text = job_report([a], "--skip-zeros --every 1s --for 2s")
+  text = report_on([a], "--skip-zeros", seconds: 2)
   expect text.contains("was at most 4.0 MiB") and text.contains("Stable: 4.0 MiB in 4 regions")
   expect rows_of(text, "Between saves").all(row => row[3] == "0 B")
 }
@@ -1239,7 +1260,7 @@ fn frames(count: Int, replaced: fn(Int) -> Int) -> List<Text> {
   List.filled_by(33, sample => " ".repeat(replaced(sample)) + ".".repeat(count))
 }
 
-fn one_mapping(picture: Str) -> Snapshot { snapshot_of([Array { at: 16, picture }]) }
+fn one_mapping(picture: Str) -> Snapshot { snapshot_of([Array { picture }]) }
 
 fn mapping_for_each_page(picture: Str) -> Snapshot {
   pages = List.filled_by(picture.size, at => Array { at: 16 + at, picture: picture[at..=at] })
@@ -1250,7 +1271,7 @@ test "frames that replace the oldest are planned at their whole rate" {
   pictures = frames(1024, sample => sample / 2)
   steps = each(pictures.map(one_mapping), pictures.map(mapping_for_each_page))
   Kernel.processes[a] = FakeProcess { steps }
-  text = job_report([a])
+  text = report_on([a])
   expect rows_of(text, "Between saves")[5] == ["32 s", "16.0 MiB", "1.6%", "16.0 MiB"]
   expect rows_of(text, "Style")[0] == ["full", "1.5 h", "1.0 GiB", "1.0 GiB", "9.5 h"]
   expect text.contains("Recommended: save everything every 1.5 h.") and not text.contains("Note")
@@ -1260,7 +1281,8 @@ test "small frames are planned alike, whether they're new or rewritten in place"
   sim.set_max_delay(0s)  // Each sample is then exactly a second.
   Kernel.page_bytes = 256 << 10
   steps = each(List.filled_by(33, sample => sweep(4096, 1, sample)), frames(4096, sample => sample))
-  text = report_on(steps, "--disk-speed 8MB --failure-every 1d")
+  Kernel.processes[a] = with_heap(steps)
+  text = report_on([a])
   expect each_save(text) == 225.0
   expect text.contains("save only the changes every 15 min") and text.contains("wins back 1.5 h")
 }
@@ -1278,7 +1300,7 @@ test "scratch that's freed doesn't hide a state's growth" {
     }),
   }
 
-  expect job_report([a]).contains("Recommended: save everything every 1.5 h.")
+  expect report_on([a]).contains("Recommended: save everything every 1.5 h.")
 }
 
 // These are about a job that may not be running.
@@ -1293,8 +1315,8 @@ fn notes_of(text: Str) -> List<Text> {
 
 test "one shared page doesn't hide that a process is suspended" {
   Kernel.page_bytes = 4096
-  text =
-    report_on(List.filled(33, ".".repeat(512 << 8) + "?"), "--disk-speed 8MB --failure-every 1d")
+  Kernel.processes[a] = with_heap(List.filled(33, ".".repeat(512 << 8) + "?"))
+  text = report_on([a])
   expect rows_of(text, "Between saves").all(row => row[1] == "4.0 KiB")
   expect text.contains("wins back 4.9 h")
   expect notes_of(text) == [
@@ -1305,14 +1327,14 @@ test "one shared page doesn't hide that a process is suspended" {
 
 test "with no shared page, nothing changed at all" {
   Kernel.processes[a] = steady([tables(512)])
-  expect notes_of(job_report([a])) == [nothing_changed]
+  expect notes_of(report_on([a])) == [nothing_changed]
 }
 
 test "one write to a private page of any rank shows that the job is running" {
   Kernel.processes[a] = steady([tables(512), shared_view(1024, 1, inode: 7)])
   Kernel.processes[b] = steady([tables(1)])
   Kernel.processes[b].steps[9] = one_mapping("w")
-  expect not job_report([a, b]).contains("Nothing changed")
+  expect not report_on([a, b]).contains("Nothing changed")
 }
 
 table Unseen    | flags: Str {
@@ -1336,17 +1358,15 @@ data Rank { story: Story, unseen: Unseen, is_held: [Bool; 3] }
 test "a job is doubted just if none of its private pages changed" (ranks: [Rank; 2]) {
   for pid, rank in Map.of_pairs([(a, ranks[0]), (b, ranks[1])]) {
     steps = List.filled_by(3, at => {
-      own = Array { at: 16, picture: rank.story.pictures[at] }
-      other = Array { at: 17, picture: if rank.is_held[at] { "?" } else { " " }, inode: 7 }
-      step = snapshot_of([own, other])
-      Snapshot { ..step, smaps: step.smaps.replace("wr sh", "wr {rank.unseen.flags}") }
+      own = Array { picture: rank.story.pictures[at] }
+      picture = if rank.is_held[at] { "?" } else { " " }
+      snapshot_of([own, Array { at: 17, picture, inode: 7, flags: rank.unseen.flags }])
     })
 
     Kernel.processes[pid] = FakeProcess { steps }
   }
 
-  doubts =
-    notes_of(job_report([a, b], "--every 1s --for 2s")).filter(note => note.contains("Nothing"))
+  doubts = notes_of(report_on([a, b], "", seconds: 2)).filter(note => note.contains("Nothing"))
   if ranks.any(rank => rank.story.is_change) {
     expect doubts == []
   } else if ranks.any(rank => rank.is_held[1..].has(true)) {
@@ -1369,21 +1389,23 @@ fn with_burst(missed: Int) -> List<Text> {
 }
 
 test "a burst that was partly missed keeps its plan, and gets a note" {
-  text = report_on(with_burst(missed: 32))
+  Kernel.processes[a] = with_heap(with_burst(missed: 32))
+  text = report_on([a], slow_disk)
   expect rows_of(text, "Between saves").all(row => row[3] == "176.0 MiB")
   expect text.contains("Recommended: save everything every 3 h.") and text.contains("That matters")
   expect text.ends_with("\n\n{burst_note}\n")
 }
 
 test "a burst that's seen whole each time gets no note" {
-  text = report_on(with_burst(missed: 0))
+  Kernel.processes[a] = with_heap(with_burst(missed: 0))
+  text = report_on([a], slow_disk)
   expect text.contains("save only the changes every 1.5 h") and each_save(text) == 176.0
   expect notes_of(text) == []
 }
 
 test "the note on a burst comes after that on scans, and before that on zeros" {
-  Kernel.scan_ms = 100
-  text = report_on(with_burst(missed: 32), "--skip-zeros --disk-speed 2MB --failure-every 1d")
+  Kernel.processes[a] = FakeProcess { ..with_heap(with_burst(missed: 32)), scan_ms: 100 }
+  text = report_on([a], "--skip-zeros {slow_disk}")
   expect text.ends_with("meanwhile. Raise --every.\n{burst_note}{zeros_note(0)}")
 }
 
@@ -1391,8 +1413,9 @@ test "the note on a burst comes after that on scans, and before that on zeros" {
 test "the note on a burst follows from the table and the doubt, as they're printed" (steps: Run) {
   sim.set_max_delay(0s)  // Each sample is then exactly a second.
   fixed = each(".".repeat(64), ".".repeat(3072) + "w".repeat(1024))
-  options = each("", "--disk-speed 2MB --failure-every 1d", "--disk-speed 1GB --failure-every 2m")
-  text = report_on(steps.map(step => fixed + picture_of(step)), options)
+  options = each("", slow_disk, "--disk-speed 1GB --failure-every 2m")
+  Kernel.processes[a] = with_heap(steps.map(step => fixed + picture_of(step)))
+  text = report_on([a], options)
   rows = rows_of(text, "Between saves")
   longest = rows[rows.size - 1]
   is_level = rows.any(row => amount(row[0]) <= amount(longest[0]) / 2.0 and row[3] == longest[3])
@@ -1401,36 +1424,37 @@ test "the note on a burst follows from the table and the doubt, as they're print
 
 test "rows that differ by less than is printed count as the same for that note" {
   steps = List.filled_by(33, sample => sweep(4096, 1, sample) + "w".repeat(1024))
-  text = report_on(steps, "--disk-speed 8MB --failure-every 1d")
+  Kernel.processes[a] = with_heap(steps)
+  text = report_on([a])
   expect rows_of(text, "Between saves").all(row => row[3] == "1.0 GiB")
   expect text.ends_with("{burst_note}\n")
 }
 
 // These are about memory that the process has write-protected.
 test "untouched space isn't state once it's write-protected" {
-  Kernel.processes[a] = steady([Array { at: 16, picture: ".".repeat(64).pad_end(16 << 10, 'p') }])
+  Kernel.processes[a] = steady([Array { picture: ".".repeat(64).pad_end(16 << 10, 'p') }])
   Kernel.is_privileged = each(false, true)
   Kernel.can_find_zeros = each(true, false)
   (markers, exit_code) = each((Markers.working, u8(0)), (Markers.never_set, u8(3)))
   Kernel.markers = markers
-  options = each(job_options, zero_options)
-  expect run("watch {a} {options}") == exit_code
+  options = each(usual_disk, zero_options)
+  expect run("watch {a} --every 1s --for 32s {options}") == exit_code
   text = Stdout.out.utf8_lossy()
   expect rows_of(text, "Style")[0] == ["full", "20 min", "64.0 MiB", "64.0 MiB", "2.5 h"]
   if options == zero_options { expect text.ends_with(zeros_note(0)) }
 }
 
 test "write-protected pages in swap are state" {
-  Kernel.processes[a] = steady([Array { at: 16, picture: ".".repeat(32) + "s".repeat(32) }])
+  Kernel.processes[a] = steady([Array { picture: ".".repeat(32) + "s".repeat(32) }])
   Kernel.is_privileged = each(false, true)
-  text = job_report([a], each(job_options, zero_options))
+  text = report_on([a], each(usual_disk, zero_options))
   expect text.contains("was at most 64.0 MiB") and text.contains("Stable: 64.0 MiB in 1 region")
 }
 
 test "without --skip-zeros, untouched space doesn't count however it flickers" (ways: Flicker) {
   Kernel.processes[a] = flickering(ways, zeros: "p")
   Kernel.is_privileged = each(false, true)
-  text = job_report([a], "--every 1s --for 2s")
+  text = report_on([a], "", seconds: 2)
   expect text.contains("was at most 4.0 MiB") and text.contains("Stable: 4.0 MiB in 4 regions")
 }
 
@@ -1455,15 +1479,15 @@ test "a written page is never left out, whenever it leaves RAM" (trips: [[Trip; 
 
   Kernel.processes[a] = FakeProcess { steps }
   Kernel.is_privileged = each(false, true)
-  text = job_report([a], "--every 1s --for 2s {each("", "--skip-zeros")}")
+  text = report_on([a], each("", "--skip-zeros"), seconds: 2)
   expect text.contains("was at most 3.0 MiB") and text.contains("Stable: 3.0 MiB")
 }
 
 test "untouched space counts only in a mapping with swap, and if entries don't say where pages are" {
-  Kernel.processes[a] = steady([Array { at: 16, picture: ".spp" }, matrix(".pppppppp")])
+  Kernel.processes[a] = steady([Array { picture: ".spp" }, matrix(".pppppppp")])
   (is_privileged, size) = each((false, "5.0 MiB"), (true, "3.0 MiB"))
   Kernel.is_privileged = is_privileged
-  expect job_report([a], each(job_options, zero_options)).contains("was at most {size}")
+  expect report_on([a], each(usual_disk, zero_options)).contains("was at most {size}")
 }
 
 // It has 256 MiB of tables, and an array of 16 MiB that's rewritten in every sample.
@@ -1471,7 +1495,7 @@ fn small_simulation() -> FakeProcess { steady([tables(256), rewritten(16)]) }
 
 // Its one mapping has 64 MiB of tables, 32 MiB that it has only read, and then untouched space.
 fn partly_touched() -> FakeProcess {
-  steady([Array { at: 16, picture: ".".repeat(64) + "0".repeat(32) + "p".repeat(160) }])
+  steady([Array { picture: ".".repeat(64) + "0".repeat(32) + "p".repeat(160) }])
 }
 
 test "a watch ends with the sample that ends closest to its length" {
@@ -1505,7 +1529,7 @@ test "refuses a negative number of regions" {
 test "a mapping that's read twice has its data and its zeros counted once" {
   (option, size, end) = each(("--skip-zeros", "64.0 MiB", zeros_note(32)), ("", "96.0 MiB", "\n"))
   Kernel.processes[a] = partly_touched()
-  text = job_report([a], "--every 1s --for 4s {option}")
+  text = report_on([a], option, seconds: 4)
   expect text.contains("was at most {size}") and text.contains("Stable: {size} in 1 region")
   expect text.ends_with("{nothing_changed}{end}")
 }
@@ -1520,7 +1544,7 @@ test "with broken markers, a mapping that's read twice still counts once" {
 test "a rank that's read twice counts once in its job" {
   Kernel.processes[a] = partly_touched()
   Kernel.processes[b] = small_simulation()
-  text = job_report([a, b], "--every 1s --for 4s --skip-zeros")
+  text = report_on([a, b], "--skip-zeros", seconds: 4)
   expect text.contains("was at most 336.0 MiB") and text.contains("Stable: 320.0 MiB in 2 regions")
   expect rows_of(text, "Between saves").all(row => row[1..3] == ["16.0 MiB", "4.8%"])
   expect rows_of(text, "Process") == [row_of("4101", 64, 0), row_of("4102", 272, 16)]
@@ -1549,10 +1573,9 @@ test "a disk's speed can be in MB, MB/s, bytes or MiB" {
 }
 
 test "the notes on an exit, no change, shared memory, a device and zeros come in that order" {
-  memory = snapshot_of([tables(256), shared_view(1024, 2, inode: 7, name: "/dev/gpu")])
-  steps = List.filled(3, Snapshot { ..memory, smaps: memory.smaps.replace("wr sh", "wr sh io") })
+  steps = List.filled(3, snapshot_of([tables(256), gpu_view(1024, 2)]))
   Kernel.processes[a] = FakeProcess { steps }
-  expect notes_of(job_report([a], "--every 1s --for 4s --skip-zeros")) == [
+  expect notes_of(report_on([a], "--skip-zeros", seconds: 4)) == [
     "Note: The process ended, or started another program, during the watch.",
     only_shared_changed,
     "Note: 2.0 MiB is shared or hugetlb memory, where markers miss writes. It counts as changed.",

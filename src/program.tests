@@ -1,4 +1,4 @@
-import ./kernel { FakeKernel, Kernel }
+import ./kernel { FakeKernel, FakeProcess, Kernel }
 
 with Kernel = FakeKernel.new()
 
@@ -25,6 +25,7 @@ test "refuses what isn't a stat file" {
 }
 
 test "hidden addresses mean that access is lost, unless the memory has gone too" {
+  Kernel.processes[42] = FakeProcess { steps: [] }
   var targets = Targets.empty()
   targets.open(42)
   Kernel.fate = :denies_access
