@@ -1,4 +1,4 @@
-import ./helpers { curve_of }
+import ./helpers { PageState, curve_of }
 
 test "every run of samples is counted" {
   curve = curve_of(["....", "ww..", "w...", "w.ww"], 10s)
@@ -144,12 +144,7 @@ fn planned_rate(stream: Stream, scratch: [[Scratch; 3]]) -> F64 {
   curve.pages_over(curve.span() + 1s) - curve.pages_over(curve.span())
 }
 
-table Scratch | letter: Str {
-  freed       | " "
-  left        | "."
-  written     | "w"
-}
-
+type Scratch = PageState where it is :unmapped | :left | :written
 type Steps = List<[Scratch; 3]> where 1 <= it.size <= 41
 
 test "steady new data goes on at its whole rate, whatever is freed" (stream: Stream, steps: Steps) {

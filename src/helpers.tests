@@ -2,18 +2,33 @@ import ./curve { Curve }
 import ./history { History }
 import ./scan { Mark, Scan }
 
-// Makes a scan from a picture, with a character for each page: `w` is written, `.` is clean, `?`
-// is untracked and a space is absent.
+// Tests draw memory as a picture, which has a letter for each page. The process has write-protected
+// the last three kinds.
+pub table PageState | letter: Str {
+  unmapped          | " "
+  left              | "."  // It holds data, and isn't written in this sample.
+  written           | "w"
+  untracked         | "?"  // It's in a shared mapping.
+  zeros             | "0"  // It's the kernel's page of zeros.
+  untouched         | "p"
+  in_swap           | "s"
+  moving            | "m"  // The kernel is moving its data.
+}
+
+pub fn picture_of(pages: [PageState]) -> Text { pages.map(page => page.letter).join("") }
+
 pub fn scan_of(picture: Str) -> Scan {
   var found = Scan()
   for page, letter in picture.bytes {
-    if letter != ' ' { found.set(page, mark_of(letter)) }
+    mark = mark_of(letter)
+    if mark is not :absent { found.set(page, mark) }
   }
 
   found
 }
 
 table mark_of(letter: u8) -> Mark {
+  ' '  => :absent
   'w'  => :written
   '?'  => :untracked
   else => :clean

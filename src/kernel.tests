@@ -27,10 +27,7 @@ const first_page = 16
 const own_pid = 0
 
 // One mapping of a process. It starts at page `at`, which is 16 or more, and `offset` pages into
-// any file. Its picture has a letter for each page. `w` is written, `.` is left alone, `?` is in a
-// shared mapping, `0` is the kernel's page of zeros, and a space is unmapped. The process has
-// write-protected the rest: `p` was never touched, `s` is data in swap, and `m` is data that the
-// kernel is moving.
+// any file. helpers.tests says what a picture's letters mean.
 pub data Array {
   at: Int = first_page,
   picture: Text,

@@ -3,6 +3,7 @@ import sim
 import sockets { FakeSignals }
 import system { FakeEnv, FakeLog, FakeStdout }
 import unix { FakeStderr }
+import ./helpers { PageState, picture_of }
 import ./kernel { Array, FakeKernel, FakeProcess, Fate, Kernel, Markers, Snapshot, snapshot_of }
 
 with Kernel = FakeKernel.new(),
@@ -429,18 +430,10 @@ test "an array that's freed in the first sample is still part of the largest sta
   expect text.contains("was at most 256.0 MiB") and rows_of(text, "Style")[0][2] == "256.0 MiB"
 }
 
-table Touch | letter: Str {
-  written   | "w"
-  left      | "."
-  untracked | "?"
-  freed     | " "
-}
-
+type Touch = PageState where it is :unmapped | :left | :written | :untracked
 type Step = [Touch; 6]
 type Run = List<Step> where 2 <= it.size <= 40
 type Cycle = List<Step> where 1 <= it.size <= 8
-
-fn picture_of(step: Step) -> Text { step.map(touch => touch.letter).join("") }
 
 // Their best intervals run from a second to hours, so some are inside a watch and some beyond it.
 const machines: List<Text> = [
@@ -488,11 +481,8 @@ test "a report that casts doubt on its advice says how to settle it" (samples: S
 
 // Next is a plain model of the report, which shares no code with the tool.
 fn is_changed(steps: [Step], sample: Int, page: Int) -> Bool {
-  match steps[sample][page] {
-    :freed => false
-    :written | :untracked => true
-    :left => steps[sample - 1][page] is :freed | :untracked
-  }
+  (before, now) = (steps[sample - 1][page], steps[sample][page])
+  now is :written | :untracked or (now is :left and before is :unmapped | :untracked)
 }
 
 fn size_text(pages: Int) -> Text {
@@ -504,7 +494,7 @@ fn model_row(steps: [Step], length: Int) -> List<Text> {
   for end in length..steps.size {
     var union = Set<Int>()
     for page, touch in steps[end] {
-      if touch is :freed { continue }
+      if touch is :unmapped { continue }
       held += 1
       for sample in end - length + 1..=end {
         if is_changed(steps, sample, page) { union.add(page) }
@@ -535,7 +525,7 @@ test "the printed table agrees with plain sets" (steps: Run) {
   lengths = [1, 2, 4, 8, 16, 32].filter(length => length < samples) + [samples]
   expect rows_of(text, "Between saves") == lengths.map(length => model_row(steps, length))
 
-  sizes = steps.map(step => step.count(touch => touch is not :freed))
+  sizes = steps.map(step => step.count(touch => touch is not :unmapped))
   expect text.contains("was at most {size_text(sizes.sorted()[samples])}.")
 }
 
@@ -550,12 +540,12 @@ test "however the program ends, the report has its samples and no others" (steps
 }
 
 fn model_title(steps: [Step], page: Int) -> Text? {
-  if steps[steps.size - 1][page] is :freed { return none }
+  if steps[steps.size - 1][page] is :unmapped { return none }
   var changes = 0
   for sample in 1..steps.size {
     // A shared page and a private one are different pages, even at one address.
     is_replaced = (steps[sample][page] is :untracked) != (steps[sample - 1][page] is :untracked)
-    if steps[sample][page] is :freed or is_replaced { changes = 0 }
+    if steps[sample][page] is :unmapped or is_replaced { changes = 0 }
     if is_changed(steps, sample, page) { changes += 1 }
   }
 
@@ -864,12 +854,7 @@ table Backing  | inode: Int | path: Str {
 
 data Window { backing: Backing, offset: Offset, held: [Bool; 3], is_zeros: Bool }
 
-table OwnPage | letter: Str {
-  unmapped    | " "
-  left        | "."
-  written     | "w"
-  zeros       | "0"
-}
+type OwnPage = PageState where it is :unmapped | :left | :written | :zeros
 
 // `own` is at 16 MiB, and the windows follow it.
 data Memory { own: [OwnPage; 3], windows: [Window; 2] }
@@ -878,8 +863,7 @@ type JobStep = [Memory; 3]
 type JobRun = List<JobStep> where 2 <= it.size <= 12
 
 fn fake_memory(memory: Memory) -> Snapshot {
-  own = memory.own.map(page => page.letter)
-  var arrays: List<Array> = [Array { picture: own.join("") }]
+  var arrays: List<Array> = [Array { picture: picture_of(memory.own) }]
   for at, window in memory.windows {
     letter = if window.is_zeros { "0" } else { "?" }
     picture = window.held.map(is_held => if is_held { letter } else { " " }).join("")
@@ -1225,11 +1209,7 @@ test "data that's freed during a sample isn't in the note on zeros" {
   expect report_on([a], zero_options).ends_with(zeros_note(0))
 }
 
-table Blank | letter: Str {
-  unmapped  | " "
-  zeros     | "0"
-  protected | "p"
-}
+type Blank = PageState where it is :unmapped | :zeros | :untouched
 
 // What four pages that never hold data are like after each of the kernel's answers, in a baseline
 // and two samples. A page of data follows each.
