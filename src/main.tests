@@ -1,42 +1,18 @@
 // These tests run the real main against a fake kernel.
 import sim
-import sockets { FakeSignals }
-import system { FakeEnv, FakeLog, FakeStdout }
-import unix { FakeStderr }
 import ./helpers { PageState, picture_of }
-import ./kernel { Array, FakeKernel, FakeProcess, Fate, Kernel, Markers, Snapshot, snapshot_of }
-
-with Kernel = FakeKernel.new(),
-  Signals = FakeSignals.new(),
-  Stderr = FakeStderr.new(),
-  Env = FakeEnv.new(),
-  Log = FakeLog.new(),
-  Stdout, Console = FakeStdout.new()
-
-fn run(command_line: Str) -> u8 {
-  Env.arguments = command_line.words().map(word => "{word}")
-  main()
+import ./kernel { Array, FakeProcess, Fate, Kernel, Markers, Snapshot, snapshot_of }
+import ./tests/processes {
+  Flicker, Step, Steps, a, b, c, d, empty_matrix, flickering, gpu, gpu_view, matrix, one_mapping,
+  rewritten, shared_view, simulation, small_simulation, start_job_with_segment, start_uneven_job,
+  steady, sweep, tables, with_heap, with_scratch,
+}
+import ./tests/reports {
+  amount, crawling_disk, each_save, machines, notes_of, nothing_changed, only_shared_changed,
+  report_on, row_of, rows_of, size_text, slow_disk, usual_disk, zero_options, zeros_note,
 }
 
-// Its untracked pages are in shared mappings of their own, which have no file.
-fn heap(picture: Str) -> List<Array> {
-  var arrays = List<Array>(), at = 16
-  for letters in picture.bytes.chunks_by(letter => letter == '?') {
-    flags = if letters[0] == '?' { "sh" } else { "" }
-    arrays.push(Array { at, picture: letters.utf8_lossy(), name: "[heap]", flags })
-    at += letters.size
-  }
-
-  arrays
-}
-
-// The first picture is the baseline. The other arrays stay as they are.
-fn with_heap(pictures: List<Text>, others: [Array] = []) -> FakeProcess {
-  FakeProcess { steps: pictures.map(picture => snapshot_of(heap(picture) + others)) }
-}
-
-// None of its pages is in the page table.
-const gpu = Array { at: 1280, picture: " ", name: "/dev/gpu", flags: "io", sizes: "" }
+with main
 
 test "the self-test passes markers that work" {
   expect run("self-test") == 0 and Stdout.out == "The page-written markers work.\n"
@@ -64,9 +40,6 @@ test "broken markers give no estimate of change" {
   expect Stdout.out.contains("no estimate of change") and not Stdout.out.contains("%")
   expect Kernel.simulation_clears == 0
 }
-
-// Two pages are always rewritten, a sweep passes over four, and one is mapped late.
-const simulation: List<Text> = ["wwwwwwwww", "www......", "ww.w.....", "ww..w.....", "ww...w...."]
 
 test "reports the change over each interval, and where it is" {
   Kernel.processes[a] = with_heap(simulation)
@@ -244,8 +217,6 @@ test "refuses a machine that's half described, or impossible" {
   expect run("watch {a} {options}") == 2
 }
 
-const crawling_disk = "--disk-speed 20kB/s --failure-every 2d"
-
 test "recommends saving the changes when the same few pages are rewritten" {
   Kernel.processes[a] = with_heap(List.filled(5, "w........."))
   expect run("watch {a} --for 40s {crawling_disk}") == 0
@@ -308,34 +279,6 @@ test "without markers, the state still has every kind of page" {
   expect Stdout.out.contains("is now 3.0 MiB") and Stdout.out.contains("Almost no work")
 }
 
-// Returns the cells of each row of the table whose first column has this title.
-fn rows_of(text: Str, title: Str) -> List<List<Text>> {
-  section = text.split_text("\n\n").first_where(part => part.starts_with(title))
-    else panic("the report has that table")
-  section.lines()[1..].map(line => {
-    line.split_text("  ").filter(cell => not cell.is_blank()).map(cell => "{cell.trim()}")
-  })
-}
-
-// A printed size is returned in MiB, and a printed time in seconds.
-fn amount(cell: Str) -> F64 {
-  (number, some(unit)) = cell.cut(' ') else panic("an amount has a unit")
-  (number.to_float() else panic("an amount has a number")) * scale_of(unit)
-}
-
-fn scale_of(unit: Str) -> F64 {
-  match unit {
-    "B" => 1.0 / 1024.0 / 1024.0
-    "KiB" => 1.0 / 1024.0
-    "MiB" | "s" => 1.0
-    "min" => 60.0
-    "h" => 3600.0
-    else => panic("no test prints this unit")
-  }
-}
-
-fn each_save(text: Str) -> F64 { amount(rows_of(text, "Style")[1][2]) }
-
 test "a plan that's inside the watch isn't called extrapolated" {
   Kernel.processes[a] = with_heap(List.filled(33, "w..."))
   text = report_on([a], "--disk-speed 100MB --failure-every 20s")
@@ -356,24 +299,6 @@ test "the fixed cost sets the interval when writing takes no time" {
   Kernel.processes[a] = with_heap(["w", "w"])
   text = report_on([a], "--disk-speed 1TB --failure-every 1d --fixed-cost {cost}")
   expect rows_of(text, "Style")[0][1] == interval
-}
-
-// Sizes are in MiB. Each sample writes the next `swept` of the tables, and all of the scratch,
-// which is gone at the multiples of `period`.
-fn with_scratch(
-  tables: Int,
-  scratch: Int,
-  period: Int,
-  samples: Int,
-  swept: Int = 0,
-) -> List<Text> {
-  List.filled_by(samples + 1, sample => {
-    sweep(tables, swept, sample) + "w".repeat(if sample % period == 0 { 0 } else { scratch })
-  })
-}
-
-fn sweep(pages: Int, per_sample: Int, sample: Int) -> Text {
-  (".".repeat(max(sample - 1, 0) * per_sample) + "w".repeat(per_sample)).pad_end(pages, '.')
 }
 
 test "scratch that's gone at the last sample still has to be saved" {
@@ -430,21 +355,9 @@ test "an array that's freed in the first sample is still part of the largest sta
   expect text.contains("was at most 256.0 MiB") and rows_of(text, "Style")[0][2] == "256.0 MiB"
 }
 
-type Touch = PageState where it is :unmapped | :left | :written | :untracked
-type Step = [Touch; 6]
-type Run = List<Step> where 2 <= it.size <= 40
 type Cycle = List<Step> where 1 <= it.size <= 8
 
-// Their best intervals run from a second to hours, so some are inside a watch and some beyond it.
-const machines: List<Text> = [
-  "--disk-speed 1GB --failure-every 2s",
-  "--disk-speed 100MB --failure-every 20s",
-  "--disk-speed 10MB --failure-every 2m",
-  "--disk-speed 10MB --failure-every 1h",
-  "--disk-speed 20kB --failure-every 2d",
-]
-
-test "a save is never less than what changed in a shorter time" (steps: Run) {
+test "a save is never less than what changed in a shorter time" (steps: Steps) {
   Kernel.processes[a] = with_heap(steps.map(picture_of))
   text = report_on([a], each(machines))
   interval = amount(rows_of(text, "Style")[1][1])
@@ -461,7 +374,7 @@ test "a cycle never needs more saved than was seen to change" (cycle: Cycle, sto
   expect rows_of(text, "Between saves").any(row => each_save(text) <= amount(row[3]))
 }
 
-test "a sweep goes on at its own speed, whatever comes and goes beside it" (scratch: Run) {
+test "a sweep goes on at its own speed, whatever comes and goes beside it" (scratch: Steps) {
   sim.set_max_delay(0s)  // A page in each sample is then exactly 1 MiB a second.
   steps = List.filled_by(scratch.size, at => sweep(200, 1, at) + picture_of(scratch[at]).repeat(9))
   Kernel.processes[a] = with_heap(steps)
@@ -479,14 +392,9 @@ test "a report that casts doubt on its advice says how to settle it" (samples: S
   if text.contains("if the change levels off") { expect text.contains("Watch for longer") }
 }
 
-// Next is a plain model of the report, which shares no code with the tool.
 fn is_changed(steps: [Step], sample: Int, page: Int) -> Bool {
   (before, now) = (steps[sample - 1][page], steps[sample][page])
   now is :written | :untracked or (now is :left and before is :unmapped | :untracked)
-}
-
-fn size_text(pages: Int) -> Text {
-  if pages == 0 { "0 B" } else { "{pages}.0 MiB" }
 }
 
 fn model_row(steps: [Step], length: Int) -> List<Text> {
@@ -513,11 +421,11 @@ fn row_text(length: Int, counts: [Int], held: Int) -> List<Text> {
     "{length} s",
     size_text(counts.sum().ceil_div(counts.size)),
     "{(share * 100.0).to_fixed(1)}%",
-    size_text(counts.max() else panic("there's a run of this length")),
+    size_text(counts.max() else panic("there's a stretch of this length")),
   ]
 }
 
-test "the printed table agrees with plain sets" (steps: Run) {
+test "the printed table agrees with plain sets" (steps: Steps) {
   sim.set_max_delay(0s)  // Each sample is then exactly a second.
   Kernel.processes[a] = with_heap(steps.map(picture_of))
   text = report_on([a], slow_disk)
@@ -529,7 +437,7 @@ test "the printed table agrees with plain sets" (steps: Run) {
   expect text.contains("was at most {size_text(sizes.sorted()[samples])}.")
 }
 
-test "however the program ends, the report has its samples and no others" (steps: Run) {
+test "however the program ends, the report has its samples and no others" (steps: Steps) {
   sim.set_max_delay(0s)  // Each sample is then exactly a second.
   Kernel.processes[a] = with_heap(steps.map(picture_of))
   Kernel.fate = each(Fate.all.filter(fate => fate is not :denies_access))
@@ -575,60 +483,12 @@ fn model_regions(steps: [Step], title: Str) -> Text {
   text
 }
 
-test "the printed regions agree with each page's own story" (steps: Run) {
+test "the printed regions agree with each page's own story" (steps: Steps) {
   Kernel.processes[a] = with_heap(steps.map(picture_of))
   text = report_on([a], "--regions 2")
   titles = ["Constantly rewritten", "Sometimes rewritten", "Stable"]
   expected = titles.map(title => model_regions(steps, title)).join("")
   expect text.split_text("\n\n").list()[2].trim_end() == expected.trim_end()
-}
-
-// These are about jobs of several processes.
-const a = 4101
-const b = 4102
-const c = 4103
-const d = 4104
-const usual_disk = "--disk-speed 8MB --failure-every 1d"
-const slow_disk = "--disk-speed 2MB --failure-every 1d"
-
-fn tables(mib: Int) -> Array { Array { picture: ".".repeat(mib) } }
-fn rewritten(mib: Int) -> Array { Array { at: 1024, picture: "w".repeat(mib) } }
-
-fn shared_view(at: Int, mib: Int, inode: Int, offset: Int = 0, name: Str = "/window") -> Array {
-  Array { at, picture: "?".repeat(mib), name, inode, offset, flags: "sh" }
-}
-
-fn gpu_view(at: Int, mib: Int) -> Array {
-  Array { ..shared_view(at, mib, inode: 7, name: "/dev/gpu"), flags: "sh io" }
-}
-
-// It stays like this for a baseline and 32 samples.
-fn steady(arrays: [Array]) -> FakeProcess {
-  FakeProcess { steps: List.filled(33, snapshot_of(arrays)) }
-}
-
-// Takes a sample each second. Unless it's told how long, it goes through the first process's steps.
-fn report_on(pids: [Int], options: Str = usual_disk, seconds: Int? = none) -> Text {
-  ids = pids.map(pid => "{pid}").join(" ")
-  length = seconds else (Kernel.processes[pids[0]].steps.size - 1)
-  expect run("watch {ids} --every 1s --for {length}s {options}") == 0
-  Stdout.out.utf8_lossy()
-}
-
-fn row_of(title: Str, peak: Int, changed: Int) -> List<Text> {
-  [title, size_text(peak), size_text(changed)]
-}
-
-fn start_uneven_job() {
-  Kernel.processes[a] = steady([tables(768), rewritten(16)])
-  for pid in [b, c, d] { Kernel.processes[pid] = steady([tables(16), rewritten(64)]) }
-}
-
-fn start_job_with_segment() {
-  for rank, pid in [a, b, c, d] {
-    segment = shared_view(1100 + 100 * rank, 256, inode: 0, name: "/SYSV00000000 (deleted)")
-    Kernel.processes[pid] = steady([tables(256), rewritten(16), segment])
-  }
 }
 
 test "a job's plan is for all of its ranks, however uneven" {
@@ -841,7 +701,7 @@ test "256 processes each get a row" {
   expect text.contains("was at most 515.0 MiB") and text.contains("\n     3.0 MiB   900  0000")
 }
 
-// Next is a plain model of a job's report. It gives each page a name, and keeps sets of those.
+// The model of a job gives each page a name, and keeps sets of those.
 type Offset = Int where 0 <= it <= 2
 
 // The files have one name, and the segment has the first file's number.
@@ -860,7 +720,7 @@ type OwnPage = PageState where it is :unmapped | :left | :written | :zeros
 data Memory { own: [OwnPage; 3], windows: [Window; 2] }
 
 type JobStep = [Memory; 3]
-type JobRun = List<JobStep> where 2 <= it.size <= 12
+type JobSteps = List<JobStep> where 2 <= it.size <= 12
 
 fn fake_memory(memory: Memory) -> Snapshot {
   var arrays: List<Array> = [Array { picture: picture_of(memory.own) }]
@@ -982,7 +842,7 @@ fn model_job_regions(scans: [List<ModelPage>], title: Str) -> Text {
   text
 }
 
-test "a job's report agrees with plain sets, up to when a rank ends" (steps: JobRun, ending: u8) {
+test "a job's report agrees with plain sets, up to when a rank ends" (steps: JobSteps, ending: u8) {
   sim.set_max_delay(0s)  // Each sample is then exactly a second.
   for rank, pid in model_pids {
     Kernel.processes[pid] = FakeProcess { steps: steps.map(step => fake_memory(step[rank])) }
@@ -1015,14 +875,6 @@ test "a job's report agrees with plain sets, up to when a rank ends" (steps: Job
   }
 }
 
-// These are about pages of zeros.
-const zero_options = "--skip-zeros {usual_disk}"
-
-fn matrix(picture: Str) -> Array { Array { at: 2048, picture } }
-fn empty_matrix(mib: Int) -> Array { matrix("0".repeat(mib)) }
-
-fn zeros_note(mib: Int) -> Text { "\nNote: Up to {size_text(mib)} of zeros is left out.\n" }
-
 // It has 256 MiB of tables, an array of 16 MiB, and a matrix that's pictured for each sample.
 fn with_matrix(picture_in: fn(Int) -> Text) -> FakeProcess {
   FakeProcess {
@@ -1042,7 +894,7 @@ test "an empty matrix is in no size, table, region or plan" {
   expect text.ends_with("\n\nNote: Up to 960.0 MiB of zeros is left out.\n")
 }
 
-test "without the option, an empty matrix is stable state" {
+test "without --skip-zeros, an empty matrix is stable state" {
   Kernel.processes[a] = steady([rewritten(64), empty_matrix(960)])
   text = report_on([a])
   expect text.contains("was at most 1.0 GiB") and text.contains("Stable: 960.0 MiB")
@@ -1152,7 +1004,7 @@ test "the note on zeros comes after all the others" {
   expect Stdout.out.utf8_lossy().count("Note: ") == 5 and Stdout.out.ends_with(zeros_note(1))
 }
 
-test "the note has the job's most zeros in one whole sample, and not a sum of each rank's" {
+test "the note on zeros has the job's most in one whole sample, and not a sum of each rank's" {
   Kernel.processes[a] = with_matrix(sample => ["000", "0ww", "00.", "000000"][min(sample, 3)])
   Kernel.processes[b] = with_matrix(sample => if sample == 0 { ".." } else { "00" })
   Kernel.processes[b].steps.truncate(3)
@@ -1197,7 +1049,7 @@ test "an empty matrix isn't data, at whatever moment it's freed" {
   expect text.ends_with(zeros_note(0)) or text.ends_with(zeros_note(960))
 }
 
-test "that's so with broken markers too" {
+test "with broken markers, an empty matrix isn't data, at whatever moment it's freed" {
   Kernel.processes[a] = with_changing_matrix("0".repeat(960), each(1..=5), " ".repeat(960))
   Kernel.markers = :never_set
   expect run("watch {a} --every 1s --for 32s {zero_options}") == 3
@@ -1209,23 +1061,6 @@ test "data that's freed during a sample isn't in the note on zeros" {
   expect report_on([a], zero_options).ends_with(zeros_note(0))
 }
 
-type Blank = PageState where it is :unmapped | :zeros | :untouched
-
-// What four pages that never hold data are like after each of the kernel's answers, in a baseline
-// and two samples. A page of data follows each.
-type Flicker = [[[Blank; 4]; 8]; 3]
-
-fn flickering(flicker: Flicker, zeros: Str = "0") -> FakeProcess {
-  steps = flicker.map(moments => {
-    later = moments.map(
-      pages => one_mapping(pages.map(page => "{page.letter}.").join("").replace("0", zeros))
-    )
-    Snapshot { ..later[0], later: later[1..] }
-  })
-
-  FakeProcess { steps }
-}
-
 test "just the pages of data count, however the others flicker while they're read" (ways: Flicker) {
   Kernel.processes[a] = flickering(ways)
   Kernel.is_privileged = each(false, true)
@@ -1234,13 +1069,11 @@ test "just the pages of data count, however the others flicker while they're rea
   expect rows_of(text, "Between saves").all(row => row[3] == "0 B")
 }
 
-// These are about new data. By each sample, this many frames have been replaced by new ones at the
-// next addresses. A frame is one page.
+// By each sample, this many frames have been replaced by new ones at the next addresses. A frame is
+// one page.
 fn frames(count: Int, replaced: fn(Int) -> Int) -> List<Text> {
   List.filled_by(33, sample => " ".repeat(replaced(sample)) + ".".repeat(count))
 }
-
-fn one_mapping(picture: Str) -> Snapshot { snapshot_of([Array { picture }]) }
 
 fn mapping_for_each_page(picture: Str) -> Snapshot {
   pages = List.filled_by(picture.size, at => Array { at: 16 + at, picture: picture[at..=at] })
@@ -1281,16 +1114,6 @@ test "scratch that's freed doesn't hide a state's growth" {
   }
 
   expect report_on([a]).contains("Recommended: save everything every 1.5 h.")
-}
-
-// These are about a job that may not be running.
-const nothing_changed =
-  "Note: Nothing changed at all. Check that this is the simulation, and that it's running."
-
-const only_shared_changed = "Note: Nothing changed outside shared and hugetlb memory. Check that this is the simulation, and that it's running."
-
-fn notes_of(text: Str) -> List<Text> {
-  text.lines().filter(line => line.starts_with("Note: ")).map(line => "{line}")
 }
 
 test "one shared page doesn't hide that a process is suspended" {
@@ -1356,7 +1179,6 @@ test "a job is doubted just if none of its private pages changed" (ranks: [Rank;
   }
 }
 
-// These are about bursts that are taken to spread.
 const burst_note = "Note: A burst may only seem to spread, if it came once or was partly missed. Raise --every and --for."
 
 // A list of 128 MiB is rewritten every 7 s. The first two times, the markers miss `missed` MiB of
@@ -1390,7 +1212,7 @@ test "the note on a burst comes after that on scans, and before that on zeros" {
 }
 
 // Beside a hot array of 1 GiB, sizes that differ by a few pages are printed alike.
-test "the note on a burst follows from the table and the doubt, as they're printed" (steps: Run) {
+test "the note on a burst follows from the table and the doubt, as they're printed" (steps: Steps) {
   sim.set_max_delay(0s)  // Each sample is then exactly a second.
   fixed = each(".".repeat(64), ".".repeat(3072) + "w".repeat(1024))
   options = each("", slow_disk, "--disk-speed 1GB --failure-every 2m")
@@ -1402,7 +1224,7 @@ test "the note on a burst follows from the table and the doubt, as they're print
   expect text.contains(burst_note) == (text.contains("That matters") and is_level)
 }
 
-test "rows that differ by less than is printed count as the same for that note" {
+test "rows that differ by less than is printed count as the same for the note on a burst" {
   steps = List.filled_by(33, sample => sweep(4096, 1, sample) + "w".repeat(1024))
   Kernel.processes[a] = with_heap(steps)
   text = report_on([a])
@@ -1410,7 +1232,6 @@ test "rows that differ by less than is printed count as the same for that note" 
   expect text.ends_with("{burst_note}\n")
 }
 
-// These are about memory that the process has write-protected.
 test "untouched space isn't state once it's write-protected" {
   Kernel.processes[a] = steady([Array { picture: ".".repeat(64).pad_end(16 << 10, 'p') }])
   Kernel.is_privileged = each(false, true)
@@ -1469,9 +1290,6 @@ test "untouched space counts only in a mapping with swap, and if entries don't s
   Kernel.is_privileged = is_privileged
   expect report_on([a], each(usual_disk, zero_options)).contains("was at most {size}")
 }
-
-// It has 256 MiB of tables, and an array of 16 MiB that's rewritten in every sample.
-fn small_simulation() -> FakeProcess { steady([tables(256), rewritten(16)]) }
 
 // Its one mapping has 64 MiB of tables, 32 MiB that it has only read, and then untouched space.
 fn partly_touched() -> FakeProcess {
