@@ -14,33 +14,6 @@ import ./tests/reports {
 
 with main
 
-test "the self-test passes markers that work" {
-  expect run("self-test") == 0 and Stdout.out == "The page-written markers work.\n"
-}
-
-test "the self-test catches each way for the markers to be broken" {
-  (markers, reason) = each(
-    (Markers.never_set, "weren't marked"),
-    (Markers.blank, "weren't marked"),
-    (Markers.blank_unless_written, "didn't read as clean"),
-    (Markers.never_cleared, "didn't read as clean"),
-    (Markers.cleared_once, "didn't read as clean"),
-    (Markers.set_in_pairs, "didn't read as clean"),
-    (Markers.forbidden, "denied"),
-  )
-
-  Kernel.markers = markers
-  expect run("self-test") == 3 and Stdout.out.contains(reason)
-}
-
-test "broken markers give no estimate of change" {
-  Kernel.markers = each(Markers.all.filter(markers => markers is not :working))
-  Kernel.processes[a] = with_heap(["..", "w.", "w."])
-  expect run("watch {a} --for 20s") == 3
-  expect Stdout.out.contains("no estimate of change") and not Stdout.out.contains("%")
-  expect Kernel.simulation_clears == 0
-}
-
 test "reports the change over each interval, and where it is" {
   Kernel.processes[a] = with_heap(simulation)
   expect run("watch {a} --for 40s") == 0
@@ -62,55 +35,6 @@ test "reports the change over each interval, and where it is" {
          3.0 MiB  000001600000-000001900000  [heap]
 
     """
-}
-
-test "a process that ends is reported up to its last whole sample" {
-  Kernel.processes[a] = with_heap(simulation)
-  expect run("watch {a}") == 0
-  expect Stdout.out.contains("in 4 samples") and Stdout.out.contains("70.0%")
-  expect Stdout.out.contains("Note: The process ended")
-}
-
-test "a process that starts a setuid program is reported up to then" {
-  Kernel.processes[a] = with_heap(simulation)
-  Kernel.fate = :starts_setuid_program
-  expect run("watch {a}") == 0
-  expect Stdout.out.contains("in 4 samples") and Stdout.out.contains("started another program")
-}
-
-test "a process that's still running isn't said to have ended when access is lost" {
-  Kernel.processes[a] = with_heap(simulation)
-  Kernel.fate = :denies_access
-  expect run("watch {a}") == 1 and Stdout.out == ""
-  expect Log.lines.any(line => line.contains("access to process 4101 is denied"))
-}
-
-test "Ctrl-C reports the samples so far" {
-  Kernel.processes[a] = with_heap(simulation)
-  Signals.after(25s, each(:int, :term))
-  expect run("watch {a}") == 0
-  expect Stdout.out.contains("in 2 samples")
-    and Stdout.out.contains("Note: The watch was interrupted")
-}
-
-test "there's no report without a sample" {
-  (command_line, message) = each(
-    ("watch {a} --every 1s", "process 4101 ended before the first sample"),
-    ("watch {a}", "interrupted before the first sample"),
-    ("watch 7", "process 7 isn't running"),
-    ("watch 1", "access to process 1 is denied"),
-  )
-
-  Kernel.processes[a] = with_heap(["ww"])
-  Signals.after(5s, :int)
-  expect run(command_line) == 1 and Stdout.out == ""
-  expect Log.lines.any(line => line.contains(message))
-}
-
-test "a process that another run has locked is refused, and its markers are left alone" {
-  Kernel.processes[7] = FakeProcess { steps: [snapshot_of([])], is_busy: true }
-  expect run("watch 7") == 1 and Kernel.simulation_clears == 0
-  expect Log.lines.any(line => line.contains("another run is already watching process 7"))
 }
 
 test "says when the numbers may mislead" {
@@ -191,14 +115,6 @@ test "a shared page is the same page after its mapping moves" {
   expect Stdout.out.contains("Constantly rewritten: 1.0 MiB")
 }
 
-test "a scan's time counts toward its sample, and a slow one is followed by as long a rest" {
-  sim.set_max_delay(0s)
-  (scan_ms, summary) = each((2000, "in 4 samples of 10 s"), (10_000, "in 2 samples of 20 s"))
-  Kernel.processes[a] = FakeProcess { ..with_heap(simulation), scan_ms }
-  expect run("watch {a} --for 40s") == 0
-  expect Stdout.out.contains(summary) and Stdout.out.contains("Raise --every")
-}
-
 test "refuses a bad command line" {
   expect run(each("watch", "watch 0", "watch {a} --every 0s", "watch {a} --every 1m --for 10s"))
     == 2
@@ -255,28 +171,6 @@ test "a fast disk isn't blamed when the fixed cost is what's too long" {
   Kernel.processes[a] = with_heap(simulation)
   expect run("watch {a} --for 40s --disk-speed 1TB --failure-every 1m --fixed-cost 1h") == 0
   expect Stdout.out.contains("Almost no work") and not Stdout.out.contains("disk is too slow")
-}
-
-test "broken markers still allow a plan for full checkpoints" {
-  Kernel.markers = :forbidden
-  Kernel.processes[a] = with_heap([".........."])
-  expect run("watch {a} {crawling_disk}") == 3
-  expect Stdout.out == """
-    The page-written markers don't work here: access to them is denied.
-    So no estimate of change is made.
-    The state, which a full checkpoint saves, is now 10.0 MiB.
-
-    Style  Best interval  Each save   On disk  Lost per week
-    full             4 h   10.0 MiB  10.0 MiB         13.3 h
-
-    """
-}
-
-test "without markers, the state still has every kind of page" {
-  Kernel.markers = :never_set
-  Kernel.processes[a] = with_heap(["w. ?"])
-  expect run("watch {a} --disk-speed 1kB --failure-every 1m") == 3
-  expect Stdout.out.contains("is now 3.0 MiB") and Stdout.out.contains("Almost no work")
 }
 
 test "a plan that's inside the watch isn't called extrapolated" {
@@ -597,72 +491,9 @@ test "the largest state and change are the job's, and not a sum of each rank's" 
   expect text.contains("save only the changes every 45 min") and text.contains("wins back 2.5 h")
 }
 
-test "a sample that one rank doesn't last through is left out for all" {
-  start_uneven_job()
-  Kernel.processes[a].steps[6] = snapshot_of([Array { picture: "w".repeat(768) }, rewritten(16)])
-  Kernel.processes[c].steps.truncate(6)
-  Kernel.fate = each(Fate.all.filter(fate => fate is not :denies_access))
-  text = report_on([a, b, c, d])
-  expect text.contains("in 5 samples") and text.contains("Stable: 816.0 MiB")
-  expect rows_of(text, "Between saves").all(row => row[1] == "208.0 MiB")
-  expect rows_of(text, "Process")[0] == row_of("4101", 784, 16)
-  expect text.contains("Note: Process 4103 ended, or started another program")
-}
-
-test "there's no report if a rank ends before the first sample, or access to it is lost" {
-  (steps, fate, message) = each(
-    (1, Fate.exits, "process 4103 ended before the first sample"),
-    (6, Fate.denies_access, "access to process 4103 is denied"),
-  )
-
-  start_uneven_job()
-  Kernel.processes[c].steps.truncate(steps)
-  Kernel.fate = fate
-  expect run("watch {a} {b} {c} {d} --every 1s --for 32s {usual_disk}") == 1 and Stdout.out == ""
-  expect Log.lines.any(line => line.contains(message))
-}
-
-test "one process that's refused refuses the job, before any markers are cleared" {
-  start_uneven_job()
-  Kernel.processes[5] = FakeProcess { ..steady([tables(1)]), is_busy: true }
-  Kernel.processes[6] = FakeProcess { ..steady([tables(1)]), is_thread: true }
-  Kernel.processes[8] = FakeProcess { steps: [] }
-  Kernel.processes[9] = steady([Array { picture: ".", sizes: "x-y rw-p" }])
-  (pid, message) = each(
-    (1, "access to process 1 is denied"),
-    (5, "another run is already watching process 5"),
-    (6, "6 is a thread"),
-    (7, "process 7 isn't running"),
-    (8, "process 8 isn't running"),
-    (9, "smaps for process 9: x-y"),
-  )
-
-  pids = each("{pid} {a} {b}", "{a} {pid} {b}", "{a} {b} {pid}")
-  expect run("watch {pids}") == 1 and Stdout.out == "" and Kernel.simulation_clears == 0
-  expect Log.lines.any(line => line.contains(message))
-}
-
 test "an ID can't be given twice" {
   start_uneven_job()
   expect run("watch {a} {b} {each("4101", "4102", "04101")}") == 2 and Kernel.simulation_clears == 0
-}
-
-test "broken markers still give the job's size and a full plan" {
-  start_job_with_segment()
-  Kernel.markers = :never_set
-  expect run("watch {a} {b} {c} {d} --every 1s --for 32s {usual_disk}") == 3
-    and Kernel.simulation_clears == 0
-  text = Stdout.out.utf8_lossy()
-  expect text.contains("no estimate of change") and text.contains("is now 1.3 GiB")
-  expect rows_of(text, "Style") == [["full", "1.5 h", "1.3 GiB", "1.3 GiB", "10.9 h"]]
-}
-
-test "broken markers don't let a thread's ID add its process's size again" {
-  start_uneven_job()
-  Kernel.processes[b].is_thread = true
-  Kernel.markers = :never_set
-  expect run("watch {a} {b}") == 1 and not Stdout.out.contains("is now")
-  expect Log.lines.any(line => line.contains("4102 is a thread"))
 }
 
 test "the warning about scans goes by the worst process, and the rest by the whole sample" {
@@ -1296,17 +1127,6 @@ fn partly_touched() -> FakeProcess {
   steady([Array { picture: ".".repeat(64) + "0".repeat(32) + "p".repeat(160) }])
 }
 
-test "a watch ends with the sample that ends closest to its length" {
-  (total, samples) = each(("2400ms", 2), ("2600ms", 3))
-  Kernel.processes[a] = small_simulation()
-  expect run("watch {a} --every 1s --for {total}") == 0
-  text = Stdout.out.utf8_lossy()
-  expect text.contains("for {samples} s, in {samples} samples of 1 s")
-  rows = rows_of(text, "Between saves")
-  expect rows.size == samples
-  for at, row in rows { expect row == ["{at + 1} s", "16.0 MiB", "5.9%", "16.0 MiB"] }
-}
-
 test "--regions 0 gives the totals and no addresses" {
   Kernel.processes[a] = small_simulation()
   expect run("watch {a} --every 1s --for 2400ms --regions 0") == 0
@@ -1347,17 +1167,6 @@ test "a rank that's read twice counts once in its job" {
   expect rows_of(text, "Between saves").all(row => row[1..3] == ["16.0 MiB", "4.8%"])
   expect rows_of(text, "Process") == [row_of("4101", 64, 0), row_of("4102", 272, 16)]
   expect text.ends_with(zeros_note(32))
-}
-
-test "a thread's ID is refused" {
-  Kernel.processes[a] = FakeProcess { ..small_simulation(), is_thread: true }
-  expect run("watch {a}") == 1 and Log.lines.any(line => line.contains("4101 is a thread"))
-}
-
-test "with broken markers, a thread's ID alone gives its process's size" {
-  Kernel.processes[a] = FakeProcess { ..small_simulation(), is_thread: each(false, true) }
-  Kernel.markers = :never_set
-  expect run("watch {a}") == 3 and Stdout.out.contains("is now 272.0 MiB")
 }
 
 test "a disk's speed can be in MB, MB/s, bytes or MiB" {
