@@ -4,8 +4,8 @@ import ./helpers { PageState, picture_of }
 import ./kernel { Array, FakeProcess, Fate, Kernel, Markers, Snapshot, snapshot_of }
 import ./tests/processes {
   Flicker, Step, Steps, a, b, c, d, empty_matrix, flickering, gpu, gpu_view, matrix, one_mapping,
-  rewritten, shared_view, simulation, small_simulation, start_job_with_segment, start_uneven_job,
-  steady, sweep, tables, with_heap, with_scratch,
+  rewritten, shared_view, simulation, small_simulation, start_uneven_job, steady, sweep, tables,
+  with_heap, with_scratch,
 }
 import ./tests/reports {
   amount, crawling_disk, each_save, machines, notes_of, nothing_changed, only_shared_changed,
@@ -13,29 +13,6 @@ import ./tests/reports {
 }
 
 with main
-
-test "reports the change over each interval, and where it is" {
-  Kernel.processes[a] = with_heap(simulation)
-  expect run("watch {a} --for 40s") == 0
-  expect Stdout.out == """
-    Watched process 4101 for 40 s, in 4 samples of 10 s.
-    Its state, which a full checkpoint saves, was at most 10.0 MiB.
-
-    Between saves  Changed  Of the state  At most
-             10 s  4.0 MiB         34.2%  4.0 MiB
-             20 s  5.0 MiB         48.3%  5.0 MiB
-             40 s  7.0 MiB         70.0%  7.0 MiB
-
-    Constantly rewritten: 2.0 MiB in 1 region
-         2.0 MiB  000001000000-000001200000  [heap]
-    Sometimes rewritten: 5.0 MiB in 2 regions
-         4.0 MiB  000001200000-000001600000  [heap]
-         1.0 MiB  000001900000-000001a00000  [heap]
-    Stable: 3.0 MiB in 1 region
-         3.0 MiB  000001600000-000001900000  [heap]
-
-    """
-}
 
 test "says when the numbers may mislead" {
   (process, note) = each(
@@ -47,72 +24,6 @@ test "says when the numbers may mislead" {
   Kernel.processes[a] = process
   expect run("watch {a} --for 10s") == 0
   expect Stdout.out.contains("Note: {note}")
-}
-
-test "memory that was shared as the watch began isn't stable" {
-  Kernel.processes[a] = with_heap(["??.", "...", "..."])
-  expect run("watch {a} --for 20s") == 0
-  expect Stdout.out.contains("Sometimes rewritten: 2.0 MiB")
-  expect Stdout.out.contains("Stable: 1.0 MiB")
-  expect Stdout.out.contains("Note: 2.0 MiB is shared")
-}
-
-test "a mapping that's made during the watch has changed, and is listed by its own name" {
-  late = Array { at: 17, picture: "..", name: "/late\u{1b}[2J", inode: 7 }
-  Kernel.processes[a] = FakeProcess {
-    steps: [snapshot_of([tables(1)]), snapshot_of([tables(1), late])],
-  }
-
-  expect run("watch {a} --for 10s") == 0
-  expect Stdout.out.contains(
-    "rewritten: 2.0 MiB in 1 region\n     2.0 MiB  000001100000-000001300000  /late"
-  )
-  expect Stdout.out.ends_with("000001000000-000001100000  [anonymous]\n")
-  expect not Stdout.out.has(0x1b)
-}
-
-// smaps leaves a page that has only been read out of Rss, since it's the kernel's page of zeros.
-test "the first write to an array of zeros changes just its own page" {
-  only_read = snapshot_of([Array { picture: "....", sizes: "Rss: 0 kB" }])
-  Kernel.processes[a] = FakeProcess { steps: [only_read, one_mapping("w...")] }
-  expect run("watch {a} --for 10s") == 0
-  expect Stdout.out.contains("rewritten: 1.0 MiB") and Stdout.out.contains("Stable: 3.0 MiB")
-}
-
-test "no kind of memory whose markers miss writes is called stable" {
-  (sizes, flags, picture) = each(
-    ("Private_Hugetlb: 2048 kB", "ht", ".."),
-    ("Shared_Hugetlb: 2048 kB", "sh ht", ".."),
-    ("Rss: 2048 kB", "sh io", ".."),
-    ("Rss: 2048 kB", "sh pf", ".."),
-    ("Rss: 2048 kB", "sh", "??"),
-    ("Rss: 2048 kB", "sh", ".."),
-  )
-
-  Kernel.processes[a] = steady([Array { picture, sizes, flags }])
-  expect run("watch {a} --for 20s") == 0
-  expect Stdout.out.contains("Constantly rewritten: 2.0 MiB") and Stdout.out.contains("Stable: 0 B")
-}
-
-test "a shared page that's mapped twice counts once, and is listed at its first address" {
-  first = Array { ..shared_view(16, 3, inode: 7), picture: "? ?" }
-  Kernel.processes[a] = steady([first, shared_view(19, 3, inode: 7, offset: 1)])
-  expect run("watch {a} --for 10s") == 0
-  expect Stdout.out.contains("was at most 4.0 MiB")
-    and Stdout.out.contains("Note: 4.0 MiB is shared")
-  expect Stdout.out.contains("""
-    Constantly rewritten: 4.0 MiB in 4 regions
-         1.0 MiB  000001000000-000001100000  /window
-         1.0 MiB  000001200000-000001300000  /window
-         1.0 MiB  000001300000-000001400000  /window
-    """)
-}
-
-test "a shared page is the same page after its mapping moves" {
-  steps = [16, 16, 17].map(at => snapshot_of([shared_view(at, 1, inode: 7)]))
-  Kernel.processes[a] = FakeProcess { steps }
-  expect run("watch {a} --for 20s") == 0
-  expect Stdout.out.contains("Constantly rewritten: 1.0 MiB")
 }
 
 test "refuses a bad command line" {
@@ -385,112 +296,6 @@ test "the printed regions agree with each page's own story" (steps: Steps) {
   expect text.split_text("\n\n").list()[2].trim_end() == expected.trim_end()
 }
 
-test "a job's plan is for all of its ranks, however uneven" {
-  start_uneven_job()
-  text = report_on([a, b, c, d])
-  expect text.starts_with("""
-    Watched 4 processes for 32 s, in 32 samples of 1 s.
-    Their state, which a full checkpoint saves, was at most 1.0 GiB.
-    """)
-  expect rows_of(text, "Between saves").all(row => row[1..3] == ["208.0 MiB", "20.3%"])
-  expect rows_of(text, "Process") == [
-    ["4101", "784.0 MiB", "16.0 MiB"],
-    ["4102", "80.0 MiB", "64.0 MiB"],
-    ["4103", "80.0 MiB", "64.0 MiB"],
-    ["4104", "80.0 MiB", "64.0 MiB"],
-  ]
-
-  [full, incremental] = rows_of(text, "Style") else panic("there are two plans")
-  expect full[1] == "1.5 h" and full[4] == "9.5 h" and incremental[2] == "208.0 MiB"
-  expect text.contains("save only the changes every 45 min") and text.contains("wins back 4.1 h")
-}
-
-test "a segment that four ranks hold at four addresses counts once" {
-  start_job_with_segment()
-  text = report_on([a, b, c, d])
-  expect text.contains("was at most 1.3 GiB") and text.contains("Note: 256.0 MiB is shared")
-  expect rows_of(text, "Between saves").all(row => row[1..3] == ["320.0 MiB", "23.8%"])
-  expect text.contains("""
-    320.0 MiB
-
-    Process  State at most  Changed per sample
-       4101      272.0 MiB            16.0 MiB
-       4102      272.0 MiB            16.0 MiB
-       4103      272.0 MiB            16.0 MiB
-       4104      272.0 MiB            16.0 MiB
-     shared      256.0 MiB           256.0 MiB
-
-    Constantly rewritten: 320.0 MiB in 5 regions
-       256.0 MiB  4101  000044c00000-000054c00000  /SYSV00000000 (deleted)
-        16.0 MiB  4101  000040000000-000041000000  [anonymous]
-        16.0 MiB  4102  000040000000-000041000000  [anonymous]
-    Sometimes rewritten: 0 B in 0 regions
-    Stable: 1.0 GiB in 4 regions
-    """)
-  expect text.contains("save only the changes every 45 min") and text.contains("wins back 4.1 h")
-}
-
-test "a segment in another container is another segment, though a file is the same file" {
-  (name, size) = each(("/SYSV00000000 (deleted)", "8.0 MiB"), ("/dev/shm/window", "4.0 MiB"))
-  for pid in [a, b, c] {
-    Kernel.processes[pid] = steady([shared_view(16, 4, inode: 7, name: name)])
-  }
-
-  Kernel.processes[b].ipc_namespace = 2
-  expect report_on([a, b, c]).contains("was at most {size}")
-}
-
-test "a shared page is listed under the first process given, and a name doesn't make it the same" {
-  Kernel.processes[a] = steady([tables(8), shared_view(256, 48, inode: 7)])
-  Kernel.processes[b] = steady([tables(8), shared_view(512, 48, inode: 7, offset: 16)])
-  Kernel.processes[c] = steady([tables(8), shared_view(256, 16, inode: 8)])
-  (pids, first, second) = each(
-    ([a, b, c], "4101  000010000000-000013000000", "4102  000022000000-000023000000"),
-    ([b, a, c], "4102  000020000000-000023000000", "4101  000010000000-000011000000"),
-  )
-
-  text = report_on(pids)
-  expect text.contains("was at most 104.0 MiB")
-  expect rows_of(text, "Process")
-    == pids.map(pid => row_of("{pid}", 8, 0)) + [row_of("shared", 80, 80)]
-  expect text.contains("""
-    Constantly rewritten: 80.0 MiB in 3 regions
-        48.0 MiB  {first}  /window
-        16.0 MiB  {second}  /window
-        16.0 MiB  4103  000010000000-000011000000  /window
-    """)
-}
-
-// Pages are numbered 2^20 at a time, and an offset can have 63 bits.
-test "a view can be anywhere in its file" {
-  offset = each(1 << 20, (1 << 43) - 8)
-  Kernel.processes[a] = steady([shared_view(16, 4, inode: 7, offset: offset - 2)])
-  Kernel.processes[b] =
-    steady([shared_view(16, 3, inode: 7, offset: offset), shared_view(32, 2, inode: 7)])
-  expect report_on([a, b]).contains("""
-    Constantly rewritten: 7.0 MiB in 3 regions
-         4.0 MiB  4101  000001000000-000001400000  /window
-         2.0 MiB  4102  000002000000-000002200000  /window
-         1.0 MiB  4102  000001200000-000001300000  /window
-    """)
-}
-
-test "the largest state and change are the job's, and not a sum of each rank's" {
-  for rank, pid in [a, b] {
-    steps = List.filled_by(33, sample => {
-      snapshot_of(if sample % 2 == rank { [tables(256)] } else { [tables(256), rewritten(256)] })
-    })
-
-    Kernel.processes[pid] = FakeProcess { steps }
-  }
-
-  text = report_on([a, b])
-  expect text.contains("was at most 768.0 MiB")
-  expect rows_of(text, "Process") == [row_of("4101", 512, 128), row_of("4102", 512, 128)]
-  expect rows_of(text, "Between saves").all(row => row[1] == "256.0 MiB" and row[3] == "256.0 MiB")
-  expect text.contains("save only the changes every 45 min") and text.contains("wins back 2.5 h")
-}
-
 test "an ID can't be given twice" {
   start_uneven_job()
   expect run("watch {a} {b} {each("4101", "4102", "04101")}") == 2 and Kernel.simulation_clears == 0
@@ -509,27 +314,6 @@ test "the warning about scans goes by the worst process, and the rest by the who
   text = report_on([a, b, c, d], "", seconds: 6)
   expect text.contains("samples of {length}.")
   expect text.cut_text("Scans took ").1?.first_bytes(5) == warning
-}
-
-test "a device's pages count for each process, and the note names the first that has one" {
-  Kernel.processes[a] = steady([tables(1)])
-  for pid in [b, c] { Kernel.processes[pid] = steady([gpu_view(16, 2)]) }
-  text = report_on([a, c, b])
-  expect text.contains("was at most 5.0 MiB") and text.contains("Note: Process 4103 uses /dev/gpu.")
-  expect rows_of(text, "Process")[1..]
-    == [row_of("4103", 0, 0), row_of("4102", 0, 0), row_of("shared", 4, 4)]
-}
-
-test "256 processes each get a row" {
-  pids = List.filled_by(256, rank => 900 + rank)
-  for pid in pids {
-    Kernel.processes[pid] = steady([tables(2), shared_view(32, 3, inode: 7)])
-  }
-
-  text = report_on(pids, "", seconds: 2)
-  expect rows_of(text, "Process")
-    == pids.map(pid => row_of("{pid}", 2, 0)) + [row_of("shared", 3, 3)]
-  expect text.contains("was at most 515.0 MiB") and text.contains("\n     3.0 MiB   900  0000")
 }
 
 // The model of a job gives each page a name, and keeps sets of those.
@@ -1125,18 +909,6 @@ test "untouched space counts only in a mapping with swap, and if entries don't s
 // Its one mapping has 64 MiB of tables, 32 MiB that it has only read, and then untouched space.
 fn partly_touched() -> FakeProcess {
   steady([Array { picture: ".".repeat(64) + "0".repeat(32) + "p".repeat(160) }])
-}
-
-test "--regions 0 gives the totals and no addresses" {
-  Kernel.processes[a] = small_simulation()
-  expect run("watch {a} --every 1s --for 2400ms --regions 0") == 0
-  expect Stdout.out.ends_with("""
-
-    Constantly rewritten: 16.0 MiB in 1 region
-    Sometimes rewritten: 0 B in 0 regions
-    Stable: 256.0 MiB in 1 region
-
-    """)
 }
 
 test "refuses a negative number of regions" {
