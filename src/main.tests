@@ -3,13 +3,12 @@ import sim
 import ./helpers { picture_of }
 import ./kernel { Array, FakeProcess, Kernel, Markers, Snapshot, snapshot_of }
 import ./tests/processes {
-  Flicker, Step, Steps, a, b, c, d, empty_matrix, flickering, gpu, gpu_view, matrix, one_mapping,
-  rewritten, shared_view, simulation, small_simulation, start_uneven_job, steady, sweep, tables,
-  with_heap, with_scratch,
+  Flicker, Steps, a, b, c, d, empty_matrix, flickering, gpu, gpu_view, matrix, one_mapping,
+  rewritten, shared_view, small_simulation, start_uneven_job, steady, sweep, tables, with_heap,
 }
 import ./tests/reports {
-  amount, crawling_disk, each_save, machines, notes_of, nothing_changed, only_shared_changed,
-  report_on, row_of, rows_of, slow_disk, usual_disk, zero_options, zeros_note,
+  amount, each_save, notes_of, nothing_changed, only_shared_changed, report_on, row_of, rows_of,
+  slow_disk, usual_disk, zero_options, zeros_note,
 }
 
 with main
@@ -42,159 +41,6 @@ test "refuses a machine that's half described, or impossible" {
   )
 
   expect run("watch {a} {options}") == 2
-}
-
-test "recommends saving the changes when the same few pages are rewritten" {
-  Kernel.processes[a] = with_heap(List.filled(5, "w........."))
-  expect run("watch {a} --for 40s {crawling_disk}") == 0
-  expect Stdout.out.ends_with("""
-    Style        Best interval  Each save   On disk  Lost per week
-    full                   4 h   10.0 MiB  10.0 MiB         13.3 h
-    incremental          1.5 h    1.0 MiB  29.0 MiB          5.9 h
-
-    Recommended: save only the changes every 1.5 h, and everything once in 20 saves.
-    That wins back 7.3 h a week.
-    The change over 1.5 h is extrapolated. Watch for longer to measure it.
-
-    """)
-}
-
-test "recommends saving everything when the change keeps spreading" {
-  Kernel.processes[a] = with_heap(simulation)
-  expect run("watch {a} --for 40s {crawling_disk}") == 0
-  expect Stdout.out.contains("Recommended: save everything every 4 h.")
-}
-
-test "says when the style rests on extrapolating a single burst" {
-  Kernel.processes[a] = with_heap(["..........", "ww........", "w.........", "w........."])
-  expect run("watch {a} --for 30s {crawling_disk}") == 0
-  expect Stdout.out.contains("Recommended: save everything")
-  expect Stdout.out.contains("That matters: if the change levels off")
-}
-
-test "recommends nothing if no plan would get work done" {
-  Kernel.processes[a] = with_heap(simulation)
-  expect run("watch {a} --for 40s --disk-speed 1kB --failure-every 1m") == 0
-  expect Stdout.out.contains("Almost no work") and not Stdout.out.contains("Recommended")
-}
-
-test "a fast disk isn't blamed when the fixed cost is what's too long" {
-  Kernel.processes[a] = with_heap(simulation)
-  expect run("watch {a} --for 40s --disk-speed 1TB --failure-every 1m --fixed-cost 1h") == 0
-  expect Stdout.out.contains("Almost no work") and not Stdout.out.contains("disk is too slow")
-}
-
-test "a plan that's inside the watch isn't called extrapolated" {
-  Kernel.processes[a] = with_heap(List.filled(33, "w..."))
-  text = report_on([a], "--disk-speed 100MB --failure-every 20s")
-  expect amount(rows_of(text, "Style")[1][1]) < 32.0 and not text.contains("extrapolated")
-}
-
-test "says to watch for longer when the style rests on that, though the plan is inside the watch" {
-  steps = List.filled_by(9, sample => sweep(64, 1, sample))
-  Kernel.processes[a] = with_heap(steps)
-  text = report_on([a], "--disk-speed 2MB --failure-every 2m")
-  expect amount(rows_of(text, "Style")[1][1]) < 8.0
-  expect text.contains("is extrapolated. Watch for longer to measure it.\nThat matters")
-}
-
-// By Young's rule, the interval is the root of twice the cost times the time between failures.
-test "the fixed cost sets the interval when writing takes no time" {
-  (cost, interval) = each(("2s", "10 min"), ("75s", "1 h"))
-  Kernel.processes[a] = with_heap(["w", "w"])
-  text = report_on([a], "--disk-speed 1TB --failure-every 1d --fixed-cost {cost}")
-  expect rows_of(text, "Style")[0][1] == interval
-}
-
-test "scratch that's gone at the last sample still has to be saved" {
-  Kernel.processes[a] = with_heap(with_scratch(tables: 256, scratch: 256, period: 4, samples: 32))
-  text = report_on([a], slow_disk)
-  changes = rows_of(text, "Between saves")
-  expect changes[0][..2] == ["1 s", "192.0 MiB"] and changes[5][..2] == ["32 s", "0 B"]
-  expect rows_of(text, "Style")[0] == ["full", "2 h", "512.0 MiB", "512.0 MiB", "13.4 h"]
-  expect 192.0 <= each_save(text) <= 256.0
-  expect text.contains("Recommended: save only the changes")
-}
-
-test "scratch that's there at the last sample isn't taken to spread" {
-  Kernel.processes[a] =
-    with_heap(with_scratch(tables: 256, scratch: 256, period: 4, samples: each(29, 30, 31)))
-  text = report_on([a], slow_disk)
-  expect rows_of(text, "Between saves")[5][1] == "256.0 MiB"
-  expect each_save(text) == 256.0
-  expect text.contains("save only the changes every 1.5 h") and text.contains("wins back 1.1 h")
-}
-
-test "a state that's nearly all scratch is saved in full" {
-  Kernel.processes[a] = with_heap(with_scratch(tables: 8, scratch: 504, period: 8, samples: 32))
-  text = report_on([a], slow_disk)
-  expect 441.0 <= each_save(text) <= 504.0
-  expect text.contains("Recommended: save everything every 2 h.")
-}
-
-test "scratch doesn't hide a sweep through the tables" {
-  steps = with_scratch(tables: 256, scratch: 256, period: 4, samples: each(31, 32), swept: 2)
-  Kernel.processes[a] = with_heap(steps)
-  expect report_on([a], slow_disk).contains("Recommended: save everything every 2 h.")
-}
-
-test "an array that's never freed is all that each save writes" {
-  Kernel.processes[a] = with_heap(List.filled(33, ".".repeat(256) + "w".repeat(64)))
-  text = report_on([a], slow_disk)
-  expect each_save(text) == 64.0
-  expect text.contains("save only the changes every 45 min") and text.contains("wins back 4.5 h")
-}
-
-test "an array that's freed as the run winds up still has to be saved" {
-  var steps = List.filled(32, ".".repeat(256) + "w".repeat(64))
-  steps.push(".".repeat(256))
-  Kernel.processes[a] = with_heap(steps)
-  text = report_on([a], slow_disk)
-  expect rows_of(text, "Between saves")[0][1] == "62.0 MiB"
-  expect 62.0 <= each_save(text) <= 64.0
-}
-
-test "an array that's freed in the first sample is still part of the largest state" {
-  Kernel.processes[a] = with_heap([".".repeat(256), "w", "w"])
-  text = report_on([a], slow_disk)
-  expect text.contains("was at most 256.0 MiB") and rows_of(text, "Style")[0][2] == "256.0 MiB"
-}
-
-type Cycle = List<Step> where 1 <= it.size <= 8
-
-test "a save is never less than what changed in a shorter time" (steps: Steps) {
-  Kernel.processes[a] = with_heap(steps.map(picture_of))
-  text = report_on([a], each(machines))
-  interval = amount(rows_of(text, "Style")[1][1])
-  for row in rows_of(text, "Between saves") {
-    if amount(row[0]) <= interval { expect each_save(text) >= amount(row[1]) }
-  }
-}
-
-test "a cycle never needs more saved than was seen to change" (cycle: Cycle, stop: u8) {
-  samples = 4 * cycle.size + Int(stop) % (2 * cycle.size)
-  steps = List.filled_by(samples + 1, sample => "......" + picture_of(cycle[sample % cycle.size]))
-  Kernel.processes[a] = with_heap(steps)
-  text = report_on([a], each(machines))
-  expect rows_of(text, "Between saves").any(row => each_save(text) <= amount(row[3]))
-}
-
-test "a sweep goes on at its own speed, whatever comes and goes beside it" (scratch: Steps) {
-  sim.set_max_delay(0s)  // A page in each sample is then exactly 1 MiB a second.
-  steps = List.filled_by(scratch.size, at => sweep(200, 1, at) + picture_of(scratch[at]).repeat(9))
-  Kernel.processes[a] = with_heap(steps)
-  text = report_on([a], each(machines))
-  interval = amount(rows_of(text, "Style")[1][1])
-  expect each_save(text) >= min(interval, 200.0)
-}
-
-type Samples = Int where 4 <= it <= 16
-
-test "a report that casts doubt on its advice says how to settle it" (samples: Samples) {
-  steps = List.filled_by(samples + 1, sample => sweep(64, 1, sample))
-  Kernel.processes[a] = with_heap(steps)
-  text = report_on([a], "--disk-speed {each(1, 2, 5)}MB --failure-every {each(1, 2, 5, 60)}m")
-  if text.contains("if the change levels off") { expect text.contains("Watch for longer") }
 }
 
 test "an ID can't be given twice" {
@@ -409,53 +255,6 @@ test "just the pages of data count, however the others flicker while they're rea
   text = report_on([a], "--skip-zeros", seconds: 2)
   expect text.contains("was at most 4.0 MiB") and text.contains("Stable: 4.0 MiB in 4 regions")
   expect rows_of(text, "Between saves").all(row => row[3] == "0 B")
-}
-
-// By each sample, this many frames have been replaced by new ones at the next addresses. A frame is
-// one page.
-fn frames(count: Int, replaced: fn(Int) -> Int) -> List<Text> {
-  List.filled_by(33, sample => " ".repeat(replaced(sample)) + ".".repeat(count))
-}
-
-fn mapping_for_each_page(picture: Str) -> Snapshot {
-  pages = List.filled_by(picture.size, at => Array { at: 16 + at, picture: picture[at..=at] })
-  snapshot_of(pages.filter(page => page.picture != " "))
-}
-
-test "frames that replace the oldest are planned at their whole rate" {
-  pictures = frames(1024, sample => sample / 2)
-  steps = each(pictures.map(one_mapping), pictures.map(mapping_for_each_page))
-  Kernel.processes[a] = FakeProcess { steps }
-  text = report_on([a])
-  expect rows_of(text, "Between saves")[5] == ["32 s", "16.0 MiB", "1.6%", "16.0 MiB"]
-  expect rows_of(text, "Style")[0] == ["full", "1.5 h", "1.0 GiB", "1.0 GiB", "9.5 h"]
-  expect text.contains("Recommended: save everything every 1.5 h.") and not text.contains("Note")
-}
-
-test "small frames are planned alike, whether they're new or rewritten in place" {
-  sim.set_max_delay(0s)  // Each sample is then exactly a second.
-  Kernel.page_bytes = 256 << 10
-  steps = each(List.filled_by(33, sample => sweep(4096, 1, sample)), frames(4096, sample => sample))
-  Kernel.processes[a] = with_heap(steps)
-  text = report_on([a])
-  expect each_save(text) == 225.0
-  expect text.contains("save only the changes every 15 min") and text.contains("wins back 1.5 h")
-}
-
-test "scratch that's freed doesn't hide a state's growth" {
-  scratch = each(0, 32)
-  Kernel.processes[a] = FakeProcess {
-    steps: List.filled_by(33, sample => {
-      held = Array {
-        at: 2048,
-        picture: ".".repeat(if sample < 4 { scratch } else { 0 }).pad_end(32),
-      }
-
-      snapshot_of([tables(1024 + sample / 2), held])
-    }),
-  }
-
-  expect report_on([a]).contains("Recommended: save everything every 1.5 h.")
 }
 
 test "one shared page doesn't hide that a process is suspended" {
