@@ -48,15 +48,15 @@ pub spec fn pages_changed_since(scans: [Scan], first: Int) -> Int {
   count_pages(page => has_changed_since(scans, first, page))
 }
 
-// How many pages changed in each run of this many consecutive samples.
-pub spec fn changed_in_runs(scans: [Scan], samples: Int) -> [Int] {
+// How many pages changed in each stretch of this many consecutive samples.
+pub spec fn changed_in_stretches(scans: [Scan], samples: Int) -> [Int] {
   require samples > 0
 
   range_list(samples, scans.size).map(end => pages_changed_since(scans[..=end], end - samples + 1))
 }
 
-// How many pages were there at the end of each such run.
-pub spec fn held_after_runs(scans: [Scan], samples: Int) -> [Int] {
+// How many pages were there at the end of each such stretch.
+pub spec fn held_after_stretches(scans: [Scan], samples: Int) -> [Int] {
   require samples > 0
 
   range_list(samples, scans.size).map(end => pages_held(scans[..=end]))

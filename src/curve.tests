@@ -1,10 +1,10 @@
 import ./helpers { PageState, curve_of }
 
-test "every run of samples is counted" {
+test "every stretch of samples is counted" {
   curve = curve_of(["....", "ww..", "w...", "w.ww"], 10s)
-  expect curve.windows(1) == Windows { count: 3, changed: 6, held: 12, most_changed: 3 }
-  expect curve.windows(2) == Windows { count: 2, changed: 5, held: 8, most_changed: 3 }
-  expect curve.windows(3) == Windows { count: 1, changed: 4, held: 4, most_changed: 4 }
+  expect curve.stretches(1) == Stretches { count: 3, changed: 6, held: 12, most_changed: 3 }
+  expect curve.stretches(2) == Stretches { count: 2, changed: 5, held: 8, most_changed: 3 }
+  expect curve.stretches(3) == Stretches { count: 1, changed: 4, held: 4, most_changed: 4 }
 }
 
 test "rewriting the same pages adds nothing, however long the interval" {
@@ -30,10 +30,11 @@ test "a falling curve isn't extrapolated downward" {
 test "the longest intervals inside the watch don't follow what's freed at its end" {
   interval = each(30s, 35s)
 
-  // A third of the state changes in a sample, on average, though none does in the longest runs.
+  // A third of the state changes in a sample, on average, though none does in the longest
+  // stretches.
   expect curve_of(["....", "..ww", "..ww", "..", ".."], 10s).pages_over(interval) == 4.0 / 3.0
 
-  // All of the state changes in the longest runs, but by then it's only two pages.
+  // All of the state changes in the longest stretches, but by then it's only two pages.
   expect curve_of(["....", "..ww", "..ww", "  ww", "  ww"], 10s).pages_over(interval) == 2.0
 }
 
@@ -97,8 +98,8 @@ test "with fixed pages, change goes on as it grew from half the watch to all" (w
   curve = curve_of(pictures.map(picture => picture[..]), 1s)
   all = writes.size
   half = all / 2
-  in_all = F64(curve.windows(all).changed)
-  in_half = F64(curve.windows(half).changed) / F64(curve.windows(half).count)
+  in_all = F64(curve.stretches(all).changed)
+  in_half = F64(curve.stretches(half).changed) / F64(curve.stretches(half).count)
   expect (curve.pages_over(1s * (2 * all - half)) - (2.0 * in_all - in_half)).abs() < 1e-9
 }
 

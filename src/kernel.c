@@ -169,7 +169,7 @@ static StetOutcome kernel_Targets_read_pagemap(Targets *self, int64_t rank, int6
   return ok();
 }
 
-static HeldListOrNone kernel_Targets_find_held(Targets *self, int64_t rank, Run pages) {
+static HeldListOrNone kernel_Targets_find_held(Targets *self, int64_t rank, PageRange pages) {
   Target *target = target_at(self, rank);
   int64_t page_size = kernel_page_size();
   enum { ROOM = 512 };
@@ -180,23 +180,23 @@ static HeldListOrNone kernel_Targets_find_held(Targets *self, int64_t rank, Run 
     .category_anyof_mask = IS_PRESENT | IS_SWAPPED, .return_mask = IS_WRITTEN | IS_PRESENT | IS_PFNZERO,
   };
 
-  HeldList runs = {0};
+  HeldList answer = {0};
   while (request.start < request.end) {
     int count = ioctl(target->pagemap, SCAN_PAGEMAP, &request);
     if (count < 0) return (HeldListOrNone){.is_some = false};  // Part of a list would pass for all of it.
     for (int at = 0; at < count; at++) {
-      Run run = {.first = found[at].start / page_size, .end = found[at].end / page_size};
+      PageRange range = {.first = found[at].start / page_size, .end = found[at].end / page_size};
       uint64_t kind = found[at].categories;
       Held held = {
-        .pages = run, .is_zeros = kind & IS_PFNZERO, .is_in_ram = kind & IS_PRESENT,
+        .pages = range, .is_zeros = kind & IS_PFNZERO, .is_in_ram = kind & IS_PRESENT,
         .is_protected = !(kind & IS_WRITTEN),
       };
-      stet_push(&runs, held);
+      stet_push(&answer, held);
     }
     if (count < ROOM) break;
     request.start = found[ROOM - 1].end;
   }
-  return (HeldListOrNone){.is_some = true, .value = runs};
+  return (HeldListOrNone){.is_some = true, .value = answer};
 }
 
 static StetOutcome kernel_Targets_lock(Targets *self, int64_t rank, StetOutcome ok(void)) {

@@ -18,13 +18,13 @@ pub foreign type Targets
 pub foreign type Probe
 
 // The pages from `first` up to `end`, which isn't one of them.
-pub data Run { first: Size, end: Size }
+pub data PageRange { first: Size, end: Size }
 
-pub spec fn Run.has(self, page: Int) -> Bool { @first <= page < @end }
+pub spec fn PageRange.has(self, page: Int) -> Bool { @first <= page < @end }
 
 // Pages that are in RAM, or claim to be in swap.
 pub data Held {
-  pages: Run,
+  pages: PageRange,
   is_zeros: Bool,  // They're mapped to the kernel's own page of zeros, which can't be written.
   is_in_ram: Bool,
   is_protected: Bool,  // against writes, by userfaultfd
@@ -53,7 +53,7 @@ pub port Kernel {
 
   // Returns all of these pages that are held, in order, or none if the kernel can't say, as before
   // Linux 6.7. Whether a page is there, and whether it's zeros, are as of one instant.
-  Targets.find_held(self, rank: Size, pages: Run) readonly -> List<Held>?
+  Targets.find_held(self, rank: Size, pages: PageRange) readonly -> List<Held>?
 
   // Keeps other runs from clearing the markers until the targets are closed. It may be called
   // again.

@@ -196,18 +196,18 @@ pub FakeKernel is Kernel {
     }
   }
 
-  fn find_held(edit self, _targets: Targets, rank: Size, pages: Run) -> List<Held>? {
+  fn find_held(edit self, _targets: Targets, rank: Size, pages: PageRange) -> List<Held>? {
     edit process = @processes[@opened[rank]]
     if process.exits_after_scan { process.is_past_steps = true }
     if not @can_find_zeros { return none }
     if process.is_past_steps { return some([]) }
-    var runs = List<Held>(), page = first_page
+    var answer = List<Held>(), page = first_page
     for letters in process.steps[0].picture().bytes.chunks_by(letter => letter) {
-      run = Run { first: max(page, pages.first), end: min(page + letters.size, pages.end) }
-      if letters[0] != ' ' and run.first < run.end {
+      range = PageRange { first: max(page, pages.first), end: min(page + letters.size, pages.end) }
+      if letters[0] != ' ' and range.first < range.end {
         is_protected = letters[0] is 'p' | 's' | 'm'
-        runs.push(Held {
-          pages: run,
+        answer.push(Held {
+          pages: range,
           is_zeros: letters[0] == '0',
           is_in_ram: not is_protected,
           is_protected,
@@ -218,7 +218,7 @@ pub FakeKernel is Kernel {
     }
 
     process.run_on()
-    runs
+    answer
   }
 
   fn lock(edit self, edit _targets: Targets, rank: Size) fails Problem {

@@ -41,7 +41,7 @@ pub proof fn stable_means_always_clean(scans: [Scan], page: PageNumber) {
   if scans.size > 2 { stable_means_always_clean(scans[..scans.size - 1], page) }
 }
 
-// A run of neighboring pages with the same activity, inside one of a job scan's views.
+// Neighboring pages with the same activity, inside one of a job scan's views.
 pub data Region { start: Int, end: Int, activity: Activity, view: Size }
 
 pub fn Region.bytes(self) -> Int { @end - @start }

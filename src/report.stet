@@ -241,7 +241,7 @@ fn cautions(measured: Measurement, machine: Machine?) -> List<Text> {
   }
 
   if not measured.has_tracked_change {
-    is_idle = measured.curve.windows(1).changed == 0
+    is_idle = measured.curve.stretches(1).changed == 0
     extent = if is_idle { "at all" } else { "outside shared and hugetlb memory" }
     lines.push(
       "Nothing changed {extent}. Check that this is the simulation, and that it's running."

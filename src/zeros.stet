@@ -2,7 +2,7 @@
 //
 // Private memory that has been read, but not written, is all mapped to one page of zeros that the
 // kernel keeps. Only those pages are known to be zeros. Any other that's there may hold data.
-import ./kernel { Held, Kernel, Run, Targets }
+import ./kernel { Held, Kernel, PageRange, Targets }
 import ./mappings { Mapping }
 import ./scan { Mark, PageNumber, Scan }
 import ./scanner { Pass }
@@ -87,7 +87,7 @@ pub fn leave_out(targets: Targets, rank: Size, edit pass: Pass) {
   for edit piece in pass.pieces {
     mapping = piece.view.mapping
     if mapping.is_shared or mapping.is_hugetlb or piece.scan.blocks.is_empty() { continue }
-    pages = Run { first: mapping.start / page_size, end: mapping.end / page_size }
+    pages = PageRange { first: mapping.start / page_size, end: mapping.end / page_size }
     answer = targets.find_held(rank, pages) else continue
     (kept, may_lack_data) = keep_data(piece.scan, answer, mapping, edit left_out)
     piece.scan = kept

@@ -6,9 +6,9 @@ pub proof fn sums_up_one_more(before: Curve, after: Curve, scans: [Scan], scan: 
 
   require before.sums_up(scans), after.by_length.size == scans.size
   require after.peak_pages() == max(before.peak_pages(), change.pages_held(all))
-  require every at, windows in after.by_length {
-    earlier = before.by_length.get(at) else Windows {}
-    windows.follows(
+  require every at, stretches in after.by_length {
+    earlier = before.by_length.get(at) else Stretches {}
+    stretches.follows(
       earlier,
       change.pages_changed_since(all, scans.size - at),
       change.pages_held(all),
@@ -17,20 +17,23 @@ pub proof fn sums_up_one_more(before: Curve, after: Curve, scans: [Scan], scan: 
 
   claim after.sums_up(all)
 
-  prove every at, windows in after.by_length {
-    windows.sums_up(change.changed_in_runs(all, at + 1), change.held_after_runs(all, at + 1))
+  prove every at, stretches in after.by_length {
+    stretches.sums_up(
+      change.changed_in_stretches(all, at + 1),
+      change.held_after_stretches(all, at + 1),
+    )
   } by {
-    one_more_run(scans, scan, at + 1)
+    one_more_stretch(scans, scan, at + 1)
   }
 }
 
-proof fn one_more_run(scans: [Scan], scan: Scan, samples: Int) {
+proof fn one_more_stretch(scans: [Scan], scan: Scan, samples: Int) {
   require 1 <= samples <= scans.size
 
   spec all = scans + [scan]
-  claim change.changed_in_runs(all, samples)
-    == change.changed_in_runs(scans, samples)
+  claim change.changed_in_stretches(all, samples)
+    == change.changed_in_stretches(scans, samples)
       + [change.pages_changed_since(all, all.size - samples)]
-  claim change.held_after_runs(all, samples)
-    == change.held_after_runs(scans, samples) + [change.pages_held(all)]
+  claim change.held_after_stretches(all, samples)
+    == change.held_after_stretches(scans, samples) + [change.pages_held(all)]
 }

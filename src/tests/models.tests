@@ -65,8 +65,9 @@ fn title_of(changes: Int, samples: Int) -> Text {
 // mappings of their own.
 fn model_regions(steps: [Step], title: Str) -> Text {
   last = steps[steps.size - 1]
-  runs = [0, 1, 2, 3, 4, 5].chunks_by(page => (model_title(steps, page), last[page] is :untracked))
-  titled = runs.filter(pages => model_title(steps, pages[0]) == title)
+  regions =
+    [0, 1, 2, 3, 4, 5].chunks_by(page => (model_title(steps, page), last[page] is :untracked))
+  titled = regions.filter(pages => model_title(steps, pages[0]) == title)
   found = titled.map(pages => (pages[0], pages.size))
   count = if found.size == 1 { "1 region" } else { "{found.size} regions" }
   var text = "{title}: {size_text(found.sum(((_, size)) => size))} in {count}\n"
@@ -223,7 +224,7 @@ fn model_process_rows(scans: [List<ModelPage>]) -> List<List<Text>> {
 }
 
 fn model_job_regions(scans: [List<ModelPage>], title: Str) -> Text {
-  var runs = List<List<ModelPage>>()
+  var regions = List<List<ModelPage>>()
   for page in scans[scans.size - 1] {
     var changes = 0
     for sample in 1..scans.size {
@@ -232,15 +233,15 @@ fn model_job_regions(scans: [List<ModelPage>], title: Str) -> Text {
     }
 
     if title_of(changes, scans.size - 1) != title { continue }
-    before = runs.last()?.last()
+    before = regions.last()?.last()
     is_next = before?.pid == page.pid and before?.address == page.address - 1
-    if not is_next or page.address is 19 | 22 { runs.push([]) }
-    runs[runs.size - 1].push(page)
+    if not is_next or page.address is 19 | 22 { regions.push([]) }
+    regions[regions.size - 1].push(page)
   }
 
-  count = if runs.size == 1 { "1 region" } else { "{runs.size} regions" }
-  var text = "{title}: {size_text(runs.sum(pages => pages.size))} in {count}\n"
-  for pages in runs.sorted_by(found => -found.size).first_items(5) {
+  count = if regions.size == 1 { "1 region" } else { "{regions.size} regions" }
+  var text = "{title}: {size_text(regions.sum(pages => pages.size))} in {count}\n"
+  for pages in regions.sorted_by(found => -found.size).first_items(5) {
     (start, end) = (pages[0].address << 20, (pages[0].address + pages.size) << 20)
     range = "{start.hex(12)}-{end.hex(12)}"
     text += "     {size_text(pages.size)}  {pages[0].pid}  {range}  {pages[0].path}\n"
