@@ -127,7 +127,7 @@ fn incremental_plan(
   outlook: Outlook,
   interval: Duration,
 ) -> Plan {
-  state_bytes = change.peak_pages() * page_size
+  state_bytes = change.peak_pages * page_size
   estimate = (change.pages_over(interval, outlook) * F64(page_size)).ceil().to_int()
     else panic("no more than the state can change")
   bytes_per_save = max(estimate, change.pages_shown_within(interval) * page_size)

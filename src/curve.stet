@@ -2,22 +2,14 @@
 part proofs/curve
 
 import ./change
-import ./history { NewPages }
+import ./history { History }
 import ./scan { Scan }
+import ./spread { Spread }
 import ./units
 
 // A stretch is some consecutive samples. These are totals over the stretches of one length, which
 // overlap. Each counts the pages that were there at its end, as a checkpoint taken then would.
-pub data Stretches {
-  count: Int = 0,
-  changed: Int = 0,
-  held: Int = 0,
-  most_changed: Int = 0,
-
-  // These are of pages that were newly mapped before the stretch, and lasted through it.
-  new_just_before: Int = 0,  // They came in the sample before it, so none counts twice.
-  new_and_unchanged: Int = 0,
-}
+pub data Stretches { count: Int = 0, changed: Int = 0, held: Int = 0, most_changed: Int = 0 }
 
 pub fn Stretches.mean_changed(self) -> Int { @changed.ceil_div(@count) }
 
@@ -43,27 +35,23 @@ spec fn is_largest(most: Int, counts: [Int]) -> Bool {
   counts.has(most) and every count in counts { count <= most }
 }
 
-// How things stood at the end of one sample, in pages.
-data Totals {
-  changed: Int = 0,       // since the baseline, and still there
-  first_writes: Int = 0,  // so far, to pages that had been there since the baseline
-  arrivals: Int = 0,      // newly mapped so far, even if they've gone since
-  peak: Int = 0,          // the largest state so far
-}
-
 pub type Curve {
+  pub readonly peak_pages: Int,
   by_length: List<Stretches> = [],      // Item 0 is for stretches of one sample.
+  most_changed: Int = 0,                // in a stretch of any length
   sample_lengths: List<Duration> = [],  // from shortest to longest
-  totals: List<Totals>,                 // Item 0 is for the baseline.
+  spread: Spread = Spread(),
 }
-  claim @totals.size == @by_length.size + 1
 
-pub fn Curve.new(baseline_pages: Int) -> Curve {
-  Curve { totals: [Totals { peak: baseline_pages }] }
+pub fn Curve.new(baseline: History) -> Curve {
+  require baseline.samples == 0
+
+  claim result.sums_up(baseline.scans)
+
+  Curve { peak_pages: baseline.changed_since()[0] }
 }
 
 pub fn Curve.samples(self) -> Size { @by_length.size }
-pub fn Curve.peak_pages(self) -> Int { @totals[@samples()].peak }
 
 // The curve counts every stretch of these scans' samples once, and knows their largest state.
 pub spec fn Curve.sums_up(self, scans: [Scan]) -> Bool {
@@ -76,20 +64,27 @@ pub spec fn Curve.sums_up(self, scans: [Scan]) -> Bool {
   }
 
   states = [change.pages_held(scans[..1])] + change.held_after_stretches(scans, 1)
-  has_stretches and is_largest(@peak_pages(), states)
+  has_stretches and is_largest(@peak_pages, states)
 }
 
-// Takes what the history counts for each sample.
-pub fn Curve.add(
-  edit self,
-  changed_since: [Int],
-  first_writes: Int,
-  new_pages: NewPages,
-  length: Duration,
-) {
-  require changed_since.size == @samples() + 2, length > 0s
+// Adds the history's latest sample.
+pub fn Curve.add(edit self, pages: History, length: Duration) {
+  require pages.samples == @samples() + 1, length > 0s
 
-  claim @peak_pages() == max((old self).peak_pages(), changed_since[0])
+  spec earlier_scans = pages.scans[..pages.samples]
+  claim if (old self).sums_up(earlier_scans) { @sums_up(pages.scans) } by {
+    sums_up_one_more(old self, self, earlier_scans, pages.scans[pages.samples])
+  }
+
+  @add_stretches(pages.changed_since())
+  @spread.add(pages.ages())
+  @sample_lengths.insert(@sample_lengths.partition_point(other => other <= length), length)
+}
+
+fn Curve.add_stretches(edit self, changed_since: [Int]) {
+  require changed_since.size == @samples() + 2
+
+  claim @peak_pages == max(old @peak_pages, changed_since[0])
 
   // One more stretch of each length ends with this sample.
   claim @by_length.size == old @by_length.size + 1
@@ -98,28 +93,19 @@ pub fn Curve.add(
     stretches.follows(earlier, changed_since[@by_length.size - at], changed_since[0])
   }
 
-  before = @totals[@samples()]
-  @totals.push(Totals {
-    changed: changed_since[1],
-    first_writes: before.first_writes + first_writes,
-    arrivals: before.arrivals + new_pages.by_arrival[@samples() + 1],
-    peak: max(before.peak, changed_since[0]),
-  })
+  @peak_pages = max(@peak_pages, changed_since[0])
 
-  @sample_lengths.insert(@sample_lengths.partition_point(other => other <= length), length)
+  // No stretch has more change than the one from the baseline to its end.
+  @most_changed = max(@most_changed, changed_since[1])
   @by_length.push(Stretches {})
   latest = @samples()
-  var unchanged = new_pages.by_last_change.sum()
   for at in 0..latest {
-    unchanged -= new_pages.by_last_change[latest - at]
     changed = changed_since[latest - at]
     edit stretches = @by_length[at]
     stretches.count += 1
     stretches.changed += changed
     stretches.held += changed_since[0]
     stretches.most_changed = max(stretches.most_changed, changed)
-    stretches.new_just_before += new_pages.by_arrival[latest - at - 1]
-    stretches.new_and_unchanged += unchanged
   }
 }
 
@@ -194,7 +180,7 @@ pub fn Curve.pages_shown_within(self, interval: Duration) -> Int {
 
   var pages = 0
   for row in @rows() {
-    // Samples stretch a little late, so the row that's labeled 10 min may be just over that.
+    // Samples run a little late, so the row that's labeled 10 min may be just over that.
     if row.length <= interval or units.length(row.length) == units.length(interval) {
       pages = max(pages, row.changed)
     }
@@ -212,11 +198,11 @@ pub fn Curve.pages_over(self, interval: Duration, outlook: Outlook = :keeps_grow
 
   if interval >= @span() {
     further = match outlook {
-      :keeps_growing => @spread_per_sample() * (samples - F64(@samples()))
+      :keeps_growing => @spread.pages_per_sample() * (samples - F64(@samples()))
       :levels_off => 0.0
     }
 
-    return min(F64(@most_changed()) + further, F64(@peak_pages()))
+    return min(F64(@most_changed) + further, F64(@peak_pages))
   }
 
   // All of a sample's writes may have come in its first instant, so no less is assumed.
@@ -230,39 +216,5 @@ pub fn Curve.pages_over(self, interval: Duration, outlook: Outlook = :keeps_grow
 fn Curve.pages_in(self, samples: Int) -> F64 {
   var share = 0.0
   for stretches in @by_length[..samples] { share = max(share, stretches.share()) }
-  min(share * F64(@peak_pages()), F64(@most_changed()))
-}
-
-// The most that changed in any stretch. None has more than the one from the baseline to its end.
-fn Curve.most_changed(self) -> Int {
-  @totals.map(totals => totals.changed).max() else panic("the baseline has totals")
-}
-
-// Change is spreading if a stretch of half the watch misses some of it. This is what such a stretch
-// misses on average, for each sample that it leaves out. Real change tends to level off, as the
-// same pages are written again, so going on at this rate errs toward too much.
-fn Curve.spread_per_sample(self) -> F64 {
-  all = @samples()
-  if all == 1 { return F64(@most_changed()) }
-  half = all / 2
-  ends = @totals[half..]
-  stretches = @stretches(half)
-  changed_before = ends.sum(end => end.changed) - stretches.changed
-  written_after = ends.sum(end => @totals[all].first_writes - end.first_writes)
-  left_out = F64(ends.size * (all - half))
-
-  // Of new data, `changed_before` has only what came before a stretch and wasn't written again. So
-  // that part is raised to the data's steady rate.
-  new_data = max(F64(stretches.new_and_unchanged) / left_out, @new_data_per_sample(half))
-  F64(changed_before + written_after - stretches.new_and_unchanged) / left_out + new_data
-}
-
-// New data is steady if it comes in both halves of the watch, so this is the slower half's rate.
-// The first half's has to last through a stretch of `half` samples, which a cycle's scratch
-// doesn't.
-fn Curve.new_data_per_sample(self, half: Int) -> F64 {
-  all = @samples()
-  early = F64(@stretches(half).new_just_before) / F64(all - half)
-  late = F64(@totals[all].arrivals - @totals[all - half].arrivals) / F64(half)
-  min(early, late)
+  min(share * F64(@peak_pages), F64(@most_changed))
 }

@@ -1,4 +1,4 @@
-import ./helpers { PageState, curve_of }
+import ./helpers { PageState, curve_of, scan_of }
 
 test "every stretch of samples is counted" {
   curve = curve_of(["....", "ww..", "w...", "w.ww"], 10s)
@@ -159,25 +159,22 @@ test "it goes on at just that rate beside scratch that repeats" (stream: Stream,
 
 test "no state means no change" { expect curve_of(["", ""], 1s).pages_over(1h) == 0.0 }
 
-// Adds a sample in which the same one of four pages is written.
-fn Curve.add_lasting(edit self, length: Duration) {
-  nothing = List.filled(@samples() + 2, 0)
-  new_pages = NewPages { by_arrival: nothing, by_last_change: nothing }
-  @add([4] + List.filled(@samples() + 1, 1), 0, new_pages, length)
+// The same one of four pages is written in each sample.
+fn curve_with_lengths(lengths: [Duration]) -> Curve {
+  var pages = History(scan_of("....")), curve = Curve(pages)
+  for length in lengths {
+    pages.add(scan_of("w..."))
+    curve.add(pages, length)
+  }
+
+  curve
 }
 
 test "one stalled sample doesn't stretch the others" {
-  var curve = Curve(4)
-  curve.add_lasting(10s)
-  curve.add_lasting(5h)
-  expect curve.span() == 20s
-  curve.add_lasting(10s)
-  expect curve.span() == 30s
+  expect curve_with_lengths([10s, 5h]).span() == 20s
+  expect curve_with_lengths([10s, 5h, 10s]).span() == 30s
 }
 
 test "a sample's length is the median, in whatever order they came" {
-  var curve = Curve(4)
-  for length in each([1s, 2s, 9s], [9s, 1s, 2s], [2s, 9s, 1s]) { curve.add_lasting(length) }
-
-  expect curve.sample_length() == 2s
+  expect curve_with_lengths(each([1s, 2s, 9s], [9s, 1s, 2s], [2s, 9s, 1s])).sample_length() == 2s
 }

@@ -36,12 +36,10 @@ table mark_of(letter: u8) -> Mark {
 
 // The first picture is the baseline.
 pub fn curve_of(pictures: [Str], sample_length: Duration) -> Curve {
-  var pages = History(scan_of(pictures[0])), change = Curve(pages.changed_since()[0])
+  var pages = History(scan_of(pictures[0])), change = Curve(pages)
   for picture in pictures[1..] {
-    next = scan_of(picture)
-    first_writes = pages.count_first_writes(next)
-    pages.add(next)
-    change.add(pages.changed_since(), first_writes, pages.count_new_pages(), sample_length)
+    pages.add(scan_of(picture))
+    change.add(pages, sample_length)
   }
 
   change

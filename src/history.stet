@@ -222,35 +222,32 @@ fn tally(edit counts: [Int], block: Block) {
   }
 }
 
-// Counts the pages that have been stable so far, and change in `next`, which hasn't been added yet.
-pub fn History.count_first_writes(self, next: Scan) -> Int {
-  var count = 0
-  for number, marks in next.blocks {
-    block = @blocks.get(number) else continue
-    for slot, mark in marks {
-      if block[slot] is some(page) and page.changes == 0 and page.is_changed_by(mark) { count += 1 }
-    }
-  }
-
-  count
+// Counts the pages that are there and have changed. An old page has been there since the baseline,
+// and any other is new. Item s of each list is for sample s.
+pub data Ages {
+  first_writes: Int = 0,  // the old pages that hadn't changed until the latest sample
+  old_by_last_change: List<Int>,
+  new_by_last_change: List<Int>,
+  new_by_arrival: List<Int>,
 }
 
-// Counts of the pages that were newly mapped since the baseline, and are still there. Item s of
-// each list is for sample s.
-pub data NewPages { by_arrival: List<Int>, by_last_change: List<Int> }
-
-pub fn History.count_new_pages(self) -> NewPages {
-  var by_arrival = List.filled(Int(@samples) + 1, 0), by_last_change = by_arrival
+pub fn History.ages(self) -> Ages {
+  empty = List.filled(Int(@samples) + 1, 0)
+  var ages = Ages { old_by_last_change: empty, new_by_last_change: empty, new_by_arrival: empty }
   for _, block in @blocks {
     for slot in block {
-      if slot is some(page) and page.arrival > 0 {
-        by_arrival[page.arrival] += 1
-        by_last_change[page.last_change] += 1
+      page = slot else continue
+      if page.arrival > 0 {
+        ages.new_by_arrival[page.arrival] += 1
+        ages.new_by_last_change[page.last_change] += 1
+      } else if page.changes > 0 {
+        ages.old_by_last_change[page.last_change] += 1
+        if page.changes == 1 and page.last_change == @samples { ages.first_writes += 1 }
       }
     }
   }
 
-  NewPages { by_arrival, by_last_change }
+  ages
 }
 
 pub fn History.block(self, number: BlockNumber) -> read Block {

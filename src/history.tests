@@ -1,11 +1,13 @@
 import ./helpers { scan_of }
 
 // The first picture is the baseline.
-fn counts_after(pictures: [Str]) -> List<Int> {
+fn history_of(pictures: [Str]) -> History {
   var history = History(scan_of(pictures[0]))
   for picture in pictures[1..] { history.add(scan_of(picture)) }
-  history.changed_since()
+  history
 }
+
+fn counts_after(pictures: [Str]) -> List<Int> { history_of(pictures).changed_since() }
 
 test "a page written in several samples counts once" {
   expect counts_after(["....", "ww..", "w...", "w.w."]) == [4, 3, 2, 2]
@@ -26,13 +28,11 @@ test "an untracked page always counts" { expect counts_after(["?.", "?.", "?."])
 
 test "a page counts in the sample in which it stops being shared, and not after that" {
   expect counts_after(["?.", "..", ".."]) == [2, 1, 0]
-  expect History(scan_of("?.")).count_first_writes(scan_of("..")) == 1
+  expect history_of(["?.", ".."]).ages().first_writes == 1
 }
 
 test "a first write is to a page that had been there, unchanged, since the baseline" {
-  var history = History(scan_of("...... "))
-  history.add(scan_of("....w  "))
-  expect history.count_first_writes(scan_of("w?. www")) == 2
+  expect history_of(["...... ", "....w  ", "w?. www"]).ages().first_writes == 2
 }
 
 // These are at the edges of blocks, and near the top of a 57-bit address space.

@@ -240,7 +240,7 @@ fn cautions(measured: Measurement, machine: Machine?) -> List<Text> {
       lines.push("{subject(measured, pid)} ended, or started another program, during the watch.")
   }
 
-  if not measured.has_tracked_change {
+  if not measured.has_tracked_change() {
     is_idle = measured.curve.stretches(1).changed == 0
     extent = if is_idle { "at all" } else { "outside shared and hugetlb memory" }
     lines.push(

@@ -23,8 +23,8 @@ pub type Measurement {
   pub readonly page_size: Int,
   pub readonly latest: JobScan,
   pub readonly peak_untracked_pages: Int,
-  pub readonly has_tracked_change: Bool = false,  // It's outside shared and hugetlb memory.
-  pub readonly peak_zero_pages: Int?,             // It's none if the job doesn't skip zeros.
+  untracked_changes: Int = 0,          // in pages, added up over the samples
+  pub readonly peak_zero_pages: Int?,  // It's none if the job doesn't skip zeros.
   pub readonly elapsed: Duration = 0s,
   blind_times: List<Duration>,  // by rank
   pub readonly ending: Ending = :finished,
@@ -32,7 +32,12 @@ pub type Measurement {
   claim @curve.sums_up(@history.scans)
   claim identical(@history.scans[@history.samples], @latest.scan)
 
-pub fn Measurement.peak_bytes(self) -> Int { @curve.peak_pages() * @page_size }
+pub fn Measurement.peak_bytes(self) -> Int { @curve.peak_pages * @page_size }
+
+// Every untracked page counts as changed, so any more change is outside shared and hugetlb memory.
+pub fn Measurement.has_tracked_change(self) -> Bool {
+  @curve.stretches(1).changed > @untracked_changes
+}
 
 pub fn Measurement.worst_blind_time(self) -> Duration {
   @blind_times.max() else panic("a job has a process")
@@ -99,7 +104,7 @@ pub fn measure(edit watched: Job, schedule: Schedule, stop: SignalQueue) -> Meas
   breakdown.add(baseline.whole, history)
   var measurement = Measurement {
     pids: watched.pids,
-    curve: Curve(history.changed_since()[0]),
+    curve: Curve(history),
     history,
     breakdown,
     page_size: Kernel.page_size(),
@@ -210,16 +215,12 @@ fn Measurement.add(edit self, take sample: Sample, length: Duration) {
   claim identical(@latest, sample.whole)
 
   scan = sample.whole.scan
-  first_writes = @history.count_first_writes(scan)
   @history.add(scan)
-  changed_since = @history.changed_since()
-  @curve.add(changed_since, first_writes, @history.count_new_pages(), length)
-  proof curve.sums_up_one_more(old @curve, @curve, old @history.scans, scan)
+  @curve.add(@history, length)
   @breakdown.add(sample.whole, @history)
 
-  // Every untracked page counts as changed.
   untracked = scan.count(mark => mark is :untracked)
-  if changed_since[@history.samples] > untracked { @has_tracked_change = true }
+  @untracked_changes += untracked
   @peak_untracked_pages = max(@peak_untracked_pages, untracked)
   @peak_zero_pages = @peak_zero_pages.map(peak => max(peak, sample.zero_pages))
   @elapsed += length

@@ -1,11 +1,11 @@
 part of curve
 
-// `Curve.add` keeps a curve true to the scans, if it's given their counts.
-pub proof fn sums_up_one_more(before: Curve, after: Curve, scans: [Scan], scan: Scan) {
+// `Curve.add_stretches` keeps a curve true to the scans, if it's given their counts.
+proof fn sums_up_one_more(before: Curve, after: Curve, scans: [Scan], scan: Scan) {
   spec all = scans + [scan]
 
   require before.sums_up(scans), after.by_length.size == scans.size
-  require after.peak_pages() == max(before.peak_pages(), change.pages_held(all))
+  require after.peak_pages == max(before.peak_pages, change.pages_held(all))
   require every at, stretches in after.by_length {
     earlier = before.by_length.get(at) else Stretches {}
     stretches.follows(
