@@ -171,3 +171,28 @@ pub fn choose(full: Plan, incremental: Plan) -> Plan {
     full
   }
 }
+
+// The best plan of each style.
+pub data Comparison {
+  full: Plan,
+  incremental: Plan,
+
+  // In a short watch, one burst of writes can look like steady growth, and decide the style. If it
+  // may have, this is what saving only the changes would win back were the change to level off.
+  saving_if_level: Duration?,
+}
+
+pub fn compare(machine: Machine, change: Curve, page_size: Int) -> Comparison {
+  claim result.full == best_full(machine, change.peak_pages * page_size)
+  claim result.incremental == best_incremental(machine, change, page_size, :keeps_growing)
+
+  full = best_full(machine, change.peak_pages * page_size)
+  incremental = best_incremental(machine, change, page_size)
+  if_level = best_incremental(machine, change, page_size, :levels_off)
+  is_settled = choose(full, if_level).style == choose(full, incremental).style
+  Comparison {
+    full,
+    incremental,
+    saving_if_level: if is_settled { none } else { full.lost_per_week - if_level.lost_per_week },
+  }
+}

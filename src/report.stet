@@ -1,10 +1,11 @@
 // Words a measurement. Neither a report nor one of its sections ends with a newline.
 import printf
 import unicode
-import ./advice { Machine, Plan }
+import ./advice { Comparison, Machine, Plan }
 import ./curve { Row }
 import ./job { State }
 import ./mappings { Mapping }
+import ./notes { Note }
 import ./regions { Activity, Group }
 import ./units
 import ./watch { Measurement }
@@ -20,16 +21,21 @@ pub fn whole(measured: Measurement, listed: Size, machine: Machine?) -> Text {
 
   claim result.starts_with(findings)
   claim if machine is some(given) {
-    result.starts_with("{findings}\n\n{comparison(measured, given)}")
+    plans = advice.compare(given, measured.curve, measured.page_size)
+    result.starts_with("{findings}\n\n{comparison_text(plans, measured.curve.span())}")
   }
 
   var text = summary(measured)
   text += "\n\n{change_table(measured)}"
   if measured.pids.size > 1 { text += "\n\n{process_table(measured)}" }
   text += "\n\n{region_list(measured, listed)}"
-  if machine is some(given) { text += "\n\n{comparison(measured, given)}" }
-  notes = cautions(measured, machine).map(line => "Note: {line}").join("\n")
-  if notes != "" { text += "\n\n{notes}" }
+  comparison = machine.map(given => advice.compare(given, measured.curve, measured.page_size))
+  if comparison is some(plans) {
+    text += "\n\n{comparison_text(plans, measured.curve.span())}"
+  }
+
+  lines = notes.find(measured, comparison).map(note => "Note: {note_text(note, measured)}")
+  if not lines.is_empty() { text += "\n\n{lines.join("\n")}" }
   text
 }
 
@@ -121,41 +127,27 @@ fn name_of(mapping: Mapping) -> Text {
   if mapping.name == "" { "[anonymous]" } else { printf.replace_control_chars(mapping.name) }
 }
 
-fn comparison(measured: Measurement, machine: Machine) -> Text {
-  // The table and the advice are about the same two plans, which are the best of their styles.
-  spec best_full = advice.best_full(machine, measured.peak_bytes())
-  spec best_incremental =
-    advice.best_incremental(machine, measured.curve, measured.page_size, :keeps_growing)
-  spec table = plan_table([best_full, best_incremental])
-  claim result.starts_with("{table}\n\n{recommendation(best_full, best_incremental)}")
+fn comparison_text(comparison: Comparison, span: Duration) -> Text {
+  proved require comparison.full.style is :full and comparison.incremental.style is :incremental
 
-  full = advice.best_full(machine, measured.peak_bytes())
-  incremental = advice.best_incremental(machine, measured.curve, measured.page_size)
+  // The table and the advice are about the same two plans.
+  spec table = plan_table([comparison.full, comparison.incremental])
+  claim result.starts_with("{table}\n\n{recommendation(comparison.full, comparison.incremental)}")
+
+  Comparison { full, incremental, saving_if_level } = comparison
   var text = "{plan_table([full, incremental])}\n\n{recommendation(full, incremental)}"
-
-  doubt = saving_in_doubt(measured, machine)
-  if incremental.interval > measured.curve.span() {
+  if incremental.interval > span {
     text += extrapolation_warning(units.length(incremental.interval))
-  } else if doubt is not none {
-    text += extrapolation_warning("more than {units.length(measured.curve.span())}")
+  } else if saving_if_level is not none {
+    text += extrapolation_warning("more than {units.length(span)}")
   }
 
-  if doubt is some(time) {
+  if saving_if_level is some(time) {
     saving = units.length(time)
     text += "\nThat matters: if the change levels off, saving only it would win back {saving} a week."
   }
 
   text
-}
-
-// In a short watch, one burst of writes can look like steady growth, and decide the style. If it
-// may have, this is what saving only the changes would win back were the change to level off.
-fn saving_in_doubt(measured: Measurement, machine: Machine) -> Duration? {
-  full = advice.best_full(machine, measured.peak_bytes())
-  incremental = advice.best_incremental(machine, measured.curve, measured.page_size)
-  hopeful = advice.best_incremental(machine, measured.curve, measured.page_size, :levels_off)
-  if advice.choose(full, hopeful).style == advice.choose(full, incremental).style { return none }
-  full.lost_per_week - hopeful.lost_per_week
 }
 
 fn extrapolation_warning(interval: Str) -> Text {
@@ -230,65 +222,24 @@ fn plan_table(plans: [Plan]) -> Text {
   unicode.format_table(rows, [:left, :right, :right, :right, :right]).trim_end()
 }
 
-// Says why the numbers may be off.
-fn cautions(measured: Measurement, machine: Machine?) -> List<Text> {
-  var lines = List<Text>()
-  match measured.ending {
-    :finished => {}
-    :interrupted => lines.push("The watch was interrupted.")
+fn note_text(note: Note, measured: Measurement) -> Text {
+  check_it = "Check that this is the simulation, and that it's running."
+  match note {
+    :interrupted => "The watch was interrupted."
     :process_ended(pid) =>
-      lines.push("{subject(measured, pid)} ended, or started another program, during the watch.")
+      "{subject(measured, pid)} ended, or started another program, during the watch."
+    :nothing_changed => "Nothing changed at all. {check_it}"
+    :only_untracked_changed => "Nothing changed outside shared and hugetlb memory. {check_it}"
+    :untracked_memory(bytes) => "{units.size(bytes)} is shared or hugetlb memory, where markers miss writes. It counts as changed."
+    :device(view) => {
+      user = subject(measured, measured.pids[view.rank])
+      "{user} uses {name_of(view.mapping)}. A device's own memory, and its writes, aren't seen."
+    }
+    :slow_scans(share) =>
+      "Scans took {units.percent(share)} of the time, and can miss writes meanwhile. Raise --every."
+    :possible_burst => "A burst may only seem to spread, if it came once or was partly missed. Raise --every and --for."
+    :zeros(bytes) => zeros_left_out(bytes)
   }
-
-  if not measured.has_tracked_change() {
-    is_idle = measured.curve.stretches(1).changed == 0
-    extent = if is_idle { "at all" } else { "outside shared and hugetlb memory" }
-    lines.push(
-      "Nothing changed {extent}. Check that this is the simulation, and that it's running."
-    )
-  }
-
-  if measured.peak_untracked_pages > 0 {
-    size = units.size(measured.peak_untracked_pages * measured.page_size)
-    lines.push(
-      "{size} is shared or hugetlb memory, where markers miss writes. It counts as changed."
-    )
-  }
-
-  if measured.latest.views.first_where(view => view.mapping.is_device) is some(device) {
-    user = subject(measured, measured.pids[device.rank])
-    name = name_of(device.mapping)
-    lines.push("{user} uses {name}. A device's own memory, and its writes, aren't seen.")
-  }
-
-  blind_time = measured.worst_blind_time()
-  if blind_time * 20 > measured.elapsed {
-    share = units.percent(blind_time.float_seconds() / measured.elapsed.float_seconds())
-    lines.push("Scans took {share} of the time, and can miss writes meanwhile. Raise --every.")
-  }
-
-  is_in_doubt = machine is some(given) and saving_in_doubt(measured, given) is not none
-  if is_in_doubt and peaks_within_half(measured) {
-    lines.push(
-      "A burst may only seem to spread, if it came once or was partly missed. Raise --every and --for."
-    )
-  }
-
-  if measured.peak_zero_pages is some(pages) {
-    lines.push(zeros_left_out(pages * measured.page_size))
-  }
-
-  lines
-}
-
-// Some row of half the samples or fewer prints the same "At most" as the last row.
-fn peaks_within_half(measured: Measurement) -> Bool {
-  rows = measured.curve.rows()
-  last = rows[rows.size - 1]
-  most = units.size(last.most_changed * measured.page_size)
-  rows.any(row => {
-    row.samples * 2 <= last.samples and units.size(row.most_changed * measured.page_size) == most
-  })
 }
 
 fn subject(measured: Measurement, pid: Int) -> Text {
