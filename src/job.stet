@@ -54,23 +54,19 @@ pub fn Job.identify(self) -> List<Program> {
 
 pub data State {
   bytes: Int,
-  zero_bytes: Int?,  // These are left out. It's none if the job doesn't skip zeros.
+  zero_bytes: Int?,  // left out, if zeros were looked for
 }
 
 // Returns how much a full checkpoint would save now. It leaves the markers alone.
 pub fn Job.state(self) -> State {
   // A thread's ID beside its process's would count their memory twice.
   if @pids.size > 1 { _ = @identify() }
-  var whole = JobScan(Numbering()), zero_pages = 0
+  var whole = JobScan(Numbering())
   for rank, pid in @pids {
     reading = naming(pid, () => process.read_pages(@targets, rank, @skips_zeros))
-    whole.add(reading.pieces)
-    zero_pages += reading.zero_pages
+    whole.add(reading.pieces, reading.zero_bytes)
   }
 
-  page_size = Kernel.page_size()
-  State {
-    bytes: whole.scan.count(mark => mark is not :absent) * page_size,
-    zero_bytes: if @skips_zeros { zero_pages * page_size } else { none },
-  }
+  pages = whole.scan.count(mark => mark is not :absent)
+  State { bytes: pages * Kernel.page_size(), zero_bytes: whole.zero_bytes }
 }

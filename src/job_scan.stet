@@ -28,6 +28,7 @@ pub type JobScan {
   pub readonly scan: Scan = Scan(),  // by the job's numbers
   pub readonly views: List<View> = [],
   pub readonly holdings: List<Holding> = [],  // by view, and then by address
+  pub readonly zero_bytes: Int? = none,       // left out, if zeros were looked for
   pub readonly pieces: ProofOnly<List<Piece>> = proof_only([]),
 }
   claim @views == @pieces.map(piece => piece.view)
@@ -73,10 +74,12 @@ pub fn JobScan.new(numbering: Numbering) -> JobScan {
   JobScan { numbering }
 }
 
-pub fn JobScan.add(edit self, pieces: [Piece]) {
+// Adds what was read in one process.
+pub fn JobScan.add(edit self, pieces: [Piece], zero_bytes: Int?) {
   claim identical(@pieces, old @pieces + pieces)
   claim @numbering.continues(old @numbering)
 
+  if zero_bytes is some(bytes) { @zero_bytes = (@zero_bytes else 0) + bytes }
   for at, piece in pieces {
     invariant identical(@pieces, old @pieces + pieces[..at])
 

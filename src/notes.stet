@@ -48,7 +48,7 @@ pub fn find(measured: Measurement, comparison: Comparison?) -> List<Note> {
     notes.push(:possible_burst)
   }
 
-  if measured.peak_zero_pages is some(pages) { notes.push(:zeros(pages * measured.page_size)) }
+  if measured.peak_zero_bytes is some(bytes) { notes.push(:zeros(bytes)) }
   notes
 }
 

@@ -11,7 +11,7 @@ import ./zeros
 pub data Reading {
   rank: Size,
   pieces: List<Piece>,  // A mapping that had two passes has a piece from each.
-  zero_pages: Int,      // left out of the pieces
+  zero_bytes: Int?,     // left out of the pieces, if zeros were looked for
   scans_began: MonotonicTime,
 }
 
@@ -41,7 +41,7 @@ pub fn read_pages(targets: Targets, rank: Size, skips_zeros: Bool) -> Reading {
   }
 
   // The first pass has counted every mapping's zeros, and the second would count them again.
-  Reading { rank, pieces, zero_pages: first.zero_pages, scans_began }
+  Reading { rank, pieces, zero_bytes: first.zero_bytes, scans_began }
 }
 
 fn make_pass(targets: Targets, rank: Size, layout: [Mapping], skips_zeros: Bool) -> Pass {

@@ -24,12 +24,13 @@ fn groups_of(pictures: [Str], bounds: [(Size, Size)], kept: Size) -> List<Group>
 }
 
 fn job_scan_of(picture: Str, layout: [Mapping], numbering: Numbering) -> JobScan {
-  var whole = JobScan(numbering)
-  whole.add(layout.map(mapping => Piece {
+  pieces = layout.map(mapping => Piece {
     view: View { rank: 0, mapping },
     scan: scan_of(" ".repeat(mapping.start) + picture.first_bytes(mapping.end)[mapping.start..]),
-  }))
+  })
 
+  var whole = JobScan(numbering)
+  whole.add(pieces, zero_bytes: none)
   whole
 }
 

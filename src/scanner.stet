@@ -73,7 +73,7 @@ spec fn is_scan_of(scan: Scan, rank: Int, mapping: Mapping, page_size: Int) -> B
 pub data Pass {
   pieces: List<Piece> = [],
   to_read_again: List<Mapping> = [],  // Each lost a page that only seemed to be untouched space.
-  zero_pages: Int = 0,                // left out of the pieces
+  zero_bytes: Int? = none,            // left out of the pieces, if zeros were looked for
 }
 
 // It has a piece for each of these mappings.

@@ -24,7 +24,7 @@ pub type Measurement {
   pub readonly latest: JobScan,
   pub readonly peak_untracked_pages: Int,
   untracked_changes: Int = 0,          // in pages, added up over the samples
-  pub readonly peak_zero_pages: Int?,  // It's none if the job doesn't skip zeros.
+  pub readonly peak_zero_bytes: Int?,  // left out, if zeros were looked for
   pub readonly elapsed: Duration = 0s,
   blind_times: List<Duration>,  // by rank
   pub readonly ending: Ending = :finished,
@@ -45,7 +45,6 @@ pub fn Measurement.worst_blind_time(self) -> Duration {
 
 data Sample {
   whole: JobScan,
-  zero_pages: Int,  // left out of all the processes
   started: MonotonicTime,
   cleared: MonotonicTime,  // the last process's markers
 
@@ -109,7 +108,7 @@ pub fn measure(edit watched: Job, schedule: Schedule, stop: SignalQueue) -> Meas
     breakdown,
     page_size: Kernel.page_size(),
     peak_untracked_pages: baseline.whole.scan.count(mark => mark is :untracked),
-    peak_zero_pages: if watched.skips_zeros { baseline.zero_pages } else { none },
+    peak_zero_bytes: baseline.whole.zero_bytes,
     latest: take baseline.whole,
     blind_times: List.filled(programs.size, 0s),
   }
@@ -175,7 +174,7 @@ fn take_sample(edit watched: Job, programs: [Program], numbering: Numbering) -> 
   claim if succeeds { result.whole.numbering.continues(numbering) }
 
   started = Clock.monotonic()
-  var whole = JobScan(numbering), zero_pages = 0, blind_times = List<Duration>(), cleared = started
+  var whole = JobScan(numbering), blind_times = List<Duration>(), cleared = started
   for rank, running in programs {
     invariant readings().map(reading => Int(reading.rank)) == range_list(0, rank)
     invariant identical(whole.pieces, readings().flat_map(reading => reading.pieces))
@@ -186,11 +185,10 @@ fn take_sample(edit watched: Job, programs: [Program], numbering: Numbering) -> 
     job.naming(watched.pids[rank], () => watched.targets.clear_markers(rank))
     cleared = Clock.monotonic()
     blind_times.push(cleared - reading.scans_began)
-    whole.add(reading.pieces)
-    zero_pages += reading.zero_pages
+    whole.add(reading.pieces, reading.zero_bytes)
   }
 
-  Sample { whole, zero_pages, started, cleared, blind_times }
+  Sample { whole, started, cleared, blind_times }
 }
 
 // Once this has succeeded, the process's markers may be cleared.
@@ -222,7 +220,7 @@ fn Measurement.add(edit self, take sample: Sample, length: Duration) {
   untracked = scan.count(mark => mark is :untracked)
   @untracked_changes += untracked
   @peak_untracked_pages = max(@peak_untracked_pages, untracked)
-  @peak_zero_pages = @peak_zero_pages.map(peak => max(peak, sample.zero_pages))
+  @peak_zero_bytes = sample.whole.zero_bytes.map(bytes => max(bytes, @peak_zero_bytes else 0))
   @elapsed += length
   for rank, blind_time in sample.blind_times { @blind_times[rank] += blind_time }
   @latest = take sample.whole

@@ -96,7 +96,7 @@ pub fn leave_out(targets: Targets, rank: Size, edit pass: Pass) {
 
   // A process that has just ended shows no pages, and that mustn't be taken for its state.
   scanner.check_running(targets, rank)
-  pass.zero_pages = left_out.count(mark => mark is not :absent)
+  pass.zero_bytes = left_out.count(mark => mark is not :absent) * page_size
 }
 
 // Returns the pages that hold data, and whether it left out one that only seemed to be untouched
