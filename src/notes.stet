@@ -2,8 +2,8 @@
 import ./advice { Comparison }
 import ./job_scan { View }
 import ./kernel { Pid }
+import ./measurement { Measurement }
 import ./units
-import ./watch { Measurement }
 
 pub type Note =
   | interrupted

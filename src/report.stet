@@ -5,10 +5,10 @@ import ./advice { Comparison, Machine, Plan }
 import ./curve { Row }
 import ./job { State }
 import ./mappings { Mapping }
+import ./measurement { Measurement }
 import ./notes { Note }
 import ./regions { Activity, Group }
 import ./units
-import ./watch { Measurement }
 
 pub fn whole(measured: Measurement, listed: Size, machine: Machine?) -> Text {
   spec changes = "{summary(measured)}\n\n{change_table(measured)}"

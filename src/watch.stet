@@ -1,11 +1,9 @@
 // Samples a running job: clears its markers, waits, and reads them back.
 import sockets { SignalQueue }
-import ./breakdown { Breakdown }
-import ./curve { Curve }
-import ./history { History }
-import ./job { Failure, Job, Pids }
+import ./job { Job }
 import ./job_scan { JobScan }
-import ./kernel { Kernel, Pid, Problem, Targets }
+import ./kernel { Kernel, Problem }
+import ./measurement { Measurement }
 import ./places { Numbering }
 import ./process { Reading }
 import ./program { Program }
@@ -13,35 +11,6 @@ import ./scan { Scan }
 import ./scanner
 
 pub data Schedule { sample_length: Duration, total: Duration }
-pub type Ending = finished | interrupted | process_ended(Pid)
-
-pub type Measurement {
-  pub readonly pids: Pids,
-  pub readonly history: History,
-  pub readonly curve: Curve,
-  pub readonly breakdown: Breakdown,
-  pub readonly page_size: Int,
-  pub readonly latest: JobScan,
-  pub readonly peak_untracked_pages: Int,
-  untracked_changes: Int = 0,          // in pages, added up over the samples
-  pub readonly peak_zero_bytes: Int?,  // left out, if zeros were looked for
-  pub readonly elapsed: Duration = 0s,
-  blind_times: List<Duration>,  // by rank
-  pub readonly ending: Ending = :finished,
-}
-  claim @curve.sums_up(@history.scans)
-  claim identical(@history.scans[@history.samples], @latest.scan)
-
-pub fn Measurement.peak_bytes(self) -> Int { @curve.peak_pages * @page_size }
-
-// Every untracked page counts as changed, so any more change is outside shared and hugetlb memory.
-pub fn Measurement.has_tracked_change(self) -> Bool {
-  @curve.stretches(1).changed > @untracked_changes
-}
-
-pub fn Measurement.worst_blind_time(self) -> Duration {
-  @blind_times.max() else panic("a job has a process")
-}
 
 data Sample {
   whole: JobScan,
@@ -86,56 +55,48 @@ pub fn measure(edit watched: Job, schedule: Schedule, stop: SignalQueue) -> Meas
     every rank in 0..(old watched).pids.size { is_admitted(rank) }
   }
 
+  programs = admit(edit watched)
+  baseline = take_sample(edit watched, programs, Numbering())
+  var work = baseline.cleared - baseline.started, last_cleared = baseline.cleared
+  var measured = Measurement(watched.pids, Kernel.page_size(), take baseline.whole)
+
+  // This stops at the sample that ends closest to the total.
+  while measured.elapsed + schedule.sample_length / 2 < schedule.total {
+    invariant identical(measured.history.scans, scans_taken())
+
+    if stop.next(wait: rest_after(work, schedule.sample_length)) is not none {
+      measured.ending = :interrupted
+      break
+    }
+
+    numbering = measured.latest.numbering
+    sample = take_sample(edit watched, programs, numbering) catch failure {
+      if failure.cause is not :problem(:missing) { fail failure }
+      measured.ending = :process_ended(failure.pid)
+      break
+    }
+
+    measured.add(take sample.whole, sample.cleared - last_cleared, sample.blind_times)
+    work = Clock.monotonic() - sample.started
+    last_cleared = sample.cleared
+  }
+
+  measured
+}
+
+// Whatever refuses a process has to do so before any markers are cleared. Returns the program that
+// each is running.
+fn admit(edit watched: Job) -> List<Program> {
   programs = watched.identify()
 
-  // Whatever refuses a process has to do so before any markers are cleared. The baseline reads the
-  // first process before that, so only the others need a trial.
+  // The baseline reads the first process before it clears any, so only the others need a trial.
   for rank in 1..programs.size {
     invariant every earlier in 1..rank { is_admitted(earlier) }
 
     _ = read_and_lock(edit watched, rank, programs[rank])
   }
 
-  baseline = take_sample(edit watched, programs, Numbering())
-  var work = baseline.cleared - baseline.started, last_cleared = baseline.cleared
-  history = History(baseline.whole.scan)
-  var breakdown = Breakdown(programs.size)
-  breakdown.add(baseline.whole, history)
-  var measurement = Measurement {
-    pids: watched.pids,
-    curve: Curve(history),
-    history,
-    breakdown,
-    page_size: Kernel.page_size(),
-    peak_untracked_pages: baseline.whole.scan.count(mark => mark is :untracked),
-    peak_zero_bytes: baseline.whole.zero_bytes,
-    latest: take baseline.whole,
-    blind_times: List.filled(programs.size, 0s),
-  }
-
-  // This stops at the sample that ends closest to the total.
-  while measurement.elapsed + schedule.sample_length / 2 < schedule.total {
-    invariant identical(measurement.history.scans, scans_taken())
-
-    if stop.next(wait: rest_after(work, schedule.sample_length)) is not none {
-      measurement.ending = :interrupted
-      break
-    }
-
-    numbering = measurement.latest.numbering
-    sample = take_sample(edit watched, programs, numbering) catch failure {
-      if failure.cause is not :problem(:missing) { fail failure }
-      measurement.ending = :process_ended(failure.pid)
-      break
-    }
-
-    (started, cleared) = (sample.started, sample.cleared)
-    measurement.add(sample, cleared - last_cleared)
-    work = Clock.monotonic() - started
-    last_cleared = cleared
-  }
-
-  measurement
+  programs
 }
 
 // Scanning locks a process's memory map, so it never takes more than half of the time.
@@ -206,22 +167,4 @@ fn read_and_lock(edit watched: Job, rank: Size, running: Program) -> Reading {
     if program.identify(watched.targets, rank) != running { fail Problem.missing }
     reading
   })
-}
-
-fn Measurement.add(edit self, take sample: Sample, length: Duration) {
-  claim identical(@history.scans, old @history.scans + [sample.whole.scan])
-  claim identical(@latest, sample.whole)
-
-  scan = sample.whole.scan
-  @history.add(scan)
-  @curve.add(@history, length)
-  @breakdown.add(sample.whole, @history)
-
-  untracked = scan.count(mark => mark is :untracked)
-  @untracked_changes += untracked
-  @peak_untracked_pages = max(@peak_untracked_pages, untracked)
-  @peak_zero_bytes = sample.whole.zero_bytes.map(bytes => max(bytes, @peak_zero_bytes else 0))
-  @elapsed += length
-  for rank, blind_time in sample.blind_times { @blind_times[rank] += blind_time }
-  @latest = take sample.whole
 }
