@@ -5,11 +5,10 @@ import os
 import pathlib
 import re
 import resource
-import subprocess
 import time
 from subprocess import PIPE
 
-from support.harness import STRACE, SUPPORT, calls_of, can_trace, find_markers, regions, report_of
+from support.harness import SELF_TEST_DENIED, STRACE, build, calls_of, can_trace, find_markers, regions, report_of
 from support.jobs import MIB, is_about, job, process_rows, segment, start
 
 SHORT = "--every 500ms --for 1s"
@@ -115,13 +114,13 @@ def clears_nothing_when_it_runs_out_of_files():
 
 def gives_the_size_when_the_self_test_fails():
     with segment(64) as number, job(*[f"tables:8 segment:64:{number}"] * 4) as processes:
-        tool = start(processes, SHORT, [*STRACE, "--inject=flock:error=EACCES:when=1"])
+        tool = start(processes, SHORT, SELF_TEST_DENIED)
         report = report_of(tool, exit_code=3)
     assert is_about(re.search(r"is now (.*)\.", report)[1], 4 * 8 + 64, processes=4)
     assert clears(calls_of(tool), processes) == []
 
 
-subprocess.run(["cc", "-O2", "-o", "rank", SUPPORT / "rank.c"], check=True)
+build("rank")
 if can_trace():
     gives_the_size_when_the_self_test_fails()
 find_markers()

@@ -1,14 +1,11 @@
 #!/usr/bin/env python3
 """Runs the built tool on real processes that write-protect their own memory."""
 import ctypes
-import os
-import pathlib
 import re
 import subprocess
-import sys
 from subprocess import DEVNULL
 
-from support.harness import STRACE, SUPPORT, can_trace, find_markers, report_of
+from support.harness import SELF_TEST_DENIED, build, can_trace, find_markers, report_of, skip
 from support.jobs import is_about, job, start
 
 OPTIONS = "--every 500ms --for 500ms --disk-speed 8MB --failure-every 1d"
@@ -30,11 +27,10 @@ def leaves_out_untouched_space(tracer=(), exit_code=0):
                     assert bool(re.search(r"Up to (0 B|\S+ KiB) of zeros", report)) == bool(option)
 
 
-subprocess.run(["cc", "-O2", "-o", "protector", SUPPORT / "protector.c"], check=True)
+build("protector")
 if subprocess.run(["./protector", "async", "private"], stdin=DEVNULL).returncode == 77:
-    pathlib.Path(os.environ["SKIP_FILE"]).write_text("this kernel can't write-protect untouched space")
-    sys.exit(0)
+    skip("this kernel can't write-protect untouched space")
 if can_trace():
-    leaves_out_untouched_space([*STRACE, "--inject=flock:error=EACCES:when=1"], exit_code=3)
+    leaves_out_untouched_space(SELF_TEST_DENIED, exit_code=3)
 find_markers()
 leaves_out_untouched_space()

@@ -8,9 +8,13 @@ import re
 import signal
 import subprocess
 import time
+import types
 from subprocess import PIPE
 
-from support.harness import PROGRAM, STRACE, SUPPORT, calls_of, can_trace, find_markers, regions, report_of
+from support.harness import (
+    PROGRAM, SELF_TEST_DENIED, SELF_TEST_IGNORED, STRACE, build, calls_of, can_trace, find_markers, regions, report_of,
+)
+from support.jobs import start, start_sampling
 
 MACHINE = "--disk-speed 10MB --failure-every 1d"
 
@@ -29,22 +33,16 @@ def habit(name):
         yield process
 
 
-def command(process, options):
-    return [PROGRAM, "watch", str(process.pid), *options.split()]
-
-
-def start_watch(process, options, tracer=()):
-    """Returns once the baseline has been taken, which is when the tool takes its lock."""
-    tool = subprocess.Popen([*tracer, *command(process, options)], stdout=PIPE, text=True)
-    while not re.search(rf"WRITE +{tool.pid} ", pathlib.Path("/proc/locks").read_text()):
-        assert tool.poll() is None
-        time.sleep(0.01)
-    return tool
+def refusal_of(process, options):
+    tool = start([process], options, stderr=PIPE)
+    message = tool.communicate(timeout=60)[1]
+    assert tool.returncode == 1, message
+    return message
 
 
 def finds_each_array():
     with workload(stable_mib=2048) as process:
-        tool = start_watch(process, f"--every 1s --for 6s {MACHINE}")
+        tool = start_sampling(process, f"--every 1s --for 6s {MACHINE}")
         process.stdin.write(b"n")
         report = report_of(tool)
     assert f"16.0 MiB  {process.hot}" in regions(report, "Constantly rewritten")
@@ -60,13 +58,13 @@ def finds_each_array():
 
 def does_not_call_shared_memory_stable():
     with habit("writes-through-a-file") as process:
-        report = report_of(start_watch(process, "--every 500ms --for 1s"))
+        report = report_of(start_sampling(process, "--every 500ms --for 1s"))
     assert f"64.0 MiB  {process.array}" in regions(report, "Constantly rewritten")
 
 
 def one_write_changes_one_page_of_an_array_of_zeros():
     with habit("reads-before-writing") as process:
-        tool = start_watch(process, "--every 500ms --for 2s")
+        tool = start_sampling(process, "--every 500ms --for 2s")
         time.sleep(0.2)
         process.stdin.write(b"w")
         report = report_of(tool)
@@ -77,7 +75,7 @@ def one_write_changes_one_page_of_an_array_of_zeros():
 
 def skips_reserved_address_space():
     with workload(reserved_gib=32 << 10) as process:
-        report = report_of(start_watch(process, "--every 1s --for 2s"))
+        report = report_of(start_sampling(process, "--every 1s --for 2s"))
     assert "in 2 samples" in report
     assert 88 <= float(re.search(r"at most (\S+) MiB", report)[1]) < 93  # Huge pages may add a little.
 
@@ -85,7 +83,7 @@ def skips_reserved_address_space():
 def stops_when_the_program_does():
     for end in [lambda process: process.stdin.close(), lambda process: process.stdin.write(b"x")]:
         with workload() as process:
-            tool = start_watch(process, "--every 50ms --for 50s")
+            tool = start_sampling(process, "--every 50ms --for 50s")
             time.sleep(1.5)
             end(process)
             assert "The process ended, or started another program" in report_of(tool)
@@ -94,7 +92,7 @@ def stops_when_the_program_does():
 def stops_even_if_the_memory_outlives_the_program():
     for name in ["leaves-a-helper", "ends-its-main-thread"]:
         with habit(name) as process:
-            tool = start_watch(process, "--every 50ms --for 10s")
+            tool = start_sampling(process, "--every 50ms --for 10s")
             time.sleep(1.5)
             process.stdin.write(b"x")
             assert "The process ended, or started another program" in report_of(tool), name
@@ -102,9 +100,8 @@ def stops_even_if_the_memory_outlives_the_program():
 
 def refuses_a_second_run_and_reports_at_ctrl_c():
     with workload() as process:
-        tool = start_watch(process, "--every 50ms --for 50s")
-        second = subprocess.run(command(process, "--for 10s"), capture_output=True, text=True)
-        assert second.returncode == 1 and "already watching" in second.stderr, second
+        tool = start_sampling(process, "--every 50ms --for 50s")
+        assert "already watching" in refusal_of(process, "--for 10s")
         time.sleep(1.5)
         tool.send_signal(signal.SIGINT)
         assert "The watch was interrupted" in report_of(tool)
@@ -114,16 +111,16 @@ def refuses_a_second_run_and_reports_at_ctrl_c():
 def refuses_a_second_run_by_way_of_a_thread():
     with habit("has-a-worker") as process:
         [thread] = set(os.listdir(f"/proc/{process.pid}/task")) - {str(process.pid)}
-        tool = start_watch(process, "--every 50ms --for 50s")
-        second = subprocess.run([PROGRAM, "watch", thread, "--every", "1s", "--for", "1s"], capture_output=True, text=True)
+        tool = start_sampling(process, "--every 50ms --for 50s")
+        message = refusal_of(types.SimpleNamespace(pid=thread), "--every 1s --for 1s")
         tool.kill()
         tool.communicate()
-    assert second.returncode == 1 and "is a thread" in second.stderr, second
+    assert "is a thread" in message
 
 
 def warns_of_samples_that_are_too_short():
     with workload() as process:
-        assert "Raise --every" in report_of(start_watch(process, "--every 1ms --for 2s"))
+        assert "Raise --every" in report_of(start_sampling(process, "--every 1ms --for 2s"))
 
 
 def fails_if_the_report_cannot_be_written():
@@ -132,7 +129,7 @@ def fails_if_the_report_cannot_be_written():
     full_disk = os.open("/dev/full", os.O_WRONLY)
     with workload() as process:
         for output, exit_code in [(full_disk, 101), (closed_pipe, -signal.SIGPIPE)]:
-            tool = subprocess.Popen(command(process, "--every 1s --for 1s"), stdout=output)
+            tool = start([process], "--every 1s --for 1s", stdout=output)
             os.close(output)
             assert tool.wait(timeout=60) == exit_code, tool.returncode
 
@@ -160,7 +157,7 @@ def only_looks_however_the_watch_ends():
         ("50s", lambda: process.stdin.write(b"x"), "process ended"),
     ]:
         with workload() as process:
-            tool = start_watch(process, f"--every 100ms --for {length} {MACHINE}", STRACE)
+            tool = start_sampling(process, f"--every 100ms --for {length} {MACHINE}", STRACE)
             # The second clear ends the first sample.
             while pathlib.Path("calls").read_text().count(f'/proc/{process.pid}/clear_refs>, "') < 2 and tool.poll() is None:
                 time.sleep(0.01)
@@ -170,13 +167,12 @@ def only_looks_however_the_watch_ends():
 
 
 def only_looks_when_it_skips_zeros():
-    for fault, exit_code, files in [
-        ([], 0, {"stat", "smaps", "pagemap", "clear_refs"}),
-        (["--inject=flock:error=EACCES:when=1"], 3, {"smaps", "pagemap"}),
+    for tracer, exit_code, files in [
+        (STRACE, 0, {"stat", "smaps", "pagemap", "clear_refs"}),
+        (SELF_TEST_DENIED, 3, {"smaps", "pagemap"}),
     ]:
         with habit("reads-before-writing") as process:
-            options = "--skip-zeros --every 100ms --for 300ms"
-            tool = subprocess.Popen([*STRACE, *fault, *command(process, options)], stdout=PIPE, text=True)
+            tool = start([process], "--skip-zeros --every 100ms --for 300ms", tracer)
             assert report_of(tool, exit_code).endswith(" of zeros is left out.\n")
         check_calls(tool, process, files)
 
@@ -185,17 +181,16 @@ def only_looks_when_it_is_refused():
     with workload() as process:
         with open(f"/proc/{process.pid}/clear_refs", "w") as markers:
             fcntl.flock(markers, fcntl.LOCK_EX)
-            tool = subprocess.Popen([*STRACE, *command(process, "--for 10s")])
-            assert tool.wait(timeout=60) == 1
+            tool = start([process], "--for 10s", STRACE)
+            assert report_of(tool, exit_code=1) == ""
     check_calls(tool, process, {"stat", "smaps", "pagemap", "clear_refs"})
     assert f'/proc/{process.pid}/clear_refs>, "' not in calls_of(tool)
 
 
 def only_looks_when_the_self_test_fails():
-    # The tool's first lock and first write are the self-test's, so these break it on any kernel.
-    for fault in ["flock:error=EACCES:when=1", "write:retval=1:when=1"]:
+    for tracer in [SELF_TEST_DENIED, SELF_TEST_IGNORED]:
         with workload() as process:
-            tool = subprocess.Popen([*STRACE, f"--inject={fault}", *command(process, MACHINE)], stdout=PIPE, text=True)
+            tool = start([process], MACHINE, tracer)
             report = report_of(tool, exit_code=3)
         assert "no estimate of change" in report and "incremental" not in report
         assert 88 <= float(re.search(r"^full .*? (\S+) MiB", report, re.M)[1]) < 93
@@ -211,7 +206,7 @@ def owns_the_files_that_the_self_test_opens():
 
 
 for name in ["workload", "habits"]:
-    subprocess.run(["cc", "-O2", "-pthread", "-o", name, SUPPORT / f"{name}.c"], check=True)
+    build(name, "-pthread")
 if can_trace():
     only_looks_when_the_self_test_fails()
     owns_the_files_that_the_self_test_opens()

@@ -1,14 +1,10 @@
 #!/usr/bin/env python3
 """Runs the built tool with --skip-zeros on real processes."""
 import os
-import pathlib
 import re
-import subprocess
-import sys
-import time
 
-from support.harness import STRACE, SUPPORT, can_trace, find_markers, regions, report_of
-from support.jobs import is_about, job, process_rows, segment, start
+from support.harness import SELF_TEST_DENIED, build, can_trace, find_markers, regions, report_of, skip
+from support.jobs import is_about, job, process_rows, segment, start, start_sampling
 
 PLAIN = "--every 500ms --for 1s --disk-speed 8MB --failure-every 1d"
 SKIPPING = f"--skip-zeros {PLAIN}"
@@ -38,13 +34,9 @@ def is_next_to_nothing(size):
 
 
 def report_with_command(arrays, command):
-    """The command is given after the baseline's scan, which is when the tool locks the process."""
+    """The command is given after the baseline's scan."""
     with simulations(arrays) as [process]:
-        tool = start([process], "--skip-zeros --every 1s --for 4s")
-        markers = f"/proc/{process.pid}/clear_refs"
-        while not re.search(rf"WRITE +{tool.pid} \S+:{os.stat(markers).st_ino} ", pathlib.Path("/proc/locks").read_text()):
-            assert tool.poll() is None
-            time.sleep(0.01)
+        tool = start_sampling(process, "--skip-zeros --every 1s --for 4s")
         tell(process, command)
         return report_of(tool)
 
@@ -120,23 +112,22 @@ def keeps_written_zeros_and_notes_just_what_it_took_off():
 
 def leaves_out_nothing_if_the_kernel_cannot_say():
     with simulations("hot:8 empty:64") as processes:
-        old_kernel = ["--inject=flock:error=EACCES:when=1", "--inject=ioctl:error=ENOTTY"]
-        report = report_of(start(processes, SKIPPING, [*STRACE, *old_kernel]), exit_code=3)
+        old_kernel = [*SELF_TEST_DENIED, "--inject=ioctl:error=ENOTTY"]
+        report = report_of(start(processes, SKIPPING, old_kernel), exit_code=3)
     assert is_about(state(report), 72) and zeros(report) == "0 B"
 
 
 def leaves_out_zeros_when_the_self_test_fails():
     with simulations("hot:64 empty:960") as processes:
-        tool = start(processes, SKIPPING, [*STRACE, "--inject=flock:error=EACCES:when=1"])
+        tool = start(processes, SKIPPING, SELF_TEST_DENIED)
         report = report_of(tool, exit_code=3)
     assert is_about(state(report), 64) and is_about(zeros(report), 960)
     assert re.search(r"^full +20 min .* 2\.5 h\n\nNote: ", report, re.M)
 
 
 if tuple(map(int, re.findall(r"\d+", os.uname().release)[:2])) < (6, 7):
-    pathlib.Path(os.environ["SKIP_FILE"]).write_text("finding zeros needs Linux 6.7")
-    sys.exit(0)
-subprocess.run(["cc", "-O2", "-o", "matrices", SUPPORT / "matrices.c"], check=True)
+    skip("finding zeros needs Linux 6.7")
+build("matrices")
 if can_trace():
     leaves_out_nothing_if_the_kernel_cannot_say()
     leaves_out_zeros_when_the_self_test_fails()

@@ -11,17 +11,30 @@ PROGRAM = os.environ["PROGRAM"]
 SUPPORT = pathlib.Path(__file__).resolve().parent
 STRACE = ["strace", "-D", "-f", "-y", "-o", "calls"]  # With -D, the tool is still this script's child.
 
+# The tool's first lock and first write are the self-test's, so these tracers fail it on any kernel.
+# One denies it the lock, and the other only pretends to clear the markers.
+SELF_TEST_DENIED = [*STRACE, "--inject=flock:error=EACCES:when=1"]
+SELF_TEST_IGNORED = [*STRACE, "--inject=write:retval=1:when=1"]
+
+
+def build(name, *flags):
+    subprocess.run(["cc", "-O2", *flags, "-o", name, SUPPORT / f"{name}.c"], check=True)
+
+
+def skip(reason):
+    pathlib.Path(os.environ["SKIP_FILE"]).write_text(reason)
+    sys.exit(0)
+
 
 def find_markers():
     """Uses the kernel's own markers if they work, and otherwise the stand-in."""
     if subprocess.run([PROGRAM, "self-test"]).returncode == 0:
         return
-    subprocess.run(["cc", "-O2", "-shared", "-fPIC", "-o", "markers.so", SUPPORT / "stand_in_markers.c"], check=True)
-    os.environ["LD_PRELOAD"] = os.path.abspath("markers.so")
+    build("stand_in_markers", "-shared", "-fPIC")
+    os.environ["LD_PRELOAD"] = os.path.abspath("stand_in_markers")
     code = subprocess.run([PROGRAM, "self-test"]).returncode
     if code == 77:
-        pathlib.Path(os.environ["SKIP_FILE"]).write_text("this kernel can't track writes in either way")
-        sys.exit(0)
+        skip("this kernel can't track writes in either way")
     assert code == 0, code
 
 

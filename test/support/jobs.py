@@ -1,8 +1,11 @@
 """Starts jobs of real processes, and the tool on them."""
 import contextlib
 import ctypes
+import os
+import pathlib
 import re
 import subprocess
+import time
 from subprocess import PIPE
 
 from .harness import PROGRAM
@@ -34,9 +37,19 @@ def segment(mib):
     libc.shmdt(ctypes.c_void_p(address))
 
 
-def start(processes, options, tracer=(), **more):
+def start(processes, options, tracer=(), stdout=PIPE, **more):
     pids = [str(process.pid) for process in processes]
-    return subprocess.Popen([*tracer, PROGRAM, "watch", *pids, *options.split()], stdout=PIPE, text=True, **more)
+    return subprocess.Popen([*tracer, PROGRAM, "watch", *pids, *options.split()], stdout=stdout, text=True, **more)
+
+
+def start_sampling(process, options, tracer=()):
+    """Returns after the baseline's scan, which is when the tool locks the process."""
+    tool = start([process], options, tracer)
+    markers = f"/proc/{process.pid}/clear_refs"
+    while not re.search(rf"WRITE +{tool.pid} \S+:{os.stat(markers).st_ino} ", pathlib.Path("/proc/locks").read_text()):
+        assert tool.poll() is None
+        time.sleep(0.01)
+    return tool
 
 
 def process_rows(report):
