@@ -37,8 +37,8 @@ def tells_files_apart_by_more_than_their_names():
         os.ftruncate(file, 64 * MIB)
     with job(f"file:48:{one}:0", f"tables:8 file:48:{one}:16", f"file:16:{other}:0", files=files) as (a, b, c):
         for order, first, second in [
-            ([a, b, c], "100000000000-100003000000", "100102000000-100103000000"),
-            ([b, a, c], "100100000000-100103000000", "100000000000-100001000000"),
+            ([a, b, c], "100000000000-100003000000", "101002000000-101003000000"),
+            ([b, a, c], "101000000000-101003000000", "100000000000-100001000000"),
         ]:
             report = report_of(start(order, SHORT))
             assert process_rows(report)[-1] == ["shared", "80.0 MiB", "80.0 MiB"]
@@ -120,7 +120,7 @@ def gives_the_size_when_the_self_test_fails():
     assert clears(calls_of(tool), processes) == []
 
 
-build("rank")
+build("simulation")
 if can_trace():
     gives_the_size_when_the_self_test_fails()
 find_markers()

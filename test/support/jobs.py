@@ -14,7 +14,7 @@ MIB = 1 << 20
 
 
 @contextlib.contextmanager
-def job(*ranks, files=(), program="./rank", **more):
+def job(*ranks, files=(), program="./simulation", **more):
     with contextlib.ExitStack() as stack:
         processes = []
         for arrays in ranks:

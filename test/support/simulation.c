@@ -1,8 +1,8 @@
-// matrices ARRAY...
+// simulation ARRAY...
 //
-// A simulation whose arrays may be empty. It maps each, prints a line, and runs until its input
-// ends. The first array is at 0x100000000000, and each is 64 GiB after the one before. Sizes are in
-// MiB, and all but the last kind are private:
+// A simulation, or one rank of a job. It maps each array, prints a line, and runs until its input
+// ends. The first array is at 0x100000000000, and each is 64 GiB after the one before. Sizes and
+// offsets are in MiB. These kinds are private:
 //   tables:SIZE       only the last byte of each page isn't zero
 //   hot:SIZE          rewritten all the time
 //   empty:SIZE        read all through, and never written
@@ -11,7 +11,10 @@
 //   cleared:SIZE      written with zeros
 //   fleeting:SIZE     unmapped, mapped again and read all through, all the time
 //   recycled:SIZE     given back to the kernel and read all through, all the time
-//   segment:SIZE:ID   a System V segment that's read all through
+// These are shared:
+//   file:SIZE:FD:OFFSET    a view of an open file, with data in each page
+//   segment:SIZE:ID        a System V segment, with data in each page
+//   empty-segment:SIZE:ID  one that's read all through, and never written
 // Only the last array can be fleeting or recycled.
 // It answers each letter on its input with a line:
 //   w  writes data to the first quarter of the last array
@@ -45,18 +48,22 @@ static void map_private(Array array) {
   if (mmap(array.start, array.size, PROT_READ | PROT_WRITE, flags, -1, 0) != array.start) abort();
 }
 
-static void map(Array array, const char *kind, int segment) {
-  if (strcmp(kind, "segment") == 0) {
-    if (shmat(segment, array.start, 0) != array.start) abort();
+static int is(const char *kind, const char *name) { return strcmp(kind, name) == 0; }
+
+static void map(Array array, const char *kind, int source, size_t offset) {
+  if (is(kind, "segment") || is(kind, "empty-segment")) {
+    if (shmat(source, array.start, 0) != array.start) abort();
+  } else if (is(kind, "file")) {
+    if (mmap(array.start, array.size, PROT_READ | PROT_WRITE, MAP_SHARED, source, offset) != array.start) abort();
   } else {
     map_private(array);
-    madvise(array.start, array.size, strcmp(kind, "huge") == 0 ? MADV_HUGEPAGE : MADV_NOHUGEPAGE);
+    madvise(array.start, array.size, is(kind, "huge") ? MADV_HUGEPAGE : MADV_NOHUGEPAGE);
   }
 
   read_through(array);
-  if (strcmp(kind, "tables") == 0 || strcmp(kind, "hot") == 0) write_every(PAGE, array, 1);
-  if (strcmp(kind, "striped") == 0) write_every(2 * PAGE, array, 1);
-  if (strcmp(kind, "cleared") == 0) write_every(PAGE, array, 0);
+  if (is(kind, "tables") || is(kind, "hot") || is(kind, "file") || is(kind, "segment")) write_every(PAGE, array, 1);
+  if (is(kind, "striped")) write_every(2 * PAGE, array, 1);
+  if (is(kind, "cleared")) write_every(PAGE, array, 0);
 }
 
 static void obey(char command, Array last) {
@@ -73,10 +80,10 @@ static void obey(char command, Array last) {
 }
 
 static void renew(Array array, const char *kind) {
-  if (strcmp(kind, "fleeting") == 0) {
+  if (is(kind, "fleeting")) {
     munmap(array.start, array.size);
     map_private(array);
-  } else if (strcmp(kind, "recycled") == 0) {
+  } else if (is(kind, "recycled")) {
     madvise(array.start, array.size, MADV_DONTNEED);
   } else {
     return;
@@ -89,12 +96,12 @@ int main(int argc, char **argv) {
   Array hot = {0}, last = {0};
   char kind[16] = "";
   for (long at = 1; at < argc; at++) {
-    size_t mib;
-    int segment = -1;
-    if (sscanf(argv[at], "%15[a-z]:%zu:%d", kind, &mib, &segment) < 2) return 2;
+    size_t mib, offset = 0;
+    int source = -1;
+    if (sscanf(argv[at], "%15[a-z-]:%zu:%d:%zu", kind, &mib, &source, &offset) < 2) return 2;
     last = (Array){(char *)0x100000000000 + ((at - 1) << 36), mib * MIB};
-    map(last, kind, segment);
-    if (strcmp(kind, "hot") == 0) hot = last;
+    map(last, kind, source, offset * MIB);
+    if (is(kind, "hot")) hot = last;
   }
 
   for (char command;; obey(command, last)) {
