@@ -1,41 +1,99 @@
 # pagechurn
 
-Measures which memory pages a running simulation rewrites, to show whether saving only the changes
-would make its checkpoints cheaper. It clears Linux's page-written (soft-dirty) markers through
-/proc, reads them back, and repeats. It doesn't stop the simulation or read its memory.
+A long simulation saves checkpoints, so that it can restart after a failure. pagechurn measures which
+memory pages a running simulation rewrites, to show whether saving only the changes would be cheaper
+than saving everything. Given your disk's speed and how often you expect a failure, it recommends which
+to do, and how often.
 
-## Running it
+It runs on Linux. It clears the kernel's page-written (soft-dirty) markers through /proc, reads them
+back, and repeats. It doesn't stop the simulation or read its memory.
+
+**It hasn't yet been tried with a kernel's real markers, or by an ordinary user.** So far it has been
+run as root, with a stand-in for the markers.
+
+## An example
+
+You need Stet and a C compiler. These commands build the tool, and watch a small simulation that has
+256 MiB of tables and keeps rewriting a 16 MiB array. The simulation ends by itself after 15 seconds.
 
     stet build    # writes tmp/main, which needs tmp/main.foreign beside it
-    tmp/main self-test
-    tmp/main watch $PID --every 10s --for 1m --disk-speed 200MB --failure-every 2d
-    tmp/main watch $(pgrep -x cp2k) --disk-speed 200MB --failure-every 2d
+    cc -O2 -o tmp/simulation test/support/simulation.c
+    sleep 15 | tmp/simulation tables:256 hot:16 &
+    sleep 2
+    tmp/main watch $! --every 1s --for 8s --regions 1 --disk-speed 8MB --failure-every 1d
 
-Run it as the user who owns the process, once the simulation has settled, and if you can, for longer
-than you'd leave between checkpoints. Ctrl-C reports on the samples so far. `watch --help` lists the
-options. This is part of a report on a test workload:
+If the markers work, you get a report like this one. The small figures vary from one machine to another.
+
+    Watched process 29798 for 8 s, in 8 samples of 1 s.
+    Its state, which a full checkpoint saves, was at most 272.1 MiB.
 
     Between saves   Changed  Of the state   At most
-              2 s  24.1 MiB          0.1%  24.1 MiB
-             18 s  24.1 MiB          0.1%  24.1 MiB
+              1 s  16.1 MiB          5.9%  16.1 MiB
+              2 s  16.1 MiB          5.9%  16.1 MiB
+              4 s  16.1 MiB          5.9%  16.1 MiB
+              8 s  16.1 MiB          5.9%  16.1 MiB
 
-    Constantly rewritten: 24.1 MiB in 17 regions
-        16.0 MiB  7f41bb500000-7f41bc500000  [anonymous]
-    Stable: 16.0 GiB in 1 region
-        16.0 GiB  7f3dbb300000-7f41bb300000  [anonymous]
+    Constantly rewritten: 16.1 MiB in 16 regions
+        16.0 MiB  101000000000-101001000000  [anonymous]
+    Sometimes rewritten: 0 B in 0 regions
+    Stable: 256.0 MiB in 1 region
+       256.0 MiB  100000000000-100010000000  [anonymous]
 
-    Style        Best interval  Each save   On disk  Lost per week
-    full                 1.5 h   16.0 GiB  16.0 GiB          5.4 h
-    incremental         20 min   24.1 MiB  16.5 GiB          1.4 h
+    Style        Best interval  Each save    On disk  Lost per week
+    full                45 min  272.1 MiB  272.1 MiB          4.9 h
+    incremental         15 min   16.1 MiB  578.3 MiB          1.9 h
 
-    Recommended: save only the changes every 20 min, and everything once in 20 saves.
-    That wins back 3.9 h a week.
-    The change over 20 min is extrapolated. Watch for longer to measure it.
+    Recommended: save only the changes every 15 min, and everything once in 20 saves.
+    That wins back 3.1 h a week.
+    The change over 15 min is extrapolated. Watch for longer to measure it.
 
-"Changed" is the mean over every stretch of that length, and intervals are labeled by the samples' median
-length. A page is constantly rewritten if it changed in at least nine samples out of ten. Reserved space
-is in the state once it has been read or written. The disk speed is in bytes a second. Time is lost to
-saving, restarting and repeating work, by Daly's model of random failures.
+- The *state* is the memory that a full checkpoint saves. Reserved space is part of it only once it has
+  been read or written.
+- The first table goes by *stretches* of consecutive samples. "Changed" is the mean over every stretch of
+  a row's length, and "At most" is the largest. Rows are labeled by the samples' median length.
+- A page is constantly rewritten if it changed in at least nine samples out of ten, and stable if it
+  changed in none.
+- The second table has the best plan of each style. Time is lost to saving, restarting and repeating
+  work, by Daly's model of random failures.
+- If the tool sees a reason why its numbers may be off, the report ends with a note on it.
+
+### If your kernel has no markers
+
+The kernel needs `CONFIG_MEM_SOFT_DIRTY`. Each watch begins with a self-test of the markers, and
+`tmp/main self-test` runs that alone. If it fails, the example gives only the state's size and a plan for
+full checkpoints, and exits with 3:
+
+    The page-written markers don't work here: pages that were written weren't marked (the kernel needs CONFIG_MEM_SOFT_DIRTY).
+    So no estimate of change is made.
+    The state, which a full checkpoint saves, is now 272.1 MiB.
+
+    Style  Best interval  Each save    On disk  Lost per week
+    full          45 min  272.1 MiB  272.1 MiB          4.9 h
+
+On Linux 6.7 or later, you can still try the example with the tests' stand-in, which is how the whole
+report above was made. The stand-in only suits the tests' own simulations, so don't measure yours with it.
+
+    cc -O2 -shared -fPIC -o tmp/markers.so test/support/stand_in_markers.c
+    sleep 15 | LD_PRELOAD=$PWD/tmp/markers.so tmp/simulation tables:256 hot:16 &
+    sleep 2
+    LD_PRELOAD=$PWD/tmp/markers.so tmp/main watch $! \
+      --every 1s --for 8s --regions 1 --disk-speed 8MB --failure-every 1d
+
+## Watching your own simulation
+
+Run the tool as the user who owns the process, once the simulation has settled. If you can, watch for
+longer than you'd leave between checkpoints. This watches every cp2k process for an hour, for a disk that
+writes 200 million bytes a second and a failure every two days:
+
+    tmp/main watch $(pgrep -x cp2k) --for 1h --disk-speed 200MB --failure-every 2d
+
+By default, samples last 10 seconds and a watch 10 minutes. `tmp/main watch --help` lists the options. If
+you press Ctrl-C, or a process ends or starts another program, you get a report on the whole samples so far.
+
+The exit code is 0 after a report, 1 if a process couldn't be sampled, 2 for a wrong command line, and 3
+if the markers don't work. If the report can't be written, it's 101, or 141 for a closed pipe.
+
+### Several processes
 
 Several IDs are watched as one job, as if one process held all of its pages, so give the disk speed
 and the fixed cost of the whole job. A shared page counts once. Each region has its process's ID, and
@@ -48,97 +106,125 @@ another table shows each process's private memory, and then all that's shared:
 
 The watch stops when any of the processes ends, and is refused if any of them would be.
 
+### Leaving out zeros
+
 If your checkpoints don't write pages that hold only zeros, add `--skip-zeros`. A private page that's
 known to be zeros is then in no size, table, region or plan. It's newly mapped once it holds data, and
 freed if it goes back to zeros. The report ends with the most that this took off the state in any one
-sample, even if the self-test fails:
+sample, even if that's 0 B or the self-test fails:
 
     Note: Up to 960.0 MiB of zeros is left out.
 
-The kernel needs `CONFIG_MEM_SOFT_DIRTY`, and each watch begins with the self-test. The exit code is
-0 after a report, 1 if a process couldn't be sampled, 2 for a wrong command line, and 3 if the
-markers don't work. If the report can't be written, it's 101, or 141 for a closed pipe.
-
-## What it costs, and what it can't see
+## What it costs
 
 With a 16 GiB simulation, the tool took 110 MB, and up to 0.3 s of CPU for each sample. The simulation
-takes one extra page fault for each page that it writes in a sample. Shared memory is read in every
-process that has it, so 256 ranks that each held the same 1 GiB took 4 s a sample. Each process takes
-three open files, so a hard limit of 1,024 allows about 330.
+takes one extra page fault for each page that it writes in a sample.
 
-- No watch can settle what happens beyond it. A longer interval starts from the most that was seen to
-  change, and adds change that was still spreading (NOTES.md has the rule). So watch four rounds or
-  more of your simulation's cycle. With fewer, a burst can look like spreading, and a phase that
-  wasn't seen isn't planned for. Scratch that's used only once is taken to be in every save.
-- A cycle that's watched for four rounds is kept from looking like spreading only if the watch has two
-  samples or more, and no write was missed. One sample can't tell a cycle from a sweep, so its change is
-  taken to keep spreading. And if part of a burst is missed, that part looks new when it's next seen.
-  If that decides the style, and half of the watch shows the same "At most" as all of it, a note says to
-  raise `--every` and `--for`.
-- New data that lasts for over half of the watch is taken to keep coming, as fast as in the slower
+Shared memory is read in every process that has it, so 256 ranks that each held the same 1 GiB took 4 s
+a sample. Each process takes three open files, so a hard limit of 1,024 allows about 330. If shared
+mappings keep being replaced, the tool's memory keeps growing. With 2,000 of them, it passed 230 MB in
+657 samples.
+
+With 16 GiB of data, `--skip-zeros` added 0.06 s of CPU to each sample, and less with as many zeros.
+Where every other page was zeros, it added 0.3 s and 390 MB. That time is part of the scan, which is the
+tool's pass over a process's page table.
+
+## Limits
+
+### Those that most simulations meet
+
+- **No watch can settle what happens beyond it.** A longer interval starts from the most that was seen
+  to change, and adds change that was still spreading (NOTES.md has the rule). So watch four rounds or
+  more of your simulation's cycle. With fewer, a burst can look like spreading, and a phase that wasn't
+  seen isn't planned for. Scratch that's used only once is taken to be in every save.
+- **Four rounds are enough only if the watch has two samples or more, and no write was missed.** One
+  sample can't tell a cycle from a sweep, so its change is taken to keep spreading. And if part of a burst
+  is missed, that part looks new when it's next seen. If that decides the style, and half of the watch
+  shows the same "At most" as all of it, a note says to raise `--every` and `--for`.
+- **Plans are for the largest state that was seen.** They don't allow for a state that grows after the
+  watch, as when a matrix of zeros is filling up, and the report doesn't warn that it's growing.
+- **New data that lasts for over half of the watch is taken to keep coming,** as fast as in the slower
   half, up to the largest state that was seen. So data that's freed a little later than that is planned
   as if it stayed, and an early allocation can look steady if scratch comes later. Data that comes in
   steps can be short by up to one step in each half, so watch for many of them.
-- A write is missed if it falls between a page's read and the clear that follows its process's scan.
-  The report warns if any one process's scans take over 5% of the time. Processes are read in turn,
-  so a sample isn't of one instant.
-- The kernel marks all of a transparent huge page, and all of a mapping that grows, so those are
-  overcounted.
-- Markers miss what others write to a shared mapping, so all of one counts as changed, even if nothing
-  writes to it. They also miss what a GPU or a network card writes to private memory, which can then
-  be called stable.
-- Untouched space that's write-protected by userfaultfd looks like pages in swap. With `CAP_SYS_ADMIN`,
-  as for root, the kernel tells them apart. Otherwise that space is left out only if nothing in its
-  mapping is in swap, and **all of it counts if anything is.** Since data can leave RAM meanwhile, such a
-  mapping is read twice. A write-protected page of data is missed only if it's out of RAM both times,
-  while its mapping shows no swap, as it could be if a driver has moved it to a GPU.
+- **A write is missed if it falls between a page's read and the clear** that follows its process's scan.
+  The report warns if any one process's scans take over 5% of the time. Each process is read and cleared
+  before the next is read, so a sample isn't of one instant.
+- **Some writes are overcounted.** The kernel marks all of a transparent huge page, and all of a mapping
+  that grows.
+- **All shared and hugetlb memory counts as changed,** since markers miss writes to it. That's so even
+  if nothing writes to it, or it has been made read-only, and there's no option to vouch for it. So large
+  shared tables rule out saving only the changes.
+- **Markers miss what a GPU or a network card writes** to private memory, which can then be called stable.
+- **The tool sees only this machine's ranks.**
+
+### Those of `--skip-zeros`
+
+This option reads no memory either. It asks the kernel which private pages are mapped to the kernel's own
+page of zeros. Those are pages that have been read, but not written, since they were allocated or given
+back, as by `MADV_DONTNEED`. Every other page counts as it does without the option, so the state can still
+be larger than your checkpoints, and a small size in the note is the only hint.
+- **Zeros that were written count,** as after `memset`, Fortran's `A = 0`, or a `calloc` that reuses memory.
+- **All of a transparent huge page counts** if any part of it was written. Many machines use those pages
+  by default, so a sparse matrix can count in full.
+- **All pages count before Linux 6.7,** or if the kernel won't answer. The note then says 0 B, and
+  doesn't say why.
+- Pages count if the kernel gave them memory of their own, as for `mlock` or `MAP_POPULATE`.
+- Pages in swap count, and so does all shared and hugetlb memory. Zeros that are freed and
+  write-protected during a sample count too, if their mapping has pages in swap.
+
+Zeros that are left out still have to be scanned, so they lengthen the time in which writes are missed.
+
+### Rarer ones
+
+These are about running the tool:
+- If the tool stalls or is suspended, all of that time counts as one ordinary sample, and no note says
+  so. The simulation then seems to change faster than it does, which can turn the advice.
+- Nothing else, such as CRIU, should clear the markers meanwhile. A second run of this tool is refused,
+  unless it has a /proc of its own, as in another container. So is a thread's ID.
+- SIGHUP ends the tool with no report, so use `nohup` if your terminal may close.
+
+These can make the state too small, and no note says so:
+- A shared page is in the state only while it's in a watched process's page table. So it's missing if the
+  kernel has swapped it out or written it back, or if only other processes have used it, such as a
+  watched child's parent. A view of a file or segment that was opened only for reading doesn't count.
+- A private, unmodified view of a file is in no size. That includes a memfd, though memory holds the only
+  copy of its data.
 - A private page is known by its address. So an array that's moved while it's being read, as by
   `realloc`, can be missing from that one sample.
-- A shared page is in the state only while it's in a watched process's page table. So the state is too
-  small if the kernel has swapped such pages out or written them back, or only other processes have
-  used them. A view of a file or segment that was opened only for reading doesn't count.
-- Private pages of different processes are different, even at one address or after a fork. So don't
-  give two processes that have one address space, by `CLONE_VM` or `vfork`. It would count twice, and
-  each clear would hide writes from the other's scan.
 - Shared pages are the same if they have the same offset in the same file or System V segment. A file
   is known by the device and inode that smaps shows, and not by its name, and a segment by its ID and
   IPC namespace. Two files that show the same numbers, as they can in two Btrfs subvolumes, are taken
   for one.
+
+These can make the state too large:
+- Private pages of different processes are different, even at one address or after a fork. So don't
+  give two processes that have one address space, by `CLONE_VM` or `vfork`. They aren't refused, but their
+  memory would count twice, and each clear would hide writes from the other's scan.
 - Where nothing shows that two shared pages are the same, both count. That's so for a device, for the
   kernel's own objects, such as an io_uring, and for files in /dev outside shm/ and hugepages/.
-- It sees only this machine's ranks.
-- Nothing else, such as CRIU, should clear the markers meanwhile. A second run of this tool is refused,
-  unless it has a /proc of its own, as in another container. So is a thread's ID.
 
-### Which zeros it can be sure of
-
-`--skip-zeros` reads no memory either. It asks the kernel which private pages are mapped to the
-kernel's own page of zeros. Those are pages that have been read, but not written, since they were
-allocated or given back, as by `MADV_DONTNEED`. Every other page counts as it does without the option,
-so the state can still be larger than your checkpoints. That includes:
-- **Zeros that were written,** as by `memset`, Fortran's `A = 0`, or a `calloc` that reuses memory.
-- Pages that the kernel gave memory of their own, as for `mlock` or `MAP_POPULATE`, or because another
-  part of their transparent huge page was written.
-- Pages in swap, and all shared and hugetlb memory. Zeros that are freed and write-protected during a
-  sample count too, if their mapping has pages in swap.
-- **All pages before Linux 6.7,** or if the kernel won't answer. The note then says 0 B.
-
-Plans are for the largest state that was seen, so they don't allow for zeros that get data after the
-watch. With 16 GiB of data, the option added 0.06 s of CPU to each sample, and less with as many zeros.
-Where every other page was zeros, it added 0.3 s and 390 MB. That time is part of the scan.
+These arise only if the simulation write-protects its own memory by userfaultfd:
+- Untouched space still isn't state, in any report, but it looks like pages in swap. With
+  `CAP_SYS_ADMIN`, as for root, the kernel tells them apart. Otherwise that space is left out only if
+  nothing in its mapping is in swap, and **all of it counts if anything is.**
+- Since data can leave RAM meanwhile, such a mapping is read twice. A write-protected page of data is
+  missed only if it's out of RAM both times, while its mapping shows no swap, as it could be if a driver
+  has moved it to a GPU.
 
 ## What's proved, and what's tested
 
-The rules' numbers are those of NOTES.md, and src/change.stet defines change for the proofs. They
-cover the runs that don't panic, and they trust the kernel and src/kernel.c, which is in C because
+The rules' numbers are those of NOTES.md, and src/change.stet defines change for the proofs. The
+proofs cover the runs that don't panic, and they trust the kernel and src/kernel.c, which is in C because
 Stet can't open pagemap.
 
 Two gaps apply throughout. The proofs go by what the kernel answered, and the simulation keeps running
 between one answer and the next. And it's only tested that the options that you give are the ones used.
 
-Proved:
-- **Scans (2, 5).** A scan, which is one pass over a process's page table, finds exactly the pages that
-  are in RAM or in swap. It leaves out guard pages, a file's unmodified pages in a private mapping, and
+### Proved
+
+- **Scans (2, 5).** A scan finds exactly the pages that are in RAM or in swap.
+  It leaves out guard pages, a file's unmodified pages in a private mapping, and
   any shared or inaccessible mapping that /proc lists as empty. It also leaves out a write-protected
   page that's not in RAM, if the kernel shows that it's untouched, or hides that and showed no swap in
   its mapping. That holds for each page about which the kernel's answers agree during the scan. Shared
@@ -183,7 +269,8 @@ Proved:
   which program a process is running before each clear of its markers. That this notices every exit and exec
   is only tested, and so is the refusal of a second run.
 
-Only tested:
+### Only tested
+
 - **No memory is read and no signal is sent (3, 7).** Traces of the system calls check that for a
   watch that finishes, is interrupted, is refused, or sees an exit or an exec, and for one whose
   self-test fails or that skips zeros.
@@ -203,6 +290,11 @@ Only tested:
 - **A kernel that can't find zeros** is tried on a fake one, and by making the real request fail.
 - **Running as an ordinary user hasn't been tried.** A trace checks only that the tool makes its own
   files in /proc the user's before the self-test opens them.
+
+### Running the checks
+
+`stet prove --thorough` checks the proofs, and `stet test --thorough --scripts` runs the tests. Each
+module's own tests are beside it. src/tests/ runs the whole tool on a fake kernel, with a file for each topic.
 
 test/watch.py runs the built tool on a real process, test/job.py on up to 256, test/zeros.py on ones
 with empty matrices, and test/protected.py on ones that write-protect their own memory. On a kernel with
