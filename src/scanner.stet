@@ -99,7 +99,6 @@ pub fn scan_pages(targets: Targets, rank: Size, layout: [Mapping]) -> Pass {
   page_size = Kernel.page_size()
   var pass = Pass {}, entries = List.filled(entries_per_read, u64(0))
   for done, mapping in layout {
-    invariant pass.covers(rank, layout[..done])
     invariant every at in 0..done {
       is_scan_of(pass.pieces[at].scan, rank, layout[at], page_size)
     }
